@@ -1,0 +1,98 @@
+// A setup is a posture and the props under it. This file says which ones can be built, and when two
+// are a single change apart.
+import json { Json }
+import ./postures { Posture }
+import ./props { Prop }
+
+// `seat` is stacked from the floor up. `support` goes under the knees when the legs are crossed,
+// under the ankles when kneeling, and under the feet on a chair.
+pub data Setup is Json { posture: Posture, seat: List<Prop>, support: Prop? = none }
+
+// Each knee needs its own support, and a block is too small for two feet.
+pub fn Setup.supports(self) -> List<Prop> {
+  prop = @support else return []
+  if @posture.family == :crossed or prop == :block { [prop, prop] } else { [prop] }
+}
+
+pub fn Setup.props(self) -> List<Prop> { @seat + @supports() }
+
+// The props in `stack` that `other` has no match for.
+pub fn beyond(stack: [Prop], other: [Prop]) -> List<Prop> {
+  var left = List<Prop>()
+  for prop in Prop.all {
+    spare = stack.count(it => it == prop) - other.count(it => it == prop)
+    for _ in 0..spare { left.push(prop) }
+  }
+
+  left
+}
+
+// A change is a new posture, a new support, or one prop put in, taken out or swapped for another.
+pub fn is_one_change(from: Setup, to: Setup) -> Bool {
+  if from.posture != to.posture { return true }
+  (removed, added) = (beyond(from.seat, to.seat).size, beyond(to.seat, from.seat).size)
+  if from.support != to.support { removed + added == 0 } else { max(removed, added) == 1 }
+}
+
+// Every setup that's steady enough to sit on, whatever a particular shelf holds.
+pub const catalog: List<Setup> = Posture.all.flat_map(setups_for)
+
+fn setups_for(posture: Posture) -> List<Setup> {
+  var setups = List<Setup>()
+  for seat in seats_for(posture) {
+    setups.push(Setup { posture, seat })
+    for prop in supports_for(posture) { setups.push(Setup { posture, seat, support: prop }) }
+  }
+
+  setups
+}
+
+fn supports_for(posture: Posture) -> List<Prop> {
+  match posture.family {
+    :crossed => [:knee_cushion, :blanket, :block]
+    :kneeling => [:towel]
+    :seated => [:blanket, :flat_cushion, :block, :firm_cushion]
+  }
+}
+
+fn seats_for(posture: Posture) -> List<List<Prop>> {
+  match posture {
+    :burmese | :cross_legged => cushion_stacks().filter(stack => stack.count(is_round) <= 1)
+    :astride => cushion_stacks()
+    :bench => padded(:low_bench) + padded(:high_bench)
+    :chair => padded(:chair)
+  }
+}
+
+fn is_round(prop: Prop) -> Bool { prop is :firm_cushion | :soft_cushion }
+
+// A stack is at most three props high. A block only goes at the bottom, with something soft on it.
+fn cushion_stacks() -> List<List<Prop>> {
+  soft: List<Prop> = [:blanket, :flat_cushion, :firm_cushion, :soft_cushion]
+  var stacks = List<List<Prop>>()
+  for stack in stacks_of(soft, 3) {
+    if stack.size < 3 { stacks.push([Prop.block] + stack) }
+    if stack.count(is_round) < 3 { stacks.push(stack) }
+  }
+
+  stacks
+}
+
+// A bench or a chair, bare or with up to two flat things on it.
+fn padded(base: Prop) -> List<List<Prop>> {
+  var stacks: List<List<Prop>> = [[base]]
+  for pads in stacks_of([:blanket, :flat_cushion], 2) { stacks.push([base] + pads) }
+  stacks
+}
+
+// Every way to choose from one to `most` of these props, with repeats, in the order given.
+fn stacks_of(choices: [Prop], most: Int) -> List<List<Prop>> {
+  var stacks = List<List<Prop>>()
+  if most == 0 { return stacks }
+  for i, bottom in choices {
+    stacks.push([bottom])
+    for rest in stacks_of(choices[i..], most - 1) { stacks.push([bottom] + rest) }
+  }
+
+  stacks
+}
