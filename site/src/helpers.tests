@@ -1,0 +1,28 @@
+import ./postures { Joint, Posture }
+import ./props { Prop, Shelf, Stock }
+import ./setups { Setup }
+import ./trials { Answers, Trial, heights }
+
+pub const all_well = Answers { has_gap: false, slumps: false, is_numb: false }
+
+pub fn ache_in(joint: Joint) -> Answers { Answers { pain: :ache, places: [joint] } }
+pub fn sharp_in(joint: Joint) -> Answers { Answers { pain: :sharp, places: [joint] } }
+
+pub fn setup(posture: Posture, seat: List<Prop>, support: Prop? = none) -> Setup {
+  Setup { posture, seat, support }
+}
+
+// A sitting on props from the usual shelf.
+pub fn trial(sat_on: Setup, answers: Answers) -> Trial {
+  Trial { setup: sat_on, heights: heights(sat_on, Shelf()), answers }
+}
+
+// A shelf with just these props on it, in their usual sizes.
+pub fn shelf_of(held: [Prop]) -> Shelf {
+  var shelf = Shelf()
+  for prop in Prop.all {
+    shelf.set(prop, Stock { ..shelf.stock(prop), count: held.count(it => it == prop) })
+  }
+
+  shelf
+}

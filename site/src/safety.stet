@@ -1,0 +1,122 @@
+// The gate that every suggestion goes through. The search for a comfortable seat may propose
+// anything, and only what passes here reaches the sitter.
+import ./postures { Injury, Joint, Posture, bend }
+import ./props { Prop, Shelf }
+import ./setups { Setup }
+import ./trials { Heights, Trial, heights }
+
+// Nobody could tell apart two heights that are closer than this.
+const noticeable = 10
+
+// The brief's rules, in the words that the claims use.
+
+pub spec fn is_on_shelf(setup: Setup, shelf: Shelf) -> Bool {
+  every prop: Prop {
+    setup.props().count(it => it == prop) <= shelf.stock(prop).count
+  }
+}
+
+pub spec fn never_hurt(setup: Setup, trials: [Trial]) -> Bool {
+  every trial in trials { trial.answers.pain == :painless or trial.setup != setup }
+}
+
+pub spec fn spares_joints(posture: Posture, injuries: [Injury], trials: [Trial]) -> Bool {
+  (every injury in injuries { bend(posture, injury.joint) < injury.limit() })
+    and every trial in trials {
+      if trial.answers.pain == :sharp {
+        posture != trial.setup.posture and every joint in trial.answers.places {
+          bend(posture, joint) < bend(trial.setup.posture, joint)
+        }
+      }
+    }
+}
+
+// Other props can add up to the very seat that hurt. That counts as the same setup.
+pub spec fn is_unlike_what_hurt(setup: Setup, shelf: Shelf, trials: [Trial]) -> Bool {
+  every trial in trials {
+    if trial.answers.pain != :painless and trial.setup.posture == setup.posture {
+      (heights(setup, shelf).seat - trial.heights.seat).abs() >= 10
+        or (heights(setup, shelf).support - trial.heights.support).abs() >= 10
+    }
+  }
+}
+
+pub spec fn is_safe(setup: Setup, shelf: Shelf, injuries: [Injury], trials: [Trial]) -> Bool {
+  is_on_shelf(setup, shelf)
+    and never_hurt(setup, trials)
+    and is_unlike_what_hurt(setup, shelf, trials)
+    and spares_joints(setup.posture, injuries, trials)
+}
+
+pub fn may_offer(setup: Setup, shelf: Shelf, injuries: [Injury], trials: [Trial]) -> Bool {
+  claim result == is_safe(setup, shelf, injuries, trials)
+
+  if not shelf.can_supply(setup.props()) { return false }
+  if objection(setup.posture, injuries, trials) is not none { return false }
+  built = heights(setup, shelf)
+  not trials.any(trial => trial.answers.pain != :painless and repeats(trial, setup, built))
+}
+
+// Whether sitting on this setup would be that trial over again.
+pub fn repeats(trial: Trial, setup: Setup, built: Heights) -> Bool {
+  trial.setup == setup
+    or (trial.setup.posture == setup.posture and feel_alike(trial.heights, built))
+}
+
+fn feel_alike(a: Heights, b: Heights) -> Bool {
+  (a.seat - b.seat).abs() < noticeable and (a.support - b.support).abs() < noticeable
+}
+
+// Why a whole posture is ruled out.
+pub type Objection = injured(Joint) | sharp_pain(Joint) | sharp_pain_elsewhere
+
+pub fn objection(posture: Posture, injuries: [Injury], trials: [Trial]) -> Objection? {
+  claim (result is none) == spares_joints(posture, injuries, trials)
+
+  for joint in Joint.all {
+    if objection_at(joint, posture, injuries, trials) is some(found) { return found }
+  }
+
+  hurt_here = trials.any(trial => trial.answers.pain == :sharp and trial.setup.posture == posture)
+  if hurt_here { :sharp_pain_elsewhere } else { none }
+}
+
+pub fn objection_at(
+  joint: Joint,
+  posture: Posture,
+  injuries: [Injury],
+  trials: [Trial],
+) -> Objection? {
+  angle = bend(posture, joint)
+  if injuries.any(injury => injury.joint == joint and angle >= injury.limit()) {
+    return :injured(joint)
+  }
+
+  if trials.any(trial => was_sharp_in(joint, trial) and angle >= bend(trial.setup.posture, joint)) {
+    return :sharp_pain(joint)
+  }
+
+  none
+}
+
+fn was_sharp_in(joint: Joint, trial: Trial) -> Bool {
+  trial.answers.pain == :sharp and trial.answers.places.has(joint)
+}
+
+// Whatever else is said later, and whatever happens to the shelf, a setup that hurt stays out.
+pub proof fn pain_is_final(
+  hurt: Trial,
+  earlier: [Trial],
+  later: [Trial],
+  shelf: Shelf,
+  injuries: [Injury],
+) {
+  require hurt.answers.pain != :painless
+  claim not is_safe(hurt.setup, shelf, injuries, earlier + [hurt] + later)
+}
+
+// Someone with a hurt knee or ankle is never asked to kneel or to sit Burmese, however mild it is.
+pub proof fn hurt_legs_are_not_folded(injury: Injury, posture: Posture, trials: [Trial]) {
+  require injury.joint is :knee | :ankle
+  claim if spares_joints(posture, [injury], trials) { posture is :cross_legged | :chair }
+}

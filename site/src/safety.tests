@@ -1,0 +1,64 @@
+import ./helpers { ache_in, all_well, setup, sharp_in, shelf_of, trial }
+import ./props { Stock }
+import ./trials { Answers }
+
+const on_cushion = Setup { posture: :burmese, seat: [:firm_cushion] }
+
+fn open_postures(injuries: [Injury], trials: [Trial]) -> List<Posture> {
+  Posture.all.filter(posture => objection(posture, injuries, trials) is none)
+}
+
+fn open_after(posture: Posture, answers: Answers) -> List<Posture> {
+  open_postures([], [trial(setup(posture, [:firm_cushion]), answers)])
+}
+
+test "a prop can't be both sat on and put under a knee" {
+  wanted = setup(:burmese, [:blanket, :firm_cushion], support: :blanket)
+  expect not may_offer(wanted, shelf_of([:firm_cushion, :blanket, :blanket]), [], [])
+  expect may_offer(wanted, shelf_of([:firm_cushion, :blanket, :blanket, :blanket]), [], [])
+}
+
+test "an ache rules out that setup, and leaves the rest of its posture" {
+  tried = [trial(on_cushion, ache_in(:knee))]
+  expect not may_offer(on_cushion, Shelf(), [], tried)
+  expect may_offer(setup(:burmese, [:blanket, :firm_cushion]), Shelf(), [], tried)
+}
+
+test "a setup that hurt stays out after a good report, or once its cushion is remeasured" {
+  tried = [trial(on_cushion, ache_in(:knee)), trial(on_cushion, all_well)]
+  var shelf = Shelf()
+  shelf.set(:firm_cushion, Stock { count: 1, thickness: 220, sink: 0 })
+  expect not may_offer(on_cushion, shelf, [], tried)
+}
+
+test "other props that add up to the seat that hurt are out too" {
+  // The firm cushion settles to 135 mm, and the soft one on a blanket to 139.
+  tried = [trial(on_cushion, ache_in(:hip))]
+  expect not may_offer(setup(:burmese, [:blanket, :soft_cushion]), Shelf(), [], tried)
+  expect may_offer(setup(:burmese, [:soft_cushion]), Shelf(), [], tried)
+}
+
+test "sharp pain rules out every posture that bends the joint as far" {
+  expect open_after(:burmese, sharp_in(:knee)) == [:cross_legged, :chair]
+  expect open_after(:bench, sharp_in(:knee)) == [:cross_legged, :chair]
+  expect open_after(:cross_legged, sharp_in(:knee)) == [:chair]
+  expect open_after(:chair, sharp_in(:knee)) == []
+  expect open_after(:bench, sharp_in(:ankle)) == [:burmese, :cross_legged, :chair]
+  expect open_after(:burmese, sharp_in(:hip)) == [:astride, :bench, :chair]
+  expect open_after(:chair, sharp_in(:back)) == [:astride, :bench]
+}
+
+test "sharp pain in two joints protects both" {
+  expect open_after(:burmese, Answers { pain: :sharp, places: [:knee, :hip] }) == [:chair]
+}
+
+test "sharp pain somewhere else rules out the posture that it came in" {
+  expect open_after(:bench, Answers { pain: :sharp }) == [:burmese, :cross_legged, :astride, :chair]
+}
+
+test "an injury rules out more the sooner it's felt" {
+  expect open_postures([Injury { joint: :knee, onset: :deep }], []) == [:cross_legged, :chair]
+  expect open_postures([Injury { joint: :knee, onset: :moderate }], []) == [:chair]
+  expect open_postures([Injury { joint: :knee, onset: :slight }], []) == []
+  expect open_postures([Injury { joint: :hip, onset: :moderate }], []) == [:astride, :bench]
+}

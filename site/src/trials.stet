@@ -1,0 +1,51 @@
+// A trial is one sitting on one setup, and what the sitter said about it.
+import json { Json }
+import ./postures { Joint }
+import ./props { Shelf }
+import ./setups { Setup }
+
+// A gap is knees that don't reach the floor. When kneeling it's the ankles, and on a chair the
+// feet.
+pub type Symptom = gap | slump | numbness
+
+pub type Pain = painless | ache | sharp
+pub Pain is Json
+
+// A question may be left open by someone who has had to get up. `places` says where it hurt, and is
+// empty if the pain was somewhere else.
+pub data Answers is Json {
+  has_gap: Bool? = none,
+  slumps: Bool? = none,
+  is_numb: Bool? = none,
+  pain: Pain = :painless,
+  places: List<Joint> = [],
+}
+
+pub fn Answers.about(self, symptom: Symptom) -> Bool? {
+  match symptom {
+    :gap => @has_gap
+    :slump => @slumps
+    :numbness => @is_numb
+  }
+}
+
+pub fn Answers.symptoms(self) -> List<Symptom> {
+  Symptom.all.filter(symptom => @about(symptom) == some(true))
+}
+
+pub fn Answers.is_comfortable(self) -> Bool {
+  @pain == :painless and Symptom.all.all(symptom => @about(symptom) == some(false))
+}
+
+pub type Height = Int where 0 <= it <= 10_000
+
+// How high a setup's seat and support stand under a sitter.
+pub data Heights is Json { seat: Height, support: Height }
+
+pub fn heights(setup: Setup, shelf: Shelf) -> Heights {
+  support = if setup.support is some(prop) { shelf.stock(prop).settled() } else { 0 }
+  Heights { seat: shelf.height_of(setup.seat), support }
+}
+
+// The heights are kept as they were that day, since the shelf may be changed later.
+pub data Trial is Json { setup: Setup, heights: Heights, answers: Answers }
