@@ -1,0 +1,84 @@
+// All that's known about one sitter. No suggestion is kept here as such: each is worked out afresh,
+// so none can outlive a change to the shelf, a new injury or a report of pain.
+import json { Json }
+import ./figure { Body }
+import ./postures { Injury, Joint, Onset, Posture }
+import ./props { Shelf }
+import ./safety
+import ./setups { Setup }
+import ./trials { Answers, Trial, heights }
+
+// What the sitter has asked to try next, in place of the guide's own choice.
+pub type Request = posture(Posture) | setup(Setup)
+pub Request is Json
+
+// Only `record` can write to `trials`, and it only adds, so no report of pain can be lost.
+pub type Fitting {
+  pub body: Body = Body {},
+  pub injuries: List<Injury> = [],
+  pub shelf: Shelf = Shelf(),
+  pub request: Request? = none,
+  pub kept: Setup? = none,
+  pub readonly trials: List<Trial> = [],
+}
+
+pub Fitting is Json
+
+pub fn Fitting.new(shelf: Shelf = Shelf()) -> Fitting { Fitting { shelf } }
+
+pub spec fn Fitting.is_safe(self, setup: Setup) -> Bool {
+  safety.is_safe(setup, @shelf, @injuries, @trials)
+}
+
+pub fn Fitting.may_offer(self, setup: Setup) -> Bool {
+  claim result == @is_safe(setup)
+
+  safety.may_offer(setup, @shelf, @injuries, @trials)
+}
+
+pub fn Fitting.objection(self, posture: Posture) -> safety.Objection? {
+  safety.objection(posture, @injuries, @trials)
+}
+
+// The seat that the sitter has settled on, for as long as it can still be offered.
+pub fn Fitting.seat(self) -> Setup? {
+  claim if result is some(setup) { @is_safe(setup) }
+  claim if @kept is some(setup) and @is_safe(setup) { result == setup }
+
+  setup = try @kept
+  if @may_offer(setup) { setup } else { none }
+}
+
+// The first comfortable setup becomes the sitter's seat, until it stops being comfortable.
+pub fn Fitting.record(edit self, setup: Setup, answers: Answers) {
+  claim @trials == old @trials + [Trial { setup, heights: heights(setup, @shelf), answers }]
+  claim identical(@shelf, old @shelf) and @injuries == old @injuries
+  claim if answers.pain != :painless { not @is_safe(setup) }
+
+  @trials.push(Trial { setup, heights: heights(setup, @shelf), answers })
+  @request = none
+  if answers.is_comfortable() {
+    if @seat() is none { @kept = setup }
+  } else if @kept == setup {
+    @kept = none
+  }
+}
+
+pub fn Fitting.onset(self, joint: Joint) -> Onset? {
+  @injuries.first_where(injury => injury.joint == joint)?.onset
+}
+
+pub fn Fitting.set_injury(edit self, joint: Joint, onset: Onset?) {
+  claim if onset is some(stated) { @injuries.has(Injury { joint, onset: stated }) }
+  claim every injury in old @injuries { injury.joint == joint or @injuries.has(injury) }
+  claim @trials == old @trials
+
+  @injuries.retain(injury => injury.joint != joint)
+  if onset is some(stated) { @injuries.push(Injury { joint, onset: stated }) }
+}
+
+// The latest sitting on this setup, or on one that would feel just like it.
+pub fn Fitting.trial_of(self, setup: Setup) -> Trial? {
+  built = heights(setup, @shelf)
+  @trials.last_where(trial => safety.repeats(trial, setup, built))
+}
