@@ -70,6 +70,10 @@ pub fn Figure.trouble(self, symptom: Symptom, posture: Posture, heights: Heights
   }
 }
 
+pub fn Figure.symptoms(self, posture: Posture, heights: Heights) -> List<Symptom> {
+  Symptom.all.filter(symptom => @trouble(symptom, posture, heights) > 0)
+}
+
 // How far off the floor the knees would hang with nothing under them. When kneeling it's the
 // ankles, and on a chair it's the feet, once the seat's edge has caught the thighs.
 pub fn Figure.lift(self, posture: Posture, seat: Int) -> Int {

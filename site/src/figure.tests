@@ -2,7 +2,7 @@ import ./helpers { all_well, setup, trial }
 import ./trials { Answers }
 
 fn felt(figure: Figure, posture: Posture, seat: Int, support: Int = 0) -> List<Symptom> {
-  Symptom.all.filter(symptom => figure.trouble(symptom, posture, Heights { seat, support }) > 0)
+  figure.symptoms(posture, Heights { seat, support })
 }
 
 test "an average sitter is at ease on a firm cushion, a low bench or a chair" {

@@ -1,0 +1,135 @@
+// Chooses what to try next, and what to alternate with on a long day.
+import ./figure { Figure, fit }
+import ./fitting { Fitting, Request }
+import ./ranking { Option, is_gentler, ranked }
+import ./safety
+import ./setups { Setup, is_one_change }
+import ./trials { Symptom, Trial }
+
+// Changing posture is a bigger step than changing a prop, so it has to promise this much more.
+const cost_of_moving = 40
+
+pub type Reason =
+  | first_try
+  | requested
+  | comfortable
+  | mends(Symptom)
+  | eases_ache
+  | replaces
+  | new_posture
+
+pub data Suggestion { setup: Setup, reason: Reason }
+
+// This is none when nothing can be offered, or when no single change is left that might help.
+pub fn suggest(fitting: Fitting) -> Suggestion? {
+  claim if result is some(next) { fitting.is_safe(next.setup) }
+
+  // Unless the sitter asks for something else, they stay where they are or change one thing.
+  claim if result is some(next)
+      and fitting.request is none
+      and fitting.trials.last() is some(last) {
+    if next.reason == :comfortable {
+      next.setup == last.setup and last.answers.is_comfortable()
+    } else {
+      is_one_change(last.setup, next.setup)
+    }
+  }
+
+  options = ranked(fitting)
+  if fitting.request is some(request) and grant(request, options) is some(setup) {
+    return Suggestion { setup, reason: :requested }
+  }
+
+  last = fitting.trials.last()
+    else return Suggestion { setup: (try options.first()).setup, reason: :first_try }
+
+  if last.answers.is_comfortable() and fitting.may_offer(last.setup) {
+    return Suggestion { setup: last.setup, reason: :comfortable }
+  }
+
+  steps = options.filter(option => is_one_change(last.setup, option.setup))
+  choose_step(steps, last, fitting)
+}
+
+fn grant(request: Request, options: [Option]) -> Setup? {
+  claim if result is some(setup) {
+    any option in options { option.setup == setup }
+  }
+
+  match request {
+    :posture(posture) => options.first_where(option => option.setup.posture == posture)?.setup
+    :setup(setup) => options.first_where(option => option.setup == setup)?.setup
+  }
+}
+
+fn choose_step(steps: [Option], last: Trial, fitting: Fitting) -> Suggestion? {
+  claim if result is some(next) {
+    next.reason != :comfortable and any step in steps { step.setup == next.setup }
+  }
+
+  figure = fit(fitting.body, fitting.trials)
+  untried = steps.filter(step => fitting.trial_of(step.setup) is none)
+  move: read Option? =
+    untried.first_where(step => is_worth_moving_to(step, last, figure, fitting.trials))
+  for step in untried {
+    if move is some(other) and step.strain > other.strain + cost_of_moving { break }
+    if benefit(step, last, figure) is some(reason) {
+      return Suggestion { setup: step.setup, reason }
+    }
+  }
+
+  Suggestion { setup: (try move).setup, reason: :new_posture }
+}
+
+// A posture that has had its turn only gets another if the figure expects no trouble in it.
+fn is_worth_moving_to(step: Option, last: Trial, figure: Figure, trials: [Trial]) -> Bool {
+  posture = step.setup.posture
+  if posture == last.setup.posture { return false }
+  not trials.any(trial => trial.setup.posture == posture)
+    or figure.symptoms(posture, step.heights).is_empty()
+}
+
+// What a change of props would do for the last complaint, if anything.
+fn benefit(step: Option, last: Trial, figure: Figure) -> Reason? {
+  claim result != some(:comfortable)
+
+  posture = last.setup.posture
+  if step.setup.posture != posture { return none }
+  if last.answers.is_comfortable() { return :replaces }
+  is_aching = last.answers.pain != :painless
+  if is_aching and not is_gentler(posture, step.heights, last.heights) { return none }
+  for symptom in last.answers.symptoms() {
+    if figure.trouble(symptom, posture, step.heights)
+        < figure.trouble(symptom, posture, last.heights) {
+      return :mends(symptom)
+    }
+  }
+
+  if is_aching { :eases_ache } else { none }
+}
+
+// The best seat that's as different from this one as the shelf and the sitter's joints allow.
+pub fn for_long_days(fitting: Fitting, seat: Setup) -> Setup? {
+  claim if result is some(other) { fitting.is_safe(other) and other != seat }
+
+  usual = Trial {
+    setup: seat,
+    heights: trials.heights(seat, fitting.shelf),
+    answers: trials.Answers {},
+  }
+
+  others = ranked(fitting).filter(option => not safety.repeats(usual, option.setup, option.heights))
+  others.min_by(option => likeness(option.setup, seat))?.setup
+}
+
+fn likeness(a: Setup, b: Setup) -> Int {
+  if a.posture == b.posture { 2 } else if a.posture.family == b.posture.family { 1 } else { 0 }
+}
+
+// Of the setups that were tried without pain, the one with the fewest complaints.
+pub fn closest_so_far(fitting: Fitting) -> Setup? {
+  claim if result is some(setup) { fitting.is_safe(setup) }
+
+  open = fitting.trials.reversed().filter(trial => fitting.may_offer(trial.setup))
+  open.min_by(trial => trial.answers.symptoms().size)?.setup
+}

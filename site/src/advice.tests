@@ -1,0 +1,113 @@
+import ./figure { Body }
+import ./helpers { ache_in, all_well, setup, sharp_in, shelf_of }
+import ./props { Shelf }
+import ./trials { Answers }
+
+const on_cushion = Setup { posture: :burmese, seat: [:firm_cushion] }
+const slumping = Answers { ..all_well, slumps: true }
+
+// The fitting of a sitter who gives these answers to the suggestions as they come.
+fn after(answers: [Answers], shelf: Shelf = Shelf()) -> Fitting {
+  var fitting = Fitting(shelf: shelf)
+  for answer in answers {
+    next = suggest(fitting) else panic("there was nothing to try")
+    fitting.record(next.setup, answer)
+  }
+
+  fitting
+}
+
+test "a slump is met with a little more height" {
+  expect suggest(after([slumping]))
+    == Suggestion { setup: setup(:burmese, [:blanket, :firm_cushion]), reason: :mends(:slump) }
+}
+
+test "knees in the air get cushions under them when the seat can't go higher" {
+  shelf = shelf_of([:firm_cushion, :knee_cushion, :knee_cushion])
+  expect suggest(after([Answers { ..all_well, has_gap: true }], shelf: shelf))
+    == Suggestion { setup: Setup { ..on_cushion, support: :knee_cushion }, reason: :mends(:gap) }
+}
+
+test "an ache is met with a higher seat" {
+  expect suggest(after([ache_in(:knee)]))
+    == Suggestion { setup: setup(:burmese, [:blanket, :firm_cushion]), reason: :eases_ache }
+}
+
+test "sharp pain in the knee leads to gentler postures, and at last to none" {
+  expect suggest(after([sharp_in(:knee)]))?.setup.posture == :chair
+  expect suggest(after([sharp_in(:knee), sharp_in(:knee)])) is none
+}
+
+test "a comfortable sitter is left alone" {
+  expect suggest(after([all_well])) == Suggestion { setup: on_cushion, reason: :comfortable }
+}
+
+test "a cushion that has left the shelf is replaced" {
+  var fitting = after([all_well])
+  fitting.shelf = shelf_of([:soft_cushion])
+  expect suggest(fitting)
+    == Suggestion { setup: setup(:burmese, [:soft_cushion]), reason: :replaces }
+}
+
+test "a request is granted only if it's safe" {
+  var fitting = after([ache_in(:hip)])
+  fitting.request = :posture(:bench)
+  expect suggest(fitting) == Suggestion { setup: setup(:bench, [:low_bench]), reason: :requested }
+  fitting.set_injury(:knee, :moderate)
+  expect suggest(fitting)?.setup.posture == :chair
+  fitting.set_injury(:knee, none)
+  fitting.request = :setup(on_cushion)
+  expect suggest(fitting)?.reason == :eases_ache
+}
+
+test "when no change is left, the closest painless setup is still there" {
+  // One cushion serves for three postures.
+  fitting = after([slumping, ache_in(:hip), ache_in(:hip)], shelf: shelf_of([:firm_cushion]))
+  expect suggest(fitting) is none
+  expect closest_so_far(fitting) == on_cushion
+}
+
+test "a long day gets another family of postures, or else whatever difference is left" {
+  expect for_long_days(Fitting(), on_cushion) == setup(:bench, [:low_bench])
+
+  on_chair = setup(:chair, [:chair])
+  var injured = Fitting()
+  injured.set_injury(:knee, :moderate)
+  expect for_long_days(injured, on_chair) == setup(:chair, [:chair], support: :blanket)
+  expect for_long_days(Fitting(shelf: shelf_of([:chair])), on_chair) is none
+}
+
+// This sitter's real hips, back and circulation are worse than their measurements let on.
+fn answer_as(real: Figure, next: Setup, shelf: Shelf, hidden: Int) -> Answers {
+  built = trials.heights(next, shelf)
+  Answers {
+    has_gap: real.trouble(:gap, next.posture, built) > 0,
+    slumps: real.trouble(:slump, next.posture, built) + hidden > 0,
+    is_numb: real.trouble(:numbness, next.posture, built) + hidden > 0,
+  }
+}
+
+test "sitters of all sizes, who are stiffer than they measure, are comfortable within six tries" {
+  (thigh, shin) = each((350, 400), (430, 490), (520, 590))
+  knee_lift = each(20, 140, 260)
+  hidden = each(0, 20, 40)
+  real = fit(Body { thigh, shin, knee_lift: knee_lift + hidden }, [])
+  var fitting = Fitting()
+  fitting.body = Body { thigh, shin, knee_lift }
+  while fitting.seat() is none {
+    expect fitting.trials.size < 6
+    next = suggest(fitting) else panic("the guide gave up")
+    fitting.record(next.setup, answer_as(real, next.setup, fitting.shelf, hidden))
+  }
+}
+
+test "a sitter who is never satisfied isn't led round in circles" {
+  answers = each(slumping, ache_in(:hip), Answers { has_gap: true, slumps: true, is_numb: true })
+  var fitting = Fitting(shelf: shelf_of([:firm_cushion, :blanket, :low_bench, :chair]))
+  while suggest(fitting) is some(next) {
+    expect not fitting.trials.any(trial => trial.setup == next.setup)
+    fitting.record(next.setup, answers)
+  }
+
+  expect 5 <= fitting.trials.size <= 15
+}
