@@ -79,7 +79,7 @@ pub fn Figure.symptoms(self, posture: Posture, heights: Heights) -> List<Symptom
 pub fn Figure.lift(self, posture: Posture, seat: Int) -> Int {
   usual = match posture {
     :burmese => @body.knee_lift - 50 - seat * 7 / 10
-    :cross_legged => @body.knee_lift - 10 - seat * 7 / 10
+    :cross_legged => @body.knee_lift - seat * 7 / 10
     :astride | :bench => -10
     :chair => @hip_height(seat) - @body.thigh / 6 - @body.shin
   }
