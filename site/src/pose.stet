@@ -5,7 +5,7 @@ import ./points { Point, leaning, reach }
 import ./postures { Posture }
 import ./trials { Heights }
 
-pub data Leg { hip: Point, knee: Point, ankle: Point, toe: Point }
+pub data Leg { hip: Point, knee: Point, ankle: Point, heel: Point, toe: Point }
 pub data Arm { shoulder: Point, elbow: Point, hand: Point }
 pub data Spine { base: Point, waist: Point, chest: Point, neck: Point, head: Point }
 
@@ -20,28 +20,31 @@ pub fn pose(figure: Figure, posture: Posture, heights: Heights) -> Pose {
   unit = F64(figure.body.hip_radius())
   spine = spine_of(figure, posture, heights)
   near_leg = leg_of(figure, posture, heights, tuck: 0.0)
-  other = leg_of(figure, posture, heights, tuck: 1.0)
-  far_leg = Leg {
-    hip: other.hip.mirrored(),
-    knee: other.knee.mirrored(),
-    ankle: other.ankle.mirrored(),
-    toe: other.toe.mirrored(),
-  }
+  far_leg = leg_of(figure, posture, heights, tuck: 1.0).mirrored()
+  near_arm = arm_of(spine, near_leg, unit)
+  Pose { spine, near_leg, far_leg, near_arm, far_arm: near_arm.mirrored(), unit }
+}
 
-  arm = arm_of(spine, near_leg, unit)
-  far_arm = Arm {
-    shoulder: arm.shoulder.mirrored(),
-    elbow: arm.elbow.mirrored(),
-    hand: arm.hand.mirrored(),
-  }
+pub fn Leg.points_back(self) -> Bool { @toe.x < @ankle.x }
 
-  Pose { spine, near_leg, far_leg, near_arm: arm, far_arm, unit }
+fn Leg.mirrored(self) -> Leg {
+  Leg {
+    hip: @hip.mirrored(),
+    knee: @knee.mirrored(),
+    ankle: @ankle.mirrored(),
+    heel: @heel.mirrored(),
+    toe: @toe.mirrored(),
+  }
+}
+
+fn Arm.mirrored(self) -> Arm {
+  Arm { shoulder: @shoulder.mirrored(), elbow: @elbow.mirrored(), hand: @hand.mirrored() }
 }
 
 // In a slump the pelvis rolls back, and the chest and head fall forward to balance it.
 fn spine_of(figure: Figure, posture: Posture, heights: Heights) -> Spine {
   trouble = F64(figure.trouble(:slump, posture, heights))
-  slump = if trouble > 0.0 { min(0.6 + trouble / 200.0, 1.2) } else { 0.0 }
+  slump = if trouble > 0.0 { min(0.6 + trouble / 400.0, 0.9) } else { 0.0 }
   torso = F64(figure.body.thigh + figure.body.shin) * 0.54
   base = Point { y: F64(figure.hip_height(heights.seat)) }
   waist = base + leaning(torso * 0.36, 4.0 - 32.0 * slump)
@@ -72,12 +75,14 @@ fn leg_of(figure: Figure, posture: Posture, heights: Heights, tuck: F64) -> Leg 
   match posture.family {
     :seated => {
       ankle = knee - Point { y: calf }
-      Leg { hip, knee, ankle, toe: ankle + Point { x: foot, y: -unit * 0.58, z: unit * 0.2 } }
+      heel = ankle - Point { x: unit * 0.15, y: unit * 0.38 }
+      Leg { hip, knee, ankle, heel, toe: ankle + Point { x: foot, y: -unit * 0.58, z: unit * 0.2 } }
     }
     :kneeling => {
       height = lying_ankle(unit) + F64(max(figure.lift(posture, heights.seat), heights.support))
       ankle = Point { x: knee.x - reach(calf, knee.y - height), y: height, z: knee.z }
-      Leg { hip, knee, ankle, toe: Point { x: ankle.x - foot, y: unit * 0.22, z: ankle.z } }
+      toe = Point { x: ankle.x - foot, y: unit * 0.22, z: ankle.z }
+      Leg { hip, knee, ankle, heel: ankle, toe }
     }
     :crossed => {
       front_heel = if posture == :burmese { 1.0 } else { 0.9 }
@@ -85,7 +90,7 @@ fn leg_of(figure: Figure, posture: Posture, heights: Heights, tuck: F64) -> Leg 
       across = (knee.x - forward).hypot(knee.y - lying_ankle(unit))
       ankle = Point { x: forward, y: lying_ankle(unit), z: knee.z - reach(calf, across) }
       toe = Point { x: ankle.x + foot * 0.6, y: unit * 0.22, z: ankle.z - foot * 0.8 }
-      Leg { hip, knee, ankle, toe }
+      Leg { hip, knee, ankle, heel: ankle, toe }
     }
   }
 }

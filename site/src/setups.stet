@@ -2,7 +2,7 @@
 // are a single change apart.
 import json { Json }
 import ./postures { Posture }
-import ./props { Prop }
+import ./props { Prop, Shelf }
 
 // `seat` is stacked from the floor up. `support` goes under the knees when the legs are crossed,
 // under the ankles when kneeling, and under the feet on a chair.
@@ -15,6 +15,11 @@ pub fn Setup.supports(self) -> List<Prop> {
 }
 
 pub fn Setup.props(self) -> List<Prop> { @seat + @supports() }
+
+// Every floor posture is on a mat, if the shelf has one.
+pub fn Setup.has_mat(self, shelf: Shelf) -> Bool {
+  @posture != :chair and shelf.stock(:mat).count > 0
+}
 
 // The props in `stack` that `other` has no match for.
 pub fn beyond(stack: [Prop], other: [Prop]) -> List<Prop> {
