@@ -17,6 +17,44 @@
 
 html, body { background: var(--paper) }
 
+h1, h2, h3 { font-family: var(--font-heading); font-weight: 500 }
+h1 { font-size: clamp(1.7rem, 3.4vw, 2.4rem); line-height: 1.15; outline: none }
+h2 { font-size: 1.45rem }
+h3 { font-size: 1.15rem }
+
+.page { max-width: 76rem; margin: 0 auto; padding: 0 clamp(1rem, 3vw, 2rem) 2rem }
+.page > main { display: grid; grid-template-columns: minmax(0, 1fr); gap: 1.4rem; padding: 1.4rem 0 0 }
+hgroup p { color: var(--muted-foreground); font-size: 1.05rem }
+
+.masthead {
+  display: flex;
+  flex-wrap: wrap;
+  align-items: center;
+  gap: 0.5rem 1.5rem;
+  padding: 0.8rem 0;
+  border-bottom: 1px solid var(--border);
+}
+
+.masthead .title { flex: 1; margin: 0; font: italic 1.2rem var(--font-heading); white-space: nowrap }
+
+/* A drawing on the left, and its words on the right. */
+.spread { display: grid; grid-template-columns: minmax(0, 7fr) minmax(0, 5fr); gap: 2.2rem; align-items: start }
+.plate { padding: 1.2rem; border: 1px solid var(--border); border-radius: 18px; background: var(--sheet) }
+.drawing { display: grid; grid-template-columns: 1fr 1fr }
+.caption { margin: 0.8rem 0 0; color: var(--muted-foreground); font-size: 0.92rem; text-align: center }
+
+@media (max-width: 56rem) {
+  .spread { grid-template-columns: minmax(0, 1fr); gap: 1.2rem }
+  .plate { padding: 0.8rem }
+}
+
+.slider { gap: 0.15rem }
+.slider .line { display: flex; justify-content: space-between; gap: 1rem }
+.slider b { font-weight: 600 }
+.slider input { width: 100% }
+.reading { color: var(--primary-text); font-weight: 600; font-variant-numeric: tabular-nums; white-space: nowrap }
+.reading i { margin-left: 0.3rem; color: var(--muted-foreground); font-style: normal; font-weight: 400 }
+
 /* Each prop has one color, wherever it's drawn or listed. */
 [data-prop="mat"] { --cloth: #5b6472 }
 [data-prop="chair"] { --cloth: #8a5a3c }

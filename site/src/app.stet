@@ -1,15 +1,16 @@
-import ./advice
-import ./drawing { Drawing }
-import ./figure { Body, fit }
-import ./fitting { Fitting }
-import ./props { Shelf }
-import ./scene { scene }
+import ./legs_step { LegsStep }
 
 view Page() {
-  <main class="flow">
-    <h1>"Finding a Comfortable Seat"</h1>
-    if advice.suggest(Fitting()) is some(next) {
-      <Drawing scene={scene(next.setup, Shelf(), fit(Body {}, []))} label="A first seat to try"/>
-    }
-  </main>
+  <div class="page">
+    <header class="masthead">
+      <p class="title">"Finding a Comfortable Seat"</p>
+    </header>
+    <main>
+      <hgroup>
+        <h1>"Sitting still doesn’t have to hurt"</h1>
+        <p>"Give three measurements, and we’ll fit a seat to you from what’s on the shelf."</p>
+      </hgroup>
+      <LegsStep/>
+    </main>
+  </div>
 }

@@ -1,4 +1,3 @@
-.drawing { display: grid; grid-template-columns: 1fr 1fr }
 .elevation { display: block; width: 100%; overflow: visible }
 .halo { fill: var(--halo) }
 .floor { stroke: var(--input); stroke-width: 3; stroke-linecap: round }

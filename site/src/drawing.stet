@@ -29,7 +29,11 @@ pub view Elevation(scene: Scene, side: Side, children: view() = view() {}) {
   <svg class="elevation" data-side={side.name} viewBox="0 0 900 1000" aria-hidden="true">
     <circle class="halo" cx="450" cy="500" r="400"/>
     <path class="floor" d="M 10 {floor} H 890"/>
-    <g class="scene" transform="translate({450.0 - @shift * @scale} {@origin_y}) scale({@scale})">
+    <g
+      class="scene"
+      style.--zoom="{@scale}"
+      transform="translate({450.0 - @shift * @scale} {@origin_y}) scale({@scale})"
+    >
       if @mat is some(piece) {
         <g transform="translate({@shift} 0)"><PropShape piece={piece} side={side}/></g>
       }

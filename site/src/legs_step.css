@@ -1,0 +1,4 @@
+.injuries { display: grid; grid-template-columns: repeat(auto-fit, minmax(13rem, 1fr)); gap: 0.6rem 0.8rem }
+.injuries label { gap: 0.2rem; font-weight: 400 }
+.injuries select { width: 100% }
+.is-stated { border-color: var(--warning); background-color: var(--warning-soft) }

@@ -1,0 +1,82 @@
+// The first step asks for three measurements, and for any injuries.
+import ./figure { Body }
+import ./measuring { MeasuringGuide }
+import ./postures { Joint, Onset }
+import ./session
+import ./slider { LengthSlider }
+
+pub view LegsStep() {
+  live body = session.current.body
+
+  <div class="spread">
+    <section class="plate">
+      <MeasuringGuide body={@body}/>
+      <p class="caption">
+        "No tape? The figure starts at average sizes, and your answers will correct it."
+      </p>
+    </section>
+    <section class="stack">
+      <LengthSlider
+        label="Thigh"
+        hint="On a chair, from the bony point of the hip to the middle of the knee."
+        millimeters={@body.thigh}
+        low={300}
+        high={580}
+        on.slide={session.measure(Body { ..@body, thigh: value })}
+      />
+      <LengthSlider
+        label="Shin"
+        hint="Barefoot, from the floor to the middle of the knee."
+        millimeters={@body.shin}
+        low={360}
+        high={640}
+        on.slide={session.measure(Body { ..@body, shin: value })}
+      />
+      <LengthSlider
+        label="Knee lift"
+        hint="Cross-legged on the floor, the space under the higher knee. If that would hurt, just guess."
+        millimeters={@body.knee_lift}
+        low={0}
+        high={340}
+        on.slide={session.measure(Body { ..@body, knee_lift: value })}
+      />
+      <fieldset class="injuries">
+        <legend>"Any injuries? Say when you feel them."</legend>
+        for joint in Joint.all { <InjuryField joint={joint}/> }
+      </fieldset>
+    </section>
+  </div>
+}
+
+view InjuryField(joint: Joint) {
+  <label>
+    {joint.label}
+    <select
+      aria-label="{joint.label} injury"
+      class.is-stated={session.current.onset(joint) is not none}
+      value={session.current.onset(joint)}
+      on.change={session.set_injury(joint, value)}
+    >
+      <option value="">"No injury"</option>
+      for onset in Onset.all.reversed() {
+        <option value={onset.name}>{felt_when(joint, onset)}</option>
+      }
+    </select>
+  </label>
+}
+
+// Each is an everyday movement that bends the joint about as far as that onset's limit.
+table felt_when(joint: Joint, onset: Onset) -> Str {
+  :ankle | :deep     => "Hurts fully pointed"
+  :ankle | :moderate => "Hurts when turned a little"
+  :ankle | :slight   => "Hurts even flat on the floor"
+  :knee  | :deep     => "Hurts fully folded"
+  :knee  | :moderate => "Hurts past a right angle"
+  :knee  | :slight   => "Hurts even on a chair"
+  :hip   | :deep     => "Hurts deeply bent or turned out"
+  :hip   | :moderate => "Hurts at a right angle"
+  :hip   | :slight   => "Hurts even half bent"
+  :back  | :deep     => "Hurts when rounded"
+  :back  | :moderate => "Hurts even on a chair"
+  :back  | :slight   => "Hurts however I sit"
+}
