@@ -1,16 +1,24 @@
+import widgets/dialog
 import ./legs_step { LegsStep }
+import ./shelf_step { ShelfStep }
+import ./steps { StepList }
 
 view Page() {
   <div class="page">
     <header class="masthead">
       <p class="title">"Finding a Comfortable Seat"</p>
+      <StepList/>
     </header>
-    <main>
+    <main key={steps.current}>
       <hgroup>
-        <h1>"Sitting still doesn’t have to hurt"</h1>
-        <p>"Give three measurements, and we’ll fit a seat to you from what’s on the shelf."</p>
+        <h1 tabindex="-1" autofocus>{steps.current.heading}</h1>
+        <p>{steps.current.lead}</p>
       </hgroup>
-      <LegsStep/>
+      match steps.current {
+        :legs => <LegsStep/>
+        :shelf => <ShelfStep/>
+      }
     </main>
+    <dialog.ConfirmDialog/>
   </div>
 }

@@ -4,6 +4,7 @@ import ./measuring { MeasuringGuide }
 import ./postures { Joint, Onset }
 import ./session
 import ./slider { LengthSlider }
+import ./steps { Onward }
 
 pub view LegsStep() {
   live body = session.current.body
@@ -44,6 +45,7 @@ pub view LegsStep() {
         <legend>"Any injuries? Say when you feel them."</legend>
         for joint in Joint.all { <InjuryField joint={joint}/> }
       </fieldset>
+      <Onward to={:shelf}>"Next: the shelf"</Onward>
     </section>
   </div>
 }

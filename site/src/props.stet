@@ -28,6 +28,8 @@ pub table Prop | label: Str           | thinnest: Thickness | thickest: Thicknes
 
 pub Prop is Json
 
+pub fn Prop.is_soft(self) -> Bool { usual_stock(self).sink > 0 }
+
 pub data Stock is Json { count: Count, thickness: Thickness, sink: Sink }
 
 table usual_stock(prop: Prop) -> Stock {

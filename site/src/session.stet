@@ -1,8 +1,10 @@
 // The sitter's fitting, which is saved in the browser and shared by its tabs.
 import storage
+import widgets/dialog
 import ./figure { Body, fit }
 import ./fitting { Fitting }
 import ./postures { Joint, Onset }
+import ./props { Count, Prop, Shelf, Stock }
 
 live store = storage.slot("fitting", Fitting())
 
@@ -13,3 +15,26 @@ pub live is_unreadable = @store.is_unreadable
 pub fn measure(body: Body) { @store.change(it => it.body = body) }
 
 pub fn set_injury(joint: Joint, onset: Onset?) { @store.change(it => it.set_injury(joint, onset)) }
+
+pub fn restock(prop: Prop, stock: Stock) { @store.change(it => it.shelf.set(prop, stock)) }
+
+// Another tab may already have taken the count to its limit.
+pub fn recount(prop: Prop, by: Int) {
+  @store.change(it => {
+    stock = it.shelf.stock(prop)
+    if Count.of(stock.count + by) is some(count) { it.shelf.set(prop, Stock { ..stock, count }) }
+  })
+}
+
+pub action reset_shelf() {
+  skip if running
+
+  detail = "The counts and sizes that were entered here will be lost."
+  if await dialog.confirm(
+    "Go back to the usual shelf?",
+    detail: detail,
+    accept: "Reset the shelf",
+  ) {
+    @store.change(it => it.shelf = Shelf())
+  }
+}

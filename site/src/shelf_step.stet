@@ -1,0 +1,108 @@
+// The second step says how many of each prop there are, and how thick and soft they are.
+import icons { Icon }
+import ./lengths { centimeters }
+import ./prop_shape { PropShape }
+import ./props { Prop, Stock, most_of_one_prop, most_sink }
+import ./scene { Piece, span }
+import ./session
+import ./slider { LengthSlider }
+import ./outlines
+
+pub view ShelfStep() {
+  <ul class="shelf">
+    for prop in Prop.all {
+      <Shelved prop={prop} stock={session.current.shelf.stock(prop)}/>
+    }
+  </ul>
+  <div class="row">
+    <button
+      class="ghost"
+      disabled={session.current.shelf.is_usual()}
+      on.click={session.reset_shelf()}
+    >
+      "Back to the usual shelf"
+    </button>
+  </div>
+}
+
+view Shelved(prop: Prop, stock: Stock) {
+  <li class="shelved" class.is-gone={stock.count == 0}>
+    <Portrait prop={prop} stock={stock}/>
+    <div class="line">
+      <h2>{prop.label}</h2>
+      <Counter prop={prop} count={stock.count}/>
+    </div>
+    <details>
+      <summary aria-label="Size of {prop.label}">{size_of(stock)}</summary>
+      <LengthSlider
+        label="Height"
+        name="Height of {prop.label}"
+        millimeters={stock.thickness}
+        low={prop.thinnest}
+        high={prop.thickest}
+        on.slide={session.restock(prop, Stock { ..stock, thickness: value })}
+      />
+      if prop.is_soft() { <SinkSlider prop={prop} stock={stock}/> }
+    </details>
+  </li>
+}
+
+fn size_of(stock: Stock) -> Text {
+  loose = centimeters(stock.thickness)
+  if stock.sink == 0 { "{loose} high" } else { "{loose}, or {centimeters(stock.settled())} sat on" }
+}
+
+view Counter(prop: Prop, count: Int) {
+  <div class="counter">
+    <button
+      class="icon small ghost"
+      aria-label="One fewer {prop.label}"
+      disabled={count == 0}
+      on.click={session.recount(prop, -1)}
+    >
+      <Icon name={icons.minus}/>
+    </button>
+    <output aria-label="Count of {prop.label}">"{count}"</output>
+    <button
+      class="icon small ghost"
+      aria-label="One more {prop.label}"
+      disabled={count == most_of_one_prop}
+      on.click={session.recount(prop, 1)}
+    >
+      <Icon name={icons.plus}/>
+    </button>
+  </div>
+}
+
+view SinkSlider(prop: Prop, stock: Stock) {
+  <label class="slider">
+    <span class="line"><b>"Sinks by"</b><span class="reading">"{stock.sink}%"</span></span>
+    <input
+      type="range"
+      aria-label="Sink of {prop.label}"
+      min="0"
+      max={most_sink}
+      step="5"
+      value={Int(stock.sink)}
+      on.input={session.restock(prop, Stock { ..stock, sink: value })}
+    />
+  </label>
+}
+
+// The whole pile of one prop. With none left, a faint one shows what would be there.
+view Portrait(prop: Prop, stock: Stock) {
+  live height = F64(stock.thickness)
+  live piled = if prop == :chair { 1 } else { max(stock.count, 1) }
+  live top = if prop == :chair { @height + 420.0 } else { max(@height * F64(@piled) + 20.0, 300.0) }
+  live side = if prop == :chair { outlines.Side.side } else { :front }
+  live width = min(span(prop, @side), 640.0)
+
+  <svg viewBox="-350 {-@top} 700 {@top}" preserveAspectRatio="xMidYMax" aria-hidden="true">
+    for level in 0..@piled {
+      <PropShape
+        piece={Piece { prop, x: 0.0, bottom: @height * F64(level), width: @width, height: @height }}
+        side={@side}
+      />
+    }
+  </svg>
+}

@@ -1,0 +1,25 @@
+// The steps of a fitting. The one that's showing is in the address, so that Back goes back a step.
+import icons { Icon }
+import router
+
+pub table Step | label: Str  | heading: Str                         | lead: Str {
+  legs         | "Your legs" | "Sitting still doesn’t have to hurt" | "Give three measurements, and we’ll fit a seat to you from what’s on the shelf."
+  shelf        | "The shelf" | "What’s on the shelf?"               | "Count what’s free to use. Nothing else will be suggested."
+}
+
+pub live current = Step.from_name(router.query("step") else "") else Step.legs
+
+pub view StepList() {
+  <nav aria-label="Steps">
+    for step in Step.all {
+      <a href="?step={step.name}" aria-current={if step == @current { "step" }}>
+        <span class="count" aria-hidden="true">"{Int(step) + 1}"</span>
+        {step.label}
+      </a>
+    }
+  </nav>
+}
+
+pub view Onward(to: Step, children: view()) {
+  <a class="button primary" href="?step={to.name}">children() <Icon name={icons.arrow_right}/></a>
+}
