@@ -48,6 +48,11 @@ hgroup p { color: var(--muted-foreground); font-size: 1.05rem }
   .plate { padding: 0.8rem }
 }
 
+.eyebrow { color: var(--primary-text); font-size: 0.8rem; font-weight: 600; letter-spacing: 0.08em; text-transform: uppercase }
+.advice { display: grid; gap: 0.4rem }
+.advice > * { margin: 0 }
+.advice h2 { font-size: 1.7rem; line-height: 1.15 }
+
 .slider { gap: 0.15rem }
 .slider .line { display: flex; justify-content: space-between; gap: 1rem }
 .slider b { font-weight: 600 }

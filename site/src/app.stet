@@ -1,6 +1,7 @@
 import widgets/dialog
 import ./legs_step { LegsStep }
 import ./shelf_step { ShelfStep }
+import ./sit_step { SitStep }
 import ./steps { StepList }
 
 view Page() {
@@ -17,6 +18,7 @@ view Page() {
       match steps.current {
         :legs => <LegsStep/>
         :shelf => <ShelfStep/>
+        :sit => <SitStep/>
       }
     </main>
     <dialog.ConfirmDialog/>

@@ -1,8 +1,11 @@
 // A scene drawn to scale from the side and from the front, like a joiner's plan.
+import ./dimension { Dimension }
+import ./lengths { centimeters }
 import ./mannequin { Mannequin }
-import ./outlines { Side }
+import ./outlines { Side, Spot }
 import ./prop_shape { PropShape }
 import ./scene { Scene }
+import ./wording
 
 // The paper is 900 units wide, and the floor is this far down it.
 const floor = 950.0
@@ -12,9 +15,22 @@ fn zoom(scene: Scene) -> F64 {
   min(0.86, 860.0 / (scene.pose.spine.head.y + scene.pose.unit * 1.4))
 }
 
-pub view Drawing(scene: Scene, label: Str) {
-  <div class="drawing" role="img" aria-label={label}>
-    <Elevation scene={scene} side={:side}/>
+pub view Drawing(scene: Scene) {
+  live top = -F64(scene.heights.seat)
+
+  <div
+    class="drawing"
+    role="img"
+    aria-label="{scene.setup.posture.label}: {wording.summary(scene.setup)}"
+  >
+    <Elevation scene={scene} side={:side}>
+      <Dimension
+        from={Spot { x: -290.0, y: 0.0 }}
+        to={Spot { x: -290.0, y: @top }}
+        label={centimeters(scene.heights.seat)}
+        nudge={Spot { x: -20.0, y: @top / 2.0 - 55.0 }}
+      />
+    </Elevation>
     <Elevation scene={scene} side={:front}/>
   </div>
 }

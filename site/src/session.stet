@@ -1,6 +1,7 @@
 // The sitter's fitting, which is saved in the browser and shared by its tabs.
 import storage
 import widgets/dialog
+import ./advice
 import ./figure { Body, fit }
 import ./fitting { Fitting }
 import ./postures { Joint, Onset }
@@ -10,6 +11,7 @@ live store = storage.slot("fitting", Fitting())
 
 pub live current = @store.value
 pub live fitted = fit(@current.body, @current.trials)
+pub live suggestion = advice.suggest(@current)
 pub live is_unreadable = @store.is_unreadable
 
 pub fn measure(body: Body) { @store.change(it => it.body = body) }

@@ -6,6 +6,7 @@ import ./props { Prop, Stock, most_of_one_prop, most_sink }
 import ./scene { Piece, span }
 import ./session
 import ./slider { LengthSlider }
+import ./steps { Onward }
 import ./outlines
 
 pub view ShelfStep() {
@@ -22,6 +23,7 @@ pub view ShelfStep() {
     >
       "Back to the usual shelf"
     </button>
+    <span class="end"><Onward to={:sit}>"Next: try a seat"</Onward></span>
   </div>
 }
 

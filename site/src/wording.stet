@@ -1,0 +1,123 @@
+// Puts setups and suggestions into words.
+import ./advice { Reason, Suggestion }
+import ./fitting { Fitting }
+import ./lengths { centimeters }
+import ./postures { Family, Posture }
+import ./props { Prop }
+import ./setups { Setup, beyond }
+import ./trials { Symptom, heights }
+
+pub table invitation(posture: Posture) -> Str {
+  :burmese      => "Sit Burmese style"
+  :cross_legged => "Sit cross-legged"
+  :astride      => "Kneel astride the cushions"
+  :bench        => "Kneel on a bench"
+  :chair        => "Sit on a chair"
+}
+
+pub table directions(posture: Posture) -> Str {
+  :burmese      => "Sit on the front third of the seat. Lay one shin on the floor in front of the other, without crossing them."
+  :cross_legged => "Sit on the front third of the seat. Cross your shins loosely, with each foot under the other knee."
+  :astride      => "Kneel with the stack between your feet, and sit back until it takes your weight off your heels."
+  :bench        => "Kneel up, set the bench over your calves, and sit back onto it with your toes pointing behind you."
+  :chair        => "Sit forward of the backrest, with your feet flat and as far apart as your hips."
+}
+
+// What rests on the floor, or on the support.
+pub table lowest_part(family: Family) -> Str {
+  :crossed  => "knee"
+  :kneeling => "ankle"
+  :seated   => "foot"
+}
+
+pub table lowest_parts(family: Family) -> Str {
+  :crossed  => "knees"
+  :kneeling => "ankles"
+  :seated   => "feet"
+}
+
+fn noun(prop: Prop) -> Text { prop.label.lower_ascii() }
+
+pub fn support_place(setup: Setup) -> Text {
+  family = setup.posture.family
+  if setup.supports().size == 2 {
+    "under each {lowest_part(family)}"
+  } else {
+    "under your {lowest_parts(family)}"
+  }
+}
+
+// A setup in one line, as in "Low bench + folded blanket, with a rolled towel under your ankles".
+pub fn summary(setup: Setup) -> Text {
+  var names = setup.seat.map(noun)
+  if setup.seat.first() is some(bottom) { names[0] = bottom.label }
+  stack = names.join(" + ")
+  if setup.support is some(prop) {
+    "{stack}, with a {noun(prop)} {support_place(setup)}"
+  } else {
+    stack
+  }
+}
+
+pub fn headline(next: Suggestion, fitting: Fitting) -> Text {
+  match next.reason {
+    :first_try | :requested | :new_posture => invitation(next.setup.posture)
+    :comfortable => "This one fits"
+    :mends(_) | :eases_ache | :replaces => {
+      last = fitting.trials.last() else panic("a change has to follow a trial")
+      change(last.setup, next.setup)
+    }
+  }
+}
+
+fn change(from: Setup, to: Setup) -> Text {
+  if from.support != to.support { return change_of_support(from, to) }
+  match (beyond(from.seat, to.seat), beyond(to.seat, from.seat)) {
+    ([], [added]) => "Add a {noun(added)} to the seat"
+    ([removed], []) => "Take a {noun(removed)} out of the seat"
+    ([removed], [added]) => "Swap a {noun(removed)} in the seat for a {noun(added)}"
+    else => panic("the setups aren't one change apart")
+  }
+}
+
+fn change_of_support(from: Setup, to: Setup) -> Text {
+  prop = to.support else return "Take away the support {support_place(from)}"
+  "Put a {noun(prop)} {support_place(to)}{if from.support is none { "" } else { " instead" }}"
+}
+
+pub fn explanation(next: Suggestion, fitting: Fitting) -> Text {
+  posture = next.setup.posture
+  match next.reason {
+    :first_try => "For your measurements, this is the likeliest fit on the shelf."
+    :requested => "You asked to try this."
+    :comfortable => "Your {lowest_parts(posture.family)} are down, your back is upright, and nothing is numb or sore."
+    :mends(symptom) => rise(next.setup, fitting) + remedy(symptom, posture.family)
+    :eases_ache => rise(next.setup, fitting) + "This shifts the load from where it ached."
+    :replaces => rise(next.setup, fitting) + "Your last setup can’t be offered any more."
+    :new_posture => why_move(fitting)
+  }
+}
+
+fn rise(setup: Setup, fitting: Fitting) -> Text {
+  last = fitting.trials.last() else return ""
+  difference = heights(setup, fitting.shelf).seat - last.heights.seat
+  if difference == 0 { return "" }
+  "You’ll sit {centimeters(difference.abs())} {if difference > 0 { "higher" } else { "lower" }}. "
+}
+
+table remedy(symptom: Symptom, family: Family) -> Str {
+  :gap      | :crossed  => "Knees that have something to rest on let the hips relax."
+  :gap      | :kneeling => "Filling the hollow takes the stretch off the tops of the feet."
+  :gap      | :seated   => "Feet that reach the floor can carry the weight of the legs."
+  :slump    | _         => "With the hips further above the knees, the pelvis tips forward and the back stands by itself."
+  :numbness | :seated   => "This lifts the thighs off the chair’s edge, where it presses on a nerve."
+  :numbness | _         => "This gives the folded leg more room, so less presses on its nerves."
+}
+
+fn why_move(fitting: Fitting) -> Text {
+  if fitting.trials.last() is some(last) and fitting.objection(last.setup.posture) is not none {
+    "Your last posture is ruled out now, so here is one that isn’t."
+  } else {
+    "A different posture looks more promising than another change of props."
+  }
+}

@@ -1,0 +1,22 @@
+import ./helpers { setup }
+
+test "each kind of change is named by the one thing that differs" {
+  from = setup(:burmese, [:blanket, :firm_cushion])
+  propped = Setup { ..from, support: :block }
+  expect change(from, setup(:burmese, [:blanket, :blanket, :firm_cushion]))
+    == "Add a folded blanket to the seat"
+  expect change(from, setup(:burmese, [:firm_cushion])) == "Take a folded blanket out of the seat"
+  expect change(from, setup(:burmese, [:block, :firm_cushion]))
+    == "Swap a folded blanket in the seat for a cork block"
+  expect change(from, propped) == "Put a cork block under each knee"
+  expect change(propped, Setup { ..from, support: :knee_cushion })
+    == "Put a knee cushion under each knee instead"
+  expect change(propped, from) == "Take away the support under each knee"
+}
+
+test "a summary names every prop" {
+  expect summary(setup(:bench, [:low_bench, :blanket], support: :towel))
+    == "Low bench + folded blanket, with a rolled towel under your ankles"
+  expect summary(setup(:chair, [:chair], support: :block))
+    == "Chair, with a cork block under each foot"
+}
