@@ -2,7 +2,9 @@
 import ./dimension { Dimension }
 import ./lengths { centimeters }
 import ./mannequin { Mannequin }
+import ./marks { Marks }
 import ./outlines { Side, Spot }
+import ./postures { Joint }
 import ./prop_shape { PropShape }
 import ./scene { Scene }
 import ./wording
@@ -15,7 +17,7 @@ fn zoom(scene: Scene) -> F64 {
   min(0.86, 860.0 / (scene.pose.spine.head.y + scene.pose.unit * 1.4))
 }
 
-pub view Drawing(scene: Scene) {
+pub view Drawing(scene: Scene, sore: [Joint] = []) {
   live top = -F64(scene.heights.seat)
 
   <div
@@ -30,8 +32,11 @@ pub view Drawing(scene: Scene) {
         label={centimeters(scene.heights.seat)}
         nudge={Spot { x: -20.0, y: @top / 2.0 - 55.0 }}
       />
+      <Marks scene={scene} side={:side} sore={sore}/>
     </Elevation>
-    <Elevation scene={scene} side={:front}/>
+    <Elevation scene={scene} side={:front}>
+      <Marks scene={scene} side={:front} sore={sore}/>
+    </Elevation>
   </div>
 }
 

@@ -1,7 +1,7 @@
 // All that's known about one sitter. No suggestion is kept here as such: each is worked out afresh,
 // so none can outlive a change to the shelf, a new injury or a report of pain.
 import json { Json }
-import ./figure { Body }
+import ./figure { Body, Figure, fit }
 import ./postures { Injury, Joint, Onset, Posture }
 import ./props { Shelf }
 import ./safety
@@ -62,6 +62,19 @@ pub fn Fitting.record(edit self, setup: Setup, answers: Answers) {
   } else if @kept == setup {
     @kept = none
   }
+}
+
+// The figure as it would be fitted, if this were reported.
+pub fn Fitting.figure_after(self, setup: Setup, answers: Answers) -> Figure {
+  var figure = fit(@body, @trials)
+  figure.learn(Trial { setup, heights: heights(setup, @shelf), answers })
+  figure
+}
+
+// The postures that this report would rule out by itself.
+pub fn Fitting.postures_lost_by(self, setup: Setup, answers: Answers) -> List<Posture> {
+  trial = Trial { setup, heights: heights(setup, @shelf), answers }
+  Posture.all.filter(posture => safety.objection(posture, [], [trial]) is not none)
 }
 
 pub fn Fitting.onset(self, joint: Joint) -> Onset? {

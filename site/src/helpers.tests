@@ -1,3 +1,4 @@
+import test_tabs { BrowserTab }
 import ./postures { Joint, Posture }
 import ./props { Prop, Shelf, Stock }
 import ./setups { Setup }
@@ -25,4 +26,11 @@ pub fn shelf_of(held: [Prop]) -> Shelf {
   }
 
   shelf
+}
+
+// Answers the questions on the page: all is well, apart from the choices that are named.
+pub fn answer(tab: BrowserTab, choices: [Str]) {
+  for choice in ["They rest", "Upright", "Both awake"] { tab.click(choice) }
+  for choice in choices { tab.click(choice) }
+  tab.click("That’s how it felt")
 }

@@ -1,6 +1,7 @@
 // All that one drawing shows: the posed figure, and each prop at its height under the sitter.
 import ./figure { Figure }
 import ./outlines { Side, flatten }
+import ./points { Point }
 import ./pose { Pose }
 import ./props { Prop, Shelf }
 import ./setups { Setup }
@@ -66,16 +67,19 @@ pub fn Scene.seat_pieces(self, side: Side) -> List<Piece> {
   pieces
 }
 
-pub fn Scene.support_pieces(self, side: Side) -> List<Piece> {
-  prop = @setup.support else return []
+// The part of the leg that should rest on the floor, or on a support.
+pub fn Scene.resting_point(self) -> Point {
   leg = @pose.near_leg
-  under = match @setup.posture.family {
+  match @setup.posture.family {
     :crossed => leg.knee
     :kneeling => leg.ankle
     :seated => leg.ankle.toward(leg.toe, 0.4)
   }
+}
 
-  x = flatten(under, side).x
+pub fn Scene.support_pieces(self, side: Side) -> List<Piece> {
+  prop = @setup.support else return []
+  x = flatten(@resting_point(), side).x
   whole = Piece { prop, x, bottom: 0.0, width: span(prop, side), height: @settled(prop) }
   if @setup.supports().size == 1 {
     return [if side == :side { whole } else { Piece { ..whole, x: 0.0 } }]

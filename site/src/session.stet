@@ -6,6 +6,8 @@ import ./figure { Body, fit }
 import ./fitting { Fitting }
 import ./postures { Joint, Onset }
 import ./props { Count, Prop, Shelf, Stock }
+import ./setups { Setup }
+import ./trials { Answers }
 
 live store = storage.slot("fitting", Fitting())
 
@@ -17,6 +19,8 @@ pub live is_unreadable = @store.is_unreadable
 pub fn measure(body: Body) { @store.change(it => it.body = body) }
 
 pub fn set_injury(joint: Joint, onset: Onset?) { @store.change(it => it.set_injury(joint, onset)) }
+
+pub fn report(setup: Setup, answers: Answers) { @store.change(it => it.record(setup, answers)) }
 
 pub fn restock(prop: Prop, stock: Stock) { @store.change(it => it.shelf.set(prop, stock)) }
 

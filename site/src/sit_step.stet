@@ -1,9 +1,11 @@
 // The third step shows one setup at a time, and asks how it felt.
 import ./advice { Suggestion }
 import ./drawing { Drawing }
+import ./questions { Questions }
 import ./recipe { Recipe }
 import ./scene { scene }
 import ./session
+import ./trials { Answers }
 import ./wording
 
 pub view SitStep() {
@@ -11,20 +13,46 @@ pub view SitStep() {
 }
 
 view Sitting(next: Suggestion) {
-  live fitting = session.current
+  var draft = Answers {}
 
-  <div class="spread">
+  live fitting = session.current
+  live occasion = (next.setup, @fitting.trials.size)
+
+  // The figure takes on each answer as soon as it's given.
+  live shown = scene(next.setup, @fitting.shelf, @fitting.figure_after(next.setup, @draft))
+
+  // Answers about one setup must never be sent about the next.
+  task clear_draft {
+    restart on @occasion
+
+    @draft = Answers {}
+  }
+
+  fn send() {
+    session.report(next.setup, @draft)
+    @draft = Answers {}
+    Window.focus("advice")
+  }
+
+  <div class="spread sitting">
+    <div class="advice" id="advice" tabindex="-1">
+      <p class="eyebrow">{next.setup.posture.label}</p>
+      <h2>{wording.headline(next, @fitting)}</h2>
+      <p class="why">{wording.explanation(next, @fitting)}</p>
+    </div>
     <section class="plate">
-      <Drawing scene={scene(next.setup, @fitting.shelf, session.fitted)}/>
+      <Drawing scene={@shown} sore={@draft.places}/>
+      <p class="caption">{wording.directions(next.setup.posture)}</p>
       <Recipe setup={next.setup} shelf={@fitting.shelf}/>
     </section>
-    <section class="stack">
-      <div class="advice" aria-live="polite">
-        <p class="eyebrow">{next.setup.posture.label}</p>
-        <h2>{wording.headline(next, @fitting)}</h2>
-        <p class="why">{wording.explanation(next, @fitting)}</p>
-        <p class="muted">{wording.directions(next.setup.posture)}</p>
-      </div>
-    </section>
+    if next.reason != :comfortable {
+      <Questions
+        key={@occasion}
+        setup={next.setup}
+        fitting={@fitting}
+        draft={edit @draft}
+        on.send={send()}
+      />
+    }
   </div>
 }

@@ -1,0 +1,93 @@
+import test_tabs { BrowserTab, css, open_tab }
+import ./helpers { answer }
+
+with test_tabs
+
+const send = "That’s how it felt"
+
+fn advice(tab: BrowserTab) -> List<Text> { tab.texts(css(".advice > *")) }
+
+test "a slump gets one change, with the new height, and the questions start afresh" {
+  tab = open_tab("/?step=sit")
+  answer(tab, ["It slumps"])
+  expect advice(tab)[1] == "Add a folded blanket to the seat"
+  expect advice(tab)[2].starts_with("You’ll sit 2.8 cm higher. With the hips further above")
+  expect tab.texts(css(".total")) == ["Seat height 16.3 cm 6.4 in"]
+  expect not tab.is_checked("It slumps")
+    and tab.is_disabled(send)
+    and tab.is_focused(css(".advice"))
+}
+
+test "the figure takes on each answer before it's sent" {
+  tab = open_tab("/?step=sit")
+  knee = css("[data-side=side] .knee circle")
+  expect tab.attribute(knee, "cy") == "-53" and tab.count(css(".plumb, .tingle, .hollow")) == 0
+  tab.click("They hover")
+  expect tab.attribute(knee, "cy") == "-73" and tab.count(css(".hollow")) == 2
+  tab.click("It slumps")
+  tab.click("One is numb")
+  expect tab.count(css(".plumb")) == 1 and tab.count(css(".tingle")) == 2
+  tab.click("An ache")
+  tab.click("Hip")
+  expect tab.attribute(css("[data-side=side] .sore"), "cy") == "-221"
+  tab.click("They rest")
+  expect tab.attribute(knee, "cy") == "-53"
+}
+
+test "half an answer can't be sent, unless something hurts" {
+  tab = open_tab("/?step=sit")
+  tab.click("They rest")
+  tab.click("Upright")
+  expect tab.is_disabled(send) and tab.is_visible("Answer the first three to go on.")
+  tab.click("An ache")
+  tab.click(send)
+  expect advice(tab)[1] == "Add a folded blanket to the seat"
+}
+
+test "sharp pain has to be placed, and says first what it will rule out" {
+  tab = open_tab("/?step=sit")
+  tab.click("Sharp pain")
+  expect tab.is_disabled(send)
+  tab.click("Knee")
+  expect tab.texts(css(".consequence"))[0]
+    .ends_with(": Burmese, Kneeling on cushions, Kneeling on a bench.")
+  tab.click(send)
+  tab.reload()
+  expect advice(tab) == [
+    "On a chair",
+    "Sit on a chair",
+    "Your last posture is ruled out now, so here is one that isn’t.",
+  ]
+}
+
+test "sharp pain elsewhere rules out just that posture" {
+  tab = open_tab("/?step=sit")
+  tab.click("Sharp pain")
+  tab.click("Elsewhere")
+  expect tab.texts(css(".consequence"))[0].ends_with(": Burmese.")
+  tab.click(send)
+  expect advice(tab)[1] == "Kneel on a bench"
+}
+
+test "pain that's taken back before sending leaves no trace" {
+  tab = open_tab("/?step=sit")
+  for choice in ["Sharp pain", "Knee", "No pain"] { tab.click(choice) }
+  expect tab.count(css(".sore")) == 0
+  answer(tab, [])
+  expect advice(tab)[1] == "This one fits"
+}
+
+test "a double click reports once" {
+  tab = open_tab("/?step=sit")
+  tab.click("An ache")
+  tab.double_click(send)
+  expect tab.texts(css(".total")) == ["Seat height 16.3 cm 6.4 in"]
+}
+
+test "pain reported in one tab takes the setup, and any half-given answers, from the other" {
+  (first, second) = (open_tab("/?step=sit"), open_tab("/?step=sit"))
+  first.click("It slumps")
+  answer(second, ["An ache"])
+  expect first.texts(css(".total")) == ["Seat height 16.3 cm 6.4 in"]
+  expect not first.is_checked("It slumps")
+}
