@@ -49,7 +49,9 @@ hgroup p { color: var(--muted-foreground); font-size: 1.05rem }
 }
 
 .eyebrow { color: var(--primary-text); font-size: 0.8rem; font-weight: 600; letter-spacing: 0.08em; text-transform: uppercase }
-.advice { display: grid; gap: 0.4rem }
+.advice { display: grid; gap: 0.4rem; outline: none; scroll-margin-top: 1rem }
+.impasse { justify-items: center; gap: 0.8rem; padding: 3rem 1.5rem; text-align: center }
+.impasse p { max-width: 36rem }
 .advice > * { margin: 0 }
 .advice h2 { font-size: 1.7rem; line-height: 1.15 }
 

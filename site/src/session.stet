@@ -3,9 +3,10 @@ import storage
 import widgets/dialog
 import ./advice
 import ./figure { Body, fit }
-import ./fitting { Fitting }
+import ./fitting { Fitting, Request }
 import ./postures { Joint, Onset }
 import ./props { Count, Prop, Shelf, Stock }
+import ./ranking
 import ./setups { Setup }
 import ./trials { Answers }
 
@@ -14,6 +15,7 @@ live store = storage.slot("fitting", Fitting())
 pub live current = @store.value
 pub live fitted = fit(@current.body, @current.trials)
 pub live suggestion = advice.suggest(@current)
+pub live options = ranking.ranked(@current)
 pub live is_unreadable = @store.is_unreadable
 
 pub fn measure(body: Body) { @store.change(it => it.body = body) }
@@ -21,6 +23,8 @@ pub fn measure(body: Body) { @store.change(it => it.body = body) }
 pub fn set_injury(joint: Joint, onset: Onset?) { @store.change(it => it.set_injury(joint, onset)) }
 
 pub fn report(setup: Setup, answers: Answers) { @store.change(it => it.record(setup, answers)) }
+
+pub fn request(wanted: Request) { @store.change(it => it.request = copy wanted) }
 
 pub fn restock(prop: Prop, stock: Stock) { @store.change(it => it.shelf.set(prop, stock)) }
 

@@ -2,5 +2,3 @@
   .sitting { grid-template-rows: auto 1fr; row-gap: 1rem }
   .sitting > .plate { grid-area: 1 / 1 / 3 / 2 }
 }
-
-.advice { outline: none; scroll-margin-top: 1rem }

@@ -1,6 +1,8 @@
 // The third step shows one setup at a time, and asks how it felt.
 import ./advice { Suggestion }
 import ./drawing { Drawing }
+import ./impasse { Impasse }
+import ./posture_table { PostureTable }
 import ./questions { Questions }
 import ./recipe { Recipe }
 import ./scene { scene }
@@ -9,7 +11,8 @@ import ./trials { Answers }
 import ./wording
 
 pub view SitStep() {
-  if session.suggestion is some(next) { <Sitting next={next}/> }
+  if session.suggestion is some(next) { <Sitting next={next}/> } else { <Impasse/> }
+  <PostureTable/>
 }
 
 view Sitting(next: Suggestion) {

@@ -1,0 +1,84 @@
+// Every posture, how far it bends each joint, and why any is ruled out.
+import fields
+import extra/data_table
+import ./fitting { Fitting }
+import ./postures { Joint, Posture, bend }
+import ./safety { Objection }
+import ./session
+
+data Row { posture: Posture, ankle: Int, knee: Int, hip: Int, back: Int }
+Row is fields.Fields
+
+const rows: List<Row> = Posture.all.map(posture => Row {
+  posture,
+  ankle: bend(posture, :ankle),
+  knee: bend(posture, :knee),
+  hip: bend(posture, :hip),
+  back: bend(posture, :back),
+})
+
+fn columns() -> List<data_table.Column> {
+  [data_table.column("posture", "Posture", sortable: false)]
+    + Joint.all.map(joint => data_table.column(joint.name, joint.label, sortable: false))
+    + [data_table.column("standing", "For you", sortable: false, has_data: false)]
+}
+
+pub view PostureTable() {
+  live table = data_table.table(rows, row => row.posture.name, columns())
+
+  <section class="stack postures">
+    <hgroup>
+      <h2>"How far each posture bends you"</h2>
+      <p>"An injury or a sharp pain rules out every posture that bends that joint as far."</p>
+    </hgroup>
+    <data_table.Table table={@table} label="Postures">
+      view cell(row, field) {
+        if Joint.from_name(field) is some(joint) {
+          <Bend posture={row.posture} joint={joint} fitting={session.current}/>
+        } else if field == "posture" {
+          <b>{row.posture.label}</b>
+        } else {
+          <Standing posture={row.posture}/>
+        }
+      }
+    </data_table.Table>
+  </section>
+}
+
+view Bend(posture: Posture, joint: Joint, fitting: Fitting) {
+  live deepest = Posture.all.map(it => bend(it, joint)).max() else 1
+  live is_too_far =
+    safety.objection_at(joint, posture, fitting.injuries, fitting.trials) is not none
+
+  <span class="bend" class.too-far={@is_too_far}>
+    <span class="degrees">"{bend(posture, joint)}°"</span>
+    <span class="track"><span style.width="{bend(posture, joint) * 100 / @deepest}%"></span></span>
+  </span>
+}
+
+view Standing(posture: Posture) {
+  fn ask() {
+    session.request(:posture(posture))
+    Window.focus("advice")
+  }
+
+  <span class="standing">
+    if session.current.objection(posture) is some(objection) {
+      <span class="status danger">"Ruled out by {cause(objection)}"</span>
+    } else if session.suggestion?.setup.posture == posture {
+      <span class="status primary">"Shown above"</span>
+    } else if session.options.any(option => option.setup.posture == posture) {
+      <button class="small" aria-label="Try {posture.label}" on.click={ask()}>"Try this"</button>
+    } else {
+      <span class="status">"Nothing suitable on the shelf"</span>
+    }
+  </span>
+}
+
+fn cause(objection: Objection) -> Text {
+  match objection {
+    :injured(joint) => "your {joint.noun} injury"
+    :sharp_pain(joint) => "sharp {joint.noun} pain"
+    :sharp_pain_elsewhere => "sharp pain"
+  }
+}
