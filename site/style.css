@@ -74,3 +74,9 @@ hgroup p { color: var(--muted-foreground); font-size: 1.05rem }
 [data-prop="soft_cushion"] { --cloth: #8e4668 }
 [data-prop="knee_cushion"] { --cloth: #3f8c8c }
 [data-prop="towel"] { --cloth: #d9806a }
+
+@media print {
+  html, body { background: none }
+  .page { padding: 0; print-color-adjust: exact }
+  .screen-only { display: none !important }
+}

@@ -36,7 +36,7 @@ pub fn suggest(fitting: Fitting) -> Suggestion? {
   }
 
   options = ranked(fitting)
-  if fitting.request is some(request) and grant(request, options) is some(setup) {
+  if fitting.request is some(request) and grant(request, options, fitting) is some(setup) {
     return Suggestion { setup, reason: :requested }
   }
 
@@ -51,14 +51,11 @@ pub fn suggest(fitting: Fitting) -> Suggestion? {
   choose_step(steps, last, fitting)
 }
 
-fn grant(request: Request, options: [Option]) -> Setup? {
-  claim if result is some(setup) {
-    any option in options { option.setup == setup }
-  }
-
+// A particular setup only has to be safe, so that the sitter can always say that their seat hurts.
+fn grant(request: Request, options: [Option], fitting: Fitting) -> Setup? {
   match request {
     :posture(posture) => options.first_where(option => option.setup.posture == posture)?.setup
-    :setup(setup) => options.first_where(option => option.setup == setup)?.setup
+    :setup(setup) => if fitting.may_offer(setup) { setup } else { none }
   }
 }
 

@@ -1,5 +1,6 @@
 import widgets/dialog
 import ./legs_step { LegsStep }
+import ./seat_step { SeatStep }
 import ./shelf_step { ShelfStep }
 import ./sit_step { SitStep }
 import ./steps { StepList }
@@ -19,6 +20,7 @@ view Page() {
         :legs => <LegsStep/>
         :shelf => <ShelfStep/>
         :sit => <SitStep/>
+        :seat => <SeatStep/>
       }
     </main>
     <dialog.ConfirmDialog/>

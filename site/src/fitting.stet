@@ -77,6 +77,11 @@ pub fn Fitting.postures_lost_by(self, setup: Setup, answers: Answers) -> List<Po
   Posture.all.filter(posture => safety.objection(posture, [], [trial]) is not none)
 }
 
+// Whether an injury or a sharp pain in this joint rules anything out.
+pub fn Fitting.is_sparing(self, joint: Joint) -> Bool {
+  Posture.all.any(posture => safety.objection_at(joint, posture, @injuries, @trials) is not none)
+}
+
 pub fn Fitting.onset(self, joint: Joint) -> Onset? {
   @injuries.first_where(injury => injury.joint == joint)?.onset
 }

@@ -8,6 +8,7 @@ import ./postures { Joint, Onset }
 import ./props { Count, Prop, Shelf, Stock }
 import ./ranking
 import ./setups { Setup }
+import ./steps
 import ./trials { Answers }
 
 live store = storage.slot("fitting", Fitting())
@@ -25,6 +26,16 @@ pub fn set_injury(joint: Joint, onset: Onset?) { @store.change(it => it.set_inju
 pub fn report(setup: Setup, answers: Answers) { @store.change(it => it.record(setup, answers)) }
 
 pub fn request(wanted: Request) { @store.change(it => it.request = copy wanted) }
+
+pub fn sit_on(setup: Setup) {
+  request(:setup(setup))
+  steps.go_to(:sit)
+}
+
+pub fn keep(setup: Setup) {
+  @store.change(it => it.kept = copy setup)
+  steps.go_to(:seat)
+}
 
 pub fn restock(prop: Prop, stock: Stock) { @store.change(it => it.shelf.set(prop, stock)) }
 

@@ -7,6 +7,8 @@ import ./questions { Questions }
 import ./recipe { Recipe }
 import ./scene { scene }
 import ./session
+import ./setups { Setup }
+import ./steps { Onward }
 import ./trials { Answers }
 import ./wording
 
@@ -48,7 +50,9 @@ view Sitting(next: Suggestion) {
       <p class="caption">{wording.directions(next.setup.posture)}</p>
       <Recipe setup={next.setup} shelf={@fitting.shelf}/>
     </section>
-    if next.reason != :comfortable {
+    if next.reason == :comfortable {
+      <Settled setup={next.setup}/>
+    } else {
       <Questions
         key={@occasion}
         setup={next.setup}
@@ -57,5 +61,15 @@ view Sitting(next: Suggestion) {
         on.send={send()}
       />
     }
+  </div>
+}
+
+view Settled(setup: Setup) {
+  <div class="row">
+    if session.current.seat() is not none { <Onward to={:seat}>"See your seat"</Onward> }
+    if session.current.seat() != setup {
+      <button on.click={session.keep(setup)}>"Make this my everyday seat"</button>
+    }
+    <button on.click={session.sit_on(setup)}>"It feels different now"</button>
   </div>
 }

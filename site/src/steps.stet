@@ -6,9 +6,14 @@ pub table Step | label: Str  | heading: Str                         | lead: Str 
   legs         | "Your legs" | "Sitting still doesn’t have to hurt" | "Give three measurements, and we’ll fit a seat to you from what’s on the shelf."
   shelf        | "The shelf" | "What’s on the shelf?"               | "Count what’s free to use. Nothing else will be suggested."
   sit          | "Try it"    | "Sit for a few minutes"              | "Then say how your body rests. We’ll change one thing at a time."
+  seat         | "Your seat" | "Your seat"                          | "Build it from the floor up. Heights are as they’ll be with you sitting on them."
 }
 
 pub live current = Step.from_name(router.query("step") else "") else Step.legs
+
+pub fn go_to(step: Step) {
+  if step != @current { router.push("?step={step.name}") }
+}
 
 pub view StepList() {
   <nav aria-label="Steps">

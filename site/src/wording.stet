@@ -5,7 +5,7 @@ import ./lengths { centimeters }
 import ./postures { Family, Posture }
 import ./props { Prop }
 import ./setups { Setup, beyond }
-import ./trials { Symptom, heights }
+import ./trials { Symptom, Trial, heights }
 
 pub table invitation(posture: Posture) -> Str {
   :burmese      => "Sit Burmese style"
@@ -119,5 +119,34 @@ fn why_move(fitting: Fitting) -> Text {
     "Your last posture is ruled out now, so here is one that isn’t."
   } else {
     "A different posture looks more promising than another change of props."
+  }
+}
+
+// What the sitter said about a trial, as in "knees hovered and back slumped".
+pub fn verdict(trial: Trial) -> Text {
+  answers = trial.answers
+  var complaints = answers.symptoms().map(symptom => complaint(symptom, trial.setup.posture.family))
+  if answers.pain != :painless {
+    pain = if answers.pain == :sharp { "sharp pain" } else { "an ache" }
+    places = answers.places.map(joint => joint.noun)
+    complaints.push(if places.is_empty() { pain } else { "{pain} in the {listed(places)}" })
+  }
+
+  if complaints.is_empty() { "comfortable" } else { listed(complaints.map(it => it[..])) }
+}
+
+fn complaint(symptom: Symptom, family: Family) -> Text {
+  match symptom {
+    :gap => "{lowest_parts(family)} hovered"
+    :slump => "back slumped"
+    :numbness => "a foot went numb"
+  }
+}
+
+pub fn listed(items: [Str]) -> Text {
+  match items {
+    [] => ""
+    [only] => only
+    else => "{items[..items.size - 1].join(", ")} and {items[items.size - 1]}"
   }
 }

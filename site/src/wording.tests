@@ -1,4 +1,5 @@
-import ./helpers { setup }
+import ./helpers { setup, trial }
+import ./trials { Answers }
 
 test "each kind of change is named by the one thing that differs" {
   from = setup(:burmese, [:blanket, :firm_cushion])
@@ -19,4 +20,10 @@ test "a summary names every prop" {
     == "Low bench + folded blanket, with a rolled towel under your ankles"
   expect summary(setup(:chair, [:chair], support: :block))
     == "Chair, with a cork block under each foot"
+}
+
+test "a verdict gives every complaint" {
+  answers = Answers { has_gap: true, is_numb: true, pain: :ache, places: [:knee, :back] }
+  expect verdict(trial(setup(:chair, [:chair]), answers))
+    == "feet hovered, a foot went numb and an ache in the knee and lower back"
 }

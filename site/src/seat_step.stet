@@ -1,0 +1,103 @@
+// The last step is a card to take away, with the sitter's seat and another for long days.
+import icons { Icon }
+import ./advice
+import ./drawing { Drawing }
+import ./fitting { Fitting }
+import ./lengths { centimeters }
+import ./postures { Joint }
+import ./recipe { Recipe }
+import ./scene { scene }
+import ./session
+import ./setups { Setup }
+import ./steps { Onward }
+import ./wording
+
+pub view SeatStep() {
+  if session.current.seat() is some(seat) {
+    <Card seat={seat} fitting={session.current}/>
+  } else {
+    <section class="plate advice impasse">
+      if session.current.kept is none {
+        <h2>"No seat yet"</h2>
+        <p>"Once a setup feels comfortable, it will be drawn here for you to take away."</p>
+      } else {
+        <h2>"Your seat can’t be offered any more"</h2>
+        <p>"One of its props has left the shelf, or pain or an injury has ruled it out."</p>
+      }
+      <Onward to={:sit}>"Try a seat"</Onward>
+    </section>
+  }
+}
+
+view Card(seat: Setup, fitting: Fitting) {
+  live alternative = advice.for_long_days(fitting, seat)
+
+  <div class="seats">
+    <Arrangement title="For every day" setup={seat} fitting={fitting}/>
+    if @alternative is some(other) {
+      <Arrangement title="For long days" setup={other} fitting={fitting}/>
+    } else {
+      <section class="plate advice impasse">
+        <p class="eyebrow">"For long days"</p>
+        <h2>"Stand and walk between sittings"</h2>
+        <p>"This shelf has no second seat that’s open to you."</p>
+      </section>
+    }
+  </div>
+  <div class="notes">
+    <p>
+      <b>"On a long day, change over before you need to. "</b>
+      "If a foot goes numb, wait for it to wake before you stand."
+    </p>
+    if @alternative is some(other) and not fitting.shelf.can_supply(seat.props() + other.props()) {
+      <p>"The two seats share a prop, so take one apart to build the other."</p>
+    }
+    <p class="fitted-to">{fitted_to(fitting)}</p>
+    <button class="primary screen-only" on.click={Window.print()}>
+      <Icon name={icons.printer}/>"Print or save this card"
+    </button>
+  </div>
+}
+
+view Arrangement(title: Str, setup: Setup, fitting: Fitting) {
+  live tried = fitting.trial_of(setup)
+
+  // What the sitter said about this very setup outranks what the figure has learned since.
+  live figure = if @tried is some(trial) {
+    fitting.figure_after(setup, trial.answers)
+  } else {
+    session.fitted
+  }
+
+  <section class="plate arrangement">
+    <div class="advice">
+      <p class="eyebrow">{title}</p>
+      <h2>{setup.posture.label}</h2>
+    </div>
+    <Drawing scene={scene(setup, fitting.shelf, @figure)}/>
+    <p class="caption">{wording.directions(setup.posture)}</p>
+    <Recipe setup={setup} shelf={fitting.shelf}/>
+    <div class="row outcome">
+      if @tried is some(trial) {
+        <span class="verdict">"When you tried it: {wording.verdict(trial)}."</span>
+      } else {
+        <span class="verdict">"You haven’t tried this one yet."</span>
+      }
+      <button
+        class="small end screen-only"
+        aria-label="Try the seat {title.lower_ascii()}"
+        on.click={session.sit_on(setup)}
+      >
+        if @tried is none { "Try it" } else { "Try it again" }
+      </button>
+    </div>
+  </section>
+}
+
+fn fitted_to(fitting: Fitting) -> Text {
+  body = fitting.body
+  sizes = "Fitted to a {centimeters(body.thigh)} thigh, a {centimeters(body.shin)} shin"
+    + " and a knee lift of {centimeters(body.knee_lift)}."
+  spared = Joint.all.filter(joint => fitting.is_sparing(joint)).map(joint => joint.noun)
+  if spared.is_empty() { sizes } else { "{sizes} Go gently with your {wording.listed(spared)}." }
+}

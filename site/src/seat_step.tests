@@ -1,0 +1,115 @@
+import test_tabs { BrowserTab, css, open_tab }
+import ./helpers { answer }
+
+with test_tabs
+
+fn seated() -> BrowserTab {
+  tab = open_tab("/?step=sit")
+  answer(tab, ["It slumps"])
+  answer(tab, [])
+  tab.click("See your seat")
+  tab
+}
+
+fn postures(tab: BrowserTab) -> List<Text> { tab.texts(css(".arrangement h2")) }
+
+test "there's no card until a seat is found" {
+  tab = open_tab("/?step=seat")
+  expect tab.is_visible("No seat yet")
+  tab.click("Try a seat")
+  expect tab.is_visible("Sit Burmese style")
+}
+
+test "the card has the seat that was comfortable, and a different one for long days" {
+  tab = seated()
+  tab.reload()
+  expect postures(tab) == ["Burmese", "Kneeling on a bench"]
+  expect tab.texts(css(".recipe li")) == [
+    "Folded blanket 4 cm, sinks to 2.8 cm",
+    "Firm round cushion 15 cm, sinks to 13.5 cm",
+    "Low bench 16 cm",
+  ]
+  expect tab.texts(css(".dimension")) == ["16.3 cm", "16 cm"]
+  expect tab.texts(css(".verdict"))
+    == ["When you tried it: comfortable.", "You haven’t tried this one yet."]
+  expect tab.texts(css(".fitted-to"))
+    == ["Fitted to a 43 cm thigh, a 49 cm shin and a knee lift of 14 cm."]
+}
+
+test "a comfortable alternative stays the alternative, unless it's made the everyday seat" {
+  tab = seated()
+  tab.click("Try the seat for long days")
+  answer(tab, [])
+  tab.click("See your seat")
+  expect postures(tab) == ["Burmese", "Kneeling on a bench"]
+  tab.back()
+  tab.click("Make this my everyday seat")
+  expect postures(tab) == ["Kneeling on a bench", "Burmese"]
+  expect tab.texts(css(".dimension")) == ["16 cm", "16.3 cm"]
+}
+
+test "sharp pain in the alternative takes away a seat that bends the joint as far" {
+  tab = seated()
+  tab.click("Try the seat for long days")
+  answer(tab, ["Sharp pain", "Knee"])
+  tab.visit("/?step=seat")
+  expect tab.is_visible("Your seat can’t be offered any more") and postures(tab) == []
+}
+
+test "a seat that turns out to hurt leaves the card" {
+  tab = seated()
+  tab.click("Try the seat for every day")
+  answer(tab, ["An ache", "Hip"])
+  tab.visit("/?step=seat")
+  expect tab.is_visible("No seat yet")
+}
+
+test "a seat can still be reported on after the measurements have changed" {
+  tab = seated()
+  tab.visit("/")
+  tab.type("Thigh", "300")
+  tab.type("Knee lift", "0")
+  tab.visit("/?step=sit")
+  tab.click("Try On a chair")
+  answer(tab, ["It slumps"])
+  tab.visit("/?step=seat")
+  tab.click("Try the seat for every day")
+  expect tab.texts(css(".total")) == ["Seat height 16.3 cm 6.4 in"]
+}
+
+test "a seat that stops feeling right can be answered for again" {
+  tab = open_tab("/?step=sit")
+  answer(tab, [])
+  tab.click("It feels different now")
+  answer(tab, ["One is numb"])
+  expect tab.texts(css(".advice h2")) == ["Add a folded blanket to the seat"]
+}
+
+test "the card names a hurt joint, and says when there's no second seat" {
+  tab = open_tab("/")
+  tab.type("Knee injury", "Hurts past a right angle")
+  tab.visit("/?step=shelf")
+  for prop in ["Folded blanket", "Flat cushion", "Cork block"] {
+    for _ in 0..2 { tab.click("One fewer {prop}") }
+  }
+
+  tab.click("One fewer Firm round cushion")
+  tab.click("Next: try a seat")
+  answer(tab, [])
+  tab.click("See your seat")
+  expect postures(tab) == ["On a chair"] and tab.is_visible("Stand and walk between sittings")
+  expect tab.texts(css(".fitted-to"))[0].ends_with(" Go gently with your knee.")
+}
+
+test "the card says when the two seats can't both be built at once" {
+  sharing = "The two seats share a prop, so take one apart to build the other."
+  tab = seated()
+  expect not tab.is_visible(sharing)
+  tab.visit("/?step=shelf")
+  for prop in ["Low bench", "High bench", "Chair", "Soft round cushion"] {
+    tab.click("One fewer {prop}")
+  }
+
+  tab.visit("/?step=seat")
+  expect postures(tab) == ["Burmese", "Kneeling on cushions"] and tab.is_visible(sharing)
+}
