@@ -1,4 +1,5 @@
 // What the sitter is told when there's nothing to suggest.
+import ./advice
 import ./postures { Posture }
 import ./session
 
@@ -20,7 +21,10 @@ pub view Impasse() {
       </p>
     } else {
       <h2>"No single change is left to try"</h2>
-      <p>"You can keep one of your painless tries, or start afresh in a posture from the table."</p>
+      <p>"You can still start afresh, by choosing a posture from the table below."</p>
+      if advice.closest_so_far(@fitting) is some(setup) {
+        <button class="primary" on.click={session.keep(setup)}>"Keep the closest so far"</button>
+      }
     }
   </section>
 }

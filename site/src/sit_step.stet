@@ -1,5 +1,6 @@
 // The third step shows one setup at a time, and asks how it felt.
 import ./advice { Suggestion }
+import ./diary { Diary }
 import ./drawing { Drawing }
 import ./impasse { Impasse }
 import ./posture_table { PostureTable }
@@ -14,6 +15,7 @@ import ./wording
 
 pub view SitStep() {
   if session.suggestion is some(next) { <Sitting next={next}/> } else { <Impasse/> }
+  <Diary fitting={session.current}/>
   <PostureTable/>
 }
 

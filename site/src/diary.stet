@@ -1,0 +1,65 @@
+// The sittings so far, newest first. One that didn't hurt can be tried again, or kept as it is.
+import ./drawing { Elevation }
+import ./figure { fit }
+import ./fitting { Fitting }
+import ./lengths { centimeters }
+import ./scene { scene }
+import ./session
+import ./wording
+
+pub view Diary(fitting: Fitting) {
+  if not fitting.trials.is_empty() {
+    <section class="stack diary">
+      <h2>"What you’ve tried"</h2>
+      <ol reversed>
+        for index in reverse 0..fitting.trials.size { <Entry fitting={fitting} index={index}/> }
+      </ol>
+    </section>
+  }
+}
+
+view Entry(fitting: Fitting, index: Int) {
+  trial = fitting.trials.get(index) else return
+  number = index + 1
+
+  <li class="plate entry" class.hurt={trial.answers.pain != :painless}>
+    <div class="sketch">
+      <Elevation
+        scene={scene(trial.setup, fitting.shelf, fit(fitting.body, fitting.trials[..number]))}
+        side={:side}
+      />
+    </div>
+    <div class="words">
+      <h3>"{number}. {trial.setup.posture.label}, {centimeters(trial.heights.seat)}"</h3>
+      <p class="muted">{wording.summary(trial.setup)}</p>
+      <p class="felt">{wording.verdict(trial)}</p>
+      if not fitting.may_offer(trial.setup) {
+        <small class="fate">
+          if trial.answers.pain == :painless {
+            "Not open to you now"
+          } else {
+            "Won’t be offered again"
+          }
+        </small>
+      } else if fitting.seat() == trial.setup {
+        <small class="fate">"Your seat"</small>
+      } else {
+        <div class="row">
+          <button class="small" aria-label="Keep try {number}" on.click={session.keep(trial.setup)}>
+            "Keep it"
+          </button>
+          <button
+            class="small ghost"
+            aria-label="Repeat try {number}"
+            on.click={
+              session.sit_on(trial.setup)
+              Window.focus("advice")
+            }
+          >
+            "Try it again"
+          </button>
+        </div>
+      }
+    </div>
+  </li>
+}
