@@ -24,6 +24,7 @@ h3 { font-size: 1.15rem }
 
 .page { max-width: 76rem; margin: 0 auto; padding: 0 clamp(1rem, 3vw, 2rem) 2rem }
 .page > main { display: grid; grid-template-columns: minmax(0, 1fr); gap: 1.4rem; padding: 1.4rem 0 0 }
+.page > footer { margin-top: 2.5rem; padding-top: 1rem; border-top: 1px solid var(--border); color: var(--muted-foreground); font-size: 0.85rem }
 hgroup p { color: var(--muted-foreground); font-size: 1.05rem }
 
 .masthead {

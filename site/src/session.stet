@@ -11,13 +11,14 @@ import ./setups { Setup }
 import ./steps
 import ./trials { Answers }
 
-live store = storage.slot("fitting", Fitting())
+live store = storage.slot("fitting", Fitting(), shows_notice: false)
 
 pub live current = @store.value
 pub live fitted = fit(@current.body, @current.trials)
 pub live suggestion = advice.suggest(@current)
 pub live options = ranking.ranked(@current)
 pub live is_unreadable = @store.is_unreadable
+pub live has_save_failed = @store.has_failed
 
 pub fn measure(body: Body) { @store.change(it => it.body = body) }
 
@@ -57,5 +58,21 @@ pub action reset_shelf() {
     accept: "Reset the shelf",
   ) {
     @store.change(it => it.shelf = Shelf())
+  }
+}
+
+// The shelf belongs to the hall, so it stays for the next person.
+pub action start_over() {
+  skip if running
+
+  detail = "This forgets the measurements, the injuries and every report of pain. The shelf stays as it is."
+  if await dialog.confirm(
+    "Fit someone else?",
+    detail: detail,
+    accept: "Start afresh",
+    is_destructive: true,
+  ) {
+    @store.change(it => it = Fitting(shelf: it.shelf))
+    steps.go_to(:legs)
   }
 }

@@ -1,0 +1,75 @@
+import test_tabs { BrowserTab, css, open_tab, role }
+import ./helpers { answer }
+
+with test_tabs
+
+fn seat_height(tab: BrowserTab) -> List<Text> { tab.texts(css(".dimension")) }
+
+test "a new sitter starts afresh with the same shelf, but only after a question" {
+  tab = open_tab("/")
+  tab.type("Ankle injury", "Hurts fully pointed")
+  tab.click("Next: the shelf")
+  tab.click("One fewer High bench")
+  tab.click("Next: try a seat")
+  answer(tab, ["An ache"])
+  tab.click("New sitter")
+  tab.click("Cancel")
+  expect tab.count(css(".entry")) == 1
+  tab.click("New sitter")
+  tab.click("Start afresh")
+  expect tab.value("Ankle injury") == ""
+  tab.click("Next: the shelf")
+  expect tab.texts(css(".is-gone h2")) == ["High bench"]
+  tab.click("Next: try a seat")
+  expect tab.count(css(".entry")) == 0 and seat_height(tab) == ["13.5 cm"]
+}
+
+test "pain still counts when the browser can't save it, and the sitter is told" {
+  tab = open_tab("/?step=sit")
+  expect tab.count(role(:alert)) == 0
+  tab.set_storage_full(true)
+  answer(tab, ["Sharp pain", "Knee"])
+  answer(tab, ["It slumps"])
+  expect tab.count(css(".entry")) == 2 and tab.count(css(".too-far")) == 3
+  expect tab.has_text(role(:alert), "couldn’t save your answers")
+}
+
+test "a saved fitting that can't be read isn't passed over in silence" {
+  tab = open_tab("/")
+  tab.store(:local, "fitting", `{"body":{"thigh":-1}}`)
+  tab.reload()
+  expect tab.has_text(role(:alert), "couldn’t be read") and tab.value("Thigh") == "430"
+}
+
+test "two tabs that take turns lose none of each other's changes" {
+  (legs, sitting) = (open_tab("/"), open_tab("/?step=sit"))
+  answer(sitting, ["An ache"])
+  legs.type("Knee injury", "Hurts past a right angle")
+  expect seat_height(sitting) == ["45 cm"]
+  legs.type("Knee injury", "No injury")
+  expect seat_height(sitting) == ["16.3 cm"]
+}
+
+test "no clicking about makes the page fail" {
+  set_time_limit(120s)
+  tab = open_tab(each("/", "/?step=shelf", "/?step=sit"))
+  tab.run_random_steps(60)
+}
+
+test "every step fits a small phone, and starts at its top" {
+  set_time_limit(120s)
+  tab = open_tab("/")
+  tab.resize(340, 640)
+  for link in ["Next: the shelf", "Next: try a seat"] {
+    expect not tab.overflows_horizontally(css("html"))
+    tab.click(link)
+    expect tab.bounding_box(css("h1")).y >= 0.0
+  }
+
+  answer(tab, ["It slumps", "An ache", "Lower back"])
+  expect tab.bounding_box(css(".sitting .advice")).y >= 0.0
+  answer(tab, [])
+  expect not tab.overflows_horizontally(css("html"))
+  tab.click("See your seat")
+  expect not tab.overflows_horizontally(css("html"))
+}
