@@ -26,7 +26,7 @@ pub fn suggest(fitting: Fitting) -> Suggestion? {
 
   // Unless the sitter asks for something else, they stay where they are or change one thing.
   claim if result is some(next)
-      and fitting.request is none
+      and next.reason != :requested
       and fitting.trials.last() is some(last) {
     if next.reason == :comfortable {
       next.setup == last.setup and last.answers.is_comfortable()
@@ -34,6 +34,8 @@ pub fn suggest(fitting: Fitting) -> Suggestion? {
       is_one_change(last.setup, next.setup)
     }
   }
+
+  claim if result?.reason == :requested { fitting.request is not none }
 
   options = ranked(fitting)
   if fitting.request is some(request) and grant(request, options, fitting) is some(setup) {
@@ -61,7 +63,7 @@ fn grant(request: Request, options: [Option], fitting: Fitting) -> Setup? {
 
 fn choose_step(steps: [Option], last: Trial, fitting: Fitting) -> Suggestion? {
   claim if result is some(next) {
-    next.reason != :comfortable and any step in steps { step.setup == next.setup }
+    next.reason is not :comfortable | :requested and any step in steps { step.setup == next.setup }
   }
 
   figure = fit(fitting.body, fitting.trials)
@@ -88,7 +90,7 @@ fn is_worth_moving_to(step: Option, last: Trial, figure: Figure, trials: [Trial]
 
 // What a change of props would do for the last complaint, if anything.
 fn benefit(step: Option, last: Trial, figure: Figure) -> Reason? {
-  claim result != some(:comfortable)
+  claim result is not some(:comfortable | :requested)
 
   posture = last.setup.posture
   if step.setup.posture != posture { return none }

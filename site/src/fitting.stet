@@ -24,7 +24,7 @@ pub type Fitting {
 
 pub Fitting is Json
 
-pub fn Fitting.new(shelf: Shelf = Shelf()) -> Fitting { Fitting { shelf } }
+pub fn Fitting.new(take shelf: Shelf = Shelf()) -> Fitting { Fitting { shelf } }
 
 pub spec fn Fitting.is_safe(self, setup: Setup) -> Bool {
   safety.is_safe(setup, @shelf, @injuries, @trials)
@@ -73,8 +73,8 @@ pub fn Fitting.figure_after(self, setup: Setup, answers: Answers) -> Figure {
 
 // The postures that this report would rule out by itself.
 pub fn Fitting.postures_lost_by(self, setup: Setup, answers: Answers) -> List<Posture> {
-  trial = Trial { setup, heights: heights(setup, @shelf), answers }
-  Posture.all.filter(posture => safety.objection(posture, [], [trial]) is not none)
+  alone = [Trial { setup, heights: heights(setup, @shelf), answers }]
+  Posture.all.filter(posture => safety.objection(posture, [], alone) is not none)
 }
 
 // Whether an injury or a sharp pain in this joint rules anything out.

@@ -115,6 +115,20 @@ pub proof fn pain_is_final(
   claim not is_safe(hurt.setup, shelf, injuries, earlier + [hurt] + later)
 }
 
+// Sharp pain in a joint goes on protecting it, whatever is reported afterward.
+pub proof fn sharp_pain_is_final(
+  hurt: Trial,
+  joint: Joint,
+  earlier: [Trial],
+  later: [Trial],
+  posture: Posture,
+  injuries: [Injury],
+) {
+  require hurt.answers.pain == :sharp and hurt.answers.places.has(joint)
+  require bend(posture, joint) >= bend(hurt.setup.posture, joint)
+  claim not spares_joints(posture, injuries, earlier + [hurt] + later)
+}
+
 // Someone with a hurt knee or ankle is never asked to kneel or to sit Burmese, however mild it is.
 pub proof fn hurt_legs_are_not_folded(injury: Injury, posture: Posture, trials: [Trial]) {
   require injury.joint is :knee | :ankle
