@@ -42,7 +42,7 @@ hgroup p { color: var(--muted-foreground); font-size: 1.05rem }
 .spread { display: grid; grid-template-columns: minmax(0, 7fr) minmax(0, 5fr); gap: 2.2rem; align-items: start }
 .plate { padding: 1.2rem; border: 1px solid var(--border); border-radius: 18px; background: var(--sheet) }
 .drawing { display: grid; grid-template-columns: 1fr 1fr }
-.caption { margin: 0.8rem 0 0; color: var(--muted-foreground); font-size: 0.92rem; text-align: center }
+.caption { margin: 0.8rem 0 0; color: var(--muted-foreground); font-size: 0.92rem; text-align: center; text-wrap: balance }
 
 @media (max-width: 56rem) {
   .spread { grid-template-columns: minmax(0, 1fr); gap: 1.2rem }

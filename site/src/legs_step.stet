@@ -35,7 +35,7 @@ pub view LegsStep() {
       />
       <LengthSlider
         label="Knee lift"
-        hint="Cross-legged on the floor, the space under the higher knee. If that would hurt, just guess."
+        hint="Cross-legged on the floor, the space under the higher knee. If you’re injured or that hurts, just guess."
         millimeters={@body.knee_lift}
         low={0}
         high={340}
@@ -70,12 +70,12 @@ view InjuryField(joint: Joint) {
 // Each is an everyday movement that bends the joint about as far as that onset's limit.
 table felt_when(joint: Joint, onset: Onset) -> Str {
   :ankle | :deep     => "Hurts fully pointed"
-  :ankle | :moderate => "Hurts when turned a little"
-  :ankle | :slight   => "Hurts even flat on the floor"
+  :ankle | :moderate => "Hurts turned a little"
+  :ankle | :slight   => "Hurts even when flat"
   :knee  | :deep     => "Hurts fully folded"
   :knee  | :moderate => "Hurts past a right angle"
   :knee  | :slight   => "Hurts even on a chair"
-  :hip   | :deep     => "Hurts deeply bent or turned out"
+  :hip   | :deep     => "Hurts bent or turned far"
   :hip   | :moderate => "Hurts at a right angle"
   :hip   | :slight   => "Hurts even half bent"
   :back  | :deep     => "Hurts when rounded"

@@ -6,13 +6,19 @@ import ./pose { Arm, Leg, Pose }
 // `children` are the props, which are drawn behind all but the far leg.
 pub view Mannequin(pose: Pose, side: Side, children: view()) {
   live unit = pose.unit
+  live is_kneeling = pose.near_leg.points_back()
 
   if side == :side {
     <g class="far"><LowerLeg leg={pose.far_leg} unit={@unit} side={side}/></g>
     children()
     <Trunk pose={pose} side={side}/>
+    if @is_kneeling {
+      <LowerLeg leg={pose.near_leg} unit={@unit} side={side}/>
+    }
     <Thigh leg={pose.near_leg} unit={@unit} side={side}/>
-    <LowerLeg leg={pose.near_leg} unit={@unit} side={side}/>
+    if not @is_kneeling {
+      <LowerLeg leg={pose.near_leg} unit={@unit} side={side}/>
+    }
     <g class="hip"><Pin at={pose.near_leg.hip} unit={@unit} side={side}/></g>
   } else {
     children()
@@ -20,7 +26,7 @@ pub view Mannequin(pose: Pose, side: Side, children: view()) {
     <Thigh leg={pose.near_leg} unit={@unit} side={side}/>
     <Trunk pose={pose} side={side}/>
     // A kneeler's shins are hidden behind the thighs.
-    if not pose.near_leg.points_back() {
+    if not @is_kneeling {
       <LowerLeg leg={pose.far_leg} unit={@unit} side={side}/>
       <LowerLeg leg={pose.near_leg} unit={@unit} side={side}/>
     }

@@ -34,7 +34,7 @@ pub view MeasuringGuide(body: Body) {
         from={flatten(@on_chair.pose.near_leg.hip, :side)}
         to={@knee}
         label={centimeters(body.thigh)}
-        nudge={Spot { x: 0.0, y: 0.0 }}
+        nudge={Spot { x: -20.0, y: -42.0 }}
       />
       <Dimension
         from={Spot { x: @knee.x + 90.0, y: @knee.y }}

@@ -15,8 +15,11 @@ pub fn Spot.pair(self) -> Text { "{@x.to_fixed(1)} {@y.to_fixed(1)}" }
 
 // A bone with a round end at each joint. The path always has the same commands, so that a browser
 // can glide from one pose to the next.
-pub fn limb(from: Spot, from_radius: F64, to: Spot, to_radius: F64) -> Text {
+pub fn limb(from: Spot, from_radius: F64, to: Spot, far_radius: F64) -> Text {
   along = to - from
+
+  // Seen end on, a bone's thick end hides its thin one.
+  to_radius = max(far_radius, from_radius - along.x.hypot(along.y) * 0.3)
   heading = along.y.atan2(along.x)
   ahead = Spot { x: heading.cos(), y: heading.sin() }
   across = Spot { x: -ahead.y, y: ahead.x }

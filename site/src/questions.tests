@@ -54,7 +54,7 @@ test "sharp pain has to be placed, and says first what it will rule out" {
   tab.click(send)
   tab.reload()
   expect advice(tab) == [
-    "On a chair",
+    "Try 2 · On a chair",
     "Sit on a chair",
     "Your last posture is ruled out now, so here is one that isn’t.",
   ]

@@ -21,3 +21,5 @@ h2 { margin: 0; font-size: 1.1rem; letter-spacing: 0 }
 output { width: 1.2rem; font-weight: 600; text-align: center }
 details { margin: 0; padding: 0 0.9rem; border: 0; font-size: 0.9rem }
 summary { padding: 0.2rem 0; color: var(--muted-foreground); font-weight: 400 }
+
+@media (max-width: 40rem) { .shelved > svg { height: 4.2rem } }

@@ -23,6 +23,7 @@ view Sitting(next: Suggestion) {
   var draft = Answers {}
 
   live fitting = session.current
+  live try_number = @fitting.trials.size + Int(next.reason != :comfortable)
   live occasion = (next.setup, @fitting.trials.size)
 
   // The figure takes on each answer as soon as it's given.
@@ -43,7 +44,7 @@ view Sitting(next: Suggestion) {
 
   <div class="spread sitting">
     <div class="advice" id="advice" tabindex="-1">
-      <p class="eyebrow">{next.setup.posture.label}</p>
+      <p class="eyebrow">"Try {@try_number} · {next.setup.posture.label}"</p>
       <h2>{wording.headline(next, @fitting)}</h2>
       <p class="why">{wording.explanation(next, @fitting)}</p>
     </div>

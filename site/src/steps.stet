@@ -5,7 +5,7 @@ import router
 pub table Step | label: Str  | heading: Str                         | lead: Str {
   legs         | "Your legs" | "Sitting still doesn’t have to hurt" | "Give three measurements, and we’ll fit a seat to you from what’s on the shelf."
   shelf        | "The shelf" | "What’s on the shelf?"               | "Count what’s free to use. Nothing else will be suggested."
-  sit          | "Try it"    | "Sit for a few minutes"              | "Then say how your body rests. We’ll change one thing at a time."
+  sit          | "Try it"    | "One change at a time"               | "Give each setup a few minutes, and then say how your body rests."
   seat         | "Your seat" | "Your seat"                          | "Build it from the floor up. Heights are as they’ll be with you sitting on them."
 }
 
@@ -16,7 +16,7 @@ pub fn go_to(step: Step) {
 }
 
 pub view StepList() {
-  <nav aria-label="Steps">
+  <nav class="screen-only" aria-label="Steps">
     for step in Step.all {
       <a href="?step={step.name}" aria-current={if step == @current { "step" }}>
         <span class="count" aria-hidden="true">"{Int(step) + 1}"</span>

@@ -74,10 +74,15 @@ fn change(from: Setup, to: Setup) -> Text {
   if from.support != to.support { return change_of_support(from, to) }
   match (beyond(from.seat, to.seat), beyond(to.seat, from.seat)) {
     ([], [added]) => "Add a {noun(added)} to the seat"
-    ([removed], []) => "Take a {noun(removed)} out of the seat"
-    ([removed], [added]) => "Swap a {noun(removed)} in the seat for a {noun(added)}"
+    ([removed], []) => "Take out {which(removed, from)}"
+    ([removed], [added]) => "Swap {which(removed, from)} for a {noun(added)}"
     else => panic("the setups aren't one change apart")
   }
+}
+
+fn which(prop: Prop, setup: Setup) -> Text {
+  is_alone = setup.props().count(it => it == prop) == 1
+  if is_alone { "the {noun(prop)}" } else { "one {noun(prop)} that you sit on" }
 }
 
 fn change_of_support(from: Setup, to: Setup) -> Text {

@@ -6,9 +6,13 @@ test "each kind of change is named by the one thing that differs" {
   propped = Setup { ..from, support: :block }
   expect change(from, setup(:burmese, [:blanket, :blanket, :firm_cushion]))
     == "Add a folded blanket to the seat"
-  expect change(from, setup(:burmese, [:firm_cushion])) == "Take a folded blanket out of the seat"
+  expect change(from, setup(:burmese, [:firm_cushion])) == "Take out the folded blanket"
   expect change(from, setup(:burmese, [:block, :firm_cushion]))
-    == "Swap a folded blanket in the seat for a cork block"
+    == "Swap the folded blanket for a cork block"
+  expect change(
+    Setup { ..from, support: :blanket },
+    setup(:burmese, [:firm_cushion], support: :blanket),
+  ) == "Take out one folded blanket that you sit on"
   expect change(from, propped) == "Put a cork block under each knee"
   expect change(propped, Setup { ..from, support: :knee_cushion })
     == "Put a knee cushion under each knee instead"
