@@ -3,3 +3,4 @@
 .injuries label { gap: 0.2rem; font-weight: 400 }
 .injuries select { width: 100% }
 .is-stated { border-color: var(--warning); background-color: var(--warning-soft) }
+.ruled-out { margin: 0; font-size: 0.92rem }

@@ -1,7 +1,8 @@
 // The first step asks for three measurements, and for any injuries.
 import ./figure { Body }
 import ./measuring { MeasuringGuide }
-import ./postures { Joint, Onset }
+import ./postures { Joint, Onset, Posture }
+import ./safety
 import ./session
 import ./slider { LengthSlider }
 import ./steps { Onward }
@@ -45,9 +46,20 @@ pub view LegsStep() {
         <legend>"Any injuries? Say when you feel them."</legend>
         for joint in Joint.all { <InjuryField joint={joint}/> }
       </fieldset>
+      <InjuryNote/>
       <Onward to={:shelf}>"Next: the shelf"</Onward>
     </section>
   </div>
+}
+
+view InjuryNote() {
+  live ruled_out = Posture.all
+    .filter(posture => safety.objection(posture, session.current.injuries, []) is not none)
+    .map(posture => posture.label)
+
+  if not @ruled_out.is_empty() {
+    <p class="ruled-out muted" role="status">"That rules out: {@ruled_out.join(", ")}."</p>
+  }
 }
 
 view InjuryField(joint: Joint) {

@@ -39,3 +39,20 @@ test "measurements and injuries outlast a reload, and an injury can be taken bac
   expect tab.texts(css("select.is-stated")).size == 1
   expect tab.value("Knee injury") == "deep"
 }
+
+test "an injury says at once what it rules out" {
+  (field, choice, ruled_out) = each(
+    ("Knee injury", "Hurts fully folded", "Burmese, Kneeling on cushions, Kneeling on a bench"),
+    (
+      "Ankle injury",
+      "Hurts turned a little",
+      "Burmese, Cross-legged, Kneeling on cushions, Kneeling on a bench",
+    ),
+    ("Hip injury", "Hurts bent or turned far", "Burmese, Cross-legged"),
+    ("Lower back injury", "Hurts even on a chair", "Burmese, Cross-legged, On a chair"),
+  )
+  tab = open_tab("/")
+  expect tab.count(css(".ruled-out")) == 0
+  tab.type(field, choice)
+  expect tab.texts(css(".ruled-out")) == ["That rules out: {ruled_out}."]
+}
