@@ -111,3 +111,7 @@ test "a sitter who is never satisfied isn't led round in circles" {
 
   expect 5 <= fitting.trials.size <= 15
 }
+
+test "the closest try is the one with the fewest complaints, and not the latest" {
+  expect closest_so_far(after([slumping, Answers { ..slumping, is_numb: true }])) == on_cushion
+}

@@ -40,3 +40,13 @@ test "when no change is left, the closest try can be kept" {
   tab.click("Keep the closest so far")
   expect tab.texts(css(".arrangement h2"))[0] == "On a chair"
 }
+
+test "each sketch shows the figure as it was fitted to that try" {
+  tab = open_tab("/?step=sit")
+  answer(tab, ["They hover"])
+  answer(tab, [])
+  expect tab.attribute(css(".entry:last-child .knee circle"), "cy") == "-73"
+
+  // The second try had a blanket under each knee.
+  expect tab.attribute(css(".entry:first-child .knee circle"), "cy") == "-81"
+}

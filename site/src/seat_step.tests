@@ -113,3 +113,23 @@ test "the card says when the two seats can't both be built at once" {
   tab.visit("/?step=seat")
   expect postures(tab) == ["Burmese", "Kneeling on cushions"] and tab.is_visible(sharing)
 }
+
+test "a second seat that proved comfortable is preferred to one that's untried" {
+  tab = seated()
+  tab.back()
+  tab.click("Try On a chair")
+  answer(tab, [])
+  tab.click("See your seat")
+  expect postures(tab) == ["Burmese", "On a chair"]
+}
+
+test "a comfortable seat is drawn upright, even after a slump in a like posture" {
+  tab = seated()
+  tab.back()
+  tab.click("Try Cross-legged")
+  tab.click("It slumps")
+  expect tab.count(css(".plumb")) == 1
+  answer(tab, ["It slumps"])
+  tab.visit("/?step=seat")
+  expect postures(tab)[0] == "Burmese" and tab.count(css(".plumb")) == 0
+}

@@ -20,6 +20,7 @@ test "the first suggestion is named, listed and drawn at its compressed height" 
   expect drawn_seat(tab) == ["firm_cushion"]
   expect tab.attribute(css("[data-side=side] [data-prop=firm_cushion] rect"), "height") == "135"
   expect tab.texts(css(".dimension")) == ["13.5 cm"]
+  expect (tab.attribute(css(".dimension path"), "d") else "").contains(" L -290.0 -135.0 ")
   expect tab.is_visible("All on the floor mat")
 }
 

@@ -31,3 +31,11 @@ test "a verdict gives every complaint" {
   expect verdict(trial(setup(:chair, [:chair]), answers))
     == "feet hovered, a foot went numb and an ache in the knee and lower back"
 }
+
+test "a change says which way the seat moves, and how far" {
+  var fitting = Fitting()
+  fitting.record(setup(:burmese, [:firm_cushion]), Answers {})
+  expect rise(setup(:burmese, [:soft_cushion]), fitting) == "You’ll sit 2.4 cm lower. "
+  expect rise(setup(:burmese, [:block, :soft_cushion]), fitting) == "You’ll sit 5.1 cm higher. "
+  expect rise(setup(:burmese, [:firm_cushion], support: :block), fitting) == ""
+}
