@@ -26,7 +26,7 @@ Answers are kept in the browser. "New sitter" forgets them, and keeps the shelf.
 - **A setup that hurt is never offered again,** whether it was an ache or a sharp pain. Nor are other props that come within 1 cm of its seat and support heights in the same posture. A report can't be undone, and lasts until "New sitter" or until the browser's storage is lost.
 - **Sharp pain or an injury rules out every posture that bends that joint as far,** at any height and on either side of the body. Sharp pain somewhere else rules out the posture that it came in. If nothing is left, the page says so and offers no seat. An injury can be unstated again.
 - **One change at a time.** After a report, the next suggestion adds, removes or swaps one prop in the seat, or changes the support, or changes the posture. The sitter may always ask for any posture that's open.
-- **The alternative for long days** is from another family of postures (crossed, kneeling or chair) if it can be. Otherwise it's another posture, or else a different height. If there's none, the card says to stand and walk.
+- **The alternative for long days** is from another family of postures (crossed, kneeling or chair) if it can be. Otherwise it's another posture, or else a different height or support. If there's none, the card says to stand and walk.
 
 ## What's proved
 
