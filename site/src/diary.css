@@ -6,7 +6,6 @@ ol { display: grid; grid-template-columns: repeat(auto-fill, minmax(min(21rem, 1
 .words > * { margin: 0 }
 .words h3 { font-size: 1.05rem; letter-spacing: 0 }
 .words .row { margin-top: 0.3rem }
-.felt::first-letter { text-transform: uppercase }
 .hurt .felt { color: var(--destructive) }
 .hurt .sketch { filter: grayscale(1); opacity: 0.6 }
 .fate { font-weight: 600 }

@@ -32,7 +32,7 @@ view Entry(fitting: Fitting, index: Int) {
     <div class="words">
       <h3>"{number}. {trial.setup.posture.label}, {centimeters(trial.heights.seat)}"</h3>
       <p class="muted">{wording.summary(trial.setup)}</p>
-      <p class="felt">{wording.verdict(trial)}</p>
+      <p class="felt">{wording.capitalized(wording.verdict(trial))}</p>
       if not fitting.may_offer(trial.setup) {
         <small class="fate">
           if trial.answers.pain == :painless {

@@ -12,7 +12,7 @@ test "each try is listed, newest first, and only a painless one can be kept" {
   expect tab.texts(css(".entry h3")) == ["2. Burmese, 16.3 cm", "1. Burmese, 13.5 cm"]
   expect tab.texts(css(".entry .muted"))
     == ["Folded blanket + firm round cushion", "Firm round cushion"]
-  expect tab.texts(css(".felt")) == ["an ache in the hip", "back slumped"]
+  expect tab.texts(css(".felt")) == ["An ache in the hip", "Back slumped"]
   expect tab.texts(css(".fate")) == ["Won’t be offered again"] and not tab.is_visible("Keep try 2")
   tab.click("Keep try 1")
   expect tab.texts(css(".verdict"))[0] == "When you tried it: back slumped."

@@ -155,3 +155,8 @@ pub fn listed(items: [Str]) -> Text {
     else => "{items[..items.size - 1].join(", ")} and {items[items.size - 1]}"
   }
 }
+
+pub fn capitalized(words: Str) -> Text {
+  first = words.first_bytes(1)
+  first.upper_ascii() + words[first.size..]
+}
