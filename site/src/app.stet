@@ -9,6 +9,13 @@ import ./steps { StepList }
 
 const config = site.Config { base: "./" }
 
+// Whatever any handler saves keeps the reports and injuries, unless it's for a new sitter.
+claim never uses Storage.set except [session.save, session.forget_sitter]
+
+// A sitter is only forgotten by "New sitter", and only once that has been confirmed.
+claim never uses session.forget_sitter except [session.start_over]
+claim before session.forget_sitter() { dialog.confirm returned true }
+
 view Page() {
   <div class="page">
     <header class="masthead">

@@ -24,6 +24,32 @@ test "a new sitter starts afresh with the same shelf, but only after a question"
   expect tab.count(css(".entry")) == 0 and seat_height(tab) == ["13.5 cm"]
 }
 
+test "injuries and reports of pain outlast every other control on the page" {
+  tab = open_tab("/")
+  tab.type("Hip injury", "Hurts bent or turned far")
+  tab.visit("/?step=sit")
+  answer(tab, ["Sharp pain", "Ankle"])
+  answer(tab, ["It slumps"])
+  tab.click("Repeat try 2")
+  tab.click("Keep try 2")
+  tab.visit("/")
+  tab.type("Thigh", "440")
+  tab.type("Knee injury", "Hurts fully folded")
+  tab.type("Knee injury", "No injury")
+  tab.click("Next: the shelf")
+  tab.click("One more Cork block")
+  tab.click("Size of Chair")
+  tab.type("Height of Chair", "500")
+  tab.click("Back to the usual shelf")
+  tab.click("Reset the shelf")
+  tab.click("Next: try a seat")
+  tab.reload()
+  (hip, ankle) = ("Ruled out by your hip injury", "Ruled out by sharp ankle pain")
+  expect tab.texts(css(".standing")) == [hip, hip, ankle, ankle, "Shown above"]
+  expect tab.texts(css(".felt")) == ["Back slumped", "Sharp pain in the ankle"]
+  expect tab.texts(css(".fate")) == ["Your seat", "Won’t be offered again"]
+}
+
 test "pain still counts when the browser can't save it, and the sitter is told" {
   tab = open_tab("/?step=sit")
   expect tab.count(role(:alert)) == 0

@@ -2,10 +2,11 @@
 import storage
 import widgets/dialog
 import ./advice
+import ./changes { Change }
 import ./figure { Body, fit }
 import ./fitting { Fitting, Request }
 import ./postures { Joint, Onset }
-import ./props { Count, Prop, Shelf, Stock }
+import ./props { Prop, Stock }
 import ./ranking
 import ./setups { Setup }
 import ./steps
@@ -20,13 +21,19 @@ pub live options = ranking.ranked(@current)
 pub live is_unreadable = @store.is_unreadable
 pub live has_save_failed = @store.has_failed
 
-pub fn measure(body: Body) { @store.change(it => it.body = body) }
+// This and `forget_sitter` are the only ways to write to the browser's storage, as app.stet claims.
+fn save(change: Change) { @store.change(it => changes.apply(change, edit it)) }
 
-pub fn set_injury(joint: Joint, onset: Onset?) { @store.change(it => it.set_injury(joint, onset)) }
+// The shelf belongs to the hall, so it stays for the next person.
+fn forget_sitter() { @store.change(it => it = Fitting(shelf: it.shelf)) }
 
-pub fn report(setup: Setup, answers: Answers) { @store.change(it => it.record(setup, answers)) }
+pub fn measure(body: Body) { save(:measure(body)) }
 
-pub fn request(wanted: Request) { @store.change(it => it.request = copy wanted) }
+pub fn set_injury(joint: Joint, onset: Onset?) { save(:set_injury(joint, onset)) }
+
+pub fn report(setup: Setup, answers: Answers) { save(:report(setup, answers)) }
+
+pub fn request(wanted: Request) { save(:request(wanted)) }
 
 pub fn sit_on(setup: Setup) {
   request(:setup(setup))
@@ -34,19 +41,13 @@ pub fn sit_on(setup: Setup) {
 }
 
 pub fn keep(setup: Setup) {
-  @store.change(it => it.kept = copy setup)
+  save(:keep(setup))
   steps.go_to(:seat)
 }
 
-pub fn restock(prop: Prop, stock: Stock) { @store.change(it => it.shelf.set(prop, stock)) }
+pub fn restock(prop: Prop, stock: Stock) { save(:restock(prop, stock)) }
 
-// Another tab may already have taken the count to its limit.
-pub fn recount(prop: Prop, by: Int) {
-  @store.change(it => {
-    stock = it.shelf.stock(prop)
-    if Count.of(stock.count + by) is some(count) { it.shelf.set(prop, Stock { ..stock, count }) }
-  })
-}
+pub fn recount(prop: Prop, by: Int) { save(:recount(prop, by)) }
 
 pub action reset_shelf() {
   skip if running
@@ -57,11 +58,10 @@ pub action reset_shelf() {
     detail: detail,
     accept: "Reset the shelf",
   ) {
-    @store.change(it => it.shelf = Shelf())
+    save(:reset_shelf)
   }
 }
 
-// The shelf belongs to the hall, so it stays for the next person.
 pub action start_over() {
   skip if running
 
@@ -72,7 +72,7 @@ pub action start_over() {
     accept: "Start afresh",
     is_destructive: true,
   ) {
-    @store.change(it => it = Fitting(shelf: it.shelf))
+    forget_sitter()
     steps.go_to(:legs)
   }
 }

@@ -1,0 +1,64 @@
+// Everything that the page can do to a fitting, short of starting over for a new sitter. The page
+// saves through `apply` alone, so its claims cover every handler, including one that's added later.
+import ./figure { Body }
+import ./fitting { Fitting, Request }
+import ./postures { Injury, Joint, Onset }
+import ./props { Count, Prop, Shelf, Stock }
+import ./setups { Setup }
+import ./trials { Answers, Trial, heights }
+
+pub type Change =
+  | measure(Body)
+  | set_injury(Joint, Onset?)
+  | report(Setup, Answers)
+  | request(Request)
+  | keep(Setup)
+  | restock(Prop, Stock)
+  | recount(Prop, by: Int)
+  | reset_shelf
+
+// No report is ever lost, and an injury only goes when the sitter answers for that joint again.
+pub spec fn forgets_nothing(was: Fitting, now: Fitting, change: Change) -> Bool {
+  now.trials.size >= was.trials.size
+    and now.trials[..was.trials.size] == was.trials
+    and every injury in was.injuries {
+      now.injuries.has(injury) or (change is :set_injury(joint, _) and joint == injury.joint)
+    }
+}
+
+pub fn apply(change: Change, edit fitting: Fitting) {
+  claim forgets_nothing(old fitting, fitting, change)
+
+  // What the sitter says is taken down as they said it, and nothing else counts as a report.
+  claim if change is :report(setup, answers) {
+    fitting.trials
+      == old fitting.trials + [Trial { setup, heights: heights(setup, fitting.shelf), answers }]
+  } else {
+    fitting.trials == old fitting.trials
+  }
+
+  claim if change is :set_injury(joint, some(onset)) {
+    fitting.injuries.has(Injury { joint, onset })
+  }
+
+  // No prop comes or goes unless someone changes the shelf.
+  claim change is :restock(_, _) | :recount(_, _) | :reset_shelf
+    or identical(fitting.shelf, old fitting.shelf)
+
+  match change {
+    :measure(body) => fitting.body = body
+    :set_injury(joint, onset) => fitting.set_injury(joint, onset)
+    :report(setup, answers) => fitting.record(setup, answers)
+    :request(wanted) => fitting.request = wanted
+    :keep(setup) => fitting.kept = setup
+    :restock(prop, stock) => fitting.shelf.set(prop, stock)
+    :recount(prop, by) => recount(prop, by, edit fitting.shelf)
+    :reset_shelf => fitting.shelf = Shelf()
+  }
+}
+
+// Another tab may already have taken the count to its limit.
+fn recount(prop: Prop, by: Int, edit shelf: Shelf) {
+  stock = shelf.stock(prop)
+  if Count.of(stock.count + by) is some(count) { shelf.set(prop, Stock { ..stock, count }) }
+}
