@@ -26,13 +26,8 @@ pub view Questions(setup: Setup, fitting: Fitting, edit draft: Answers, on.send)
   }
 
   fn set_pain(pain: Pain) {
-    @draft.pain = pain
-    if pain == :painless { (@draft.places, @hurts_elsewhere) = ([], false) }
-  }
-
-  fn set_place(joint: Joint, hurts: Bool) {
-    @draft.places.retain(other => other != joint)
-    if hurts { @draft.places.push(joint) }
+    @draft.set_pain(pain)
+    if pain == :painless { @hurts_elsewhere = false }
   }
 
   <form class="questions" on.submit={if @missing is none { on.send() }}>
@@ -70,7 +65,7 @@ pub view Questions(setup: Setup, fitting: Fitting, edit draft: Answers, on.send)
               <input
                 type="checkbox"
                 checked={@draft.places.has(joint)}
-                on.change={set_place(joint, checked)}
+                on.change={@draft.set_place(joint, checked)}
               />
               {joint.label}
             </label>

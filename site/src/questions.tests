@@ -60,6 +60,29 @@ test "sharp pain has to be placed, and says first what it will rule out" {
   ]
 }
 
+test "sharp pain in two joints protects both, whichever was ticked last" {
+  (first, second) = each(("Knee", "Hip"), ("Hip", "Knee"))
+  tab = open_tab("/?step=sit")
+  answer(tab, ["Sharp pain", first, second])
+  (knee, hip) = ("Ruled out by sharp knee pain", "Ruled out by sharp hip pain")
+  expect tab.texts(css(".standing")) == [knee, hip, knee, knee, "Shown above"]
+}
+
+test "unticking one place, or calling an ache sharp, keeps the other places" {
+  tab = open_tab("/?step=sit")
+  answer(tab, ["An ache", "Ankle", "Knee", "Lower back", "Knee", "Elsewhere", "Sharp pain"])
+  expect tab.texts(css(".felt")) == ["Sharp pain in the ankle and lower back"]
+}
+
+test "sharp pain has to be placed afresh once it's been taken back, or sent" {
+  tab = open_tab("/?step=sit")
+  for choice in ["Sharp pain", "Elsewhere", "No pain", "Sharp pain"] { tab.click(choice) }
+  expect tab.is_disabled(send)
+  answer(tab, ["Elsewhere"])
+  tab.click("Sharp pain")
+  expect tab.is_disabled(send)
+}
+
 test "sharp pain elsewhere rules out just that posture" {
   tab = open_tab("/?step=sit")
   tab.click("Sharp pain")

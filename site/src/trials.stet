@@ -21,6 +21,25 @@ pub data Answers is Json {
   places: List<Joint> = [],
 }
 
+// Ticking or unticking one joint leaves every other answer as it was.
+pub fn Answers.set_place(edit self, joint: Joint, hurts: Bool) {
+  claim @places.has(joint) == hurts
+  claim every other: Joint { other == joint or @places.has(other) == (old @places).has(other) }
+  claim identical(self, Answers { ..old self, places: @places })
+
+  @places.retain(other => other != joint)
+  if hurts { @places.push(joint) }
+}
+
+// An ache that turns out to be sharp is still in the same places.
+pub fn Answers.set_pain(edit self, pain: Pain) {
+  claim identical(self, Answers { ..old self, pain, places: @places })
+  claim if pain == :painless { @places.is_empty() } else { @places == old @places }
+
+  @pain = pain
+  if pain == :painless { @places = [] }
+}
+
 pub fn Answers.about(self, symptom: Symptom) -> Bool? {
   match symptom {
     :gap => @has_gap
@@ -34,6 +53,10 @@ pub fn Answers.symptoms(self) -> List<Symptom> {
 }
 
 pub fn Answers.is_comfortable(self) -> Bool {
+  // A question that was left open never counts as a good answer.
+  claim result
+    == (@pain == :painless and @has_gap == false and @slumps == false and @is_numb == false)
+
   @pain == :painless and Symptom.all.all(symptom => @about(symptom) == some(false))
 }
 
