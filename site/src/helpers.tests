@@ -1,4 +1,6 @@
-import test_tabs { BrowserTab }
+import json
+import test_tabs { BrowserTab, open_tab }
+import ./fitting { Fitting }
 import ./postures { Joint, Posture }
 import ./props { Prop, Shelf, Stock }
 import ./setups { Setup }
@@ -33,4 +35,12 @@ pub fn answer(tab: BrowserTab, choices: [Str]) {
   for choice in ["They rest", "Upright", "Both awake"] { tab.click(choice) }
   for choice in choices { tab.click(choice) }
   tab.click("That’s how it felt")
+}
+
+// Opens the page with this fitting already saved.
+pub fn open_with(fitting: Fitting, address: Str) -> BrowserTab {
+  tab = open_tab(address)
+  tab.store(:local, "fitting", json.encode(fitting))
+  tab.reload()
+  tab
 }

@@ -11,9 +11,7 @@ const noticeable = 10
 // The brief's rules, in the words that the claims use.
 
 pub spec fn is_on_shelf(setup: Setup, shelf: Shelf) -> Bool {
-  every prop: Prop {
-    setup.props().count(it => it == prop) <= shelf.stock(prop).count
-  }
+  every prop: Prop { setup.needs(prop) <= shelf.stock(prop).count }
 }
 
 pub spec fn never_hurt(setup: Setup, trials: [Trial]) -> Bool {

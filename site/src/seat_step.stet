@@ -8,7 +8,7 @@ import ./postures { Joint }
 import ./recipe { Recipe }
 import ./scene { scene }
 import ./session
-import ./setups { Setup }
+import ./setups { Setup, share_a_prop }
 import ./steps { Onward }
 import ./wording
 
@@ -49,7 +49,7 @@ view Card(seat: Setup, fitting: Fitting) {
       <b>"On a long day, change over before you need to. "</b>
       "If a foot goes numb, wait for it to wake before you stand."
     </p>
-    if @alternative is some(other) and not fitting.shelf.can_supply(seat.props() + other.props()) {
+    if @alternative is some(other) and share_a_prop(seat, other, fitting.shelf) {
       <p>"The two seats share a prop, so take one apart to build the other."</p>
     }
     <p class="fitted-to">{fitted_to(fitting)}</p>

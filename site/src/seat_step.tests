@@ -1,7 +1,10 @@
 import test_tabs { BrowserTab, css, open_tab }
-import ./helpers { answer }
+import ./helpers { all_well, answer, open_with, setup, shelf_of }
+import ./props { Prop }
 
 with test_tabs
+
+const sharing = "The two seats share a prop, so take one apart to build the other."
 
 fn seated() -> BrowserTab {
   tab = open_tab("/?step=sit")
@@ -102,7 +105,6 @@ test "the card names a hurt joint, and says when there's no second seat" {
 }
 
 test "the card says when the two seats can't both be built at once" {
-  sharing = "The two seats share a prop, so take one apart to build the other."
   tab = seated()
   expect not tab.is_visible(sharing)
   tab.visit("/?step=shelf")
@@ -112,6 +114,22 @@ test "the card says when the two seats can't both be built at once" {
 
   tab.visit("/?step=seat")
   expect postures(tab) == ["Burmese", "Kneeling on cushions"] and tab.is_visible(sharing)
+}
+
+test "what's under the knees counts as shared, unless the shelf has enough for both seats" {
+  blankets = each(2, 3)
+  var fitting =
+    Fitting(shelf: shelf_of([Prop.firm_cushion, :chair] + List.filled(blankets, Prop.blanket)))
+  fitting.record(setup(:burmese, [:firm_cushion], support: :blanket), all_well)
+  fitting.record(setup(:chair, [:chair], support: :blanket), all_well)
+  tab = open_with(fitting, "/?step=seat")
+  expect tab.texts(css(".recipe .name")) == [
+    "Firm round cushion",
+    "Folded blanket under each knee",
+    "Chair",
+    "Folded blanket under your feet",
+  ]
+  expect tab.is_visible(sharing) == (blankets == 2)
 }
 
 test "a second seat that proved comfortable is preferred to one that's untried" {

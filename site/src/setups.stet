@@ -8,16 +8,38 @@ import ./props { Prop, Shelf }
 // under the ankles when kneeling, and under the feet on a chair.
 pub data Setup is Json { posture: Posture, seat: List<Prop>, support: Prop? = none }
 
+// How many of one prop a setup takes from the shelf, in the words that the claims use.
+pub spec fn Setup.needs(self, prop: Prop) -> Int {
+  is_paired = @posture is :burmese | :cross_legged or prop == :block
+  under_legs = if @support != prop { 0 } else if is_paired { 2 } else { 1 }
+  @seat.count(it => it == prop) + under_legs
+}
+
 // Each knee needs its own support, and a block is too small for two feet.
 pub fn Setup.supports(self) -> List<Prop> {
   prop = @support else return []
   if @posture.family == :crossed or prop == :block { [prop, prop] } else { [prop] }
 }
 
-pub fn Setup.props(self) -> List<Prop> { @seat + @supports() }
+pub fn Setup.props(self) -> List<Prop> {
+  claim every prop: Prop { result.count(it => it == prop) == @needs(prop) }
+
+  @seat + @supports()
+}
+
+// Whether the shelf has too few of some prop to build both setups at once. One mat does for both.
+pub fn share_a_prop(first: Setup, second: Setup, shelf: Shelf) -> Bool {
+  claim result == any prop: Prop {
+    first.needs(prop) + second.needs(prop) > shelf.stock(prop).count
+  }
+
+  not shelf.can_supply(first.props() + second.props())
+}
 
 // Every floor posture is on a mat, if the shelf has one.
 pub fn Setup.has_mat(self, shelf: Shelf) -> Bool {
+  claim if result { shelf.stock(:mat).count > 0 }
+
   @posture != :chair and shelf.stock(:mat).count > 0
 }
 

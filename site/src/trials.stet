@@ -24,7 +24,10 @@ pub data Answers is Json {
 // Ticking or unticking one joint leaves every other answer as it was.
 pub fn Answers.set_place(edit self, joint: Joint, hurts: Bool) {
   claim @places.has(joint) == hurts
-  claim every other: Joint { other == joint or @places.has(other) == (old @places).has(other) }
+  claim every other: Joint {
+    other == joint or @places.has(other) == (old @places).has(other)
+  }
+
   claim identical(self, Answers { ..old self, places: @places })
 
   @places.retain(other => other != joint)
