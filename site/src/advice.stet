@@ -1,10 +1,11 @@
 // Chooses what to try next, and what to alternate with on a long day.
 import ./figure { Figure, fit }
 import ./fitting { Fitting, Request }
-import ./ranking { Option, is_gentler, ranked }
+import ./ranking { Option, is_gentler, is_open, ranked }
 import ./safety
-import ./setups { Setup, is_one_change }
-import ./trials { Symptom, Trial }
+import ./setups { Setup, catalog, is_one_change }
+import ./trials { Symptom, Trial, heights }
+import ./props { Shelf }
 
 // Changing posture is a bigger step than changing a prop, so it has to promise this much more.
 const cost_of_moving = 40
@@ -110,6 +111,20 @@ fn benefit(step: Option, last: Trial, figure: Figure) -> Reason? {
 // The best seat that's as different from this one as the shelf and the sitter's joints allow.
 pub fn for_long_days(fitting: Fitting, seat: Setup) -> Setup? {
   claim if result is some(other) { fitting.is_safe(other) and other != seat }
+  claim if result is some(other) {
+    is_open(other, fitting) and feels_different(other, seat, fitting.shelf)
+  }
+
+  // There's a second seat whenever one is open. It's of another family if any of those is, and
+  // otherwise of another posture if any of those is.
+  claim every setup in catalog {
+    if is_open(setup, fitting) and feels_different(setup, seat, fitting.shelf) {
+      result is some(other)
+        and (setup.posture.family == seat.posture.family
+          or other.posture.family != seat.posture.family)
+        and (setup.posture == seat.posture or other.posture != seat.posture)
+    }
+  }
 
   usual = Trial {
     setup: seat,
@@ -119,6 +134,12 @@ pub fn for_long_days(fitting: Fitting, seat: Setup) -> Setup? {
 
   others = ranked(fitting).filter(option => not safety.repeats(usual, option.setup, option.heights))
   others.min_by(option => likeness(option.setup, seat))?.setup
+}
+
+spec fn feels_different(a: Setup, b: Setup, shelf: Shelf) -> Bool {
+  a.posture != b.posture
+    or (heights(a, shelf).seat - heights(b, shelf).seat).abs() >= 10
+    or (heights(a, shelf).support - heights(b, shelf).support).abs() >= 10
 }
 
 fn likeness(a: Setup, b: Setup) -> Int {

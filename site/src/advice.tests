@@ -77,6 +77,14 @@ test "a long day gets another family of postures, or else whatever difference is
   expect for_long_days(Fitting(shelf: shelf_of([:chair])), on_chair) is none
 }
 
+test "with one family left, a long day gets its other posture before another height" {
+  var fitting = Fitting(shelf: shelf_of([:firm_cushion, :blanket, :low_bench]))
+  fitting.record(setup(:bench, [:low_bench]), sharp_in(:ankle))
+  expect for_long_days(fitting, on_cushion)?.posture == :cross_legged
+  fitting.record(setup(:cross_legged, [:firm_cushion]), Answers { pain: :sharp })
+  expect for_long_days(fitting, on_cushion) == setup(:burmese, [:blanket, :firm_cushion])
+}
+
 // This sitter's real hips, back and circulation are worse than their measurements let on.
 fn answer_as(real: Figure, next: Setup, shelf: Shelf, hidden: Int) -> Answers {
   built = trials.heights(next, shelf)

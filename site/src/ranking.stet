@@ -9,12 +9,35 @@ import ./trials { Heights, Symptom, Trial, heights }
 // A lower `strain` is better.
 pub data Option { setup: Setup, heights: Heights, strain: Int }
 
+// A setup is open if it's steady, safe, and neither too high nor too low for the sitter's figure.
+pub spec fn is_open(setup: Setup, fitting: Fitting) -> Bool {
+  catalog.has(setup)
+    and fitting.is_safe(setup)
+    and fit(fitting.body, fitting.trials).can_take(setup.posture, heights(setup, fitting.shelf))
+}
+
 pub fn ranked(fitting: Fitting) -> List<Option> {
-  claim every option in result { fitting.is_safe(option.setup) }
+  claim every option in result {
+    is_open(option.setup, fitting) and option.heights == heights(option.setup, fitting.shelf)
+  }
+
+  // Nothing that's open is left out.
+  claim every setup in catalog {
+    if is_open(setup, fitting) {
+      any option in result { option.setup == setup }
+    }
+  }
 
   figure = fit(fitting.body, fitting.trials)
   var options = List<Option>()
-  for setup in offerable(catalog, fitting) {
+  safe = offerable(catalog, fitting)
+  for at, setup in safe {
+    invariant every done in safe[..at] {
+      if is_open(done, fitting) {
+        any option in options { option.setup == done }
+      }
+    }
+
     built = heights(setup, fitting.shelf)
     if figure.can_take(setup.posture, built) {
       options.push(Option { setup, heights: built, strain: strain(setup, built, figure, fitting) })
@@ -26,7 +49,7 @@ pub fn ranked(fitting: Fitting) -> List<Option> {
 }
 
 fn offerable(candidates: [Setup], fitting: Fitting) -> List<Setup> {
-  claim every setup in result { fitting.is_safe(setup) }
+  claim every setup in result { fitting.is_safe(setup) and candidates.has(setup) }
   claim every setup in candidates {
     if fitting.is_safe(setup) { result.has(setup) }
   }

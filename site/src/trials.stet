@@ -69,6 +69,10 @@ pub type Height = Int where 0 <= it <= 10_000
 pub data Heights is Json { seat: Height, support: Height }
 
 pub fn heights(setup: Setup, shelf: Shelf) -> Heights {
+  // A support is one layer high, even where there's one for each knee.
+  claim result.seat == shelf.height_of(setup.seat)
+  claim result.support == if setup.support is some(prop) { shelf.height_of([prop]) } else { 0 }
+
   support = if setup.support is some(prop) { shelf.stock(prop).settled() } else { 0 }
   Heights { seat: shelf.height_of(setup.seat), support }
 }
