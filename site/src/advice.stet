@@ -38,6 +38,33 @@ pub fn suggest(fitting: Fitting) -> Suggestion? {
 
   claim if result?.reason == :requested { fitting.request is not none }
 
+  // The guide never gives up while a posture that's open has yet to be tried.
+  claim every setup in catalog {
+    if is_open(setup, fitting)
+        and fitting.trials.all(trial => trial.setup.posture != setup.posture) {
+      result is not none
+    }
+  }
+
+  // The sitter gets any open posture that they ask for, and any safe setup.
+  claim every setup in catalog {
+    if is_open(setup, fitting) and fitting.request == :posture(setup.posture) {
+      result is some(next) and next.setup.posture == setup.posture
+    }
+  }
+
+  claim if fitting.request is some(:setup(wanted)) and fitting.is_safe(wanted) {
+    result == Suggestion { setup: wanted, reason: :requested }
+  }
+
+  // Someone who is comfortable isn't moved.
+  claim if fitting.request is none
+      and fitting.trials.last() is some(last)
+      and last.answers.is_comfortable()
+      and fitting.is_safe(last.setup) {
+    result == Suggestion { setup: last.setup, reason: :comfortable }
+  }
+
   options = ranked(fitting)
   if fitting.request is some(request) and grant(request, options, fitting) is some(setup) {
     return Suggestion { setup, reason: :requested }
@@ -65,6 +92,14 @@ fn grant(request: Request, options: [Option], fitting: Fitting) -> Setup? {
 fn choose_step(steps: [Option], last: Trial, fitting: Fitting) -> Suggestion? {
   claim if result is some(next) {
     next.reason is not :comfortable | :requested and any step in steps { step.setup == next.setup }
+  }
+
+  claim every step in steps {
+    posture = step.setup.posture
+    if posture != last.setup.posture
+        and fitting.trials.all(trial => trial.setup.posture != posture) {
+      result is not none
+    }
   }
 
   figure = fit(fitting.body, fitting.trials)
@@ -149,6 +184,15 @@ fn likeness(a: Setup, b: Setup) -> Int {
 // Of the setups that were tried without pain, the one with the fewest complaints.
 pub fn closest_so_far(fitting: Fitting) -> Setup? {
   claim if result is some(setup) { fitting.is_safe(setup) }
+
+  // It's one that they've tried, and there is one as long as any of their tries is still safe.
+  claim if result is some(setup) {
+    any trial in fitting.trials { trial.setup == setup }
+  }
+
+  claim every trial in fitting.trials {
+    if fitting.is_safe(trial.setup) { result is not none }
+  }
 
   open = fitting.trials.reversed().filter(trial => fitting.may_offer(trial.setup))
   open.min_by(trial => trial.answers.symptoms().size)?.setup

@@ -31,7 +31,7 @@ pub fn fit(body: Body, trials: [Trial]) -> Figure {
   figure
 }
 
-spec fn agrees(figure: Figure, trial: Trial) -> Bool {
+pub spec fn agrees(figure: Figure, trial: Trial) -> Bool {
   every symptom: Symptom {
     if trial.answers.about(symptom) is some(is_felt) {
       is_felt == (figure.trouble(symptom, trial.setup.posture, trial.heights) > 0)
@@ -126,8 +126,15 @@ fn Figure.pressure(self, posture: Posture, heights: Heights) -> Int {
   }
 }
 
+// These are never too high or too low, whatever the sitter's build and whatever they've answered.
+pub spec fn suits_anyone(posture: Posture, heights: Heights) -> Bool {
+  posture == :chair or 135 <= heights.seat <= 185
+}
+
 // A floor seat that's too high tips the sitter off it, and one too low for kneeling is the heels.
 pub fn Figure.can_take(self, posture: Posture, heights: Heights) -> Bool {
+  claim if suits_anyone(posture, heights) { result }
+
   tenths = @drop(posture, heights) * 10
   match posture.family {
     :crossed => tenths <= @body.thigh * 7

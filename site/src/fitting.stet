@@ -1,7 +1,7 @@
 // All that's known about one sitter. No suggestion is kept here as such: each is worked out afresh,
 // so none can outlive a change to the shelf, a new injury or a report of pain.
 import json { Json }
-import ./figure { Body, Figure, fit }
+import ./figure { Body, Figure, agrees, fit }
 import ./postures { Injury, Joint, Onset, Posture }
 import ./props { Shelf }
 import ./safety
@@ -55,6 +55,11 @@ pub fn Fitting.record(edit self, setup: Setup, answers: Answers) {
   claim identical(@shelf, old @shelf) and @injuries == old @injuries
   claim if answers.pain != :painless { not @is_safe(setup) }
 
+  // A sitter who is comfortable on a safe setup has a seat, and one that they already had stays.
+  claim if answers.is_comfortable() and (old self).is_safe(setup) {
+    @seat() == ((old self).seat() else setup)
+  }
+
   @trials.push(Trial { setup, heights: heights(setup, @shelf), answers })
   @request = none
   if answers.is_comfortable() {
@@ -66,6 +71,8 @@ pub fn Fitting.record(edit self, setup: Setup, answers: Answers) {
 
 // The figure as it would be fitted, if this were reported.
 pub fn Fitting.figure_after(self, setup: Setup, answers: Answers) -> Figure {
+  claim agrees(result, Trial { setup, heights: heights(setup, @shelf), answers })
+
   var figure = fit(@body, @trials)
   figure.learn(Trial { setup, heights: heights(setup, @shelf), answers })
   figure

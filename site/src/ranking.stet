@@ -1,6 +1,6 @@
 // Puts the setups that may be offered in order of how well they should suit the sitter. The weights
 // here are matters of judgment. They decide the order, and never what's allowed.
-import ./figure { Figure, fit }
+import ./figure { Figure, fit, suits_anyone }
 import ./fitting { Fitting }
 import ./postures { Posture }
 import ./setups { Setup, catalog }
@@ -11,9 +11,11 @@ pub data Option { setup: Setup, heights: Heights, strain: Int }
 
 // A setup is open if it's steady, safe, and neither too high nor too low for the sitter's figure.
 pub spec fn is_open(setup: Setup, fitting: Fitting) -> Bool {
+  built = heights(setup, fitting.shelf)
   catalog.has(setup)
     and fitting.is_safe(setup)
-    and fit(fitting.body, fitting.trials).can_take(setup.posture, heights(setup, fitting.shelf))
+    and (suits_anyone(setup.posture, built)
+      or fit(fitting.body, fitting.trials).can_take(setup.posture, built))
 }
 
 pub fn ranked(fitting: Fitting) -> List<Option> {

@@ -36,6 +36,14 @@ test "the catalog lists each setup once, stacked in order and no more than three
   }
 }
 
+test "the catalog has every seat of each posture, with each support and with none" {
+  // Of the 34 stacks of up to three soft props, 21 have one round cushion at most, and 30 have two
+  // at most. A block goes under those of one or two layers, which are 11 and 14 of them.
+  (crossed, astride, padded_base) = (21 + 11, 30 + 14, 6)
+  expect Posture.all.map(posture => catalog.count(setup => setup.posture == posture))
+    == [crossed * 4, crossed * 4, astride * 2, 2 * padded_base * 2, padded_base * 5]
+}
+
 test "benches and chairs are used for their own postures alone" {
   for setup in catalog {
     expect setup.seat.has(:chair) == (setup.posture == :chair)

@@ -1,0 +1,37 @@
+// A page that offered nothing would be perfectly safe. These say, in terms of the shelf and of what
+// the sitter has said, that people do get their seats, whatever their measurements are.
+import ./advice { for_long_days, suggest }
+import ./fitting { Fitting }
+import ./props { Shelf }
+import ./ranking { is_open }
+import ./safety { spares_joints }
+import ./setups { Setup, catalog }
+
+const bare_chair = Setup { posture: :chair, seat: [:chair] }
+const bare_bench = Setup { posture: :bench, seat: [:low_bench] }
+
+// The build works this out, since a proof can't search the catalog.
+const are_in_catalog: Bool = catalog.has(bare_chair) and catalog.has(bare_bench)
+
+// Anyone whose joints allow a chair has something to try, at least until they've tried the chair.
+pub proof fn a_chair_is_enough(fitting: Fitting) {
+  require fitting.shelf.stock(:chair).count > 0
+  require spares_joints(:chair, fitting.injuries, fitting.trials)
+  require fitting.trials.all(trial => trial.setup.posture != :chair)
+  claim if suggest(fitting) returns next { next is not none }
+
+  prove are_in_catalog
+  prove is_open(bare_chair, fitting)
+}
+
+// With the usual shelf, whoever has no injury and no pain can change family on a long day.
+pub proof fn the_usual_shelf_has_a_second_seat(fitting: Fitting, seat: Setup) {
+  require identical(fitting.shelf, Shelf()) and fitting.injuries.is_empty()
+  require fitting.trials.all(trial => trial.answers.pain == :painless)
+  claim if for_long_days(fitting, seat) returns second {
+    second is some(other) and other.posture.family != seat.posture.family
+  }
+
+  prove are_in_catalog
+  prove is_open(bare_chair, fitting) and is_open(bare_bench, fitting)
+}
