@@ -43,12 +43,38 @@ pub fn Setup.has_mat(self, shelf: Shelf) -> Bool {
   @posture != :chair and shelf.stock(:mat).count > 0
 }
 
+spec fn number_of(prop: Prop, stack: [Prop]) -> Int { stack.count(it => it == prop) }
+
+// Whether `to` is `from` with just this taken out and this put in, wherever in the stack they go.
+spec fn differ_by(from: [Prop], to: [Prop], taken_out: Prop?, put_in: Prop?) -> Bool {
+  every prop: Prop {
+    number_of(prop, to) == number_of(prop, from) - Int(taken_out == prop) + Int(put_in == prop)
+  }
+}
+
+spec fn excess(prop: Prop, stack: [Prop], other: [Prop]) -> Int {
+  max(0, number_of(prop, stack) - number_of(prop, other))
+}
+
 // The props in `stack` that `other` has no match for.
 pub fn beyond(stack: [Prop], other: [Prop]) -> List<Prop> {
+  claim every prop: Prop { number_of(prop, result) == excess(prop, stack, other) }
+
   var left = List<Prop>()
-  for prop in Prop.all {
+  for at, prop in Prop.all {
+    invariant every kind: Prop {
+      number_of(kind, left) == if Int(kind) < at { excess(kind, stack, other) } else { 0 }
+    }
+
     spare = stack.count(it => it == prop) - other.count(it => it == prop)
-    for _ in 0..spare { left.push(prop) }
+    spec before = left
+    for added in 0..spare {
+      invariant every kind: Prop {
+        number_of(kind, left) == number_of(kind, before) + if kind == prop { added } else { 0 }
+      }
+
+      left.push(prop)
+    }
   }
 
   left
@@ -56,9 +82,37 @@ pub fn beyond(stack: [Prop], other: [Prop]) -> List<Prop> {
 
 // A change is a new posture, a new support, or one prop put in, taken out or swapped for another.
 pub fn is_one_change(from: Setup, to: Setup) -> Bool {
+  claim if from.posture != to.posture {
+    result
+  } else if from.support != to.support {
+    result == differ_by(from.seat, to.seat, none, none)
+  } else {
+    result == any taken_out: Prop? {
+      any put_in: Prop? {
+        taken_out != put_in and differ_by(from.seat, to.seat, taken_out, put_in)
+      }
+    }
+  }
+
   if from.posture != to.posture { return true }
-  (removed, added) = (beyond(from.seat, to.seat).size, beyond(to.seat, from.seat).size)
-  if from.support != to.support { removed + added == 0 } else { max(removed, added) == 1 }
+  (removed, added) = (beyond(from.seat, to.seat), beyond(to.seat, from.seat))
+  proof size_is_sum_of_numbers(removed)
+  proof size_is_sum_of_numbers(added)
+  prove if removed.size <= 1 and added.size <= 1 {
+    differ_by(from.seat, to.seat, removed.first(), added.first())
+  }
+
+  if from.support != to.support {
+    removed.size + added.size == 0
+  } else {
+    max(removed.size, added.size) == 1
+  }
+}
+
+proof fn size_is_sum_of_numbers(stack: [Prop]) {
+  claim stack.size == Prop.all.sum(prop => number_of(prop, stack))
+
+  if stack.size > 0 { size_is_sum_of_numbers(stack[..stack.size - 1]) }
 }
 
 // Every setup that's steady enough to sit on, whatever a particular shelf holds.
