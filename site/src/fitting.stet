@@ -80,6 +80,9 @@ pub fn Fitting.figure_after(self, setup: Setup, answers: Answers) -> Figure {
 
 // The postures that this report would rule out by itself.
 pub fn Fitting.postures_lost_by(self, setup: Setup, answers: Answers) -> List<Posture> {
+  spec report = Trial { setup, heights: heights(setup, @shelf), answers }
+  claim every posture: Posture { result.has(posture) != safety.spares_joints(posture, [], [report]) }
+
   alone = [Trial { setup, heights: heights(setup, @shelf), answers }]
   Posture.all.filter(posture => safety.objection(posture, [], alone) is not none)
 }
@@ -97,6 +100,11 @@ pub fn Fitting.set_injury(edit self, joint: Joint, onset: Onset?) {
   claim if onset is some(stated) { @injuries.has(Injury { joint, onset: stated }) }
   claim every injury in old @injuries { injury.joint == joint or @injuries.has(injury) }
   claim @trials == old @trials
+
+  // An injury that's been taken back, or stated anew, no longer counts.
+  claim every injury in @injuries {
+    if injury.joint == joint { injury.onset == onset } else { (old @injuries).has(injury) }
+  }
 
   @injuries.retain(injury => injury.joint != joint)
   if onset is some(stated) { @injuries.push(Injury { joint, onset: stated }) }

@@ -113,22 +113,23 @@ pub proof fn pain_is_final(
   claim not is_safe(hurt.setup, shelf, injuries, earlier + [hurt] + later)
 }
 
-// Sharp pain in a joint goes on protecting it, whatever is reported afterward.
+// Sharp pain goes on ruling out the posture that it came in, and protecting each joint that it was
+// felt in, whatever is reported afterward.
 pub proof fn sharp_pain_is_final(
   hurt: Trial,
-  joint: Joint,
   earlier: [Trial],
   later: [Trial],
   posture: Posture,
   injuries: [Injury],
 ) {
-  require hurt.answers.pain == :sharp and hurt.answers.places.has(joint)
-  require bend(posture, joint) >= bend(hurt.setup.posture, joint)
+  require hurt.answers.pain == :sharp
+  require posture == hurt.setup.posture
+    or any joint in hurt.answers.places { bend(posture, joint) >= bend(hurt.setup.posture, joint) }
   claim not spares_joints(posture, injuries, earlier + [hurt] + later)
 }
 
 // Someone with a hurt knee or ankle is never asked to kneel or to sit Burmese, however mild it is.
-pub proof fn hurt_legs_are_not_folded(injury: Injury, posture: Posture, trials: [Trial]) {
-  require injury.joint is :knee | :ankle
-  claim if spares_joints(posture, [injury], trials) { posture is :cross_legged | :chair }
+pub proof fn hurt_legs_are_not_folded(injuries: [Injury], posture: Posture, trials: [Trial]) {
+  require any injury in injuries { injury.joint is :knee | :ankle }
+  claim if spares_joints(posture, injuries, trials) { posture is :cross_legged | :chair }
 }

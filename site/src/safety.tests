@@ -38,6 +38,21 @@ test "other props that add up to the seat that hurt are out too" {
   expect may_offer(setup(:burmese, [:soft_cushion]), Shelf(), [], tried)
 }
 
+test "a seat or a support has to be a whole centimeter from the one that hurt" {
+  (offset, is_allowed) = each((-10, true), (-9, false), (0, false), (9, false), (10, true))
+  pain = each(ache_in(:knee), Answers { pain: :ache })
+
+  // The firm cushion settles to 135 mm, and a knee cushion to 49.
+  tried = [trial(Setup { ..on_cushion, support: :knee_cushion }, pain)]
+  var shelf = Shelf()
+  shelf.set(:soft_cushion, Stock { count: 1, thickness: 135 + offset, sink: 0 })
+  shelf.set(:blanket, Stock { count: 2, thickness: 49 + offset, sink: 0 })
+  other_seat = setup(:burmese, [:soft_cushion], support: :knee_cushion)
+  expect may_offer(other_seat, shelf, [], tried) == is_allowed
+  expect may_offer(Setup { ..on_cushion, support: :blanket }, shelf, [], tried) == is_allowed
+  expect may_offer(Setup { ..other_seat, posture: :cross_legged }, shelf, [], tried)
+}
+
 test "sharp pain rules out every posture that bends the joint as far" {
   expect open_after(:burmese, sharp_in(:knee)) == [:cross_legged, :chair]
   expect open_after(:bench, sharp_in(:knee)) == [:cross_legged, :chair]
