@@ -1,62 +1,152 @@
-// Plays whole visits, in which anything may happen in any order, and checks all that's offered
-// against a plain account of the rules that shares no code with the gate.
+// Plays whole visits, in which anything may happen in any order, and checks what is and isn't
+// offered against a plain account of the rules. That account keeps its own record of the visit. It
+// shares only the catalog, the usual sizes, the tables of angles and the figure's range of heights.
 import ./advice
-import ./figure { Body }
-import ./fitting { Fitting }
-import ./postures { Joint, Onset, Posture, bend }
-import ./props { Count, Prop, Sink, Stock, Thickness }
-import ./setups { Setup }
-import ./trials { Answers, Pain }
+import ./changes { apply }
+import ./figure { Body, fit }
+import ./fitting { Fitting, Request }
+import ./postures { Injury, Joint, Onset, Posture, bend }
+import ./props { Count, Prop, Shelf, Sink, Stock, Thickness }
+import ./setups { Setup, catalog }
+import ./trials { Answers, Heights, Pain }
 import ./wording
 
+// A sharp pain with no joint named is one that's felt elsewhere. A try is picked by its number,
+// which wraps around.
 type Event =
   | sit(has_gap: Bool, slumps: Bool, is_numb: Bool)
-  | hurt(Pain, Joint)
+  | sit_at_ease
+  | hurt(Pain, Joint?, Joint?)
   | recount(Prop, Count)
   | resize(Prop, Thickness, Sink)
+  | reset_shelf
   | injure(Joint, Onset?)
   | remeasure(Body)
   | ask_for(Posture)
+  | repeat_try(u8)
+  | keep_try(u8)
   | keep_closest
 
+type Sitting { setup: Setup, heights: Heights, answers: Answers }
+
 // What the sitter would remember.
-type Memory { painful: List<Setup> = [], sharp: List<(Joint, Int)> = [], last: Setup? = none }
+type Memory {
+  shelf: List<Stock> = usual_shelf(),
+  injuries: Map<Joint, Onset?> = Map(),
+  sittings: List<Sitting> = [],
+  asked_for: Request? = none,
+  kept: Setup? = none,
+}
 
-fn play(event: Event, edit fitting: Fitting, edit memory: Memory) {
-  match event {
-    :sit(has_gap, slumps, is_numb) =>
-      report(Answers { has_gap, slumps, is_numb }, edit fitting, edit memory)
-    :hurt(pain, joint) => report(Answers { pain, places: [joint] }, edit fitting, edit memory)
-    :recount(prop, count) => fitting.shelf.set(prop, Stock { ..fitting.shelf.stock(prop), count })
-    :resize(prop, thickness, sink) =>
-      fitting.shelf.set(prop, Stock { ..fitting.shelf.stock(prop), thickness, sink })
-    :injure(joint, onset) => fitting.set_injury(joint, onset)
-    :remeasure(body) => fitting.body = body
-    :ask_for(posture) => fitting.request = :posture(posture)
-    :keep_closest => fitting.kept = advice.closest_so_far(fitting)
+fn usual_shelf() -> List<Stock> { Prop.all.map(prop => Shelf().stock(prop)) }
+
+fn Memory.height(self, prop: Prop) -> Int {
+  stock = @shelf[Int(prop)]
+  hundredths = stock.thickness * 100 - stock.thickness * stock.sink
+  hundredths / 100 + Int(hundredths % 100 >= 50)
+}
+
+fn Memory.heights(self, setup: Setup) -> Heights {
+  Heights {
+    seat: setup.seat.sum(prop => @height(prop)),
+    support: setup.support.map(prop => @height(prop)) else 0,
   }
 }
 
-fn report(answers: Answers, edit fitting: Fitting, edit memory: Memory) {
-  next = advice.suggest(fitting) else return
-  fitting.record(next.setup, answers)
-  memory.last = next.setup
-  if answers.pain != :painless { memory.painful.push(next.setup) }
-  if answers.pain == :sharp {
-    for joint in answers.places { memory.sharp.push((joint, bend(next.setup.posture, joint))) }
-  }
-}
-
-fn check_offer(setup: Setup, fitting: Fitting, memory: Memory) {
+fn Memory.has_props_for(self, setup: Setup) -> Bool {
   in_pairs = setup.posture is :burmese | :cross_legged or setup.support == :block
-  for prop in Prop.all {
+  Prop.all.all(prop => {
     under_legs = if setup.support != prop { 0 } else if in_pairs { 2 } else { 1 }
-    expect setup.seat.count(it => it == prop) + under_legs <= fitting.shelf.stock(prop).count
+    setup.seat.count(it => it == prop) + under_legs <= @shelf[Int(prop)].count
+  })
+}
+
+fn Memory.is_within_1_cm(self, setup: Setup, posture: Posture, other: Heights) -> Bool {
+  own = @heights(setup)
+  setup.posture == posture
+    and -10 < own.seat - other.seat < 10
+    and -10 < own.support - other.support < 10
+}
+
+fn Memory.is_ruled_out_by(self, sitting: Sitting, setup: Setup) -> Bool {
+  (posture, sat_in) = (setup.posture, sitting.setup.posture)
+  match sitting.answers.pain {
+    :painless => false
+    :ache => setup == sitting.setup or @is_within_1_cm(setup, sat_in, sitting.heights)
+    :sharp => posture == sat_in
+      or sitting.answers.places.any(joint => bend(posture, joint) >= bend(sat_in, joint))
+  }
+}
+
+fn Memory.allows(self, setup: Setup) -> Bool {
+  for joint, stated in @injuries {
+    onset = stated else continue
+    if bend(setup.posture, joint) >= Injury { joint, onset }.limit() { return false }
   }
 
-  expect not memory.painful.has(setup)
-  for (joint, angle) in memory.sharp { expect bend(setup.posture, joint) < angle }
-  for injury in fitting.injuries { expect bend(setup.posture, injury.joint) < injury.limit() }
+  @has_props_for(setup) and not @sittings.any(sitting => @is_ruled_out_by(sitting, setup))
+}
+
+fn Memory.seat(self) -> Setup? {
+  kept = try @kept
+  if @allows(kept) { kept } else { none }
+}
+
+fn Memory.earlier_try(self, number: u8) -> Setup? {
+  if @sittings.is_empty() { none } else { @sittings[Int(number) % @sittings.size].setup }
+}
+
+// A visit, both as the page has saved it and as the sitter remembers it.
+type Visit { fitting: Fitting = Fitting(), memory: Memory = Memory {} }
+
+fn Visit.play(edit self, event: Event) {
+  match event {
+    :sit(has_gap, slumps, is_numb) => @report(Answers { has_gap, slumps, is_numb })
+    :sit_at_ease => @report(Answers { has_gap: false, slumps: false, is_numb: false })
+    :hurt(pain, first, second) =>
+      @report(Answers { pain, places: Joint.all.filter(it => it == first or it == second) })
+    :recount(prop, count) => {
+      apply(:recount(prop, count - @memory.shelf[Int(prop)].count), edit @fitting)
+      @memory.shelf[Int(prop)].count = count
+    }
+    :resize(prop, thickness, sink) => {
+      @memory.shelf[Int(prop)] = Stock { ..@memory.shelf[Int(prop)], thickness, sink }
+      apply(:restock(prop, @memory.shelf[Int(prop)]), edit @fitting)
+    }
+    :reset_shelf => {
+      apply(:reset_shelf, edit @fitting)
+      @memory.shelf = usual_shelf()
+    }
+    :injure(joint, onset) => {
+      apply(:set_injury(joint, onset), edit @fitting)
+      @memory.injuries[joint] = onset
+    }
+    :remeasure(body) => apply(:measure(body), edit @fitting)
+    :ask_for(posture) => @ask_for(:posture(posture))
+    :repeat_try(number) => if @memory.earlier_try(number) is some(setup) { @ask_for(:setup(setup)) }
+    :keep_try(number) => if @memory.earlier_try(number) is some(setup) { @keep(setup) }
+    :keep_closest => if advice.closest_so_far(@fitting) is some(setup) { @keep(setup) }
+  }
+}
+
+fn Visit.ask_for(edit self, wanted: Request) {
+  apply(:request(wanted), edit @fitting)
+  @memory.asked_for = wanted
+}
+
+fn Visit.keep(edit self, setup: Setup) {
+  apply(:keep(setup), edit @fitting)
+  @memory.kept = setup
+}
+
+fn Visit.report(edit self, answers: Answers) {
+  setup = advice.suggest(@fitting)?.setup else return
+  apply(:report(setup, answers), edit @fitting)
+  @memory.sittings.push(Sitting { setup, heights: @memory.heights(setup), answers })
+  @memory.asked_for = none
+  is_at_ease = answers == Answers { has_gap: false, slumps: false, is_numb: false }
+  if is_at_ease and @memory.seat() is none { @memory.kept = setup }
+  if not is_at_ease and @memory.kept == setup { @memory.kept = none }
 }
 
 // How many things a person would have to do to turn one setup into the other.
@@ -70,25 +160,104 @@ fn effort(from: Setup, to: Setup) -> Int {
   max(spare.size, fetched) + Int(from.support != to.support)
 }
 
-fn check_offers(fitting: Fitting, memory: Memory) {
-  if advice.suggest(fitting) is some(next) {
-    check_offer(next.setup, fitting, memory)
-    expect not wording.headline(next, fitting).is_empty()
-    if memory.last is some(last) and next.reason is not :requested | :comfortable {
-      expect effort(last, next.setup) == 1
-    }
+fn Visit.check(self) {
+  allowed = catalog.filter(setup => @memory.allows(setup))
+  expect catalog.filter(setup => @fitting.may_offer(setup)) == allowed
+
+  fitted = fit(@fitting.body, @fitting.trials)
+  open = allowed.filter(setup => fitted.can_take(setup.posture, @memory.heights(setup)))
+  @check_suggestion(open)
+  @check_closest()
+  expect @fitting.seat() == @memory.seat()
+  if @memory.seat() is some(seat) { @check_second_seat(seat, open) }
+}
+
+fn Visit.check_suggestion(self, open: [Setup]) {
+  suggestion = advice.suggest(@fitting)
+  if suggestion is some(next) {
+    expect @memory.allows(next.setup) and not wording.headline(next, @fitting).is_empty()
+  } else {
+    expect open.all(setup => @memory.sittings.any(it => it.setup.posture == setup.posture))
   }
 
-  seat = fitting.seat() else return
-  check_offer(seat, fitting, memory)
-  if advice.for_long_days(fitting, seat) is some(other) { check_offer(other, fitting, memory) }
+  match @memory.asked_for {
+    some(:setup(wanted)) if @memory.allows(wanted) => expect suggestion?.setup == wanted
+    some(:posture(wanted)) if open.any(setup => setup.posture == wanted) =>
+      expect suggestion?.setup.posture == wanted
+    else => if suggestion is some(next) and @memory.sittings.last() is some(last) {
+      is_at_ease = last.answers == Answers { has_gap: false, slumps: false, is_numb: false }
+      stays = is_at_ease and @memory.allows(last.setup)
+      expect effort(last.setup, next.setup) == if stays { 0 } else { 1 }
+    }
+  }
+}
+
+fn Visit.check_closest(self) {
+  candidates = @memory.sittings.map(it => it.setup).filter(setup => @memory.allows(setup))
+  match advice.closest_so_far(@fitting) {
+    some(closest) => expect candidates.has(closest)
+    none => expect candidates.is_empty()
+  }
+}
+
+fn Visit.check_second_seat(self, seat: Setup, open: [Setup]) {
+  usual = @memory.heights(seat)
+  preferences = [
+    open.filter(setup => setup.posture.family != seat.posture.family),
+    open.filter(setup => setup.posture != seat.posture),
+    open.filter(setup => not @memory.is_within_1_cm(setup, seat.posture, usual)),
+  ]
+
+  second = advice.for_long_days(@fitting, seat)
+  match preferences.first_where(choices => not choices.is_empty()) {
+    some(choices) => expect choices.any(setup => setup == second)
+    none => expect second is none
+  }
+}
+
+fn play_and_check(events: [Event]) -> Visit {
+  var visit = Visit {}
+  for event in events {
+    visit.play(event)
+    visit.check()
+  }
+
+  visit
 }
 
 test "whatever happens in a visit, all that's offered keeps the rules" (events: [Event; 12]) {
   set_time_limit(120s)
-  var fitting = Fitting(), memory = Memory {}
-  for event in events {
-    play(event, edit fitting, edit memory)
-    check_offers(fitting, memory)
+  _ = play_and_check(events)
+}
+
+// Random visits seldom get as far as these do.
+
+test "a try that's been kept and asked for is withdrawn when a near twin aches" {
+  // The firm cushion settles to 135 mm.
+  visit = play_and_check([
+    :sit_at_ease,
+    :recount(:firm_cushion, 0),
+    :resize(:soft_cushion, 139, 0),
+    :ask_for(:burmese),
+    :sit_at_ease,
+    :recount(:firm_cushion, 1),
+    :keep_try(1),
+    :repeat_try(0),
+    :hurt(:ache, none, none),
+    :repeat_try(1),
+  ])
+  expect visit.memory.sittings.map(it => it.heights.seat) == [135, 139, 135]
+  expect visit.fitting.kept is not none and visit.fitting.seat() is none
+}
+
+test "as sharp pain elsewhere closes one posture after another, the second seat gives way" {
+  var events: List<Event> = [:sit_at_ease], seconds = List<Posture?>()
+  for posture in [Posture.bench, :astride, :chair, :cross_legged] {
+    events.append([:ask_for(posture), :hurt(:sharp, none, none)])
+    fitting = play_and_check(events).fitting
+    seat = fitting.seat() else panic("the first seat never hurt")
+    seconds.push(advice.for_long_days(fitting, seat)?.posture)
   }
+
+  expect seconds == [:chair, :chair, :cross_legged, :burmese]
 }
