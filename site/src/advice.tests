@@ -123,3 +123,7 @@ test "a sitter who is never satisfied isn't led round in circles" {
 test "the closest try is the one with the fewest complaints, and not the latest" {
   expect closest_so_far(after([slumping, Answers { ..slumping, is_numb: true }])) == on_cushion
 }
+
+test "of two tries that were as close, the later is kept" {
+  expect closest_so_far(after([slumping, slumping])) == setup(:burmese, [:blanket, :firm_cushion])
+}

@@ -8,6 +8,7 @@ fn seat_height(tab: BrowserTab) -> List<Text> { tab.texts(css(".dimension")) }
 test "a new sitter starts afresh with the same shelf, but only after a question" {
   tab = open_tab("/")
   tab.type("Ankle injury", "Hurts fully pointed")
+  tab.type("Shin", "500")
   tab.click("Next: the shelf")
   tab.click("One fewer High bench")
   tab.click("Next: try a seat")
@@ -17,7 +18,7 @@ test "a new sitter starts afresh with the same shelf, but only after a question"
   expect tab.count(css(".entry")) == 1
   tab.click("New sitter")
   tab.click("Start afresh")
-  expect tab.value("Ankle injury") == ""
+  expect tab.value("Ankle injury") == "" and tab.value("Shin") == "490"
   tab.click("Next: the shelf")
   expect tab.texts(css(".is-gone h2")) == ["High bench"]
   tab.click("Next: try a seat")
@@ -74,6 +75,42 @@ test "two tabs that take turns lose none of each other's changes" {
   expect seat_height(sitting) == ["45 cm"]
   legs.type("Knee injury", "No injury")
   expect seat_height(sitting) == ["16.3 cm"]
+}
+
+test "what other tabs say while one is asking about the shelf outlasts the reset" {
+  (shelf, legs, sitting) = (open_tab("/?step=shelf"), open_tab("/"), open_tab("/?step=sit"))
+  shelf.click("One fewer Chair")
+  shelf.click("Back to the usual shelf")
+  answer(sitting, ["Sharp pain", "Knee"])
+  legs.type("Hip injury", "Hurts bent or turned far")
+  expect seat_height(sitting) == []
+  shelf.click("Reset the shelf")
+  expect seat_height(sitting) == ["45 cm"] and sitting.count(css(".too-far")) == 5
+}
+
+// This tab has reported sharp knee pain while storage was full, and now there's room again.
+fn with_unsaved_pain() -> BrowserTab {
+  tab = open_tab("/?step=sit")
+  tab.set_storage_full(true)
+  answer(tab, ["Sharp pain", "Knee"])
+  tab.set_storage_full(false)
+  tab
+}
+
+test "pain that couldn't be saved is saved with the next answer" {
+  tab = with_unsaved_pain()
+  answer(tab, ["It slumps"])
+  expect tab.count(role(:alert)) == 0
+  tab.reload()
+  expect tab.count(css(".entry")) == 2 and tab.count(css(".too-far")) == 3
+}
+
+test "another tab's save takes away neither unsaved pain nor the warning about it" {
+  tab = with_unsaved_pain()
+  open_tab("/?step=shelf").click("One fewer Rolled towel")
+  answer(tab, ["It slumps"])
+  expect tab.count(css(".entry")) == 2 and tab.count(css(".too-far")) == 3
+  expect tab.has_text(role(:alert), "couldn’t save your answers")
 }
 
 test "no clicking about makes the page fail" {

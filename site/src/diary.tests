@@ -28,6 +28,22 @@ test "an earlier try can be repeated, and once it hurts it's closed" {
   expect tab.count(css(".entry button")) == 0
 }
 
+test "a painless try is closed once its cushion has gone, or an injury rules it out" {
+  tab = open_tab("/?step=sit")
+  answer(tab, ["It slumps"])
+  expect tab.count(css(".entry button")) == 2
+  if each(true, false) {
+    tab.visit("/?step=shelf")
+    tab.click("One fewer Firm round cushion")
+  } else {
+    tab.visit("/")
+    tab.type("Knee injury", "Hurts fully folded")
+  }
+
+  tab.visit("/?step=sit")
+  expect tab.texts(css(".fate")) == ["Not open to you now"] and tab.count(css(".entry button")) == 0
+}
+
 test "when no change is left, the closest try can be kept" {
   tab = open_tab("/")
   tab.type("Knee injury", "Hurts past a right angle")

@@ -81,7 +81,9 @@ pub fn Fitting.figure_after(self, setup: Setup, answers: Answers) -> Figure {
 // The postures that this report would rule out by itself.
 pub fn Fitting.postures_lost_by(self, setup: Setup, answers: Answers) -> List<Posture> {
   spec report = Trial { setup, heights: heights(setup, @shelf), answers }
-  claim every posture: Posture { result.has(posture) != safety.spares_joints(posture, [], [report]) }
+  claim every posture: Posture {
+    result.has(posture) != safety.spares_joints(posture, [], [report])
+  }
 
   alone = [Trial { setup, heights: heights(setup, @shelf), answers }]
   Posture.all.filter(posture => safety.objection(posture, [], alone) is not none)

@@ -40,16 +40,25 @@ test "measurements and injuries outlast a reload, and an injury can be taken bac
   expect tab.value("Knee injury") == "deep"
 }
 
-test "an injury says at once what it rules out" {
+const crossed = "Burmese, Cross-legged"
+const folded = "Burmese, Kneeling on cushions, Kneeling on a bench"
+const on_the_floor = "Burmese, Cross-legged, Kneeling on cushions, Kneeling on a bench"
+const everything = "{on_the_floor}, On a chair"
+
+test "each injury that can be stated says at once what it rules out" {
   (field, choice, ruled_out) = each(
-    ("Knee injury", "Hurts fully folded", "Burmese, Kneeling on cushions, Kneeling on a bench"),
-    (
-      "Ankle injury",
-      "Hurts turned a little",
-      "Burmese, Cross-legged, Kneeling on cushions, Kneeling on a bench",
-    ),
-    ("Hip injury", "Hurts bent or turned far", "Burmese, Cross-legged"),
+    ("Ankle injury", "Hurts fully pointed", folded),
+    ("Ankle injury", "Hurts turned a little", on_the_floor),
+    ("Ankle injury", "Hurts even when flat", everything),
+    ("Knee injury", "Hurts fully folded", folded),
+    ("Knee injury", "Hurts past a right angle", on_the_floor),
+    ("Knee injury", "Hurts even on a chair", everything),
+    ("Hip injury", "Hurts bent or turned far", crossed),
+    ("Hip injury", "Hurts at a right angle", "Burmese, Cross-legged, On a chair"),
+    ("Hip injury", "Hurts even half bent", everything),
+    ("Lower back injury", "Hurts when rounded", crossed),
     ("Lower back injury", "Hurts even on a chair", "Burmese, Cross-legged, On a chair"),
+    ("Lower back injury", "Hurts however I sit", everything),
   )
   tab = open_tab("/")
   expect tab.count(css(".ruled-out")) == 0

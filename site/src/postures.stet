@@ -75,6 +75,11 @@ claim every joint: Joint {
   }
 }
 
+// One that's felt at the slightest bend rules out sitting altogether.
+claim every joint: Joint {
+  every posture: Posture { bend(posture, joint) >= limit_of(joint, :slight) }
+}
+
 // An injury that's felt sooner never allows more.
 claim every joint: Joint {
   limit_of(joint, :slight) < limit_of(joint, :moderate) < limit_of(joint, :deep)

@@ -1,6 +1,6 @@
 import test_tabs { BrowserTab, css, open_tab }
 import ./helpers { all_well, answer, open_with, setup, shelf_of }
-import ./props { Prop }
+import ./props { Prop, Stock }
 
 with test_tabs
 
@@ -37,6 +37,33 @@ test "the card has the seat that was comfortable, and a different one for long d
     == ["When you tried it: comfortable.", "You haven’t tried this one yet."]
   expect tab.texts(css(".fitted-to"))
     == ["Fitted to a 43 cm thigh, a 49 cm shin and a knee lift of 14 cm."]
+}
+
+test "a try and the card both list and draw the hall's own sizes" {
+  var fitting = Fitting()
+  fitting.shelf.set(:blanket, Stock { count: 1, thickness: 50, sink: 50 })
+  fitting.shelf.set(:firm_cushion, Stock { count: 1, thickness: 180, sink: 20 })
+  fitting.shelf.set(:knee_cushion, Stock { count: 2, thickness: 100, sink: 40 })
+  fitting.record(setup(:burmese, [:blanket, :firm_cushion], support: :knee_cushion), all_well)
+  tab = open_with(fitting, each("/?step=sit", "/?step=seat"))
+  expect tab.texts(css(".recipe li"))[..3] == [
+    "Folded blanket 5 cm, sinks to 2.5 cm",
+    "Firm round cushion 18 cm, sinks to 14.4 cm",
+    "Knee cushion under each knee 10 cm, sinks to 6 cm",
+  ]
+  expect tab.texts(css(".total"))[0] == "Seat height 16.9 cm 6.7 in"
+  expect tab.texts(css(".dimension"))[0] == "16.9 cm"
+  cushion = css(".drawing [data-side=side] [data-prop=firm_cushion] rect")
+  expect tab.attribute(cushion, "height") == "144"
+}
+
+test "the card names a joint that had sharp pain, and its second seat spares it" {
+  tab = open_tab("/?step=sit")
+  answer(tab, ["Sharp pain", "Knee"])
+  answer(tab, [])
+  tab.click("See your seat")
+  expect postures(tab) == ["On a chair", "Cross-legged"]
+  expect tab.texts(css(".fitted-to"))[0].ends_with(" Go gently with your knee.")
 }
 
 test "a comfortable alternative stays the alternative, unless it's made the everyday seat" {

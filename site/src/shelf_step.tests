@@ -30,6 +30,17 @@ test "a prop's height and softness give its height under a sitter" {
   expect tab.texts("Size of Soft round cushion") == ["20 cm, or 12 cm sat on"]
 }
 
+test "resizing a prop that's gone doesn't bring it back, and recounting it keeps its size" {
+  tab = open_tab("/?step=shelf")
+  tab.click("One fewer Soft round cushion")
+  tab.click("Size of Soft round cushion")
+  tab.type("Sink of Soft round cushion", "40")
+  tab.type("Height of Soft round cushion", "200")
+  expect tab.texts(css(".is-gone h2")) == ["Soft round cushion"]
+  tab.click("One more Soft round cushion")
+  expect tab.texts("Size of Soft round cushion") == ["20 cm, or 12 cm sat on"]
+}
+
 test "the shelf is reset only after a question" {
   tab = open_tab("/?step=shelf")
   expect tab.is_disabled("Back to the usual shelf")
