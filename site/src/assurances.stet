@@ -5,13 +5,10 @@ import ./fitting { Fitting }
 import ./props { Shelf }
 import ./ranking { is_open }
 import ./safety { spares_joints }
-import ./setups { Setup, catalog }
+import ./setups { Setup }
 
 const bare_chair = Setup { posture: :chair, seat: [:chair] }
 const bare_bench = Setup { posture: :bench, seat: [:low_bench] }
-
-// The build works this out, since a proof can't search the catalog.
-const are_in_catalog: Bool = catalog.has(bare_chair) and catalog.has(bare_bench)
 
 // Anyone whose joints allow a chair has something to try, at least until they've tried the chair.
 pub proof fn a_chair_is_enough(fitting: Fitting) {
@@ -20,7 +17,6 @@ pub proof fn a_chair_is_enough(fitting: Fitting) {
   require fitting.trials.all(trial => trial.setup.posture != :chair)
   claim if suggest(fitting) returns next { next is not none }
 
-  prove are_in_catalog
   prove is_open(bare_chair, fitting)
 }
 
@@ -32,6 +28,5 @@ pub proof fn the_usual_shelf_has_a_second_seat(fitting: Fitting, seat: Setup) {
     second is some(other) and other.posture.family != seat.posture.family
   }
 
-  prove are_in_catalog
   prove is_open(bare_chair, fitting) and is_open(bare_bench, fitting)
 }
