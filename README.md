@@ -21,29 +21,56 @@ Answers are kept in the browser. "New sitter" forgets them, and keeps the shelf.
 
 ## The rules
 
-- **Only what's on the shelf.** A setup never needs more of a prop than there is, counting the seat and the supports together. The two seats on the card are each checked alone, and the card says if they share a prop.
+- **Only what's on the shelf.** A setup never needs more of a prop than there is, counting the seat and the supports together. The two seats on the card are each checked alone, and the card says if the shelf has too few of some prop to build both at once.
 - **Heights allow for compression.** Each layer sinks by its own percentage, and then the layers are added. The floor mat isn't counted, since it's under the knees too.
-- **A setup that hurt is never offered again,** whether it was an ache or a sharp pain. Nor are other props that come within 1 cm of its seat and support heights in the same posture. A report can't be undone, and lasts until "New sitter" or until the browser's storage is lost.
+- **A setup that hurt is never offered again,** whether it was an ache or a sharp pain. Nor are other props that come within 1 cm of its seat and support heights in the same posture, though a whole centimeter counts as different. A report can't be undone, and lasts until "New sitter" or until the browser's storage is lost.
 - **Sharp pain or an injury rules out every posture that bends that joint as far,** at any height and on either side of the body. Sharp pain somewhere else rules out the posture that it came in. If nothing is left, the page says so and offers no seat. An injury can be unstated again.
+- **A seat is offered when one is open.** A setup is open if it keeps the rules above, is one of the steady arrangements that setups.stet lists, and is neither too high nor too low for the figure. The page may run out of single changes, but only once every open posture has been tried.
 - **One change at a time.** After a report, the next suggestion adds, removes or swaps one prop in the seat, or changes the support, or changes the posture. The sitter may always ask for any posture that's open.
-- **The alternative for long days** is from another family of postures (crossed, kneeling or chair) if it can be. Otherwise it's another posture, or else a different height or support. If there's none, the card says to stand and walk.
+- **The alternative for long days** is from another family of postures (crossed, kneeling or chair) if it can be. Otherwise it's another posture, or else a seat or support that's at least 1 cm higher or lower. If none is open, the card says to stand and walk.
 
 ## What's proved
 
-These hold for any shelf, injuries and history of reports, whenever the function in question returns.
+These hold for any shelf, measurements, injuries and history of reports, whenever the functions in question return.
 
-- The next suggestion, the kept seat, the alternative for long days and the "closest so far" all keep the rules above on the shelf, painful setups and hurt joints. The check that they pass refuses nothing else. Listing a setup's props, as in one support for each knee, and looking up its heights are only tested. So is finding a seat whenever there is one.
-- Making a report keeps all the earlier ones, and no later report or change to the shelf brings back a painful setup or a posture that sharp pain ruled out.
+**Nothing unsafe is offered.**
+
+- The next suggestion, the kept seat, the alternative for long days and the "closest so far" all keep the rules above on the shelf, painful setups and hurt joints. That includes the 1 cm rule, and a support for each knee. The check that they pass refuses nothing else.
+- No later report or change to the shelf brings back a painful setup, or a posture that sharp pain ruled out.
 - Every injury that can be stated rules something out, and a knee or ankle injury always rules out kneeling and Burmese.
-- A stack's height is the sum of its compressed layers, to within half a millimeter a layer, and never more than its loose height.
-- Unless the sitter asked for something else, a suggestion after a report is either the setup that they just found comfortable, or is one change from the last. Counting the changes between two setups is only tested.
+
+**Nothing is forgotten.**
+
+- Every change to a fitting keeps all the earlier reports, and every injury but the one that's being restated. A report is recorded just as it was given.
+- No handler writes to Stet's storage except by such a change or by "New sitter", which only goes ahead once it's been confirmed. This rests on Stet's experimental model of a page. The line in session.stet that hands a change to storage is only tested, and so is each control's choice of change.
+- Ticking or unticking one sore joint leaves the others as they were.
+
+**The sitter gets a seat.**
+
+- There's a suggestion whenever an open posture has yet to be tried. So a chair on the shelf is enough for anyone whose joints allow one, at least until they've tried it.
+- The sitter gets any open posture that they ask for, and any earlier try that's still safe. There's a "closest so far" as long as one of their tries is safe.
+- A safe setup that's reported as comfortable becomes the sitter's seat, unless they have one already.
+- There's an alternative for long days whenever one is open, in the order that the rule gives. With the usual shelf, no injury and no pain, it's always from another family.
+- A chair, and a floor seat from 13.5 to 18.5 cm, are never too high or too low for anyone. For other heights the proofs take the figure's word, and they take the list of steady arrangements as it is. Both are only tested.
+
+**The rest.**
+
+- A stack's height is the sum of its compressed layers, to within half a millimeter a layer, and never more than its loose height. Those are the heights that a report records and the 1 cm rule compares.
+- Unless the sitter asked for something else, they stay on a safe setup that they just found comfortable. Any other suggestion after a report is one change from the last, as the rule counts changes.
+- Two seats are said to share a prop just when the shelf can't supply both at once, supports included.
 - The fitted figure has just the troubles that the latest report says it has, for each question that was answered.
 
 ## What's only tested
 
-- That the suggestions are good ones. Simulated sitters of 27 builds, most of them stiffer than they measure, become comfortable within six tries. They share the figure's idea of a body.
-- Whole visits of random reports, injuries and changes to the shelf, against a separate account of the rules (visits.tests).
-- All that the page shows and does: the drawings, the wording, the floor mat, the forms, saving, two tabs at once, full or damaged storage, and fitting a phone. The printout and dark mode have only been looked at.
+No proof says what a view draws, or that it passes the right values to the functions above.
+
+- That the suggestions are good ones. Simulated sitters of 27 builds, most of them stiffer than they measure, become comfortable within six tries. They share the figure's idea of a body. That the "closest so far" has the fewest complaints is tested by examples.
+- The angles, and which postures each of the twelve injuries that can be chosen rules out.
+- Whole visits of random reports, injuries, requests, kept tries and changes to the shelf, against a separate account of the rules (visits.tests). After each step, it has to agree about every arrangement, and about the suggestion and both seats.
+- All that the page shows and does: the drawings, the wording, the floor mat, the forms, saving, several tabs at once, full or damaged storage, and fitting a phone. The printout and dark mode have only been looked at.
+- That nothing panics. Overflow, the ranges of numbers and the conditions of the wording are checked at run time, and so is a saved fitting as it's read.
+
+A browser has no lock on its storage, so if two tabs save within a few milliseconds, one change can be lost. No test or proof covers that.
 
 ## The code
 
@@ -54,6 +81,8 @@ It's all in site/src.
 | props, postures, setups, trials | The things that the rules are about |
 | safety | The check that every offer passes, and the rules as the claims state them |
 | figure, fitting, ranking, advice | Fitting the figure, and choosing what to suggest |
+| changes | All that a handler can do to a fitting |
+| assurances | Proofs that people do get their seats |
 | points, pose, outlines, scene, wording, lengths | Geometry and words, as plain functions |
 | session, steps | What's saved, and which step is showing |
 | app, the four `_step` files and the rest | Views |
