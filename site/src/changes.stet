@@ -45,6 +45,18 @@ pub fn apply(change: Change, edit fitting: Fitting) {
   claim change is :restock(_, _) | :recount(_, _) | :reset_shelf
     or identical(fitting.shelf, old fitting.shelf)
 
+  // Each control sets one number, so a tab that's behind can't undo what another has saved.
+  claim change == :reset_shelf or every prop: Prop {
+    (was, now) = ((old fitting.shelf).stock(prop), fitting.shelf.stock(prop))
+    (now.count == was.count or (change is :recount(counted, _) and counted == prop))
+      and (now.thickness == was.thickness or now.sink == was.sink)
+  }
+
+  claim Int(fitting.body.thigh != old fitting.body.thigh)
+      + Int(fitting.body.shin != old fitting.body.shin)
+      + Int(fitting.body.knee_lift != old fitting.body.knee_lift)
+    <= 1
+
   match change {
     :measure(body) => fitting.body = body
     :set_injury(joint, onset) => fitting.set_injury(joint, onset)
