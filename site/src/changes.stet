@@ -1,19 +1,22 @@
 // Everything that the page can do to a fitting, short of starting over for a new sitter. The page
 // saves through `apply` alone, so its claims cover every handler, including one that's added later.
-import ./figure { Body }
+import ./figure { KneeLift, Shin, Thigh }
 import ./fitting { Fitting, Request }
 import ./postures { Injury, Joint, Onset }
-import ./props { Count, Prop, Shelf, Stock }
+import ./props { Count, Prop, Shelf, Sink, Stock, Thickness }
 import ./setups { Setup }
 import ./trials { Answers, Trial, heights }
 
 pub type Change =
-  | measure(Body)
+  | set_thigh(Thigh)
+  | set_shin(Shin)
+  | set_knee_lift(KneeLift)
   | set_injury(Joint, Onset?)
   | report(Setup, Answers)
   | request(Request)
   | keep(Setup)
-  | restock(Prop, Stock)
+  | set_thickness(Prop, Thickness)
+  | set_sink(Prop, Sink)
   | recount(Prop, by: Int)
   | reset_shelf
 
@@ -42,7 +45,7 @@ pub fn apply(change: Change, edit fitting: Fitting) {
   }
 
   // No prop comes or goes unless someone changes the shelf.
-  claim change is :restock(_, _) | :recount(_, _) | :reset_shelf
+  claim change is :set_thickness(_, _) | :set_sink(_, _) | :recount(_, _) | :reset_shelf
     or identical(fitting.shelf, old fitting.shelf)
 
   // Each control sets one number, so a tab that's behind can't undo what another has saved.
@@ -58,12 +61,16 @@ pub fn apply(change: Change, edit fitting: Fitting) {
     <= 1
 
   match change {
-    :measure(body) => fitting.body = body
+    :set_thigh(thigh) => fitting.body.thigh = thigh
+    :set_shin(shin) => fitting.body.shin = shin
+    :set_knee_lift(knee_lift) => fitting.body.knee_lift = knee_lift
     :set_injury(joint, onset) => fitting.set_injury(joint, onset)
     :report(setup, answers) => fitting.record(setup, answers)
     :request(wanted) => fitting.request = wanted
     :keep(setup) => fitting.kept = setup
-    :restock(prop, stock) => fitting.shelf.set(prop, stock)
+    :set_thickness(prop, thickness) =>
+      fitting.shelf.set(prop, Stock { ..fitting.shelf.stock(prop), thickness })
+    :set_sink(prop, sink) => fitting.shelf.set(prop, Stock { ..fitting.shelf.stock(prop), sink })
     :recount(prop, by) => recount(prop, by, edit fitting.shelf)
     :reset_shelf => fitting.shelf = Shelf()
   }

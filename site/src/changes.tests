@@ -1,3 +1,4 @@
+import ./figure { Body }
 import ./helpers { shelf_of }
 
 test "a count stays between none and six, however often it's changed" {

@@ -1,5 +1,4 @@
 // The first step asks for three measurements, and for any injuries.
-import ./figure { Body }
 import ./measuring { MeasuringGuide }
 import ./postures { Joint, Onset, Posture }
 import ./safety
@@ -24,7 +23,7 @@ pub view LegsStep() {
         millimeters={@body.thigh}
         low={300}
         high={580}
-        on.slide={session.measure(Body { ..@body, thigh: value })}
+        on.slide={session.set_thigh(value)}
       />
       <LengthSlider
         label="Shin"
@@ -32,7 +31,7 @@ pub view LegsStep() {
         millimeters={@body.shin}
         low={360}
         high={640}
-        on.slide={session.measure(Body { ..@body, shin: value })}
+        on.slide={session.set_shin(value)}
       />
       <LengthSlider
         label="Knee lift"
@@ -40,7 +39,7 @@ pub view LegsStep() {
         millimeters={@body.knee_lift}
         low={0}
         high={340}
-        on.slide={session.measure(Body { ..@body, knee_lift: value })}
+        on.slide={session.set_knee_lift(value)}
       />
       <fieldset class="injuries">
         <legend>"Any injuries? Say when you feel them."</legend>

@@ -3,10 +3,10 @@ import storage
 import widgets/dialog
 import ./advice
 import ./changes { Change }
-import ./figure { Body, fit }
+import ./figure { KneeLift, Shin, Thigh, fit }
 import ./fitting { Fitting, Request }
 import ./postures { Joint, Onset }
-import ./props { Prop, Stock }
+import ./props { Prop, Sink, Thickness }
 import ./ranking
 import ./setups { Setup }
 import ./steps
@@ -27,7 +27,11 @@ fn save(change: Change) { @store.change(it => changes.apply(change, edit it)) }
 // The shelf belongs to the hall, so it stays for the next person.
 fn forget_sitter() { @store.change(it => it = Fitting(shelf: it.shelf)) }
 
-pub fn measure(body: Body) { save(:measure(body)) }
+pub fn set_thigh(thigh: Thigh) { save(:set_thigh(thigh)) }
+
+pub fn set_shin(shin: Shin) { save(:set_shin(shin)) }
+
+pub fn set_knee_lift(knee_lift: KneeLift) { save(:set_knee_lift(knee_lift)) }
 
 pub fn set_injury(joint: Joint, onset: Onset?) { save(:set_injury(joint, onset)) }
 
@@ -45,7 +49,9 @@ pub fn keep(setup: Setup) {
   steps.go_to(:seat)
 }
 
-pub fn restock(prop: Prop, stock: Stock) { save(:restock(prop, stock)) }
+pub fn set_thickness(prop: Prop, thickness: Thickness) { save(:set_thickness(prop, thickness)) }
+
+pub fn set_sink(prop: Prop, sink: Sink) { save(:set_sink(prop, sink)) }
 
 pub fn recount(prop: Prop, by: Int) { save(:recount(prop, by)) }
 

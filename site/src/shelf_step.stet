@@ -42,7 +42,7 @@ view Shelved(prop: Prop, stock: Stock) {
         millimeters={stock.thickness}
         low={prop.thinnest}
         high={prop.thickest}
-        on.slide={session.restock(prop, Stock { ..stock, thickness: value })}
+        on.slide={session.set_thickness(prop, value)}
       />
       if prop.is_soft() { <SinkSlider prop={prop} stock={stock}/> }
     </details>
@@ -86,7 +86,7 @@ view SinkSlider(prop: Prop, stock: Stock) {
       max={most_sink}
       step="5"
       value={Int(stock.sink)}
-      on.input={session.restock(prop, Stock { ..stock, sink: value })}
+      on.input={session.set_sink(prop, value)}
     />
   </label>
 }

@@ -111,7 +111,8 @@ fn Visit.play(edit self, event: Event) {
     }
     :resize(prop, thickness, sink) => {
       @memory.shelf[Int(prop)] = Stock { ..@memory.shelf[Int(prop)], thickness, sink }
-      apply(:restock(prop, @memory.shelf[Int(prop)]), edit @fitting)
+      apply(:set_thickness(prop, thickness), edit @fitting)
+      apply(:set_sink(prop, sink), edit @fitting)
     }
     :reset_shelf => {
       apply(:reset_shelf, edit @fitting)
@@ -121,7 +122,12 @@ fn Visit.play(edit self, event: Event) {
       apply(:set_injury(joint, onset), edit @fitting)
       @memory.injuries[joint] = onset
     }
-    :remeasure(body) => apply(:measure(body), edit @fitting)
+    :remeasure(body) => {
+      apply(:set_thigh(body.thigh), edit @fitting)
+      apply(:set_shin(body.shin), edit @fitting)
+      apply(:set_knee_lift(body.knee_lift), edit @fitting)
+      expect @fitting.body == body
+    }
     :ask_for(posture) => @ask_for(:posture(posture))
     :repeat_try(number) => if @memory.earlier_try(number) is some(setup) { @ask_for(:setup(setup)) }
     :keep_try(number) => if @memory.earlier_try(number) is some(setup) { @keep(setup) }
