@@ -1,6 +1,6 @@
 import json
 import test_tabs { BrowserTab, css, open_tab, role }
-import ./helpers { shelf_of }
+import ./helpers { answer, shelf_of }
 
 with test_tabs
 
@@ -25,4 +25,43 @@ test "one measurement doesn't undo another that was given in another tab" {
   save_unheard(tab, measured)
   tab.type("Thigh", "500")
   expect tab.texts(css(".dimension")) == ["50 cm", "56 cm", "14 cm"]
+}
+
+fn tries(tab: BrowserTab) -> List<Text> { tab.texts(css(".felt")).reversed() }
+
+// The first tab's slump couldn't be saved. Then there was room for the second tab's sharp pain.
+fn tabs_that_parted() -> (BrowserTab, BrowserTab) {
+  (first, second) = (open_tab("/?step=sit"), open_tab("/?step=sit"))
+  first.set_storage_full(true)
+  answer(first, ["It slumps"])
+  first.set_storage_full(false)
+  answer(second, ["Sharp pain", "Knee"])
+  (first, second)
+}
+
+test "a tab that failed to save still hears of pain from another" {
+  (first, _) = tabs_that_parted()
+  expect first.texts(css(".too-far")) == ["150°", "150°", "150°"]
+  expect first.texts(css(".sitting .advice h2")) == ["Sit on a chair"]
+}
+
+test "a tab that failed to save keeps both tabs' reports with its next answer" {
+  (first, second) = tabs_that_parted()
+  answer(first, ["An ache"])
+  first.reload()
+  expect tries(first) == ["Sharp pain in the knee", "Back slumped", "An ache"]
+  expect tries(second) == tries(first)
+}
+
+fn start_afresh(tab: BrowserTab) {
+  for control in ["New sitter", "Start afresh", "Next: the shelf", "Next: try a seat"] {
+    tab.click(control)
+  }
+}
+
+test "a tab that failed to save can still forget the last sitter for good" {
+  (first, _) = tabs_that_parted()
+  start_afresh(first)
+  first.reload()
+  expect tries(first) == []
 }
