@@ -1,4 +1,5 @@
 import json
+import random
 import test_tabs { BrowserTab, css, open_tab, role }
 import ./helpers { answer, shelf_of }
 
@@ -64,4 +65,61 @@ test "a tab that failed to save can still forget the last sitter for good" {
   start_afresh(first)
   first.reload()
   expect tries(first) == []
+}
+
+type Which = first | second
+type Complaint = slump | numbness | ache
+type Mishap = report(Which, Complaint) | fill_storage | make_room | reload(Which)
+
+table Complaint.choice(self) -> (Str, Str) {
+  :slump    => ("It slumps", "Back slumped")
+  :numbness => ("One is numb", "A foot went numb")
+  :ache     => ("An ache", "An ache")
+}
+
+// A report takes half a second here, which is too long for the 200 runs that parameters would get.
+fn draw_mishaps(seed: Int) -> List<Mishap> {
+  var rng = random.new(u64(seed)), mishaps = List<Mishap>()
+  for _ in 0..12 {
+    which = Which.all[rng.below(2)]
+    mishaps.push(match rng.below(8) {
+      0 => :reload(which)
+      1 => :fill_storage
+      2 | 3 => :make_room
+      else => :report(which, Complaint.all[rng.below(3)])
+    })
+  }
+
+  mishaps
+}
+
+test "each tab has all that's saved and all that it was told, and warns just if those differ" {
+  set_time_limit(120s)
+  mishaps = draw_mishaps(each(0..8))
+  tabs = [open_tab("/?step=sit"), open_tab("/?step=sit")]
+  var saved = List<Text>(), unsaved = [List<Text>(), List<Text>()], is_full = true
+  for tab in tabs { tab.set_storage_full(is_full) }
+  for mishap in mishaps {
+    match mishap {
+      :report(which, complaint) => {
+        (choice, verdict) = complaint.choice()
+        answer(tabs[Int(which)], [choice])
+        unsaved[Int(which)].push(verdict)
+        if not is_full { saved.append(replace(edit unsaved[Int(which)], [])) }
+      }
+      :fill_storage | :make_room => {
+        is_full = mishap == :fill_storage
+        for tab in tabs { tab.set_storage_full(is_full) }
+      }
+      :reload(which) => {
+        tabs[Int(which)].reload()
+        unsaved[Int(which)] = []
+      }
+    }
+
+    for at, tab in tabs {
+      expect tries(tab) == saved + unsaved[at]
+      expect tab.count(role(:alert), showing: "couldn’t save") == Int(not unsaved[at].is_empty())
+    }
+  }
 }
