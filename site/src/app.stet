@@ -1,5 +1,6 @@
 import site
 import widgets/dialog
+import ./backlog { Backlog }
 import ./legs_step { LegsStep }
 import ./seat_step { SeatStep }
 import ./session
@@ -14,6 +15,7 @@ claim never uses Storage.set except [session.save, session.forget_sitter]
 
 // A sitter is only forgotten by "New sitter", and only once that has been confirmed.
 claim never uses session.forget_sitter except [session.start_over]
+claim never uses Backlog.forget_sitter except [session.forget_sitter]
 claim before session.forget_sitter() { dialog.confirm returned true }
 
 view Page() {

@@ -108,9 +108,11 @@ test "pain that couldn't be saved is saved with the next answer" {
 test "another tab's save takes away neither unsaved pain nor the warning about it" {
   tab = with_unsaved_pain()
   open_tab("/?step=shelf").click("One fewer Rolled towel")
+  expect tab.count(css(".entry")) == 1 and tab.count(css(".too-far")) == 3
+  expect tab.has_text(role(:alert), "couldn’t save your answers")
   answer(tab, ["It slumps"])
   expect tab.count(css(".entry")) == 2 and tab.count(css(".too-far")) == 3
-  expect tab.has_text(role(:alert), "couldn’t save your answers")
+  expect tab.count(role(:alert)) == 0
 }
 
 test "no clicking about makes the page fail" {

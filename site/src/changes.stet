@@ -20,6 +20,10 @@ pub type Change =
   | recount(Prop, by: Int)
   | reset_shelf
 
+pub fn Change.is_to_the_shelf(self) -> Bool {
+  self is :set_thickness(_, _) | :set_sink(_, _) | :recount(_, _) | :reset_shelf
+}
+
 // No report is ever lost, and an injury only goes when the sitter answers for that joint again.
 pub spec fn forgets_nothing(was: Fitting, now: Fitting, change: Change) -> Bool {
   now.trials.size >= was.trials.size

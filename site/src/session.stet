@@ -2,6 +2,7 @@
 import storage
 import widgets/dialog
 import ./advice
+import ./backlog { Backlog }
 import ./changes { Change }
 import ./figure { KneeLift, Shin, Thigh, fit }
 import ./fitting { Fitting, Request }
@@ -12,20 +13,39 @@ import ./setups { Setup }
 import ./steps
 import ./trials { Answers }
 
-live store = storage.slot("fitting", Fitting(), shows_notice: false)
+const storage_key = "fitting"
 
-pub live current = @store.value
+// Once a slot has failed to save, it stops hearing other tabs. So the one that's read never saves.
+live reader = storage.slot(storage_key, Fitting())
+live writer = storage.slot(storage_key, Fitting(), shows_notice: false)
+var pending = Backlog()
+
+pub live current = @pending.applied_to(@reader.value)
 pub live fitted = fit(@current.body, @current.trials)
 pub live suggestion = advice.suggest(@current)
 pub live options = ranking.ranked(@current)
-pub live is_unreadable = @store.is_unreadable
-pub live has_save_failed = @store.has_failed
+pub live is_unreadable = @reader.is_unreadable
+pub live has_save_failed = not @pending.is_empty()
 
 // This and `forget_sitter` are the only ways to write to the browser's storage, as app.stet claims.
-fn save(change: Change) { @store.change(it => changes.apply(change, edit it)) }
+fn save(change: Change) {
+  @pending.add(change)
+  write_pending()
+}
 
-// The shelf belongs to the hall, so it stays for the next person.
-fn forget_sitter() { @store.change(it => it = Fitting(shelf: it.shelf)) }
+fn forget_sitter() {
+  @reader.read_again()
+  @pending.forget_sitter(@reader.value)
+  write_pending()
+}
+
+fn write_pending() {
+  @reader.read_again()
+  @writer.set(@current)
+  if @writer.has_failed { return }
+  @pending = Backlog()
+  @reader.read_again()
+}
 
 pub fn set_thigh(thigh: Thigh) { save(:set_thigh(thigh)) }
 

@@ -123,3 +123,37 @@ test "each tab has all that's saved and all that it was told, and warns just if 
     }
   }
 }
+
+test "a new sitter starts afresh even while nothing can be saved" {
+  tab = open_tab("/?step=sit")
+  answer(tab, ["Sharp pain", "Knee"])
+  tab.set_storage_full(true)
+  start_afresh(tab)
+  expect tries(tab) == [] and tab.has_text(role(:alert), "couldn’t save")
+  tab.set_storage_full(false)
+  answer(tab, ["An ache"])
+  tab.reload()
+  expect tries(tab) == ["An ache"]
+}
+
+test "a change that leaves the fitting as it was still saves what was waiting" {
+  tab = open_tab("/")
+  tab.set_storage_full(true)
+  tab.type("Knee injury", "Hurts fully folded")
+  tab.set_storage_full(false)
+  tab.fire_event("Thigh", "input")
+  expect tab.count(role(:alert)) == 0
+  tab.reload()
+  expect tab.value("Knee injury") == "deep"
+}
+
+test "a change is saved even if it brings the fitting back to what this tab last saved" {
+  tab = open_tab("/")
+  tab.type("Knee injury", "Hurts fully folded")
+  save_unheard(tab, Fitting())
+  tab.type("Knee injury", "Hurts past a right angle")
+  save_unheard(tab, Fitting())
+  tab.fire_event("Knee injury", "change")
+  tab.reload()
+  expect tab.value("Knee injury") == "moderate"
+}
