@@ -157,3 +157,13 @@ test "a change is saved even if it brings the fitting back to what this tab last
   tab.reload()
   expect tab.value("Knee injury") == "moderate"
 }
+
+test "a failed save is reported even while the saved fitting can't be read" {
+  tab = open_tab("/?step=sit")
+  tab.store(:local, "fitting", "damaged")
+  tab.reload()
+  tab.set_storage_full(true)
+  answer(tab, ["An ache"])
+  expect tab.has_text(role(:alert), "couldn’t be read")
+  expect tab.has_text(role(:alert), "couldn’t save")
+}
