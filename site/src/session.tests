@@ -167,3 +167,18 @@ test "a failed save is reported even while the saved fitting can't be read" {
   expect tab.has_text(role(:alert), "couldn’t be read")
   expect tab.has_text(role(:alert), "couldn’t save")
 }
+
+test "each step has a warning for each thing that's wrong with storage, and no other" {
+  (is_damaged, is_full) = (each(false, true), each(false, true))
+  tab = open_tab("/")
+  if is_damaged { tab.store(:local, "fitting", "damaged") }
+  tab.set_storage_full(is_full)
+  tab.type("Shin", "500")
+  for step in steps.Step.all {
+    tab.click(css("nav a", showing: step.label))
+    expect tab.count(role(:alert), showing: "couldn’t save") == Int(is_full)
+
+    // A save that succeeds replaces what couldn't be read.
+    expect tab.count(role(:alert), showing: "couldn’t be read") == Int(is_damaged and is_full)
+  }
+}
