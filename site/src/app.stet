@@ -53,7 +53,8 @@ view StorageWarning() {
       "Your saved fitting couldn’t be read, so this is a fresh one. Please state any injuries again, "
       "and skip any setup that hurt before."
     </p>
-  } else if session.has_save_failed {
+  }
+  if session.has_save_failed {
     <p class="alert warning" role="alert">
       "This browser couldn’t save your answers. They’ll be forgotten when the page is closed or reloaded."
     </p>
