@@ -1,7 +1,7 @@
 import json
 import random
 import test_tabs { BrowserTab, css, open_tab, role }
-import ./helpers { answer, shelf_of }
+import ./helpers { answer, setup, sharp_in, shelf_of }
 
 with test_tabs
 
@@ -181,4 +181,15 @@ test "each step has a warning for each thing that's wrong with storage, and no o
     // A save that succeeds replaces what couldn't be read.
     expect tab.count(role(:alert), showing: "couldn’t be read") == Int(is_damaged and is_full)
   }
+}
+
+test "a tab that's returned to withdraws a setup that hurt while it was away" {
+  tab = open_tab("/?step=sit")
+  expect tab.texts(css(".sitting .advice h2")) == ["Sit Burmese style"]
+  tab.hide()
+  var hurt = Fitting()
+  hurt.record(setup(:burmese, [:firm_cushion]), sharp_in(:knee))
+  save_unheard(tab, hurt)
+  tab.show()
+  expect tab.texts(css(".sitting .advice h2")) == ["Sit on a chair"]
 }
