@@ -27,6 +27,14 @@ pub live options = ranking.ranked(@current)
 pub live is_unreadable = @reader.is_unreadable
 pub live has_save_failed = not @pending.is_empty()
 
+// A tab misses what's saved while it's frozen, or in the back/forward cache.
+task catch_up {
+  loop {
+    await Window.wait_for(["visibilitychange", "pageshow"])
+    @reader.read_again()
+  }
+}
+
 // This and `forget_sitter` are the only ways to write to the browser's storage, as app.stet claims.
 fn save(change: Change) {
   @pending.add(change)
