@@ -193,3 +193,12 @@ test "a tab that's returned to withdraws a setup that hurt while it was away" {
   tab.show()
   expect tab.texts(css(".sitting .advice h2")) == ["Sit on a chair"]
 }
+
+test "a new sitter's browser keeps no copy of a fitting that couldn't be read" {
+  tab = open_tab("/")
+  tab.store(:local, "fitting", `{"body":{"thigh":-1},"injuries":[{"joint":"hip","onset":"deep"}]}`)
+  tab.type("Shin", "500")
+  expect tab.stored(:local, "fitting.unread") is not none
+  start_afresh(tab)
+  expect tab.stored(:local, "fitting.unread") is none
+}
