@@ -1,6 +1,6 @@
 import json
 import random
-import test_tabs { BrowserTab, css, open_tab, role }
+import test_tabs { BrowserTab, TabStorageArea, css, open_tab, role }
 import ./helpers { answer, setup, sharp_in, shelf_of }
 
 with test_tabs
@@ -201,4 +201,19 @@ test "a new sitter's browser keeps no copy of a fitting that couldn't be read" {
   expect tab.stored(:local, "fitting.unread") is not none
   start_afresh(tab)
   expect tab.stored(:local, "fitting.unread") is none
+}
+
+test "whatever was saved before, a new sitter's browser holds a fresh fitting and nothing else" {
+  injuries = `"injuries":[{"joint":"hip","onset":"deep"}]`
+  earlier = each("\{{injuries}\}", "\{{injuries}", "\{{injuries},\"from_a_later_version\":1\}")
+  tab = open_tab("/")
+  tab.store(:local, "fitting", earlier)
+  if each(false, true) { tab.type("Shin", "500") }
+  start_afresh(tab)
+  var held = List<Text?>()
+  for area in TabStorageArea.all {
+    for key in tab.stored_keys(area) { held.push(tab.stored(area, key)) }
+  }
+
+  expect not held.is_empty() and held.all(text => text == json.encode(Fitting()))
 }
