@@ -49,10 +49,21 @@ fn forget_sitter() {
 
 fn write_pending() {
   @reader.read_again()
-  @writer.set(@current)
+  fitting = @current
+  is_new_sitter = @pending.forgotten is not none
+
+  // Given the value that it has already, a slot would leave unreadable text where it is.
+  if is_new_sitter and @reader.is_unreadable { _ = Storage.set(:local, storage_key, none) }
+  @writer.set(fitting)
   if @writer.has_failed { return }
+  if is_new_sitter { erase_copies() }
   @pending = Backlog()
   @reader.read_again()
+}
+
+// A slot sets aside any text that it couldn't read, or could read only in part.
+fn erase_copies() {
+  for suffix in ["unread", "replaced"] { _ = Storage.set(:local, "{storage_key}.{suffix}", none) }
 }
 
 pub fn set_thigh(thigh: Thigh) { save(:set_thigh(thigh)) }
