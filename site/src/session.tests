@@ -217,3 +217,11 @@ test "whatever was saved before, a new sitter's browser holds a fresh fitting an
 
   expect not held.is_empty() and held.all(text => text == json.encode(Fitting()))
 }
+
+// A test can't kill its browser, so this looks in the one area that Stet restores after a crash.
+test "a report of pain is saved where it outlasts a crash" {
+  tab = open_tab("/?step=sit")
+  answer(tab, ["Sharp pain", "Knee"])
+  saved = json.try_decode<Fitting>(tab.stored(:unsent, "fitting") else "")
+  expect saved?.objection(:burmese) == :sharp_pain(:knee)
+}
