@@ -40,7 +40,7 @@ pub fn answer(tab: BrowserTab, choices: [Str]) {
 // Opens the page with this fitting already saved.
 pub fn open_with(fitting: Fitting, address: Str) -> BrowserTab {
   tab = open_tab(address)
-  tab.store(:local, "fitting", json.encode(fitting))
+  tab.store(:unsent, "fitting", json.encode(fitting))
   tab.reload()
   tab
 }

@@ -1,4 +1,5 @@
 // The sitter's fitting, which is saved in the browser and shared by its tabs.
+import page
 import storage
 import widgets/dialog
 import ./advice
@@ -15,16 +16,21 @@ import ./trials { Answers }
 
 const storage_key = "fitting"
 
-// Once a slot has failed to save, it stops hearing other tabs. So the one that's read never saves.
-live reader = storage.slot(storage_key, Fitting())
-live writer = storage.slot(storage_key, Fitting(), shows_notice: false)
+// The area `:unsent` outlasts a crash. A slot that has failed to save stops hearing other tabs, so
+// the one that's read never saves.
+live reader = storage.slot(storage_key, Fitting(), area: :unsent)
+live writer = storage.slot(storage_key, Fitting(), area: :unsent, shows_notice: false)
+
+// Earlier versions of the page saved here.
+live earlier = storage.slot(storage_key, Fitting(), area: :local)
+live newest = @reader.found else @earlier.value
 var pending = Backlog()
 
-pub live current = @pending.applied_to(@reader.value)
+pub live current = @pending.applied_to(@newest)
 pub live fitted = fit(@current.body, @current.trials)
 pub live suggestion = advice.suggest(@current)
 pub live options = ranking.ranked(@current)
-pub live is_unreadable = @reader.is_unreadable
+pub live is_unreadable = @reader.is_unreadable or (@reader.found is none and @earlier.is_unreadable)
 pub live has_save_failed = not @pending.is_empty()
 
 // A tab misses what's saved while it's frozen, or in the back/forward cache.
@@ -43,7 +49,7 @@ fn save(change: Change) {
 
 fn forget_sitter() {
   @reader.read_again()
-  @pending.forget_sitter(@reader.value)
+  @pending.forget_sitter(@newest)
   write_pending()
 }
 
@@ -53,7 +59,7 @@ fn write_pending() {
   is_new_sitter = @pending.forgotten is not none
 
   // Given the value that it has already, a slot would leave unreadable text where it is.
-  if is_new_sitter and @reader.is_unreadable { _ = Storage.set(:local, storage_key, none) }
+  if is_new_sitter and @reader.is_unreadable { _ = Storage.set(:unsent, storage_key, none) }
   @writer.set(fitting)
   if @writer.has_failed { return }
   if is_new_sitter { erase_copies() }
@@ -61,9 +67,12 @@ fn write_pending() {
   @reader.read_again()
 }
 
-// A slot sets aside any text that it couldn't read, or could read only in part.
+// Besides an earlier version's fitting, there may be text that a slot couldn't read and set aside.
 fn erase_copies() {
-  for suffix in ["unread", "replaced"] { _ = Storage.set(:local, "{storage_key}.{suffix}", none) }
+  _ = Storage.set(:local, storage_key, none)
+  for area in [page.StorageArea.local, :unsent] {
+    for suffix in ["unread", "replaced"] { _ = Storage.set(area, "{storage_key}.{suffix}", none) }
+  }
 }
 
 pub fn set_thigh(thigh: Thigh) { save(:set_thigh(thigh)) }

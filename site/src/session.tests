@@ -7,7 +7,7 @@ with test_tabs
 
 // A tab that's frozen, or that Back returns to, doesn't hear what other tabs saved meanwhile.
 fn save_unheard(tab: BrowserTab, fitting: Fitting) {
-  tab.store(:local, "fitting", json.encode(fitting), is_heard: false)
+  tab.store(:unsent, "fitting", json.encode(fitting), is_heard: false)
 }
 
 test "resizing a prop doesn't bring back one that another tab took off the shelf" {
@@ -160,7 +160,7 @@ test "a change is saved even if it brings the fitting back to what this tab last
 
 test "a failed save is reported even while the saved fitting can't be read" {
   tab = open_tab("/?step=sit")
-  tab.store(:local, "fitting", "damaged")
+  tab.store(:unsent, "fitting", "damaged")
   tab.reload()
   tab.set_storage_full(true)
   answer(tab, ["An ache"])
@@ -171,7 +171,10 @@ test "a failed save is reported even while the saved fitting can't be read" {
 test "each step has a warning for each thing that's wrong with storage, and no other" {
   (is_damaged, is_full) = (each(false, true), each(false, true))
   tab = open_tab("/")
-  if is_damaged { tab.store(:local, "fitting", "damaged") }
+  if is_damaged {
+    tab.store(each(TabStorageArea.unsent, :local), "fitting", "damaged")
+  }
+
   tab.set_storage_full(is_full)
   tab.type("Shin", "500")
   for step in steps.Step.all {
@@ -196,18 +199,18 @@ test "a tab that's returned to withdraws a setup that hurt while it was away" {
 
 test "a new sitter's browser keeps no copy of a fitting that couldn't be read" {
   tab = open_tab("/")
-  tab.store(:local, "fitting", `{"body":{"thigh":-1},"injuries":[{"joint":"hip","onset":"deep"}]}`)
+  tab.store(:unsent, "fitting", `{"body":{"thigh":-1},"injuries":[{"joint":"hip","onset":"deep"}]}`)
   tab.type("Shin", "500")
-  expect tab.stored(:local, "fitting.unread") is not none
+  expect tab.stored(:unsent, "fitting.unread") is not none
   start_afresh(tab)
-  expect tab.stored(:local, "fitting.unread") is none
+  expect tab.stored(:unsent, "fitting.unread") is none
 }
 
 test "whatever was saved before, a new sitter's browser holds a fresh fitting and nothing else" {
   injuries = `"injuries":[{"joint":"hip","onset":"deep"}]`
-  earlier = each("\{{injuries}\}", "\{{injuries}", "\{{injuries},\"from_a_later_version\":1\}")
+  text = each("\{{injuries}\}", "\{{injuries}", "\{{injuries},\"from_a_later_version\":1\}")
   tab = open_tab("/")
-  tab.store(:local, "fitting", earlier)
+  tab.store(each(TabStorageArea.unsent, :local), "fitting", text)
   if each(false, true) { tab.type("Shin", "500") }
   start_afresh(tab)
   var held = List<Text?>()
@@ -215,7 +218,7 @@ test "whatever was saved before, a new sitter's browser holds a fresh fitting an
     for key in tab.stored_keys(area) { held.push(tab.stored(area, key)) }
   }
 
-  expect not held.is_empty() and held.all(text => text == json.encode(Fitting()))
+  expect not held.is_empty() and held.all(it => it == json.encode(Fitting()))
 }
 
 // A test can't kill its browser, so this looks in the one area that Stet restores after a crash.
@@ -224,4 +227,20 @@ test "a report of pain is saved where it outlasts a crash" {
   answer(tab, ["Sharp pain", "Knee"])
   saved = json.try_decode<Fitting>(tab.stored(:unsent, "fitting") else "")
   expect saved?.objection(:burmese) == :sharp_pain(:knee)
+}
+
+test "a fitting that an earlier version saved is carried on, until a new sitter comes" {
+  var hurt = Fitting(shelf: shelf_of([:firm_cushion, :chair]))
+  hurt.record(setup(:burmese, [:firm_cushion]), sharp_in(:knee))
+  tab = open_tab("/?step=sit")
+  tab.store(:local, "fitting", json.encode(hurt))
+  tab.reload()
+  answer(tab, ["It slumps"])
+  tab.reload()
+  expect tries(tab) == ["Sharp pain in the knee", "Back slumped"]
+  start_afresh(tab)
+  tab.visit("/?step=shelf")
+  expect tab.count(css(".shelved:not(.is-gone)")) == 2
+  tab.click("Next: try a seat")
+  expect tries(tab) == [] and tab.browser_messages().is_empty()
 }
