@@ -138,6 +138,7 @@ test "a new sitter starts afresh even while nothing can be saved" {
 
 test "a change that leaves the fitting as it was still saves what was waiting" {
   tab = open_tab("/")
+  if each(false, true) { tab.store(:unsent, "fitting", "damaged") }
   tab.set_storage_full(true)
   tab.type("Knee injury", "Hurts fully folded")
   tab.set_storage_full(false)
