@@ -66,6 +66,7 @@ test "a saved fitting that can't be read isn't passed over in silence" {
   tab.store(:unsent, "fitting", `{"body":{"thigh":-1}}`)
   tab.reload()
   expect tab.has_text(role(:alert), "couldn’t be read") and tab.value("Thigh") == "430"
+  expect tab.has_text(role(:alert), "count the shelf again")
 }
 
 test "two tabs that take turns lose none of each other's changes" {
