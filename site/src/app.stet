@@ -51,7 +51,7 @@ view StorageWarning() {
   if session.is_unreadable {
     <p class="alert warning" role="alert">
       "Your saved fitting couldn’t be read, so this is a fresh one. Please state any injuries again, "
-      "and skip any setup that hurt before."
+      "count the shelf again, and skip any setup that hurt before."
     </p>
   }
   if session.has_save_failed {
