@@ -1,4 +1,5 @@
 import test_tabs { BrowserTab, css, open_tab }
+import ./figure
 import ./helpers { all_well, answer, open_with, setup, shelf_of }
 import ./props { Prop, Stock }
 
@@ -177,4 +178,15 @@ test "a comfortable seat is drawn upright, even after a slump in a like posture"
   answer(tab, ["It slumps"])
   tab.visit("/?step=seat")
   expect postures(tab)[0] == "Burmese" and tab.count(css(".plumb")) == 0
+}
+
+test "a hurt knee isn't sent home with a footrest that folds it past its limit" {
+  // On the cushion, these knees would be 18.5 cm above the hips, and bent by 112 degrees.
+  var fitting = Fitting(shelf: shelf_of([:chair, :firm_cushion]))
+  fitting.body = figure.Body { thigh: 500, shin: 600 }
+  fitting.set_injury(:knee, :moderate)
+  fitting.record(setup(:chair, [:chair]), all_well)
+  tab = open_with(fitting, "/?step=seat")
+  expect tab.texts(css(".recipe .name")) == ["Chair"]
+  expect tab.is_visible("Stand and walk between sittings")
 }
