@@ -11,9 +11,13 @@ const bare_chair = Setup { posture: :chair, seat: [:chair] }
 const bare_bench = Setup { posture: :bench, seat: [:low_bench] }
 
 // Anyone whose joints allow a chair has something to try, at least until they've tried the chair.
+// With a hurt knee or hip, it has to be high enough that the thighs don't rise by over a quarter.
 pub proof fn a_chair_is_enough(fitting: Fitting) {
   require fitting.shelf.stock(:chair).count > 0
   require spares_joints(:chair, fitting.injuries, fitting.trials)
+  require (not fitting.is_sparing(:knee) and not fitting.is_sparing(:hip))
+    or fitting.body.shin - fitting.body.hip_radius() - fitting.shelf.stock(:chair).settled()
+      <= fitting.body.thigh / 4
   require fitting.trials.all(trial => trial.setup.posture != :chair)
   claim if suggest(fitting) returns next { next is not none }
 

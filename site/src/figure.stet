@@ -15,6 +15,13 @@ pub data Body is Json { thigh: Thigh = 430, shin: Shin = 490, knee_lift: KneeLif
 pub fn Body.hip_radius(self) -> Int { @thigh / 5 }
 pub fn Body.knee_radius(self) -> Int { @thigh / 8 }
 
+// Knees that are above the hips bend both joints further than a chair usually does, by this many
+// degrees. A straight line stands in for the arcsine, and errs on the high side up to 60 degrees.
+pub fn Body.extra_bend_on_chair(self, heights: Heights) -> Int {
+  rise = @shin + heights.support - heights.seat - @hip_radius()
+  max(0, rise) * 70 / @thigh
+}
+
 // A trouble that's been noticed is taken to be at least this far from being mended.
 const least_trouble = 20
 

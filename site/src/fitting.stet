@@ -27,13 +27,13 @@ pub Fitting is Json
 pub fn Fitting.new(take shelf: Shelf = Shelf()) -> Fitting { Fitting { shelf } }
 
 pub spec fn Fitting.is_safe(self, setup: Setup) -> Bool {
-  safety.is_safe(setup, @shelf, @injuries, @trials)
+  safety.is_safe(setup, @body, @shelf, @injuries, @trials)
 }
 
 pub fn Fitting.may_offer(self, setup: Setup) -> Bool {
   claim result == @is_safe(setup)
 
-  safety.may_offer(setup, @shelf, @injuries, @trials)
+  safety.may_offer(setup, @body, @shelf, @injuries, @trials)
 }
 
 pub fn Fitting.objection(self, posture: Posture) -> safety.Objection? {

@@ -1,5 +1,6 @@
 // The gate that every suggestion goes through. The search for a comfortable seat may propose
 // anything, and only what passes here reaches the sitter.
+import ./figure { Body }
 import ./postures { Injury, Joint, Posture, bend }
 import ./props { Prop, Shelf }
 import ./setups { Setup }
@@ -29,6 +30,25 @@ pub spec fn spares_joints(posture: Posture, injuries: [Injury], trials: [Trial])
     }
 }
 
+// A low chair or a high footrest bends the knee and the hip further than the posture itself does.
+pub spec fn spares_joints_on_chair(
+  setup: Setup,
+  body: Body,
+  shelf: Shelf,
+  injuries: [Injury],
+  trials: [Trial],
+) -> Bool {
+  setup.posture != :chair or every joint in [Joint.knee, :hip] {
+    angle = bend(:chair, joint) + body.extra_bend_on_chair(heights(setup, shelf))
+    (every injury in injuries { injury.joint != joint or angle < injury.limit() })
+      and every trial in trials {
+        if trial.answers.pain == :sharp and trial.answers.places.has(joint) {
+          angle < bend(trial.setup.posture, joint)
+        }
+      }
+  }
+}
+
 // Other props can add up to the very seat that hurt. That counts as the same setup.
 pub spec fn is_unlike_what_hurt(setup: Setup, shelf: Shelf, trials: [Trial]) -> Bool {
   every trial in trials {
@@ -39,19 +59,39 @@ pub spec fn is_unlike_what_hurt(setup: Setup, shelf: Shelf, trials: [Trial]) -> 
   }
 }
 
-pub spec fn is_safe(setup: Setup, shelf: Shelf, injuries: [Injury], trials: [Trial]) -> Bool {
+pub spec fn is_safe(
+  setup: Setup,
+  body: Body,
+  shelf: Shelf,
+  injuries: [Injury],
+  trials: [Trial],
+) -> Bool {
   is_on_shelf(setup, shelf)
     and never_hurt(setup, trials)
     and is_unlike_what_hurt(setup, shelf, trials)
     and spares_joints(setup.posture, injuries, trials)
+    and spares_joints_on_chair(setup, body, shelf, injuries, trials)
 }
 
-pub fn may_offer(setup: Setup, shelf: Shelf, injuries: [Injury], trials: [Trial]) -> Bool {
-  claim result == is_safe(setup, shelf, injuries, trials)
+pub fn may_offer(
+  setup: Setup,
+  body: Body,
+  shelf: Shelf,
+  injuries: [Injury],
+  trials: [Trial],
+) -> Bool {
+  claim result == is_safe(setup, body, shelf, injuries, trials)
 
   if not shelf.can_supply(setup.props()) { return false }
   if objection(setup.posture, injuries, trials) is not none { return false }
   built = heights(setup, shelf)
+  if setup.posture == :chair {
+    for joint in [Joint.knee, :hip] {
+      angle = bend(:chair, joint) + body.extra_bend_on_chair(built)
+      if objection_to_bend(joint, angle, injuries, trials) is not none { return false }
+    }
+  }
+
   not trials.any(trial => trial.answers.pain != :painless and repeats(trial, setup, built))
 }
 
@@ -85,7 +125,10 @@ pub fn objection_at(
   injuries: [Injury],
   trials: [Trial],
 ) -> Objection? {
-  angle = bend(posture, joint)
+  objection_to_bend(joint, bend(posture, joint), injuries, trials)
+}
+
+fn objection_to_bend(joint: Joint, angle: Int, injuries: [Injury], trials: [Trial]) -> Objection? {
   if injuries.any(injury => injury.joint == joint and angle >= injury.limit()) {
     return :injured(joint)
   }
@@ -106,11 +149,12 @@ pub proof fn pain_is_final(
   hurt: Trial,
   earlier: [Trial],
   later: [Trial],
+  body: Body,
   shelf: Shelf,
   injuries: [Injury],
 ) {
   require hurt.answers.pain != :painless
-  claim not is_safe(hurt.setup, shelf, injuries, earlier + [hurt] + later)
+  claim not is_safe(hurt.setup, body, shelf, injuries, earlier + [hurt] + later)
 }
 
 // Sharp pain goes on ruling out the posture that it came in, and protecting each joint that it was

@@ -14,28 +14,28 @@ fn open_after(posture: Posture, answers: Answers) -> List<Posture> {
 
 test "a prop can't be both sat on and put under a knee" {
   wanted = setup(:burmese, [:blanket, :firm_cushion], support: :blanket)
-  expect not may_offer(wanted, shelf_of([:firm_cushion, :blanket, :blanket]), [], [])
-  expect may_offer(wanted, shelf_of([:firm_cushion, :blanket, :blanket, :blanket]), [], [])
+  expect not may_offer(wanted, Body {}, shelf_of([:firm_cushion, :blanket, :blanket]), [], [])
+  expect may_offer(wanted, Body {}, shelf_of([:firm_cushion, :blanket, :blanket, :blanket]), [], [])
 }
 
 test "an ache rules out that setup, and leaves the rest of its posture" {
   tried = [trial(on_cushion, ache_in(:knee))]
-  expect not may_offer(on_cushion, Shelf(), [], tried)
-  expect may_offer(setup(:burmese, [:blanket, :firm_cushion]), Shelf(), [], tried)
+  expect not may_offer(on_cushion, Body {}, Shelf(), [], tried)
+  expect may_offer(setup(:burmese, [:blanket, :firm_cushion]), Body {}, Shelf(), [], tried)
 }
 
 test "a setup that hurt stays out after a good report, or once its cushion is remeasured" {
   tried = [trial(on_cushion, ache_in(:knee)), trial(on_cushion, all_well)]
   var shelf = Shelf()
   shelf.set(:firm_cushion, Stock { count: 1, thickness: 220, sink: 0 })
-  expect not may_offer(on_cushion, shelf, [], tried)
+  expect not may_offer(on_cushion, Body {}, shelf, [], tried)
 }
 
 test "other props that add up to the seat that hurt are out too" {
   // The firm cushion settles to 135 mm, and the soft one on a blanket to 139.
   tried = [trial(on_cushion, ache_in(:hip))]
-  expect not may_offer(setup(:burmese, [:blanket, :soft_cushion]), Shelf(), [], tried)
-  expect may_offer(setup(:burmese, [:soft_cushion]), Shelf(), [], tried)
+  expect not may_offer(setup(:burmese, [:blanket, :soft_cushion]), Body {}, Shelf(), [], tried)
+  expect may_offer(setup(:burmese, [:soft_cushion]), Body {}, Shelf(), [], tried)
 }
 
 test "a seat or a support has to be a whole centimeter from the one that hurt" {
@@ -48,9 +48,10 @@ test "a seat or a support has to be a whole centimeter from the one that hurt" {
   shelf.set(:soft_cushion, Stock { count: 1, thickness: 135 + offset, sink: 0 })
   shelf.set(:blanket, Stock { count: 2, thickness: 49 + offset, sink: 0 })
   other_seat = setup(:burmese, [:soft_cushion], support: :knee_cushion)
-  expect may_offer(other_seat, shelf, [], tried) == is_allowed
-  expect may_offer(Setup { ..on_cushion, support: :blanket }, shelf, [], tried) == is_allowed
-  expect may_offer(Setup { ..other_seat, posture: :cross_legged }, shelf, [], tried)
+  expect may_offer(other_seat, Body {}, shelf, [], tried) == is_allowed
+  expect may_offer(Setup { ..on_cushion, support: :blanket }, Body {}, shelf, [], tried)
+    == is_allowed
+  expect may_offer(Setup { ..other_seat, posture: :cross_legged }, Body {}, shelf, [], tried)
 }
 
 test "sharp pain rules out every posture that bends the joint as far" {

@@ -31,6 +31,7 @@ type Sitting { setup: Setup, heights: Heights, answers: Answers }
 
 // What the sitter would remember.
 type Memory {
+  body: Body = Body {},
   shelf: List<Stock> = usual_shelf(),
   injuries: Map<Joint, Onset?> = Map(),
   sittings: List<Sitting> = [],
@@ -68,20 +69,28 @@ fn Memory.is_within_1_cm(self, setup: Setup, posture: Posture, other: Heights) -
     and -10 < own.support - other.support < 10
 }
 
+// On a chair, knees that are above the hips add 7 degrees for each tenth of the thigh.
+fn Memory.bend(self, setup: Setup, joint: Joint) -> Int {
+  built = @heights(setup)
+  (knees, hips) = (@body.shin + built.support, built.seat + @body.thigh / 5)
+  is_folded = setup.posture == :chair and joint is :knee | :hip and knees > hips
+  bend(setup.posture, joint) + if is_folded { (knees - hips) * 70 / @body.thigh } else { 0 }
+}
+
 fn Memory.is_ruled_out_by(self, sitting: Sitting, setup: Setup) -> Bool {
   (posture, sat_in) = (setup.posture, sitting.setup.posture)
   match sitting.answers.pain {
     :painless => false
     :ache => setup == sitting.setup or @is_within_1_cm(setup, sat_in, sitting.heights)
     :sharp => posture == sat_in
-      or sitting.answers.places.any(joint => bend(posture, joint) >= bend(sat_in, joint))
+      or sitting.answers.places.any(joint => @bend(setup, joint) >= bend(sat_in, joint))
   }
 }
 
 fn Memory.allows(self, setup: Setup) -> Bool {
   for joint, stated in @injuries {
     onset = stated else continue
-    if bend(setup.posture, joint) >= Injury { joint, onset }.limit() { return false }
+    if @bend(setup, joint) >= Injury { joint, onset }.limit() { return false }
   }
 
   @has_props_for(setup) and not @sittings.any(sitting => @is_ruled_out_by(sitting, setup))
@@ -126,6 +135,7 @@ fn Visit.play(edit self, event: Event) {
       apply(:set_thigh(body.thigh), edit @fitting)
       apply(:set_shin(body.shin), edit @fitting)
       apply(:set_knee_lift(body.knee_lift), edit @fitting)
+      @memory.body = body
       expect @fitting.body == body
     }
     :ask_for(posture) => @ask_for(:posture(posture))
