@@ -78,3 +78,15 @@ test "an injury rules out more the sooner it's felt" {
   expect open_postures([Injury { joint: :knee, onset: :slight }], []) == []
   expect open_postures([Injury { joint: :hip, onset: :moderate }], []) == [:astride, :bench]
 }
+
+test "other props that add up to the seat that hurt are out, once its cushion is remeasured" {
+  // The firm cushion turns out to settle to 162 mm, and the soft one on a flat one comes to 156.
+  tried = [trial(on_cushion, ache_in(:hip))]
+  var shelf = Shelf()
+  shelf.set(:firm_cushion, Stock { count: 1, thickness: 180, sink: 10 })
+  expect not may_offer(setup(:burmese, [:flat_cushion, :soft_cushion]), Body {}, shelf, [], tried)
+
+  // It may be a new cushion, so the height that was recorded still counts too.
+  expect not may_offer(setup(:burmese, [:blanket, :soft_cushion]), Body {}, shelf, [], tried)
+  expect may_offer(setup(:burmese, [:soft_cushion]), Body {}, shelf, [], tried)
+}
