@@ -157,6 +157,23 @@ pub proof fn pain_is_final(
   claim not is_safe(hurt.setup, body, shelf, injuries, earlier + [hurt] + later)
 }
 
+// Nobody is offered what they'd take for the seat that hurt, if the two were built side by side.
+pub proof fn no_twin_of_what_hurt(
+  hurt: Trial,
+  twin: Setup,
+  body: Body,
+  shelf: Shelf,
+  injuries: [Injury],
+  trials: [Trial],
+) {
+  require trials.has(hurt) and hurt.answers.pain != :painless and twin.posture == hurt.setup.posture
+  claim if heights(twin, shelf) returns a and heights(hurt.setup, shelf) returns b {
+    (a.seat - b.seat).abs() >= 10
+      or (a.support - b.support).abs() >= 10
+      or not is_safe(twin, body, shelf, injuries, trials)
+  }
+}
+
 // Sharp pain goes on ruling out the posture that it came in, and protecting each joint that it was
 // felt in, whatever is reported afterward.
 pub proof fn sharp_pain_is_final(

@@ -81,7 +81,8 @@ fn Memory.is_ruled_out_by(self, sitting: Sitting, setup: Setup) -> Bool {
   (posture, sat_in) = (setup.posture, sitting.setup.posture)
   match sitting.answers.pain {
     :painless => false
-    :ache => setup == sitting.setup or @is_within_1_cm(setup, sat_in, sitting.heights)
+    :ache => @is_within_1_cm(setup, sat_in, sitting.heights)
+      or @is_within_1_cm(setup, sat_in, @heights(sitting.setup))
     :sharp => posture == sat_in
       or sitting.answers.places.any(joint => @bend(setup, joint) >= bend(sat_in, joint))
   }
