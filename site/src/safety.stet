@@ -49,14 +49,19 @@ pub spec fn spares_joints_on_chair(
   }
 }
 
-// Other props can add up to the very seat that hurt. That counts as the same setup.
+// Other props can add up to the very seat that hurt. That counts as the same setup. A prop that's
+// been resized since may have been replaced or just mismeasured, so both of its sizes count.
 pub spec fn is_unlike_what_hurt(setup: Setup, shelf: Shelf, trials: [Trial]) -> Bool {
   every trial in trials {
     if trial.answers.pain != :painless and trial.setup.posture == setup.posture {
-      (heights(setup, shelf).seat - trial.heights.seat).abs() >= 10
-        or (heights(setup, shelf).support - trial.heights.support).abs() >= 10
+      are_1_cm_apart(heights(setup, shelf), trial.heights)
+        and are_1_cm_apart(heights(setup, shelf), heights(trial.setup, shelf))
     }
   }
+}
+
+spec fn are_1_cm_apart(a: Heights, b: Heights) -> Bool {
+  (a.seat - b.seat).abs() >= 10 or (a.support - b.support).abs() >= 10
 }
 
 pub spec fn is_safe(
@@ -92,7 +97,11 @@ pub fn may_offer(
     }
   }
 
-  not trials.any(trial => trial.answers.pain != :painless and repeats(trial, setup, built))
+  not trials.any(
+    trial => trial.answers.pain != :painless
+      and trial.setup.posture == setup.posture
+      and (feel_alike(trial.heights, built) or feel_alike(heights(trial.setup, shelf), built))
+  )
 }
 
 // Whether sitting on this setup would be that trial over again.
