@@ -127,3 +127,11 @@ test "the closest try is the one with the fewest complaints, and not the latest"
 test "of two tries that were as close, the later is kept" {
   expect closest_so_far(after([slumping, slumping])) == setup(:burmese, [:blanket, :firm_cushion])
 }
+
+test "a try is judged by the latest report on it, when looking for the closest" {
+  var fitting = Fitting()
+  fitting.record(on_cushion, all_well)
+  fitting.record(on_cushion, Answers { has_gap: true, slumps: true, is_numb: true })
+  fitting.record(setup(:bench, [:low_bench]), slumping)
+  expect closest_so_far(fitting) == setup(:bench, [:low_bench])
+}

@@ -2,6 +2,7 @@ import test_tabs { BrowserTab, css, open_tab }
 import ./figure
 import ./helpers { all_well, answer, open_with, setup, shelf_of }
 import ./props { Prop, Stock }
+import ./trials { Answers }
 
 with test_tabs
 
@@ -189,4 +190,14 @@ test "a hurt knee isn't sent home with a footrest that folds it past its limit" 
   tab = open_with(fitting, "/?step=seat")
   expect tab.texts(css(".recipe .name")) == ["Chair"]
   expect tab.is_visible("Stand and walk between sittings")
+}
+
+test "the card quotes what was said of its own seat, and not of other props as high" {
+  var fitting = Fitting()
+  fitting.record(setup(:burmese, [:firm_cushion]), all_well)
+  fitting.record(setup(:burmese, [:blanket, :soft_cushion]), Answers { ..all_well, is_numb: true })
+  tab = open_with(fitting, "/?step=seat")
+  expect tab.texts(css(".recipe .name"))[0] == "Firm round cushion"
+  expect tab.texts(css(".verdict"))[0] == "When you tried it: comfortable."
+  expect tab.count(css(".tingle")) == 0
 }
