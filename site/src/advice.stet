@@ -194,6 +194,18 @@ pub fn closest_so_far(fitting: Fitting) -> Setup? {
     if fitting.is_safe(trial.setup) { result is not none }
   }
 
+  // No safe try had fewer complaints, the last time that each was sat on.
+  claim every trial in fitting.trials {
+    if result is some(setup) and fitting.is_safe(trial.setup) {
+      latest_complaints(setup, fitting.trials) <= latest_complaints(trial.setup, fitting.trials)
+    }
+  }
+
   open = fitting.trials.reversed().filter(trial => fitting.may_offer(trial.setup))
   open.min_by(trial => trial.answers.symptoms().size)?.setup
+}
+
+spec fn latest_complaints(setup: Setup, trials: [Trial]) -> Int {
+  latest = trials.last_where(trial => trial.setup == setup) else return 0
+  Symptom.all.count(symptom => latest.answers.about(symptom) == true)
 }

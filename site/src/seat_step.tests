@@ -201,3 +201,22 @@ test "the card quotes what was said of its own seat, and not of other props as h
   expect tab.texts(css(".verdict"))[0] == "When you tried it: comfortable."
   expect tab.count(css(".tingle")) == 0
 }
+
+test "whatever was tried since, the card's verdict is the latest on the props that it lists" {
+  own = setup(:burmese, [:firm_cushion])
+  others = [own, setup(:burmese, [:blanket, :soft_cushion]), setup(:cross_legged, [:firm_cushion])]
+  var fitting = Fitting(), expected = "comfortable"
+  fitting.record(own, all_well)
+  for (answers, verdict) in [
+    (Answers { ..all_well, slumps: true }, "back slumped"),
+    (Answers { ..all_well, is_numb: true }, "a foot went numb"),
+  ] {
+    sat_on = others[each(0..3)]
+    fitting.record(sat_on, answers)
+    if sat_on == own { expected = verdict }
+  }
+
+  fitting.kept = own
+  tab = open_with(fitting, "/?step=seat")
+  expect tab.texts(css(".verdict"))[0] == "When you tried it: {expected}."
+}

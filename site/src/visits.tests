@@ -102,6 +102,11 @@ fn Memory.seat(self) -> Setup? {
   if @allows(kept) { kept } else { none }
 }
 
+fn Memory.complaints(self, setup: Setup) -> Int {
+  said = (@sittings.last_where(it => it.setup == setup) else panic("it was never tried")).answers
+  [said.has_gap, said.slumps, said.is_numb].count(answer => answer == true)
+}
+
 fn Memory.earlier_try(self, number: u8) -> Setup? {
   if @sittings.is_empty() { none } else { @sittings[Int(number) % @sittings.size].setup }
 }
@@ -213,6 +218,7 @@ fn Visit.check_closest(self) {
   candidates = @memory.sittings.map(it => it.setup).filter(setup => @memory.allows(setup))
   match advice.closest_so_far(@fitting) {
     some(closest) => expect candidates.has(closest)
+      and candidates.all(other => @memory.complaints(closest) <= @memory.complaints(other))
     none => expect candidates.is_empty()
   }
 }
