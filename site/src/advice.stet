@@ -103,7 +103,7 @@ fn choose_step(steps: [Option], last: Trial, fitting: Fitting) -> Suggestion? {
   }
 
   figure = fit(fitting.body, fitting.trials)
-  untried = steps.filter(step => fitting.trial_of(step.setup) is none)
+  untried = steps.filter(step => fitting.trial_like(step.setup) is none)
   move: read Option? =
     untried.first_where(step => is_worth_moving_to(step, last, figure, fitting.trials))
   for step in untried {
@@ -181,7 +181,7 @@ fn likeness(a: Setup, b: Setup) -> Int {
   if a.posture == b.posture { 2 } else if a.posture.family == b.posture.family { 1 } else { 0 }
 }
 
-// Of the setups that were tried without pain, the one with the fewest complaints.
+// Of the setups that were tried without pain, the one with the fewest complaints on its last try.
 pub fn closest_so_far(fitting: Fitting) -> Setup? {
   claim if result is some(setup) { fitting.is_safe(setup) }
 
@@ -202,7 +202,8 @@ pub fn closest_so_far(fitting: Fitting) -> Setup? {
   }
 
   open = fitting.trials.reversed().filter(trial => fitting.may_offer(trial.setup))
-  open.min_by(trial => trial.answers.symptoms().size)?.setup
+  latest = open.filter_map(trial => fitting.trial_of(trial.setup))
+  latest.min_by(trial => trial.answers.symptoms().size)?.setup
 }
 
 spec fn latest_complaints(setup: Setup, trials: [Trial]) -> Int {

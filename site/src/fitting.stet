@@ -112,8 +112,13 @@ pub fn Fitting.set_injury(edit self, joint: Joint, onset: Onset?) {
   if onset is some(stated) { @injuries.push(Injury { joint, onset: stated }) }
 }
 
-// The latest sitting on this setup, or on one that would feel just like it.
+// The latest sitting on these very props.
 pub fn Fitting.trial_of(self, setup: Setup) -> Trial? {
+  @trials.last_where(trial => trial.setup == setup)
+}
+
+// The latest sitting on this setup, or on one that would feel just like it.
+pub fn Fitting.trial_like(self, setup: Setup) -> Trial? {
   built = heights(setup, @shelf)
   @trials.last_where(trial => safety.repeats(trial, setup, built))
 }

@@ -62,7 +62,7 @@ fn offerable(candidates: [Setup], fitting: Fitting) -> List<Setup> {
 fn strain(setup: Setup, built: Heights, figure: Figure, fitting: Fitting) -> Int {
   fuss = 8 * setup.props().size
   history = fitting.trials.sum(trial => doubt(trial, setup.posture, built))
-  proven = if fitting.trial_of(setup)?.answers.is_comfortable() == true { 100 } else { 0 }
+  proven = if fitting.trial_like(setup)?.answers.is_comfortable() == true { 100 } else { 0 }
   misfit(figure, setup.posture, built) + reluctance(setup.posture) + fuss + history - proven
 }
 
