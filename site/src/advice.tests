@@ -1,6 +1,6 @@
 import ./figure { Body }
 import ./helpers { ache_in, all_well, setup, sharp_in, shelf_of }
-import ./props { Shelf }
+import ./props { Shelf, Stock }
 import ./trials { Answers }
 
 const on_cushion = Setup { posture: :burmese, seat: [:firm_cushion] }
@@ -134,4 +134,13 @@ test "a try is judged by the latest report on it, when looking for the closest" 
   fitting.record(on_cushion, Answers { has_gap: true, slumps: true, is_numb: true })
   fitting.record(setup(:bench, [:low_bench]), slumping)
   expect closest_so_far(fitting) == setup(:bench, [:low_bench])
+}
+
+test "a comfortable cushion that has gone is swapped for another as high, if there is one" {
+  // The firm cushion settles to 135 mm, and this soft one to 130.
+  var fitting = after([all_well])
+  fitting.shelf = shelf_of([:soft_cushion, :chair])
+  fitting.shelf.set(:soft_cushion, Stock { count: 1, thickness: 200, sink: 35 })
+  expect suggest(fitting)
+    == Suggestion { setup: setup(:burmese, [:soft_cushion]), reason: :replaces }
 }
