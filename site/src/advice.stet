@@ -65,6 +65,19 @@ pub fn suggest(fitting: Fitting) -> Suggestion? {
     result == Suggestion { setup: last.setup, reason: :comfortable }
   }
 
+  // If their seat has been taken, and one change would rebuild it, that's what they get.
+  claim every setup in catalog {
+    if fitting.request is none
+        and fitting.trials.last() is some(last)
+        and last.answers.is_comfortable()
+        and is_open(setup, fitting)
+        and is_one_change(last.setup, setup)
+        and feels_like(setup, last, fitting.shelf) {
+      result is some(next)
+        and (next.setup == last.setup or feels_like(next.setup, last, fitting.shelf))
+    }
+  }
+
   options = ranked(fitting)
   if fitting.request is some(request) and grant(request, options, fitting) is some(setup) {
     return Suggestion { setup, reason: :requested }
@@ -79,6 +92,12 @@ pub fn suggest(fitting: Fitting) -> Suggestion? {
 
   steps = options.filter(option => is_one_change(last.setup, option.setup))
   choose_step(steps, last, fitting)
+}
+
+spec fn feels_like(setup: Setup, trial: Trial, shelf: Shelf) -> Bool {
+  setup.posture == trial.setup.posture
+    and (heights(setup, shelf).seat - trial.heights.seat).abs() < 10
+    and (heights(setup, shelf).support - trial.heights.support).abs() < 10
 }
 
 // A particular setup only has to be safe, so that the sitter can always say that their seat hurts.
