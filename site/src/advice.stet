@@ -91,6 +91,11 @@ pub fn suggest(fitting: Fitting) -> Suggestion? {
   }
 
   steps = options.filter(option => is_one_change(last.setup, option.setup))
+  if last.answers.is_comfortable()
+      and steps.first_where(step => safety.repeats(last, step.setup, step.heights)) is some(twin) {
+    return Suggestion { setup: twin.setup, reason: :replaces }
+  }
+
   choose_step(steps, last, fitting)
 }
 
