@@ -36,7 +36,9 @@ pub fn suggest(fitting: Fitting) -> Suggestion? {
     }
   }
 
-  claim if result?.reason == :requested { fitting.request is not none }
+  claim if result is some(next) and next.reason == :requested {
+    fitting.request == :setup(next.setup) or fitting.request == :posture(next.setup.posture)
+  }
 
   // The guide never gives up while a posture that's open has yet to be tried.
   claim every setup in catalog {
