@@ -228,11 +228,17 @@ pub fn closest_so_far(fitting: Fitting) -> Setup? {
   }
 
   open = fitting.trials.reversed().filter(trial => fitting.may_offer(trial.setup))
-  latest = open.filter_map(trial => fitting.trial_of(trial.setup))
-  latest.min_by(trial => trial.answers.symptoms().size)?.setup
+  open.min_by(trial => complaints_about(trial.setup, fitting))?.setup
+}
+
+fn complaints_about(tried: Setup, fitting: Fitting) -> Int {
+  claim result == latest_complaints(tried, fitting.trials)
+
+  (fitting.trial_of(tried) else panic("the setup has been tried")).answers.symptoms().size
 }
 
 spec fn latest_complaints(setup: Setup, trials: [Trial]) -> Int {
   latest = trials.last_where(trial => trial.setup == setup) else return 0
-  Symptom.all.count(symptom => latest.answers.about(symptom) == true)
+  said = latest.answers
+  Int(said.has_gap == true) + Int(said.slumps == true) + Int(said.is_numb == true)
 }

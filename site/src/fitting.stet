@@ -42,7 +42,7 @@ pub fn Fitting.objection(self, posture: Posture) -> safety.Objection? {
 
 // The seat that the sitter has settled on, for as long as it can still be offered.
 pub fn Fitting.seat(self) -> Setup? {
-  claim if result is some(setup) { @is_safe(setup) }
+  claim if result is some(setup) { @is_safe(setup) and @kept == setup }
   claim if @kept is some(setup) and @is_safe(setup) { result == setup }
 
   setup = try @kept
@@ -57,7 +57,8 @@ pub fn Fitting.record(edit self, setup: Setup, answers: Answers) {
 
   // A sitter who is comfortable on a safe setup has a seat, and one that they already had stays.
   claim if answers.is_comfortable() and (old self).is_safe(setup) {
-    @seat() == ((old self).seat() else setup)
+    seat = if old @kept is some(kept) and (old self).is_safe(kept) { kept } else { setup }
+    @kept == seat and @is_safe(seat)
   }
 
   @trials.push(Trial { setup, heights: heights(setup, @shelf), answers })

@@ -76,6 +76,8 @@ pub fn Shelf.height_of(self, stack: [Prop]) -> Int {
   spec exact = stack.sum(prop => @stock(prop).thickness * (100 - @stock(prop).sink))
   claim -50 * stack.size <= result * 100 - exact <= 50 * stack.size
 
+  claim result == stack.sum(prop => @stock(prop).settled())
+
   // A stack is never taken to be higher than its props stand with nobody on them.
   claim 0 <= result <= stack.sum(prop => @stock(prop).thickness)
 

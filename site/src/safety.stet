@@ -4,7 +4,7 @@ import ./figure { Body }
 import ./postures { Injury, Joint, Posture, bend }
 import ./props { Prop, Shelf }
 import ./setups { Setup }
-import ./trials { Heights, Trial, heights }
+import ./trials { Heights, Trial, heights, seat_height, support_height }
 
 // Nobody could tell apart two heights that are closer than this.
 const noticeable = 10
@@ -38,8 +38,10 @@ pub spec fn spares_joints_on_chair(
   injuries: [Injury],
   trials: [Trial],
 ) -> Bool {
+  knees = body.shin + support_height(setup, shelf)
+  hips = seat_height(setup, shelf) + body.hip_radius()
   setup.posture != :chair or every joint in [Joint.knee, :hip] {
-    angle = bend(:chair, joint) + body.extra_bend_on_chair(heights(setup, shelf))
+    angle = bend(:chair, joint) + max(0, knees - hips) * 70 / body.thigh
     (every injury in injuries { injury.joint != joint or angle < injury.limit() })
       and every trial in trials {
         if trial.answers.pain == :sharp and trial.answers.places.has(joint) {
@@ -54,14 +56,20 @@ pub spec fn spares_joints_on_chair(
 pub spec fn is_unlike_what_hurt(setup: Setup, shelf: Shelf, trials: [Trial]) -> Bool {
   every trial in trials {
     if trial.answers.pain != :painless and trial.setup.posture == setup.posture {
-      are_1_cm_apart(heights(setup, shelf), trial.heights)
-        and are_1_cm_apart(heights(setup, shelf), heights(trial.setup, shelf))
+      is_1_cm_from(setup, shelf, trial.heights.seat, trial.heights.support)
+        and is_1_cm_from(
+          setup,
+          shelf,
+          seat_height(trial.setup, shelf),
+          support_height(trial.setup, shelf),
+        )
     }
   }
 }
 
-spec fn are_1_cm_apart(a: Heights, b: Heights) -> Bool {
-  (a.seat - b.seat).abs() >= 10 or (a.support - b.support).abs() >= 10
+spec fn is_1_cm_from(setup: Setup, shelf: Shelf, seat: Int, support: Int) -> Bool {
+  (seat_height(setup, shelf) - seat).abs() >= 10
+    or (support_height(setup, shelf) - support).abs() >= 10
 }
 
 pub spec fn is_safe(

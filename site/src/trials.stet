@@ -52,6 +52,8 @@ pub fn Answers.about(self, symptom: Symptom) -> Bool? {
 }
 
 pub fn Answers.symptoms(self) -> List<Symptom> {
+  claim result.size == Int(@has_gap == true) + Int(@slumps == true) + Int(@is_numb == true)
+
   Symptom.all.filter(symptom => @about(symptom) == some(true))
 }
 
@@ -68,10 +70,20 @@ pub type Height = Int where 0 <= it <= 10_000
 // How high a setup's seat and support stand under a sitter.
 pub data Heights is Json { seat: Height, support: Height }
 
+// The same two heights in the words that the claims use, where no stack is too high to add up.
+pub spec fn seat_height(setup: Setup, shelf: Shelf) -> Int {
+  setup.seat.sum(prop => shelf.stock(prop).settled())
+}
+
+pub spec fn support_height(setup: Setup, shelf: Shelf) -> Int {
+  if setup.support is some(prop) { shelf.stock(prop).settled() } else { 0 }
+}
+
 pub fn heights(setup: Setup, shelf: Shelf) -> Heights {
   // A support is one layer high, even where there's one for each knee.
   claim result.seat == shelf.height_of(setup.seat)
   claim result.support == if setup.support is some(prop) { shelf.height_of([prop]) } else { 0 }
+  claim result.seat == seat_height(setup, shelf) and result.support == support_height(setup, shelf)
 
   support = if setup.support is some(prop) { shelf.stock(prop).settled() } else { 0 }
   Heights { seat: shelf.height_of(setup.seat), support }
