@@ -7,7 +7,7 @@ A fitting guide for a meditation hall. It works out a cushion height, a bench or
 3. **Try it.** Sit as the drawing shows, and say whether your knees reach the floor, your back slumps, a foot goes numb or anything hurts. A jointed figure takes on your answers, and the page suggests one change.
 4. **Your seat.** Print a drawing of the seat that fitted, beside another for long days.
 
-Answers are kept in the browser. "New sitter" forgets them, and keeps the shelf.
+Answers are kept in the browser, where they outlast a crash. "New sitter" erases them, and keeps the shelf. If the browser can't save, the page says so, goes on with the answers in that tab, and tries again at its next change.
 
     stet run --watch    # serves it at http://127.0.0.1:8080 (needs Node 22.15 or later)
     stet prove          # proves the claims
@@ -17,16 +17,21 @@ Answers are kept in the browser. "New sitter" forgets them, and keeps the shelf.
 ## Open questions
 
 - **A teacher or a physical therapist should check the numbers.** The joint angles in postures.stet and the proportions in figure.stet are the author's estimates, and haven't been tried on real sitters. The proofs show that the page follows them, and not that they're right. This isn't medical advice.
-- **The brief doesn't say how far an injured joint may bend.** So the page asks at which of three everyday bends the injury is felt, and rules out that bend and all beyond it.
+- **The brief doesn't say how far an injured joint may bend.** So the page asks at which of three everyday bends the injury is felt, and rules out that bend and all beyond it. A knee that "hurts past a right angle" has a limit of 110°, so it can still be offered a footrest that bends it to over 100°. The alternative is a limit just above 90°, which would refuse more chairs to tall people.
+- **Should a floor posture's angles follow its height?** Each has one angle for each joint, and so do the ankle and the back on a chair. So a knee with a limit of 140° may sit cross-legged (125°) on any seat, though for some builds and heights the drawing folds it to about 150°. The alternative is a least height for each injury, which needs a teacher's numbers.
+- **Is a resized prop a correction, or a different prop?** The rules on pain allow for both, but the words don't. Raising the firm cushion from 15 to 25 cm after a slump gives "Put a knee cushion under each knee. You'll sit 9 cm higher", which is wrong for a correction. After a comfortable try it gives "This one fits", which is wrong for a different cushion. The alternative is to ask which it is.
+- **Should pain count before it's sent?** Someone who ticks "Sharp pain" and then reloads, changes step or asks for another posture has reported nothing, and can be offered that setup again. The alternative is to ask before dropping the answer.
+- **Should a second comfortable setup take over when the first hurts?** Today the card says "No seat yet" until the sitter presses "Keep it" on that try.
 
 ## The rules
 
 - **Only what's on the shelf.** A setup never needs more of a prop than there is, counting the seat and the supports together. The two seats on the card are each checked alone, and the card says if the shelf has too few of some prop to build both at once.
 - **Heights allow for compression.** Each layer sinks by its own percentage, and then the layers are added. The floor mat isn't counted, since it's under the knees too.
-- **A setup that hurt is never offered again,** whether it was an ache or a sharp pain. Nor are other props that come within 1 cm of its seat and support heights in the same posture, though a whole centimeter counts as different. A report can't be undone, and lasts until "New sitter" or until the browser's storage is lost.
-- **Sharp pain or an injury rules out every posture that bends that joint as far,** at any height and on either side of the body. Sharp pain somewhere else rules out the posture that it came in. If nothing is left, the page says so and offers no seat. An injury can be unstated again.
+- **A setup that hurt is never offered again,** whether it was an ache or a sharp pain. Nor are other props that come within 1 cm of its seat and support heights in the same posture, though a whole centimeter counts as different. If its props have been resized since, both the old heights and the new ones count. A report can't be undone, and lasts until "New sitter" or until the browser's storage is lost.
+- **Sharp pain or an injury rules out every posture that bends that joint as far,** at any height and on either side of the body. On a chair, knees that are above the hips add to the bend of both, so a low chair or a high footrest can be ruled out by itself. Sharp pain somewhere else rules out the posture that it came in. If nothing is left, the page says so and offers no seat. An injury can be unstated again.
 - **A seat is offered when one is open.** A setup is open if it keeps the rules above, is one of the steady arrangements that setups.stet lists, and is neither too high nor too low for the figure. The page may run out of single changes, but only once every open posture has been tried.
 - **One change at a time.** After a report, the next suggestion adds, removes or swaps one prop in the seat, or changes the support, or changes the posture. The sitter may always ask for any posture that's open.
+- **A setup is judged by the latest report on its own props,** both on the card and in choosing the "closest so far".
 - **The alternative for long days** is from another family of postures (crossed, kneeling or chair) if it can be. Otherwise it's another posture, or else a seat or support that's at least 1 cm higher or lower. If none is open, the card says to stand and walk.
 
 ## What's proved
@@ -35,20 +40,23 @@ These hold for any shelf, measurements, injuries and history of reports, wheneve
 
 **Nothing unsafe is offered.**
 
-- The next suggestion, the kept seat, the alternative for long days and the "closest so far" all keep the rules above on the shelf, painful setups and hurt joints. That includes the 1 cm rule, and a support for each knee. The check that they pass refuses nothing else.
+- The next suggestion, the kept seat, the alternative for long days and the "closest so far" all keep the rules above on the shelf, painful setups and hurt joints. That includes the 1 cm rule, a support for each knee, and the added bend on a chair. That the formula for that bend matches the drawing is only tested. The check that they pass refuses nothing else.
 - No later report or change to the shelf brings back a painful setup, or a posture that sharp pain ruled out.
 - Every injury that can be stated rules something out, and a knee or ankle injury always rules out kneeling and Burmese.
 
 **Nothing is forgotten.**
 
 - Every change to a fitting keeps all the earlier reports, and every injury but the one that's being restated. A report is recorded just as it was given.
-- No handler writes to Stet's storage except by such a change or by "New sitter", which only goes ahead once it's been confirmed. This rests on Stet's experimental model of a page. The line in session.stet that hands a change to storage is only tested, and so is each control's choice of change.
+- When a tab's waiting changes are made to what's saved, no report is lost from either, and no saved injury unless it's restated. The exception is "New sitter", which forgets only the reports and injuries that were saved when it was confirmed.
+- No change alters more than one measurement, and resizing a prop never changes a count.
+- No handler writes to Stet's storage except by a change or by "New sitter", which only goes ahead once it's been confirmed. This rests on Stet's experimental model of a page. How session.stet reads, writes and clears what's waiting is only tested, and so is each control's choice of change.
 - Ticking or unticking one sore joint leaves the others as they were.
 
 **The sitter gets a seat.**
 
-- There's a suggestion whenever an open posture has yet to be tried. So a chair on the shelf is enough for anyone whose joints allow one, at least until they've tried it.
-- The sitter gets any open posture that they ask for, and any earlier try that's still safe. There's a "closest so far" as long as one of their tries is safe.
+- There's a suggestion whenever an open posture has yet to be tried. So a chair on the shelf is enough for anyone whose joints allow one, at least until they've tried it. With a hurt knee or hip, that's proved if the chair leaves the knees no more than a quarter of a thigh above the hips.
+- The sitter gets any open posture that they ask for, and any earlier try that's still safe. There's a "closest so far" as long as one of their tries is safe, and no safe try had fewer complaints.
+- If the setup that they just found comfortable leaves the shelf, and one change gives an open setup within 1 cm of it, they're offered one that's as close, unless they've asked for something.
 - A safe setup that's reported as comfortable becomes the sitter's seat, unless they have one already.
 - There's an alternative for long days whenever one is open, in the order that the rule gives. With the usual shelf, no injury and no pain, it's always from another family.
 - A chair, and a floor seat from 13.5 to 18.5 cm, are never too high or too low for anyone. For other heights the proofs take the figure's word, and they take the list of steady arrangements as it is. Both are only tested.
@@ -64,13 +72,13 @@ These hold for any shelf, measurements, injuries and history of reports, wheneve
 
 No proof says what a view draws, or that it passes the right values to the functions above.
 
-- That the suggestions are good ones. Simulated sitters of 27 builds, most of them stiffer than they measure, become comfortable within six tries. They share the figure's idea of a body. That the "closest so far" has the fewest complaints is tested by examples.
+- That the suggestions are good ones. Simulated sitters of 27 builds, most of them stiffer than they measure, become comfortable within six tries. They share the figure's idea of a body.
 - The angles, and which postures each of the twelve injuries that can be chosen rules out.
 - Whole visits of random reports, injuries, requests, kept tries and changes to the shelf, against a separate account of the rules (visits.tests). After each step, it has to agree about every arrangement, and about the suggestion and both seats.
-- All that the page shows and does: the drawings, the wording, the floor mat, the forms, saving, several tabs at once, full or damaged storage, and fitting a phone. The printout and dark mode have only been looked at.
+- All that the page shows and does: the drawings, the wording, the floor mat, the forms, saving, several tabs at once, full or damaged storage, and fitting a phone. The printout and dark mode have only been looked at, and a crash has only been tried by hand.
 - That nothing panics. Overflow, the ranges of numbers and the conditions of the wording are checked at run time, and so is a saved fitting as it's read.
 
-A browser has no lock on its storage, so if two tabs save within a few milliseconds, one change can be lost. No test or proof covers that.
+A browser has no lock on its storage, so if two tabs save within a few milliseconds, one change can be lost. In Chromium that happened to simultaneous clicks, and not to clicks 5 ms apart. The page only saves when someone acts. No test or proof covers this.
 
 ## The code
 
@@ -81,7 +89,7 @@ It's all in site/src.
 | props, postures, setups, trials | The things that the rules are about |
 | safety | The check that every offer passes, and the rules as the claims state them |
 | figure, fitting, ranking, advice | Fitting the figure, and choosing what to suggest |
-| changes | All that a handler can do to a fitting |
+| changes, backlog | All that a handler can do to a fitting, and the changes that have yet to be saved |
 | assurances | Proofs that people do get their seats |
 | points, pose, outlines, scene, wording, lengths | Geometry and words, as plain functions |
 | session, steps | What's saved, and which step is showing |
