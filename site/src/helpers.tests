@@ -1,5 +1,5 @@
 import json
-import test_tabs { BrowserTab, open_tab }
+import test_tabs { BrowserTab, css, open_tab }
 import ./fitting { Fitting }
 import ./postures { Joint, Posture }
 import ./props { Prop, Shelf, Stock }
@@ -36,6 +36,8 @@ pub fn answer(tab: BrowserTab, choices: [Str]) {
   for choice in choices { tab.click(choice) }
   tab.click("That’s how it felt")
 }
+
+pub fn go_to(tab: BrowserTab, step: Str) { tab.click(css("nav a", showing: step)) }
 
 // Opens the page with this fitting already saved.
 pub fn open_with(fitting: Fitting, address: Str) -> BrowserTab {

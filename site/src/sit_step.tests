@@ -1,6 +1,9 @@
 import test_tabs { BrowserTab, css, open_tab }
+import ./helpers { answer, go_to }
 
 with test_tabs
+
+const send = "That’s how it felt"
 
 fn drawn_seat(tab: BrowserTab) -> List<Text> {
   var props = List<Text>()
@@ -47,4 +50,38 @@ test "a short sitter with a hurt knee gets a chair and a footrest" {
   expect tab.texts(css(".recipe li")) == ["Chair 45 cm", "Cork block under each foot 7.5 cm"]
   expect tab.texts(css(".total")) == ["Seat height 45 cm 17.7 in"]
   expect tab.count(css("[data-side=front] .support [data-prop=block]")) == 2
+}
+
+test "ticked pain outlasts its cushion and a reload, and is sent about the setup that hurt" {
+  tab = open_tab("/?step=sit")
+  expect tab.count(css(".standing button")) == 4
+  tab.click("Sharp pain")
+  tab.click("Knee")
+  expect tab.count(css(".standing button")) == 0
+  go_to(tab, "The shelf")
+  tab.click("One fewer Firm round cushion")
+  tab.reload()
+  go_to(tab, "Try it")
+  expect tab.is_checked("Sharp pain") and tab.is_checked("Knee")
+  expect tab.texts(css(".advice .eyebrow")) == ["Try 1 · Burmese"]
+  expect tab.texts(css(".recipe li")) == ["Firm round cushion 15 cm, sinks to 13.5 cm"]
+  tab.click(send)
+  expect tab.texts(css(".entry h3")) == ["1. Burmese, 13.5 cm"]
+  expect tab.texts(css(".standing"))[0] == "Ruled out by sharp knee pain"
+  expect tab.texts(css(".advice h2")) == ["Sit on a chair"]
+}
+
+test "there's no card while pain is ticked, and taking it back leaves no report" {
+  tab = open_tab("/?step=sit")
+  answer(tab, [])
+  tab.click("It feels different now")
+  tab.click("An ache")
+  go_to(tab, "Your seat")
+  expect tab.count(css(".arrangement")) == 0
+  tab.click("Back to your answer")
+  expect tab.is_checked("An ache")
+  tab.click("No pain")
+  expect tab.count(css(".standing button")) == 4 and tab.count(css(".entry")) == 1
+  go_to(tab, "Your seat")
+  expect tab.texts(css(".arrangement h2"))[0] == "Burmese"
 }
