@@ -20,7 +20,6 @@ Answers are kept in the browser, where they outlast a crash. "New sitter" erases
 - **The brief doesn't say how far an injured joint may bend.** So the page asks at which of three everyday bends the injury is felt, and rules out that bend and all beyond it. A knee that "hurts past a right angle" has a limit of 110°, so it can still be offered a footrest that bends it to over 100°. The alternative is a limit just above 90°, which would refuse more chairs to tall people.
 - **Should a floor posture's angles follow its height?** Each has one angle for each joint, and so do the ankle and the back on a chair. So a knee with a limit of 140° may sit cross-legged (125°) on any seat, though for some builds and heights the drawing folds it to about 150°. The alternative is a least height for each injury, which needs a teacher's numbers.
 - **Is a resized prop a correction, or a different prop?** The rules on pain allow for both, but the words don't. Raising the firm cushion from 15 to 25 cm after a slump gives "Put a knee cushion under each knee. You'll sit 9 cm higher", which is wrong for a correction. After a comfortable try it gives "This one fits", which is wrong for a different cushion. The alternative is to ask which it is.
-- **Should pain count before it's sent?** Someone who ticks "Sharp pain" and then reloads, changes step or asks for another posture has reported nothing, and can be offered that setup again. The alternative is to ask before dropping the answer.
 - **Should a second comfortable setup take over when the first hurts?** Today the card says "No seat yet" until the sitter presses "Keep it" on that try.
 
 ## The rules
@@ -28,6 +27,7 @@ Answers are kept in the browser, where they outlast a crash. "New sitter" erases
 - **Only what's on the shelf.** A setup never needs more of a prop than there is, counting the seat and the supports together. The two seats on the card are each checked alone, and the card says if the shelf has too few of some prop to build both at once.
 - **Heights allow for compression.** Each layer sinks by its own percentage, and then the layers are added. The floor mat isn't counted, since it's under the knees too.
 - **A setup that hurt is never offered again,** whether it was an ache or a sharp pain. Nor are other props that come within 1 cm of its seat and support heights in the same posture, though a whole centimeter counts as different. If its props have been resized since, both the old heights and the new ones count. A report can't be undone, and lasts until "New sitter" or until the browser's storage is lost.
+- **Ticked pain stays until it's sent or set back to "No pain".** The answer keeps its setup, at the heights that it had then, whatever happens to the shelf or the injuries. It's saved with the fitting, so it outlasts a reload or a closed tab, and other tabs show it too. Meanwhile no other setup is offered and there's no card. "New sitter" erases it.
 - **Sharp pain or an injury rules out every posture that bends that joint as far,** at any height and on either side of the body. On a chair, knees that are above the hips add to the bend of both, so a low chair or a high footrest can be ruled out by itself. Sharp pain somewhere else rules out the posture that it came in. If nothing is left, the page says so and offers no seat. An injury can be unstated again.
 - **A seat is offered when one is open.** A setup is open if it keeps the rules above, is one of the steady arrangements that setups.stet lists, and is neither too high nor too low for the figure. The page may run out of single changes, but only once every open posture has been tried.
 - **One change at a time.** After a report, the next suggestion adds, removes or swaps one prop in the seat, or changes the support, or changes the posture. The sitter may always ask for any posture that's open.
@@ -46,8 +46,9 @@ These hold for any shelf, measurements, injuries and history of reports, wheneve
 
 **Nothing is forgotten.**
 
-- Every change to a fitting keeps all the earlier reports, and every injury but the one that's being restated. A report is recorded just as it was given.
-- When a tab's waiting changes are made to what's saved, no report is lost from either, and no saved injury unless it's restated. The exception is "New sitter", which forgets only the reports and injuries that were saved when it was confirmed.
+- Every change to a fitting keeps all the earlier reports, and every injury but the one that's being restated. A report is recorded just as it was given, at the sizes that came with it.
+- Ticked pain is kept with its setup and sizes. No change removes it but one that sends or revises that very answer, and a revision that still has pain is kept in its place. That the page offers nothing else meanwhile is only tested.
+- When a tab's waiting changes are made to what's saved, no report is lost from either, no saved injury unless it's restated, and no saved tick of pain unless it's sent or revised. The exception is "New sitter", which forgets only the pain, reports and injuries that were saved when it was confirmed.
 - No change alters more than one measurement, and resizing a prop never changes a count.
 - No handler writes to Stet's storage except by a change or by "New sitter", which only goes ahead once it's been confirmed. This rests on Stet's experimental model of a page. How session.stet reads, writes and clears what's waiting is only tested, and so is each control's choice of change.
 - Ticking or unticking one sore joint leaves the others as they were.

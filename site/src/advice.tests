@@ -1,5 +1,5 @@
 import ./figure { Body }
-import ./helpers { ache_in, all_well, setup, sharp_in, shelf_of }
+import ./helpers { ache_in, all_well, setup, sharp_in, shelf_of, sit }
 import ./props { Shelf, Stock }
 import ./trials { Answers }
 
@@ -11,7 +11,7 @@ fn after(answers: [Answers], shelf: Shelf = Shelf()) -> Fitting {
   var fitting = Fitting(shelf: shelf)
   for answer in answers {
     next = suggest(fitting) else panic("there was nothing to try")
-    fitting.record(next.setup, answer)
+    sit(edit fitting, next.setup, answer)
   }
 
   fitting
@@ -79,9 +79,9 @@ test "a long day gets another family of postures, or else whatever difference is
 
 test "with one family left, a long day gets its other posture before another height" {
   var fitting = Fitting(shelf: shelf_of([:firm_cushion, :blanket, :low_bench]))
-  fitting.record(setup(:bench, [:low_bench]), sharp_in(:ankle))
+  sit(edit fitting, setup(:bench, [:low_bench]), sharp_in(:ankle))
   expect for_long_days(fitting, on_cushion)?.posture == :cross_legged
-  fitting.record(setup(:cross_legged, [:firm_cushion]), Answers { pain: :sharp })
+  sit(edit fitting, setup(:cross_legged, [:firm_cushion]), Answers { pain: :sharp })
   expect for_long_days(fitting, on_cushion) == setup(:burmese, [:blanket, :firm_cushion])
 }
 
@@ -105,7 +105,7 @@ test "sitters of all sizes, who are stiffer than they measure, are comfortable w
   while fitting.seat() is none {
     expect fitting.trials.size < 6
     next = suggest(fitting) else panic("the guide gave up")
-    fitting.record(next.setup, answer_as(real, next.setup, fitting.shelf, hidden))
+    sit(edit fitting, next.setup, answer_as(real, next.setup, fitting.shelf, hidden))
   }
 }
 
@@ -114,7 +114,7 @@ test "a sitter who is never satisfied isn't led round in circles" {
   var fitting = Fitting(shelf: shelf_of([:firm_cushion, :blanket, :low_bench, :chair]))
   while suggest(fitting) is some(next) {
     expect not fitting.trials.any(trial => trial.setup == next.setup)
-    fitting.record(next.setup, answers)
+    sit(edit fitting, next.setup, answers)
   }
 
   expect 5 <= fitting.trials.size <= 15
@@ -130,9 +130,9 @@ test "of two tries that were as close, the later is kept" {
 
 test "a try is judged by the latest report on it, when looking for the closest" {
   var fitting = Fitting()
-  fitting.record(on_cushion, all_well)
-  fitting.record(on_cushion, Answers { has_gap: true, slumps: true, is_numb: true })
-  fitting.record(setup(:bench, [:low_bench]), slumping)
+  sit(edit fitting, on_cushion, all_well)
+  sit(edit fitting, on_cushion, Answers { has_gap: true, slumps: true, is_numb: true })
+  sit(edit fitting, setup(:bench, [:low_bench]), slumping)
   expect closest_so_far(fitting) == setup(:bench, [:low_bench])
 }
 

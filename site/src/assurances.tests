@@ -1,5 +1,5 @@
 import ./figure { Body, fit }
-import ./helpers { setup, sharp_in }
+import ./helpers { setup, sharp_in, sit }
 import ./points { Point }
 import ./pose { pose }
 import ./postures { Injury, Joint, Onset, Posture, bend }
@@ -40,7 +40,7 @@ test "a chair is refused if it bends a hurt knee or hip to its limit, and not we
       Injury { joint, onset }.limit()
     }
     :sharp_pain(posture) => {
-      fitting.record(setup(posture, [:block]), sharp_in(joint))
+      sit(edit fitting, setup(posture, [:block]), sharp_in(joint))
       bend(posture, joint)
     }
   }

@@ -25,24 +25,31 @@ pub fn Backlog.forget_sitter(edit self, saved: Fitting) {
   @forgotten = saved
 }
 
-// Reports and injuries that were saved after "New sitter" may be the new sitter's, so they stay.
+// Pain and injuries that were saved after "New sitter" may be the new sitter's, so they stay.
 fn Backlog.forgets(self, saved: Fitting) -> Bool {
-  @forgotten is some(gone) and gone.trials == saved.trials and gone.injuries == saved.injuries
+  gone = @forgotten else return false
+  gone.trials == saved.trials and gone.injuries == saved.injuries and gone.drafts == saved.drafts
 }
 
 pub fn Backlog.applied_to(self, saved: Fitting) -> Fitting {
   // Nothing that another tab has saved is lost, and nor is a report that's waiting here.
-  spec is_forgotten =
-    @forgotten is some(gone) and gone.trials == saved.trials and gone.injuries == saved.injuries
+  spec is_forgotten = @forgotten is some(gone)
+    and gone.trials == saved.trials
+    and gone.injuries == saved.injuries
+    and gone.drafts == saved.drafts
   claim is_forgotten or every trial in saved.trials { result.trials.has(trial) }
   claim is_forgotten or every injury in saved.injuries {
     result.injuries.has(injury)
       or any change in @changes { change is :set_injury(joint, _) and joint == injury.joint }
   }
 
+  claim is_forgotten or every draft in saved.drafts {
+    result.drafts.has(draft) or any change in @changes { change.acts_on(draft) }
+  }
+
   claim every change in @changes {
-    if change is :report(setup, answers) {
-      any trial in result.trials { trial.setup == setup and trial.answers == answers }
+    if change is :report(draft) {
+      any trial in result.trials { trial.setup == draft.setup and trial.answers == draft.answers }
     }
   }
 

@@ -1,10 +1,11 @@
-import ./helpers { ache_in, setup, sharp_in }
+import ./helpers { ache_in, setup, sharp_in, sit }
+import ./trials { Draft }
 
 const on_cushion = setup(:burmese, [:firm_cushion])
 
 fn after_an_ache() -> Fitting {
   var saved = Fitting()
-  saved.record(on_cushion, ache_in(:hip))
+  sit(edit saved, on_cushion, ache_in(:hip))
   saved
 }
 
@@ -26,6 +27,12 @@ test "a new sitter gets the shelf and none of the answers, whether or not they w
 test "a new sitter who couldn't be saved doesn't erase what's been said in another tab since" {
   var saved = after_an_ache(), backlog = Backlog()
   backlog.forget_sitter(saved)
-  apply(each(Change.report(on_cushion, sharp_in(:knee)), :set_injury(:hip, :deep)), edit saved)
+  (blank, pain) = (Draft { setup: on_cushion, shelf: saved.shelf }, sharp_in(:knee))
+  said = each(
+    Change.report(Draft { ..blank, answers: pain }),
+    :revise(blank, pain),
+    :set_injury(:hip, :deep),
+  )
+  apply(said, edit saved)
   expect backlog.applied_to(saved) == saved
 }

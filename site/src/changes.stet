@@ -5,14 +5,15 @@ import ./fitting { Fitting, Request }
 import ./postures { Injury, Joint, Onset }
 import ./props { Count, Prop, Shelf, Sink, Stock, Thickness }
 import ./setups { Setup }
-import ./trials { Answers, Trial, heights }
+import ./trials { Answers, Draft, Trial, heights }
 
 pub type Change =
   | set_thigh(Thigh)
   | set_shin(Shin)
   | set_knee_lift(KneeLift)
   | set_injury(Joint, Onset?)
-  | report(Setup, Answers)
+  | revise(Draft, Answers)
+  | report(Draft)
   | request(Request)
   | keep(Setup)
   | set_thickness(Prop, Thickness)
@@ -22,6 +23,14 @@ pub type Change =
 
 pub fn Change.is_to_the_shelf(self) -> Bool {
   self is :set_thickness(_, _) | :set_sink(_, _) | :recount(_, _) | :reset_shelf
+}
+
+// Whether the sitter had this very draft in front of them, and sent it or changed its answers.
+pub spec fn Change.acts_on(self, draft: Draft) -> Bool {
+  match self {
+    :revise(shown, _) | :report(shown) => shown == draft
+    else => false
+  }
 }
 
 // No report is ever lost, and an injury only goes when the sitter answers for that joint again.
@@ -37,11 +46,24 @@ pub fn apply(change: Change, edit fitting: Fitting) {
   claim forgets_nothing(old fitting, fitting, change)
 
   // What the sitter says is taken down as they said it, and nothing else counts as a report.
-  claim if change is :report(setup, answers) {
+  claim if change is :report(draft) {
+    built = heights(draft.setup, draft.shelf)
     fitting.trials
-      == old fitting.trials + [Trial { setup, heights: heights(setup, fitting.shelf), answers }]
+      == old fitting.trials + [Trial { setup: draft.setup, heights: built, answers: draft.answers }]
   } else {
     fitting.trials == old fitting.trials
+  }
+
+  // Pain that's ticked stays, with its setup and its sizes, until it's sent or taken back.
+  claim every draft in old fitting.drafts { fitting.drafts.has(draft) or change.acts_on(draft) }
+  claim if change is :revise(draft, answers) and answers.pain != :painless {
+    fitting.unfinished() == Draft { ..draft, answers }
+  }
+
+  // Nothing else holds the sitter up.
+  claim every draft in fitting.drafts {
+    ((old fitting.drafts).has(draft) and not change.acts_on(draft))
+      or (change is :revise(_, answers) and answers.pain != :painless and draft.answers == answers)
   }
 
   claim if change is :set_injury(joint, some(onset)) {
@@ -69,7 +91,8 @@ pub fn apply(change: Change, edit fitting: Fitting) {
     :set_shin(shin) => fitting.body.shin = shin
     :set_knee_lift(knee_lift) => fitting.body.knee_lift = knee_lift
     :set_injury(joint, onset) => fitting.set_injury(joint, onset)
-    :report(setup, answers) => fitting.record(setup, answers)
+    :revise(draft, answers) => fitting.revise(draft, answers)
+    :report(draft) => fitting.record(draft)
     :request(wanted) => fitting.request = wanted
     :keep(setup) => fitting.kept = setup
     :set_thickness(prop, thickness) =>

@@ -1,7 +1,7 @@
 // Ticks a pain, and then wanders about the page without sending it.
 import random
 import test_tabs { BrowserTab, css, open_tab }
-import ./helpers { answer, go_to }
+import ./helpers { answer, go_to, resize }
 
 with test_tabs
 
@@ -35,11 +35,7 @@ fn make_detour(detour: Detour, edit tab: BrowserTab) {
       go_to(tab, "The shelf")
       tab.click("One fewer Firm round cushion")
     }
-    :resize_cushion => {
-      go_to(tab, "The shelf")
-      tab.click("Size of Firm round cushion")
-      tab.type("Height of Firm round cushion", "250")
-    }
+    :resize_cushion => resize(tab, "Firm round cushion", "250")
     :reset_shelf => {
       go_to(tab, "The shelf")
       tab.click("One more Cork block")

@@ -43,7 +43,7 @@ view Entry(fitting: Fitting, index: Int) {
         </small>
       } else if fitting.seat() == trial.setup {
         <small class="fate">"Your seat"</small>
-      } else {
+      } else if fitting.unfinished() is none {
         <div class="row">
           <button class="small" aria-label="Keep try {number}" on.click={session.keep(trial.setup)}>
             "Keep it"

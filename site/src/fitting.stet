@@ -6,13 +6,15 @@ import ./postures { Injury, Joint, Onset, Posture }
 import ./props { Shelf }
 import ./safety
 import ./setups { Setup }
-import ./trials { Answers, Trial, heights }
+import ./trials { Answers, Draft, Trial, heights }
 
 // What the sitter has asked to try next, in place of the guide's own choice.
 pub type Request = posture(Posture) | setup(Setup)
 pub Request is Json
 
 // Only `record` can write to `trials`, and it only adds, so no report of pain can be lost.
+// `drafts` has the pain that's been ticked and not sent. There's only more than one if it was
+// ticked in tabs that hadn't heard from each other.
 pub type Fitting {
   pub body: Body = Body {},
   pub injuries: List<Injury> = [],
@@ -20,6 +22,7 @@ pub type Fitting {
   pub request: Request? = none,
   pub kept: Setup? = none,
   pub readonly trials: List<Trial> = [],
+  pub readonly drafts: List<Draft> = [],
 }
 
 pub Fitting is Json
@@ -49,9 +52,20 @@ pub fn Fitting.seat(self) -> Setup? {
   if @may_offer(setup) { setup } else { none }
 }
 
+// The draft that has to be sent, or set back to no pain, before anything else is offered.
+pub fn Fitting.unfinished(self) -> Draft? { @drafts.last() }
+
+// Gives a draft new answers. It's kept for as long as they say that something hurts.
+pub fn Fitting.revise(edit self, draft: Draft, answers: Answers) {
+  @drafts.retain(other => other != draft)
+  if answers.pain != :painless { @drafts.push(Draft { ..draft, answers }) }
+}
+
 // The first comfortable setup becomes the sitter's seat, until it stops being comfortable.
-pub fn Fitting.record(edit self, setup: Setup, answers: Answers) {
-  claim @trials == old @trials + [Trial { setup, heights: heights(setup, @shelf), answers }]
+pub fn Fitting.record(edit self, draft: Draft) {
+  spec setup = draft.setup
+  spec answers = draft.answers
+  claim @trials == old @trials + [Trial { setup, heights: heights(setup, draft.shelf), answers }]
   claim identical(@shelf, old @shelf) and @injuries == old @injuries
   claim if answers.pain != :painless { not @is_safe(setup) }
 
@@ -61,21 +75,22 @@ pub fn Fitting.record(edit self, setup: Setup, answers: Answers) {
     @kept == seat and @is_safe(seat)
   }
 
-  @trials.push(Trial { setup, heights: heights(setup, @shelf), answers })
+  @trials.push(draft.trial())
+  @drafts.retain(other => other != draft)
   @request = none
-  if answers.is_comfortable() {
-    if @seat() is none { @kept = setup }
-  } else if @kept == setup {
+  if draft.answers.is_comfortable() {
+    if @seat() is none { @kept = draft.setup }
+  } else if @kept == draft.setup {
     @kept = none
   }
 }
 
 // The figure as it would be fitted, if this were reported.
-pub fn Fitting.figure_after(self, setup: Setup, answers: Answers) -> Figure {
-  claim agrees(result, Trial { setup, heights: heights(setup, @shelf), answers })
+pub fn Fitting.figure_after(self, draft: Draft) -> Figure {
+  claim agrees(result, draft.trial())
 
   var figure = fit(@body, @trials)
-  figure.learn(Trial { setup, heights: heights(setup, @shelf), answers })
+  figure.learn(draft.trial())
   figure
 }
 

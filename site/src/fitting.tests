@@ -1,26 +1,26 @@
-import ./helpers { ache_in, all_well, setup, shelf_of }
+import ./helpers { ache_in, all_well, setup, shelf_of, sit }
 
 const on_cushion = Setup { posture: :burmese, seat: [:firm_cushion] }
 const on_bench = Setup { posture: :bench, seat: [:low_bench] }
 
 fn settled() -> Fitting {
   var fitting = Fitting()
-  fitting.record(on_cushion, all_well)
+  sit(edit fitting, on_cushion, all_well)
   fitting
 }
 
 test "the first comfortable setup is kept, and a second doesn't replace it" {
   var fitting = settled()
-  fitting.record(on_bench, all_well)
+  sit(edit fitting, on_bench, all_well)
   expect fitting.seat() == on_cushion
 }
 
 test "a kept seat goes when it hurts or numbs, but not when another setup does" {
   answers = each(ache_in(:knee), Answers { ..all_well, is_numb: true })
   var fitting = settled()
-  fitting.record(on_bench, answers)
+  sit(edit fitting, on_bench, answers)
   expect fitting.seat() == on_cushion
-  fitting.record(on_cushion, answers)
+  sit(edit fitting, on_cushion, answers)
   expect fitting.seat() is none
 }
 
@@ -37,7 +37,7 @@ test "a kept seat is withheld while its cushion is gone or an injury forbids it"
 test "a fitting reads back as it was saved" {
   var fitting = settled()
   fitting.set_injury(:hip, :moderate)
-  fitting.record(setup(:chair, [:chair], support: :block), ache_in(:back))
+  sit(edit fitting, setup(:chair, [:chair], support: :block), ache_in(:back))
   fitting.request = :posture(:bench)
   fitting.shelf = shelf_of([:chair, :towel])
   expect json.try_decode<Fitting>(json.encode(fitting)) == fitting

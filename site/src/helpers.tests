@@ -4,7 +4,7 @@ import ./fitting { Fitting }
 import ./postures { Joint, Posture }
 import ./props { Prop, Shelf, Stock }
 import ./setups { Setup }
-import ./trials { Answers, Trial, heights }
+import ./trials { Answers, Draft, Trial, heights }
 
 pub const all_well = Answers { has_gap: false, slumps: false, is_numb: false }
 
@@ -18,6 +18,11 @@ pub fn setup(posture: Posture, seat: List<Prop>, support: Prop? = none) -> Setup
 // A sitting on props from the usual shelf.
 pub fn trial(sat_on: Setup, answers: Answers) -> Trial {
   Trial { setup: sat_on, heights: heights(sat_on, Shelf()), answers }
+}
+
+// Reports on a setup at today's sizes.
+pub fn sit(edit fitting: Fitting, sat_on: Setup, answers: Answers) {
+  fitting.record(Draft { setup: sat_on, shelf: fitting.shelf, answers })
 }
 
 // A shelf with just these props on it, in their usual sizes.
@@ -38,6 +43,12 @@ pub fn answer(tab: BrowserTab, choices: [Str]) {
 }
 
 pub fn go_to(tab: BrowserTab, step: Str) { tab.click(css("nav a", showing: step)) }
+
+pub fn resize(tab: BrowserTab, prop: Str, millimeters: Str) {
+  go_to(tab, "The shelf")
+  tab.click("Size of {prop}")
+  tab.type("Height of {prop}", millimeters)
+}
 
 // Opens the page with this fitting already saved.
 pub fn open_with(fitting: Fitting, address: Str) -> BrowserTab {

@@ -62,11 +62,15 @@ view Standing(posture: Posture) {
     Window.focus("advice")
   }
 
+  live shown = session.unfinished?.setup else session.suggestion?.setup
+
   <span class="standing">
     if session.current.objection(posture) is some(objection) {
       <span class="status danger">"Ruled out by {cause(objection)}"</span>
-    } else if session.suggestion?.setup.posture == posture {
+    } else if @shown?.posture == posture {
       <span class="status primary">"Shown above"</span>
+    } else if session.unfinished is not none {
+      <span class="status">"Finish your answer first"</span>
     } else if session.options.any(option => option.setup.posture == posture) {
       <button class="small" aria-label="Try {posture.label}" on.click={ask()}>"Try this"</button>
     } else {

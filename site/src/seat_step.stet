@@ -10,10 +10,17 @@ import ./scene { scene }
 import ./session
 import ./setups { Setup, share_a_prop }
 import ./steps { Onward }
+import ./trials { Draft }
 import ./wording
 
 pub view SeatStep() {
-  if session.current.seat() is some(seat) {
+  if session.unfinished is some(draft) {
+    <section class="plate advice impasse">
+      <h2>"Finish your answer first"</h2>
+      <p>"You ticked pain on your last try ({draft.setup.posture.label}), and haven’t sent it."</p>
+      <Onward to={:sit}>"Back to your answer"</Onward>
+    </section>
+  } else if session.current.seat() is some(seat) {
     <Card seat={seat} fitting={session.current}/>
   } else {
     <section class="plate advice impasse">
@@ -64,7 +71,7 @@ view Arrangement(title: Str, setup: Setup, fitting: Fitting) {
 
   // What the sitter said about this very setup outranks what the figure has learned since.
   live figure = if @tried is some(trial) {
-    fitting.figure_after(setup, trial.answers)
+    fitting.figure_after(Draft { setup, shelf: fitting.shelf, answers: trial.answers })
   } else {
     session.fitted
   }

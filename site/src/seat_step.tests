@@ -1,6 +1,6 @@
 import test_tabs { BrowserTab, css, open_tab }
 import ./figure
-import ./helpers { all_well, answer, open_with, setup, shelf_of }
+import ./helpers { all_well, answer, open_with, setup, shelf_of, sit }
 import ./props { Prop, Stock }
 import ./trials { Answers }
 
@@ -46,7 +46,7 @@ test "a try and the card both list and draw the hall's own sizes" {
   fitting.shelf.set(:blanket, Stock { count: 1, thickness: 50, sink: 50 })
   fitting.shelf.set(:firm_cushion, Stock { count: 1, thickness: 180, sink: 20 })
   fitting.shelf.set(:knee_cushion, Stock { count: 2, thickness: 100, sink: 40 })
-  fitting.record(setup(:burmese, [:blanket, :firm_cushion], support: :knee_cushion), all_well)
+  sit(edit fitting, setup(:burmese, [:blanket, :firm_cushion], support: :knee_cushion), all_well)
   tab = open_with(fitting, each("/?step=sit", "/?step=seat"))
   expect tab.texts(css(".recipe li"))[..3] == [
     "Folded blanket 5 cm, sinks to 2.5 cm",
@@ -149,8 +149,8 @@ test "what's under the knees counts as shared, unless the shelf has enough for b
   blankets = each(2, 3)
   var fitting =
     Fitting(shelf: shelf_of([Prop.firm_cushion, :chair] + List.filled(blankets, Prop.blanket)))
-  fitting.record(setup(:burmese, [:firm_cushion], support: :blanket), all_well)
-  fitting.record(setup(:chair, [:chair], support: :blanket), all_well)
+  sit(edit fitting, setup(:burmese, [:firm_cushion], support: :blanket), all_well)
+  sit(edit fitting, setup(:chair, [:chair], support: :blanket), all_well)
   tab = open_with(fitting, "/?step=seat")
   expect tab.texts(css(".recipe .name")) == [
     "Firm round cushion",
@@ -186,7 +186,7 @@ test "a hurt knee isn't sent home with a footrest that folds it past its limit" 
   var fitting = Fitting(shelf: shelf_of([:chair, :firm_cushion]))
   fitting.body = figure.Body { thigh: 500, shin: 600 }
   fitting.set_injury(:knee, :moderate)
-  fitting.record(setup(:chair, [:chair]), all_well)
+  sit(edit fitting, setup(:chair, [:chair]), all_well)
   tab = open_with(fitting, "/?step=seat")
   expect tab.texts(css(".recipe .name")) == ["Chair"]
   expect tab.is_visible("Stand and walk between sittings")
@@ -194,8 +194,12 @@ test "a hurt knee isn't sent home with a footrest that folds it past its limit" 
 
 test "the card quotes what was said of its own seat, and not of other props as high" {
   var fitting = Fitting()
-  fitting.record(setup(:burmese, [:firm_cushion]), all_well)
-  fitting.record(setup(:burmese, [:blanket, :soft_cushion]), Answers { ..all_well, is_numb: true })
+  sit(edit fitting, setup(:burmese, [:firm_cushion]), all_well)
+  sit(edit fitting, setup(:burmese, [:blanket, :soft_cushion]), Answers {
+    ..all_well,
+    is_numb: true,
+  })
+
   tab = open_with(fitting, "/?step=seat")
   expect tab.texts(css(".recipe .name"))[0] == "Firm round cushion"
   expect tab.texts(css(".verdict"))[0] == "When you tried it: comfortable."
@@ -206,13 +210,13 @@ test "whatever was tried since, the card's verdict is the latest on the props th
   own = setup(:burmese, [:firm_cushion])
   others = [own, setup(:burmese, [:blanket, :soft_cushion]), setup(:cross_legged, [:firm_cushion])]
   var fitting = Fitting(), expected = "comfortable"
-  fitting.record(own, all_well)
+  sit(edit fitting, own, all_well)
   for (answers, verdict) in [
     (Answers { ..all_well, slumps: true }, "back slumped"),
     (Answers { ..all_well, is_numb: true }, "a foot went numb"),
   ] {
     sat_on = others[each(0..3)]
-    fitting.record(sat_on, answers)
+    sit(edit fitting, sat_on, answers)
     if sat_on == own { expected = verdict }
   }
 

@@ -12,7 +12,7 @@ import ./props { Prop, Sink, Thickness }
 import ./ranking
 import ./setups { Setup }
 import ./steps
-import ./trials { Answers }
+import ./trials { Answers, Draft }
 
 const storage_key = "fitting"
 
@@ -28,7 +28,8 @@ var pending = Backlog()
 
 pub live current = @pending.applied_to(@newest)
 pub live fitted = fit(@current.body, @current.trials)
-pub live suggestion = advice.suggest(@current)
+pub live unfinished = @current.unfinished()
+pub live suggestion = if @unfinished is none { advice.suggest(@current) } else { none }
 pub live options = ranking.ranked(@current)
 pub live is_unreadable = @reader.is_unreadable or (@reader.found is none and @earlier.is_unreadable)
 pub live has_save_failed = not @pending.is_empty()
@@ -83,7 +84,9 @@ pub fn set_knee_lift(knee_lift: KneeLift) { save(:set_knee_lift(knee_lift)) }
 
 pub fn set_injury(joint: Joint, onset: Onset?) { save(:set_injury(joint, onset)) }
 
-pub fn report(setup: Setup, answers: Answers) { save(:report(setup, answers)) }
+pub fn revise(draft: Draft, answers: Answers) { save(:revise(draft, answers)) }
+
+pub fn report(draft: Draft) { save(:report(draft)) }
 
 pub fn request(wanted: Request) { save(:request(wanted)) }
 

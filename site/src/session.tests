@@ -1,7 +1,7 @@
 import json
 import random
 import test_tabs { BrowserTab, TabStorageArea, css, open_tab, role }
-import ./helpers { answer, setup, sharp_in, shelf_of }
+import ./helpers { answer, setup, sharp_in, shelf_of, sit }
 
 with test_tabs
 
@@ -192,7 +192,7 @@ test "a tab that's returned to withdraws a setup that hurt while it was away" {
   expect tab.texts(css(".sitting .advice h2")) == ["Sit Burmese style"]
   tab.hide()
   var hurt = Fitting()
-  hurt.record(setup(:burmese, [:firm_cushion]), sharp_in(:knee))
+  sit(edit hurt, setup(:burmese, [:firm_cushion]), sharp_in(:knee))
   save_unheard(tab, hurt)
   tab.show()
   expect tab.texts(css(".sitting .advice h2")) == ["Sit on a chair"]
@@ -232,7 +232,7 @@ test "a report of pain is saved where it outlasts a crash" {
 
 test "a fitting that an earlier version saved is carried on, until a new sitter comes" {
   var hurt = Fitting(shelf: shelf_of([:firm_cushion, :chair]))
-  hurt.record(setup(:burmese, [:firm_cushion]), sharp_in(:knee))
+  sit(edit hurt, setup(:burmese, [:firm_cushion]), sharp_in(:knee))
   tab = open_tab("/?step=sit")
   tab.store(:local, "fitting", json.encode(hurt))
   tab.reload()
@@ -244,4 +244,47 @@ test "a fitting that an earlier version saved is carried on, until a new sitter 
   expect tab.count(css(".shelved:not(.is-gone)")) == 2
   tab.click("Next: try a seat")
   expect tries(tab) == [] and tab.browser_messages().is_empty()
+}
+
+test "a new sitter has no pain ticked, in any tab, whether or not it had been saved" {
+  (tab, other) = (open_tab("/?step=sit"), open_tab("/?step=sit"))
+  tab.set_storage_full(each(false, true))
+  for choice in ["Sharp pain", "Knee"] { tab.click(choice) }
+  tab.set_storage_full(false)
+  start_afresh(tab)
+  expect tab.is_checked("No pain") and other.is_checked("No pain")
+  expect tab.stored(:unsent, "fitting") == json.encode(Fitting())
+}
+
+test "a tab that's behind can't send or take back pain that it hasn't shown" {
+  tab = open_tab("/?step=sit")
+  tab.click("An ache")
+  var elsewhere = Fitting()
+  elsewhere.revise(
+    Draft { setup: setup(:burmese, [:firm_cushion]), shelf: elsewhere.shelf },
+    sharp_in(:knee),
+  )
+  save_unheard(tab, elsewhere)
+  tab.click(each("No pain", "That’s how it felt"))
+  expect tab.is_checked("Sharp pain") and tab.is_checked("Knee")
+}
+
+test "pain that's ticked in two tabs while one can't save is sent for both setups" {
+  (first, second) = (open_tab("/?step=sit"), open_tab("/?step=sit"))
+  first.set_storage_full(true)
+  for choice in ["Sharp pain", "Ankle"] { first.click(choice) }
+  expect first.has_text(role(:alert), "couldn’t save")
+  first.set_storage_full(false)
+  for choice in ["Try On a chair", "An ache"] { second.click(choice) }
+  for _ in 0..2 { first.click("That’s how it felt") }
+  expect second.texts(css(".entry h3")) == ["2. On a chair, 45 cm", "1. Burmese, 13.5 cm"]
+  expect tries(second) == ["Sharp pain in the ankle", "An ache"]
+}
+
+test "a fitting that was saved without drafts still opens" {
+  tab = open_tab("/?step=sit")
+  sat = `"setup":{"posture":"burmese","seat":["firm_cushion"]},"heights":{"seat":135,"support":0}`
+  tab.store(:unsent, "fitting", `{"trials":[{` + sat + `,"answers":{"pain":"sharp","places":[]}}]}`)
+  tab.reload()
+  expect tries(tab) == ["Sharp pain"] and tab.texts(css(".advice h2")) == ["Kneel on a bench"]
 }

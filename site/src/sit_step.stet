@@ -10,57 +10,81 @@ import ./scene { scene }
 import ./session
 import ./setups { Setup }
 import ./steps { Onward }
-import ./trials { Answers }
+import ./trials { Answers, Draft, heights }
 import ./wording
 
 pub view SitStep() {
-  if session.suggestion is some(next) { <Sitting next={next}/> } else { <Impasse/> }
+  live asked = session.unfinished
+    else session.suggestion.map(next => Draft { setup: next.setup, shelf: session.current.shelf })
+
+  if @asked is some(draft) {
+    <Sitting asked={draft} next={session.suggestion}/>
+  } else {
+    <Impasse/>
+  }
   <Diary fitting={session.current}/>
   <PostureTable/>
 }
 
-view Sitting(next: Suggestion) {
-  var draft = Answers {}
+// Nothing is suggested while pain is ticked, and `asked` is then the draft that has it.
+view Sitting(asked: Draft, next: Suggestion?) {
+  // Answers are only saved once they say that something hurts.
+  var unsaved = Answers {}
 
   live fitting = session.current
-  live try_number = @fitting.trials.size + Int(next.reason != :comfortable)
-  live occasion = (next.setup, @fitting.trials.size)
+  live draft = if next is none { asked } else { Draft { ..asked, answers: @unsaved } }
+  live is_settled = next?.reason == :comfortable
+  live try_number = @fitting.trials.size + Int(not @is_settled)
+  live occasion = (asked.setup, heights(asked.setup, asked.shelf), @fitting.trials.size)
 
   // The figure takes on each answer as soon as it's given.
-  live shown = scene(next.setup, @fitting.shelf, @fitting.figure_after(next.setup, @draft))
+  live shown = scene(asked.setup, asked.shelf, @fitting.figure_after(@draft))
 
   // Answers about one setup must never be sent about the next.
   task clear_draft {
     restart on @occasion
 
-    @draft = Answers {}
+    @unsaved = Answers {}
+  }
+
+  fn revise(answers: Answers) {
+    hurts = answers.pain != :painless
+    if hurts or @draft.answers.pain != :painless { session.revise(@draft, answers) }
+    @unsaved = if hurts { Answers {} } else { answers }
   }
 
   fn send() {
-    session.report(next.setup, @draft)
-    @draft = Answers {}
+    session.report(@draft)
+    @unsaved = Answers {}
     Window.focus("advice")
   }
 
   <div class="spread sitting">
     <div class="advice" id="advice" tabindex="-1">
-      <p class="eyebrow">"Try {@try_number} · {next.setup.posture.label}"</p>
-      <h2>{wording.headline(next, @fitting)}</h2>
-      <p class="why">{wording.explanation(next, @fitting)}</p>
+      <p class="eyebrow">"Try {@try_number} · {asked.setup.posture.label}"</p>
+      if next is some(suggestion) {
+        <h2>{wording.headline(suggestion, @fitting)}</h2>
+        <p class="why">{wording.explanation(suggestion, @fitting)}</p>
+      } else {
+        <h2>"Finish your answer first"</h2>
+        <p class="why">"Send it, or set it back to “No pain”."</p>
+      }
     </div>
     <section class="plate">
-      <Drawing scene={@shown} sore={@draft.places}/>
-      <p class="caption">{wording.directions(next.setup.posture)}</p>
-      <Recipe setup={next.setup} shelf={@fitting.shelf}/>
+      <Drawing scene={@shown} sore={@draft.answers.places}/>
+      if @fitting.may_offer(asked.setup) {
+        <p class="caption">{wording.directions(asked.setup.posture)}</p>
+      }
+      <Recipe setup={asked.setup} shelf={asked.shelf}/>
     </section>
-    if next.reason == :comfortable {
-      <Settled setup={next.setup}/>
+    if @is_settled {
+      <Settled setup={asked.setup}/>
     } else {
       <Questions
-        key={@occasion}
-        setup={next.setup}
+        setup={asked.setup}
         fitting={@fitting}
-        draft={edit @draft}
+        draft={@draft.answers}
+        on.revise={revise(value)}
         on.send={send()}
       />
     }

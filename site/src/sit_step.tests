@@ -1,5 +1,5 @@
 import test_tabs { BrowserTab, css, open_tab }
-import ./helpers { answer, go_to }
+import ./helpers { answer, go_to, resize }
 
 with test_tabs
 
@@ -84,4 +84,23 @@ test "there's no card while pain is ticked, and taking it back leaves no report"
   expect tab.count(css(".standing button")) == 4 and tab.count(css(".entry")) == 1
   go_to(tab, "Your seat")
   expect tab.texts(css(".arrangement h2"))[0] == "Burmese"
+}
+
+test "taking pain back keeps the other answers, unless the setup has changed meanwhile" {
+  height = each("150", "160")
+  tab = open_tab("/?step=sit")
+  for choice in ["It slumps", "An ache"] { tab.click(choice) }
+  expect tab.is_focused("An ache") and tab.is_visible("Finish your answer first")
+  resize(tab, "Firm round cushion", height)
+  go_to(tab, "Try it")
+  tab.click("No pain")
+  expect tab.is_checked("It slumps") == (height == "150") and tab.is_focused("No pain")
+}
+
+test "a setup that's been ruled out since its pain was ticked comes with no directions to sit" {
+  tab = open_tab("/?step=sit")
+  tab.click("An ache")
+  expect tab.count(css(".caption")) == 1
+  open_tab("/").type("Knee injury", "Hurts fully folded")
+  expect tab.count(css(".caption")) == 0 and tab.is_checked("An ache")
 }

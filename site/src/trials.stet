@@ -12,13 +12,14 @@ pub type Pain = painless | ache | sharp
 pub Pain is Json
 
 // A question may be left open by someone who has had to get up. `places` says where it hurt, and is
-// empty if the pain was somewhere else.
+// empty if the pain was only somewhere else.
 pub data Answers is Json {
   has_gap: Bool? = none,
   slumps: Bool? = none,
   is_numb: Bool? = none,
   pain: Pain = :painless,
   places: List<Joint> = [],
+  hurts_elsewhere: Bool = false,
 }
 
 // Ticking or unticking one joint leaves every other answer as it was.
@@ -36,11 +37,21 @@ pub fn Answers.set_place(edit self, joint: Joint, hurts: Bool) {
 
 // An ache that turns out to be sharp is still in the same places.
 pub fn Answers.set_pain(edit self, pain: Pain) {
-  claim identical(self, Answers { ..old self, pain, places: @places })
+  claim identical(self, Answers {
+    ..old self,
+    pain,
+    places: @places,
+    hurts_elsewhere: @hurts_elsewhere,
+  })
+
+  claim @hurts_elsewhere == (pain != :painless and old @hurts_elsewhere)
   claim if pain == :painless { @places.is_empty() } else { @places == old @places }
 
   @pain = pain
-  if pain == :painless { @places = [] }
+  if pain == :painless {
+    @places = []
+    @hurts_elsewhere = false
+  }
 }
 
 pub fn Answers.about(self, symptom: Symptom) -> Bool? {
@@ -91,3 +102,10 @@ pub fn heights(setup: Setup, shelf: Shelf) -> Heights {
 
 // The heights are kept as they were that day, since the shelf may be changed later.
 pub data Trial is Json { setup: Setup, heights: Heights, answers: Answers }
+
+// Answers that have yet to be sent, with the shelf as it was when they were given.
+pub data Draft is Json { setup: Setup, shelf: Shelf, answers: Answers = Answers {} }
+
+pub fn Draft.trial(self) -> Trial {
+  Trial { setup: @setup, heights: heights(@setup, @shelf), answers: @answers }
+}

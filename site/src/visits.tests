@@ -8,7 +8,7 @@ import ./fitting { Fitting, Request }
 import ./postures { Injury, Joint, Onset, Posture, bend }
 import ./props { Count, Prop, Shelf, Sink, Stock, Thickness }
 import ./setups { Setup, catalog }
-import ./trials { Answers, Heights, Pain }
+import ./trials { Answers, Draft, Heights, Pain }
 import ./wording
 
 // A sharp pain with no joint named is one that's felt elsewhere. A try is picked by its number,
@@ -163,7 +163,7 @@ fn Visit.keep(edit self, setup: Setup) {
 
 fn Visit.report(edit self, answers: Answers) {
   setup = advice.suggest(@fitting)?.setup else return
-  apply(:report(setup, answers), edit @fitting)
+  apply(:report(Draft { setup, shelf: @fitting.shelf, answers }), edit @fitting)
   @memory.sittings.push(Sitting { setup, heights: @memory.heights(setup), answers })
   @memory.asked_for = none
   is_at_ease = answers == Answers { has_gap: false, slumps: false, is_numb: false }

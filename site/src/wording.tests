@@ -1,4 +1,4 @@
-import ./helpers { setup, trial }
+import ./helpers { setup, sit, trial }
 import ./trials { Answers }
 
 test "each kind of change is named by the one thing that differs" {
@@ -34,7 +34,7 @@ test "a verdict gives every complaint" {
 
 test "a change says which way the seat moves, and how far" {
   var fitting = Fitting()
-  fitting.record(setup(:burmese, [:firm_cushion]), Answers {})
+  sit(edit fitting, setup(:burmese, [:firm_cushion]), Answers {})
   expect rise(setup(:burmese, [:soft_cushion]), fitting) == "You’ll sit 2.4 cm lower. "
   expect rise(setup(:burmese, [:block, :soft_cushion]), fitting) == "You’ll sit 5.1 cm higher. "
   expect rise(setup(:burmese, [:firm_cushion], support: :block), fitting) == ""
