@@ -1,5 +1,5 @@
 import test_tabs { BrowserTab, css, open_tab }
-import ./helpers { answer }
+import ./helpers { answer, go_to }
 
 with test_tabs
 
@@ -54,4 +54,22 @@ test "a shelf with nothing safe on it says so" {
   tab.click("Next: try a seat")
   expect tab.texts(css(".advice h2")) == ["Nothing on the shelf will do"]
   expect standings(tab).last() == "Nothing suitable on the shelf"
+}
+
+test "a knee that hurts fully folded leaves only the chair, for long days too" {
+  tab = open_tab("/")
+  tab.type("Knee injury", "Hurts fully folded")
+  go_to(tab, "Try it")
+  expect standings(tab) == List<Text>.filled(4, "Ruled out by your knee injury") + ["Shown above"]
+  expect tab.texts(css("tbody tr:nth-child(2) .degrees"))[1] == "150°"
+  answer(tab, [])
+  go_to(tab, "Your seat")
+  expect tab.texts(css(".arrangement h2")) == ["On a chair", "On a chair"]
+}
+
+test "an ankle that hurts fully pointed leaves cross-legged open" {
+  tab = open_tab("/")
+  tab.type("Ankle injury", "Hurts fully pointed")
+  go_to(tab, "Try it")
+  expect standings(tab)[1] == "Try this"
 }

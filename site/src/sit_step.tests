@@ -67,7 +67,7 @@ test "ticked pain outlasts its cushion and a reload, and is sent about the setup
   expect tab.texts(css(".recipe li")) == ["Firm round cushion 15 cm, sinks to 13.5 cm"]
   tab.click(send)
   expect tab.texts(css(".entry h3")) == ["1. Burmese, 13.5 cm"]
-  expect tab.texts(css(".standing"))[0] == "Ruled out by sharp knee pain"
+  expect tab.texts(css(".standing"))[..4] == List<Text>.filled(4, "Ruled out by sharp knee pain")
   expect tab.texts(css(".advice h2")) == ["Sit on a chair"]
 }
 
@@ -103,4 +103,27 @@ test "a setup that's been ruled out since its pain was ticked comes with no dire
   expect tab.count(css(".caption")) == 1
   open_tab("/").type("Knee injury", "Hurts fully folded")
   expect tab.count(css(".caption")) == 0 and tab.is_checked("An ache")
+}
+
+test "a knee that hurts past a right angle gets a low chair only once it's built up" {
+  tab = open_tab("/")
+  tab.type("Thigh", "500")
+  tab.type("Shin", "600")
+  tab.type("Knee injury", "Hurts past a right angle")
+  resize(tab, "Chair", "400")
+  for prop in ["Folded blanket", "Flat cushion"] {
+    for _ in 0..2 { tab.click("One fewer {prop}") }
+  }
+
+  // The bare chair bends the knee by over 101 degrees, and one cushion leaves over 96.
+  for _ in 0..2 {
+    go_to(tab, "Try it")
+    expect tab.texts(css(".advice h2")) == ["Nothing on the shelf will do"]
+    go_to(tab, "The shelf")
+    tab.click("One more Flat cushion")
+  }
+
+  go_to(tab, "Try it")
+  expect drawn_seat(tab) == ["chair", "flat_cushion", "flat_cushion"]
+  expect tab.texts(css(".dimension")) == ["49 cm"]
 }
