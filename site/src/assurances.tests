@@ -22,6 +22,14 @@ fn drawn_bend(joint: Joint, shown: Setup, fitting: Fitting) -> F64 {
   degrees_between(leg.knee - leg.hip, below)
 }
 
+fn sitter_with(body: Body, chair: ChairHeight, cushion: CushionHeight) -> Fitting {
+  var fitting = Fitting()
+  fitting.body = body
+  fitting.shelf.set(:chair, Stock { count: 1, thickness: chair, sink: 0 })
+  fitting.shelf.set(:firm_cushion, Stock { count: 1, thickness: cushion, sink: 0 })
+  fitting
+}
+
 test "a chair is refused if it bends a hurt knee or hip to its limit, and not well short of that" (
   body: Body,
   chair: ChairHeight,
@@ -30,10 +38,7 @@ test "a chair is refused if it bends a hurt knee or hip to its limit, and not we
   hurt: Hurt,
 ) {
   joint = if is_knee { Joint.knee } else { :hip }
-  var fitting = Fitting()
-  fitting.body = body
-  fitting.shelf.set(:chair, Stock { count: 1, thickness: chair, sink: 0 })
-  fitting.shelf.set(:firm_cushion, Stock { count: 1, thickness: cushion, sink: 0 })
+  var fitting = sitter_with(body, chair, cushion)
   limit = match hurt {
     :injury(onset) => {
       fitting.set_injury(joint, onset)
@@ -48,5 +53,18 @@ test "a chair is refused if it bends a hurt knee or hip to its limit, and not we
   for shown in catalog.filter(it => it.posture == :chair and fitting.shelf.can_supply(it.props())) {
     angle = max(drawn_bend(joint, shown, fitting), 90.0)
     if fitting.may_offer(shown) { expect angle < F64(limit) } else { expect angle > F64(limit - 6) }
+  }
+}
+
+// The limit here comes from what the sitter said, and not from the table.
+test "whatever a knee that hurts past a right angle is offered, it's drawn bent by under 95 degrees" (
+  body: Body,
+  chair: ChairHeight,
+  cushion: CushionHeight,
+) {
+  var fitting = sitter_with(body, chair, cushion)
+  fitting.set_injury(:knee, :moderate)
+  for shown in catalog.filter(it => fitting.may_offer(it)) {
+    expect drawn_bend(:knee, shown, fitting) < 95.0
   }
 }
