@@ -17,8 +17,6 @@ Answers are kept in the browser, where they outlast a crash. "New sitter" erases
 ## Open questions
 
 - **A teacher or a physical therapist should check the numbers.** The joint angles in postures.stet and the proportions in figure.stet are the author's estimates, and haven't been tried on real sitters. The proofs show that the page follows them, and not that they're right. This isn't medical advice.
-- **The brief doesn't say how far an injured joint may bend.** So the page asks at which of three everyday bends the injury is felt, and rules out that bend and all beyond it. A knee that "hurts past a right angle" has a limit of 110°, so it can still be offered a footrest that bends it to over 100°. The alternative is a limit just above 90°, which would refuse more chairs to tall people.
-- **Should a floor posture's angles follow its height?** Each has one angle for each joint, and so do the ankle and the back on a chair. So a knee with a limit of 140° may sit cross-legged (125°) on any seat, though for some builds and heights the drawing folds it to about 150°. The alternative is a least height for each injury, which needs a teacher's numbers.
 - **Is a resized prop a correction, or a different prop?** The rules on pain allow for both, but the words don't. Raising the firm cushion from 15 to 25 cm after a slump gives "Put a knee cushion under each knee. You'll sit 9 cm higher", which is wrong for a correction. After a comfortable try it gives "This one fits", which is wrong for a different cushion. The alternative is to ask which it is.
 - **Should a second comfortable setup take over when the first hurts?** Today the card says "No seat yet" until the sitter presses "Keep it" on that try.
 
@@ -28,7 +26,9 @@ Answers are kept in the browser, where they outlast a crash. "New sitter" erases
 - **Heights allow for compression.** Each layer sinks by its own percentage, and then the layers are added. The floor mat isn't counted, since it's under the knees too.
 - **A setup that hurt is never offered again,** whether it was an ache or a sharp pain. Nor are other props that come within 1 cm of its seat and support heights in the same posture, though a whole centimeter counts as different. If its props have been resized since, both the old heights and the new ones count. A report can't be undone, and lasts until "New sitter" or until the browser's storage is lost.
 - **Ticked pain stays until it's sent or set back to "No pain".** The answer keeps its setup, at the heights that it had then, whatever happens to the shelf or the injuries. It's saved with the fitting, so it outlasts a reload or a closed tab, and other tabs show it too. Meanwhile no other setup is offered and there's no card. "New sitter" erases it.
-- **Sharp pain or an injury rules out every posture that bends that joint as far,** at any height and on either side of the body. On a chair, knees that are above the hips add to the bend of both, so a low chair or a high footrest can be ruled out by itself. Sharp pain somewhere else rules out the posture that it came in. If nothing is left, the page says so and offers no seat. An injury can be unstated again.
+- **Sharp pain or an injury rules out every posture that bends that joint as far,** at any height and on either side of the body. On a chair, knees that are above the hips add to the bend of both, so a low chair or a high footrest can be ruled out by itself. Sharp pain somewhere else rules out the posture that it came in. If nothing is left, the page says so and offers no seat.
+- **An injury is stated by which of three everyday bends it's felt at,** and that bend and all beyond it are ruled out. It can be unstated again.
+- **A hurt knee leaves only a chair, or nothing.** Every floor posture counts as 150° at the knee, at any height. A knee that "hurts past a right angle" has a limit of 95°.
 - **A seat is offered when one is open.** A setup is open if it keeps the rules above, is one of the steady arrangements that setups.stet lists, and is neither too high nor too low for the figure. The page may run out of single changes, but only once every open posture has been tried.
 - **One change at a time.** After a report, the next suggestion adds, removes or swaps one prop in the seat, or changes the support, or changes the posture. The sitter may always ask for any posture that's open.
 - **A setup is judged by the latest report on its own props,** both on the card and in choosing the "closest so far".
@@ -42,7 +42,7 @@ These hold for any shelf, measurements, injuries and history of reports, wheneve
 
 - The next suggestion, the kept seat, the alternative for long days and the "closest so far" all keep the rules above on the shelf, painful setups and hurt joints. That includes the 1 cm rule, a support for each knee, and the added bend on a chair. That the formula for that bend matches the drawing is only tested. The check that they pass refuses nothing else.
 - No later report or change to the shelf brings back a painful setup, or a posture that sharp pain ruled out.
-- Every injury that can be stated rules something out, and a knee or ankle injury always rules out kneeling and Burmese.
+- Every injury that can be stated rules something out, and an ankle injury always rules out kneeling and Burmese. A knee injury or a sharp knee pain always rules out every floor posture.
 
 **Nothing is forgotten.**
 
@@ -55,7 +55,7 @@ These hold for any shelf, measurements, injuries and history of reports, wheneve
 
 **The sitter gets a seat.**
 
-- There's a suggestion whenever an open posture has yet to be tried. So a chair on the shelf is enough for anyone whose joints allow one, at least until they've tried it. With a hurt knee or hip, that's proved if the chair leaves the knees no more than a quarter of a thigh above the hips.
+- There's a suggestion whenever an open posture has yet to be tried. So a chair on the shelf is enough for anyone whose joints allow one, at least until they've tried it. With a hurt knee or hip, that's proved if the chair leaves the knees no more than a quarter of a thigh above the hips, or less than a fourteenth for a knee that "hurts past a right angle".
 - The sitter gets any open posture that they ask for, and any earlier try that's still safe. There's a "closest so far" as long as one of their tries is safe, and no safe try had fewer complaints.
 - If the setup that they just found comfortable leaves the shelf, and one change gives an open setup within 1 cm of it, they're offered one that's as close, unless they've asked for something.
 - A safe setup that's reported as comfortable becomes the sitter's seat, unless they have one already.

@@ -57,7 +57,7 @@ test "pain still counts when the browser can't save it, and the sitter is told" 
   tab.set_storage_full(true)
   answer(tab, ["Sharp pain", "Knee"])
   answer(tab, ["It slumps"])
-  expect tab.count(css(".entry")) == 2 and tab.count(css(".too-far")) == 3
+  expect tab.count(css(".entry")) == 2 and tab.count(css(".too-far")) == 4
   expect tab.has_text(role(:alert), "couldn’t save your answers")
 }
 
@@ -86,7 +86,7 @@ test "what other tabs say while one is asking about the shelf outlasts the reset
   legs.type("Hip injury", "Hurts bent or turned far")
   expect seat_height(sitting) == []
   shelf.click("Reset the shelf")
-  expect seat_height(sitting) == ["45 cm"] and sitting.count(css(".too-far")) == 5
+  expect seat_height(sitting) == ["45 cm"] and sitting.count(css(".too-far")) == 6
 }
 
 // This tab has reported sharp knee pain while storage was full, and now there's room again.
@@ -103,16 +103,16 @@ test "pain that couldn't be saved is saved with the next answer" {
   answer(tab, ["It slumps"])
   expect tab.count(role(:alert)) == 0
   tab.reload()
-  expect tab.count(css(".entry")) == 2 and tab.count(css(".too-far")) == 3
+  expect tab.count(css(".entry")) == 2 and tab.count(css(".too-far")) == 4
 }
 
 test "another tab's save takes away neither unsaved pain nor the warning about it" {
   tab = with_unsaved_pain()
   open_tab("/?step=shelf").click("One fewer Rolled towel")
-  expect tab.count(css(".entry")) == 1 and tab.count(css(".too-far")) == 3
+  expect tab.count(css(".entry")) == 1 and tab.count(css(".too-far")) == 4
   expect tab.has_text(role(:alert), "couldn’t save your answers")
   answer(tab, ["It slumps"])
-  expect tab.count(css(".entry")) == 2 and tab.count(css(".too-far")) == 3
+  expect tab.count(css(".entry")) == 2 and tab.count(css(".too-far")) == 4
   expect tab.count(role(:alert)) == 0
 }
 

@@ -2,6 +2,7 @@
 // the sitter has said, that people do get their seats, whatever their measurements are.
 import ./advice { for_long_days, suggest }
 import ./fitting { Fitting }
+import ./postures { Injury }
 import ./props { Shelf }
 import ./ranking { is_open }
 import ./safety { spares_joints }
@@ -12,12 +13,16 @@ const bare_bench = Setup { posture: :bench, seat: [:low_bench] }
 
 // Anyone whose joints allow a chair has something to try, at least until they've tried the chair.
 // With a hurt knee or hip, it has to be high enough that the thighs don't rise by over a quarter.
+// A knee that hurts past a right angle has only 5 degrees to spare, which is a fourteenth.
 pub proof fn a_chair_is_enough(fitting: Fitting) {
   require fitting.shelf.stock(:chair).count > 0
   require spares_joints(:chair, fitting.injuries, fitting.trials)
   require (not fitting.is_sparing(:knee) and not fitting.is_sparing(:hip))
     or fitting.body.shin - fitting.body.hip_radius() - fitting.shelf.stock(:chair).settled()
       <= fitting.body.thigh / 4
+  require not fitting.injuries.has(Injury { joint: :knee, onset: :moderate })
+    or 14 * (fitting.body.shin - fitting.body.hip_radius() - fitting.shelf.stock(:chair).settled())
+      < fitting.body.thigh
   require fitting.trials.all(trial => trial.setup.posture != :chair)
   claim if suggest(fitting) returns next { next is not none }
 

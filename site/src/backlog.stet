@@ -49,7 +49,9 @@ pub fn Backlog.applied_to(self, saved: Fitting) -> Fitting {
 
   claim every change in @changes {
     if change is :report(draft) {
-      any trial in result.trials { trial.setup == draft.setup and trial.answers == draft.answers }
+      any trial in result.trials {
+        trial.setup == draft.setup and trial.answers == draft.answers
+      }
     }
   }
 

@@ -50,7 +50,7 @@ test "each injury that can be stated says at once what it rules out" {
     ("Ankle injury", "Hurts fully pointed", folded),
     ("Ankle injury", "Hurts turned a little", on_the_floor),
     ("Ankle injury", "Hurts even when flat", everything),
-    ("Knee injury", "Hurts fully folded", folded),
+    ("Knee injury", "Hurts fully folded", on_the_floor),
     ("Knee injury", "Hurts past a right angle", on_the_floor),
     ("Knee injury", "Hurts even on a chair", everything),
     ("Hip injury", "Hurts bent or turned far", crossed),

@@ -1,6 +1,5 @@
 import ./figure { Body, fit }
 import ./helpers { setup, trial }
-import ./postures { bend }
 import ./trials { Answers }
 
 fn posed(posture: Posture, seat: Int, support: Int = 0, body: Body = Body {}) -> Pose {
@@ -35,15 +34,13 @@ test "a reported slump rolls the waist back and drops the head" {
   expect slumped.spine.head.y < upright.spine.head.y - 30.0
 }
 
-test "kneeling always bends the knee further than the postures that are allowed in its place" (
-  body: Body,
-) {
+test "kneeling always folds the knee by over 125 degrees, which is far past a chair" (body: Body) {
   figure = fit(body, [])
   for seat in 0..400 by 10 {
     if not figure.can_take(:bench, Heights { seat, support: 0 }) { continue }
     leg = posed(:bench, seat, body: body).near_leg
     slope = ((leg.hip.y - leg.knee.y) / F64(body.thigh)).asin().to_degrees()
-    expect 180.0 - slope > F64(bend(:cross_legged, :knee))
+    expect 180.0 - slope > 125.0
   }
 }
 

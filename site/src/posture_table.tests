@@ -10,7 +10,7 @@ test "the table gives each posture's bends" {
   expect tab.texts(css("tbody b"))
     == ["Burmese", "Cross-legged", "Kneeling on cushions", "Kneeling on a bench", "On a chair"]
   expect tab.texts(css(".degrees")).join(" ")
-    == "40° 150° 115° 20° 25° 125° 115° 20° 55° 150° 65° 5° 55° 150° 65° 5° 5° 90° 90° 10°"
+    == "40° 150° 115° 20° 25° 150° 115° 20° 55° 150° 65° 5° 55° 150° 65° 5° 5° 90° 90° 10°"
   chair_knee = css("tbody tr:nth-child(5) > :nth-child(3) .track span")
   expect (tab.attribute(chair_knee, "style") else "").contains("width: 60%")
 }

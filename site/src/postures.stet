@@ -31,7 +31,7 @@ pub table bend(posture: Posture, joint: Joint) -> Int {
   :burmese           | :hip   => 115
   :burmese           | :back  => 20
   :cross_legged      | :ankle => 25
-  :cross_legged      | :knee  => 125
+  :cross_legged      | :knee  => 150
   :cross_legged      | :hip   => 115
   :cross_legged      | :back  => 20
   :astride or :bench | :ankle => 55
@@ -58,7 +58,7 @@ table limit_of(joint: Joint, onset: Onset) -> Int {
   :ankle | :moderate => 20
   :ankle | :deep     => 40
   :knee  | :slight   => 90
-  :knee  | :moderate => 110
+  :knee  | :moderate => 95
   :knee  | :deep     => 140
   :hip   | :slight   => 60
   :hip   | :moderate => 90

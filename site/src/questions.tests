@@ -50,7 +50,7 @@ test "sharp pain has to be placed, and says first what it will rule out" {
   expect tab.is_disabled(send)
   tab.click("Knee")
   expect tab.texts(css(".consequence"))[0]
-    .ends_with(": Burmese, Kneeling on cushions, Kneeling on a bench.")
+    .ends_with(": Burmese, Cross-legged, Kneeling on cushions, Kneeling on a bench.")
   tab.click(send)
   tab.reload()
   expect advice(tab) == [
@@ -61,11 +61,11 @@ test "sharp pain has to be placed, and says first what it will rule out" {
 }
 
 test "sharp pain in two joints protects both, whichever was ticked last" {
-  (first, second) = each(("Knee", "Hip"), ("Hip", "Knee"))
+  (first, second) = each(("Ankle", "Hip"), ("Hip", "Ankle"))
   tab = open_tab("/?step=sit")
   answer(tab, ["Sharp pain", first, second])
-  (knee, hip) = ("Ruled out by sharp knee pain", "Ruled out by sharp hip pain")
-  expect tab.texts(css(".standing")) == [knee, hip, knee, knee, "Shown above"]
+  (ankle, hip) = ("Ruled out by sharp ankle pain", "Ruled out by sharp hip pain")
+  expect tab.texts(css(".standing")) == [ankle, hip, ankle, ankle, "Shown above"]
 }
 
 test "unticking one place, or calling an ache sharp, keeps the other places" {

@@ -213,8 +213,14 @@ pub proof fn hurt_legs_are_not_folded(injuries: [Injury], posture: Posture, tria
 }
 
 // Every floor posture folds the knee right up, so a hurt knee is only ever put on a chair.
-pub proof fn a_hurt_knee_stays_off_the_floor(injuries: [Injury], posture: Posture, trials: [Trial]) {
-  require (any injury in injuries { injury.joint == :knee })
-    or any trial in trials { trial.answers.pain == :sharp and trial.answers.places.has(:knee) }
+pub proof fn a_hurt_knee_stays_off_the_floor(
+  injuries: [Injury],
+  posture: Posture,
+  trials: [Trial],
+) {
+  require (any injury in injuries { injury.joint == :knee }) or any trial in trials {
+    trial.answers.pain == :sharp and trial.answers.places.has(:knee)
+  }
+
   claim if spares_joints(posture, injuries, trials) { posture == :chair }
 }

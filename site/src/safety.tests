@@ -55,8 +55,8 @@ test "a seat or a support has to be a whole centimeter from the one that hurt" {
 }
 
 test "sharp pain rules out every posture that bends the joint as far" {
-  expect open_after(:burmese, sharp_in(:knee)) == [:cross_legged, :chair]
-  expect open_after(:bench, sharp_in(:knee)) == [:cross_legged, :chair]
+  expect open_after(:burmese, sharp_in(:knee)) == [:chair]
+  expect open_after(:bench, sharp_in(:knee)) == [:chair]
   expect open_after(:cross_legged, sharp_in(:knee)) == [:chair]
   expect open_after(:chair, sharp_in(:knee)) == []
   expect open_after(:bench, sharp_in(:ankle)) == [:burmese, :cross_legged, :chair]
@@ -65,7 +65,7 @@ test "sharp pain rules out every posture that bends the joint as far" {
 }
 
 test "sharp pain in two joints protects both" {
-  expect open_after(:burmese, Answers { pain: :sharp, places: [:knee, :hip] }) == [:chair]
+  expect open_after(:burmese, Answers { pain: :sharp, places: [:ankle, :hip] }) == [:chair]
 }
 
 test "sharp pain somewhere else rules out the posture that it came in" {
@@ -73,7 +73,7 @@ test "sharp pain somewhere else rules out the posture that it came in" {
 }
 
 test "an injury rules out more the sooner it's felt" {
-  expect open_postures([Injury { joint: :knee, onset: :deep }], []) == [:cross_legged, :chair]
+  expect open_postures([Injury { joint: :knee, onset: :deep }], []) == [:chair]
   expect open_postures([Injury { joint: :knee, onset: :moderate }], []) == [:chair]
   expect open_postures([Injury { joint: :knee, onset: :slight }], []) == []
   expect open_postures([Injury { joint: :hip, onset: :moderate }], []) == [:astride, :bench]

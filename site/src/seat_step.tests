@@ -64,7 +64,7 @@ test "the card names a joint that had sharp pain, and its second seat spares it"
   answer(tab, ["Sharp pain", "Knee"])
   answer(tab, [])
   tab.click("See your seat")
-  expect postures(tab) == ["On a chair", "Cross-legged"]
+  expect postures(tab) == ["On a chair", "On a chair"]
   expect tab.texts(css(".fitted-to"))[0].ends_with(" Go gently with your knee.")
 }
 
@@ -182,9 +182,9 @@ test "a comfortable seat is drawn upright, even after a slump in a like posture"
 }
 
 test "a hurt knee isn't sent home with a footrest that folds it past its limit" {
-  // On the cushion, these knees would be 18.5 cm above the hips, and bent by 112 degrees.
+  // On the cushion, these knees would be 16.5 cm above the hips, and bent by 109 degrees.
   var fitting = Fitting(shelf: shelf_of([:chair, :firm_cushion]))
-  fitting.body = figure.Body { thigh: 500, shin: 600 }
+  fitting.body = figure.Body { thigh: 500, shin: 580 }
   fitting.set_injury(:knee, :moderate)
   sit(edit fitting, setup(:chair, [:chair]), all_well)
   tab = open_with(fitting, "/?step=seat")

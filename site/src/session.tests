@@ -42,7 +42,7 @@ fn tabs_that_parted() -> (BrowserTab, BrowserTab) {
 
 test "a tab that failed to save still hears of pain from another" {
   (first, _) = tabs_that_parted()
-  expect first.texts(css(".too-far")) == ["150°", "150°", "150°"]
+  expect first.texts(css(".too-far")) == ["150°", "150°", "150°", "150°"]
   expect first.texts(css(".sitting .advice h2")) == ["Sit on a chair"]
 }
 
