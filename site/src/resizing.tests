@@ -1,0 +1,55 @@
+// What the page says once a prop that's been sat on is given another size.
+import test_tabs { BrowserTab, css, open_tab }
+import ./helpers { answer, go_to, resize }
+
+with test_tabs
+
+const cushion = "Firm round cushion"
+const sit_again = "Sit on this one again"
+const has_changed = "Its height has changed since you tried it"
+
+fn advice(tab: BrowserTab) -> List<Text> {
+  go_to(tab, "Try it")
+  tab.texts(css(".advice h2, .why, .dimension"))
+}
+
+// The everyday seat's height, and what's said of it.
+fn card(tab: BrowserTab) -> List<Text> {
+  go_to(tab, "Your seat")
+  tab.texts(css(".arrangement:first-child :is(.dimension, .verdict)"))
+}
+
+test "a comfortable cushion that's resized by a centimeter or more has to be sat on again" {
+  tab = open_tab("/?step=sit")
+  answer(tab, [])
+  resize(tab, cushion, "160")
+  expect advice(tab)[0] == "This one fits"
+  expect card(tab) == ["14.4 cm", "When you tried it: comfortable."]
+  resize(tab, cushion, "250")
+  expect card(tab) == ["22.5 cm", "{has_changed}."]
+  expect advice(tab)
+    == [sit_again, "{has_changed}. The seat was 13.5 cm, and is now 22.5 cm.", "22.5 cm"]
+  answer(tab, [])
+  expect advice(tab)[0] == "This one fits"
+  expect card(tab) == ["22.5 cm", "When you tried it: comfortable."]
+}
+
+test "a slump on a cushion that's since been resized asks for another sitting, and no change" {
+  tab = open_tab("/?step=sit")
+  answer(tab, ["It slumps"])
+  resize(tab, cushion, "250")
+  expect advice(tab)
+    == [sit_again, "{has_changed}. The seat was 13.5 cm, and is now 22.5 cm.", "22.5 cm"]
+  expect tab.texts(css(".recipe .name")) == [cushion]
+}
+
+test "knee cushions aren't said to raise a seat that ached and has been resized" {
+  tab = open_tab("/?step=sit")
+  answer(tab, ["An ache", "Knee"])
+  resize(tab, cushion, "180")
+  expect advice(tab) == [
+    "Put a knee cushion under each knee",
+    "This shifts the load from where it ached.",
+    "16.2 cm",
+  ]
+}
