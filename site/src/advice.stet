@@ -40,6 +40,11 @@ pub fn suggest(fitting: Fitting) -> Suggestion? {
     fitting.request == :setup(next.setup) or fitting.request == :posture(next.setup.posture)
   }
 
+  // Nothing is called comfortable at a height that the sitter hasn't sat on.
+  claim if result is some(next) and next.reason == :comfortable {
+    fitting.trials.last() is some(last) and feels_like(next.setup, last, fitting.shelf)
+  }
+
   // The guide never gives up while a posture that's open has yet to be tried.
   claim every setup in catalog {
     if is_open(setup, fitting)

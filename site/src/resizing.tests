@@ -1,6 +1,8 @@
 // What the page says once a prop that's been sat on is given another size.
 import test_tabs { BrowserTab, css, open_tab }
-import ./helpers { answer, go_to, resize }
+import ./fitting { Fitting }
+import ./helpers { all_well, answer, go_to, open_with, resize, setup, sit }
+import ./props { Prop, Stock }
 
 with test_tabs
 
@@ -52,4 +54,17 @@ test "knee cushions aren't said to raise a seat that ached and has been resized"
     "This shifts the load from where it ached.",
     "16.2 cm",
   ]
+}
+
+test "each seat on the card has its verdict just while it's within 1 cm of what was sat on" {
+  (prop, seat) = each((Prop.firm_cushion, 0), (:knee_cushion, 0), (:low_bench, 1), (:towel, 1))
+  (offset, is_current) = each((-10, false), (-9, true), (9, true), (10, false))
+  var fitting = Fitting()
+  sit(edit fitting, setup(:burmese, [:firm_cushion], support: :knee_cushion), all_well)
+  sit(edit fitting, setup(:bench, [:low_bench], support: :towel), all_well)
+  stock = fitting.shelf.stock(prop)
+  fitting.shelf.set(prop, Stock { ..stock, thickness: stock.settled() + offset, sink: 0 })
+  var expected = List<Text>.filled(2, "When you tried it: comfortable.")
+  if not is_current { expected[seat] = "{has_changed}." }
+  expect open_with(fitting, "/?step=seat").texts(css(".verdict")) == expected
 }

@@ -5,6 +5,7 @@ import ./advice
 import ./changes { apply }
 import ./figure { Body, fit }
 import ./fitting { Fitting, Request }
+import ./lengths { centimeters }
 import ./postures { Injury, Joint, Onset, Posture, bend }
 import ./props { Count, Prop, Shelf, Sink, Stock, Thickness }
 import ./setups { Setup, catalog }
@@ -198,6 +199,7 @@ fn Visit.check_suggestion(self, open: [Setup]) {
   suggestion = advice.suggest(@fitting)
   if suggestion is some(next) {
     expect @memory.allows(next.setup) and not wording.headline(next, @fitting).is_empty()
+    @check_rise(next)
   } else {
     expect open.all(setup => @memory.sittings.any(it => it.setup.posture == setup.posture))
   }
@@ -208,10 +210,28 @@ fn Visit.check_suggestion(self, open: [Setup]) {
       expect suggestion?.setup.posture == wanted
     else => if suggestion is some(next) and @memory.sittings.last() is some(last) {
       is_at_ease = last.answers == Answers { has_gap: false, slumps: false, is_numb: false }
-      stays = is_at_ease and @memory.allows(last.setup)
+      is_current = @memory.is_within_1_cm(last.setup, last.setup.posture, last.heights)
+      stays = (is_at_ease or not is_current) and @memory.allows(last.setup)
       expect effort(last.setup, next.setup) == if stays { 0 } else { 1 }
+      expect (wording.headline(next, @fitting) == "This one fits") == (stays and is_current)
     }
   }
+}
+
+// "Higher" and "lower" are what the sitter would see with both setups built side by side today.
+fn Visit.check_rise(self, next: advice.Suggestion) {
+  last = @memory.sittings.last() else return
+  words = wording.explanation(next, @fitting)
+  rise = @memory.heights(next.setup).seat - @memory.heights(last.setup).seat
+  if rise == 0 or next.reason is not :mends(_) | :eases_ache | :replaces {
+    expect not words.contains("You’ll sit")
+  } else {
+    direction = if rise > 0 { "higher" } else { "lower" }
+    expect words.starts_with("You’ll sit {centimeters(rise.abs())} {direction}.")
+  }
+
+  // A slump isn't put down to the hips by a change that leaves them no higher.
+  if next.reason == :mends(:slump) and next.setup.support == last.setup.support { expect rise > 0 }
 }
 
 fn Visit.check_closest(self) {
@@ -254,6 +274,21 @@ test "whatever happens in a visit, all that's offered keeps the rules" (events: 
 }
 
 // Random visits seldom get as far as these do.
+
+test "whatever was said of a cushion, all that's offered once it's resized keeps the rules" (
+  thickness: Thickness,
+  answers: Answers?,
+  is_gone: Bool,
+) {
+  var visit = Visit {}
+  visit.play(:ask_for(:astride))
+  if answers is some(said) { visit.report(said) } else { visit.play(:sit_at_ease) }
+  for prop in copy visit.memory.sittings[0].setup.seat {
+    visit.play(:resize(prop, thickness, 0))
+    if is_gone { visit.play(:recount(prop, 0)) }
+    visit.check()
+  }
+}
 
 test "a try that's been kept and asked for is withdrawn when a near twin aches" {
   // The firm cushion settles to 135 mm.
