@@ -17,7 +17,6 @@ Answers are kept in the browser, where they outlast a crash. "New sitter" erases
 ## Open questions
 
 - **A teacher or a physical therapist should check the numbers.** The joint angles in postures.stet and the proportions in figure.stet are the author's estimates, and haven't been tried on real sitters. The proofs show that the page follows them, and not that they're right. This isn't medical advice.
-- **Is a resized prop a correction, or a different prop?** The rules on pain allow for both, but the words don't. Raising the firm cushion from 15 to 25 cm after a slump gives "Put a knee cushion under each knee. You'll sit 9 cm higher", which is wrong for a correction. After a comfortable try it gives "This one fits", which is wrong for a different cushion. The alternative is to ask which it is.
 - **Should a second comfortable setup take over when the first hurts?** Today the card says "No seat yet" until the sitter presses "Keep it" on that try.
 
 ## The rules
@@ -31,6 +30,7 @@ Answers are kept in the browser, where they outlast a crash. "New sitter" erases
 - **A hurt knee leaves only a chair, or nothing.** Every floor posture counts as 150° at the knee, at any height. A knee that "hurts past a right angle" has a limit of 95°.
 - **A seat is offered when one is open.** A setup is open if it keeps the rules above, is one of the steady arrangements that setups.stet lists, and is neither too high nor too low for the figure. The page may run out of single changes, but only once every open posture has been tried.
 - **One change at a time.** After a report, the next suggestion adds, removes or swaps one prop in the seat, or changes the support, or changes the posture. The sitter may always ask for any posture that's open.
+- **A try is out of date while its props give a seat or support 1 cm or more from the height recorded.** If the latest try is out of date and still safe, the sitter is asked to sit on it again, unless they've asked for something else. The card keeps such a seat, and says that its height has changed in place of the verdict. "Higher" and "lower" compare two setups at today's sizes, and so does the choice of a change. A change that's meant to ease an ache has to be gentler than both the old heights and the new.
 - **A setup is judged by the latest report on its own props,** both on the card and in choosing the "closest so far".
 - **The alternative for long days** is from another family of postures (crossed, kneeling or chair) if it can be. Otherwise it's another posture, or else a seat or support that's at least 1 cm higher or lower. If none is open, the card says to stand and walk.
 
@@ -65,7 +65,8 @@ These hold for any shelf, measurements, injuries and history of reports, wheneve
 **The rest.**
 
 - A stack's height is the sum of its compressed layers, to within half a millimeter a layer, and never more than its loose height. Those are the heights that a report records and the 1 cm rule compares.
-- Unless the sitter asked for something else, they stay on a safe setup that they just found comfortable. Any other suggestion after a report is one change from the last, as the rule counts changes.
+- A suggestion is only called comfortable within 1 cm of the heights that were sat on. The same goes for the report that the card is given to quote, which is the latest on those props. The words "higher" and "lower" are only tested.
+- Unless the sitter asked for something else, they stay on a safe setup that they just found comfortable, and are asked to sit again on a safe latest try that's out of date. Any other suggestion after a report is one change from the last, as the rule counts changes.
 - Two seats are said to share a prop just when the shelf can't supply both at once, supports included.
 - The fitted figure has just the troubles that the latest report says it has, for each question that was answered.
 

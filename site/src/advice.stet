@@ -14,6 +14,7 @@ pub type Reason =
   | first_try
   | requested
   | comfortable
+  | resized
   | mends(Symptom)
   | eases_ache
   | replaces
@@ -31,6 +32,8 @@ pub fn suggest(fitting: Fitting) -> Suggestion? {
       and fitting.trials.last() is some(last) {
     if next.reason == :comfortable {
       next.setup == last.setup and last.answers.is_comfortable()
+    } else if next.reason == :resized {
+      next.setup == last.setup and not feels_like(last.setup, last, fitting.shelf)
     } else {
       is_one_change(last.setup, next.setup)
     }
@@ -43,6 +46,14 @@ pub fn suggest(fitting: Fitting) -> Suggestion? {
   // Nothing is called comfortable at a height that the sitter hasn't sat on.
   claim if result is some(next) and next.reason == :comfortable {
     fitting.trials.last() is some(last) and feels_like(next.setup, last, fitting.shelf)
+  }
+
+  // If the latest try is out of date and safe, it's sat on again, unless they want another setup.
+  claim if fitting.trials.last() is some(last)
+      and fitting.is_safe(last.setup)
+      and not feels_like(last.setup, last, fitting.shelf) {
+    result is some(next)
+      and next.reason == if next.setup == last.setup { Reason.resized } else { :requested }
   }
 
   // The guide never gives up while a posture that's open has yet to be tried.
@@ -61,7 +72,7 @@ pub fn suggest(fitting: Fitting) -> Suggestion? {
   }
 
   claim if fitting.request is some(:setup(wanted)) and fitting.is_safe(wanted) {
-    result == Suggestion { setup: wanted, reason: :requested }
+    result is some(next) and next.setup == wanted and next.reason is :requested | :resized
   }
 
   // Someone who is comfortable isn't moved.
@@ -69,7 +80,8 @@ pub fn suggest(fitting: Fitting) -> Suggestion? {
       and fitting.trials.last() is some(last)
       and last.answers.is_comfortable()
       and fitting.is_safe(last.setup) {
-    result == Suggestion { setup: last.setup, reason: :comfortable }
+    reason = if feels_like(last.setup, last, fitting.shelf) { Reason.comfortable } else { :resized }
+    result == Suggestion { setup: last.setup, reason }
   }
 
   // If their seat has been taken, and one change would rebuild it, that's what they get.
@@ -86,9 +98,14 @@ pub fn suggest(fitting: Fitting) -> Suggestion? {
   }
 
   options = ranked(fitting)
-  if fitting.request is some(request) and grant(request, options, fitting) is some(setup) {
+  resized = resized_setup(fitting)
+  if fitting.request is some(request)
+      and grant(request, options, fitting) is some(setup)
+      and setup != resized {
     return Suggestion { setup, reason: :requested }
   }
+
+  if resized is some(setup) { return Suggestion { setup, reason: :resized } }
 
   last = fitting.trials.last()
     else return Suggestion { setup: (try options.first()).setup, reason: :first_try }
@@ -112,6 +129,12 @@ spec fn feels_like(setup: Setup, trial: Trial, shelf: Shelf) -> Bool {
     and (heights(setup, shelf).support - trial.heights.support).abs() < 10
 }
 
+// The latest try's setup, if it's still safe and has changed height since.
+fn resized_setup(fitting: Fitting) -> Setup? {
+  last = try fitting.trials.last()
+  if fitting.is_out_of_date(last) and fitting.may_offer(last.setup) { last.setup } else { none }
+}
+
 // A particular setup only has to be safe, so that the sitter can always say that their seat hurts.
 fn grant(request: Request, options: [Option], fitting: Fitting) -> Setup? {
   match request {
@@ -122,7 +145,8 @@ fn grant(request: Request, options: [Option], fitting: Fitting) -> Setup? {
 
 fn choose_step(steps: [Option], last: Trial, fitting: Fitting) -> Suggestion? {
   claim if result is some(next) {
-    next.reason is not :comfortable | :requested and any step in steps { step.setup == next.setup }
+    next.reason is not :comfortable | :resized | :requested
+      and any step in steps { step.setup == next.setup }
   }
 
   claim every step in steps {
@@ -139,7 +163,7 @@ fn choose_step(steps: [Option], last: Trial, fitting: Fitting) -> Suggestion? {
     untried.first_where(step => is_worth_moving_to(step, last, figure, fitting.trials))
   for step in untried {
     if move is some(other) and step.strain > other.strain + cost_of_moving { break }
-    if benefit(step, last, figure) is some(reason) {
+    if benefit(step, last, figure, fitting.shelf) is some(reason) {
       return Suggestion { setup: step.setup, reason }
     }
   }
@@ -155,18 +179,22 @@ fn is_worth_moving_to(step: Option, last: Trial, figure: Figure, trials: [Trial]
     or figure.symptoms(posture, step.heights).is_empty()
 }
 
-// What a change of props would do for the last complaint, if anything.
-fn benefit(step: Option, last: Trial, figure: Figure) -> Reason? {
-  claim result is not some(:comfortable | :requested)
+// What a change of props would do for the last complaint, if anything. The two setups are compared
+// at today's sizes, so that resizing a prop isn't taken for the effect of the change.
+fn benefit(step: Option, last: Trial, figure: Figure, shelf: Shelf) -> Reason? {
+  claim result is not some(:comfortable | :resized | :requested)
 
   posture = last.setup.posture
   if step.setup.posture != posture { return none }
   if last.answers.is_comfortable() { return :replaces }
   is_aching = last.answers.pain != :painless
-  if is_aching and not is_gentler(posture, step.heights, last.heights) { return none }
+  today = heights(last.setup, shelf)
+  if is_aching and not [last.heights, today].all(hurt => is_gentler(posture, step.heights, hurt)) {
+    return none
+  }
+
   for symptom in last.answers.symptoms() {
-    if figure.trouble(symptom, posture, step.heights)
-        < figure.trouble(symptom, posture, last.heights) {
+    if figure.trouble(symptom, posture, step.heights) < figure.trouble(symptom, posture, today) {
       return :mends(symptom)
     }
   }

@@ -144,3 +144,12 @@ test "a comfortable cushion that has gone is swapped for another as high, if the
   expect suggest(fitting)
     == Suggestion { setup: setup(:burmese, [:soft_cushion]), reason: :replaces }
 }
+
+test "a cushion that's been raised doesn't make knee cushions the cure for a slump" {
+  var fitting = after([Answers { ..ache_in(:hip), slumps: true }])
+  fitting.shelf.set(:firm_cushion, Stock { count: 1, thickness: 250, sink: 10 })
+  propped = Setup { ..on_cushion, support: :knee_cushion }
+  step = Option { setup: propped, heights: heights(propped, fitting.shelf), strain: 0 }
+  figure = fit(fitting.body, fitting.trials)
+  expect benefit(step, fitting.trials[0], figure, fitting.shelf) == :eases_ache
+}

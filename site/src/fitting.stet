@@ -133,6 +133,26 @@ pub fn Fitting.trial_of(self, setup: Setup) -> Trial? {
   @trials.last_where(trial => trial.setup == setup)
 }
 
+// Whether a try's props now stand 1 cm or more from where they did when it was sat on.
+pub fn Fitting.is_out_of_date(self, trial: Trial) -> Bool {
+  not safety.feel_alike(trial.heights, heights(trial.setup, @shelf))
+}
+
+// The latest sitting on these very props, if what was said of it still applies.
+pub fn Fitting.current_trial_of(self, setup: Setup) -> Trial? {
+  spec today = heights(setup, @shelf)
+  claim if @trial_of(setup) is some(latest) {
+    is_as_high = (latest.heights.seat - today.seat).abs() < 10
+      and (latest.heights.support - today.support).abs() < 10
+    if is_as_high { result == latest } else { result is none }
+  } else {
+    result is none
+  }
+
+  latest = try @trial_of(setup)
+  if @is_out_of_date(latest) { none } else { latest }
+}
+
 // The latest sitting on this setup, or on one that would feel just like it.
 pub fn Fitting.trial_like(self, setup: Setup) -> Trial? {
   built = heights(setup, @shelf)

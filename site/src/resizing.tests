@@ -68,3 +68,25 @@ test "each seat on the card has its verdict just while it's within 1 cm of what 
   if not is_current { expected[seat] = "{has_changed}." }
   expect open_with(fitting, "/?step=seat").texts(css(".verdict")) == expected
 }
+
+test "a resized seat that's asked for says what has changed, and another posture can be had" {
+  var fitting = Fitting()
+  sit(edit fitting, setup(:burmese, [:firm_cushion], support: :knee_cushion), all_well)
+  tab = open_with(fitting, "/")
+  resize(tab, "Knee cushion", "100")
+  go_to(tab, "Your seat")
+  tab.click("Try the seat for every day")
+  expect advice(tab)
+    == [sit_again, "{has_changed}. The support was 4.9 cm, and is now 7 cm.", "13.5 cm"]
+  tab.click("Try On a chair")
+  expect advice(tab) == ["Sit on a chair", "You asked to try this.", "45 cm"]
+}
+
+test "a report that's waiting to be saved keeps its height when another tab resizes the cushion" {
+  (tab, other) = (open_tab("/?step=sit"), open_tab("/"))
+  tab.set_storage_full(true)
+  answer(tab, [])
+  tab.set_storage_full(false)
+  resize(other, cushion, "250")
+  expect advice(tab)[0] == sit_again and card(tab) == ["22.5 cm", "{has_changed}."]
+}

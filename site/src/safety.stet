@@ -118,7 +118,7 @@ pub fn repeats(trial: Trial, setup: Setup, built: Heights) -> Bool {
     or (trial.setup.posture == setup.posture and feel_alike(trial.heights, built))
 }
 
-fn feel_alike(a: Heights, b: Heights) -> Bool {
+pub fn feel_alike(a: Heights, b: Heights) -> Bool {
   (a.seat - b.seat).abs() < noticeable and (a.support - b.support).abs() < noticeable
 }
 

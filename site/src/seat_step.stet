@@ -67,7 +67,8 @@ view Card(seat: Setup, fitting: Fitting) {
 }
 
 view Arrangement(title: Str, setup: Setup, fitting: Fitting) {
-  live tried = fitting.trial_of(setup)
+  live is_untried = fitting.trial_of(setup) is none
+  live tried = fitting.current_trial_of(setup)
 
   // What the sitter said about this very setup outranks what the figure has learned since.
   live figure = if @tried is some(trial) {
@@ -87,15 +88,17 @@ view Arrangement(title: Str, setup: Setup, fitting: Fitting) {
     <div class="row outcome">
       if @tried is some(trial) {
         <span class="verdict">"When you tried it: {wording.verdict(trial)}."</span>
-      } else {
+      } else if @is_untried {
         <span class="verdict">"You haven’t tried this one yet."</span>
+      } else {
+        <span class="verdict">{wording.height_has_changed}</span>
       }
       <button
         class="small end screen-only"
         aria-label="Try the seat {title.lower_ascii()}"
         on.click={session.sit_on(setup)}
       >
-        if @tried is none { "Try it" } else { "Try it again" }
+        if @is_untried { "Try it" } else { "Try it again" }
       </button>
     </div>
   </section>

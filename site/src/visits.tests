@@ -40,6 +40,10 @@ type Memory {
   kept: Setup? = none,
 }
 
+fn is_at_ease(said: Answers) -> Bool {
+  said.pain == :painless and [said.has_gap, said.slumps, said.is_numb].all(it => it == false)
+}
+
 fn usual_shelf() -> List<Stock> { Prop.all.map(prop => Shelf().stock(prop)) }
 
 fn Memory.height(self, prop: Prop) -> Int {
@@ -167,9 +171,8 @@ fn Visit.report(edit self, answers: Answers) {
   apply(:report(Draft { setup, shelf: @fitting.shelf, answers }), edit @fitting)
   @memory.sittings.push(Sitting { setup, heights: @memory.heights(setup), answers })
   @memory.asked_for = none
-  is_at_ease = answers == Answers { has_gap: false, slumps: false, is_numb: false }
-  if is_at_ease and @memory.seat() is none { @memory.kept = setup }
-  if not is_at_ease and @memory.kept == setup { @memory.kept = none }
+  if is_at_ease(answers) and @memory.seat() is none { @memory.kept = setup }
+  if not is_at_ease(answers) and @memory.kept == setup { @memory.kept = none }
 }
 
 // How many things a person would have to do to turn one setup into the other.
@@ -209,9 +212,8 @@ fn Visit.check_suggestion(self, open: [Setup]) {
     some(:posture(wanted)) if open.any(setup => setup.posture == wanted) =>
       expect suggestion?.setup.posture == wanted
     else => if suggestion is some(next) and @memory.sittings.last() is some(last) {
-      is_at_ease = last.answers == Answers { has_gap: false, slumps: false, is_numb: false }
       is_current = @memory.is_within_1_cm(last.setup, last.setup.posture, last.heights)
-      stays = (is_at_ease or not is_current) and @memory.allows(last.setup)
+      stays = (is_at_ease(last.answers) or not is_current) and @memory.allows(last.setup)
       expect effort(last.setup, next.setup) == if stays { 0 } else { 1 }
       expect (wording.headline(next, @fitting) == "This one fits") == (stays and is_current)
     }

@@ -7,6 +7,8 @@ import ./props { Prop }
 import ./setups { Setup, beyond }
 import ./trials { Symptom, Trial, heights }
 
+pub const height_has_changed = "Its height has changed since you tried it."
+
 pub table invitation(posture: Posture) -> Str {
   :burmese      => "Sit Burmese style"
   :cross_legged => "Sit cross-legged"
@@ -63,6 +65,7 @@ pub fn headline(next: Suggestion, fitting: Fitting) -> Text {
   match next.reason {
     :first_try | :requested | :new_posture => invitation(next.setup.posture)
     :comfortable => "This one fits"
+    :resized => "Sit on this one again"
     :mends(_) | :eases_ache | :replaces => {
       last = fitting.trials.last() else panic("a change has to follow a trial")
       change(last.setup, next.setup)
@@ -96,6 +99,7 @@ pub fn explanation(next: Suggestion, fitting: Fitting) -> Text {
     :first_try => "For your measurements, this is the likeliest fit on the shelf."
     :requested => "You asked to try this."
     :comfortable => "Your {lowest_parts(posture.family)} are down, your back is upright, and nothing is numb or sore."
+    :resized => "{height_has_changed} {resizing(fitting)}"
     :mends(symptom) => rise(next.setup, fitting) + remedy(symptom, posture.family)
     :eases_ache => rise(next.setup, fitting) + "This shifts the load from where it ached."
     :replaces => rise(next.setup, fitting) + "Your last setup can’t be offered any more."
@@ -103,9 +107,22 @@ pub fn explanation(next: Suggestion, fitting: Fitting) -> Text {
   }
 }
 
+fn resizing(fitting: Fitting) -> Text {
+  last = fitting.trials.last() else panic("only a try can be out of date")
+  (was, now) = (last.heights, heights(last.setup, fitting.shelf))
+  var parts = List<Text>()
+  for (part, from, to) in [("seat", was.seat, now.seat), ("support", was.support, now.support)] {
+    if from != to {
+      parts.push("The {part} was {centimeters(from)}, and is now {centimeters(to)}.")
+    }
+  }
+
+  parts.join(" ")
+}
+
 fn rise(setup: Setup, fitting: Fitting) -> Text {
   last = fitting.trials.last() else return ""
-  difference = heights(setup, fitting.shelf).seat - last.heights.seat
+  difference = heights(setup, fitting.shelf).seat - heights(last.setup, fitting.shelf).seat
   if difference == 0 { return "" }
   "You’ll sit {centimeters(difference.abs())} {if difference > 0 { "higher" } else { "lower" }}. "
 }
