@@ -1,6 +1,6 @@
 import test_tabs { BrowserTab, css, open_tab }
 import ./figure
-import ./helpers { all_well, answer, open_with, setup, shelf_of, sit }
+import ./helpers { all_well, answer, go_to, open_with, setup, shelf_of, sit }
 import ./props { Prop, Stock }
 import ./trials { Answers }
 
@@ -223,4 +223,27 @@ test "whatever was tried since, the card's verdict is the latest on the props th
   fitting.kept = own
   tab = open_with(fitting, "/?step=seat")
   expect tab.texts(css(".verdict"))[0] == "When you tried it: {expected}."
+}
+
+// Burmese and the low bench were both comfortable, and then Burmese ached.
+fn standing_in() -> BrowserTab {
+  tab = open_tab("/?step=sit")
+  answer(tab, [])
+  tab.click("Try Kneeling on a bench")
+  answer(tab, [])
+  go_to(tab, "Your seat")
+  tab.click("Try the seat for every day")
+  answer(tab, ["An ache", "Knee"])
+  tab
+}
+
+test "another comfortable setup stands in for a seat that aches, while it's on the shelf" {
+  tab = standing_in()
+  go_to(tab, "Your seat")
+  expect tab.texts(css(".arrangement:first-child :is(.name, .verdict)"))
+    == ["Low bench", "When you tried it: comfortable."]
+  go_to(tab, "The shelf")
+  tab.click("One fewer Low bench")
+  go_to(tab, "Your seat")
+  expect postures(tab) == []
 }
