@@ -48,6 +48,11 @@ pub fn Fitting.seat(self) -> Setup? {
   claim if result is some(setup) { @is_safe(setup) and @kept == setup }
   claim if @kept is some(setup) and @is_safe(setup) { result == setup }
 
+  // Nobody goes without a seat while a setup that they last found comfortable is safe.
+  claim every trial in @trials {
+    if @is_safe(trial.setup) and @was_comfortable(trial.setup) { result is not none }
+  }
+
   setup = try @kept
   if @may_offer(setup) { setup } else { none }
 }
@@ -126,6 +131,10 @@ pub fn Fitting.set_injury(edit self, joint: Joint, onset: Onset?) {
 
   @injuries.retain(injury => injury.joint != joint)
   if onset is some(stated) { @injuries.push(Injury { joint, onset: stated }) }
+}
+
+fn Fitting.was_comfortable(self, setup: Setup) -> Bool {
+  @trial_of(setup) is some(latest) and latest.answers.is_comfortable()
 }
 
 // The latest sitting on these very props.

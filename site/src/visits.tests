@@ -102,9 +102,21 @@ fn Memory.allows(self, setup: Setup) -> Bool {
   @has_props_for(setup) and not @sittings.any(sitting => @is_ruled_out_by(sitting, setup))
 }
 
-fn Memory.seat(self) -> Setup? {
+fn Memory.kept_seat(self) -> Setup? {
   kept = try @kept
   if @allows(kept) { kept } else { none }
+}
+
+fn Memory.seat(self) -> Setup? {
+  if @kept_seat() is some(kept) { return kept }
+  var judged = List<Setup>()
+  for sitting in @sittings.reversed() {
+    if judged.has(sitting.setup) { continue }
+    if is_at_ease(sitting.answers) and @allows(sitting.setup) { return sitting.setup }
+    judged.push(sitting.setup)
+  }
+
+  none
 }
 
 fn Memory.complaints(self, setup: Setup) -> Int {
@@ -171,7 +183,7 @@ fn Visit.report(edit self, answers: Answers) {
   apply(:report(Draft { setup, shelf: @fitting.shelf, answers }), edit @fitting)
   @memory.sittings.push(Sitting { setup, heights: @memory.heights(setup), answers })
   @memory.asked_for = none
-  if is_at_ease(answers) and @memory.seat() is none { @memory.kept = setup }
+  if is_at_ease(answers) and @memory.kept_seat() is none { @memory.kept = setup }
   if not is_at_ease(answers) and @memory.kept == setup { @memory.kept = none }
 }
 
@@ -288,6 +300,23 @@ test "whatever was said of a cushion, all that's offered once it's resized keeps
   for prop in copy visit.memory.sittings[0].setup.seat {
     visit.play(:resize(prop, thickness, 0))
     if is_gone { visit.play(:recount(prop, 0)) }
+    visit.check()
+  }
+}
+
+test "whatever follows three comfortable tries, the card has the seat that's left" (
+  events: [Event; 5],
+) {
+  set_time_limit(120s)
+  var visit = Visit {}
+  for posture in [Posture.burmese, :chair, :bench] {
+    visit.play(:ask_for(posture))
+    visit.play(:sit_at_ease)
+  }
+
+  visit.play(:repeat_try(0))
+  for event in events {
+    visit.play(event)
     visit.check()
   }
 }
