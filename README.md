@@ -14,10 +14,10 @@ Answers are kept in the browser, where they outlast a crash. "New sitter" erases
     stet test           # runs the tests, a few of them in Chromium
     stet release        # writes the site to site/dist
 
-## Open questions
+## Limits
 
 - **A teacher or a physical therapist should check the numbers.** The joint angles in postures.stet and the proportions in figure.stet are the author's estimates, and haven't been tried on real sitters. The proofs show that the page follows them, and not that they're right. This isn't medical advice.
-- **Should a second comfortable setup take over when the first hurts?** Today the card says "No seat yet" until the sitter presses "Keep it" on that try.
+- **Two tabs that save at the same instant can lose a change,** since a browser has no lock on its storage. In Chromium that happened to simultaneous clicks, and not to clicks 5 ms apart. The page only saves when someone acts. No test or proof covers this.
 
 ## The rules
 
@@ -32,6 +32,7 @@ Answers are kept in the browser, where they outlast a crash. "New sitter" erases
 - **One change at a time.** After a report, the next suggestion adds, removes or swaps one prop in the seat, or changes the support, or changes the posture. The sitter may always ask for any posture that's open.
 - **A try is out of date while its props give a seat or support 1 cm or more from the height recorded.** If the latest try is out of date and still safe, the sitter is asked to sit on it again, unless they've asked for something else. The card keeps such a seat, and says that its height has changed in place of the verdict. "Higher" and "lower" compare two setups at today's sizes, and so does the choice of a change. A change that's meant to ease an ache has to be gentler than both the old heights and the new.
 - **A setup is judged by the latest report on its own props,** both on the card and in choosing the "closest so far".
+- **The first comfortable setup is kept as the everyday seat.** Whenever no kept seat can be offered, the most recently tried safe setup whose latest report was comfortable stands in. The next comfortable try, or "Keep it", replaces the stand-in.
 - **The alternative for long days** is from another family of postures (crossed, kneeling or chair) if it can be. Otherwise it's another posture, or else a seat or support that's at least 1 cm higher or lower. If none is open, the card says to stand and walk.
 
 ## What's proved
@@ -40,7 +41,7 @@ These hold for any shelf, measurements, injuries and history of reports, wheneve
 
 **Nothing unsafe is offered.**
 
-- The next suggestion, the kept seat, the alternative for long days and the "closest so far" all keep the rules above on the shelf, painful setups and hurt joints. That includes the 1 cm rule, a support for each knee, and the added bend on a chair. That the formula for that bend matches the drawing is only tested. The check that they pass refuses nothing else.
+- The next suggestion, the kept seat or its stand-in, the alternative for long days and the "closest so far" all keep the rules above on the shelf, painful setups and hurt joints. That includes the 1 cm rule, a support for each knee, and the added bend on a chair. That the formula for that bend matches the drawing is only tested. The check that they pass refuses nothing else.
 - No later report or change to the shelf brings back a painful setup, or a posture that sharp pain ruled out.
 - Every injury that can be stated rules something out, and an ankle injury always rules out kneeling and Burmese. A knee injury or a sharp knee pain always rules out every floor posture.
 
@@ -58,7 +59,7 @@ These hold for any shelf, measurements, injuries and history of reports, wheneve
 - There's a suggestion whenever an open posture has yet to be tried. So a chair on the shelf is enough for anyone whose joints allow one, at least until they've tried it. With a hurt knee or hip, that's proved if the chair leaves the knees no more than a quarter of a thigh above the hips, or less than a fourteenth for a knee that "hurts past a right angle".
 - The sitter gets any open posture that they ask for, and any earlier try that's still safe. There's a "closest so far" as long as one of their tries is safe, and no safe try had fewer complaints.
 - If the setup that they just found comfortable leaves the shelf, and one change gives an open setup within 1 cm of it, they're offered one that's as close, unless they've asked for something.
-- A safe setup that's reported as comfortable becomes the sitter's seat, unless they have one already.
+- A safe setup that's reported as comfortable becomes the sitter's seat, unless they have a kept one that's safe. There's a seat as long as any safe setup's latest report was comfortable, and a stand-in is always such a setup. That it's the most recent of them is only tested.
 - There's an alternative for long days whenever one is open, in the order that the rule gives. With the usual shelf, no injury and no pain, it's always from another family.
 - A chair, and a floor seat from 13.5 to 18.5 cm, are never too high or too low for anyone. For other heights the proofs take the figure's word, and they take the list of steady arrangements as it is. Both are only tested.
 
@@ -79,8 +80,6 @@ No proof says what a view draws, or that it passes the right values to the funct
 - Whole visits of random reports, injuries, requests, kept tries and changes to the shelf, against a separate account of the rules (visits.tests). After each step, it has to agree about every arrangement, and about the suggestion and both seats.
 - All that the page shows and does: the drawings, the wording, the floor mat, the forms, saving, several tabs at once, full or damaged storage, and fitting a phone. The printout and dark mode have only been looked at, and a crash has only been tried by hand.
 - That nothing panics. Overflow, the ranges of numbers and the conditions of the wording are checked at run time, and so is a saved fitting as it's read.
-
-A browser has no lock on its storage, so if two tabs save within a few milliseconds, one change can be lost. In Chromium that happened to simultaneous clicks, and not to clicks 5 ms apart. The page only saves when someone acts. No test or proof covers this.
 
 ## The code
 

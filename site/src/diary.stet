@@ -41,9 +41,10 @@ view Entry(fitting: Fitting, index: Int) {
             "Won’t be offered again"
           }
         </small>
-      } else if fitting.seat() == trial.setup {
+      } else if fitting.kept_seat() == trial.setup {
         <small class="fate">"Your seat"</small>
       } else if fitting.unfinished() is none {
+        if fitting.seat() == trial.setup { <small class="fate">"Your seat, for now"</small> }
         <div class="row">
           <button class="small" aria-label="Keep try {number}" on.click={session.keep(trial.setup)}>
             "Keep it"

@@ -44,8 +44,20 @@ pub fn Fitting.objection(self, posture: Posture) -> safety.Objection? {
 }
 
 // The seat that the sitter has settled on, for as long as it can still be offered.
-pub fn Fitting.seat(self) -> Setup? {
+pub fn Fitting.kept_seat(self) -> Setup? {
   claim if result is some(setup) { @is_safe(setup) and @kept == setup }
+  claim if @kept is some(setup) and @is_safe(setup) { result == setup }
+
+  setup = try @kept
+  if @may_offer(setup) { setup } else { none }
+}
+
+// The card's seat. While no kept seat can be offered, the latest comfortable setup stands in.
+pub fn Fitting.seat(self) -> Setup? {
+  claim if result is some(setup) {
+    @is_safe(setup) and (@kept == setup or @was_comfortable(setup))
+  }
+
   claim if @kept is some(setup) and @is_safe(setup) { result == setup }
 
   // Nobody goes without a seat while a setup that they last found comfortable is safe.
@@ -53,8 +65,10 @@ pub fn Fitting.seat(self) -> Setup? {
     if @is_safe(trial.setup) and @was_comfortable(trial.setup) { result is not none }
   }
 
-  setup = try @kept
-  if @may_offer(setup) { setup } else { none }
+  @kept_seat()
+    else @trials.last_where(
+      trial => @was_comfortable(trial.setup) and @may_offer(trial.setup)
+    )?.setup
 }
 
 // The draft that has to be sent, or set back to no pain, before anything else is offered.
@@ -84,7 +98,7 @@ pub fn Fitting.record(edit self, draft: Draft) {
   @drafts.retain(other => other != draft)
   @request = none
   if draft.answers.is_comfortable() {
-    if @seat() is none { @kept = draft.setup }
+    if @kept_seat() is none { @kept = draft.setup }
   } else if @kept == draft.setup {
     @kept = none
   }

@@ -42,3 +42,15 @@ test "a fitting reads back as it was saved" {
   fitting.shelf = shelf_of([:chair, :towel])
   expect json.try_decode<Fitting>(json.encode(fitting)) == fitting
 }
+
+test "the latest comfortable setup stands in only while the kept seat is withheld" {
+  on_chair = setup(:chair, [:chair])
+  var fitting = settled()
+  for other in [on_chair, on_bench] { sit(edit fitting, other, all_well) }
+  fitting.shelf = shelf_of([:chair, :low_bench])
+  expect fitting.seat() == on_bench
+  sit(edit fitting, on_bench, Answers { ..all_well, slumps: true })
+  expect fitting.seat() == on_chair
+  fitting.shelf = Shelf()
+  expect fitting.seat() == on_cushion
+}

@@ -247,3 +247,23 @@ test "another comfortable setup stands in for a seat that aches, while it's on t
   go_to(tab, "Your seat")
   expect postures(tab) == []
 }
+
+test "the next comfortable try replaces a stand-in, unless the stand-in has been kept" {
+  is_kept = each(false, true)
+  tab = standing_in()
+  expect tab.texts(css(".fate"))[1] == "Your seat, for now"
+  if is_kept { tab.click("Keep try 2") }
+  go_to(tab, "Try it")
+  tab.click("Try On a chair")
+  answer(tab, [])
+  tab.click("See your seat")
+  expect postures(tab)[0] == if is_kept { "Kneeling on a bench" } else { "On a chair" }
+}
+
+test "a try that's kept replaces a stand-in, even if it wasn't comfortable" {
+  tab = standing_in()
+  tab.click("Try On a chair")
+  answer(tab, ["It slumps"])
+  tab.click("Keep try 4")
+  expect postures(tab)[0] == "On a chair"
+}

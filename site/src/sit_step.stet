@@ -94,7 +94,7 @@ view Sitting(asked: Draft, next: Suggestion?) {
 view Settled(setup: Setup) {
   <div class="row">
     if session.current.seat() is not none { <Onward to={:seat}>"See your seat"</Onward> }
-    if session.current.seat() != setup {
+    if session.current.kept_seat() != setup {
       <button on.click={session.keep(setup)}>"Make this my everyday seat"</button>
     }
     <button on.click={session.sit_on(setup)}>"It feels different now"</button>
