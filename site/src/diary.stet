@@ -5,20 +5,25 @@ import ./fitting { Fitting }
 import ./lengths { centimeters }
 import ./scene { scene }
 import ./session
+import ./setups { Setup }
 import ./wording
 
 pub view Diary(fitting: Fitting) {
+  live seat = fitting.seat()
+
   if not fitting.trials.is_empty() {
     <section class="stack diary">
       <h2>"What you’ve tried"</h2>
       <ol reversed>
-        for index in reverse 0..fitting.trials.size { <Entry fitting={fitting} index={index}/> }
+        for index in reverse 0..fitting.trials.size {
+          <Entry fitting={fitting} index={index} seat={@seat}/>
+        }
       </ol>
     </section>
   }
 }
 
-view Entry(fitting: Fitting, index: Int) {
+view Entry(fitting: Fitting, index: Int, seat: Setup?) {
   trial = fitting.trials.get(index) else return
   number = index + 1
 
@@ -44,7 +49,7 @@ view Entry(fitting: Fitting, index: Int) {
       } else if fitting.kept_seat() == trial.setup {
         <small class="fate">"Your seat"</small>
       } else if fitting.unfinished() is none {
-        if fitting.seat() == trial.setup { <small class="fate">"Your seat, for now"</small> }
+        if seat == trial.setup { <small class="fate">"Your seat, for now"</small> }
         <div class="row">
           <button class="small" aria-label="Keep try {number}" on.click={session.keep(trial.setup)}>
             "Keep it"
