@@ -29,7 +29,7 @@ Answers are kept in the browser, where they outlast a crash. "New sitter" erases
 - **An injury is stated by which of three everyday bends it's felt at,** and that bend and all beyond it are ruled out. It can be unstated again.
 - **A hurt knee leaves only a chair, or nothing.** Every floor posture counts as 150° at the knee, at any height. A knee that "hurts past a right angle" has a limit of 95°.
 - **A seat is offered when one is open.** A setup is open if it keeps the rules above, is one of the steady arrangements that setups.stet lists, and is neither too high nor too low for the figure. The page may run out of single changes, but only once every open posture has been tried.
-- **One change at a time.** After a report, the next suggestion adds, removes or swaps one prop in the seat, or changes the support, or changes the posture. The sitter may always ask for any posture that's open.
+- **One change at a time.** After a report, the next suggestion adds, removes or swaps one prop in the seat, or changes the support, or changes the posture. Unless pain is ticked, the sitter may always ask for any posture that's open.
 - **A try is out of date while its props give a seat or support 1 cm or more from the height recorded.** If the latest try is out of date and still safe, the sitter is asked to sit on it again, unless they've asked for something else. The card keeps such a seat, and says that its height has changed in place of the verdict. "Higher" and "lower" compare two setups at today's sizes, and so does the choice of a change. A change that's meant to ease an ache has to be gentler than both the old heights and the new.
 - **A setup is judged by the latest report on its own props,** both on the card and in choosing the "closest so far".
 - **The first comfortable setup is kept as the everyday seat.** Whenever no kept seat can be offered, the most recently tried safe setup whose latest report was comfortable stands in. The next comfortable try, or "Keep it", replaces the stand-in.
@@ -54,7 +54,7 @@ These hold for any shelf, measurements, injuries and history of reports, wheneve
 - No handler writes to Stet's storage except by a change or by "New sitter", which only goes ahead once it's been confirmed. This rests on Stet's experimental model of a page. How session.stet reads, writes and clears what's waiting is only tested, and so is each control's choice of change.
 - Ticking or unticking one sore joint leaves the others as they were.
 
-**The sitter gets a seat.**
+**The sitter gets a seat,** though the page holds it back while pain is ticked.
 
 - There's a suggestion whenever an open posture has yet to be tried. So a chair on the shelf is enough for anyone whose joints allow one, at least until they've tried it. With a hurt knee or hip, that's proved if the chair leaves the knees no more than a quarter of a thigh above the hips, or less than a fourteenth for a knee that "hurts past a right angle".
 - The sitter gets any open posture that they ask for, and any earlier try that's still safe. There's a "closest so far" as long as one of their tries is safe, and no safe try had fewer complaints.
@@ -78,6 +78,7 @@ No proof says what a view draws, or that it passes the right values to the funct
 - That the suggestions are good ones. Simulated sitters of 27 builds, most of them stiffer than they measure, become comfortable within six tries. They share the figure's idea of a body.
 - The angles, and which postures each of the twelve injuries that can be chosen rules out.
 - Whole visits of random reports, injuries, requests, kept tries and changes to the shelf, against a separate account of the rules (visits.tests). After each step, it has to agree about every arrangement, and about the suggestion and both seats.
+- That ticked pain is all there is to go on with, after random detours through the other steps, reloads and other tabs (detours.tests).
 - All that the page shows and does: the drawings, the wording, the floor mat, the forms, saving, several tabs at once, full or damaged storage, and fitting a phone. The printout and dark mode have only been looked at, and a crash has only been tried by hand.
 - That nothing panics. Overflow, the ranges of numbers and the conditions of the wording are checked at run time, and so is a saved fitting as it's read.
 

@@ -17,7 +17,7 @@ pub view SeatStep() {
   if session.unfinished is some(draft) {
     <section class="plate advice impasse">
       <h2>"Finish your answer first"</h2>
-      <p>"You ticked pain on your last try ({draft.setup.posture.label}), and haven’t sent it."</p>
+      <p>"You ticked pain for “{draft.setup.posture.label}”, and haven’t sent that answer."</p>
       <Onward to={:sit}>"Back to your answer"</Onward>
     </section>
   } else if session.current.seat() is some(seat) {
