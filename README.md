@@ -17,22 +17,43 @@ Answers are kept in the browser, where they outlast a crash. "New sitter" erases
 ## Limits
 
 - **A teacher or a physical therapist should check the numbers.** The joint angles in postures.stet and the proportions in figure.stet are the author's estimates, and haven't been tried on real sitters. The proofs show that the page follows them, and not that they're right. This isn't medical advice.
+- **Anyone at the device can open any sitter,** and see their measurements, injuries and pain. There are no passwords.
 - **Two tabs that save at the same instant can lose a change,** since a browser has no lock on its storage. In Chromium that happened to simultaneous clicks, and not to clicks 5 ms apart. The page only saves when someone acts. No test or proof covers this.
 
 ## The rules
 
+### Sitters
+
+- **The hall has from 1 to 50 sitters,** each with their own measurements, injuries, tries, ticked pain and kept seat. Nothing done for one changes another's. A fitting that an earlier version saved becomes "Sitter 1".
+- **"New sitter" adds and opens one, and erases nothing.** They're called "Sitter N", with the lowest free number. At 50 it's refused.
+- **A name has 1 to 30 characters once trimmed, and is unique whatever its case.** Characters are counted as a reader would, so a letter with its accents is one.
+- **"The hall" lists names and held props, and nothing else.** It's in alphabetical order, with "Sitter 2" before "Sitter 10".
+- **"Forget" erases one sitter and frees their props,** after a confirmation that names them. It also erases any copy that an earlier version left, or that couldn't be read. Forgetting the last sitter leaves a fresh one, and opens it.
+- **Each tab stays with its sitter,** even through a reload, and an answer goes to the sitter who was on screen. A new tab shows the one last opened, of those who are left. A tab whose sitter has been forgotten says so, even if someone else now has their name.
+
+### Props in use
+
+- **Sitters never hold more of a prop than the hall owns.** "Take these props" gives a sitter the seat, its supports, and for a floor seat a mat if one is free, in exchange for whatever they held. If others leave too few, it's refused whole. Trying or keeping a seat takes nothing.
+- **Props stay held until they're put back,** even if their seat is ruled out. "Put everything back" asks first.
+- **For each sitter, "the shelf" in the rules below is what the hall owns, less what others hold.** Sizes are the same for everyone.
+- **If props in use are all that keeps a sitter from their kept seat, or from having any setup open,** "Try it" and "Your seat" say so, and name who holds the props that are short.
+- **A count goes from the number in use to 99.** A lower one is refused, naming the holders. Resetting the shelf gives the usual count or the number in use, whichever is more.
+- **A change that couldn't be saved gives way to what other tabs save meanwhile.** If it no longer fits, as when its props or its name have been taken, it's dropped and the tab says why. So is a "Forget" whose sitter has since said more about their tries, pain or injuries.
+
+### One sitter's fitting
+
 - **Only what's on the shelf.** A setup never needs more of a prop than there is, counting the seat and the supports together. The two seats on the card are each checked alone, and the card says if the shelf has too few of some prop to build both at once.
 - **Heights allow for compression.** Each layer sinks by its own percentage, and then the layers are added. The floor mat isn't counted, since it's under the knees too.
-- **A setup that hurt is never offered again,** whether it was an ache or a sharp pain. Nor are other props that come within 1 cm of its seat and support heights in the same posture, though a whole centimeter counts as different. If its props have been resized since, both the old heights and the new ones count. A report can't be undone, and lasts until "New sitter" or until the browser's storage is lost.
-- **Ticked pain stays until it's sent or set back to "No pain".** The answer keeps its setup, at the heights that it had then, whatever happens to the shelf or the injuries. It's saved with the fitting, so it outlasts a reload or a closed tab, and other tabs show it too. Meanwhile no other setup is offered and there's no card. "New sitter" erases it.
-- **Sharp pain or an injury rules out every posture that bends that joint as far,** at any height and on either side of the body. On a chair, knees that are above the hips add to the bend of both, so a low chair or a high footrest can be ruled out by itself. Sharp pain somewhere else rules out the posture that it came in. If nothing is left, the page says so and offers no seat.
+- **A setup that hurt is never offered again,** whether it was an ache or a sharp pain. Nor are other props that come within 1 cm of its seat and support heights in the same posture, though a whole centimeter counts as different. If its props have been resized since, both the old heights and the new ones count. A report can't be undone, and lasts until the sitter is forgotten or the browser's storage is lost.
+- **Ticked pain stays until it's sent or set back to "No pain".** The answer keeps its setup, at the heights that it had then, whatever happens to the shelf or the injuries. It's saved with the fitting, so it outlasts a reload or a closed tab, and that sitter's other tabs show it too. Meanwhile they're offered no other setup and have no card. It holds up nobody else.
+- **Sharp pain or an injury rules out every posture that bends that joint as far,** at any height and on either side of the body. On a chair, knees that are above the hips add to the bend of both, so a low chair or a high footrest can be ruled out by itself. That goes by the measurements, even when the feet hover. Sharp pain somewhere else rules out the posture that it came in. If nothing is left, the page says so and offers no seat.
 - **An injury is stated by which of three everyday bends it's felt at,** and that bend and all beyond it are ruled out. It can be unstated again.
 - **A hurt knee leaves only a chair, or nothing.** Every floor posture counts as 150° at the knee, at any height. A knee that "hurts past a right angle" has a limit of 95°.
 - **A seat is offered when one is open.** A setup is open if it keeps the rules above, is one of the steady arrangements that setups.stet lists, and is neither too high nor too low for the figure. The page may run out of single changes, but only once every open posture has been tried.
 - **One change at a time.** After a report, the next suggestion adds, removes or swaps one prop in the seat, or changes the support, or changes the posture. Unless pain is ticked, the sitter may always ask for any posture that's open.
 - **A try is out of date while its props give a seat or support 1 cm or more from the height recorded.** If the latest try is out of date and still safe, the sitter is asked to sit on it again, unless they've asked for something else. The card keeps such a seat, and says that its height has changed in place of the verdict. "Higher" and "lower" compare two setups at today's sizes, and so does the choice of a change. A change that's meant to ease an ache has to be gentler than both the old heights and the new.
 - **A setup is judged by the latest report on its own props,** both on the card and in choosing the "closest so far".
-- **The first comfortable setup is kept as the everyday seat.** Whenever no kept seat can be offered, the most recently tried safe setup whose latest report was comfortable stands in. The next comfortable try, or "Keep it", replaces the stand-in.
+- **The first comfortable setup is kept as the everyday seat.** Whenever no kept seat can be offered, the most recently tried safe setup whose latest report was comfortable stands in. The kept seat returns when it can be offered again, as when its props are put back, unless the next comfortable try or "Keep it" has replaced it.
 - **The alternative for long days** is from another family of postures (crossed, kneeling or chair) if it can be. Otherwise it's another posture, or else a seat or support that's at least 1 cm higher or lower. If none is open, the card says to stand and walk.
 
 ## What's proved
