@@ -1,0 +1,107 @@
+// Everyone who has been fitted, and the shelf that they share.
+import json { Json }
+import unicode
+import ./changes { Change }
+import ./fitting { Fitting }
+import ./props { Shelf }
+
+pub const most_sitters = 50
+pub const longest_name = 30
+
+// An id is drawn at random and never used again, so an answer can't reach someone who has taken a
+// forgotten sitter's name or place.
+pub type SitterId = Text
+
+// Tabs have to agree on the first sitter before anything has been saved.
+pub const first_id: SitterId = "first"
+
+// The shelf in `fitting` is never read, since `Hall.fitting_of` puts the real one in its place. The
+// sitter who was opened last has the highest `turn`.
+pub data Sitter is Json { name: Text, fitting: Fitting = Fitting(), turn: Int = 0 }
+
+pub type Refusal =
+  | hall_is_full
+  | no_such_sitter
+  | has_said_more(name: Text)
+  | name_is_blank
+  | name_is_too_long
+  | name_is_taken(name: Text)
+
+pub type Hall { pub readonly shelf: Shelf, pub readonly sitters: Map<SitterId, Sitter> }
+  claim 1 <= @sitters.size <= most_sitters
+
+pub Hall is Json
+
+// A hall of one, which is how a fitting from before there were halls is carried on.
+pub fn Hall.new(take fitting: Fitting = Fitting()) -> Hall {
+  shelf = replace(edit fitting.shelf, Shelf())
+  var sitters = Map<SitterId, Sitter>()
+  sitters[first_id] = Sitter { name: "Sitter 1", fitting }
+  Hall { shelf, sitters }
+}
+
+pub fn Hall.fitting_of(self, id: SitterId) -> Fitting? {
+  var fitting = (try @sitters.get(id)).fitting
+  fitting.shelf = @shelf
+  fitting
+}
+
+pub fn Hall.last_opened(self) -> SitterId {
+  @sitters.keys().max_by(id => @sitters[id].turn) else panic("a hall is never empty")
+}
+
+pub fn Hall.open(edit self, id: SitterId) {
+  latest = @sitters[@last_opened()].turn
+  edit sitter = @sitters.get(id) else fail Refusal.no_such_sitter
+  sitter.turn = latest + 1
+}
+
+// Adds a sitter, unless they're here already, and opens them.
+pub fn Hall.admit(edit self, id: SitterId) {
+  if not @sitters.has(id) {
+    if @sitters.size == most_sitters { fail Refusal.hall_is_full }
+    @sitters[id] = Sitter { name: "Sitter {@lowest_free_number()}" }
+  }
+
+  @open(id)
+}
+
+fn Hall.lowest_free_number(self) -> Int {
+  var number = 1
+  while @sitters.any((_, sitter) => is_same_name(sitter.name, "Sitter {number}")) { number += 1 }
+  number
+}
+
+fn is_same_name(a: Str, b: Str) -> Bool { unicode.name_key(a) == unicode.name_key(b) }
+
+pub fn Hall.rename(edit self, id: SitterId, typed: Str) {
+  name = unicode.trim(typed)
+  if name.is_empty() { fail Refusal.name_is_blank }
+  if unicode.grapheme_count(name) > longest_name { fail Refusal.name_is_too_long }
+  for other_id, other in @sitters {
+    if other_id != id and is_same_name(other.name, name) { fail Refusal.name_is_taken(other.name) }
+  }
+
+  edit sitter = @sitters.get(id) else fail Refusal.no_such_sitter
+  sitter.name = name
+}
+
+// `seen` is their fitting as it was when this was confirmed, since nobody has agreed to erase what
+// they've said after that. If they're the last, `successor` is the fresh sitter who is left.
+pub fn Hall.forget(edit self, id: SitterId, seen: Fitting, successor: SitterId) {
+  sitter = @sitters.get(id) else return
+  now = sitter.fitting
+  if now.trials != seen.trials or now.injuries != seen.injuries or now.drafts != seen.drafts {
+    fail Refusal.has_said_more(sitter.name)
+  }
+
+  _ = @sitters.swap_remove(id)
+  if @sitters.is_empty() { @sitters[successor] = Sitter { name: "Sitter 1" } }
+}
+
+pub fn Hall.fit(edit self, id: SitterId, change: Change) {
+  var fitting = @fitting_of(id) else fail Refusal.no_such_sitter
+  changes.apply(change, edit fitting)
+  @shelf = replace(edit fitting.shelf, Shelf())
+  @sitters[id].fitting = fitting
+}

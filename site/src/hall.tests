@@ -1,0 +1,82 @@
+import ./helpers { ache_in, setup, shelf_of, sit }
+import ./trials { Draft }
+
+const on_cushion = setup(:burmese, [:firm_cushion])
+
+// Each sitter's id is their name.
+pub fn hall_of(names: [Str]) -> Hall {
+  var hall = Hall()
+  hall.rename(first_id, "Nobody")
+  for name in names {
+    hall.admit(name)
+    hall.rename(name, name)
+  }
+
+  hall.forget(first_id, Fitting(), "nobody")
+  hall
+}
+
+fn names(hall: Hall) -> List<Text> { hall.sitters.values().map(it => it.name).sorted() }
+
+test "an earlier fitting becomes the first sitter, and its shelf the hall's" {
+  var fitting = Fitting(shelf: shelf_of([:firm_cushion, :chair]))
+  sit(edit fitting, on_cushion, ache_in(:knee))
+  var hall = Hall(fitting)
+  hall.admit("next")
+  expect names(hall) == ["Sitter 1", "Sitter 2"] and hall.fitting_of(first_id) == fitting
+  expect hall.fitting_of("next") == Fitting(shelf: fitting.shelf)
+}
+
+test "a new sitter gets the lowest number that's free, in any case" {
+  var hall = hall_of(["Sitter 1", "Sitter 3", "SITTER 4"])
+  for id in ["a", "b"] { hall.admit(id) }
+  expect ["a", "b"].map(id => hall.sitters[id].name) == ["Sitter 2", "Sitter 5"]
+}
+
+test "the fifty-first sitter is refused" {
+  var hall = Hall()
+  for number in 2..=50 { hall.admit("{number}") }
+  full = copy hall
+  expect hall.admit("51") fails Refusal.hall_is_full
+  expect hall == full and hall.sitters["50"].name == "Sitter 50"
+}
+
+test "a name has 1 to 30 characters once trimmed, and is unique whatever its case" {
+  var hall = hall_of(["Zoë", "Ben"])
+  expect hall.rename("Ben", " ZOË ") fails Refusal.name_is_taken("Zoë")
+  expect hall.rename("Ben", "zoe\u{308}") fails Refusal.name_is_taken("Zoë")
+  expect hall.rename("Ben", " \u{a0}\t") fails Refusal.name_is_blank
+  expect hall.rename("Ben", "b".repeat(31)) fails Refusal.name_is_too_long
+  expect names(hall) == ["Ben", "Zoë"]
+  longest = each("b", "é", "e\u{301}").repeat(30)
+  hall.rename("Ben", " {longest}\u{a0}")
+  hall.rename("Zoë", "ZOË")
+  expect hall.sitters["Ben"].name == longest and hall.sitters["Zoë"].name == "ZOË"
+}
+
+test "an ache is the sitter's own, and goes with them" {
+  var hall = hall_of(["Ann", "Ben"])
+  ache = Change.report(Draft { setup: on_cushion, shelf: Shelf(), answers: ache_in(:knee) })
+  hall.fit("Ann", ache)
+  expect ["Ann", "Ben"].map(id => hall.fitting_of(id)?.may_offer(on_cushion)) == [false, true]
+  expect hall.forget("Ann", Fitting(), "fresh") fails Refusal.has_said_more("Ann")
+  hall.forget("Ann", copy hall.sitters["Ann"].fitting, "fresh")
+  expect hall.fit("Ann", ache) fails Refusal.no_such_sitter
+  expect names(hall) == ["Ben"] and hall.fitting_of("Ben") == Fitting()
+}
+
+test "forgetting the last sitter leaves a fresh one" {
+  var hall = hall_of(["Ann"])
+  hall.fit("Ann", :set_shin(600))
+  hall.forget("Ann", Fitting(), "fresh")
+  expect names(hall) == ["Sitter 1"] and hall.fitting_of("fresh") == Fitting()
+}
+
+test "the last opened is of those who are left" {
+  var hall = hall_of(["Ann", "Ben", "Cy"])
+  expect hall.last_opened() == "Cy"
+  for id in ["Ben", "Ann"] { hall.open(id) }
+  expect hall.last_opened() == "Ann"
+  hall.forget("Ann", Fitting(), "fresh")
+  expect hall.last_opened() == "Ben"
+}
