@@ -1,6 +1,6 @@
 import site
 import widgets/dialog
-import ./backlog { Backlog }
+import widgets/toasts
 import ./legs_step { LegsStep }
 import ./seat_step { SeatStep }
 import ./session
@@ -10,13 +10,13 @@ import ./steps { StepList }
 
 const config = site.Config { base: "./" }
 
-// Whatever any handler saves keeps the reports and injuries, unless it's for a new sitter.
-claim never uses Storage.set except [session.save, session.forget_sitter]
+// Whatever any handler saves goes through `hall_changes.apply`.
+claim never uses Storage.set except [session.try_to_save]
 
-// A sitter is only forgotten by "New sitter", and only once that has been confirmed.
-claim never uses session.forget_sitter except [session.start_over]
-claim never uses Backlog.forget_sitter except [session.forget_sitter]
-claim before session.forget_sitter() { dialog.confirm returned true }
+// A sitter is only forgotten once that has been confirmed.
+claim before session.try_to_save(change) {
+  change is not :forget(_, _, _) or dialog.confirm returned true
+}
 
 view Page() {
   <div class="page">
@@ -43,6 +43,7 @@ view Page() {
       "about pain or numbness that lasts. Your answers stay in this browser."
     </footer>
     <dialog.ConfirmDialog/>
+    <toasts.ToastList/>
   </div>
 }
 

@@ -63,7 +63,7 @@ test "pain still counts when the browser can't save it, and the sitter is told" 
 
 test "a saved fitting that can't be read isn't passed over in silence" {
   tab = open_tab("/")
-  tab.store(:unsent, "fitting", `{"body":{"thigh":-1}}`)
+  tab.store(:unsent, each("hall", "fitting"), `{"body":{"thigh":-1}}`)
   tab.reload()
   expect tab.has_text(role(:alert), "couldn’t be read") and tab.value("Thigh") == "430"
   expect tab.has_text(role(:alert), "count the shelf again")

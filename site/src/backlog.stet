@@ -1,61 +1,82 @@
 // What a tab has been told and hasn't been able to save. It's kept as changes, so that they can be
 // made to whatever other tabs save in the meantime.
-import ./changes { Change, apply }
-import ./fitting { Fitting }
+import ./hall { Hall, Refusal }
+import ./hall_changes { HallChange, apply }
 
-// `forgotten` is what was saved when "New sitter" was confirmed.
-pub type Backlog {
-  pub readonly changes: List<Change> = [],
-  pub readonly forgotten: Fitting? = none,
-}
+pub type Backlog { pub readonly changes: List<HallChange> = [] }
 
 pub fn Backlog.new() -> Backlog { Backlog {} }
 
-pub fn Backlog.is_empty(self) -> Bool { @changes.is_empty() and @forgotten is none }
+pub fn Backlog.is_empty(self) -> Bool { @changes.is_empty() }
 
-pub fn Backlog.add(edit self, change: Change) {
-  claim @changes == old @changes + [change] and identical(@forgotten, old @forgotten)
+pub fn Backlog.add(edit self, change: HallChange) {
+  claim @changes == old @changes + [change]
 
   @changes.push(change)
 }
 
-// The shelf belongs to the hall, so it stays for the next person.
-pub fn Backlog.forget_sitter(edit self, saved: Fitting) {
-  @changes.retain(change => change.is_to_the_shelf())
-  @forgotten = saved
-}
+// Takes out the changes that can't be made to what's saved, so that none of them can take effect
+// later, and says why each was refused.
+pub fn Backlog.drop_refused(edit self, saved: Hall) -> List<Refusal> {
+  var hall = saved, refusals = List<Refusal>()
+  for change in replace(edit @changes, []) {
+    apply(change, edit hall) catch refusal {
+      refusals.push(refusal)
+      continue
+    }
 
-// Pain and injuries that were saved after "New sitter" may be the new sitter's, so they stay.
-fn Backlog.forgets(self, saved: Fitting) -> Bool {
-  gone = @forgotten else return false
-  gone.trials == saved.trials and gone.injuries == saved.injuries and gone.drafts == saved.drafts
-}
-
-pub fn Backlog.applied_to(self, saved: Fitting) -> Fitting {
-  // Nothing that another tab has saved is lost, and nor is a report that's waiting here.
-  spec is_forgotten = @forgotten is some(gone)
-    and gone.trials == saved.trials
-    and gone.injuries == saved.injuries
-    and gone.drafts == saved.drafts
-  claim is_forgotten or every trial in saved.trials { result.trials.has(trial) }
-  claim is_forgotten or every injury in saved.injuries {
-    result.injuries.has(injury)
-      or any change in @changes { change is :set_injury(joint, _) and joint == injury.joint }
+    @changes.push(change)
   }
 
-  claim is_forgotten or every draft in saved.drafts {
-    result.drafts.has(draft) or any change in @changes { change.acts_on(draft) }
+  refusals
+}
+
+pub fn Backlog.applied_to(self, saved: Hall) -> Hall {
+  // Nothing that another tab has saved is lost, unless it was there when "Forget" was confirmed.
+  claim every id, was in saved.sitters {
+    every trial in was.fitting.trials {
+      (result.sitters.get(id) is some(now) and now.fitting.trials.has(trial))
+        or any change in @changes { change.forgets(id) is some(seen) and seen.trials.has(trial) }
+    }
   }
 
-  claim every change in @changes {
-    if change is :report(draft) {
-      any trial in result.trials {
-        trial.setup == draft.setup and trial.answers == draft.answers
+  claim every id, was in saved.sitters {
+    every injury in was.fitting.injuries {
+      (result.sitters.get(id) is some(now) and now.fitting.injuries.has(injury))
+        or any change in @changes {
+          (change.forgets(id) is some(seen) and seen.injuries.has(injury))
+            or (change.answer_from(id) is some(:set_injury(joint, _)) and joint == injury.joint)
+        }
+    }
+  }
+
+  claim every id, was in saved.sitters {
+    every draft in was.fitting.drafts {
+      (result.sitters.get(id) is some(now) and now.fitting.drafts.has(draft))
+        or any change in @changes {
+          (change.forgets(id) is some(seen) and seen.drafts.has(draft))
+            or (change.answer_from(id) is some(answer) and answer.acts_on(draft))
+        }
+    }
+  }
+
+  // Nor is a report that's waiting here, if its sitter is in the hall and came before it.
+  claim every id, now in result.sitters {
+    every at in 0..@changes.size {
+      if @changes[at].answer_from(id) is some(:report(draft))
+          and every later in at + 1..@changes.size { not @changes[later].may_add(id) } {
+        any trial in now.fitting.trials {
+          trial.setup == draft.setup and trial.answers == draft.answers
+        }
       }
     }
   }
 
-  var fitting = if @forgets(saved) { Fitting(shelf: saved.shelf) } else { saved }
-  for change in @changes { apply(change, edit fitting) }
-  fitting
+  var hall = saved
+  for change in @changes {
+    // The tab is told of a refusal by `drop_refused`.
+    apply(change, edit hall) catch _ { continue }
+  }
+
+  hall
 }

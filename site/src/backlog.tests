@@ -1,38 +1,56 @@
+import ./fitting { Fitting }
+import ./hall { first_id }
+import ./changes { Change }
 import ./helpers { ache_in, setup, sharp_in, sit }
 import ./trials { Draft }
 
 const on_cushion = setup(:burmese, [:firm_cushion])
 
-fn after_an_ache() -> Fitting {
-  var saved = Fitting()
-  sit(edit saved, on_cushion, ache_in(:hip))
-  saved
+fn after_an_ache() -> Hall {
+  var fitting = Fitting()
+  sit(edit fitting, on_cushion, ache_in(:hip))
+  Hall(fitting)
 }
 
-test "a new sitter gets the shelf and none of the answers, whether or not they were saved" {
-  var saved = after_an_ache(), backlog = Backlog(), expected = Fitting()
+// As the page does, this opens the fresh sitter who is left.
+fn forget_first(edit backlog: Backlog, saved: Hall) {
+  backlog.add(:forget(first_id, backlog.applied_to(saved).sitters[first_id].fitting, "fresh"))
+  backlog.add(:admit("fresh"))
+}
+
+test "a fresh sitter gets the shelf and none of the answers, whether or not they were saved" {
+  var saved = after_an_ache(), backlog = Backlog(), expected = Hall()
   apply(:recount(:towel, -1), edit saved)
   apply(:recount(:towel, -1), edit expected)
-  for change in [Change.recount(:chair, 1), :set_thickness(:block, 60), :set_sink(:blanket, 5)] {
+  for change in [
+    HallChange.recount(:chair, 1), :set_thickness(:block, 60), :set_sink(:blanket, 5),
+  ] {
     backlog.add(change)
     apply(change, edit expected)
   }
 
-  backlog.add(:set_injury(:knee, :deep))
-  backlog.add(:set_shin(600))
-  backlog.forget_sitter(saved)
-  expect backlog.applied_to(saved) == expected
+  backlog.add(:fit(first_id, :set_injury(:knee, :deep)))
+  backlog.add(:fit(first_id, :set_shin(600)))
+  forget_first(edit backlog, saved)
+  now = backlog.applied_to(saved)
+  expect now.sitters.keys() == ["fresh"]
+    and now.fitting_of("fresh") == expected.fitting_of(first_id)
 }
 
-test "a new sitter who couldn't be saved doesn't erase what's been said in another tab since" {
+test "forgetting that couldn't be saved doesn't erase what's been said in another tab since" {
   var saved = after_an_ache(), backlog = Backlog()
-  backlog.forget_sitter(saved)
+  forget_first(edit backlog, saved)
+  backlog.add(:fit("fresh", :set_injury(:ankle, :deep)))
   (blank, pain) = (Draft { setup: on_cushion, shelf: saved.shelf }, sharp_in(:knee))
   said = each(
     Change.report(Draft { ..blank, answers: pain }),
     :revise(blank, pain),
     :set_injury(:hip, :deep),
   )
-  apply(said, edit saved)
-  expect backlog.applied_to(saved) == saved
+  apply(:fit(first_id, said), edit saved)
+  now = backlog.applied_to(saved)
+  expect now.fitting_of(first_id) == saved.fitting_of(first_id)
+  expect now.fitting_of("fresh")?.onset(:ankle) == :deep
+  expect backlog.drop_refused(saved) == [:has_said_more("Sitter 1")]
+  expect backlog.applied_to(saved) == now and backlog.drop_refused(saved) == []
 }

@@ -1,9 +1,7 @@
-// Everything that the page can do to a fitting, short of starting over for a new sitter. The page
-// saves through `apply` alone, so its claims cover every handler, including one that's added later.
+// Everything that the page can do to one sitter's fitting.
 import ./figure { KneeLift, Shin, Thigh }
 import ./fitting { Fitting, Request }
 import ./postures { Injury, Joint, Onset }
-import ./props { Count, Prop, Shelf, Sink, Stock, Thickness }
 import ./setups { Setup }
 import ./trials { Answers, Draft, Trial, heights }
 
@@ -16,14 +14,6 @@ pub type Change =
   | report(Draft)
   | request(Request)
   | keep(Setup)
-  | set_thickness(Prop, Thickness)
-  | set_sink(Prop, Sink)
-  | recount(Prop, by: Int)
-  | reset_shelf
-
-pub fn Change.is_to_the_shelf(self) -> Bool {
-  self is :set_thickness(_, _) | :set_sink(_, _) | :recount(_, _) | :reset_shelf
-}
 
 // Whether the sitter had this very draft in front of them, and sent it or changed its answers.
 pub spec fn Change.acts_on(self, draft: Draft) -> Bool {
@@ -70,17 +60,9 @@ pub fn apply(change: Change, edit fitting: Fitting) {
     fitting.injuries.has(Injury { joint, onset })
   }
 
-  // No prop comes or goes unless someone changes the shelf.
-  claim change is :set_thickness(_, _) | :set_sink(_, _) | :recount(_, _) | :reset_shelf
-    or identical(fitting.shelf, old fitting.shelf)
+  claim identical(fitting.shelf, old fitting.shelf)
 
   // Each control sets one number, so a tab that's behind can't undo what another has saved.
-  claim change == :reset_shelf or every prop: Prop {
-    (was, now) = ((old fitting.shelf).stock(prop), fitting.shelf.stock(prop))
-    (now.count == was.count or (change is :recount(counted, _) and counted == prop))
-      and (now.thickness == was.thickness or now.sink == was.sink)
-  }
-
   claim Int(fitting.body.thigh != old fitting.body.thigh)
       + Int(fitting.body.shin != old fitting.body.shin)
       + Int(fitting.body.knee_lift != old fitting.body.knee_lift)
@@ -95,16 +77,5 @@ pub fn apply(change: Change, edit fitting: Fitting) {
     :report(draft) => fitting.record(draft)
     :request(wanted) => fitting.request = wanted
     :keep(setup) => fitting.kept = setup
-    :set_thickness(prop, thickness) =>
-      fitting.shelf.set(prop, Stock { ..fitting.shelf.stock(prop), thickness })
-    :set_sink(prop, sink) => fitting.shelf.set(prop, Stock { ..fitting.shelf.stock(prop), sink })
-    :recount(prop, by) => recount(prop, by, edit fitting.shelf)
-    :reset_shelf => fitting.shelf = Shelf()
   }
-}
-
-// Another tab may already have taken the count to its limit.
-fn recount(prop: Prop, by: Int, edit shelf: Shelf) {
-  stock = shelf.stock(prop)
-  if Count.of(stock.count + by) is some(count) { shelf.set(prop, Stock { ..stock, count }) }
 }

@@ -3,7 +3,7 @@ import json { Json }
 import unicode
 import ./changes { Change }
 import ./fitting { Fitting }
-import ./props { Shelf }
+import ./props { Count, Prop, Shelf, Sink, Stock, Thickness }
 
 pub const most_sitters = 50
 pub const longest_name = 30
@@ -26,6 +26,8 @@ pub type Refusal =
   | name_is_blank
   | name_is_too_long
   | name_is_taken(name: Text)
+  | not_a_count
+  | count_is_too_high
 
 pub type Hall { pub readonly shelf: Shelf, pub readonly sitters: Map<SitterId, Sitter> }
   claim 1 <= @sitters.size <= most_sitters
@@ -102,6 +104,18 @@ pub fn Hall.forget(edit self, id: SitterId, seen: Fitting, successor: SitterId) 
 pub fn Hall.fit(edit self, id: SitterId, change: Change) {
   var fitting = @fitting_of(id) else fail Refusal.no_such_sitter
   changes.apply(change, edit fitting)
-  @shelf = replace(edit fitting.shelf, Shelf())
+  fitting.shelf = Shelf()
   @sitters[id].fitting = fitting
 }
+
+pub fn Hall.resize(edit self, prop: Prop, thickness: Thickness, sink: Sink) {
+  @shelf.set(prop, Stock { ..@shelf.stock(prop), thickness, sink })
+}
+
+pub fn Hall.set_count(edit self, prop: Prop, wanted: Int) {
+  if wanted < 0 { fail Refusal.not_a_count }
+  count = Count.of(wanted) else fail Refusal.count_is_too_high
+  @shelf.set(prop, Stock { ..@shelf.stock(prop), count })
+}
+
+pub fn Hall.reset_shelf(edit self) { @shelf = Shelf() }

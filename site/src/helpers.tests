@@ -1,6 +1,7 @@
 import json
 import test_tabs { BrowserTab, css, open_tab }
 import ./fitting { Fitting }
+import ./hall { Hall }
 import ./postures { Joint, Posture }
 import ./props { Prop, Shelf, Stock }
 import ./setups { Setup }
@@ -53,7 +54,7 @@ pub fn resize(tab: BrowserTab, prop: Str, millimeters: Str) {
 // Opens the page with this fitting already saved.
 pub fn open_with(fitting: Fitting, address: Str) -> BrowserTab {
   tab = open_tab(address)
-  tab.store(:unsent, "fitting", json.encode(fitting))
+  tab.store(:unsent, "hall", json.encode(Hall(fitting)))
   tab.reload()
   tab
 }

@@ -1,12 +1,16 @@
-// The sitter's fitting, which is saved in the browser and shared by its tabs.
+// The hall, which is saved in the browser and shared by its tabs, and this tab's sitter.
 import page
 import storage
 import widgets/dialog
+import widgets/toasts
 import ./advice
 import ./backlog { Backlog }
 import ./changes { Change }
 import ./figure { KneeLift, Shin, Thigh, fit }
 import ./fitting { Fitting, Request }
+import ./hall { Hall, Refusal }
+import ./hall_changes { HallChange }
+import ./hall_wording
 import ./postures { Joint, Onset }
 import ./props { Prop, Sink, Thickness }
 import ./ranking
@@ -14,81 +18,101 @@ import ./setups { Setup }
 import ./steps
 import ./trials { Answers, Draft }
 
-const storage_key = "fitting"
+const storage_key = "hall"
 
 // The area `:unsent` outlasts a crash. A slot that has failed to save stops hearing other tabs, so
 // the one that's read never saves.
-live reader = storage.slot(storage_key, Fitting(), area: :unsent)
-live writer = storage.slot(storage_key, Fitting(), area: :unsent, shows_notice: false)
+live reader = storage.slot(storage_key, Hall(), area: :unsent, on.outside_change: drop_refused())
+live writer = storage.slot(storage_key, Hall(), area: :unsent, shows_notice: false)
 
-// Earlier versions of the page saved here.
-live earlier = storage.slot(storage_key, Fitting(), area: :local)
-live newest = @reader.found else @earlier.value
+// Earlier versions of the page saved one fitting. The hall has its own key, so that a tab that's
+// still running one of them can't write over it.
+const earlier_key = "fitting"
+live earlier = storage.slot(earlier_key, Fitting(), area: :unsent)
+live earliest = storage.slot(earlier_key, Fitting(), area: :local)
+
+live newest = @reader.found else Hall(@earlier.found else @earliest.value)
 var pending = Backlog()
 
-pub live current = @pending.applied_to(@newest)
+pub live room = @pending.applied_to(@newest)
+live sitter_id = @room.last_opened()
+pub live current = @room.fitting_of(@sitter_id) else Fitting()
 pub live fitted = fit(@current.body, @current.trials)
 pub live unfinished = @current.unfinished()
 pub live suggestion = if @unfinished is none { advice.suggest(@current) } else { none }
 pub live options = ranking.ranked(@current)
-pub live is_unreadable = @reader.is_unreadable or (@reader.found is none and @earlier.is_unreadable)
+
+pub live is_unreadable = @reader.is_unreadable
+  or (@reader.found is none
+    and (@earlier.is_unreadable or (@earlier.found is none and @earliest.is_unreadable)))
+
 pub live has_save_failed = not @pending.is_empty()
 
 // A tab misses what's saved while it's frozen, or in the back/forward cache.
 task catch_up {
   loop {
     await Window.wait_for(["visibilitychange", "pageshow"])
-    @reader.read_again()
+    read_again()
   }
 }
 
-// This and `forget_sitter` are the only ways to write to the browser's storage, as app.stet claims.
-fn save(change: Change) {
+fn read_again() {
+  @reader.read_again()
+  if @reader.found is none { @earlier.read_again() }
+  drop_refused()
+}
+
+fn drop_refused() {
+  if @pending.is_empty() { return }
+  for refusal in @pending.drop_refused(@newest) { tell(refusal) }
+}
+
+fn tell(refusal: Refusal) {
+  toasts.show(hall_wording.why_refused(refusal), kind: :error, duration: 15s)
+}
+
+// This is the only way to write to the hall, as app.stet claims. It fails if the change is refused.
+fn try_to_save(change: HallChange) {
+  read_again()
+  var changed = copy @room
+  hall_changes.apply(change, edit changed)
   @pending.add(change)
-  write_pending()
-}
-
-fn forget_sitter() {
-  @reader.read_again()
-  @pending.forget_sitter(@newest)
-  write_pending()
-}
-
-fn write_pending() {
-  @reader.read_again()
-  fitting = @current
-  is_new_sitter = @pending.forgotten is not none
-
-  // Given the value that it has already, a slot would leave unreadable text where it is.
-  if is_new_sitter and @reader.is_unreadable { _ = Storage.set(:unsent, storage_key, none) }
-  @writer.set(fitting)
+  @writer.set(changed)
   if @writer.has_failed { return }
-  if is_new_sitter { erase_copies() }
+  if @pending.changes.any(it => it is :forget(_, _, _)) { erase_copies() }
   @pending = Backlog()
   @reader.read_again()
 }
 
+fn save(change: HallChange) {
+  try_to_save(change) catch refusal { tell(refusal) }
+}
+
+fn save_answer(change: Change) { save(:fit(@sitter_id, change)) }
+
 // Besides an earlier version's fitting, there may be text that a slot couldn't read and set aside.
 fn erase_copies() {
-  _ = Storage.set(:local, storage_key, none)
   for area in [page.StorageArea.local, :unsent] {
-    for suffix in ["unread", "replaced"] { _ = Storage.set(area, "{storage_key}.{suffix}", none) }
+    _ = Storage.set(area, earlier_key, none)
+    for key in [storage_key, earlier_key] {
+      for suffix in ["unread", "replaced"] { _ = Storage.set(area, "{key}.{suffix}", none) }
+    }
   }
 }
 
-pub fn set_thigh(thigh: Thigh) { save(:set_thigh(thigh)) }
+pub fn set_thigh(thigh: Thigh) { save_answer(:set_thigh(thigh)) }
 
-pub fn set_shin(shin: Shin) { save(:set_shin(shin)) }
+pub fn set_shin(shin: Shin) { save_answer(:set_shin(shin)) }
 
-pub fn set_knee_lift(knee_lift: KneeLift) { save(:set_knee_lift(knee_lift)) }
+pub fn set_knee_lift(knee_lift: KneeLift) { save_answer(:set_knee_lift(knee_lift)) }
 
-pub fn set_injury(joint: Joint, onset: Onset?) { save(:set_injury(joint, onset)) }
+pub fn set_injury(joint: Joint, onset: Onset?) { save_answer(:set_injury(joint, onset)) }
 
-pub fn revise(draft: Draft, answers: Answers) { save(:revise(draft, answers)) }
+pub fn revise(draft: Draft, answers: Answers) { save_answer(:revise(draft, answers)) }
 
-pub fn report(draft: Draft) { save(:report(draft)) }
+pub fn report(draft: Draft) { save_answer(:report(draft)) }
 
-pub fn request(wanted: Request) { save(:request(wanted)) }
+pub fn request(wanted: Request) { save_answer(:request(wanted)) }
 
 pub fn sit_on(setup: Setup) {
   request(:setup(setup))
@@ -96,7 +120,7 @@ pub fn sit_on(setup: Setup) {
 }
 
 pub fn keep(setup: Setup) {
-  save(:keep(setup))
+  save_answer(:keep(setup))
   steps.go_to(:seat)
 }
 
@@ -129,7 +153,10 @@ pub action start_over() {
     accept: "Start afresh",
     is_destructive: true,
   ) {
-    forget_sitter()
+    read_again()
+    successor = page.uuid()
+    save(:forget(@sitter_id, @current, successor))
+    save(:admit(successor))
     steps.go_to(:legs)
   }
 }

@@ -1,13 +1,26 @@
 import json
 import random
 import test_tabs { BrowserTab, TabStorageArea, css, open_tab, role }
+import ./hall { first_id }
 import ./helpers { answer, setup, sharp_in, shelf_of, sit }
 
 with test_tabs
 
+// Where the hall is saved, and where earlier versions saved a fitting.
+const places: List<(TabStorageArea, Text)> = [
+  (:unsent, "hall"), (:unsent, "fitting"), (:local, "fitting"),
+]
+
+fn saved_hall(tab: BrowserTab) -> Hall { json.decode<Hall>(tab.stored(:unsent, "hall") else "") }
+
+fn has_one_fresh_sitter(hall: Hall) -> Bool {
+  hall.sitters.keys().map(id => (hall.sitters[id].name, hall.fitting_of(id)))
+    == [("Sitter 1", Fitting())]
+}
+
 // A tab that's frozen, or that Back returns to, doesn't hear what other tabs saved meanwhile.
 fn save_unheard(tab: BrowserTab, fitting: Fitting) {
-  tab.store(:unsent, "fitting", json.encode(fitting), is_heard: false)
+  tab.store(:unsent, "hall", json.encode(Hall(fitting)), is_heard: false)
 }
 
 test "resizing a prop doesn't bring back one that another tab took off the shelf" {
@@ -138,7 +151,7 @@ test "a new sitter starts afresh even while nothing can be saved" {
 
 test "a change that leaves the fitting as it was still saves what was waiting" {
   tab = open_tab("/")
-  if each(false, true) { tab.store(:unsent, "fitting", "damaged") }
+  if each(false, true) { tab.store(:unsent, each("hall", "fitting"), "damaged") }
   tab.set_storage_full(true)
   tab.type("Knee injury", "Hurts fully folded")
   tab.set_storage_full(false)
@@ -161,7 +174,7 @@ test "a change is saved even if it brings the fitting back to what this tab last
 
 test "a failed save is reported even while the saved fitting can't be read" {
   tab = open_tab("/?step=sit")
-  tab.store(:unsent, "fitting", "damaged")
+  tab.store(:unsent, each("hall", "fitting"), "damaged")
   tab.reload()
   tab.set_storage_full(true)
   answer(tab, ["An ache"])
@@ -173,7 +186,8 @@ test "each step has a warning for each thing that's wrong with storage, and no o
   (is_damaged, is_full) = (each(false, true), each(false, true))
   tab = open_tab("/")
   if is_damaged {
-    tab.store(each(TabStorageArea.unsent, :local), "fitting", "damaged")
+    (area, key) = places[each(0..places.size)]
+    tab.store(area, key, "damaged")
   }
 
   tab.set_storage_full(is_full)
@@ -200,33 +214,33 @@ test "a tab that's returned to withdraws a setup that hurt while it was away" {
 
 test "a new sitter's browser keeps no copy of a fitting that couldn't be read" {
   tab = open_tab("/")
-  tab.store(:unsent, "fitting", `{"body":{"thigh":-1},"injuries":[{"joint":"hip","onset":"deep"}]}`)
+  tab.store(:unsent, "hall", `{"body":{"thigh":-1},"injuries":[{"joint":"hip","onset":"deep"}]}`)
   tab.type("Shin", "500")
-  expect tab.stored(:unsent, "fitting.unread") is not none
+  expect tab.stored(:unsent, "hall.unread") is not none
   start_afresh(tab)
-  expect tab.stored(:unsent, "fitting.unread") is none
+  expect tab.stored(:unsent, "hall.unread") is none
 }
 
 test "whatever was saved before, a new sitter's browser holds a fresh fitting and nothing else" {
   injuries = `"injuries":[{"joint":"hip","onset":"deep"}]`
   text = each("\{{injuries}\}", "\{{injuries}", "\{{injuries},\"from_a_later_version\":1\}")
   tab = open_tab("/")
-  tab.store(each(TabStorageArea.unsent, :local), "fitting", text)
+  (place, saved_as) = places[each(0..places.size)]
+  tab.store(place, saved_as, text)
   if each(false, true) { tab.type("Shin", "500") }
   start_afresh(tab)
-  var held = List<Text?>()
   for area in TabStorageArea.all {
-    for key in tab.stored_keys(area) { held.push(tab.stored(area, key)) }
+    expect tab.stored_keys(area) == if area == :unsent { ["hall"] } else { [] }
   }
 
-  expect not held.is_empty() and held.all(it => it == json.encode(Fitting()))
+  expect has_one_fresh_sitter(saved_hall(tab))
 }
 
 // A test can't kill its browser, so this looks in the one area that Stet restores after a crash.
 test "a report of pain is saved where it outlasts a crash" {
   tab = open_tab("/?step=sit")
   answer(tab, ["Sharp pain", "Knee"])
-  saved = json.try_decode<Fitting>(tab.stored(:unsent, "fitting") else "")
+  saved = saved_hall(tab).fitting_of(first_id)
   expect saved?.objection(:burmese) == :sharp_pain(:knee)
 }
 
@@ -234,7 +248,7 @@ test "a fitting that an earlier version saved is carried on, until a new sitter 
   var hurt = Fitting(shelf: shelf_of([:firm_cushion, :chair]))
   sit(edit hurt, setup(:burmese, [:firm_cushion]), sharp_in(:knee))
   tab = open_tab("/?step=sit")
-  tab.store(:local, "fitting", json.encode(hurt))
+  tab.store(each(TabStorageArea.unsent, :local), "fitting", json.encode(hurt))
   tab.reload()
   answer(tab, ["It slumps"])
   tab.reload()
@@ -253,7 +267,7 @@ test "a new sitter has no pain ticked, in any tab, whether or not it had been sa
   tab.set_storage_full(false)
   start_afresh(tab)
   expect tab.is_checked("No pain") and other.is_checked("No pain")
-  expect tab.stored(:unsent, "fitting") == json.encode(Fitting())
+  expect has_one_fresh_sitter(saved_hall(tab))
 }
 
 test "a tab that's behind can't send or take back pain that it hasn't shown" {

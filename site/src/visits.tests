@@ -2,9 +2,11 @@
 // offered against a plain account of the rules. That account keeps its own record of the visit. It
 // shares only the catalog, the usual sizes, the tables of angles and the figure's range of heights.
 import ./advice
-import ./changes { apply }
+import ./changes { Change }
 import ./figure { Body, fit }
 import ./fitting { Fitting, Request }
+import ./hall { Hall, first_id }
+import ./hall_changes { HallChange }
 import ./lengths { centimeters }
 import ./postures { Injury, Joint, Onset, Posture, bend }
 import ./props { Count, Prop, Shelf, Sink, Stock, Thickness }
@@ -129,7 +131,14 @@ fn Memory.earlier_try(self, number: u8) -> Setup? {
 }
 
 // A visit, both as the page has saved it and as the sitter remembers it.
-type Visit { fitting: Fitting = Fitting(), memory: Memory = Memory {} }
+type Visit { hall: Hall = Hall(), fitting: Fitting = Fitting(), memory: Memory = Memory {} }
+
+fn Visit.save(edit self, change: HallChange) {
+  hall_changes.apply(change, edit @hall)
+  @fitting = @hall.fitting_of(first_id) else panic("nobody is forgotten")
+}
+
+fn Visit.answer(edit self, change: Change) { @save(:fit(first_id, change)) }
 
 fn Visit.play(edit self, event: Event) {
   match event {
@@ -138,26 +147,26 @@ fn Visit.play(edit self, event: Event) {
     :hurt(pain, first, second) =>
       @report(Answers { pain, places: Joint.all.filter(it => it == first or it == second) })
     :recount(prop, count) => {
-      apply(:recount(prop, count - @memory.shelf[Int(prop)].count), edit @fitting)
+      @save(:recount(prop, count - @memory.shelf[Int(prop)].count))
       @memory.shelf[Int(prop)].count = count
     }
     :resize(prop, thickness, sink) => {
       @memory.shelf[Int(prop)] = Stock { ..@memory.shelf[Int(prop)], thickness, sink }
-      apply(:set_thickness(prop, thickness), edit @fitting)
-      apply(:set_sink(prop, sink), edit @fitting)
+      @save(:set_thickness(prop, thickness))
+      @save(:set_sink(prop, sink))
     }
     :reset_shelf => {
-      apply(:reset_shelf, edit @fitting)
+      @save(:reset_shelf)
       @memory.shelf = usual_shelf()
     }
     :injure(joint, onset) => {
-      apply(:set_injury(joint, onset), edit @fitting)
+      @answer(:set_injury(joint, onset))
       @memory.injuries[joint] = onset
     }
     :remeasure(body) => {
-      apply(:set_thigh(body.thigh), edit @fitting)
-      apply(:set_shin(body.shin), edit @fitting)
-      apply(:set_knee_lift(body.knee_lift), edit @fitting)
+      @answer(:set_thigh(body.thigh))
+      @answer(:set_shin(body.shin))
+      @answer(:set_knee_lift(body.knee_lift))
       @memory.body = body
       expect @fitting.body == body
     }
@@ -169,18 +178,18 @@ fn Visit.play(edit self, event: Event) {
 }
 
 fn Visit.ask_for(edit self, wanted: Request) {
-  apply(:request(wanted), edit @fitting)
+  @answer(:request(wanted))
   @memory.asked_for = wanted
 }
 
 fn Visit.keep(edit self, setup: Setup) {
-  apply(:keep(setup), edit @fitting)
+  @answer(:keep(setup))
   @memory.kept = setup
 }
 
 fn Visit.report(edit self, answers: Answers) {
   setup = advice.suggest(@fitting)?.setup else return
-  apply(:report(Draft { setup, shelf: @fitting.shelf, answers }), edit @fitting)
+  @answer(:report(Draft { setup, shelf: @fitting.shelf, answers }))
   @memory.sittings.push(Sitting { setup, heights: @memory.heights(setup), answers })
   @memory.asked_for = none
   if is_at_ease(answers) and @memory.kept_seat() is none { @memory.kept = setup }

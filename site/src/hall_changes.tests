@@ -1,0 +1,28 @@
+import ./figure { Body }
+import ./hall { Refusal, first_id }
+import ./helpers { shelf_of }
+import ./props { Stock }
+import ./setups { Setup }
+
+test "a count stays between none and six, however often it's changed" {
+  var hall = Hall()
+  for _ in 0..4 { apply(:recount(:blanket, 1), edit hall) }
+  expect apply(:recount(:blanket, 1), edit hall) fails Refusal.count_is_too_high
+  expect hall.shelf.stock(:blanket) == Stock { count: 6, thickness: 40, sink: 30 }
+  for _ in 0..6 { apply(:recount(:blanket, -1), edit hall) }
+  expect apply(:recount(:blanket, -1), edit hall) fails Refusal.not_a_count
+  expect hall.shelf.stock(:blanket) == Stock { count: 0, thickness: 40, sink: 30 }
+}
+
+test "resetting the shelf changes nothing else" {
+  var usual = Fitting()
+  usual.body = Body { thigh: 500 }
+  usual.set_injury(:hip, :deep)
+  usual.kept = Setup { posture: :chair, seat: [:chair] }
+  usual.request = :posture(:bench)
+  var fitting = copy usual
+  fitting.shelf = shelf_of([:towel])
+  var hall = Hall(fitting)
+  apply(:reset_shelf, edit hall)
+  expect hall == Hall(usual) and hall.fitting_of(first_id) == usual
+}
