@@ -1,17 +1,19 @@
 import site
 import widgets/dialog
 import widgets/toasts
+import ./hall_step { HallStep }
 import ./legs_step { LegsStep }
 import ./seat_step { SeatStep }
 import ./session
 import ./shelf_step { ShelfStep }
 import ./sit_step { SitStep }
-import ./steps { StepList }
+import ./sitter_bar { SitterBar }
+import ./steps { Onward, StepList }
 
 const config = site.Config { base: "./" }
 
-// Whatever any handler saves goes through `hall_changes.apply`.
-claim never uses Storage.set except [session.try_to_save]
+// Whatever any handler saves goes through `hall_changes.apply`, but for which sitter a tab is on.
+claim never uses Storage.set except [session.try_to_save, session.remember_sitter]
 
 // A sitter is only forgotten once that has been confirmed.
 claim before session.try_to_save(change) {
@@ -23,15 +25,17 @@ view Page() {
     <header class="masthead">
       <p class="title">"Finding a Comfortable Seat"</p>
       <StepList/>
-      <button class="small screen-only" on.click={session.start_over()}>"New sitter"</button>
     </header>
-    <main key={steps.current}>
+    <SitterBar/>
+    <main key={(steps.current, session.sitter_id)}>
       <hgroup>
         <h1 tabindex="-1" autofocus>{steps.current.heading}</h1>
         <p>{steps.current.lead}</p>
       </hgroup>
       <StorageWarning/>
       match steps.current {
+        :hall => <HallStep/>
+        _ if session.sitter is none => <Forgotten/>
         :legs => <LegsStep/>
         :shelf => <ShelfStep/>
         :sit => <SitStep/>
@@ -47,11 +51,19 @@ view Page() {
   </div>
 }
 
+view Forgotten() {
+  <section class="plate advice impasse">
+    <h2>"This sitter has been forgotten"</h2>
+    <p>"Their answers have been erased. Choose someone from the list, or add a new sitter."</p>
+    <Onward to={:hall}>"Go to the hall"</Onward>
+  </section>
+}
+
 // Losing a fitting matters more than losing most settings, since it holds the reports of pain.
 view StorageWarning() {
   if session.is_unreadable {
     <p class="alert warning" role="alert">
-      "Your saved fitting couldn’t be read, so this is a fresh one. Please state any injuries again, "
+      "The saved sitters couldn’t be read, so the hall starts afresh. Please state any injuries again, "
       "count the shelf again, and skip any setup that hurt before."
     </p>
   }

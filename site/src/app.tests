@@ -1,11 +1,11 @@
 import test_tabs { BrowserTab, css, open_tab, role }
-import ./helpers { answer }
+import ./helpers { answer, forget, go_to }
 
 with test_tabs
 
 fn seat_height(tab: BrowserTab) -> List<Text> { tab.texts(css(".dimension")) }
 
-test "a new sitter starts afresh with the same shelf, but only after a question" {
+test "forgetting the only sitter starts afresh with the same shelf, but only after a question" {
   tab = open_tab("/")
   tab.type("Ankle injury", "Hurts fully pointed")
   tab.type("Shin", "500")
@@ -13,11 +13,13 @@ test "a new sitter starts afresh with the same shelf, but only after a question"
   tab.click("One fewer High bench")
   tab.click("Next: try a seat")
   answer(tab, ["An ache"])
-  tab.click("New sitter")
+  tab.click("The hall")
+  tab.click("Forget Sitter 1")
+  expect tab.is_visible("Forget Sitter 1?")
   tab.click("Cancel")
+  go_to(tab, "Try it")
   expect tab.count(css(".entry")) == 1
-  tab.click("New sitter")
-  tab.click("Start afresh")
+  forget(tab, "Sitter 1")
   expect tab.value("Ankle injury") == "" and tab.value("Shin") == "490"
   tab.click("Next: the shelf")
   expect tab.texts(css(".is-gone h2")) == ["High bench"]
@@ -118,7 +120,7 @@ test "another tab's save takes away neither unsaved pain nor the warning about i
 
 test "no clicking about makes the page fail" {
   set_time_limit(120s)
-  tab = open_tab(each("/", "/?step=shelf", "/?step=sit"))
+  tab = open_tab(each("/", "/?step=shelf", "/?step=sit", "/?step=hall"))
   tab.run_random_steps(60)
 }
 

@@ -1,7 +1,7 @@
 // Ticks a pain, and then wanders about the page without sending it.
 import random
 import test_tabs { BrowserTab, css, open_tab }
-import ./helpers { answer, go_to, resize }
+import ./helpers { answer, go_to, open_sitter, resize }
 
 with test_tabs
 
@@ -13,7 +13,8 @@ type Detour =
   | remove_cushion
   | resize_cushion
   | reset_shelf
-  | nearly_start_afresh
+  | nearly_forget
+  | fit_someone_else
   | injure_in_another_tab
 
 fn make_detour(detour: Detour, edit tab: BrowserTab) {
@@ -42,9 +43,14 @@ fn make_detour(detour: Detour, edit tab: BrowserTab) {
       tab.click("Back to the usual shelf")
       tab.click("Reset the shelf")
     }
-    :nearly_start_afresh => {
+    :nearly_forget => {
+      for control in ["The hall", "Forget Sitter 1", "Cancel"] { tab.click(control) }
+    }
+    :fit_someone_else => {
       tab.click("New sitter")
-      tab.click("Cancel")
+      go_to(tab, "Try it")
+      answer(tab, ["An ache"])
+      open_sitter(tab, "Sitter 1", "Your legs")
     }
     :injure_in_another_tab => {
       other = open_tab("/")

@@ -1,20 +1,7 @@
-import ./helpers { ache_in, setup, shelf_of, sit }
+import ./helpers { ache_in, hall_of, setup, shelf_of, sit }
 import ./trials { Draft }
 
 const on_cushion = setup(:burmese, [:firm_cushion])
-
-// Each sitter's id is their name.
-pub fn hall_of(names: [Str]) -> Hall {
-  var hall = Hall()
-  hall.rename(first_id, "Nobody")
-  for name in names {
-    hall.admit(name)
-    hall.rename(name, name)
-  }
-
-  hall.forget(first_id, Fitting(), "nobody")
-  hall
-}
 
 fn names(hall: Hall) -> List<Text> { hall.sitters.values().map(it => it.name).sorted() }
 

@@ -1,7 +1,7 @@
 import json
-import test_tabs { BrowserTab, css, open_tab }
+import test_tabs { BrowserTab, css, open_tab, role }
 import ./fitting { Fitting }
-import ./hall { Hall }
+import ./hall { Hall, first_id }
 import ./postures { Joint, Posture }
 import ./props { Prop, Shelf, Stock }
 import ./setups { Setup }
@@ -36,6 +36,18 @@ pub fn shelf_of(held: [Prop]) -> Shelf {
   shelf
 }
 
+// Each sitter's id is their name, and the last is the one who is open.
+pub fn hall_of(names: [Str]) -> Hall {
+  var hall = Hall()
+  hall.forget(first_id, Fitting(), names[0])
+  for name in names {
+    hall.admit(name)
+    hall.rename(name, name)
+  }
+
+  hall
+}
+
 // Answers the questions on the page: all is well, apart from the choices that are named.
 pub fn answer(tab: BrowserTab, choices: [Str]) {
   for choice in ["They rest", "Upright", "Both awake"] { tab.click(choice) }
@@ -44,6 +56,20 @@ pub fn answer(tab: BrowserTab, choices: [Str]) {
 }
 
 pub fn go_to(tab: BrowserTab, step: Str) { tab.click(css("nav a", showing: step)) }
+
+pub fn open_sitter(tab: BrowserTab, name: Str, step: Str) {
+  tab.click(role(:link, "The hall"))
+  tab.click("Open {name}")
+  go_to(tab, step)
+}
+
+pub fn forget(tab: BrowserTab, name: Str) {
+  tab.click(role(:link, "The hall"))
+  tab.click("Forget {name}")
+  tab.click("Forget them")
+}
+
+pub fn name_shown(tab: BrowserTab) -> Text { tab.texts(css(".sitter")).join(", ") }
 
 pub fn resize(tab: BrowserTab, prop: Str, millimeters: Str) {
   go_to(tab, "The shelf")
@@ -57,4 +83,18 @@ pub fn open_with(fitting: Fitting, address: Str) -> BrowserTab {
   tab.store(:unsent, "hall", json.encode(Hall(fitting)))
   tab.reload()
   tab
+}
+
+pub fn open_hall(names: [Str], address: Str) -> BrowserTab {
+  tab = open_tab(address)
+  tab.store(:unsent, "hall", json.encode(hall_of(names)))
+  tab.store(:tab, "sitter", none)
+  tab.reload()
+  tab
+}
+
+// Leaves a tab showing what was saved before, as if it had missed the news of what's saved now.
+pub fn unheard(tab: BrowserTab, before: Text?, now: Text?) {
+  tab.store(:unsent, "hall", before)
+  tab.store(:unsent, "hall", now, is_heard: false)
 }

@@ -8,7 +8,7 @@ import ./backlog { Backlog }
 import ./changes { Change }
 import ./figure { KneeLift, Shin, Thigh, fit }
 import ./fitting { Fitting, Request }
-import ./hall { Hall, Refusal }
+import ./hall { Hall, Refusal, SitterId }
 import ./hall_changes { HallChange }
 import ./hall_wording
 import ./postures { Joint, Onset }
@@ -35,7 +35,12 @@ live newest = @reader.found else Hall(@earlier.found else @earliest.value)
 var pending = Backlog()
 
 pub live room = @pending.applied_to(@newest)
-live sitter_id = @room.last_opened()
+
+const tab_key = "sitter"
+pub var sitter_id: SitterId = Storage.get(:tab, tab_key) else @room.last_opened()
+pub live sitter = @room.sitters.get(@sitter_id)
+
+// No step is drawn once the sitter has been forgotten, so the blank fitting is never shown.
 pub live current = @room.fitting_of(@sitter_id) else Fitting()
 pub live fitted = fit(@current.body, @current.trials)
 pub live unfinished = @current.unfinished()
@@ -47,6 +52,13 @@ pub live is_unreadable = @reader.is_unreadable
     and (@earlier.is_unreadable or (@earlier.found is none and @earliest.is_unreadable)))
 
 pub live has_save_failed = not @pending.is_empty()
+
+// If the browser refuses this, a reload shows the sitter who was last opened.
+task remember_sitter {
+  restart on @sitter_id
+
+  if not Storage.set(:tab, tab_key, @sitter_id) { _ = Storage.set(:tab, tab_key, none) }
+}
 
 // A tab misses what's saved while it's frozen, or in the back/forward cache.
 task catch_up {
@@ -143,20 +155,36 @@ pub action reset_shelf() {
   }
 }
 
-pub action start_over() {
+fn switch_to(id: SitterId, change: HallChange) {
+  try_to_save(change) catch refusal { return tell(refusal) }
+  @sitter_id = id
+  steps.go_to(:legs)
+}
+
+pub fn add_sitter() {
+  id = page.uuid()
+  switch_to(id, :admit(id))
+}
+
+pub fn open(id: SitterId) { switch_to(id, :open(id)) }
+
+pub action forget(id: SitterId, name: Text) {
   skip if running
 
-  detail = "This forgets the measurements, the injuries and every report of pain. The shelf stays as it is."
+  detail = "This erases their measurements, their injuries and every report of pain, and frees their props."
   if await dialog.confirm(
-    "Fit someone else?",
+    "Forget {name}?",
     detail: detail,
-    accept: "Start afresh",
+    accept: "Forget them",
     is_destructive: true,
   ) {
     read_again()
+    seen = @room.fitting_of(id) else return
     successor = page.uuid()
-    save(:forget(@sitter_id, @current, successor))
-    save(:admit(successor))
-    steps.go_to(:legs)
+    save(:forget(id, seen, successor))
+
+    // Admitting them keeps the fresh sitter even if the forgetting has to wait, and is then
+    // refused.
+    if @room.sitters.has(successor) { switch_to(successor, :admit(successor)) }
   }
 }

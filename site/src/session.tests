@@ -2,7 +2,7 @@ import json
 import random
 import test_tabs { BrowserTab, TabStorageArea, css, open_tab, role }
 import ./hall { first_id }
-import ./helpers { answer, setup, sharp_in, shelf_of, sit }
+import ./helpers { answer, forget, go_to, open_sitter, setup, sharp_in, shelf_of, sit }
 
 with test_tabs
 
@@ -68,9 +68,8 @@ test "a tab that failed to save keeps both tabs' reports with its next answer" {
 }
 
 fn start_afresh(tab: BrowserTab) {
-  for control in ["New sitter", "Start afresh", "Next: the shelf", "Next: try a seat"] {
-    tab.click(control)
-  }
+  forget(tab, "Sitter 1")
+  go_to(tab, "Try it")
 }
 
 test "a tab that failed to save can still forget the last sitter for good" {
@@ -137,7 +136,7 @@ test "each tab has all that's saved and all that it was told, and warns just if 
   }
 }
 
-test "a new sitter starts afresh even while nothing can be saved" {
+test "the only sitter can be forgotten even while nothing can be saved" {
   tab = open_tab("/?step=sit")
   answer(tab, ["Sharp pain", "Knee"])
   tab.set_storage_full(true)
@@ -192,7 +191,7 @@ test "each step has a warning for each thing that's wrong with storage, and no o
 
   tab.set_storage_full(is_full)
   tab.type("Shin", "500")
-  for step in steps.Step.all {
+  for step in steps.in_order {
     tab.click(css("nav a", showing: step.label))
     expect tab.count(role(:alert), showing: "couldn’t save") == Int(is_full)
 
@@ -212,7 +211,7 @@ test "a tab that's returned to withdraws a setup that hurt while it was away" {
   expect tab.texts(css(".sitting .advice h2")) == ["Sit on a chair"]
 }
 
-test "a new sitter's browser keeps no copy of a fitting that couldn't be read" {
+test "forgetting keeps no copy of a fitting that couldn't be read" {
   tab = open_tab("/")
   tab.store(:unsent, "hall", `{"body":{"thigh":-1},"injuries":[{"joint":"hip","onset":"deep"}]}`)
   tab.type("Shin", "500")
@@ -221,7 +220,7 @@ test "a new sitter's browser keeps no copy of a fitting that couldn't be read" {
   expect tab.stored(:unsent, "hall.unread") is none
 }
 
-test "whatever was saved before, a new sitter's browser holds a fresh fitting and nothing else" {
+test "whatever was saved before, forgetting the only sitter leaves a fresh one and nothing else" {
   injuries = `"injuries":[{"joint":"hip","onset":"deep"}]`
   text = each("\{{injuries}\}", "\{{injuries}", "\{{injuries},\"from_a_later_version\":1\}")
   tab = open_tab("/")
@@ -230,7 +229,8 @@ test "whatever was saved before, a new sitter's browser holds a fresh fitting an
   if each(false, true) { tab.type("Shin", "500") }
   start_afresh(tab)
   for area in TabStorageArea.all {
-    expect tab.stored_keys(area) == if area == :unsent { ["hall"] } else { [] }
+    expect tab.stored_keys(area).filter(key => key != "sitter" or area == :local or area == :unsent)
+      == if area == :unsent { ["hall"] } else { [] }
   }
 
   expect has_one_fresh_sitter(saved_hall(tab))
@@ -244,7 +244,7 @@ test "a report of pain is saved where it outlasts a crash" {
   expect saved?.objection(:burmese) == :sharp_pain(:knee)
 }
 
-test "a fitting that an earlier version saved is carried on, until a new sitter comes" {
+test "a fitting that an earlier version saved is carried on, until its sitter is forgotten" {
   var hurt = Fitting(shelf: shelf_of([:firm_cushion, :chair]))
   sit(edit hurt, setup(:burmese, [:firm_cushion]), sharp_in(:knee))
   tab = open_tab("/?step=sit")
@@ -260,12 +260,14 @@ test "a fitting that an earlier version saved is carried on, until a new sitter 
   expect tries(tab) == [] and tab.browser_messages().is_empty()
 }
 
-test "a new sitter has no pain ticked, in any tab, whether or not it had been saved" {
+test "forgetting erases ticked pain, in every tab, whether or not it had been saved" {
   (tab, other) = (open_tab("/?step=sit"), open_tab("/?step=sit"))
   tab.set_storage_full(each(false, true))
   for choice in ["Sharp pain", "Knee"] { tab.click(choice) }
   tab.set_storage_full(false)
   start_afresh(tab)
+  expect other.is_visible("This sitter has been forgotten")
+  open_sitter(other, "Sitter 1", "Try it")
   expect tab.is_checked("No pain") and other.is_checked("No pain")
   expect has_one_fresh_sitter(saved_hall(tab))
 }

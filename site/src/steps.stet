@@ -7,7 +7,11 @@ pub table Step | label: Str  | heading: Str                         | lead: Str 
   shelf        | "The shelf" | "What’s on the shelf?"               | "Count what’s free to use. Nothing else will be suggested."
   sit          | "Try it"    | "One change at a time"               | "Give each setup a few minutes, and then say how your body rests."
   seat         | "Your seat" | "Your seat"                          | "Build it from the floor up. Heights are as they’ll be with you sitting on them."
+  hall         | "The hall"  | "The hall"                           | "Choose a name to go on with that sitter’s fitting."
 }
+
+// The list of sitters has an address too, but isn't one of the numbered steps.
+pub const in_order: List<Step> = [:legs, :shelf, :sit, :seat]
 
 pub live current = Step.from_name(router.query("step") else "") else Step.legs
 
@@ -17,7 +21,7 @@ pub fn go_to(step: Step) {
 
 pub view StepList() {
   <nav class="screen-only" aria-label="Steps">
-    for step in Step.all {
+    for step in in_order {
       <a href="?step={step.name}" aria-current={if step == @current { "step" }}>
         <span class="count" aria-hidden="true">"{Int(step) + 1}"</span>
         {step.label}

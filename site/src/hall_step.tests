@@ -1,0 +1,141 @@
+import test_tabs { BrowserTab, css, open_tab, role }
+import ./helpers { answer, forget, go_to, name_shown, open_hall, open_sitter, unheard }
+import ./steps
+
+with test_tabs
+
+fn names(tab: BrowserTab) -> List<Text> {
+  tab.click(role(:link, "The hall"))
+  tab.texts(css(".sitters .name"))
+}
+
+fn advice(tab: BrowserTab) -> List<Text> { tab.texts(css(".sitting :is(h2, .dimension)")) }
+
+const first_try: List<Text> = ["Sit Burmese style", "13.5 cm"]
+
+// The page saved this before it had a hall.
+const earlier_fitting = `{"body":{"thigh":430,"shin":490,"knee_lift":140},"injuries":[],`
+  + `"shelf":{"changed":[["flat_cushion",{"count":3,"thickness":60,"sink":25}]]},`
+  + `"trials":[{"setup":{"posture":"burmese","seat":["firm_cushion"]},`
+  + `"heights":{"seat":135,"support":0},"answers":{"has_gap":false,"slumps":false,`
+  + `"is_numb":false,"pain":"ache","places":["knee"],"hurts_elsewhere":false}}],`
+  + `"drafts":[{"setup":{"posture":"burmese","seat":["blanket","firm_cushion"]},`
+  + `"shelf":{"changed":[["flat_cushion",{"count":3,"thickness":60,"sink":25}]]},`
+  + `"answers":{"pain":"sharp","places":["hip"],"hurts_elsewhere":false}}]}`
+
+test "a fitting from before there were halls is Sitter 1, and a new sitter erases none of it" {
+  tab = open_tab("/")
+  tab.store(:unsent, "fitting", earlier_fitting)
+  tab.visit("/?step=shelf")
+  expect name_shown(tab) == "Sitter 1"
+    and tab.texts(role(:status, "Count of Flat cushion")) == ["3"]
+  tab.click("New sitter")
+  go_to(tab, "Try it")
+  expect name_shown(tab) == "Sitter 2" and advice(tab) == first_try and tab.is_checked("No pain")
+  tab.reload()
+  open_sitter(tab, "Sitter 1", "Try it")
+  expect advice(tab) == ["Finish your answer first", "16.3 cm"]
+  expect tab.is_checked("Sharp pain") and tab.is_checked("Hip")
+  expect tab.texts(css(".felt")) == ["An ache in the knee"]
+}
+
+test "an ache and an injury stay with their own sitters, and off the list" {
+  tab = open_hall(["Ann"], "/?step=sit")
+  answer(tab, ["An ache", "Knee"])
+  tab.click("New sitter")
+  go_to(tab, "Try it")
+  expect advice(tab) == first_try
+  go_to(tab, "Your legs")
+  tab.type("Knee injury", "Hurts fully folded")
+  go_to(tab, "Try it")
+  expect advice(tab) == ["Sit on a chair", "45 cm"]
+  tab.reload()
+  open_sitter(tab, "Ann", "Your legs")
+  expect tab.value("Knee injury") == ""
+  go_to(tab, "Try it")
+  expect tab.texts(css(".fate")) == ["Won’t be offered again"]
+  expect advice(tab) == ["Add a folded blanket to the seat", "16.3 cm"]
+  expect names(tab) == ["Ann", "Sitter 1"]
+  listed = tab.texts(css("main"))[0].lower_ascii()
+  expect not ["ache", "knee", "hurt", "pain", "cm"].any(word => listed.contains(word))
+}
+
+test "the list is in alphabetical order, whatever the case or accents" {
+  tab = open_hall(["Zoe", "Sitter 10", "ben", "Émile", "Sitter 2", "Ann"], "/")
+  expect names(tab) == ["Ann", "ben", "Émile", "Sitter 2", "Sitter 10", "Zoe"]
+}
+
+test "a new sitter takes the lowest free number" {
+  tab = open_hall(["Sitter 1", "Sitter 3"], "/?step=hall")
+  tab.click("New sitter")
+  expect name_shown(tab) == "Sitter 2" and tab.is_visible("Thigh")
+}
+
+test "with 50 sitters, a new one is refused, and all 50 are listed" {
+  everyone = List.filled_by(50, at => "Sitter {at + 1}")
+  tab = open_hall(everyone.map(it => it[..]), "/")
+  tab.click("New sitter")
+  expect tab.has_text(css(".toast"), "The hall already has 50 sitters.")
+  tab.reload()
+  expect name_shown(tab) == "Sitter 50" and names(tab) == everyone
+}
+
+test "every step shows the sitter's name" {
+  tab = open_hall(["Ann"], "/?step={each(steps.Step.all).name}")
+  expect name_shown(tab) == "Ann"
+}
+
+test "each tab stays with its sitter, and a new tab shows the one last opened who is left" {
+  first = open_hall(["Ann", "Ben", "Cy"], "/")
+  second = open_tab("/")
+  open_sitter(second, "Ben", "Your legs")
+  open_sitter(second, "Ann", "Your legs")
+  for tab in [first, second] { tab.reload() }
+  expect [first, second, open_tab("/")].map(name_shown) == ["Cy", "Ann", "Ann"]
+  forget(first, "Ann")
+  expect [first, second, open_tab("/")].map(name_shown) == ["Cy", "", "Ben"]
+}
+
+test "answers that weren't sent don't pass to the next sitter" {
+  tab = open_tab("/?step=sit")
+  tab.click("It slumps")
+  tab.click("New sitter")
+  tab.back()
+  expect name_shown(tab) == "Sitter 2" and not tab.is_checked("It slumps")
+}
+
+test "ticked pain holds up its own sitter alone, and isn't sent once they've been forgotten" {
+  bens = open_hall(["Sitter 1", "Ben"], "/?step=sit")
+  firsts = open_tab("/")
+  open_sitter(firsts, "Sitter 1", "Try it")
+  for choice in ["Sharp pain", "Knee"] { firsts.click(choice) }
+  answer(bens, ["It slumps"])
+  before = firsts.stored(:unsent, "hall")
+  forget(bens, "Sitter 1")
+  bens.click("New sitter")
+  after = bens.stored(:unsent, "hall")
+  if each(false, true) {
+    unheard(firsts, before, after)
+    firsts.click("That’s how it felt")
+  } else {
+    firsts.reload()
+  }
+
+  expect firsts.is_visible("This sitter has been forgotten")
+    and bens.stored(:unsent, "hall") == after
+  firsts.click("Go to the hall")
+  expect firsts.texts(css(".sitters .name")) == ["Ben", "Sitter 1"]
+}
+
+test "sitters who are added in two tabs while one can't save keep their own answers" {
+  (first, second) = (open_tab("/"), open_tab("/"))
+  first.set_storage_full(true)
+  first.click("New sitter")
+  first.type("Knee injury", "Hurts fully folded")
+  first.set_storage_full(false)
+  second.click("New sitter")
+  first.type("Shin", "500")
+  expect [first, second].map(name_shown) == ["Sitter 3", "Sitter 2"]
+  expect [first, second].map(tab => tab.value("Knee injury")) == ["deep", ""]
+  expect names(second) == ["Sitter 1", "Sitter 2", "Sitter 3"]
+}
