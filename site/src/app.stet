@@ -3,6 +3,7 @@ import widgets/dialog
 import widgets/toasts
 import ./hall_step { HallStep }
 import ./legs_step { LegsStep }
+import ./renaming { RenameDialog }
 import ./seat_step { SeatStep }
 import ./session
 import ./shelf_step { ShelfStep }
@@ -46,6 +47,7 @@ view Page() {
       "This is a fitting guide, and not medical advice. Don’t sit through sharp pain, and see a doctor "
       "about pain or numbness that lasts. Your answers stay in this browser."
     </footer>
+    <RenameDialog/>
     <dialog.ConfirmDialog/>
     <toasts.ToastList/>
   </div>

@@ -3,6 +3,7 @@ import fields
 import extra/data_table { Query }
 import extra/text_order
 import ./hall { Hall, SitterId, most_sitters }
+import ./renaming
 import ./session
 
 data Row { id: SitterId, name: Text }
@@ -48,6 +49,13 @@ view Name(row: Row) {
 
 view Actions(row: Row) {
   <span class="actions">
+    <button
+      class="small ghost"
+      aria-label="Rename {row.name}"
+      on.click={renaming.ask(row.id, row.name)}
+    >
+      "Rename"
+    </button>
     <button
       class="small ghost"
       aria-label="Forget {row.name}"

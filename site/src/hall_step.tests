@@ -1,5 +1,5 @@
 import test_tabs { BrowserTab, css, open_tab, role }
-import ./helpers { answer, forget, go_to, name_shown, open_hall, open_sitter, unheard }
+import ./helpers { answer, forget, go_to, name_shown, open_hall, open_sitter, rename, unheard }
 import ./steps
 
 with test_tabs
@@ -43,6 +43,7 @@ test "an ache and an injury stay with their own sitters, and off the list" {
   tab = open_hall(["Ann"], "/?step=sit")
   answer(tab, ["An ache", "Knee"])
   tab.click("New sitter")
+  rename(tab, "Ben")
   go_to(tab, "Try it")
   expect advice(tab) == first_try
   go_to(tab, "Your legs")
@@ -55,7 +56,7 @@ test "an ache and an injury stay with their own sitters, and off the list" {
   go_to(tab, "Try it")
   expect tab.texts(css(".fate")) == ["Won’t be offered again"]
   expect advice(tab) == ["Add a folded blanket to the seat", "16.3 cm"]
-  expect names(tab) == ["Ann", "Sitter 1"]
+  expect names(tab) == ["Ann", "Ben"]
   listed = tab.texts(css("main"))[0].lower_ascii()
   expect not ["ache", "knee", "hurt", "pain", "cm"].any(word => listed.contains(word))
 }
@@ -105,26 +106,26 @@ test "answers that weren't sent don't pass to the next sitter" {
 }
 
 test "ticked pain holds up its own sitter alone, and isn't sent once they've been forgotten" {
-  bens = open_hall(["Sitter 1", "Ben"], "/?step=sit")
-  firsts = open_tab("/")
-  open_sitter(firsts, "Sitter 1", "Try it")
-  for choice in ["Sharp pain", "Knee"] { firsts.click(choice) }
+  bens = open_hall(["Ann", "Ben"], "/?step=sit")
+  anns = open_tab("/")
+  open_sitter(anns, "Ann", "Try it")
+  for choice in ["Sharp pain", "Knee"] { anns.click(choice) }
   answer(bens, ["It slumps"])
-  before = firsts.stored(:unsent, "hall")
-  forget(bens, "Sitter 1")
+  before = anns.stored(:unsent, "hall")
+  forget(bens, "Ann")
   bens.click("New sitter")
+  rename(bens, "Ann")
   after = bens.stored(:unsent, "hall")
   if each(false, true) {
-    unheard(firsts, before, after)
-    firsts.click("That’s how it felt")
+    unheard(anns, before, after)
+    anns.click("That’s how it felt")
   } else {
-    firsts.reload()
+    anns.reload()
   }
 
-  expect firsts.is_visible("This sitter has been forgotten")
-    and bens.stored(:unsent, "hall") == after
-  firsts.click("Go to the hall")
-  expect firsts.texts(css(".sitters .name")) == ["Ben", "Sitter 1"]
+  expect anns.is_visible("This sitter has been forgotten") and bens.stored(:unsent, "hall") == after
+  anns.click("Go to the hall")
+  expect anns.texts(css(".sitters .name")) == ["Ann", "Ben"]
 }
 
 test "sitters who are added in two tabs while one can't save keep their own answers" {

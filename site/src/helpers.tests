@@ -69,6 +69,12 @@ pub fn forget(tab: BrowserTab, name: Str) {
   tab.click("Forget them")
 }
 
+pub fn rename(tab: BrowserTab, name: Str) {
+  tab.click("Rename this sitter")
+  tab.type("Name", name)
+  tab.click("Save the name")
+}
+
 pub fn name_shown(tab: BrowserTab) -> Text { tab.texts(css(".sitter")).join(", ") }
 
 pub fn resize(tab: BrowserTab, prop: Str, millimeters: Str) {

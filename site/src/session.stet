@@ -168,6 +168,11 @@ pub fn add_sitter() {
 
 pub fn open(id: SitterId) { switch_to(id, :open(id)) }
 
+pub fn rename(id: SitterId, typed: Str) -> Refusal? {
+  try_to_save(:rename(id, typed)) catch refusal { return refusal }
+  none
+}
+
 pub action forget(id: SitterId, name: Text) {
   skip if running
 

@@ -1,5 +1,6 @@
 // Says whose fitting this is, on every step and on paper, and leads to the other sitters.
 import icons { Icon }
+import ./renaming
 import ./session
 import ./steps
 
@@ -7,6 +8,9 @@ pub view SitterBar() {
   <div class="row sitter-bar">
     if session.sitter is some(sitter) {
       <p class="sitter"><bdi>{sitter.name}</bdi></p>
+      <button class="icon small ghost screen-only" aria-label="Rename this sitter" on.click={renaming.ask(session.sitter_id, sitter.name)}>
+        <Icon name={icons.pencil}/>
+      </button>
     } else {
       <p class="muted" role="status">"This tab’s sitter has been forgotten."</p>
     }

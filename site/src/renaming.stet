@@ -1,0 +1,45 @@
+// Asks for a sitter's new name.
+import widgets/dialog
+import ./hall { Refusal, SitterId }
+import ./hall_wording
+import ./session
+
+var asked: (SitterId, Text)? = none
+
+pub fn ask(id: SitterId, name: Str) { @asked = (id, name) }
+
+pub view RenameDialog() {
+  if @asked is some((id, name)) { <NameForm id={id} name={name}/> }
+}
+
+view NameForm(id: SitterId, name: Text) {
+  var typed = name
+  var refusal: Refusal? = none
+
+  fn send() {
+    @refusal = session.rename(id, @typed)
+    if @refusal is none { @asked = none }
+  }
+
+  <dialog.Dialog aria-label="Rename {name}" on.close={@asked = none}>
+    <form on.submit={send()}>
+      <h2>"Rename {name}"</h2>
+      <label>
+        "Name"
+        <input
+          autofocus
+          autocomplete="off"
+          aria-invalid={@refusal is not none}
+          value={edit @typed}
+        />
+      </label>
+      if @refusal is some(reason) {
+        <p class="danger" role="alert">{hall_wording.why_refused(reason)}</p>
+      }
+      <footer>
+        <button type="button" on.click={@asked = none}>"Cancel"</button>
+        <button class="primary">"Save the name"</button>
+      </footer>
+    </form>
+  </dialog.Dialog>
+}
