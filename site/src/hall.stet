@@ -1,9 +1,10 @@
-// Everyone who has been fitted, and the shelf that they share.
+// Everyone who has been fitted, the shelf that they share, and who holds what from it.
 import json { Json }
 import unicode
 import ./changes { Change }
 import ./fitting { Fitting }
 import ./props { Count, Prop, Shelf, Sink, Stock, Thickness }
+import ./setups { Setup }
 
 pub const most_sitters = 50
 pub const longest_name = 30
@@ -19,6 +20,9 @@ pub const first_id: SitterId = "first"
 // sitter who was opened last has the highest `turn`.
 pub data Sitter is Json { name: Text, fitting: Fitting = Fitting(), turn: Int = 0 }
 
+// Someone who holds props that are wanted, and which of those they hold.
+pub data Holder { name: Text, props: List<Prop> }
+
 pub type Refusal =
   | hall_is_full
   | no_such_sitter
@@ -28,9 +32,22 @@ pub type Refusal =
   | name_is_taken(name: Text)
   | not_a_count
   | count_is_too_high
+  | count_is_below_use(List<Holder>)
+  | props_are_in_use(List<Holder>)
+  | props_are_gone
 
-pub type Hall { pub readonly shelf: Shelf, pub readonly sitters: Map<SitterId, Sitter> }
+// `shelf` is all that the hall owns, whether or not it's held.
+pub type Hall {
+  pub readonly shelf: Shelf,
+  pub readonly sitters: Map<SitterId, Sitter>,
+  pub readonly held: Map<SitterId, List<Prop>> = Map(),
+}
   claim 1 <= @sitters.size <= most_sitters
+  // Sitters never hold more of a prop than the hall owns, and nobody who has gone holds any.
+  claim every prop in Prop.all {
+    @held.values().sum(props => props.count(it => it == prop)) <= @shelf.stock(prop).count
+  }
+  claim every id, _ in @held { @sitters.has(id) }
 
 pub Hall is Json
 
@@ -42,9 +59,29 @@ pub fn Hall.new(take fitting: Fitting = Fitting()) -> Hall {
   Hall { shelf, sitters }
 }
 
+pub fn Hall.held_by(self, id: SitterId) -> List<Prop> { @held.get(id) else [] }
+
+pub fn Hall.in_use(self, prop: Prop) -> Int {
+  @held.values().sum(props => props.count(it => it == prop))
+}
+
+// What the hall owns, less what others hold.
+pub fn Hall.shelf_for(self, id: SitterId) -> Shelf {
+  var left = @shelf
+  for prop in Prop.all {
+    stock = @shelf.stock(prop)
+    theirs = @in_use(prop) - @held_by(id).count(it => it == prop)
+    if theirs > 0 {
+      left.set(prop, Stock { ..stock, count: stock.count - theirs })
+    }
+  }
+
+  left
+}
+
 pub fn Hall.fitting_of(self, id: SitterId) -> Fitting? {
   var fitting = (try @sitters.get(id)).fitting
-  fitting.shelf = @shelf
+  fitting.shelf = @shelf_for(id)
   fitting
 }
 
@@ -97,6 +134,7 @@ pub fn Hall.forget(edit self, id: SitterId, seen: Fitting, successor: SitterId) 
     fail Refusal.has_said_more(sitter.name)
   }
 
+  @put_back(id)
   _ = @sitters.swap_remove(id)
   if @sitters.is_empty() { @sitters[successor] = Sitter { name: "Sitter 1" } }
 }
@@ -108,6 +146,41 @@ pub fn Hall.fit(edit self, id: SitterId, change: Change) {
   @sitters[id].fitting = fitting
 }
 
+// The seat, its supports, and a floor seat's mat if there's one for this sitter.
+pub fn props_to_take(setup: Setup, shelf: Shelf) -> List<Prop> {
+  if setup.has_mat(shelf) { setup.props() + [Prop.mat] } else { setup.props() }
+}
+
+// Exchanges whatever the sitter holds for the props of this setup.
+pub fn Hall.take_props(edit self, id: SitterId, setup: Setup) {
+  if not @sitters.has(id) { fail Refusal.no_such_sitter }
+  left = @shelf_for(id)
+  wanted = props_to_take(setup, left)
+  if not @shelf.can_supply(wanted) { fail Refusal.props_are_gone }
+  if not left.can_supply(wanted) {
+    fail Refusal.props_are_in_use(@holders(left.lacks(wanted), besides: id))
+  }
+
+  @held[id] = wanted
+}
+
+pub fn Hall.put_back(edit self, id: SitterId) { _ = @held.swap_remove(id) }
+
+pub fn Hall.put_everything_back(edit self) { @held = Map() }
+
+// Whoever holds any of these kinds of prop.
+pub fn Hall.holders(self, kinds: [Prop], besides: SitterId? = none) -> List<Holder> {
+  var found = List<Holder>()
+  for id, all in @held {
+    props = all.filter(prop => kinds.has(prop))
+    if id != besides and not props.is_empty() {
+      found.push(Holder { name: @sitters[id].name, props })
+    }
+  }
+
+  found
+}
+
 pub fn Hall.resize(edit self, prop: Prop, thickness: Thickness, sink: Sink) {
   @shelf.set(prop, Stock { ..@shelf.stock(prop), thickness, sink })
 }
@@ -115,7 +188,16 @@ pub fn Hall.resize(edit self, prop: Prop, thickness: Thickness, sink: Sink) {
 pub fn Hall.set_count(edit self, prop: Prop, wanted: Int) {
   if wanted < 0 { fail Refusal.not_a_count }
   count = Count.of(wanted) else fail Refusal.count_is_too_high
+  if count < @in_use(prop) { fail Refusal.count_is_below_use(@holders([prop])) }
   @shelf.set(prop, Stock { ..@shelf.stock(prop), count })
 }
 
-pub fn Hall.reset_shelf(edit self) { @shelf = Shelf() }
+pub fn Hall.reset_shelf(edit self) {
+  var usual = Shelf()
+  for prop in Prop.all {
+    stock = Shelf().stock(prop)
+    if @in_use(prop) > stock.count { usual.set(prop, Stock { ..stock, count: @in_use(prop) }) }
+  }
+
+  @shelf = usual
+}

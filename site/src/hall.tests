@@ -67,3 +67,63 @@ test "the last opened is of those who are left" {
   hall.forget("Ann", Fitting(), "fresh")
   expect hall.last_opened() == "Ben"
 }
+
+const on_bench = setup(:bench, [:low_bench])
+const on_chair = setup(:chair, [:chair])
+
+test "taking a seat takes its supports, and a mat if it's on the floor and one is free" {
+  var hall = hall_of(["Ann", "Ben", "Cy"])
+  hall.take_props("Cy", setup(:chair, [:chair], support: :block))
+  hall.take_props("Ann", setup(:burmese, [:firm_cushion], support: :blanket))
+  hall.take_props("Ben", on_bench)
+  expect ["Ann", "Ben", "Cy"].map(id => hall.held_by(id))
+    == [[:firm_cushion, :blanket, :blanket, :mat], [:low_bench], [:chair, :block, :block]]
+}
+
+test "what a sitter holds is theirs to use, and to exchange" {
+  var hall = hall_of(["Ann", "Ben"])
+  hall.take_props("Ann", on_cushion)
+  expect hall.fitting_of("Ann") == Fitting()
+    and hall.fitting_of("Ben")?.may_offer(on_cushion) == false
+  hall.take_props("Ann", setup(:burmese, [:blanket, :firm_cushion]))
+  hall.take_props("Ann", on_bench)
+  expect hall.held_by("Ann") == [:low_bench, :mat]
+  expect hall.fitting_of("Ben")?.may_offer(on_cushion) == true
+}
+
+test "props that are short are refused whole, naming those who hold the ones that are short" {
+  var hall = hall_of(["Ann", "Ben", "Cy"])
+  hall.take_props("Ann", setup(:burmese, [:blanket, :firm_cushion]))
+  hall.take_props("Ben", setup(:bench, [:low_bench, :blanket]))
+  hall.take_props("Cy", setup(:chair, [:chair, :flat_cushion]))
+  before = copy hall
+  expect hall.take_props(
+    "Ben",
+    setup(:burmese, [:flat_cushion, :soft_cushion], support: :blanket),
+  ) fails Refusal.props_are_in_use([Holder { name: "Ann", props: [:blanket] }])
+  expect hall.take_props("Ben", setup(:astride, [
+    :soft_cushion, :soft_cushion,
+  ])) fails Refusal.props_are_gone
+  expect hall == before
+}
+
+test "a count stays at or above the number in use, even through a reset" {
+  var hall = hall_of(["Ann", "Ben"])
+  hall.set_count(:chair, 5)
+  hall.resize(:chair, 500, 0)
+  for id in ["Ann", "Ben"] { hall.take_props(id, on_chair) }
+  expect hall.set_count(:chair, 1) fails Refusal.count_is_below_use(_)
+  hall.reset_shelf()
+  expect hall.shelf.stock(:chair) == Stock { count: 2, thickness: 450, sink: 0 }
+  hall.forget("Ann", Fitting(), "fresh")
+  hall.reset_shelf()
+  expect hall.shelf.is_usual() and hall.held_by("Ben") == [:chair]
+}
+
+test "a saved hall can't be read if more is held than is owned" {
+  var hall = hall_of(["Ann"])
+  hall.take_props("Ann", on_chair)
+  text = json.encode(hall)
+  expect json.try_decode<Hall>(text) == hall
+  expect json.try_decode<Hall>(text.replace(`["chair"]`, `["chair","chair"]`)) is none
+}

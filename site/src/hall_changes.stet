@@ -4,6 +4,7 @@ import ./changes { Change }
 import ./fitting { Fitting }
 import ./hall { Hall, SitterId }
 import ./props { Prop, Sink, Thickness }
+import ./setups { Setup }
 
 pub type HallChange =
   | fit(SitterId, Change)
@@ -11,6 +12,9 @@ pub type HallChange =
   | open(SitterId)
   | rename(SitterId, Text)
   | forget(SitterId, seen: Fitting, successor: SitterId)
+  | take_props(SitterId, Setup)
+  | put_back(SitterId)
+  | put_everything_back
   | set_thickness(Prop, Thickness)
   | set_sink(Prop, Sink)
   | recount(Prop, by: Int)
@@ -48,6 +52,9 @@ pub fn apply(change: HallChange, edit hall: Hall) {
     :open(id) => hall.open(id)
     :rename(id, typed) => hall.rename(id, typed)
     :forget(id, seen, successor) => hall.forget(id, seen, successor)
+    :take_props(id, setup) => hall.take_props(id, setup)
+    :put_back(id) => hall.put_back(id)
+    :put_everything_back => hall.put_everything_back()
     :set_thickness(prop, thickness) => hall.resize(prop, thickness, hall.shelf.stock(prop).sink)
     :set_sink(prop, sink) => hall.resize(prop, hall.shelf.stock(prop).thickness, sink)
     :recount(prop, by) => hall.set_count(prop, hall.shelf.stock(prop).count + by)

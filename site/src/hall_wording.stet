@@ -1,8 +1,32 @@
 // Puts what goes on in the hall into words.
-import ./hall { Refusal, longest_name, most_sitters }
-import ./props { most_of_one_prop }
+import extra/text_order
+import ./hall { Holder, Refusal, longest_name, most_sitters }
+import ./props { Prop, Shelf, most_of_one_prop }
+import ./wording { listed, noun }
 
-pub fn why_refused(refusal: Refusal) -> Text {
+// As in "the firm round cushion, 2 folded blankets and a floor mat". It's "the" if the hall owns
+// just one.
+pub fn props_listed(props: [Prop], owned: Shelf) -> Text {
+  var phrases = List<Text>()
+  for prop in Set.of(props) {
+    count = props.count(it => it == prop)
+    article = if owned.stock(prop).count == 1 { "the" } else { "a" }
+    phrases.push(if count == 1 { "{article} {noun(prop)}" } else { "{count} {noun(prop)}s" })
+  }
+
+  listed(phrases.map(it => it[..]))
+}
+
+fn by_name(take holders: List<Holder>) -> List<Holder> {
+  text_order.sort_by(edit holders, holder => holder.name)
+  holders
+}
+
+pub fn who_has_what(holders: List<Holder>, owned: Shelf) -> Text {
+  by_name(holders).map(holder => "{holder.name} has {props_listed(holder.props, owned)}.").join(" ")
+}
+
+pub fn why_refused(refusal: Refusal, owned: Shelf) -> Text {
   match refusal {
     :hall_is_full => "The hall already has {most_sitters} sitters. Forget one to make room."
     :no_such_sitter => "That sitter has been forgotten, so nothing was saved for them."
@@ -12,5 +36,11 @@ pub fn why_refused(refusal: Refusal) -> Text {
     :name_is_taken(name) => "Another sitter is already called {name}."
     :not_a_count => "A count is a whole number from 0 to {most_of_one_prop}."
     :count_is_too_high => "That’s too many. A count goes up to {most_of_one_prop}."
+    :count_is_below_use(holders) => {
+      in_use = holders.sum(holder => holder.props.size)
+      "The count can’t go below the {in_use} in use. {who_has_what(holders, owned)}"
+    }
+    :props_are_in_use(holders) => "Those props couldn’t be taken. {who_has_what(holders, owned)}"
+    :props_are_gone => "Those props couldn’t be taken, since some have left the shelf."
   }
 }

@@ -92,3 +92,8 @@ pub fn Shelf.can_supply(self, wanted: [Prop]) -> Bool {
 
   wanted.all(prop => wanted.count(other => other == prop) <= @stock(prop).count)
 }
+
+// The kinds of prop that there are too few of.
+pub fn Shelf.lacks(self, wanted: [Prop]) -> List<Prop> {
+  Prop.all.filter(prop => wanted.count(other => other == prop) > @stock(prop).count)
+}

@@ -34,7 +34,7 @@ view NameForm(id: SitterId, name: Text) {
         />
       </label>
       if @refusal is some(reason) {
-        <p class="danger" role="alert">{hall_wording.why_refused(reason)}</p>
+        <p class="danger" role="alert">{hall_wording.why_refused(reason, session.room.shelf)}</p>
       }
       <footer>
         <button type="button" on.click={@asked = none}>"Cancel"</button>

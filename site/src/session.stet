@@ -80,7 +80,7 @@ fn drop_refused() {
 }
 
 fn tell(refusal: Refusal) {
-  toasts.show(hall_wording.why_refused(refusal), kind: :error, duration: 15s)
+  toasts.show(hall_wording.why_refused(refusal, @room.shelf), kind: :error, duration: 15s)
 }
 
 // This is the only way to write to the hall, as app.stet claims. It fails if the change is refused.

@@ -38,7 +38,7 @@ pub table lowest_parts(family: Family) -> Str {
   :seated   => "feet"
 }
 
-fn noun(prop: Prop) -> Text { prop.label.lower_ascii() }
+pub fn noun(prop: Prop) -> Text { prop.label.lower_ascii() }
 
 pub fn support_place(setup: Setup) -> Text {
   family = setup.posture.family
