@@ -3,14 +3,21 @@ import fields
 import extra/data_table { Query }
 import extra/text_order
 import ./hall { Hall, SitterId, most_sitters }
+import ./hall_wording { props_listed }
 import ./renaming
 import ./session
+import ./wording
 
-data Row { id: SitterId, name: Text }
+data Row { id: SitterId, name: Text, props: Text }
 Row is fields.Fields
 
 fn rows_of(room: Hall) -> List<Row> {
-  var rows = room.sitters.map((id, sitter) => Row { id, name: sitter.name })
+  var rows = room.sitters.map((id, sitter) => Row {
+    id,
+    name: sitter.name,
+    props: wording.capitalized(props_listed(room.held_by(id), room.shelf)),
+  })
+
   text_order.sort_by(edit rows, row => row.name)
   rows
 }
@@ -18,6 +25,7 @@ fn rows_of(room: Hall) -> List<Row> {
 fn columns() -> List<data_table.Column> {
   [
     data_table.column("name", "Sitter", sortable: false),
+    data_table.column("props", "Holds", sortable: false),
     data_table.actions_column("What you can do", width: 320),
   ]
 }
@@ -29,10 +37,25 @@ pub view HallStep() {
   <section class="stack sitters" tabindex="-1">
     <data_table.Table table={@table} label="Sitters">
       view cell(row, field) {
-        if field == "name" { <Name row={row}/> } else { <Actions row={row}/> }
+        match field {
+          "name" => <Name row={row}/>
+          "props" => <span class="props" class.muted={row.props.is_empty()}>
+            if row.props.is_empty() { "Nothing" } else { {row.props} }
+          </span>
+          else => <Actions row={row}/>
+        }
       }
     </data_table.Table>
-    <p class="muted">"{@rows.size} of {most_sitters} sitters"</p>
+    <div class="row">
+      <span class="muted">"{@rows.size} of {most_sitters} sitters"</span>
+      <button
+        class="end"
+        disabled={session.room.held.is_empty()}
+        on.click={session.put_everything_back()}
+      >
+        "Put everything back"
+      </button>
+    </div>
   </section>
 }
 
@@ -49,6 +72,15 @@ view Name(row: Row) {
 
 view Actions(row: Row) {
   <span class="actions">
+    if not row.props.is_empty() {
+      <button
+        class="small"
+        aria-label="Put them back for {row.name}"
+        on.click={session.put_back(row.id)}
+      >
+        "Put them back"
+      </button>
+    }
     <button
       class="small ghost"
       aria-label="Rename {row.name}"

@@ -1,5 +1,7 @@
 import test_tabs { BrowserTab, css, open_tab, role }
-import ./helpers { answer, forget, go_to, name_shown, open_hall, open_sitter, rename, unheard }
+import ./helpers {
+  answer, forget, go_to, holdings, name_shown, open_hall, open_sitter, rename, unheard,
+}
 import ./steps
 
 with test_tabs
@@ -37,6 +39,7 @@ test "a fitting from before there were halls is Sitter 1, and a new sitter erase
   expect advice(tab) == ["Finish your answer first", "16.3 cm"]
   expect tab.is_checked("Sharp pain") and tab.is_checked("Hip")
   expect tab.texts(css(".felt")) == ["An ache in the knee"]
+  expect holdings(tab) == ["Nothing", "Nothing"]
 }
 
 test "an ache and an injury stay with their own sitters, and off the list" {

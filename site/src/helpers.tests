@@ -75,6 +75,17 @@ pub fn rename(tab: BrowserTab, name: Str) {
   tab.click("Save the name")
 }
 
+pub fn take_props(tab: BrowserTab, seat: Str = "for every day") {
+  go_to(tab, "Your seat")
+  tab.click("Take these props {seat}")
+}
+
+// What each sitter holds, in the order of the list.
+pub fn holdings(tab: BrowserTab) -> List<Text> {
+  tab.click(role(:link, "The hall"))
+  tab.texts(css(".sitters .props"))
+}
+
 pub fn name_shown(tab: BrowserTab) -> Text { tab.texts(css(".sitter")).join(", ") }
 
 pub fn resize(tab: BrowserTab, prop: Str, millimeters: Str) {

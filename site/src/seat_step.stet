@@ -3,6 +3,7 @@ import icons { Icon }
 import ./advice
 import ./drawing { Drawing }
 import ./fitting { Fitting }
+import ./holding { HeldProps, TakeProps }
 import ./lengths { centimeters }
 import ./postures { Joint }
 import ./recipe { Recipe }
@@ -14,6 +15,7 @@ import ./trials { Draft }
 import ./wording
 
 pub view SeatStep() {
+  <HeldProps/>
   if session.unfinished is some(draft) {
     <section class="plate advice impasse">
       <h2>"Finish your answer first"</h2>
@@ -93,13 +95,16 @@ view Arrangement(title: Str, setup: Setup, fitting: Fitting) {
       } else {
         <span class="verdict">{wording.height_has_changed}</span>
       }
-      <button
-        class="small end screen-only"
-        aria-label="Try the seat {title.lower_ascii()}"
-        on.click={session.sit_on(setup)}
-      >
-        if @is_untried { "Try it" } else { "Try it again" }
-      </button>
+      <span class="row end screen-only">
+        <button
+          class="small"
+          aria-label="Try the seat {title.lower_ascii()}"
+          on.click={session.sit_on(setup)}
+        >
+          if @is_untried { "Try it" } else { "Try it again" }
+        </button>
+        <TakeProps setup={setup} title={title}/>
+      </span>
     </div>
   </section>
 }

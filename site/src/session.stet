@@ -39,6 +39,7 @@ pub live room = @pending.applied_to(@newest)
 const tab_key = "sitter"
 pub var sitter_id: SitterId = Storage.get(:tab, tab_key) else @room.last_opened()
 pub live sitter = @room.sitters.get(@sitter_id)
+pub live held = @room.held_by(@sitter_id)
 
 // No step is drawn once the sitter has been forgotten, so the blank fitting is never shown.
 pub live current = @room.fitting_of(@sitter_id) else Fitting()
@@ -134,6 +135,19 @@ pub fn sit_on(setup: Setup) {
 pub fn keep(setup: Setup) {
   save_answer(:keep(setup))
   steps.go_to(:seat)
+}
+
+pub fn take_props(setup: Setup) { save(:take_props(@sitter_id, setup)) }
+
+pub fn put_back(id: SitterId) { save(:put_back(id)) }
+
+pub action put_everything_back() {
+  skip if running
+
+  detail = "Nobody will hold any props. Everyone keeps their answers and their card."
+  if await dialog.confirm("Put everything back on the shelf?", detail: detail, accept: "Put it all back") {
+    save(:put_everything_back)
+  }
 }
 
 pub fn set_thickness(prop: Prop, thickness: Thickness) { save(:set_thickness(prop, thickness)) }

@@ -1,0 +1,133 @@
+import test_tabs { BrowserTab, css, open_tab }
+import ./helpers {
+  answer, forget, go_to, holdings, name_shown, open_hall, open_sitter, take_props, unheard,
+}
+
+with test_tabs
+
+const cushion_and_mat = "The firm round cushion and the floor mat"
+
+fn recipe(tab: BrowserTab) -> List<Text> { tab.texts(css(".recipe :is(.name, .mat)")) }
+
+fn tried(tab: BrowserTab) -> List<Text> {
+  tab.texts(css(".sitting :is(h2, .dimension)")) + recipe(tab)
+}
+
+// A tab for Ann and one for Ben, who have both found the first try comfortable.
+fn both_at_ease() -> (BrowserTab, BrowserTab) {
+  anns = open_hall(["Ben", "Ann"], "/?step=sit")
+  bens = open_tab("/")
+  open_sitter(bens, "Ben", "Try it")
+  for tab in [anns, bens] {
+    answer(tab, [])
+    tab.reload()
+    go_to(tab, "Your seat")
+  }
+
+  expect [anns, bens].map(name_shown) == ["Ann", "Ben"]
+  (anns, bens)
+}
+
+test "props that are taken are the holder's alone, until they're exchanged" {
+  tab = open_hall(["Ben", "Ann"], "/?step=sit")
+  answer(tab, [])
+  expect holdings(tab) == ["Nothing", "Nothing"]
+  take_props(tab)
+  expect tab.texts(css(".held p")) == ["You have the firm round cushion and the floor mat."]
+  expect tab.is_disabled("Take these props for every day")
+  go_to(tab, "Try it")
+  expect tried(tab) == ["This one fits", "13.5 cm", "Firm round cushion", "All on the floor mat"]
+  open_sitter(tab, "Ben", "Try it")
+  expect tried(tab) == ["Sit Burmese style", "13.9 cm", "Folded blanket", "Soft round cushion"]
+  open_sitter(tab, "Ann", "Your seat")
+  take_props(tab, seat: "for long days")
+  expect holdings(tab) == ["The low bench and the floor mat", "Nothing"]
+  open_sitter(tab, "Ben", "Try it")
+  expect tried(tab) == ["Sit Burmese style", "13.5 cm", "Firm round cushion"]
+}
+
+test "the printed card has the sitter's name, and no buttons" {
+  tab = open_hall(["Ann"], "/?step=sit")
+  answer(tab, [])
+  take_props(tab)
+  buttons = ["Put them back", "Take these props for long days", "Rename this sitter", "New sitter"]
+  expect buttons.all(button => tab.is_visible(button))
+  tab.set_printing(true)
+  expect tab.is_visible("Ann") and tab.is_visible("Burmese")
+  expect not buttons.any(button => tab.is_visible(button))
+}
+
+test "props stay held once their seat has ached, until their holder is forgotten" {
+  tab = open_hall(["Ann", "Ben"], "/?step=sit")
+  answer(tab, ["They hover"])
+  open_sitter(tab, "Ann", "Try it")
+  answer(tab, ["They hover"])
+  expect tab.is_visible("Put a folded blanket under each knee")
+  answer(tab, [])
+  take_props(tab)
+  open_sitter(tab, "Ben", "Try it")
+  expect not recipe(tab).is_empty() and not recipe(tab).any(line => line.contains("blanket"))
+  open_sitter(tab, "Ann", "Try it")
+  tab.click("It feels different now")
+  answer(tab, ["An ache", "Knee"])
+  expect tab.texts(css(".fate"))[0] == "Won’t be offered again"
+  go_to(tab, "Your seat")
+  expect tab.is_visible("No seat yet") and tab.is_visible("Put them back")
+  expect holdings(tab) == ["The firm round cushion, 2 folded blankets and the floor mat", "Nothing"]
+  forget(tab, "Ann")
+  go_to(tab, "Try it")
+  expect tab.texts(css(".felt")) == [] and name_shown(tab) == ""
+  open_sitter(tab, "Ben", "Try it")
+  expect tab.texts(css(".felt")) == ["Knees hovered"]
+  expect recipe(tab)
+    == ["Firm round cushion", "Folded blanket under each knee", "All on the floor mat"]
+}
+
+test "the later of two tabs that go for the last of a prop is refused, and keeps what it held" {
+  (anns, bens) = both_at_ease()
+  has_bench = each(false, true)
+  if has_bench { take_props(bens, seat: "for long days") }
+  before = bens.stored(:unsent, "hall")
+  take_props(anns)
+  unheard(bens, before, anns.stored(:unsent, "hall"))
+  take_props(bens)
+  expect bens.has_text(
+    css(".toast"),
+    "Those props couldn’t be taken. Ann has the firm round cushion.",
+  )
+  expect holdings(bens)
+    == if has_bench {
+      ["The firm round cushion", "The low bench and the floor mat"]
+    } else {
+      [cushion_and_mat, "Nothing"]
+    }
+}
+
+test "props that were taken but not saved give way to another tab's, and don't come back" {
+  (anns, bens) = both_at_ease()
+  bens.set_storage_full(true)
+  take_props(bens)
+  bens.set_storage_full(false)
+  take_props(anns)
+  expect bens.has_text(css(".toast"), "Ann has the firm round cushion.")
+  expect holdings(bens) == [cushion_and_mat, "Nothing"]
+  anns.click("Put them back")
+  expect holdings(bens) == ["Nothing", "Nothing"]
+}
+
+test "the list puts back one sitter's props, or after a question everyone's" {
+  (anns, bens) = both_at_ease()
+  take_props(bens, seat: "for long days")
+  take_props(anns)
+  expect holdings(anns) == ["The firm round cushion", "The low bench and the floor mat"]
+  anns.click("Put them back for Ben")
+  expect holdings(anns) == ["The firm round cushion", "Nothing"]
+
+  // The mat is free now, so taking the same seat again adds it.
+  take_props(anns)
+  expect holdings(anns) == [cushion_and_mat, "Nothing"]
+  for control in ["Put everything back", "Cancel"] { anns.click(control) }
+  expect holdings(anns) == [cushion_and_mat, "Nothing"]
+  for control in ["Put everything back", "Put it all back"] { anns.click(control) }
+  expect holdings(anns) == ["Nothing", "Nothing"] and anns.is_disabled("Put everything back")
+}
