@@ -18,6 +18,7 @@ pub type HallChange =
   | set_thickness(Prop, Thickness)
   | set_sink(Prop, Sink)
   | recount(Prop, by: Int)
+  | set_count(Prop, Int)
   | reset_shelf
 
 pub spec fn HallChange.answer_from(self, id: SitterId) -> Change? {
@@ -36,13 +37,18 @@ pub spec fn HallChange.may_add(self, id: SitterId) -> Bool {
 // This fails with a `Refusal` if the change can't be made.
 pub fn apply(change: HallChange, edit hall: Hall) {
   // No prop comes or goes unless someone changes the shelf.
-  claim change is :set_thickness(_, _) | :set_sink(_, _) | :recount(_, _) | :reset_shelf
+  claim change is :set_thickness(_, _)
+      | :set_sink(_, _)
+      | :recount(_, _)
+      | :set_count(_, _)
+      | :reset_shelf
     or identical(hall.shelf, old hall.shelf)
 
   // Each control sets one number, so a tab that's behind can't undo what another has saved.
   claim change is :reset_shelf or every prop: Prop {
     (was, now) = ((old hall.shelf).stock(prop), hall.shelf.stock(prop))
-    (now.count == was.count or (change is :recount(counted, _) and counted == prop))
+    (now.count == was.count
+        or (change is :recount(counted, _) | :set_count(counted, _) and counted == prop))
       and (now.thickness == was.thickness or now.sink == was.sink)
   }
 
@@ -58,6 +64,7 @@ pub fn apply(change: HallChange, edit hall: Hall) {
     :set_thickness(prop, thickness) => hall.resize(prop, thickness, hall.shelf.stock(prop).sink)
     :set_sink(prop, sink) => hall.resize(prop, hall.shelf.stock(prop).thickness, sink)
     :recount(prop, by) => hall.set_count(prop, hall.shelf.stock(prop).count + by)
+    :set_count(prop, count) => hall.set_count(prop, count)
     :reset_shelf => hall.reset_shelf()
   }
 }

@@ -4,12 +4,12 @@ import ./helpers { shelf_of }
 import ./props { Stock }
 import ./setups { Setup }
 
-test "a count stays between none and six, however often it's changed" {
+test "a count stays between none and 99, however often it's changed" {
   var hall = Hall()
-  for _ in 0..4 { apply(:recount(:blanket, 1), edit hall) }
+  for _ in 0..97 { apply(:recount(:blanket, 1), edit hall) }
   expect apply(:recount(:blanket, 1), edit hall) fails Refusal.count_is_too_high
-  expect hall.shelf.stock(:blanket) == Stock { count: 6, thickness: 40, sink: 30 }
-  for _ in 0..6 { apply(:recount(:blanket, -1), edit hall) }
+  expect hall.shelf.stock(:blanket) == Stock { count: 99, thickness: 40, sink: 30 }
+  for _ in 0..99 { apply(:recount(:blanket, -1), edit hall) }
   expect apply(:recount(:blanket, -1), edit hall) fails Refusal.not_a_count
   expect hall.shelf.stock(:blanket) == Stock { count: 0, thickness: 40, sink: 30 }
 }

@@ -29,8 +29,7 @@ test "a fitting from before there were halls is Sitter 1, and a new sitter erase
   tab = open_tab("/")
   tab.store(:unsent, "fitting", earlier_fitting)
   tab.visit("/?step=shelf")
-  expect name_shown(tab) == "Sitter 1"
-    and tab.texts(role(:status, "Count of Flat cushion")) == ["3"]
+  expect name_shown(tab) == "Sitter 1" and tab.value("Count of Flat cushion") == "3"
   tab.click("New sitter")
   go_to(tab, "Try it")
   expect name_shown(tab) == "Sitter 2" and advice(tab) == first_try and tab.is_checked("No pain")

@@ -88,6 +88,12 @@ pub fn holdings(tab: BrowserTab) -> List<Text> {
 
 pub fn name_shown(tab: BrowserTab) -> Text { tab.texts(css(".sitter")).join(", ") }
 
+pub fn count(tab: BrowserTab, prop: Str, typed: Str) {
+  go_to(tab, "The shelf")
+  tab.type("Count of {prop}", typed)
+  tab.press("enter")
+}
+
 pub fn resize(tab: BrowserTab, prop: Str, millimeters: Str) {
   go_to(tab, "The shelf")
   tab.click("Size of {prop}")

@@ -2,7 +2,7 @@
 // the program is a whole number of millimeters.
 import json { Json }
 
-pub const most_of_one_prop = 6
+pub const most_of_one_prop = 99
 pub const most_sink = 60
 
 pub type Count = Int where 0 <= it <= most_of_one_prop

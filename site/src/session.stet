@@ -145,7 +145,11 @@ pub action put_everything_back() {
   skip if running
 
   detail = "Nobody will hold any props. Everyone keeps their answers and their card."
-  if await dialog.confirm("Put everything back on the shelf?", detail: detail, accept: "Put it all back") {
+  if await dialog.confirm(
+    "Put everything back on the shelf?",
+    detail: detail,
+    accept: "Put it all back",
+  ) {
     save(:put_everything_back)
   }
 }
@@ -156,10 +160,15 @@ pub fn set_sink(prop: Prop, sink: Sink) { save(:set_sink(prop, sink)) }
 
 pub fn recount(prop: Prop, by: Int) { save(:recount(prop, by)) }
 
+pub fn set_count(prop: Prop, typed: Str) {
+  count = typed.trim().to_int() else return tell(:not_a_count)
+  save(:set_count(prop, count))
+}
+
 pub action reset_shelf() {
   skip if running
 
-  detail = "The counts and sizes that were entered here will be lost."
+  detail = "The counts and sizes that were entered here will be lost. No count goes below the number in use."
   if await dialog.confirm(
     "Go back to the usual shelf?",
     detail: detail,

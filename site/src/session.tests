@@ -29,7 +29,7 @@ test "resizing a prop doesn't bring back one that another tab took off the shelf
   tab.click("Size of Flat cushion")
   save_unheard(tab, Fitting(shelf: shelf_of([:chair])))
   tab.type(slider, size)
-  expect tab.texts(role(:status, "Count of Flat cushion")) == ["0"] and tab.value(slider) == size
+  expect tab.value("Count of Flat cushion") == "0" and tab.value(slider) == size
 }
 
 test "one measurement doesn't undo another that was given in another tab" {

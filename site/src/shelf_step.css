@@ -18,7 +18,9 @@
 .shelved > .line { display: flex; align-items: center; justify-content: space-between; padding: 0.4rem 0.9rem 0 }
 h2 { margin: 0; font-size: 1.1rem; letter-spacing: 0 }
 .counter { display: flex; align-items: center; border: 1px solid var(--border); border-radius: var(--radius) }
-output { width: 1.2rem; font-weight: 600; text-align: center }
+.counter input { width: 2rem; height: auto; min-height: 0; padding: 0.2rem 0; border: 0; box-shadow: none; background: none; font-weight: 600; text-align: center }
+.tally { margin: 0; padding: 0.1rem 0.9rem 0; color: var(--muted-foreground); font-size: 0.9rem; font-variant-numeric: tabular-nums }
+.tally.is-taken { color: var(--primary-text); font-weight: 600 }
 details { margin: 0; padding: 0 0.9rem; border: 0; font-size: 0.9rem }
 summary { padding: 0.2rem 0; color: var(--muted-foreground); font-weight: 400 }
 

@@ -1,4 +1,5 @@
-// The second step says how many of each prop there are, and how thick and soft they are.
+// The second step says how many of each prop the hall owns, how many are free, and how thick and
+// soft they are.
 import icons { Icon }
 import ./lengths { centimeters }
 import ./prop_shape { PropShape }
@@ -12,28 +13,31 @@ import ./outlines
 pub view ShelfStep() {
   <ul class="shelf">
     for prop in Prop.all {
-      <Shelved prop={prop} stock={session.current.shelf.stock(prop)}/>
+      <Shelved
+        prop={prop}
+        stock={session.room.shelf.stock(prop)}
+        in_use={session.room.in_use(prop)}
+      />
     }
   </ul>
   <div class="row">
-    <button
-      class="ghost"
-      disabled={session.current.shelf.is_usual()}
-      on.click={session.reset_shelf()}
-    >
+    <button class="ghost" disabled={session.room.shelf.is_usual()} on.click={session.reset_shelf()}>
       "Back to the usual shelf"
     </button>
     <span class="end"><Onward to={:sit}>"Next: try a seat"</Onward></span>
   </div>
 }
 
-view Shelved(prop: Prop, stock: Stock) {
+view Shelved(prop: Prop, stock: Stock, in_use: Int) {
   <li class="shelved" class.is-gone={stock.count == 0}>
     <Portrait prop={prop} stock={stock}/>
     <div class="line">
       <h2>{prop.label}</h2>
       <Counter prop={prop} count={stock.count}/>
     </div>
+    <p class="tally" class.is-taken={in_use > 0}>
+      "{stock.count} owned · {in_use} in use · {stock.count - in_use} free"
+    </p>
     <details>
       <summary aria-label="Size of {prop.label}">{size_of(stock)}</summary>
       <LengthSlider
@@ -64,7 +68,13 @@ view Counter(prop: Prop, count: Int) {
     >
       <Icon name={icons.minus}/>
     </button>
-    <output aria-label="Count of {prop.label}">"{count}"</output>
+    <input
+      aria-label="Count of {prop.label}"
+      inputmode="numeric"
+      autocomplete="off"
+      value="{count}"
+      on.change={session.set_count(prop, value)}
+    />
     <button
       class="icon small ghost"
       aria-label="One more {prop.label}"
@@ -91,10 +101,13 @@ view SinkSlider(prop: Prop, stock: Stock) {
   </label>
 }
 
-// The whole pile of one prop. With none left, a faint one shows what would be there.
+// A taller pile would be too small to make out.
+const tallest_pile = 6
+
+// The pile of one prop. With none left, a faint one shows what would be there.
 view Portrait(prop: Prop, stock: Stock) {
   live height = F64(stock.thickness)
-  live piled = if prop == :chair { 1 } else { max(stock.count, 1) }
+  live piled = if prop == :chair { 1 } else { stock.count.clamp(1, tallest_pile) }
   live top = if prop == :chair { @height + 420.0 } else { max(@height * F64(@piled) + 20.0, 300.0) }
   live side = if prop == :chair { outlines.Side.side } else { :front }
   live width = min(span(prop, @side), 640.0)

@@ -8,7 +8,11 @@ pub view SitterBar() {
   <div class="row sitter-bar">
     if session.sitter is some(sitter) {
       <p class="sitter"><bdi>{sitter.name}</bdi></p>
-      <button class="icon small ghost screen-only" aria-label="Rename this sitter" on.click={renaming.ask(session.sitter_id, sitter.name)}>
+      <button
+        class="icon small ghost screen-only"
+        aria-label="Rename this sitter"
+        on.click={renaming.ask(session.sitter_id, sitter.name)}
+      >
         <Icon name={icons.pencil}/>
       </button>
     } else {

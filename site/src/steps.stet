@@ -4,7 +4,7 @@ import router
 
 pub table Step | label: Str  | heading: Str                         | lead: Str {
   legs         | "Your legs" | "Sitting still doesn’t have to hurt" | "Give three measurements, and we’ll fit a seat to you from what’s on the shelf."
-  shelf        | "The shelf" | "What’s on the shelf?"               | "Count what’s free to use. Nothing else will be suggested."
+  shelf        | "The shelf" | "What’s on the shelf?"               | "Count all that the hall owns. Nothing that someone else holds will be suggested."
   sit          | "Try it"    | "One change at a time"               | "Give each setup a few minutes, and then say how your body rests."
   seat         | "Your seat" | "Your seat"                          | "Build it from the floor up. Heights are as they’ll be with you sitting on them."
   hall         | "The hall"  | "The hall"                           | "Choose a name to go on with that sitter’s fitting."
