@@ -1,2 +1,2 @@
 .held { display: flex; align-items: center; outline: none }
-.held p { margin: 0 }
+.held p, .shortage { margin: 0 }

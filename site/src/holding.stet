@@ -1,7 +1,7 @@
-// The props that this sitter holds, and the button that takes a seat's.
+// Taking a seat's props, what this sitter holds, and what they're waiting for from others.
 import icons { Icon }
 import ./hall { props_to_take }
-import ./hall_wording { props_listed }
+import ./hall_wording { props_listed, who_has_what }
 import ./session
 import ./setups { Setup }
 
@@ -27,5 +27,19 @@ pub view HeldProps() {
         "Put them back"
       </button>
     </div>
+  }
+}
+
+pub view ShortageNote() {
+  if session.shortage is some(shortage) {
+    <p class="alert shortage screen-only" role="status">
+      <span>
+        if shortage.of_kept_seat { "Your kept seat needs props that are in use. " }
+        if shortage.of_every_setup {
+          "Every setup that would suit you needs props that are in use. "
+        }
+        <b>{who_has_what(shortage.holders, session.room.shelf)}</b>
+      </span>
+    </p>
   }
 }

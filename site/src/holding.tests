@@ -1,6 +1,6 @@
 import test_tabs { BrowserTab, css, open_tab }
 import ./helpers {
-  answer, forget, go_to, holdings, name_shown, open_hall, open_sitter, take_props, unheard,
+  answer, count, forget, go_to, holdings, name_shown, open_hall, open_sitter, take_props, unheard,
 }
 
 with test_tabs
@@ -130,4 +130,74 @@ test "the list puts back one sitter's props, or after a question everyone's" {
   expect holdings(anns) == [cushion_and_mat, "Nothing"]
   for control in ["Put everything back", "Put it all back"] { anns.click(control) }
   expect holdings(anns) == ["Nothing", "Nothing"] and anns.is_disabled("Put everything back")
+}
+
+const kept_seat_is_in_use =
+  "Your kept seat needs props that are in use. Ann has the firm round cushion."
+
+fn card(tab: BrowserTab) -> List<Text> { tab.texts(css(".arrangement :is(.name, .verdict)")) }
+
+fn shortage(tab: BrowserTab) -> List<Text> { tab.texts(css(".shortage")) }
+
+test "a kept seat gives way to a stand-in while its props are held, and then returns" {
+  (anns, bens) = both_at_ease()
+  bens.click("Try the seat for long days")
+  answer(bens, [])
+  take_props(anns)
+  expect shortage(bens) == [kept_seat_is_in_use] and shortage(anns) == []
+  go_to(bens, "Your seat")
+  expect shortage(bens) == [kept_seat_is_in_use]
+    and card(bens) == [
+      "Low bench",
+      "When you tried it: comfortable.",
+      "Folded blanket",
+      "Soft round cushion",
+      "You haven’t tried this one yet.",
+    ]
+  anns.click("Put them back")
+  expect shortage(bens) == [] and card(bens)[0] == "Firm round cushion"
+  expect bens.texts(css(".arrangement h2"))[0] == "Burmese"
+}
+
+test "a kept seat that's replaced while it's in use doesn't return" {
+  (anns, bens) = both_at_ease()
+  take_props(anns)
+  expect bens.is_visible("Your seat is in use") and shortage(bens) == [kept_seat_is_in_use]
+  bens.click("Try a seat")
+  bens.click("Try On a chair")
+  answer(bens, [])
+  bens.click("See your seat")
+  expect shortage(bens) == []
+  anns.click("Put them back")
+  expect card(bens)[0] == "Chair"
+}
+
+test "nobody is blamed for a seat that an injury rules out too" {
+  (anns, bens) = both_at_ease()
+  take_props(anns)
+  go_to(bens, "Your legs")
+  bens.type("Knee injury", each("Hurts fully folded", "Hurts even on a chair"))
+  go_to(bens, "Your seat")
+  expect bens.is_visible("Your seat can’t be offered any more") and shortage(bens) == []
+}
+
+test "someone who needs the only chair is told who has it, and gets one once there are more" {
+  tab = open_hall(["Ben", "Ann"], "/")
+  tab.type("Knee injury", "Hurts fully folded")
+  go_to(tab, "Try it")
+  answer(tab, [])
+  take_props(tab)
+  expect holdings(tab) == ["The chair", "Nothing"]
+  open_sitter(tab, "Ben", "Your legs")
+  tab.type("Knee injury", "Hurts fully folded")
+  for step in ["Try it", "Your seat"] {
+    go_to(tab, step)
+    expect recipe(tab) == []
+      and shortage(tab)
+        == ["Every setup that would suit you needs props that are in use. Ann has the chair."]
+  }
+
+  count(tab, "Chair", "12")
+  go_to(tab, "Try it")
+  expect tried(tab) == ["Sit on a chair", "45 cm", "Chair"] and shortage(tab) == []
 }

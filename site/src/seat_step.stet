@@ -3,7 +3,7 @@ import icons { Icon }
 import ./advice
 import ./drawing { Drawing }
 import ./fitting { Fitting }
-import ./holding { HeldProps, TakeProps }
+import ./holding { HeldProps, ShortageNote, TakeProps }
 import ./lengths { centimeters }
 import ./postures { Joint }
 import ./recipe { Recipe }
@@ -15,6 +15,7 @@ import ./trials { Draft }
 import ./wording
 
 pub view SeatStep() {
+  <ShortageNote/>
   <HeldProps/>
   if session.unfinished is some(draft) {
     <section class="plate advice impasse">
@@ -29,6 +30,11 @@ pub view SeatStep() {
       if session.current.kept is none {
         <h2>"No seat yet"</h2>
         <p>"Once a setup feels comfortable, it will be drawn here for you to take away."</p>
+      } else if session.shortage?.of_kept_seat == true {
+        <h2>"Your seat is in use"</h2>
+        <p>
+          "It will be drawn here again once its props are put back, unless you’ve found another."
+        </p>
       } else {
         <h2>"Your seat can’t be offered any more"</h2>
         <p>"One of its props has left the shelf, or pain or an injury has ruled it out."</p>

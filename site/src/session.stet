@@ -15,6 +15,7 @@ import ./postures { Joint, Onset }
 import ./props { Prop, Sink, Thickness }
 import ./ranking
 import ./setups { Setup }
+import ./shortages
 import ./steps
 import ./trials { Answers, Draft }
 
@@ -47,6 +48,7 @@ pub live fitted = fit(@current.body, @current.trials)
 pub live unfinished = @current.unfinished()
 pub live suggestion = if @unfinished is none { advice.suggest(@current) } else { none }
 pub live options = ranking.ranked(@current)
+pub live shortage = if @unfinished is none { shortages.shortage(@room, @sitter_id) } else { none }
 
 pub live is_unreadable = @reader.is_unreadable
   or (@reader.found is none

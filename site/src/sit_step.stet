@@ -2,6 +2,7 @@
 import ./advice { Suggestion }
 import ./diary { Diary }
 import ./drawing { Drawing }
+import ./holding { ShortageNote }
 import ./impasse { Impasse }
 import ./posture_table { PostureTable }
 import ./questions { Questions }
@@ -17,6 +18,7 @@ pub view SitStep() {
   live asked = session.unfinished
     else session.suggestion.map(next => Draft { setup: next.setup, shelf: session.current.shelf })
 
+  <ShortageNote/>
   if @asked is some(draft) {
     <Sitting asked={draft} next={session.suggestion}/>
   } else {
