@@ -56,6 +56,9 @@ hgroup p { color: var(--muted-foreground); font-size: 1.05rem }
 .advice > * { margin: 0 }
 .advice h2 { font-size: 1.7rem; line-height: 1.15 }
 
+/* A refusal may name 50 people. */
+.toast { max-height: 60vh; overflow-y: auto; overflow-wrap: anywhere }
+
 .slider { gap: 0.15rem }
 .slider .line { display: flex; justify-content: space-between; gap: 1rem }
 .slider b { font-weight: 600 }

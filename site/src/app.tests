@@ -1,5 +1,5 @@
 import test_tabs { BrowserTab, css, open_tab, role }
-import ./helpers { answer, forget, go_to }
+import ./helpers { answer, forget, go_to, rename, take_props }
 
 with test_tabs
 
@@ -139,5 +139,10 @@ test "every step fits a small phone, and starts at its top" {
   answer(tab, [])
   expect not tab.overflows_horizontally(css("html"))
   tab.click("See your seat")
+  expect not tab.overflows_horizontally(css("html"))
+  rename(tab, "W".repeat(30))
+  take_props(tab)
+  expect not tab.overflows_horizontally(css("html"))
+  tab.click("The hall")
   expect not tab.overflows_horizontally(css("html"))
 }

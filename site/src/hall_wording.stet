@@ -17,13 +17,18 @@ pub fn props_listed(props: [Prop], owned: Shelf) -> Text {
   listed(phrases.map(it => it[..]))
 }
 
-fn by_name(take holders: List<Holder>) -> List<Holder> {
+// People who hold the same props share a sentence, since there may be 50 of them.
+pub fn who_has_what(take holders: List<Holder>, owned: Shelf) -> Text {
   text_order.sort_by(edit holders, holder => holder.name)
-  holders
-}
+  var names_by_props = Map<Text, List<Text>>()
+  for holder in holders {
+    names_by_props.get_or_insert(props_listed(holder.props, owned), []).push(holder.name)
+  }
 
-pub fn who_has_what(holders: List<Holder>, owned: Shelf) -> Text {
-  by_name(holders).map(holder => "{holder.name} has {props_listed(holder.props, owned)}.").join(" ")
+  names_by_props.map((props, names) => {
+    verb = if names.size == 1 { "has" } else { "each have" }
+    "{listed(names.map(it => it[..]))} {verb} {props}."
+  }).join(" ")
 }
 
 pub fn why_refused(refusal: Refusal, owned: Shelf) -> Text {

@@ -32,7 +32,7 @@ pub view HeldProps() {
 
 pub view ShortageNote() {
   if session.shortage is some(shortage) {
-    <p class="alert shortage screen-only" role="status">
+    <p class="alert warning shortage screen-only" role="status">
       <span>
         if shortage.of_kept_seat { "Your kept seat needs props that are in use. " }
         if shortage.of_every_setup {

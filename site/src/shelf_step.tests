@@ -99,7 +99,7 @@ test "a count can't go below the number in use, and a reset stops there" {
 
   expect holdings(tab) == ["A chair", "A chair"]
   count(tab, "Chair", "1")
-  refusal = "The count can’t go below the 2 in use. Ann has a chair. Ben has a chair."
+  refusal = "The count can’t go below the 2 in use. Ann and Ben each have a chair."
   expect tab.has_text(css(".toast"), refusal) and tab.value("Count of Chair") == "12"
   expect tallies(tab)[..2] == ["1 owned · 0 in use · 1 free", "12 owned · 2 in use · 10 free"]
   for control in ["Back to the usual shelf", "Reset the shelf", "One fewer Chair"] {
