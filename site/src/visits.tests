@@ -5,12 +5,14 @@ import ./advice
 import ./changes { Change }
 import ./figure { Body, fit }
 import ./fitting { Fitting, Request }
-import ./hall { Hall, first_id }
+import ./hall { Hall, SitterId, first_id }
 import ./hall_changes { HallChange }
+import ./helpers { hall_of }
 import ./lengths { centimeters }
 import ./postures { Injury, Joint, Onset, Posture, bend }
 import ./props { Count, Prop, Shelf, Sink, Stock, Thickness }
 import ./setups { Setup, catalog }
+import ./shortages
 import ./trials { Answers, Draft, Heights, Pain }
 import ./wording
 
@@ -44,6 +46,11 @@ type Memory {
 
 fn is_at_ease(said: Answers) -> Bool {
   said.pain == :painless and [said.has_gap, said.slumps, said.is_numb].all(it => it == false)
+}
+
+// It's small counts that run short, so most of those that are drawn are made small.
+fn near_the_edge(drawn: Count) -> Count {
+  if drawn > 90 { drawn } else { drawn % 7 }
 }
 
 fn usual_shelf() -> List<Stock> { Prop.all.map(prop => Shelf().stock(prop)) }
@@ -131,14 +138,19 @@ fn Memory.earlier_try(self, number: u8) -> Setup? {
 }
 
 // A visit, both as the page has saved it and as the sitter remembers it.
-type Visit { hall: Hall = Hall(), fitting: Fitting = Fitting(), memory: Memory = Memory {} }
+type Visit {
+  hall: Hall = Hall(),
+  id: SitterId = first_id,
+  fitting: Fitting = Fitting(),
+  memory: Memory = Memory {},
+}
 
 fn Visit.save(edit self, change: HallChange) {
   hall_changes.apply(change, edit @hall)
-  @fitting = @hall.fitting_of(first_id) else panic("nobody is forgotten")
+  @fitting = @hall.fitting_of(@id) else panic("the sitter is in the hall")
 }
 
-fn Visit.answer(edit self, change: Change) { @save(:fit(first_id, change)) }
+fn Visit.answer(edit self, change: Change) { @save(:fit(@id, change)) }
 
 fn Visit.play(edit self, event: Event) {
   match event {
@@ -146,7 +158,8 @@ fn Visit.play(edit self, event: Event) {
     :sit_at_ease => @report(Answers { has_gap: false, slumps: false, is_numb: false })
     :hurt(pain, first, second) =>
       @report(Answers { pain, places: Joint.all.filter(it => it == first or it == second) })
-    :recount(prop, count) => {
+    :recount(prop, drawn) => {
+      count = near_the_edge(drawn)
       @save(:recount(prop, count - @memory.shelf[Int(prop)].count))
       @memory.shelf[Int(prop)].count = count
     }
@@ -358,4 +371,172 @@ test "as sharp pain elsewhere closes one posture after another, the second seat 
   }
 
   expect seconds == [:chair, :chair, :cross_legged, :burmese]
+}
+
+// A day in the hall is three visits that take turns, and share one shelf.
+
+type Who = ann | ben | cy
+
+type HallEvent =
+  | goes_on(Who, Event)
+  | is_at_ease(Who)
+  | takes_seat(Who)
+  | takes_second_seat(Who)
+  | takes_try(Who, u8)
+  | puts_back(Who)
+  | is_forgotten(Who)
+  | everything_is_put_back
+
+// `held` has a count for each prop.
+type Guest { id: SitterId, memory: Memory = Memory {}, held: List<Int> = nothing() }
+
+type Day {
+  hall: Hall = hall_of(["ann", "ben", "cy"]),
+  owned: List<Stock> = usual_shelf(),
+  guests: List<Guest> = Who.all.map(who => Guest { id: who.name }),
+}
+
+fn nothing() -> List<Int> { Prop.all.map(_ => 0) }
+
+fn needs_of(setup: Setup, prop: Prop) -> Int {
+  in_pairs = setup.posture is :burmese | :cross_legged or prop == :block
+  setup.seat.count(it => it == prop) + Int(setup.support == prop) * if in_pairs { 2 } else { 1 }
+}
+
+fn Day.in_use(self, prop: Prop) -> Int { @guests.sum(guest => guest.held[Int(prop)]) }
+
+fn Day.visit_of(self, who: Who) -> Visit {
+  guest = @guests[Int(who)]
+  var memory = Memory { ..guest.memory, shelf: @owned }
+  for other in @guests {
+    if other.id == guest.id { continue }
+    for at, count in other.held { memory.shelf[at].count -= count }
+  }
+
+  fitting = @hall.fitting_of(guest.id) else panic("the sitter is in the hall")
+  Visit { hall: @hall, id: guest.id, fitting, memory }
+}
+
+fn Day.is_accepted(edit self, change: HallChange) -> Bool {
+  hall_changes.apply(change, edit @hall) catch _ { return false }
+  true
+}
+
+fn Day.take_props(edit self, who: Who, wanted: Setup?) {
+  setup = wanted else return
+  memory = @visit_of(who).memory
+  expect @is_accepted(:take_props(@guests[Int(who)].id, setup)) == memory.has_props_for(setup)
+  if not memory.has_props_for(setup) { return }
+  var held = Prop.all.map(prop => needs_of(setup, prop))
+  held[Int(Prop.mat)] = Int(setup.posture != :chair and memory.shelf[Int(Prop.mat)].count > 0)
+  @guests[Int(who)].held = held
+}
+
+fn Day.play(edit self, event: HallEvent) {
+  match event {
+    :goes_on(_, :recount(prop, drawn)) => {
+      count = near_the_edge(drawn)
+      expect @is_accepted(:set_count(prop, count)) == (count >= @in_use(prop))
+      if count >= @in_use(prop) { @owned[Int(prop)].count = count }
+    }
+    :goes_on(_, :resize(prop, thickness, sink)) => {
+      expect @is_accepted(:set_thickness(prop, thickness)) and @is_accepted(:set_sink(prop, sink))
+      @owned[Int(prop)] = Stock { ..@owned[Int(prop)], thickness, sink }
+    }
+    :goes_on(_, :reset_shelf) => {
+      expect @is_accepted(:reset_shelf)
+      @owned = usual_shelf()
+      for at, prop in Prop.all { @owned[at].count = max(@owned[at].count, @in_use(prop)) }
+    }
+    :goes_on(who, own) => {
+      var visit = @visit_of(who)
+      visit.play(own)
+      (@hall, @guests[Int(who)].memory) = (visit.hall, visit.memory)
+    }
+    :is_at_ease(who) => @play(:goes_on(who, :sit_at_ease))
+    :takes_seat(who) => @take_props(who, @visit_of(who).fitting.seat())
+    :takes_second_seat(who) => {
+      fitting = @visit_of(who).fitting
+      if fitting.seat() is some(seat) { @take_props(who, advice.for_long_days(fitting, seat)) }
+    }
+    // A tab that's behind may still be showing this one.
+    :takes_try(who, number) => @take_props(who, @guests[Int(who)].memory.earlier_try(number))
+    :puts_back(who) => {
+      expect @is_accepted(:put_back(@guests[Int(who)].id))
+      @guests[Int(who)].held = nothing()
+    }
+    :is_forgotten(who) => {
+      (id, next) = (copy @guests[Int(who)].id, "{@guests[Int(who)].id}'")
+      expect @is_accepted(:forget(id, @visit_of(who).fitting, "nobody"))
+      expect @is_accepted(:admit(next)) and @is_accepted(:rename(next, who.name))
+      @guests[Int(who)] = Guest { id: next }
+    }
+    :everything_is_put_back => {
+      expect @is_accepted(:put_everything_back)
+      for edit guest in @guests { guest.held = nothing() }
+    }
+  }
+}
+
+fn Day.check(self) {
+  expect Prop.all.map(prop => @hall.shelf.stock(prop)) == @owned
+  for who in Who.all {
+    (visit, guest) = (@visit_of(who), @guests[Int(who)])
+    expect Prop.all.map(prop => @hall.held_by(guest.id).count(it => it == prop)) == guest.held
+    expect Prop.all.map(prop => visit.fitting.shelf.stock(prop)) == visit.memory.shelf
+    expect visit.fitting.body == guest.memory.body
+    expect visit.fitting.trials.map(it => it.answers) == guest.memory.sittings.map(it => it.answers)
+    visit.check()
+    @check_shortage(who, visit)
+  }
+}
+
+fn Day.check_shortage(self, who: Who, visit: Visit) {
+  (memory, alone) = (visit.memory, Memory { ..visit.memory, shelf: @owned })
+  fitted = fit(memory.body, visit.fitting.trials)
+  open_alone = catalog.filter(
+    setup => alone.allows(setup) and fitted.can_take(setup.posture, alone.heights(setup))
+  )
+  var missed: List<Setup> = if open_alone.any(setup => memory.has_props_for(setup)) {
+    []
+  } else {
+    open_alone
+  }
+
+  of_every_setup = not missed.is_empty()
+  of_kept_seat = memory.kept_seat() != alone.kept_seat()
+  if of_kept_seat and alone.kept_seat() is some(kept) { missed.push(kept) }
+  to_blame = Who.all.filter(
+    other => other != who
+      and Prop.all.any(
+        prop => @guests[Int(other)].held[Int(prop)] > 0
+          and missed.any(setup => needs_of(setup, prop) > memory.shelf[Int(prop)].count)
+      )
+  )
+
+  match shortages.shortage(@hall, visit.id) {
+    some(told) => {
+      expect (told.of_kept_seat, told.of_every_setup) == (of_kept_seat, of_every_setup)
+      expect not to_blame.is_empty()
+        and told.holders.map(it => it.name).sorted() == to_blame.map(it => "{it.name}")
+    }
+    none => expect missed.is_empty()
+  }
+}
+
+test "whatever three sitters do in turn, each is offered what the rules and the others leave" (
+  events: [HallEvent; 20],
+  knees_are_hurt: Bool,
+) {
+  set_time_limit(120s)
+  var day = Day {}
+  for who in Who.all {
+    if knees_are_hurt and who != :cy { day.play(:goes_on(who, :injure(:knee, :deep))) }
+    day.play(:is_at_ease(who))
+  }
+
+  for event in events {
+    day.play(event)
+    day.check()
+  }
 }
