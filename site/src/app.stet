@@ -1,6 +1,7 @@
 import site
 import widgets/dialog
 import widgets/toasts
+import ./backlog { Backlog }
 import ./hall_step { HallStep }
 import ./legs_step { LegsStep }
 import ./renaming { RenameDialog }
@@ -17,6 +18,8 @@ const config = site.Config { base: "./" }
 claim never uses Storage.set except [session.try_to_save, session.remember_sitter]
 
 // Forgetting a sitter, and putting everyone's props back, only happen once they've been confirmed.
+claim never uses Backlog.add except [session.try_to_save]
+
 claim before session.try_to_save(change) {
   change is not :forget(_, _, _) | :put_everything_back or dialog.confirm returned true
 }

@@ -1,7 +1,7 @@
 // What a tab has been told and hasn't been able to save. It's kept as changes, so that they can be
 // made to whatever other tabs save in the meantime.
-import ./hall { Hall, Refusal }
-import ./hall_changes { HallChange, apply }
+import ./hall { Hall, Refusal, SitterId }
+import ./hall_changes { HallChange, apply, has_draft, has_report_if_here }
 
 pub type Backlog { pub readonly changes: List<HallChange> = [] }
 
@@ -31,6 +31,10 @@ pub fn Backlog.drop_refused(edit self, saved: Hall) -> List<Refusal> {
   refusals
 }
 
+spec fn Backlog.is_the_same_sitter_after(self, at: Int, id: SitterId) -> Bool {
+  every later in 0..@changes.size { later <= at or not @changes[later].may_add(id) }
+}
+
 pub fn Backlog.applied_to(self, saved: Hall) -> Hall {
   // Nothing that another tab has saved is lost, unless it was there when "Forget" was confirmed.
   claim every id, was in saved.sitters {
@@ -52,28 +56,38 @@ pub fn Backlog.applied_to(self, saved: Hall) -> Hall {
 
   claim every id, was in saved.sitters {
     every draft in was.fitting.drafts {
-      (result.sitters.get(id) is some(now) and now.fitting.drafts.has(draft))
-        or any change in @changes {
-          (change.forgets(id) is some(seen) and seen.drafts.has(draft))
-            or (change.answer_from(id) is some(answer) and answer.acts_on(draft))
-        }
+      has_draft(result, id, draft) or any change in @changes { change.lets_go_of(id, draft) }
     }
   }
 
   // Nor is a report that's waiting here, if its sitter is in the hall and came before it.
-  claim every id, now in result.sitters {
+  claim every id: SitterId {
     every at in 0..@changes.size {
       if @changes[at].answer_from(id) is some(:report(draft))
-          and every later in at + 1..@changes.size { not @changes[later].may_add(id) } {
-        any trial in now.fitting.trials {
-          trial.setup == draft.setup and trial.answers == draft.answers
-        }
+          and @is_the_same_sitter_after(at, id) {
+        has_report_if_here(result, id, draft)
       }
     }
   }
 
   var hall = saved
-  for change in @changes {
+  for done, change in @changes {
+    invariant every id, was in saved.sitters {
+      every draft in was.fitting.drafts {
+        has_draft(hall, id, draft)
+          or any earlier in @changes[..done] { earlier.lets_go_of(id, draft) }
+      }
+    }
+
+    invariant every id: SitterId {
+      every at in 0..done {
+        if @changes[at].answer_from(id) is some(:report(draft))
+            and @is_the_same_sitter_after(at, id) {
+          has_report_if_here(hall, id, draft)
+        }
+      }
+    }
+
     // The tab is told of a refusal by `drop_refused`.
     apply(change, edit hall) catch _ { continue }
   }

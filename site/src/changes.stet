@@ -45,7 +45,10 @@ pub fn apply(change: Change, edit fitting: Fitting) {
   }
 
   // Pain that's ticked stays, with its setup and its sizes, until it's sent or taken back.
-  claim every draft in old fitting.drafts { fitting.drafts.has(draft) or change.acts_on(draft) }
+  claim every draft in old fitting.drafts {
+    change.acts_on(draft) or any kept in fitting.drafts { identical(kept, draft) }
+  }
+
   claim if change is :revise(draft, answers) and answers.pain != :painless {
     fitting.unfinished() == Draft { ..draft, answers }
   }

@@ -29,6 +29,10 @@ pub Fitting is Json
 
 pub fn Fitting.new(take shelf: Shelf = Shelf()) -> Fitting { Fitting { shelf } }
 
+pub spec fn Fitting.is_the_same_but_for_the_shelf(self, other: Fitting) -> Bool {
+  identical(self, Fitting { ..other, shelf: @shelf })
+}
+
 pub spec fn Fitting.is_safe(self, setup: Setup) -> Bool {
   safety.is_safe(setup, @body, @shelf, @injuries, @trials)
 }

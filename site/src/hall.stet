@@ -48,11 +48,21 @@ pub type Hall {
     @held.values().sum(props => props.count(it => it == prop)) <= @shelf.stock(prop).count
   }
   claim every id, _ in @held { @sitters.has(id) }
+  // A change that's refused is refused whole, and no change gives two sitters the same name.
+  claim every method {
+    if fails { identical(self, old self) }
+  }
+  claim every method {
+    if are_named_apart(old @sitters) { are_named_apart(@sitters) }
+  }
 
 pub Hall is Json
 
 // A hall of one, which is how a fitting from before there were halls is carried on.
 pub fn Hall.new(take fitting: Fitting = Fitting()) -> Hall {
+  claim result.fitting_of(first_id) is some(carried) and identical(carried, old fitting)
+  claim result.held.is_empty() and result.sitters.size == 1
+
   shelf = replace(edit fitting.shelf, Shelf())
   var sitters = Map<SitterId, Sitter>()
   sitters[first_id] = Sitter { name: "Sitter 1", fitting }
@@ -65,10 +75,37 @@ pub fn Hall.in_use(self, prop: Prop) -> Int {
   @held.values().sum(props => props.count(it => it == prop))
 }
 
+// How many of a prop everyone but this sitter holds, in the words that the claims use.
+pub spec fn Hall.held_by_others(self, id: SitterId, prop: Prop) -> Int {
+  all = @held.values().sum(props => props.count(it => it == prop))
+  if @held.get(id) is some(own) { all - own.count(it => it == prop) } else { all }
+}
+
+pub spec fn Hall.left_for(self, id: SitterId, prop: Prop) -> Int {
+  @shelf.stock(prop).count - @held_by_others(id, prop)
+}
+
 // What the hall owns, less what others hold.
 pub fn Hall.shelf_for(self, id: SitterId) -> Shelf {
+  claim every prop: Prop {
+    (left, owned) = (result.stock(prop), @shelf.stock(prop))
+    left.count == @left_for(id, prop)
+      and left.thickness == owned.thickness
+      and left.sink == owned.sink
+  }
+
+  // Someone who has the hall to themselves has the whole shelf, whatever they hold.
+  claim if every prop: Prop { @held_by_others(id, prop) == 0 } { identical(result, @shelf) }
+
   var left = @shelf
-  for prop in Prop.all {
+  for at, prop in Prop.all {
+    invariant every kind: Prop {
+      (now, owned) = (left.stock(kind), @shelf.stock(kind))
+      now.count == (if Int(kind) < at { @left_for(id, kind) } else { owned.count })
+        and now.thickness == owned.thickness
+        and now.sink == owned.sink
+    }
+
     stock = @shelf.stock(prop)
     theirs = @in_use(prop) - @held_by(id).count(it => it == prop)
     if theirs > 0 {
@@ -80,6 +117,11 @@ pub fn Hall.shelf_for(self, id: SitterId) -> Shelf {
 }
 
 pub fn Hall.fitting_of(self, id: SitterId) -> Fitting? {
+  claim (result is none) == not @sitters.has(id)
+  claim if result is some(own) {
+    identical(own.shelf, @shelf_for(id)) and own.is_the_same_but_for_the_shelf(@sitters[id].fitting)
+  }
+
   var fitting = (try @sitters.get(id)).fitting
   fitting.shelf = @shelf_for(id)
   fitting
@@ -90,13 +132,18 @@ pub fn Hall.last_opened(self) -> SitterId {
 }
 
 pub fn Hall.open(edit self, id: SitterId) {
+  if not @sitters.has(id) { fail Refusal.no_such_sitter }
   latest = @sitters[@last_opened()].turn
-  edit sitter = @sitters.get(id) else fail Refusal.no_such_sitter
-  sitter.turn = latest + 1
+  @sitters[id].turn = latest + 1
 }
 
 // Adds a sitter, unless they're here already, and opens them.
 pub fn Hall.admit(edit self, id: SitterId) {
+  claim fails == (old @sitters.size == 50 and not (old @sitters).has(id))
+  claim if succeeds and not (old @sitters).has(id) {
+    @sitters.get(id) is some(added) and identical(added.fitting, Fitting()) and not @held.has(id)
+  }
+
   if not @sitters.has(id) {
     if @sitters.size == most_sitters { fail Refusal.hall_is_full }
     @sitters[id] = Sitter { name: "Sitter {@lowest_free_number()}" }
@@ -106,9 +153,24 @@ pub fn Hall.admit(edit self, id: SitterId) {
 }
 
 fn Hall.lowest_free_number(self) -> Int {
+  claim result >= 1 and not @has_name("Sitter {result}")
+  claim every lower in 1..result { @has_name("Sitter {lower}") }
+
   var number = 1
-  while @sitters.any((_, sitter) => is_same_name(sitter.name, "Sitter {number}")) { number += 1 }
+  while @has_name("Sitter {number}") { number += 1 }
   number
+}
+
+fn Hall.has_name(self, name: Str) -> Bool {
+  @sitters.any((_, sitter) => is_same_name(sitter.name, name))
+}
+
+spec fn are_named_apart(sitters: Map<SitterId, Sitter>) -> Bool {
+  every id, one in sitters {
+    every other_id, other in sitters {
+      id == other_id or unicode.name_key(one.name) != unicode.name_key(other.name)
+    }
+  }
 }
 
 fn is_same_name(a: Str, b: Str) -> Bool { unicode.name_key(a) == unicode.name_key(b) }
@@ -121,8 +183,8 @@ pub fn Hall.rename(edit self, id: SitterId, typed: Str) {
     if other_id != id and is_same_name(other.name, name) { fail Refusal.name_is_taken(other.name) }
   }
 
-  edit sitter = @sitters.get(id) else fail Refusal.no_such_sitter
-  sitter.name = name
+  if not @sitters.has(id) { fail Refusal.no_such_sitter }
+  @sitters[id].name = name
 }
 
 // `seen` is their fitting as it was when this was confirmed, since nobody has agreed to erase what
@@ -130,9 +192,10 @@ pub fn Hall.rename(edit self, id: SitterId, typed: Str) {
 pub fn Hall.forget(edit self, id: SitterId, seen: Fitting, successor: SitterId) {
   sitter = @sitters.get(id) else return
   now = sitter.fitting
-  if now.trials != seen.trials or now.injuries != seen.injuries or now.drafts != seen.drafts {
-    fail Refusal.has_said_more(sitter.name)
-  }
+  is_all_seen = now.trials == seen.trials
+    and now.injuries == seen.injuries
+    and now.drafts.all(draft => seen.drafts.has(draft))
+  if not is_all_seen { fail Refusal.has_said_more(sitter.name) }
 
   @put_back(id)
   _ = @sitters.swap_remove(id)
@@ -153,6 +216,17 @@ pub fn props_to_take(setup: Setup, shelf: Shelf) -> List<Prop> {
 
 // Exchanges whatever the sitter holds for the props of this setup.
 pub fn Hall.take_props(edit self, id: SitterId, setup: Setup) {
+  claim succeeds
+      == (@sitters.has(id)
+        and every prop: Prop { setup.needs(prop) <= (old self).left_for(id, prop) })
+    or setup.needs(:mat) > 0
+  spec gets_mat = setup.posture != :chair and (old self).left_for(id, :mat) > 0
+  claim if succeeds {
+    every prop: Prop {
+      @held_by(id).count(it => it == prop) == setup.needs(prop) + Int(prop == :mat and gets_mat)
+    }
+  }
+
   if not @sitters.has(id) { fail Refusal.no_such_sitter }
   left = @shelf_for(id)
   wanted = props_to_take(setup, left)
@@ -186,6 +260,9 @@ pub fn Hall.resize(edit self, prop: Prop, thickness: Thickness, sink: Sink) {
 }
 
 pub fn Hall.set_count(edit self, prop: Prop, wanted: Int) {
+  claim succeeds == (@in_use(prop) <= wanted <= 99)
+  claim if succeeds { @shelf.stock(prop).count == wanted }
+
   if wanted < 0 { fail Refusal.not_a_count }
   count = Count.of(wanted) else fail Refusal.count_is_too_high
   if count < @in_use(prop) { fail Refusal.count_is_below_use(@holders([prop])) }
@@ -193,8 +270,22 @@ pub fn Hall.set_count(edit self, prop: Prop, wanted: Int) {
 }
 
 pub fn Hall.reset_shelf(edit self) {
+  claim every prop: Prop {
+    (now, stock) = (@shelf.stock(prop), Shelf().stock(prop))
+    now.count == max(stock.count, @in_use(prop))
+      and now.thickness == stock.thickness
+      and now.sink == stock.sink
+  }
+
   var usual = Shelf()
-  for prop in Prop.all {
+  for at, prop in Prop.all {
+    invariant every kind: Prop {
+      (now, fresh) = (usual.stock(kind), Shelf().stock(kind))
+      now.count == (if Int(kind) < at { max(fresh.count, @in_use(kind)) } else { fresh.count })
+        and now.thickness == fresh.thickness
+        and now.sink == fresh.sink
+    }
+
     stock = Shelf().stock(prop)
     if @in_use(prop) > stock.count { usual.set(prop, Stock { ..stock, count: @in_use(prop) }) }
   }

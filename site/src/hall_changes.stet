@@ -3,8 +3,10 @@
 import ./changes { Change }
 import ./fitting { Fitting }
 import ./hall { Hall, SitterId }
+import ./postures { Injury }
 import ./props { Prop, Sink, Thickness }
 import ./setups { Setup }
+import ./trials { Draft, Trial }
 
 pub type HallChange =
   | fit(SitterId, Change)
@@ -34,8 +36,94 @@ pub spec fn HallChange.may_add(self, id: SitterId) -> Bool {
   self is :admit(who) | :forget(_, _, who) and who == id
 }
 
+pub spec fn HallChange.is_for(self, id: SitterId) -> Bool {
+  match self {
+    :fit(who, _) | :admit(who) | :open(who) | :rename(who, _) | :forget(who, _, _) => who == id
+    :take_props(who, _) | :put_back(who) => who == id
+    else => false
+  }
+}
+
+// Whether this sitter had this very draft in front of them, or it was there when they were
+// forgotten.
+pub spec fn HallChange.lets_go_of(self, id: SitterId, draft: Draft) -> Bool {
+  (@answer_from(id) is some(answer) and answer.acts_on(draft))
+    or (@forgets(id) is some(seen) and seen.drafts.has(draft))
+}
+
+pub spec fn has_draft(hall: Hall, id: SitterId, draft: Draft) -> Bool {
+  hall.sitters.get(id) is some(sitter)
+    and any own in sitter.fitting.drafts { identical(own, draft) }
+}
+
+pub spec fn has_report_if_here(hall: Hall, id: SitterId, draft: Draft) -> Bool {
+  if hall.sitters.get(id) is some(sitter) {
+    any trial in sitter.fitting.trials {
+      trial.setup == draft.setup and trial.answers == draft.answers
+    }
+  } else {
+    true
+  }
+}
+
 // This fails with a `Refusal` if the change can't be made.
 pub fn apply(change: HallChange, edit hall: Hall) {
+  // Nothing done for one sitter, or to the shelf, changes anything of another's.
+  claim every id, was in old hall.sitters {
+    change.is_for(id) or (hall.sitters.get(id) is some(now) and identical(now, was))
+  }
+
+  claim every id: SitterId {
+    hall.held.get(id) == (old hall.held).get(id)
+      or change is :put_everything_back
+      or (change is :take_props(who, _) | :put_back(who) | :forget(who, _, _) and who == id)
+  }
+
+  // A fitting only changes by its own sitter's answers, and only goes when they're forgotten.
+  claim every id, was in old hall.sitters {
+    if succeeds and change.forgets(id) is some(seen) {
+      seen.trials == was.fitting.trials and seen.injuries == was.fitting.injuries
+    } else if change.answer_from(id) is some(answer) {
+      hall.sitters.get(id) is some(now)
+        and changes.forgets_nothing(was.fitting, now.fitting, answer)
+    } else {
+      hall.sitters.get(id) is some(now) and identical(now.fitting, was.fitting)
+    }
+  }
+
+  claim every id: SitterId {
+    every draft: Draft {
+      if has_draft(old hall, id, draft) {
+        has_draft(hall, id, draft) or change.lets_go_of(id, draft)
+      }
+    }
+  }
+
+  claim every id: SitterId {
+    every draft: Draft {
+      if has_report_if_here(old hall, id, draft) {
+        has_report_if_here(hall, id, draft) or change.may_add(id)
+      }
+    }
+  }
+
+  // A report, a tick of pain and an injury are taken down for their sitter, if they're still here.
+  claim if change is :fit(id, answer) and (old hall.sitters).has(id) {
+    hall.sitters.get(id) is some(now) and match answer {
+      :report(draft) => now.fitting.trials.last() == draft.trial()
+      :revise(draft, answers) if answers.pain != :painless => now.fitting.unfinished()
+        == Draft { ..draft, answers }
+      :set_injury(joint, some(onset)) => now.fitting.injuries.has(Injury { joint, onset })
+      else => true
+    }
+  }
+
+  claim if succeeds and change is :forget(id, _, successor) and id != successor {
+    not hall.sitters.has(id) and not hall.held.has(id)
+  }
+
+  claim every id, _ in hall.sitters { (old hall.sitters).has(id) or change.may_add(id) }
+
   // No prop comes or goes unless someone changes the shelf.
   claim change is :set_thickness(_, _)
       | :set_sink(_, _)
@@ -67,4 +155,20 @@ pub fn apply(change: HallChange, edit hall: Hall) {
     :set_count(prop, count) => hall.set_count(prop, count)
     :reset_shelf => hall.reset_shelf()
   }
+}
+
+// Whatever a sitter is offered can be built without taking anything from anyone else.
+pub proof fn nobody_is_offered_what_others_hold(hall: Hall, id: SitterId, setup: Setup) {
+  claim if hall.fitting_of(id) returns some(own) and own.is_safe(setup) {
+    every prop: Prop {
+      setup.needs(prop) + hall.held_by_others(id, prop) <= hall.shelf.stock(prop).count
+    }
+  }
+}
+
+// `apply` keeps a sitter's reports until they're forgotten, and any that hurt keeps its setup out.
+pub proof fn what_hurt_stays_out(hall: Hall, id: SitterId, hurt: Trial) {
+  require hall.sitters.get(id) is some(sitter) and sitter.fitting.trials.has(hurt)
+  require hurt.answers.pain != :painless
+  claim if hall.fitting_of(id) returns some(own) { not own.is_safe(hurt.setup) }
 }

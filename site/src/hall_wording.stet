@@ -25,10 +25,12 @@ pub fn who_has_what(take holders: List<Holder>, owned: Shelf) -> Text {
     names_by_props.get_or_insert(props_listed(holder.props, owned), []).push(holder.name)
   }
 
-  names_by_props.map((props, names) => {
-    verb = if names.size == 1 { "has" } else { "each have" }
-    "{listed(names.map(it => it[..]))} {verb} {props}."
-  }).join(" ")
+  names_by_props
+    .map((props, names) => {
+      verb = if names.size == 1 { "has" } else { "each have" }
+      "{listed(names.map(it => it[..]))} {verb} {props}."
+    })
+    .join(" ")
 }
 
 pub fn why_refused(refusal: Refusal, owned: Shelf) -> Text {
