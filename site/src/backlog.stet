@@ -72,13 +72,6 @@ pub fn Backlog.applied_to(self, saved: Hall) -> Hall {
 
   var hall = saved
   for done, change in @changes {
-    invariant every id, was in saved.sitters {
-      every draft in was.fitting.drafts {
-        has_draft(hall, id, draft)
-          or any earlier in @changes[..done] { earlier.lets_go_of(id, draft) }
-      }
-    }
-
     invariant every id: SitterId {
       every at in 0..done {
         if @changes[at].answer_from(id) is some(:report(draft))

@@ -216,6 +216,7 @@ pub fn props_to_take(setup: Setup, shelf: Shelf) -> List<Prop> {
 
 // Exchanges whatever the sitter holds for the props of this setup.
 pub fn Hall.take_props(edit self, id: SitterId, setup: Setup) {
+  // No setup in the catalog has a mat among its own layers.
   claim succeeds
       == (@sitters.has(id)
         and every prop: Prop { setup.needs(prop) <= (old self).left_for(id, prop) })

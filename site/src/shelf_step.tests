@@ -21,6 +21,7 @@ test "a count goes from none to 99, and the pile follows it up to six" {
   expect tab.count(css("[data-prop=blanket]")) == 6
   tab.click("One fewer Chair")
   expect tab.texts(css(".is-gone h2")) == ["Chair"] and tab.is_disabled("One fewer Chair")
+  expect tab.count(css(".toast")) == 0
 }
 
 test "a prop's height and softness give its height under a sitter" {
