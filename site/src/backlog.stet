@@ -16,12 +16,12 @@ pub fn Backlog.add(edit self, change: HallChange) {
 }
 
 // Takes out the changes that can't be made to what's saved, so that none of them can take effect
-// later, and says why each was refused.
+// later, and gives each reason once.
 pub fn Backlog.drop_refused(edit self, saved: Hall) -> List<Refusal> {
   var hall = saved, refusals = List<Refusal>()
   for change in replace(edit @changes, []) {
     apply(change, edit hall) catch refusal {
-      refusals.push(refusal)
+      if not refusals.has(refusal) { refusals.push(refusal) }
       continue
     }
 

@@ -142,3 +142,15 @@ test "sitters who are added in two tabs while one can't save keep their own answ
   expect [first, second].map(tab => tab.value("Knee injury")) == ["deep", ""]
   expect names(second) == ["Sitter 1", "Sitter 2", "Sitter 3"]
 }
+
+test "answers that couldn't be saved don't bring back a sitter who has been forgotten since" {
+  anns = open_hall(["Ben", "Ann"], "/")
+  other = open_tab("/")
+  anns.set_storage_full(true)
+  for shin in ["500", "505", "510"] { anns.type("Shin", shin) }
+  anns.set_storage_full(false)
+  forget(other, "Ann")
+  expect anns.count(css(".toast"), showing: "That sitter has been forgotten") == 1
+  open_sitter(anns, "Ben", "Your legs")
+  expect anns.value("Shin") == "490" and names(other) == ["Ben"]
+}
