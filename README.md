@@ -1,13 +1,13 @@
 # Finding a Comfortable Seat
 
-A fitting guide for a meditation hall. It works out a cushion height, a bench or a chair from what's on the shelf. It's a web page with no server, written in Stet, whose pages are experimental.
+A fitting guide for a meditation hall. It works out a cushion height, a bench or a chair for up to 50 sitters, from one shelf. It's a web page with no server, written in Stet, whose pages are experimental.
 
 1. **Your legs.** Give three measurements, and any injuries.
-2. **The shelf.** Count the props, and correct their heights and how far they sink.
+2. **The shelf.** Count the props, see how many are in use, and correct their heights and how far they sink.
 3. **Try it.** Sit as the drawing shows, and say whether your knees reach the floor, your back slumps, a foot goes numb or anything hurts. A jointed figure takes on your answers, and the page suggests one change.
-4. **Your seat.** Print a drawing of the seat that fitted, beside another for long days.
+4. **Your seat.** Print a drawing of the seat that fitted, beside another for long days, and take the props for either.
 
-Answers are kept in the browser, where they outlast a crash. "New sitter" erases them, and keeps the shelf. If the browser can't save, the page says so, goes on with the answers in that tab, and tries again at its next change.
+"New sitter" starts someone else, and "The hall" lists everyone, to open, rename or forget. Answers are kept in the browser, where they outlast a crash. If the browser can't save, the page says so, goes on with the answers in that tab, and tries again at its next change.
 
     stet run --watch    # serves it at http://127.0.0.1:8080 (needs Node 22.15 or later)
     stet prove          # proves the claims
@@ -19,6 +19,7 @@ Answers are kept in the browser, where they outlast a crash. "New sitter" erases
 - **A teacher or a physical therapist should check the numbers.** The joint angles in postures.stet and the proportions in figure.stet are the author's estimates, and haven't been tried on real sitters. The proofs show that the page follows them, and not that they're right. This isn't medical advice.
 - **Anyone at the device can open any sitter,** and see their measurements, injuries and pain. There are no passwords.
 - **Two tabs that save at the same instant can lose a change,** since a browser has no lock on its storage. In Chromium that happened to simultaneous clicks, and not to clicks 5 ms apart. The page only saves when someone acts. No test or proof covers this.
+- **The page from before there were halls keeps its own copy.** The hall starts from that fitting. What's said afterward in a tab that's still running the old page doesn't reach the hall, so reload such tabs.
 
 ## The rules
 
@@ -60,19 +61,33 @@ Answers are kept in the browser, where they outlast a crash. "New sitter" erases
 
 These hold for any shelf, measurements, injuries and history of reports, whenever the functions in question return.
 
+**The shelf is shared fairly.**
+
+- Sitters never hold more of a prop than the hall owns. The shelf that a sitter's offers come from is exactly what the hall owns less what others hold, at the same sizes, so nothing that's offered needs anyone else's props. A lone sitter has the whole shelf.
+- Taking a seat's props succeeds just when the others leave enough. The sitter then holds exactly its seat, its supports, and a floor seat's mat if one was free. Any change that's refused changes nothing.
+- What a sitter holds only changes when they take or put back props, when they're forgotten, or when everything is put back.
+- A count is accepted just when it's from the number in use to 99. A reset gives the usual sizes, and the usual count or the number in use, whichever is more.
+- A shortage is found for a kept seat just when it would be safe with all that the hall owns, and isn't safe now. Finding that no setup is open for that reason, and who holds the props, is only tested.
+
+**Sitters are kept apart.**
+
+- No change for one sitter, or to the shelf, alters another's name or anything in their fitting. A sitter only leaves by "Forget", which erases them and frees their props.
+- A report, a tick of pain or an injury is recorded for the sitter that it came with, if they're still there. That this is the sitter on screen is only tested.
+- There are always 1 to 50 sitters, and a new one is refused only at 50. They start with a blank fitting and no props. No change gives two sitters the same name, whatever its case. The length of a name is only tested.
+
 **Nothing unsafe is offered.**
 
 - The next suggestion, the kept seat or its stand-in, the alternative for long days and the "closest so far" all keep the rules above on the shelf, painful setups and hurt joints. That includes the 1 cm rule, a support for each knee, and the added bend on a chair. That the formula for that bend matches the drawing is only tested. The check that they pass refuses nothing else.
-- No later report or change to the shelf brings back a painful setup, or a posture that sharp pain ruled out.
+- No later report, change to the shelf or change for another sitter brings back a painful setup, or a posture that sharp pain ruled out.
 - Every injury that can be stated rules something out, and an ankle injury always rules out kneeling and Burmese. A knee injury or a sharp knee pain always rules out every floor posture.
 
-**Nothing is forgotten.**
+**Nothing is forgotten,** short of "Forget".
 
 - Every change to a fitting keeps all the earlier reports, and every injury but the one that's being restated. A report is recorded just as it was given, at the sizes that came with it.
 - Ticked pain is kept with its setup and sizes. No change removes it but one that sends or revises that very answer, and a revision that still has pain is kept in its place. That the page offers nothing else meanwhile is only tested.
-- When a tab's waiting changes are made to what's saved, no report is lost from either, no saved injury unless it's restated, and no saved tick of pain unless it's sent or revised. The exception is "New sitter", which forgets only the pain, reports and injuries that were saved when it was confirmed.
+- When a tab's waiting changes are made to what's saved, no report is lost from either for a sitter who is in the hall, no saved injury unless it's restated, and no saved tick of pain unless it's sent or revised. The exception is "Forget", which erases only the pain, reports and injuries that came with it. That those are the ones that were there when it was confirmed is only tested.
 - No change alters more than one measurement, and resizing a prop never changes a count.
-- No handler writes to Stet's storage except by a change or by "New sitter", which only goes ahead once it's been confirmed. This rests on Stet's experimental model of a page. How session.stet reads, writes and clears what's waiting is only tested, and so is each control's choice of change.
+- No handler writes to Stet's storage except by a change, or to note which sitter a tab is on. "Forget" and "Put everything back" only go ahead once they've been confirmed. This rests on Stet's experimental model of a page. How session.stet reads, writes and clears what's waiting is only tested, and so is each control's choice of change.
 - Ticking or unticking one sore joint leaves the others as they were.
 
 **The sitter gets a seat,** though the page holds it back while pain is ticked.
@@ -98,10 +113,10 @@ No proof says what a view draws, or that it passes the right values to the funct
 
 - That the suggestions are good ones. Simulated sitters of 27 builds, most of them stiffer than they measure, become comfortable within six tries. They share the figure's idea of a body.
 - The angles, and which postures each of the twelve injuries that can be chosen rules out.
-- Whole visits of random reports, injuries, requests, kept tries and changes to the shelf, against a separate account of the rules (visits.tests). After each step, it has to agree about every arrangement, and about the suggestion and both seats.
+- Whole visits of random reports, injuries, requests, kept tries and changes to the shelf, against a separate account of the rules (visits.tests). After each step, it has to agree about every arrangement, and about the suggestion and both seats. So do whole days of three sitters who also take props, put them back and are forgotten.
 - That ticked pain is all there is to go on with, after random detours through the other steps, reloads and other tabs (detours.tests).
-- All that the page shows and does: the drawings, the wording, the floor mat, the forms, saving, several tabs at once, full or damaged storage, and fitting a phone. The printout and dark mode have only been looked at, and a crash has only been tried by hand.
-- That nothing panics. Overflow, the ranges of numbers and the conditions of the wording are checked at run time, and so is a saved fitting as it's read.
+- All that the page shows and does: the drawings, the wording, the floor mat, the forms, the list of sitters, saving, carrying on an earlier version's fitting, several tabs at once, full or damaged storage, and fitting a phone. The printout's layout and dark mode have only been looked at, and a crash has only been tried by hand.
+- That nothing panics. Overflow, the ranges of numbers and the conditions of the wording are checked at run time, and so is a saved hall as it's read.
 
 ## The code
 
@@ -112,10 +127,11 @@ It's all in site/src.
 | props, postures, setups, trials | The things that the rules are about |
 | safety | The check that every offer passes, and the rules as the claims state them |
 | figure, fitting, ranking, advice | Fitting the figure, and choosing what to suggest |
-| changes, backlog | All that a handler can do to a fitting, and the changes that have yet to be saved |
+| hall, shortages | The sitters, who holds what, and who goes without |
+| changes, hall_changes, backlog | All that a handler can do to a fitting and to the hall, and the changes that have yet to be saved |
 | assurances | Proofs that people do get their seats |
-| points, pose, outlines, scene, wording, lengths | Geometry and words, as plain functions |
-| session, steps | What's saved, and which step is showing |
-| app, the four `_step` files and the rest | Views |
+| points, pose, outlines, scene, wording, hall_wording, lengths | Geometry and words, as plain functions |
+| session, steps | What's saved, and which sitter and step are showing |
+| app, the five `_step` files and the rest | Views |
 
-The page uses Stet's look, icons and dialog, and extra/data_table for the table of postures. It leaves out widgets/tabs, because the steps are links that Back can return through, and extra/undo and toasts, because a report of pain mustn't be undone. The list of a seat's layers and the list of tries have nothing to sort or search, and are plain lists.
+The page uses Stet's look, icons and dialog, toasts for refusals, and extra/data_table for the table of postures and the list of sitters. It leaves out widgets/tabs, because the steps are links that Back can return through, and extra/undo, because a report of pain mustn't be undone. The list of a seat's layers and the list of tries have nothing to sort or search, and are plain lists.
