@@ -45,7 +45,7 @@ A fitting guide for a meditation hall. It works out a cushion height, a bench or
 
 - **Only what's on the shelf.** A setup never needs more of a prop than there is, counting the seat and the supports together. The two seats on the card are each checked alone, and the card says if the shelf has too few of some prop to build both at once.
 - **Heights allow for compression.** Each layer sinks by its own percentage, and then the layers are added. The floor mat isn't counted, since it's under the knees too.
-- **A setup that hurt is never offered again,** whether it was an ache or a sharp pain. Nor are other props that come within 1 cm of its seat and support heights in the same posture, though a whole centimeter counts as different. If its props have been resized since, both the old heights and the new ones count. A report can't be undone, and lasts until the sitter is forgotten or the browser's storage is lost.
+- **A setup that hurt is never offered again,** whether it was an ache or a sharp pain. Nor are other props that come within 1 cm of its seat and support heights in the same posture, though a whole centimeter counts as different. If its props have been resized since, both the old heights and the new ones count. A report of pain can't be undone, even by starting again, and lasts until the sitter is forgotten or the browser's storage is lost.
 - **Ticked pain stays until it's sent or set back to "No pain".** The answer keeps its setup, at the heights that it had then, whatever happens to the shelf or the injuries. It's saved with the fitting, so it outlasts a reload or a closed tab, and that sitter's other tabs show it too. Meanwhile they're offered no other setup and have no card. It holds up nobody else.
 - **Sharp pain or an injury rules out every posture that bends that joint as far,** at any height and on either side of the body. On a chair, knees that are above the hips add to the bend of both, so a low chair or a high footrest can be ruled out by itself. That goes by the measurements, even when the feet hover. Sharp pain somewhere else rules out the posture that it came in. If nothing is left, the page says so and offers no seat.
 - **An injury is stated by which of three everyday bends it's felt at,** and that bend and all beyond it are ruled out. It can be unstated again.
@@ -56,6 +56,15 @@ A fitting guide for a meditation hall. It works out a cushion height, a bench or
 - **A setup is judged by the latest report on its own props,** both on the card and in choosing the "closest so far".
 - **The first comfortable setup is kept as the everyday seat.** Whenever no kept seat can be offered, the most recently tried safe setup whose latest report was comfortable stands in. The kept seat returns when it can be offered again, as when its props are put back, unless the next comfortable try or "Keep it" has replaced it.
 - **The alternative for long days** is from another family of postures (crossed, kneeling or chair) if it can be. Otherwise it's another posture, or else a seat or support that's at least 1 cm higher or lower. If none is open, the card says to stand and walk.
+
+### Starting again
+
+- **"Start again" is beside "What you've tried" whenever that list has a try.** After a confirmation that names the sitter, it clears the list, the kept seat and any posture or setup that they'd asked for. It can be done any number of times.
+- **What follows is a first fitting.** The figure goes back to the measurements, and the next suggestion is "Try 1", chosen as a first try is. No earlier try steers a suggestion, stands in on the card or is quoted there.
+- **What hurt stays ruled out,** as the brief requires. A try that ached or hurt sharply leaves the list, but goes on ruling out just what it did before, and counts for nothing else. The question says so. Only "Forget" erases pain.
+- **Ticked pain stays too.** It still has to be sent, as "Try 1", or set back to "No pain" before there's a suggestion or a card.
+- **Nothing else changes:** not their name, measurements, injuries or held props, nor anything of another sitter's or on the shelf.
+- **If it couldn't be saved, and another tab then changes that sitter's tries, kept seat or request, it's dropped** and the tab says why, since nobody has agreed to clear those.
 
 ## What's proved
 
