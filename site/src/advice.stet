@@ -29,7 +29,7 @@ pub fn suggest(fitting: Fitting) -> Suggestion? {
   // Unless the sitter asks for something else, they stay where they are or change one thing.
   claim if result is some(next)
       and next.reason != :requested
-      and fitting.trials.last() is some(last) {
+      and fitting.listed().last() is some(last) {
     if next.reason == :comfortable {
       next.setup == last.setup and last.answers.is_comfortable()
     } else if next.reason == :resized {
@@ -45,11 +45,11 @@ pub fn suggest(fitting: Fitting) -> Suggestion? {
 
   // Nothing is called comfortable at a height that the sitter hasn't sat on.
   claim if result is some(next) and next.reason == :comfortable {
-    fitting.trials.last() is some(last) and feels_like(next.setup, last, fitting.shelf)
+    fitting.listed().last() is some(last) and feels_like(next.setup, last, fitting.shelf)
   }
 
   // If the latest try is out of date and safe, it's sat on again, unless they want another setup.
-  claim if fitting.trials.last() is some(last)
+  claim if fitting.listed().last() is some(last)
       and fitting.is_safe(last.setup)
       and not feels_like(last.setup, last, fitting.shelf) {
     result is some(next)
@@ -59,7 +59,7 @@ pub fn suggest(fitting: Fitting) -> Suggestion? {
   // The guide never gives up while a posture that's open has yet to be tried.
   claim every setup in catalog {
     if is_open(setup, fitting)
-        and fitting.trials.all(trial => trial.setup.posture != setup.posture) {
+        and fitting.listed().all(trial => trial.setup.posture != setup.posture) {
       result is not none
     }
   }
@@ -77,7 +77,7 @@ pub fn suggest(fitting: Fitting) -> Suggestion? {
 
   // Someone who is comfortable isn't moved.
   claim if fitting.request is none
-      and fitting.trials.last() is some(last)
+      and fitting.listed().last() is some(last)
       and last.answers.is_comfortable()
       and fitting.is_safe(last.setup) {
     reason = if feels_like(last.setup, last, fitting.shelf) { Reason.comfortable } else { :resized }
@@ -87,7 +87,7 @@ pub fn suggest(fitting: Fitting) -> Suggestion? {
   // If their seat has been taken, and one change would rebuild it, that's what they get.
   claim every setup in catalog {
     if fitting.request is none
-        and fitting.trials.last() is some(last)
+        and fitting.listed().last() is some(last)
         and last.answers.is_comfortable()
         and is_open(setup, fitting)
         and is_one_change(last.setup, setup)
@@ -107,7 +107,7 @@ pub fn suggest(fitting: Fitting) -> Suggestion? {
 
   if resized is some(setup) { return Suggestion { setup, reason: :resized } }
 
-  last = fitting.trials.last()
+  last = fitting.listed().last()
     else return Suggestion { setup: (try options.first()).setup, reason: :first_try }
 
   if last.answers.is_comfortable() and fitting.may_offer(last.setup) {
@@ -131,7 +131,7 @@ spec fn feels_like(setup: Setup, trial: Trial, shelf: Shelf) -> Bool {
 
 // The latest try's setup, if it's still safe and has changed height since.
 fn resized_setup(fitting: Fitting) -> Setup? {
-  last = try fitting.trials.last()
+  last = try fitting.listed().last()
   if fitting.is_out_of_date(last) and fitting.may_offer(last.setup) { last.setup } else { none }
 }
 
@@ -152,15 +152,15 @@ fn choose_step(steps: [Option], last: Trial, fitting: Fitting) -> Suggestion? {
   claim every step in steps {
     posture = step.setup.posture
     if posture != last.setup.posture
-        and fitting.trials.all(trial => trial.setup.posture != posture) {
+        and fitting.listed().all(trial => trial.setup.posture != posture) {
       result is not none
     }
   }
 
-  figure = fit(fitting.body, fitting.trials)
+  figure = fit(fitting.body, fitting.listed())
   untried = steps.filter(step => fitting.trial_like(step.setup) is none)
   move: read Option? =
-    untried.first_where(step => is_worth_moving_to(step, last, figure, fitting.trials))
+    untried.first_where(step => is_worth_moving_to(step, last, figure, fitting.listed()))
   for step in untried {
     if move is some(other) and step.strain > other.strain + cost_of_moving { break }
     if benefit(step, last, figure, fitting.shelf) is some(reason) {
@@ -246,26 +246,26 @@ pub fn closest_so_far(fitting: Fitting) -> Setup? {
 
   // It's one that they've tried, and there is one as long as any of their tries is still safe.
   claim if result is some(setup) {
-    any trial in fitting.trials { trial.setup == setup }
+    any trial in fitting.listed() { trial.setup == setup }
   }
 
-  claim every trial in fitting.trials {
+  claim every trial in fitting.listed() {
     if fitting.is_safe(trial.setup) { result is not none }
   }
 
   // No safe try had fewer complaints, the last time that each was sat on.
-  claim every trial in fitting.trials {
+  claim every trial in fitting.listed() {
     if result is some(setup) and fitting.is_safe(trial.setup) {
-      latest_complaints(setup, fitting.trials) <= latest_complaints(trial.setup, fitting.trials)
+      latest_complaints(setup, fitting.listed()) <= latest_complaints(trial.setup, fitting.listed())
     }
   }
 
-  open = fitting.trials.reversed().filter(trial => fitting.may_offer(trial.setup))
+  open = fitting.listed().reversed().filter(trial => fitting.may_offer(trial.setup))
   open.min_by(trial => complaints_about(trial.setup, fitting))?.setup
 }
 
 fn complaints_about(tried: Setup, fitting: Fitting) -> Int {
-  claim result == latest_complaints(tried, fitting.trials)
+  claim result == latest_complaints(tried, fitting.listed())
 
   (fitting.trial_of(tried) else panic("the setup has been tried")).answers.symptoms().size
 }

@@ -153,3 +153,21 @@ test "a cushion that's been raised doesn't make knee cushions the cure for a slu
   figure = fit(fitting.body, fitting.trials)
   expect benefit(step, fitting.trials[0], figure, fitting.shelf) == :eases_ache
 }
+
+test "after starting again, old answers count for nothing but the pain in them" (
+  said: [Answers; 3],
+) {
+  var fitting = Fitting()
+  for answers in said {
+    sat_on = suggest(fitting)?.setup else break
+    sit(edit fitting, sat_on, answers)
+  }
+
+  fitting.start_again()
+
+  // They're offered the first of a new sitter's choices that hasn't been ruled out.
+  open = ranked(Fitting()).filter(option => fitting.may_offer(option.setup))
+  expect ranked(fitting) == open
+  expect suggest(fitting)
+    == open.first().map(it => Suggestion { setup: it.setup, reason: :first_try })
+}

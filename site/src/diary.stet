@@ -11,11 +11,11 @@ import ./wording
 pub view Diary(fitting: Fitting) {
   live seat = fitting.seat()
 
-  if not fitting.trials.is_empty() {
+  if not fitting.listed().is_empty() {
     <section class="stack diary">
       <h2>"What you’ve tried"</h2>
       <ol reversed>
-        for index in reverse 0..fitting.trials.size {
+        for index in reverse 0..fitting.listed().size {
           <Entry fitting={fitting} index={index} seat={@seat}/>
         }
       </ol>
@@ -24,13 +24,13 @@ pub view Diary(fitting: Fitting) {
 }
 
 view Entry(fitting: Fitting, index: Int, seat: Setup?) {
-  trial = fitting.trials.get(index) else return
+  trial = fitting.listed().get(index) else return
   number = index + 1
 
   <li class="plate entry" class.hurt={trial.answers.pain != :painless}>
     <div class="sketch">
       <Elevation
-        scene={scene(trial.setup, fitting.shelf, fit(fitting.body, fitting.trials[..number]))}
+        scene={scene(trial.setup, fitting.shelf, fit(fitting.body, fitting.listed()[..number]))}
         side={:side}
       />
     </div>

@@ -12,7 +12,9 @@ import ./trials { Answers, Draft, Trial, heights }
 pub type Request = posture(Posture) | setup(Setup)
 pub Request is Json
 
-// Only `record` can write to `trials`, and it only adds, so no report of pain can be lost.
+// Only `record` and `start_again` can write to `trials`, and neither loses a report of pain. The
+// first `unlisted` of them hurt before the sitter started again, and only count toward what's safe.
+// They stay in `trials` so that an earlier version of the page heeds them too, and saves them.
 // `drafts` has the pain that's been ticked and not sent. There's only more than one if it was
 // ticked in tabs that hadn't heard from each other.
 pub type Fitting {
@@ -22,12 +24,17 @@ pub type Fitting {
   pub request: Request? = none,
   pub kept: Setup? = none,
   pub readonly trials: List<Trial> = [],
+  pub readonly unlisted: Size = 0,
   pub readonly drafts: List<Draft> = [],
 }
+  claim @unlisted <= @trials.size
 
 pub Fitting is Json
 
 pub fn Fitting.new(take shelf: Shelf = Shelf()) -> Fitting { Fitting { shelf } }
+
+// The tries since the sitter last started again.
+pub fn Fitting.listed(self) -> [Trial] { @trials[@unlisted..] }
 
 pub spec fn Fitting.is_the_same_but_for_the_shelf(self, other: Fitting) -> Bool {
   identical(self, Fitting { ..other, shelf: @shelf })
@@ -65,14 +72,13 @@ pub fn Fitting.seat(self) -> Setup? {
   claim if @kept is some(setup) and @is_safe(setup) { result == setup }
 
   // Nobody goes without a seat while a setup that they last found comfortable is safe.
-  claim every trial in @trials {
+  claim every trial in @listed() {
     if @is_safe(trial.setup) and @was_comfortable(trial.setup) { result is not none }
   }
 
   @kept_seat()
-    else @trials.last_where(
-      trial => @was_comfortable(trial.setup) and @may_offer(trial.setup)
-    )?.setup
+    else @listed()
+      .last_where(trial => @was_comfortable(trial.setup) and @may_offer(trial.setup))?.setup
 }
 
 // The draft that has to be sent, or set back to no pain, before anything else is offered.
@@ -108,11 +114,18 @@ pub fn Fitting.record(edit self, draft: Draft) {
   }
 }
 
+pub fn Fitting.start_again(edit self) {
+  @trials.retain(trial => trial.answers.pain != :painless)
+  @unlisted = @trials.size
+  @kept = none
+  @request = none
+}
+
 // The figure as it would be fitted, if this were reported.
 pub fn Fitting.figure_after(self, draft: Draft) -> Figure {
   claim agrees(result, draft.trial())
 
-  var figure = fit(@body, @trials)
+  var figure = fit(@body, @listed())
   figure.learn(draft.trial())
   figure
 }
@@ -157,7 +170,7 @@ fn Fitting.was_comfortable(self, setup: Setup) -> Bool {
 
 // The latest sitting on these very props.
 pub fn Fitting.trial_of(self, setup: Setup) -> Trial? {
-  @trials.last_where(trial => trial.setup == setup)
+  @listed().last_where(trial => trial.setup == setup)
 }
 
 // Whether a try's props now stand 1 cm or more from where they did when it was sat on.
@@ -183,5 +196,5 @@ pub fn Fitting.current_trial_of(self, setup: Setup) -> Trial? {
 // The latest sitting on this setup, or on one that would feel just like it.
 pub fn Fitting.trial_like(self, setup: Setup) -> Trial? {
   built = heights(setup, @shelf)
-  @trials.last_where(trial => safety.repeats(trial, setup, built))
+  @listed().last_where(trial => safety.repeats(trial, setup, built))
 }

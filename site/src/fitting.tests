@@ -1,4 +1,4 @@
-import ./helpers { ache_in, all_well, setup, shelf_of, sit }
+import ./helpers { ache_in, all_well, setup, sharp_in, shelf_of, sit, trial }
 
 const on_cushion = Setup { posture: :burmese, seat: [:firm_cushion] }
 const on_bench = Setup { posture: :bench, seat: [:low_bench] }
@@ -54,3 +54,32 @@ test "the latest comfortable setup stands in only while the kept seat is withhel
   fitting.shelf = Shelf()
   expect fitting.seat() == on_cushion
 }
+
+test "starting again leaves what a new sitter with the same legs and injuries has" {
+  var fitting = settled(), fresh = Fitting()
+  sit(edit fitting, on_bench, Answers { ..all_well, slumps: true })
+  fitting.request = :posture(:chair)
+  (fitting.body.knee_lift, fresh.body.knee_lift) = (60, 60)
+  fitting.set_injury(:hip, :deep)
+  fresh.set_injury(:hip, :deep)
+  fitting.start_again()
+  expect fitting == fresh
+}
+
+test "what hurt leaves the list and stays ruled out, however often the sitter starts again" {
+  on_chair = setup(:chair, [:chair])
+  var fitting = Fitting()
+  for (sat_on, answers) in [(on_cushion, ache_in(:hip)), (on_bench, sharp_in(:ankle))] {
+    sit(edit fitting, on_chair, all_well)
+    sit(edit fitting, sat_on, answers)
+    expect fitting.listed() == [trial(on_chair, all_well), trial(sat_on, answers)]
+    fitting.start_again()
+    expect fitting.listed().is_empty() and fitting.seat() is none
+    expect json.try_decode<Fitting>(json.encode(fitting)) == fitting
+  }
+
+  expect fitting.trials == [trial(on_cushion, ache_in(:hip)), trial(on_bench, sharp_in(:ankle))]
+  expect not fitting.may_offer(on_cushion) and fitting.objection(:astride) == :sharp_pain(:ankle)
+}
+
+expect json.try_decode<Fitting>(`{"unlisted":1}`) is none

@@ -44,7 +44,7 @@ pub live held = @room.held_by(@sitter_id)
 
 // No step is drawn once the sitter has been forgotten, so the blank fitting is never shown.
 pub live current = @room.fitting_of(@sitter_id) else Fitting()
-pub live fitted = fit(@current.body, @current.trials)
+pub live fitted = fit(@current.body, @current.listed())
 pub live unfinished = @current.unfinished()
 pub live suggestion = if @unfinished is none { advice.suggest(@current) } else { none }
 pub live options = ranking.ranked(@current)

@@ -36,8 +36,8 @@ view Sitting(asked: Draft, next: Suggestion?) {
   live fitting = session.current
   live draft = if next is none { asked } else { Draft { ..asked, answers: @unsaved } }
   live is_settled = next?.reason == :comfortable
-  live try_number = @fitting.trials.size + Int(not @is_settled)
-  live occasion = (asked.setup, heights(asked.setup, asked.shelf), @fitting.trials.size)
+  live try_number = @fitting.listed().size + Int(not @is_settled)
+  live occasion = (asked.setup, heights(asked.setup, asked.shelf), @fitting.listed().size)
 
   // The figure takes on each answer as soon as it's given.
   live shown = scene(asked.setup, asked.shelf, @fitting.figure_after(@draft))
