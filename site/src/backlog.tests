@@ -1,7 +1,7 @@
 import ./fitting { Fitting }
 import ./hall { first_id }
 import ./changes { Change }
-import ./helpers { ache_in, setup, sharp_in, sit }
+import ./helpers { ache_in, all_well, setup, sharp_in, sit }
 import ./trials { Draft }
 
 const on_cushion = setup(:burmese, [:firm_cushion])
@@ -53,4 +53,38 @@ test "forgetting that couldn't be saved doesn't erase what's been said in anothe
   expect now.fitting_of("fresh")?.onset(:ankle) == :deep
   expect backlog.drop_refused(saved) == [:has_said_more("Sitter 1")]
   expect backlog.applied_to(saved) == now and backlog.drop_refused(saved) == []
+}
+
+const on_bench = setup(:bench, [:low_bench])
+
+test "starting again that couldn't be saved clears nothing that's been said in another tab since" {
+  var saved = after_an_ache(), backlog = Backlog()
+  backlog.add(:start_again(first_id, saved.sitters[first_id].fitting))
+  said = each(
+    Change.report(Draft { setup: on_bench, shelf: saved.shelf, answers: all_well }),
+    :report(Draft { setup: on_bench, shelf: saved.shelf, answers: sharp_in(:knee) }),
+    :keep(on_bench),
+    :request(:posture(:chair)),
+  )
+  apply(:fit(first_id, said), edit saved)
+  expect backlog.applied_to(saved) == saved
+  expect backlog.drop_refused(saved) == [:fitting_has_changed("Sitter 1")] and backlog.is_empty()
+}
+
+test "starting again that couldn't be saved goes ahead beside changes that it doesn't clear" {
+  var saved = after_an_ache(), backlog = Backlog()
+  backlog.add(:start_again(first_id, saved.sitters[first_id].fitting))
+  change = each(
+    HallChange.fit(first_id, :set_injury(:hip, :deep)),
+    :fit(first_id, :set_knee_lift(60)),
+    :fit(first_id, :revise(Draft { setup: on_bench, shelf: saved.shelf }, sharp_in(:knee))),
+    :take_props(first_id, on_bench),
+    :recount(:towel, -1),
+  )
+  apply(change, edit saved)
+  (was, now) = (saved.sitters[first_id].fitting, backlog.applied_to(saved))
+  own = now.sitters[first_id].fitting
+  expect backlog.drop_refused(saved) == [] and own.listed().is_empty()
+  expect (own.body, own.injuries, own.drafts) == (was.body, was.injuries, was.drafts)
+  expect now.held == saved.held and now.shelf == saved.shelf
 }

@@ -1,4 +1,4 @@
-// Everything that the page can do to one sitter's fitting.
+// Everything that the page can do to one sitter's fitting, short of starting it again.
 import ./figure { KneeLift, Shin, Thigh }
 import ./fitting { Fitting, Request }
 import ./postures { Injury, Joint, Onset }

@@ -27,6 +27,7 @@ pub type Refusal =
   | hall_is_full
   | no_such_sitter
   | has_said_more(name: Text)
+  | fitting_has_changed(name: Text)
   | name_is_blank
   | name_is_too_long
   | name_is_taken(name: Text)
@@ -207,6 +208,17 @@ pub fn Hall.fit(edit self, id: SitterId, change: Change) {
   changes.apply(change, edit fitting)
   fitting.shelf = Shelf()
   @sitters[id].fitting = fitting
+}
+
+// `seen` is their fitting as it was when this was confirmed. Nobody has agreed to clear anything
+// else, so this is refused if their tries, their kept seat or their request have changed since.
+pub fn Hall.start_again(edit self, id: SitterId, seen: Fitting) {
+  sitter = @sitters.get(id) else fail Refusal.no_such_sitter
+  now = sitter.fitting
+  is_all_seen = now.trials == seen.trials and now.kept == seen.kept and now.request == seen.request
+  if not is_all_seen { fail Refusal.fitting_has_changed(sitter.name) }
+
+  @sitters[id].fitting.start_again()
 }
 
 // The seat, its supports, and a floor seat's mat if there's one for this sitter.

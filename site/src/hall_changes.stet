@@ -10,6 +10,7 @@ import ./trials { Draft, Trial }
 
 pub type HallChange =
   | fit(SitterId, Change)
+  | start_again(SitterId, seen: Fitting)
   | admit(SitterId)
   | open(SitterId)
   | rename(SitterId, Text)
@@ -39,7 +40,7 @@ pub spec fn HallChange.may_add(self, id: SitterId) -> Bool {
 pub spec fn HallChange.is_for(self, id: SitterId) -> Bool {
   match self {
     :fit(who, _) | :admit(who) | :open(who) | :rename(who, _) | :forget(who, _, _) => who == id
-    :take_props(who, _) | :put_back(who) => who == id
+    :start_again(who, _) | :take_props(who, _) | :put_back(who) => who == id
     else => false
   }
 }
@@ -142,6 +143,7 @@ pub fn apply(change: HallChange, edit hall: Hall) {
 
   match change {
     :fit(id, answer) => hall.fit(id, answer)
+    :start_again(id, seen) => hall.start_again(id, seen)
     :admit(id) => hall.admit(id)
     :open(id) => hall.open(id)
     :rename(id, typed) => hall.rename(id, typed)

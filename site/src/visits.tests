@@ -31,15 +31,17 @@ type Event =
   | repeat_try(u8)
   | keep_try(u8)
   | keep_closest
+  | start_again
 
 type Sitting { setup: Setup, heights: Heights, answers: Answers }
 
-// What the sitter would remember.
+// What the sitter would remember. `before` has the sittings from before they last started again.
 type Memory {
   body: Body = Body {},
   shelf: List<Stock> = usual_shelf(),
   injuries: Map<Joint, Onset?> = Map(),
   sittings: List<Sitting> = [],
+  before: List<Sitting> = [],
   asked_for: Request? = none,
   kept: Setup? = none,
 }
@@ -108,7 +110,9 @@ fn Memory.allows(self, setup: Setup) -> Bool {
     if @bend(setup, joint) >= Injury { joint, onset }.limit() { return false }
   }
 
-  @has_props_for(setup) and not @sittings.any(sitting => @is_ruled_out_by(sitting, setup))
+  @has_props_for(setup)
+    and not @sittings.any(sitting => @is_ruled_out_by(sitting, setup))
+    and not @before.any(sitting => @is_ruled_out_by(sitting, setup))
 }
 
 fn Memory.kept_seat(self) -> Setup? {
@@ -187,6 +191,11 @@ fn Visit.play(edit self, event: Event) {
     :repeat_try(number) => if @memory.earlier_try(number) is some(setup) { @ask_for(:setup(setup)) }
     :keep_try(number) => if @memory.earlier_try(number) is some(setup) { @keep(setup) }
     :keep_closest => if advice.closest_so_far(@fitting) is some(setup) { @keep(setup) }
+    :start_again => {
+      @save(:start_again(@id, @fitting))
+      @memory.before.append(replace(edit @memory.sittings, []))
+      (@memory.kept, @memory.asked_for) = (none, none)
+    }
   }
 }
 
@@ -224,7 +233,8 @@ fn Visit.check(self) {
   allowed = catalog.filter(setup => @memory.allows(setup))
   expect catalog.filter(setup => @fitting.may_offer(setup)) == allowed
 
-  fitted = fit(@fitting.body, @fitting.trials)
+  expect @fitting.listed().map(it => it.answers) == @memory.sittings.map(it => it.answers)
+  fitted = fit(@fitting.body, @fitting.listed())
   open = allowed.filter(setup => fitted.can_take(setup.posture, @memory.heights(setup)))
   @check_suggestion(open)
   @check_closest()
@@ -337,6 +347,22 @@ test "whatever follows three comfortable tries, the card has the seat that's lef
   }
 
   visit.play(:repeat_try(0))
+  for event in events {
+    visit.play(event)
+    visit.check()
+  }
+}
+
+test "whatever was said before starting again, only the pain bears on what follows" (
+  said: [Answers; 2],
+  events: [Event; 4],
+) {
+  set_time_limit(120s)
+  var visit = Visit {}
+  visit.play(:sit_at_ease)
+  for answers in said { visit.report(answers) }
+  visit.play(:start_again)
+  visit.check()
   for event in events {
     visit.play(event)
     visit.check()
@@ -485,7 +511,6 @@ fn Day.check(self) {
     expect Prop.all.map(prop => @hall.held_by(guest.id).count(it => it == prop)) == guest.held
     expect Prop.all.map(prop => visit.fitting.shelf.stock(prop)) == visit.memory.shelf
     expect visit.fitting.body == guest.memory.body
-    expect visit.fitting.trials.map(it => it.answers) == guest.memory.sittings.map(it => it.answers)
     visit.check()
     @check_shortage(who, visit)
   }
@@ -493,7 +518,7 @@ fn Day.check(self) {
 
 fn Day.check_shortage(self, who: Who, visit: Visit) {
   (memory, alone) = (visit.memory, Memory { ..visit.memory, shelf: @owned })
-  fitted = fit(memory.body, visit.fitting.trials)
+  fitted = fit(memory.body, visit.fitting.listed())
   open_alone = catalog.filter(
     setup => alone.allows(setup) and fitted.can_take(setup.posture, alone.heights(setup))
   )
