@@ -56,6 +56,9 @@ hgroup p { color: var(--muted-foreground); font-size: 1.05rem }
 .advice > * { margin: 0 }
 .advice h2 { font-size: 1.7rem; line-height: 1.15 }
 
+/* A question may have a long name in it. */
+dialog { overflow-wrap: anywhere }
+
 /* A refusal may name 50 people. */
 .toast { max-height: 60vh; overflow-y: auto; overflow-wrap: anywhere }
 

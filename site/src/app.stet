@@ -17,11 +17,12 @@ const config = site.Config { base: "./" }
 // Whatever any handler saves goes through `hall_changes.apply`, but for which sitter a tab is on.
 claim never uses Storage.set except [session.try_to_save, session.remember_sitter]
 
-// Forgetting a sitter, and putting everyone's props back, only happen once they've been confirmed.
+// Forgetting, starting again and putting everything back only happen once they've been confirmed.
 claim never uses Backlog.add except [session.try_to_save]
 
 claim before session.try_to_save(change) {
-  change is not :forget(_, _, _) | :put_everything_back or dialog.confirm returned true
+  change is not :forget(_, _, _) | :start_again(_, _) | :put_everything_back
+    or dialog.confirm returned true
 }
 
 view Page() {

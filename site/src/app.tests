@@ -145,4 +145,7 @@ test "every step fits a small phone, and starts at its top" {
   expect not tab.overflows_horizontally(css("html"))
   tab.click("The hall")
   expect not tab.overflows_horizontally(css("html"))
+  go_to(tab, "Try it")
+  tab.click("Start again")
+  expect not tab.overflows_horizontally(css("dialog"))
 }

@@ -89,7 +89,7 @@ test "whatever is done after pain is ticked, that answer is all that there is to
     expect choices.all(choice => tab.is_checked(choice) == ticks.has(choice))
     expect tab.texts(css(".recipe li")) == ["Firm round cushion 15 cm, sinks to 13.5 cm"]
     expect tab.texts(css(".dimension")) == ["13.5 cm"]
-    expect tab.texts(css("main button, main a")) == ["That’s how it felt"]
+    expect tab.texts(css("main button, main a")) == ["That’s how it felt", "Start again"]
   }
 
   tab.click("That’s how it felt")

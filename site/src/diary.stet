@@ -13,7 +13,10 @@ pub view Diary(fitting: Fitting) {
 
   if not fitting.listed().is_empty() {
     <section class="stack diary">
-      <h2>"What you’ve tried"</h2>
+      <div class="row">
+        <h2>"What you’ve tried"</h2>
+        <button class="small" on.click={session.start_again()}>"Start again"</button>
+      </div>
       <ol reversed>
         for index in reverse 0..fitting.listed().size {
           <Entry fitting={fitting} index={index} seat={@seat}/>

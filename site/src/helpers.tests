@@ -69,6 +69,12 @@ pub fn forget(tab: BrowserTab, name: Str) {
   tab.click("Forget them")
 }
 
+pub fn start_again(tab: BrowserTab) {
+  go_to(tab, "Try it")
+  tab.click("Start again")
+  tab.click("Clear and start again")
+}
+
 pub fn rename(tab: BrowserTab, name: Str) {
   tab.click("Rename this sitter")
   tab.type("Name", name)

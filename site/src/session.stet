@@ -139,6 +139,28 @@ pub fn keep(setup: Setup) {
   steps.go_to(:seat)
 }
 
+pub action start_again() {
+  skip if running
+
+  id = copy @sitter_id
+  name = copy (@sitter?.name else return)
+  detail = "This clears their list of tries, their kept seat and anything that they’d asked to try next."
+    + " They keep their measurements, injuries and props, and whatever hurt stays ruled out."
+  if await dialog.confirm(
+    "Start {name}’s fitting again?",
+    detail: detail,
+    accept: "Clear and start again",
+    is_destructive: true,
+  ) {
+    read_again()
+    seen = @room.fitting_of(id) else return tell(:no_such_sitter)
+    save(:start_again(id, seen))
+
+    // The button that had the focus has gone with the list.
+    Window.focus("advice")
+  }
+}
+
 pub fn take_props(setup: Setup) { save(:take_props(@sitter_id, setup)) }
 
 pub fn put_back(id: SitterId) { save(:put_back(id)) }
