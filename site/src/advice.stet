@@ -43,6 +43,11 @@ pub fn suggest(fitting: Fitting) -> Suggestion? {
     fitting.request == :setup(next.setup) or fitting.request == :posture(next.setup.posture)
   }
 
+  // With no tries listed and nothing asked for, it's a first try, whatever came before.
+  claim if result is some(next) and fitting.listed().is_empty() and fitting.request is none {
+    next.reason == :first_try
+  }
+
   // Nothing is called comfortable at a height that the sitter hasn't sat on.
   claim if result is some(next) and next.reason == :comfortable {
     fitting.listed().last() is some(last) and feels_like(next.setup, last, fitting.shelf)

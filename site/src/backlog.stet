@@ -2,6 +2,7 @@
 // made to whatever other tabs save in the meantime.
 import ./hall { Hall, Refusal, SitterId }
 import ./hall_changes { HallChange, apply, has_draft, has_report_if_here }
+import ./trials { Draft }
 
 pub type Backlog { pub readonly changes: List<HallChange> = [] }
 
@@ -35,12 +36,22 @@ spec fn Backlog.is_the_same_sitter_after(self, at: Int, id: SitterId) -> Bool {
   every later in 0..@changes.size { later <= at or not @changes[later].may_add(id) }
 }
 
+spec fn Backlog.clears_after(self, at: Int, id: SitterId, draft: Draft) -> Bool {
+  any later in 0..@changes.size {
+    later > at and @changes[later].clears(id, draft.setup, draft.answers)
+  }
+}
+
 pub fn Backlog.applied_to(self, saved: Hall) -> Hall {
-  // Nothing that another tab has saved is lost, unless it was there when "Forget" was confirmed.
+  // Nothing that another tab has saved is lost, unless it was there when "Forget" was confirmed, or
+  // was painless and there when "Start again" was.
   claim every id, was in saved.sitters {
     every trial in was.fitting.trials {
       (result.sitters.get(id) is some(now) and now.fitting.trials.has(trial))
-        or any change in @changes { change.forgets(id) is some(seen) and seen.trials.has(trial) }
+        or any change in @changes {
+          (change.forgets(id) is some(seen) and seen.trials.has(trial))
+            or change.clears(id, trial.setup, trial.answers)
+        }
     }
   }
 
@@ -65,7 +76,7 @@ pub fn Backlog.applied_to(self, saved: Hall) -> Hall {
     every at in 0..@changes.size {
       if @changes[at].answer_from(id) is some(:report(draft))
           and @is_the_same_sitter_after(at, id) {
-        has_report_if_here(result, id, draft)
+        has_report_if_here(result, id, draft) or @clears_after(at, id, draft)
       }
     }
   }
@@ -76,7 +87,7 @@ pub fn Backlog.applied_to(self, saved: Hall) -> Hall {
       every at in 0..done {
         if @changes[at].answer_from(id) is some(:report(draft))
             and @is_the_same_sitter_after(at, id) {
-          has_report_if_here(hall, id, draft)
+          has_report_if_here(hall, id, draft) or @clears_after(at, id, draft)
         }
       }
     }

@@ -2,7 +2,6 @@ import ./fitting { Fitting }
 import ./hall { first_id }
 import ./changes { Change }
 import ./helpers { ache_in, all_well, setup, sharp_in, sit }
-import ./trials { Draft }
 
 const on_cushion = setup(:burmese, [:firm_cushion])
 

@@ -23,10 +23,11 @@ pub spec fn Change.acts_on(self, draft: Draft) -> Bool {
   }
 }
 
-// No report is ever lost, and an injury only goes when the sitter answers for that joint again.
+// No report is lost or leaves the list, and an injury only goes when that joint is answered again.
 pub spec fn forgets_nothing(was: Fitting, now: Fitting, change: Change) -> Bool {
   now.trials.size >= was.trials.size
     and now.trials[..was.trials.size] == was.trials
+    and now.unlisted == was.unlisted
     and every injury in was.injuries {
       now.injuries.has(injury) or (change is :set_injury(joint, _) and joint == injury.joint)
     }

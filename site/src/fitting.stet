@@ -114,7 +114,26 @@ pub fn Fitting.record(edit self, draft: Draft) {
   }
 }
 
+// The list, the kept seat and the request have gone, and of the reports just those of pain are
+// left.
+pub spec fn Fitting.is_a_new_start_from(self, was: Fitting) -> Bool {
+  @listed().is_empty()
+    and @trials == was.trials.filter(trial => trial.answers.pain != :painless)
+    and identical(self, Fitting {
+      ..was,
+      trials: @trials,
+      unlisted: @unlisted,
+      kept: none,
+      request: none,
+    })
+}
+
 pub fn Fitting.start_again(edit self) {
+  claim @is_a_new_start_from(old self) and @seat() is none
+
+  // Nothing that was ruled out comes back, and nothing else is ruled out.
+  claim every setup: Setup { @is_safe(setup) == (old self).is_safe(setup) }
+
   @trials.retain(trial => trial.answers.pain != :painless)
   @unlisted = @trials.size
   @kept = none

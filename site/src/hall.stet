@@ -177,6 +177,10 @@ spec fn are_named_apart(sitters: Map<SitterId, Sitter>) -> Bool {
 fn is_same_name(a: Str, b: Str) -> Bool { unicode.name_key(a) == unicode.name_key(b) }
 
 pub fn Hall.rename(edit self, id: SitterId, typed: Str) {
+  claim every other, was in old @sitters {
+    other == id or (@sitters.get(other) is some(now) and identical(now, was))
+  }
+
   name = unicode.trim(typed)
   if name.is_empty() { fail Refusal.name_is_blank }
   if unicode.grapheme_count(name) > longest_name { fail Refusal.name_is_too_long }
@@ -191,6 +195,10 @@ pub fn Hall.rename(edit self, id: SitterId, typed: Str) {
 // `seen` is their fitting as it was when this was confirmed, since nobody has agreed to erase what
 // they've said after that. If they're the last, `successor` is the fresh sitter who is left.
 pub fn Hall.forget(edit self, id: SitterId, seen: Fitting, successor: SitterId) {
+  claim every other, was in old @sitters {
+    other == id or (@sitters.get(other) is some(now) and identical(now, was))
+  }
+
   sitter = @sitters.get(id) else return
   now = sitter.fitting
   is_all_seen = now.trials == seen.trials
@@ -204,6 +212,10 @@ pub fn Hall.forget(edit self, id: SitterId, seen: Fitting, successor: SitterId) 
 }
 
 pub fn Hall.fit(edit self, id: SitterId, change: Change) {
+  claim every other, was in old @sitters {
+    other == id or (@sitters.get(other) is some(now) and identical(now, was))
+  }
+
   var fitting = @fitting_of(id) else fail Refusal.no_such_sitter
   changes.apply(change, edit fitting)
   fitting.shelf = Shelf()
@@ -213,6 +225,15 @@ pub fn Hall.fit(edit self, id: SitterId, change: Change) {
 // `seen` is their fitting as it was when this was confirmed. Nobody has agreed to clear anything
 // else, so this is refused if their tries, their kept seat or their request have changed since.
 pub fn Hall.start_again(edit self, id: SitterId, seen: Fitting) {
+  claim identical(@shelf, old @shelf) and identical(@held, old @held)
+  claim every other, was in old @sitters {
+    other == id or (@sitters.get(other) is some(now) and identical(now, was))
+  }
+
+  claim if (old @sitters).get(id) is some(was) and seen.is_the_same_but_for_the_shelf(was.fitting) {
+    succeeds
+  }
+
   sitter = @sitters.get(id) else fail Refusal.no_such_sitter
   now = sitter.fitting
   is_all_seen = now.trials == seen.trials and now.kept == seen.kept and now.request == seen.request

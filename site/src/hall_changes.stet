@@ -6,7 +6,7 @@ import ./hall { Hall, SitterId }
 import ./postures { Injury }
 import ./props { Prop, Sink, Thickness }
 import ./setups { Setup }
-import ./trials { Draft, Trial }
+import ./trials { Answers, Draft, Trial }
 
 pub type HallChange =
   | fit(SitterId, Change)
@@ -33,6 +33,11 @@ pub spec fn HallChange.forgets(self, id: SitterId) -> Fitting? {
   if self is :forget(who, seen, _) and who == id { seen } else { none }
 }
 
+// The fitting that was there when it was confirmed that this sitter should start again.
+pub spec fn HallChange.restarts(self, id: SitterId) -> Fitting? {
+  if self is :start_again(who, seen) and who == id { seen } else { none }
+}
+
 pub spec fn HallChange.may_add(self, id: SitterId) -> Bool {
   self is :admit(who) | :forget(_, _, who) and who == id
 }
@@ -50,6 +55,13 @@ pub spec fn HallChange.is_for(self, id: SitterId) -> Bool {
 pub spec fn HallChange.lets_go_of(self, id: SitterId, draft: Draft) -> Bool {
   (@answer_from(id) is some(answer) and answer.acts_on(draft))
     or (@forgets(id) is some(seen) and seen.drafts.has(draft))
+}
+
+// Whether such a report is painless, and was there when "Start again" was confirmed.
+pub spec fn HallChange.clears(self, id: SitterId, setup: Setup, answers: Answers) -> Bool {
+  answers.pain == :painless
+    and @restarts(id) is some(seen)
+    and any trial in seen.trials { trial.setup == setup and trial.answers == answers }
 }
 
 pub spec fn has_draft(hall: Hall, id: SitterId, draft: Draft) -> Bool {
@@ -80,15 +92,31 @@ pub fn apply(change: HallChange, edit hall: Hall) {
       or (change is :take_props(who, _) | :put_back(who) | :forget(who, _, _) and who == id)
   }
 
-  // A fitting only changes by its own sitter's answers, and only goes when they're forgotten.
+  // A fitting only changes as its sitter answers or starts again, and only goes with the sitter.
   claim every id, was in old hall.sitters {
     if succeeds and change.forgets(id) is some(seen) {
       seen.trials == was.fitting.trials and seen.injuries == was.fitting.injuries
+    } else if succeeds and change.restarts(id) is some(seen) {
+      (seen.trials == was.fitting.trials
+          and seen.kept == was.fitting.kept
+          and seen.request == was.fitting.request)
+        and hall.sitters.get(id) is some(now)
+        and now.name == was.name
+        and now.fitting.is_a_new_start_from(was.fitting)
     } else if change.answer_from(id) is some(answer) {
       hall.sitters.get(id) is some(now)
         and changes.forgets_nothing(was.fitting, now.fitting, answer)
     } else {
       hall.sitters.get(id) is some(now) and identical(now.fitting, was.fitting)
+    }
+  }
+
+  // Whatever the change, nobody who is still here has lost a report of pain.
+  claim every id, was in old hall.sitters {
+    if hall.sitters.get(id) is some(now) and change.forgets(id) is none {
+      every trial in was.fitting.trials {
+        trial.answers.pain == :painless or now.fitting.trials.has(trial)
+      }
     }
   }
 
@@ -103,7 +131,9 @@ pub fn apply(change: HallChange, edit hall: Hall) {
   claim every id: SitterId {
     every draft: Draft {
       if has_report_if_here(old hall, id, draft) {
-        has_report_if_here(hall, id, draft) or change.may_add(id)
+        has_report_if_here(hall, id, draft)
+          or change.may_add(id)
+          or change.clears(id, draft.setup, draft.answers)
       }
     }
   }
@@ -168,7 +198,7 @@ pub proof fn nobody_is_offered_what_others_hold(hall: Hall, id: SitterId, setup:
   }
 }
 
-// `apply` keeps a sitter's reports until they're forgotten, and any that hurt keeps its setup out.
+// `apply` keeps a sitter's reports of pain until they're forgotten, and each keeps its setup out.
 pub proof fn what_hurt_stays_out(hall: Hall, id: SitterId, hurt: Trial) {
   require hall.sitters.get(id) is some(sitter) and sitter.fitting.trials.has(hurt)
   require hurt.answers.pain != :painless

@@ -38,7 +38,8 @@ pub fn why_refused(refusal: Refusal, owned: Shelf) -> Text {
     :hall_is_full => "The hall already has {most_sitters} sitters. Forget one to make room."
     :no_such_sitter => "That sitter has been forgotten, so nothing was saved for them."
     :has_said_more(name) => "{name} wasn’t forgotten, since they’ve said more in another tab."
-    :fitting_has_changed(name) => "{name} didn’t start again, since their fitting has changed in another tab."
+    :fitting_has_changed(name) =>
+      "{name} didn’t start again, since their fitting has changed in another tab."
     :name_is_blank => "A name needs at least one character."
     :name_is_too_long => "A name can have at most {longest_name} characters."
     :name_is_taken(name) => "Another sitter is already called {name}."

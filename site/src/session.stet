@@ -144,8 +144,9 @@ pub action start_again() {
 
   id = copy @sitter_id
   name = copy (@sitter?.name else return)
-  detail = "This clears their list of tries, their kept seat and anything that they’d asked to try next."
-    + " They keep their measurements, injuries and props, and whatever hurt stays ruled out."
+  detail =
+    "This clears their list of tries, their kept seat and anything that they’d asked to try next."
+      + " They keep their measurements, injuries and props, and whatever hurt stays ruled out."
   if await dialog.confirm(
     "Start {name}’s fitting again?",
     detail: detail,
