@@ -4,7 +4,7 @@ A fitting guide for a meditation hall. It works out a cushion height, a bench or
 
 1. **Your legs.** Give three measurements, and any injuries.
 2. **The shelf.** Count the props, see how many are in use, and correct their heights and how far they sink.
-3. **Try it.** Sit as the drawing shows, and say whether your knees reach the floor, your back slumps, a foot goes numb or anything hurts. A jointed figure takes on your answers, and the page suggests one change.
+3. **Try it.** Sit as the drawing shows, and say whether your knees reach the floor, your back slumps, a foot goes numb or anything hurts. A jointed figure takes on your answers, and the page suggests one change. Someone who comes back after a while can start again.
 4. **Your seat.** Print a drawing of the seat that fitted, beside another for long days, and take the props for either.
 
 "New sitter" starts someone else, and "The hall" lists everyone, to open, rename or forget. Answers are kept in the browser, where they outlast a crash. If the browser can't save, the page says so, goes on with the answers in that tab, and tries again at its next change.
@@ -20,6 +20,7 @@ A fitting guide for a meditation hall. It works out a cushion height, a bench or
 - **Anyone at the device can open any sitter,** and see their measurements, injuries and pain. There are no passwords.
 - **Two tabs that save at the same instant can lose a change,** since a browser has no lock on its storage. In Chromium that happened to simultaneous clicks, and not to clicks 5 ms apart. The page only saves when someone acts. No test or proof covers this.
 - **The page from before there were halls keeps its own copy.** The hall starts from that fitting. What's said afterward in a tab that's still running the old page doesn't reach the hall, so reload such tabs.
+- **The page from before "Start again" puts old tries that hurt back in the list,** and once it saves, they're listed in every tab until that sitter next starts again. They stay ruled out either way, and painless tries don't come back.
 
 ## The rules
 
@@ -39,7 +40,7 @@ A fitting guide for a meditation hall. It works out a cushion height, a bench or
 - **For each sitter, "the shelf" in the rules below is what the hall owns, less what others hold.** Sizes are the same for everyone.
 - **If props in use are all that keeps a sitter from their kept seat, or from having any setup open,** "Try it" and "Your seat" say so, and name who holds the props that are short.
 - **A count goes from the number in use to 99.** A lower one is refused, naming the holders. Resetting the shelf gives the usual count or the number in use, whichever is more.
-- **A change that couldn't be saved gives way to what other tabs save meanwhile.** If it no longer fits, as when its props or its name have been taken, it's dropped and the tab says why. So is a "Forget" whose sitter has since said more about their tries, pain or injuries.
+- **A change that couldn't be saved gives way to what other tabs save meanwhile.** If it no longer fits, as when its props or its name have been taken, it's dropped and the tab says why. So is a "Forget" whose sitter has since said more about their tries, pain or injuries, or cleared some tries.
 
 ### One sitter's fitting
 
@@ -90,16 +91,23 @@ These hold for any shelf, measurements, injuries and history of reports, wheneve
 - No later report, change to the shelf or change for another sitter brings back a painful setup, or a posture that sharp pain ruled out.
 - Every injury that can be stated rules something out, and an ankle injury always rules out kneeling and Burmese. A knee injury or a sharp knee pain always rules out every floor posture.
 
-**Nothing is forgotten,** short of "Forget".
+**Starting again clears what it should.**
 
-- Every change to a fitting keeps all the earlier reports, and every injury but the one that's being restated. A report is recorded just as it was given, at the sizes that came with it.
+- It leaves no tries listed, no kept seat, no request and no seat for the card. Of the reports, just those of pain are kept. The name, measurements, injuries, ticked pain, held props, the shelf and every other sitter are as they were.
+- Exactly the same setups are safe afterward as before.
+- It's accepted if the fitting is the one that came with it, and refused if the tries, the kept seat or the request differ. That this is the fitting that was there when it was confirmed is only tested.
+- With no tries listed and nothing asked for, any suggestion is given as a first try. That it's the one that a new sitter would get, of those that pain hasn't ruled out, is only tested, and so are the figure that's drawn and that no old try is quoted.
+
+**Nothing is forgotten,** short of "Forget" and "Start again".
+
+- Only "Forget" loses a report of pain. Every other change to a fitting, but for starting again, keeps all the earlier reports and leaves them listed. Each keeps every injury but the one that's being restated. A report is recorded just as it was given, at the sizes that came with it.
 - Ticked pain is kept with its setup and sizes. No change removes it but one that sends or revises that very answer, and a revision that still has pain is kept in its place. That the page offers nothing else meanwhile is only tested.
-- When a tab's waiting changes are made to what's saved, no report is lost from either for a sitter who is in the hall, no saved injury unless it's restated, and no saved tick of pain unless it's sent or revised. The exception is "Forget", which erases only the pain, reports and injuries that came with it. That those are the ones that were there when it was confirmed is only tested.
+- When a tab's waiting changes are made to what's saved, no report is lost from either for a sitter who is in the hall, no saved injury unless it's restated, and no saved tick of pain unless it's sent or revised. The exceptions are "Forget", which erases only the pain, reports and injuries that came with it, and "Start again", which erases only the painless reports that came with it. That those are the ones that were there when it was confirmed is only tested.
 - No change alters more than one measurement, and resizing a prop never changes a count.
-- No handler writes to Stet's storage except by a change, or to note which sitter a tab is on. "Forget" and "Put everything back" only go ahead once they've been confirmed. This rests on Stet's experimental model of a page. How session.stet reads, writes and clears what's waiting is only tested, and so is each control's choice of change.
+- No handler writes to Stet's storage except by a change, or to note which sitter a tab is on. "Forget", "Start again" and "Put everything back" only go ahead once they've been confirmed. This rests on Stet's experimental model of a page. How session.stet reads, writes and clears what's waiting is only tested, and so is each control's choice of change.
 - Ticking or unticking one sore joint leaves the others as they were.
 
-**The sitter gets a seat,** though the page holds it back while pain is ticked.
+**The sitter gets a seat,** though the page holds it back while pain is ticked. Here and under "The rest", tries and reports are those since they last started again, but old pain still counts toward what's safe.
 
 - There's a suggestion whenever an open posture has yet to be tried. So a chair on the shelf is enough for anyone whose joints allow one, at least until they've tried it. With a hurt knee or hip, that's proved if the chair leaves the knees no more than a quarter of a thigh above the hips, or less than a fourteenth for a knee that "hurts past a right angle".
 - The sitter gets any open posture that they ask for, and any earlier try that's still safe. There's a "closest so far" as long as one of their tries is safe, and no safe try had fewer complaints.
@@ -122,7 +130,7 @@ No proof says what a view draws, or that it passes the right values to the funct
 
 - That the suggestions are good ones. Simulated sitters of 27 builds, most of them stiffer than they measure, become comfortable within six tries. They share the figure's idea of a body.
 - The angles, and which postures each of the twelve injuries that can be chosen rules out.
-- Whole visits of random reports, injuries, requests, kept tries and changes to the shelf, against a separate account of the rules (visits.tests). After each step, it has to agree about every arrangement, and about the suggestion and both seats. So do whole days of three sitters who also take props, put them back and are forgotten.
+- Whole visits of random reports, injuries, requests, kept tries, new starts and changes to the shelf, against a separate account of the rules (visits.tests). After each step, it has to agree about every arrangement, and about the suggestion and both seats. So do whole days of three sitters who also take props, put them back and are forgotten.
 - That ticked pain is all there is to go on with, after random detours through the other steps, reloads and other tabs (detours.tests).
 - All that the page shows and does: the drawings, the wording, the floor mat, the forms, the list of sitters, saving, carrying on an earlier version's fitting, several tabs at once, full or damaged storage, and fitting a phone. The printout's layout and dark mode have only been looked at, and a crash has only been tried by hand.
 - That nothing panics. Overflow, the ranges of numbers and the conditions of the wording are checked at run time, and so is a saved hall as it's read.
