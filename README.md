@@ -100,16 +100,16 @@ These hold for any shelf, measurements, injuries and history of reports, wheneve
 
 **Nothing is forgotten,** short of "Forget" and "Start again".
 
-- Only "Forget" loses a report of pain. Every other change to a fitting, but for starting again, keeps all the earlier reports and leaves them listed. Each keeps every injury but the one that's being restated. A report is recorded just as it was given, at the sizes that came with it.
+- Only "Forget" loses a report of pain. Any change to a fitting but those two keeps all the earlier reports, the list of tries, and every injury but the one that's being restated. A report is recorded just as it was given, at the sizes that came with it.
 - Ticked pain is kept with its setup and sizes. No change removes it but one that sends or revises that very answer, and a revision that still has pain is kept in its place. That the page offers nothing else meanwhile is only tested.
 - When a tab's waiting changes are made to what's saved, no report is lost from either for a sitter who is in the hall, no saved injury unless it's restated, and no saved tick of pain unless it's sent or revised. The exceptions are "Forget", which erases only the pain, reports and injuries that came with it, and "Start again", which erases only the painless reports that came with it. That those are the ones that were there when it was confirmed is only tested.
 - No change alters more than one measurement, and resizing a prop never changes a count.
 - No handler writes to Stet's storage except by a change, or to note which sitter a tab is on. "Forget", "Start again" and "Put everything back" only go ahead once they've been confirmed. This rests on Stet's experimental model of a page. How session.stet reads, writes and clears what's waiting is only tested, and so is each control's choice of change.
 - Ticking or unticking one sore joint leaves the others as they were.
 
-**The sitter gets a seat,** though the page holds it back while pain is ticked. Here and under "The rest", tries and reports are those since they last started again, but old pain still counts toward what's safe.
+**The sitter gets a seat,** though the page holds it back while pain is ticked. Here and under "The rest", tries and reports are those since they last started again, but old pain still counts.
 
-- There's a suggestion whenever an open posture has yet to be tried. So a chair on the shelf is enough for anyone whose joints allow one, at least until they've tried it. With a hurt knee or hip, that's proved if the chair leaves the knees no more than a quarter of a thigh above the hips, or less than a fourteenth for a knee that "hurts past a right angle".
+- There's a suggestion whenever an open posture has yet to be tried. So a chair on the shelf is enough for anyone whose joints allow one, at least until they've tried it, and unless a chair has ever hurt. With a hurt knee or hip, that's proved if the chair leaves the knees no more than a quarter of a thigh above the hips, or less than a fourteenth for a knee that "hurts past a right angle".
 - The sitter gets any open posture that they ask for, and any earlier try that's still safe. There's a "closest so far" as long as one of their tries is safe, and no safe try had fewer complaints.
 - If the setup that they just found comfortable leaves the shelf, and one change gives an open setup within 1 cm of it, they're offered one that's as close, unless they've asked for something.
 - A safe setup that's reported as comfortable becomes the sitter's seat, unless they have a kept one that's safe. There's a seat as long as any safe setup's latest report was comfortable, and a stand-in is always such a setup. That it's the most recent of them is only tested.

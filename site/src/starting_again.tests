@@ -141,6 +141,19 @@ test "a setup that ached leaves the list, and still isn't offered" {
   expect offered(tab)[..3] == ["Try 1 · Burmese", "Sit Burmese style", "15.6 cm"]
 }
 
+test "the figure unlearns hovering knees, even if they came with an ache" {
+  knee = css(".sitting [data-side=side] .knee circle")
+  tab = open_ann()
+  measured = tab.attribute(knee, "cy")
+  answer(tab, ["It slumps"])
+  tab.click("Try Cross-legged")
+  answer(tab, ["They hover", "An ache"])
+  tab.click("Repeat try 1")
+  expect tab.attribute(knee, "cy") != measured
+  start_again(tab)
+  expect offered(tab) == first_try and tab.attribute(knee, "cy") == measured
+}
+
 test "sharp pain still rules out its postures after starting again" {
   tab = open_ann()
   answer(tab, ["Sharp pain", "Knee"])
