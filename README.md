@@ -69,7 +69,13 @@ A fitting guide for a meditation hall. It works out a cushion height, a bench or
 
 ## What's proved
 
-These hold for any shelf, measurements, injuries and history of reports, whenever the functions in question return.
+These hold for any shelf, measurements, injuries and history of reports, unless the code panics or never finishes. They're about the rules behind the page. Throughout, three things are only tested:
+
+- That each control does what it says, for the sitter on screen. That includes taking down the measurement, size, count or request that was entered, and taking or putting back the props that were chosen.
+- That the page shows what the rules worked out.
+- That answers are saved and read back. They can still be lost if the browser's storage is full, damaged or cleared, or as "Limits" says.
+
+A setup is *safe* if it keeps the rules on the shelf, painful setups and hurt joints. It's *open* if it's also steady, and neither too high nor too low for the figure.
 
 **The shelf is shared fairly.**
 
@@ -77,17 +83,17 @@ These hold for any shelf, measurements, injuries and history of reports, wheneve
 - Taking a seat's props succeeds just when the others leave enough. The sitter then holds exactly its seat, its supports, and a floor seat's mat if one was free. Any change that's refused changes nothing.
 - What a sitter holds only changes when they take or put back props, when they're forgotten, or when everything is put back.
 - A count is accepted just when it's from the number in use to 99. A reset gives the usual sizes, and the usual count or the number in use, whichever is more.
-- A shortage is found for a kept seat just when it would be safe with all that the hall owns, and isn't safe now. Finding that no setup is open for that reason, and who holds the props, is only tested.
+- A kept seat is said to be in use just when others' props are all that keeps the sitter from it. Finding that they leave no setup open, and who holds them, is only tested.
 
 **Sitters are kept apart.**
 
 - No change for one sitter, or to the shelf, alters another's name or anything in their fitting. A sitter only leaves by "Forget", which erases them and frees their props.
-- A report, a tick of pain or an injury is recorded for the sitter that it came with, if they're still there. That this is the sitter on screen is only tested.
+- A sitter's report, ticked pain or injury is recorded as theirs, unless they've been forgotten.
 - There are always 1 to 50 sitters, and a new one is refused only at 50. They start with a blank fitting and no props. No change gives two sitters the same name, whatever its case. The length of a name is only tested.
 
 **Nothing unsafe is offered.**
 
-- The next suggestion, the kept seat or its stand-in, the alternative for long days and the "closest so far" all keep the rules above on the shelf, painful setups and hurt joints. That includes the 1 cm rule, a support for each knee, and the added bend on a chair. That the formula for that bend matches the drawing is only tested. The check that they pass refuses nothing else.
+- The next suggestion, the kept seat or its stand-in, the alternative for long days and the "closest so far" are all safe. That includes the 1 cm rule, a support for each knee, and the added bend on a chair. No safe setup is taken for unsafe. That the chair's bend matches the drawing is only tested.
 - No later report, change to the shelf or change for another sitter brings back a painful setup, or a posture that sharp pain ruled out.
 - Every injury that can be stated rules something out, and an ankle injury always rules out kneeling and Burmese. A knee injury or a sharp knee pain always rules out every floor posture.
 
@@ -95,16 +101,16 @@ These hold for any shelf, measurements, injuries and history of reports, wheneve
 
 - It leaves no tries listed, no kept seat, no request and no seat for the card. Of the reports, just those of pain are kept. The name, measurements, injuries, ticked pain, held props, the shelf and every other sitter are as they were.
 - Exactly the same setups are safe afterward as before.
-- It's accepted if the fitting is the one that came with it, and refused if the tries, the kept seat or the request differ. That this is the fitting that was there when it was confirmed is only tested.
-- With no tries listed and nothing asked for, any suggestion is given as a first try. That it's the one that a new sitter would get, of those that pain hasn't ruled out, is only tested, and so are the figure that's drawn and that no old try is quoted.
+- It goes ahead if the sitter's fitting hasn't changed since it was confirmed, and is refused if their tries, kept seat or request have.
+- With no tries listed and nothing asked for, any suggestion is called a first try. That it's the one that a new sitter would get, of those that pain hasn't ruled out, is only tested, and so are the figure that's drawn and that no old try is quoted.
 
-**Nothing is forgotten,** short of "Forget" and "Start again".
+**No change loses a report or an injury,** short of "Forget" and "Start again".
 
-- Only "Forget" loses a report of pain. Any change to a fitting but those two keeps all the earlier reports, the list of tries, and every injury but the one that's being restated. A report is recorded just as it was given, at the sizes that came with it.
+- Only "Forget" loses a report of pain. Any change to a fitting but those two keeps all the earlier reports, the list of tries, and every injury but the one that's being restated. A report is recorded just as it was given, at the sizes that the props had then.
 - Ticked pain is kept with its setup and sizes. No change removes it but one that sends or revises that very answer, and a revision that still has pain is kept in its place. That the page offers nothing else meanwhile is only tested.
-- When a tab's waiting changes are made to what's saved, no report is lost from either for a sitter who is in the hall, no saved injury unless it's restated, and no saved tick of pain unless it's sent or revised. The exceptions are "Forget", which erases only the pain, reports and injuries that came with it, and "Start again", which erases only the painless reports that came with it. That those are the ones that were there when it was confirmed is only tested.
+- When a tab that couldn't save catches up with the others, the reports from both are kept for everyone who is still in the hall. A saved injury stays unless it's restated, and saved ticked pain unless it's sent or revised. A "Forget" or "Start again" that had to wait erases no report, injury or ticked pain that another tab has added since.
 - No change alters more than one measurement, and resizing a prop never changes a count.
-- No handler writes to Stet's storage except by a change, or to note which sitter a tab is on. "Forget", "Start again" and "Put everything back" only go ahead once they've been confirmed. This rests on Stet's experimental model of a page. How session.stet reads, writes and clears what's waiting is only tested, and so is each control's choice of change.
+- Everything that's saved goes through one function, but for which sitter a tab is on. "Forget", "Start again" and "Put everything back" only go ahead after a yes to a question. Both rest on Stet's experimental model of a page. That they then act on the sitter whom the question named, and on that sitter's answers as they were at the yes, is only tested.
 - Ticking or unticking one sore joint leaves the others as they were.
 
 **The sitter gets a seat,** though the page holds it back while pain is ticked. Here and under "The rest", tries and reports are those since they last started again, but old pain still counts.
@@ -112,21 +118,19 @@ These hold for any shelf, measurements, injuries and history of reports, wheneve
 - There's a suggestion whenever an open posture has yet to be tried. So a chair on the shelf is enough for anyone whose joints allow one, at least until they've tried it, and unless a chair has ever hurt. With a hurt knee or hip, that's proved if the chair leaves the knees no more than a quarter of a thigh above the hips, or less than a fourteenth for a knee that "hurts past a right angle".
 - The sitter gets any open posture that they ask for, and any earlier try that's still safe. There's a "closest so far" as long as one of their tries is safe, and no safe try had fewer complaints.
 - If the setup that they just found comfortable leaves the shelf, and one change gives an open setup within 1 cm of it, they're offered one that's as close, unless they've asked for something.
-- A safe setup that's reported as comfortable becomes the sitter's seat, unless they have a kept one that's safe. There's a seat as long as any safe setup's latest report was comfortable, and a stand-in is always such a setup. That it's the most recent of them is only tested.
-- There's an alternative for long days whenever one is open, in the order that the rule gives. With the usual shelf, no injury and no pain, it's always from another family.
-- A chair, and a floor seat from 13.5 to 18.5 cm, are never too high or too low for anyone. For other heights the proofs take the figure's word, and they take the list of steady arrangements as it is. Both are only tested.
+- A safe setup that's reported as comfortable becomes the sitter's seat, unless they have a kept one that's safe. There's a seat as long as any safe try counts as comfortable, and a stand-in is always such a try. That a try counts just when its latest report was comfortable is only tested, and so is choosing the most recent.
+- There's an alternative for long days whenever one is open, in the order that the rule gives. With the usual shelf, nothing held by others, no injury and no pain, it's always from another family.
+- The page never passes over a chair, or a floor seat from 13.5 to 18.5 cm, as too high or too low. That doesn't mean that it will fit. For other heights the proofs take the figure's word, and they take the list of steady arrangements as it is. Both are only tested.
 
 **The rest.**
 
 - A stack's height is the sum of its compressed layers, to within half a millimeter a layer, and never more than its loose height. Those are the heights that a report records and the 1 cm rule compares.
-- A suggestion is only called comfortable within 1 cm of the heights that were sat on. The same goes for the report that the card is given to quote, which is the latest on those props. The words "higher" and "lower" are only tested.
-- Unless the sitter asked for something else, they stay on a safe setup that they just found comfortable, and are asked to sit again on a safe latest try that's out of date. Any other suggestion after a report is one change from the last, as the rule counts changes.
+- A suggestion is only called comfortable within 1 cm of the heights that were sat on. The card quotes the latest report on a seat's own props, and only within that same 1 cm. The words "higher" and "lower" are only tested.
+- Unless the sitter asked for something else, they stay on a safe setup that they just found comfortable, and are asked to sit again on a safe latest try that's out of date. Any other suggestion after a report is one change from the last. A new posture counts as one change, whatever props it takes.
 - Two seats are said to share a prop just when the shelf can't supply both at once, supports included.
-- The fitted figure has just the troubles that the latest report says it has, for each question that was answered.
+- On the latest try's setup, the figure hovers, slumps or goes numb just as the sitter did, for each question that they answered.
 
 ## What's only tested
-
-No proof says what a view draws, or that it passes the right values to the functions above.
 
 - That the suggestions are good ones. Simulated sitters of 27 builds, most of them stiffer than they measure, become comfortable within six tries. They share the figure's idea of a body.
 - The angles, and which postures each of the twelve injuries that can be chosen rules out.
