@@ -1,5 +1,5 @@
 import json
-import test_tabs { BrowserTab, css, open_tab, role }
+import test_tabs { BrowserTab, css, open_blank_tab, open_tab, role }
 import ./fitting { Fitting }
 import ./hall { Hall, first_id }
 import ./postures { Joint, Posture }
@@ -104,6 +104,21 @@ pub fn resize(tab: BrowserTab, prop: Str, millimeters: Str) {
   go_to(tab, "The shelf")
   tab.click("Size of {prop}")
   tab.type("Height of {prop}", millimeters)
+}
+
+// These legs need a raised chair, which a shorter shin would turn into a footrest.
+pub fn set_long_legs(tab: BrowserTab) {
+  tab.type("Thigh", "520")
+  tab.type("Shin", "600")
+  tab.type("Knee injury", "Hurts past a right angle")
+}
+
+pub fn open_phone(width: Int, height: Int, address: Str) -> BrowserTab {
+  tab = open_blank_tab()
+  tab.add_touch_screen()
+  tab.resize(width, height)
+  tab.visit(address)
+  tab
 }
 
 // Opens the page with this fitting already saved.
