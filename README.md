@@ -33,6 +33,10 @@ A fitting guide for a meditation hall. It works out a cushion height, a bench or
 - **"Forget" erases one sitter and frees their props,** after a confirmation that names them. It also erases any copy that an earlier version left, or that couldn't be read. Forgetting the last sitter leaves a fresh one, and opens it.
 - **Each tab stays with its sitter,** even through a reload, and an answer goes to the sitter who was on screen. A new tab shows the one last opened, of those who are left. A tab whose sitter has been forgotten says so, even if someone else now has their name.
 
+### Fingers
+
+- **Scrolling changes no measurement or size.** A finger sets a slider by dragging it sideways, or by a tap while the page is still. One that goes further up or down than sideways, or that the browser takes over, leaves it as it was.
+
 ### Props in use
 
 - **Sitters never hold more of a prop than the hall owns.** "Take these props" gives a sitter the seat, its supports, and for a floor seat a mat if one is free, in exchange for whatever they held. If others leave too few, it's refused whole. Trying or keeping a seat takes nothing.

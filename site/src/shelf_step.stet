@@ -6,7 +6,7 @@ import ./prop_shape { PropShape }
 import ./props { Prop, Stock, most_of_one_prop, most_sink }
 import ./scene { Piece, span }
 import ./session
-import ./slider { LengthSlider }
+import ./slider { LengthSlider, Slider }
 import ./steps { Onward }
 import ./outlines
 
@@ -89,14 +89,12 @@ view Counter(prop: Prop, count: Int) {
 view SinkSlider(prop: Prop, stock: Stock) {
   <label class="slider">
     <span class="line"><b>"Sinks by"</b><span class="reading">"{stock.sink}%"</span></span>
-    <input
-      type="range"
+    <Slider
       aria-label="Sink of {prop.label}"
       min="0"
       max={most_sink}
-      step="5"
-      value={Int(stock.sink)}
-      on.input={session.set_sink(prop, value)}
+      amount={stock.sink}
+      on.slide={session.set_sink(prop, value)}
     />
   </label>
 }

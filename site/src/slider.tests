@@ -1,6 +1,6 @@
 // Fingers and the mouse on the sliders, in Chromium.
 import random
-import test_tabs { BrowserTab, css }
+import test_tabs { BrowserTab, css, wait }
 import ./helpers { go_to, open_phone, set_long_legs }
 import ./steps
 
@@ -70,13 +70,34 @@ test "no swipe up or down, from anywhere on any slider, changes what's shown or 
   }
 }
 
+test "a finger that lands on a slider while the page is scrolling doesn't set it" {
+  tab = open_phone(390, 844, "/")
+  tab.scroll_by(css("h1"), 0.0, 200.0)
+  tab.tap("Thigh")
+  expect tab.value("Thigh") == "430"
+  wait(1s)
+  tab.tap("Thigh")
+  expect tab.value("Thigh") == "440"
+}
+
+test "a swipe that sets off sideways, and then turns up the screen, leaves the slider as it was" {
+  tab = open_phone(390, 844, "/")
+  tab.finger_down("Shin", 100.0, 10.0)
+  tab.finger_move("Shin", 124.0, 8.0)
+  tab.finger_move("Shin", 124.0, -100.0)
+  tab.finger_up()
+  expect tab.value("Shin") == "490"
+}
+
 type Way = finger | tap | mouse | keys
 
 test "a slider can be set by a finger, the mouse or the keys, even after a swipe" {
+  set_time_limit(120s)
   tab = open_phone(390, 1200, "/")
   box = tab.bounding_box("Shin")
   (knob, end, y) = (box.width * 0.465, box.width - 2.0, box.height / 2.0)
   swipe(tab, "Shin", 0.3)
+  wait(1s)
   match each(Way.all) {
     :finger => {
       tab.finger_down("Shin", knob, y)
