@@ -35,7 +35,8 @@ A fitting guide for a meditation hall. It works out a cushion height, a bench or
 
 ### Fingers
 
-- **Scrolling changes no measurement or size.** A finger sets a slider by dragging it sideways, or by a tap while the page is still. One that goes further up or down than sideways, or that the browser takes over, leaves it as it was.
+- **Scrolling changes no measurement, injury or size.** A finger sets a slider by dragging it sideways, or by a tap. One that goes further up or down than sideways, or that the browser takes over, leaves it as it was.
+- **Nor does opening a sitter, even with a double tap.** A slider ignores a tap for half a second after the page has scrolled, or anything else has been pressed.
 
 ### Props in use
 

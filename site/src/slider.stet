@@ -12,7 +12,7 @@ type Touch {
   landing: PointerEvent,
   was: Int,
   wanted: Int,
-  stops_a_scroll: Bool,
+  is_aimed: Bool,
   across: F64 = 0.0,
   upright: F64 = 0.0,
   is_canceled: Bool = false,
@@ -20,25 +20,31 @@ type Touch {
 
 fn Touch.is_drag(self) -> Bool { not @is_canceled and @across > max(@upright, least_drag) }
 
-// A finger that comes down to stop the page from coasting isn't a tap.
-fn Touch.is_tap(self) -> Bool { not @stops_a_scroll and @upright <= max(@across, tap_wobble) }
+fn Touch.is_tap(self) -> Bool { @is_aimed and @upright <= max(@across, tap_wobble) }
 
-var is_scrolling = false
+// Just after a click or a scroll, a finger may be the rest of a double tap, or have come down to
+// stop the page. Stet drops such a click by itself, but a finger sets a slider without one.
+var is_page_still = true
 
-// Only a touch screen needs this, and it would move every page test to Chromium.
-task hear_scrolling {
-  while Window.matches_media("(any-pointer: coarse)") {
-    await Window.wait_for(["scroll"])
-    note_scrolling()
+task hear_page_move {
+  loop {
+    // Only a touch screen coasts, and to hear scrolling moves a page test to Chromium.
+    if Window.matches_media("(any-pointer: coarse)") {
+      await Window.wait_for(["click", "scroll"])
+    } else {
+      await Window.wait_for(["click"])
+    }
+
+    let_page_settle()
   }
 }
 
-action note_scrolling() {
+action let_page_settle() {
   restart if running
 
-  @is_scrolling = true
-  await sleep(150ms)
-  @is_scrolling = false
+  @is_page_still = false
+  await sleep(500ms)
+  @is_page_still = true
 }
 
 pub view Slider(amount: Int, on.slide: Int, ...input) {
@@ -46,7 +52,7 @@ pub view Slider(amount: Int, on.slide: Int, ...input) {
 
   fn land(event: PointerEvent) {
     @touch = if event.touch or event.pen {
-      Touch { landing: event, was: amount, wanted: amount, stops_a_scroll: @is_scrolling }
+      Touch { landing: event, was: amount, wanted: amount, is_aimed: @is_page_still }
     } else {
       none
     }
