@@ -31,7 +31,7 @@ A fitting guide for a meditation hall. It works out a cushion height, a bench or
 - **A name has 1 to 30 characters once trimmed, and is unique whatever its case.** Characters are counted as a reader would, so a letter with its accents is one.
 - **"The hall" lists names and held props, and nothing else.** It's in alphabetical order, with "Sitter 2" before "Sitter 10".
 - **"Forget" erases one sitter and frees their props,** after a confirmation that names them. It also erases any copy that an earlier version left, or that couldn't be read. Forgetting the last sitter leaves a fresh one, and opens it.
-- **Each tab stays with its sitter,** even through a reload, and an answer goes to the sitter who was on screen. A new tab shows the one last opened, of those who are left. A tab whose sitter has been forgotten says so, even if someone else now has their name.
+- **Each tab stays with its sitter,** even through a reload or Back, and an answer goes to the sitter who was on screen. A new tab shows the one last opened, of those who are left. A tab whose sitter has been forgotten says so, even if someone else now has their name.
 
 ### Fingers
 

@@ -63,10 +63,12 @@ task remember_sitter {
   if not Storage.set(:tab, tab_key, @sitter_id) { _ = Storage.set(:tab, tab_key, none) }
 }
 
-// A tab misses what's saved while it's frozen, or in the back/forward cache.
+// A tab misses what's saved while it's frozen, or in the back/forward cache. That includes the
+// sitter who was chosen in a later load of this very tab.
 task catch_up {
   loop {
     await Window.wait_for(["visibilitychange", "pageshow"])
+    if Storage.get(:tab, tab_key) is some(chosen) { @sitter_id = chosen }
     read_again()
   }
 }
