@@ -1,7 +1,7 @@
-// Which sitter a tab shows, through a sleep in the back/forward cache.
+// Which sitter a tab shows, through a sleep in the back/forward cache or a crash.
 import random
-import test_tabs { BrowserTab, open_tab }
-import ./helpers { answer, forget, go_to, name_shown, open_hall, open_sitter }
+import test_tabs { BrowserTab, open_tab, wait }
+import ./helpers { count, answer, forget, go_to, name_shown, open_hall, open_sitter }
 
 with test_tabs
 
@@ -52,4 +52,49 @@ test "a page that Back wakes has the tab's latest sitter, and is just as a reloa
   woken = earlier.screen()
   earlier.reload()
   expect earlier.screen() == woken
+}
+
+test "a tab that opens before a crash's losses are put back ends up like one that opens after" {
+  set_time_limit(120s)
+  seed = each(0..8)
+  var rng = random.new(u64(seed)), saves: List<Text?> = [none]
+  crashed = open_hall(names.map(it => it[..]), "/")
+  var name = ""
+  for _ in 0..2 {
+    saves.push(crashed.stored(:unsent, "hall"))
+    wait(5s)
+    name = use_at_random(crashed, edit rng)
+  }
+
+  if seed % 2 == 0 { count(crashed, "Firm round cushion", "0") }
+  if seed % 4 < 2 and name != "Cy" { forget(crashed, "Cy") }
+  wait(1s)
+
+  disk = open_tab("/", browser: "restarted")
+  disk.store(:unsent, "hall", saves[seed % saves.size])
+  disk.close()
+  first = open_tab("/?step=sit", browser: "restarted")
+  wait(100ms)
+  if rng.below(2) == 0 { first.reload() }
+  first.store(:unsent, "hall", crashed.stored(:unsent, "hall"))
+  expect name_shown(first) == name
+  second = open_tab("/?step=sit", browser: "restarted")
+  expect first.screen() == second.screen()
+
+  // From then on, it stays with its sitter.
+  second.click("New sitter")
+  first.reload()
+  expect name_shown(first) == name
+}
+
+test "a tab that nobody has touched doesn't follow another's choice, however soon that comes" {
+  chooser = open_hall(["Ann", "Ben"], "/")
+  open_sitter(chooser, "Ben", "Your legs")
+  wait(1s)
+  idle = open_tab("/")
+  wait(each(0ms, 1ms, 1m))
+  open_sitter(chooser, "Ann", "Your legs")
+  expect name_shown(idle) == "Ben"
+  forget(chooser, "Ben")
+  expect idle.is_visible("This sitter has been forgotten")
 }
