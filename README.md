@@ -19,6 +19,7 @@ A fitting guide for a meditation hall. It works out a cushion height, a bench or
 - **A teacher or a physical therapist should check the numbers.** The joint angles in postures.stet and the proportions in figure.stet are the author's estimates, and haven't been tried on real sitters. The proofs show that the page follows them, and not that they're right. This isn't medical advice.
 - **Anyone at the device can open any sitter,** and see their measurements, injuries and pain. There are no passwords.
 - **Two tabs that save at the same instant can lose a change,** since a browser has no lock on its storage. In Chromium that happened to simultaneous clicks, and not to clicks 5 ms apart. The page only saves when someone acts. No test or proof covers this.
+- **After a crash, the first tab may show an earlier sitter for a moment,** until the last minute's answers have been put back. It tells those from another tab's changes by when they were saved, so it keeps that sitter if the clock was set back meanwhile, or an earlier version of the page saved them.
 - **The page from before there were halls keeps its own copy.** The hall starts from that fitting. What's said afterward in a tab that's still running the old page doesn't reach the hall, so reload such tabs.
 - **The page from before "Start again" puts old tries that hurt back in the list,** and once it saves, they're listed in every tab until that sitter next starts again. They stay ruled out either way, and painless tries don't come back.
 
@@ -31,7 +32,7 @@ A fitting guide for a meditation hall. It works out a cushion height, a bench or
 - **A name has 1 to 30 characters once trimmed, and is unique whatever its case.** Characters are counted as a reader would, so a letter with its accents is one.
 - **"The hall" lists names and held props, and nothing else.** It's in alphabetical order, with "Sitter 2" before "Sitter 10".
 - **"Forget" erases one sitter and frees their props,** after a confirmation that names them. It also erases any copy that an earlier version left, or that couldn't be read. Forgetting the last sitter leaves a fresh one, and opens it.
-- **Each tab stays with its sitter,** even through a reload or Back, and an answer goes to the sitter who was on screen. A new tab shows the one last opened, of those who are left. A tab whose sitter has been forgotten says so, even if someone else now has their name.
+- **Each tab stays with its sitter,** even through a reload or Back, and an answer goes to the sitter who was on screen. A new tab shows the one last opened, of those who are left, even after a crash. A tab whose sitter has been forgotten says so, even if someone else now has their name.
 
 ### Fingers
 

@@ -14,8 +14,8 @@ import ./steps { Onward, StepList }
 
 const config = site.Config { base: "./" }
 
-// Whatever any handler saves goes through `hall_changes.apply`, but for which sitter a tab is on.
-claim never uses Storage.set except [session.try_to_save, session.remember_sitter]
+// Whatever any handler saves goes through `hall_changes.apply`, but for what a tab keeps itself.
+claim never uses Storage.set except [session.try_to_save, session.remember_tab]
 
 // Forgetting, starting again and putting everything back only happen once they've been confirmed.
 claim never uses Backlog.add except [session.try_to_save]

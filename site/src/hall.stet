@@ -42,6 +42,7 @@ pub type Hall {
   pub readonly shelf: Shelf,
   pub readonly sitters: Map<SitterId, Sitter>,
   pub readonly held: Map<SitterId, List<Prop>> = Map(),
+  pub readonly saved_at: Moment? = none,
 }
   claim 1 <= @sitters.size <= most_sitters
   // Sitters never hold more of a prop than the hall owns, and nobody who has gone holds any.
@@ -68,6 +69,12 @@ pub fn Hall.new(take fitting: Fitting = Fitting()) -> Hall {
   var sitters = Map<SitterId, Sitter>()
   sitters[first_id] = Sitter { name: "Sitter 1", fitting }
   Hall { shelf, sitters }
+}
+
+pub fn Hall.stamp(edit self, now: Moment) {
+  claim identical(self, Hall { ..old self, saved_at: now })
+
+  @saved_at = now
 }
 
 pub fn Hall.held_by(self, id: SitterId) -> List<Prop> { @held.get(id) else [] }

@@ -1,4 +1,5 @@
 // The hall, which is saved in the browser and shared by its tabs, and this tab's sitter.
+import json
 import page
 import storage
 import widgets/dialog
@@ -17,6 +18,7 @@ import ./ranking
 import ./setups { Setup }
 import ./shortages
 import ./steps
+import ./tabs { Tab }
 import ./trials { Answers, Draft }
 
 const storage_key = "hall"
@@ -38,7 +40,12 @@ var pending = Backlog()
 pub live room = @pending.applied_to(@newest)
 
 const tab_key = "sitter"
-pub var sitter_id: SitterId = Storage.get(:tab, tab_key) else @room.last_opened()
+
+// What was under that key when this page last looked.
+var tab_text = Storage.get(:tab, tab_key)
+var this_tab = stored_tab() else Tab(@room, Clock.now())
+
+pub live sitter_id = @this_tab.sitter
 pub live sitter = @room.sitters.get(@sitter_id)
 pub live held = @room.held_by(@sitter_id)
 
@@ -56,21 +63,33 @@ pub live is_unreadable = @reader.is_unreadable
 
 pub live has_save_failed = not @pending.is_empty()
 
-// If the browser refuses this, a reload shows the sitter who was last opened.
-task remember_sitter {
-  restart on @sitter_id
+fn stored_tab() -> Tab? { tabs.read(try Storage.get(:tab, tab_key)) }
 
-  if not Storage.set(:tab, tab_key, @sitter_id) { _ = Storage.set(:tab, tab_key, none) }
+// If the browser refuses a new sitter here, a reload shows the one who was last opened.
+task remember_tab {
+  restart on @this_tab
+
+  if not Storage.set(:tab, tab_key, json.encode(@this_tab)) and stored_tab()?.sitter != @sitter_id {
+    _ = Storage.set(:tab, tab_key, none)
+  }
+
+  @tab_text = Storage.get(:tab, tab_key)
 }
 
-// A tab misses what's saved while it's frozen, or in the back/forward cache. That includes the
-// sitter who was chosen in a later load of this very tab.
+// A tab misses what's saved while it's frozen, or in the back/forward cache. That includes what a
+// later load of this very tab has remembered.
 task catch_up {
   loop {
     await Window.wait_for(["visibilitychange", "pageshow"])
-    if Storage.get(:tab, tab_key) is some(chosen) { @sitter_id = chosen }
+    if Storage.get(:tab, tab_key) != @tab_text and stored_tab() is some(later) { @this_tab = later }
     read_again()
   }
+}
+
+task recover_from_crash {
+  restart on @newest.saved_at
+
+  @this_tab.recover(@newest, Clock.now())
 }
 
 fn read_again() {
@@ -94,6 +113,7 @@ fn try_to_save(change: HallChange) {
   var changed = copy @room
   hall_changes.apply(change, edit changed)
   @pending.add(change)
+  changed.stamp(Clock.now())
   @writer.set(changed)
   if @writer.has_failed { return }
   if @pending.changes.any(it => it is :forget(_, _, _)) { erase_copies() }
@@ -207,7 +227,7 @@ pub action reset_shelf() {
 
 fn switch_to(id: SitterId, change: HallChange) {
   try_to_save(change) catch refusal { return tell(refusal) }
-  @sitter_id = id
+  @this_tab.choose(id)
   steps.go_to(:legs)
 }
 

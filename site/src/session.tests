@@ -236,7 +236,7 @@ test "whatever was saved before, forgetting the only sitter leaves a fresh one a
   expect has_one_fresh_sitter(saved_hall(tab))
 }
 
-// A test can't kill its browser, so this looks in the one area that Stet restores after a crash.
+// This looks in the one area that Stet restores after a crash. test/crash.mjs kills a browser.
 test "a report of pain is saved where it outlasts a crash" {
   tab = open_tab("/?step=sit")
   answer(tab, ["Sharp pain", "Knee"])

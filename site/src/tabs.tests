@@ -1,7 +1,7 @@
 // Which sitter a tab shows, through a sleep in the back/forward cache or a crash.
 import random
 import test_tabs { BrowserTab, open_tab, wait }
-import ./helpers { count, answer, forget, go_to, name_shown, open_hall, open_sitter }
+import ./helpers { count, answer, forget, go_to, hall_of, name_shown, open_hall, open_sitter }
 
 with test_tabs
 
@@ -97,4 +97,21 @@ test "a tab that nobody has touched doesn't follow another's choice, however soo
   expect name_shown(idle) == "Ben"
   forget(chooser, "Ben")
   expect idle.is_visible("This sitter has been forgotten")
+}
+
+test "a tab stays with its sitter when the clock has been set back, and another saves" {
+  var hall = hall_of(["Ann", "Ben"])
+  opened_at = Moment.from_seconds(1_800_000_000)
+  var tab = Tab(hall, opened_at)
+  hall.open("Ann")
+  hall.stamp(opened_at - 1h)
+  tab.recover(hall, opened_at - 1h + 5ms)
+  expect tab.sitter == "Ben"
+}
+
+test "a tab that an earlier version left keeps its sitter" {
+  tab = open_hall(["Ann", "Ben"], "/")
+  tab.store(:tab, "sitter", "Ann")
+  tab.reload()
+  expect name_shown(tab) == "Ann"
 }

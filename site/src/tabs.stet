@@ -1,0 +1,48 @@
+// What one tab remembers for itself, which outlasts a reload.
+import json { Json }
+import ./hall { Hall, SitterId }
+
+// When a tab opened, and when the hall that it took its sitter from was saved.
+data Arrival is Json { opened_at: Moment, found: Moment? }
+
+// There's an `arrival` until someone in the tab chooses a sitter.
+pub type Tab { pub readonly sitter: SitterId, arrival: Arrival? = none }
+
+pub Tab is Json { is_saved = true }
+
+pub fn Tab.new(hall: Hall, now: Moment) -> Tab {
+  claim hall.sitters.get(result.sitter) is some(own)
+    and every _, other in hall.sitters { other.turn <= own.turn }
+
+  Tab { sitter: hall.last_opened(), arrival: Arrival { opened_at: now, found: hall.saved_at } }
+}
+
+// Earlier versions of the page kept just the sitter's id.
+pub fn read(text: Str) -> Tab? {
+  if text.starts_with("\{") { json.try_decode<Tab>(text) } else { Tab { sitter: text } }
+}
+
+pub fn Tab.choose(edit self, id: SitterId) {
+  claim @sitter == id and @arrival is none
+
+  @sitter = id
+  @arrival = none
+}
+
+// What a crash took comes back a moment after the page opens, just as another tab's change would.
+// But it was saved before this tab opened, and so is the hall that the tab should have begun with.
+pub fn Tab.recover(edit self, hall: Hall, now: Moment) {
+  // Nothing moves a tab from a sitter who was chosen there, and nor does anything saved since it
+  // opened, even if the clock has been set back.
+  claim identical(self, old self)
+    or (old @arrival is some(arrival)
+      and hall.saved_at is some(saved_at)
+      and saved_at < arrival.opened_at
+      and saved_at < now)
+
+  arrival = copy (@arrival else return)
+  saved_at = hall.saved_at else return
+  if saved_at != arrival.found and saved_at < arrival.opened_at <= now {
+    self = Tab(hall, arrival.opened_at)
+  }
+}
