@@ -64,6 +64,20 @@ A fitting guide for a meditation hall. It works out a cushion height, a bench or
 - **The first comfortable setup is kept as the everyday seat.** Whenever no kept seat can be offered, the most recently tried safe setup whose latest report was comfortable stands in. The kept seat returns when it can be offered again, as when its props are put back, unless the next comfortable try or "Keep it" has replaced it.
 - **The alternative for long days** is from another family of postures (crossed, kneeling or chair) if it can be. Otherwise it's another posture, or else a seat or support that's at least 1 cm higher or lower. If none is open, the card says to stand and walk.
 
+### A setup that gives way before it's answered for
+
+- **"Try it" first names that setup, and asks whether they sat on it.** It does so when props are taken or put back, or the shelf changes, so that an unanswered setup that the tab has shown is no longer the suggestion. The same props at any other height count as another setup. It asks even if nothing is left to suggest.
+- **A yes takes their answer about that setup, at the heights that were shown. A no records nothing,** and goes on. A yes can be taken back until the answer is sent. Neither offers the setup or takes its props, and it comes with no directions to sit.
+- **The question stays until it's answered,** through a reload, other sitters using the tab, starting again, and any further change or request, even one that brings the setup back. A report on that setup from another tab answers it too. "Forget" erases it.
+- **What the sitter enters in that tab, on any of the four steps, replaces a setup at once,** unless it's already in question. Putting back someone's props or forgetting them, in "The hall", does bring the question.
+- **Ticked pain comes first,** and is sent with no question. If it's set back to "No pain", the question follows.
+
+The rule has limits:
+
+- **The question belongs to one tab, and goes when that tab is closed.** It may also go in a crash, or on a reload while storage is full.
+- **Only props and the shelf bring it.** A measurement, an injury, a request or a report that's entered for the same sitter in another tab replaces the setup at once. If the shelf has changed too, and the tab didn't see which came first, it asks.
+- **It covers the one setup on "Try it",** and not the seats on the card, or one that's shown as "This one fits".
+
 ### Starting again
 
 - **"Start again" is beside "What you've tried" whenever that list has a try.** After a confirmation that names the sitter, it clears the list, the kept seat and any posture or setup that they'd asked for. It can be done any number of times.

@@ -24,6 +24,10 @@ pub type HallChange =
   | set_count(Prop, Int)
   | reset_shelf
 
+pub fn HallChange.edits_shelf(self) -> Bool {
+  self is :set_thickness(_, _) | :set_sink(_, _) | :recount(_, _) | :set_count(_, _) | :reset_shelf
+}
+
 pub spec fn HallChange.answer_from(self, id: SitterId) -> Change? {
   if self is :fit(who, answer) and who == id { answer } else { none }
 }

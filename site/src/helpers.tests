@@ -125,6 +125,7 @@ pub fn open_phone(width: Int, height: Int, address: Str) -> BrowserTab {
 pub fn open_with(fitting: Fitting, address: Str) -> BrowserTab {
   tab = open_tab(address)
   tab.store(:unsent, "hall", json.encode(Hall(fitting)))
+  tab.store(:tab, "sitter", none)
   tab.reload()
   tab
 }

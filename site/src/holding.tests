@@ -43,6 +43,7 @@ test "props that are taken are the holder's alone, until they're exchanged" {
   take_props(tab, seat: "for long days")
   expect holdings(tab) == ["The low bench and the floor mat", "Nothing"]
   open_sitter(tab, "Ben", "Try it")
+  tab.click("No, I didn’t")
   expect tried(tab) == ["Sit Burmese style", "13.5 cm", "Firm round cushion"]
 }
 
@@ -66,6 +67,7 @@ test "props stay held once their seat has ached, until their holder is forgotten
   answer(tab, [])
   take_props(tab)
   open_sitter(tab, "Ben", "Try it")
+  tab.click("No, I didn’t")
   expect not recipe(tab).is_empty() and not recipe(tab).any(line => line.contains("blanket"))
   open_sitter(tab, "Ann", "Try it")
   tab.click("It feels different now")
@@ -78,6 +80,7 @@ test "props stay held once their seat has ached, until their holder is forgotten
   go_to(tab, "Try it")
   expect tab.texts(css(".felt")) == [] and name_shown(tab) == ""
   open_sitter(tab, "Ben", "Try it")
+  tab.click("No, I didn’t")
   expect tab.texts(css(".felt")) == ["Knees hovered"]
   expect recipe(tab)
     == ["Firm round cushion", "Folded blanket under each knee", "All on the floor mat"]

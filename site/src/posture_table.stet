@@ -71,10 +71,12 @@ view Standing(posture: Posture) {
       <span class="status primary">"Shown above"</span>
     } else if session.unfinished is not none {
       <span class="status">"Finish your answer first"</span>
-    } else if session.options.any(option => option.setup.posture == posture) {
-      <button class="small" aria-label="Try {posture.label}" on.click={ask()}>"Try this"</button>
-    } else {
+    } else if not session.options.any(option => option.setup.posture == posture) {
       <span class="status">"Nothing suitable on the shelf"</span>
+    } else if session.displaced is not none and session.current.request == :posture(posture) {
+      <span class="status">"Answer above first"</span>
+    } else {
+      <button class="small" aria-label="Try {posture.label}" on.click={ask()}>"Try this"</button>
     }
   </span>
 }

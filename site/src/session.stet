@@ -17,6 +17,7 @@ import ./props { Prop, Sink, Thickness }
 import ./ranking
 import ./setups { Setup }
 import ./shortages
+import ./shown { Shown }
 import ./steps
 import ./tabs { Tab }
 import ./trials { Answers, Draft }
@@ -53,7 +54,27 @@ pub live held = @room.held_by(@sitter_id)
 pub live current = @room.fitting_of(@sitter_id) else Fitting()
 pub live fitted = fit(@current.body, @current.listed())
 pub live unfinished = @current.unfinished()
-pub live suggestion = if @unfinished is none { advice.suggest(@current) } else { none }
+
+live advised = advice.suggest(@current)
+live offered = if @advised?.reason == :comfortable { none } else { @advised?.setup }
+
+// A setup that was shown here, and has given way before it was answered for. Ticked pain comes
+// before that, and both before any suggestion.
+pub live displaced: Shown? = if @unfinished is none
+    and @this_tab.shown()?.updated(@current, @offered) is some(shown)
+    and shown.stage != :on_offer {
+  shown
+} else {
+  none
+}
+
+pub live suggestion = if @unfinished is none and @displaced is none { @advised } else { none }
+
+// What "Try it" shows, and takes an answer about.
+pub live asked = @unfinished
+  else @displaced.map(it => Draft { setup: it.setup, shelf: it.shelf })
+  else @suggestion.map(next => Draft { setup: next.setup, shelf: @current.shelf })
+
 pub live options = ranking.ranked(@current)
 pub live shortage = if @unfinished is none { shortages.shortage(@room, @sitter_id) } else { none }
 
@@ -81,15 +102,41 @@ task remember_tab {
 task catch_up {
   loop {
     await Window.wait_for(["visibilitychange", "pageshow"])
-    if Storage.get(:tab, tab_key) != @tab_text and stored_tab() is some(later) { @this_tab = later }
+    read_tab_again()
     read_again()
   }
 }
 
-task recover_from_crash {
-  restart on @newest.saved_at
+task follow_hall {
+  restart on @room, @this_tab, steps.current
 
+  read_tab_again()
   @this_tab.recover(@newest, Clock.now())
+  @this_tab.drop_forgotten(@room)
+  update_shown()
+  if steps.current == :sit and @sitter is not none { note_what_is_shown() }
+}
+
+fn update_shown(is_own_edit: Bool = false) {
+  if @this_tab.shown() is some(shown) {
+    @this_tab.set_shown(shown.updated(@current, @offered, is_own_edit))
+  }
+}
+
+fn note_what_is_shown() {
+  shown = Shown(@asked else return, @current)
+  if @this_tab.shown() is none and shown.is_offered(@current, @offered) {
+    @this_tab.set_shown(shown)
+  }
+}
+
+pub fn say_whether_sat(has_sat: Bool) {
+  shown = @displaced else return
+  @this_tab.set_shown(if has_sat { Shown { ..shown, stage: :sat_on } } else { none })
+}
+
+fn read_tab_again() {
+  if Storage.get(:tab, tab_key) != @tab_text and stored_tab() is some(later) { @this_tab = later }
 }
 
 fn read_again() {
@@ -110,9 +157,13 @@ fn tell(refusal: Refusal) {
 // This is the only way to write to the hall, as app.stet claims. It fails if the change is refused.
 fn try_to_save(change: HallChange) {
   read_again()
+
+  // What others have done is taken in first, so that it can't pass for this sitter's own edit.
+  update_shown()
   var changed = copy @room
   hall_changes.apply(change, edit changed)
   @pending.add(change)
+  update_shown(is_own_edit: change.edits_shelf())
   changed.stamp(Clock.now())
   @writer.set(changed)
   if @writer.has_failed { return }

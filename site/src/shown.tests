@@ -1,6 +1,9 @@
 // A setup that's on screen, and gives way to another before it's been answered for.
+import json
 import test_tabs { BrowserTab, css, open_tab }
-import ./helpers { answer, count, go_to, holdings, open_hall, open_sitter, take_props }
+import ./helpers {
+  answer, count, forget, go_to, holdings, open_hall, open_sitter, resize, start_again, take_props,
+}
 
 with test_tabs
 
@@ -99,4 +102,129 @@ test "it's asked even if nothing is left to suggest, and the answer takes no pro
   expect anns.count(css(".arrangement")) == 0 and holdings(bens) == ["Nothing", "The chair"]
   bens.click("Put them back for Ben")
   expect anns.texts(css(".arrangement:first-child .name")) == ["Chair"]
+}
+
+// Another tab has made the cushion that Ann was shown 25 cm high.
+fn asked_about_the_cushion() -> (BrowserTab, BrowserTab) {
+  (tab, other) = (open_hall(["Ben", "Ann"], "/?step=sit"), open_tab("/"))
+  tab.click("It slumps")
+  resize(other, "Firm round cushion", "250")
+  (tab, other)
+}
+
+const cushion: List<Text> = [question, "13.5 cm", "Firm round cushion"]
+
+test "the question names the setup without offering it, and a yes keeps its heights and answers" {
+  (tab, _) = asked_about_the_cushion()
+  expect on_screen(tab) == cushion
+    and tab.texts(css(".why b")) == ["Firm round cushion, at 13.5 cm."]
+  expect tab.count(css(".caption")) == 0 and not tab.is_visible("Shown above")
+  tab.click(yes)
+  expect tab.is_focused(css("#advice")) and tab.count(css(".caption")) == 0
+  expect tab.is_checked("It slumps")
+  tab.reload()
+  answer(tab, [])
+  expect tries(tab)[..2] == ["1. Burmese, 13.5 cm", "Comfortable"]
+  expect on_screen(tab) == ["Sit on this one again", "22.5 cm", "Firm round cushion"]
+}
+
+test "the same props at another height count as another setup" {
+  (tab, other) = (open_tab("/?step=sit"), open_tab("/"))
+  resize(other, "Firm round cushion", "155")
+  expect on_screen(tab) == cushion
+  tab.click(no)
+  expect on_screen(tab) == ["Sit Burmese style", "14 cm", "Firm round cushion"]
+}
+
+test "a yes can be taken back" {
+  (tab, _) = asked_about_the_cushion()
+  for control in [yes, "I didn’t sit on it after all"] { tab.click(control) }
+  expect on_screen(tab)[1] == "13.9 cm" and tries(tab) == [] and not tab.is_checked("It slumps")
+}
+
+test "the question outlasts the shelf's return, and whatever the sitter enters meanwhile" {
+  (tab, other) = asked_about_the_cushion()
+  other.type("Height of Firm round cushion", "150")
+  tab.click("Try On a chair")
+  expect tab.texts(css(".standing")).last() == "Answer above first"
+  count(tab, "Cork block", "0")
+  go_to(tab, "Your legs")
+  tab.type("Knee injury", "Hurts fully folded")
+  expect on_screen(tab) == cushion
+  tab.click(no)
+  expect on_screen(tab) == ["Sit on a chair", "45 cm", "Chair"]
+}
+
+test "the question outlasts starting again, since the setup may have hurt" {
+  tab = open_tab("/?step=sit")
+  answer(tab, ["It slumps"])
+  count(open_tab("/"), "Folded blanket", "0")
+  start_again(tab)
+  expect on_screen(tab) == [question, "16.3 cm", "Folded blanket", "Firm round cushion"]
+}
+
+test "a change that the tab hadn't heard of doesn't pass for the sitter's own" {
+  tab = open_hall(["Ann"], "/?step=sit")
+  go_to(tab, "The shelf")
+  var hall = helpers.hall_of(["Ann"])
+  hall.set_count(:firm_cushion, 0)
+  tab.store(:unsent, "hall", json.encode(hall), is_heard: false)
+  tab.click("One more Cork block")
+  expect on_screen(tab) == cushion
+}
+
+test "an answer in one of the sitter's tabs ends the question in the other, and a no doesn't" {
+  (first, second) = (open_tab("/?step=sit"), open_tab("/?step=sit"))
+  count(open_tab("/"), "Firm round cushion", "0")
+  has_sat = each(true, false)
+  first.click(if has_sat { yes } else { no })
+  answer(first, ["An ache"])
+  expect on_screen(second) == if has_sat { on_screen(first) } else { cushion }
+}
+
+test "ticked pain is sent with no question, which only comes if the pain is taken back" {
+  var tab = open_tab("/?step=sit")
+  tab.click("An ache")
+  if each(false, true) { tab = open_tab("/?step=sit") }
+  count(open_tab("/"), "Firm round cushion", "0")
+  expect on_screen(tab) == ["Finish your answer first", "13.5 cm", "Firm round cushion"]
+  is_sent = each(true, false)
+  tab.click(if is_sent { "That’s how it felt" } else { "No pain" })
+  expect tries(tab).first() == if is_sent { "1. Burmese, 13.5 cm" } else { none }
+  expect (on_screen(tab) == cushion) == not is_sent
+}
+
+test "nobody is asked about a setup that they weren't shown, or had found comfortable" {
+  tab = open_tab("/?step=sit")
+  answer(tab, [])
+  tab.click("New sitter")
+  count(open_tab("/"), "Firm round cushion", "0")
+  expect on_screen(tab)[..2] == ["Sit Burmese style", "13.9 cm"]
+  open_sitter(tab, "Sitter 1", "Try it")
+  expect on_screen(tab) == ["Kneel on a bench", "16 cm", "Low bench"]
+}
+
+test "forgetting a sitter erases what any tab had shown them" {
+  (tab, other) = (ann_on_the_low_bench(), open_tab("/?step=sit"))
+  open_sitter(other, "Ben", "Your legs")
+  expect [tab, other].all(it => (it.stored(:tab, "sitter") else "").contains("low_bench"))
+  forget(tab, "Ann")
+  expect not [tab, other].any(it => (it.stored(:tab, "sitter") else "").contains("low_bench"))
+}
+
+test "a tab that can't save still asks, and a reload keeps its sitter" {
+  (anns, bens) = (open_hall(["Ben", "Ann"], "/"), open_tab("/"))
+  open_sitter(bens, "Ben", "Your legs")
+  anns.set_storage_full(true)
+  go_to(anns, "Try it")
+  anns.set_storage_full(false)
+  anns.hide()
+  anns.show()
+  if each(false, true) {
+    anns.reload()
+    expect helpers.name_shown(anns) == "Ann"
+  }
+
+  count(bens, "Firm round cushion", "0")
+  expect on_screen(anns) == cushion
 }

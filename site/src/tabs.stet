@@ -1,12 +1,17 @@
 // What one tab remembers for itself, which outlasts a reload.
 import json { Json }
 import ./hall { Hall, SitterId }
+import ./shown { Shown }
 
 // When a tab opened, and when the hall that it took its sitter from was saved.
 data Arrival is Json { opened_at: Moment, found: Moment? }
 
 // There's an `arrival` until someone in the tab chooses a sitter.
-pub type Tab { pub readonly sitter: SitterId, arrival: Arrival? = none }
+pub type Tab {
+  pub readonly sitter: SitterId,
+  arrival: Arrival? = none,
+  unanswered: Map<SitterId, Shown> = Map(),
+}
 
 pub Tab is Json { is_saved = true }
 
@@ -23,7 +28,7 @@ pub fn read(text: Str) -> Tab? {
 }
 
 pub fn Tab.choose(edit self, id: SitterId) {
-  claim @sitter == id and @arrival is none
+  claim identical(self, Tab { ..old self, sitter: id, arrival: none })
 
   @sitter = id
   @arrival = none
@@ -45,4 +50,30 @@ pub fn Tab.recover(edit self, hall: Hall, now: Moment) {
   if saved_at != arrival.found and saved_at < arrival.opened_at <= now {
     self = Tab(hall, arrival.opened_at)
   }
+}
+
+// The setup that this tab's sitter has been shown here, and hasn't answered for.
+pub fn Tab.shown(self) -> Shown? { @unanswered.get(@sitter) }
+
+pub fn Tab.set_shown(edit self, shown: Shown?) {
+  claim @sitter == old @sitter and @shown() == shown
+  claim every id: SitterId {
+    id == @sitter or @unanswered.get(id) == (old @unanswered).get(id)
+  }
+
+  if shown is some(setup) {
+    @unanswered[@sitter] = setup
+  } else {
+    _ = @unanswered.swap_remove(@sitter)
+  }
+}
+
+// What someone was shown could tell of an injury, so it goes when they do.
+pub fn Tab.drop_forgotten(edit self, hall: Hall) {
+  claim @sitter == old @sitter
+  claim every id: SitterId {
+    @unanswered.get(id) == if hall.sitters.has(id) { (old @unanswered).get(id) } else { none }
+  }
+
+  @unanswered.retain((id, _) => hall.sitters.has(id))
 }
