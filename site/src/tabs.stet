@@ -37,19 +37,19 @@ pub fn Tab.choose(edit self, id: SitterId) {
 // What a crash took comes back a moment after the page opens, just as another tab's change would.
 // But it was saved before this tab opened, and so is the hall that the tab should have begun with.
 pub fn Tab.recover(edit self, hall: Hall, now: Moment) {
-  // Nothing moves a tab from a sitter who was chosen there, and nor does anything saved since it
-  // opened, even if the clock has been set back.
+  // A tab never leaves a sitter who was chosen there. Nor does it follow a hall that was saved
+  // since it opened, or this very instant, or that's no newer than the one that it began with.
   claim identical(self, old self)
     or (old @arrival is some(arrival)
       and hall.saved_at is some(saved_at)
       and saved_at < arrival.opened_at
-      and saved_at < now)
+      and saved_at < now
+      and if arrival.found is some(found) { found < saved_at })
 
   arrival = copy (@arrival else return)
   saved_at = hall.saved_at else return
-  if saved_at != arrival.found and saved_at < arrival.opened_at <= now {
-    self = Tab(hall, arrival.opened_at)
-  }
+  if arrival.found is some(found) and saved_at <= found { return }
+  if saved_at < arrival.opened_at <= now { self = Tab(hall, arrival.opened_at) }
 }
 
 // The setup that this tab's sitter has been shown here, and hasn't answered for.

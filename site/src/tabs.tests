@@ -109,6 +109,16 @@ test "a tab stays with its sitter when the clock has been set back, and another 
   expect tab.sitter == "Ben"
 }
 
+test "a tab that the browser restores after a crash doesn't go back to an older hall's sitter" {
+  start = Moment.from_seconds(1_800_000_000)
+  var older = hall_of(["Ben", "Ann"]), newer = hall_of(["Ann", "Ben"])
+  older.stamp(start)
+  newer.stamp(start + 10s)
+  var tab = Tab(newer, start + 20s)
+  tab.recover(older, start + 1m)
+  expect tab.sitter == "Ben"
+}
+
 test "a tab that an earlier version left keeps its sitter" {
   tab = open_hall(["Ann", "Ben"], "/")
   tab.store(:tab, "sitter", "Ann")
