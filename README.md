@@ -12,6 +12,7 @@ A fitting guide for a meditation hall. It works out a cushion height, a bench or
     stet run --watch    # serves it at http://127.0.0.1:8080 (needs Node 22.15 or later)
     stet prove          # proves the claims
     stet test           # runs the tests, a few of them in Chromium
+    stet test --scripts # also presses Back in a real Chromium, and kills one
     stet release        # writes the site to site/dist
 
 ## Limits
@@ -111,6 +112,13 @@ A setup is *safe* if it keeps the rules on the shelf, painful setups and hurt jo
 - A sitter's report, ticked pain or injury is recorded as theirs, unless they've been forgotten.
 - There are always 1 to 50 sitters, and a new one is refused only at 50. They start with a blank fitting and no props. No change gives two sitters the same name, whatever its case. The length of a name is only tested.
 
+**A tab keeps its sitter, and the setup that it showed them.**
+
+- A new tab's sitter is the one last opened. Recovering from a crash never takes a tab from a sitter who was chosen there, and never follows a hall that's dated after the tab opened. That it does recover, and that Back and a reload keep the sitter, is only tested.
+- A setup that a tab has noted as shown keeps its props and heights, whatever happens to the hall. Once it's no longer suggested at those heights, it's put in question just when the shelf has changed other than by the sitter's own edit. After that, no change to their fitting or the shelf ends the question but a report on that setup at those heights.
+- Noting or dropping one sitter's setup leaves the others' alone, and forgetting drops just those of sitters who have gone.
+- It's only tested that the page notes each setup that it shows, tells a sitter's own edits from others', asks the question, and sends the answer about that setup.
+
 **Nothing unsafe is offered.**
 
 - The next suggestion, the kept seat or its stand-in, the alternative for long days and the "closest so far" are all safe. That includes the 1 cm rule, a support for each knee, and the added bend on a chair. No safe setup is taken for unsafe. That the chair's bend matches the drawing is only tested.
@@ -130,10 +138,10 @@ A setup is *safe* if it keeps the rules on the shelf, painful setups and hurt jo
 - Ticked pain is kept with its setup and sizes. No change removes it but one that sends or revises that very answer, and a revision that still has pain is kept in its place. That the page offers nothing else meanwhile is only tested.
 - When a tab that couldn't save catches up with the others, the reports from both are kept for everyone who is still in the hall. A saved injury stays unless it's restated, and saved ticked pain unless it's sent or revised. A "Forget" or "Start again" that had to wait erases no report, injury or ticked pain that another tab has added since.
 - No change alters more than one measurement, and resizing a prop never changes a count.
-- Everything that's saved goes through one function, but for which sitter a tab is on. "Forget", "Start again" and "Put everything back" only go ahead after a yes to a question. Both rest on Stet's experimental model of a page. That they then act on the sitter whom the question named, and on that sitter's answers as they were at the yes, is only tested.
+- Everything that's saved goes through one function, but for the time of the save and what a tab remembers for itself. "Forget", "Start again" and "Put everything back" only go ahead after a yes to a question. Both rest on Stet's experimental model of a page. That they then act on the sitter whom the question named, and on that sitter's answers as they were at the yes, is only tested.
 - Ticking or unticking one sore joint leaves the others as they were.
 
-**The sitter gets a seat,** though the page holds it back while pain is ticked. Here and under "The rest", tries and reports are those since they last started again, but old pain still counts.
+**The sitter gets a seat,** though the page holds it back while pain is ticked, or it's asking about an earlier setup. Here and under "The rest", tries and reports are those since they last started again, but old pain still counts.
 
 - There's a suggestion whenever an open posture has yet to be tried. So a chair on the shelf is enough for anyone whose joints allow one, at least until they've tried it, and unless a chair has ever hurt. With a hurt knee or hip, that's proved if the chair leaves the knees no more than a quarter of a thigh above the hips, or less than a fourteenth for a knee that "hurts past a right angle".
 - The sitter gets any open posture that they ask for, and any earlier try that's still safe. There's a "closest so far" as long as one of their tries is safe, and no safe try had fewer complaints.
@@ -156,12 +164,15 @@ A setup is *safe* if it keeps the rules on the shelf, painful setups and hurt jo
 - The angles, and which postures each of the twelve injuries that can be chosen rules out.
 - Whole visits of random reports, injuries, requests, kept tries, new starts and changes to the shelf, against a separate account of the rules (visits.tests). After each step, it has to agree about every arrangement, and about the suggestion and both seats. So do whole days of three sitters who also take props, put them back and are forgotten.
 - That ticked pain is all there is to go on with, after random detours through the other steps, reloads and other tabs (detours.tests).
-- All that the page shows and does: the drawings, the wording, the floor mat, the forms, the list of sitters, saving, carrying on an earlier version's fitting, several tabs at once, full or damaged storage, and fitting a phone. The printout's layout and dark mode have only been looked at, and a crash has only been tried by hand.
+- That an answer goes to the setup that was seen, after random changes to the shelf and to others' props (interruptions.tests).
+- That swipes and double taps change nothing (slider.tests and double_taps.tests). Touch is emulated in Chromium, and hasn't been tried on a real phone.
+- That a tab has the right sitter after Back or a crash, with random histories (tabs.tests) and in a real Chromium (test/).
+- All that the page shows and does: the drawings, the wording, the floor mat, the forms, the list of sitters, saving, carrying on an earlier version's fitting, several tabs at once, full or damaged storage, and fitting a phone. The printout's layout and dark mode have only been looked at.
 - That nothing panics. Overflow, the ranges of numbers and the conditions of the wording are checked at run time, and so is a saved hall as it's read.
 
 ## The code
 
-It's all in site/src.
+It's all in site/src, but for the scripts in test/.
 
 | Files | What they hold |
 |-|-|
@@ -170,9 +181,10 @@ It's all in site/src.
 | figure, fitting, ranking, advice | Fitting the figure, and choosing what to suggest |
 | hall, shortages | The sitters, who holds what, and who goes without |
 | changes, hall_changes, backlog | All that a handler can do to a fitting and to the hall, and the changes that have yet to be saved |
+| tabs, shown | What one tab remembers: its sitter, and the setups that await an answer |
 | assurances | Proofs that people do get their seats |
 | points, pose, outlines, scene, wording, hall_wording, lengths | Geometry and words, as plain functions |
 | session, steps | What's saved, and which sitter and step are showing |
 | app, the five `_step` files and the rest | Views |
 
-The page uses Stet's look, icons and dialog, toasts for refusals, and extra/data_table for the table of postures and the list of sitters. It leaves out widgets/tabs, because the steps are links that Back can return through, and extra/undo, because a report of pain mustn't be undone. The list of a seat's layers and the list of tries have nothing to sort or search, and are plain lists.
+The page uses Stet's look, icons and dialog, toasts for refusals, and extra/data_table for the table of postures and the list of sitters. It leaves out widgets/tabs, because the steps are links that Back can return through, and extra/undo, because a report of pain mustn't be undone. The sliders have one thumb, so they aren't widgets/range_slider, and "Did you sit on this one?" isn't a dialog, because others have to be able to use the tab while it waits. The list of a seat's layers and the list of tries have nothing to sort or search, and are plain lists.

@@ -14,7 +14,8 @@ import ./steps { Onward, StepList }
 
 const config = site.Config { base: "./" }
 
-// Whatever any handler saves goes through `hall_changes.apply`, but for what a tab keeps itself.
+// Whatever any handler saves goes through `hall_changes.apply`, but for the time of the save and
+// what a tab remembers for itself.
 claim never uses Storage.set except [session.try_to_save, session.remember_tab]
 
 // Forgetting, starting again and putting everything back only happen once they've been confirmed.

@@ -37,7 +37,8 @@ pub type Refusal =
   | props_are_in_use(List<Holder>)
   | props_are_gone
 
-// `shelf` is all that the hall owns, whether or not it's held.
+// `shelf` is all that the hall owns, whether or not it's held. A tab goes by `saved_at` to tell
+// what a crash had taken from what another tab has just done.
 pub type Hall {
   pub readonly shelf: Shelf,
   pub readonly sitters: Map<SitterId, Sitter>,

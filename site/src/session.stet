@@ -1,4 +1,4 @@
-// The hall, which is saved in the browser and shared by its tabs, and this tab's sitter.
+// The hall, which is saved in the browser and shared by its tabs, and what this tab remembers.
 import json
 import page
 import storage
@@ -107,6 +107,7 @@ task catch_up {
   }
 }
 
+// Keeps what the tab remembers in step with the hall, and with what's on screen.
 task follow_hall {
   restart on @room, @this_tab, steps.current
 
