@@ -115,7 +115,7 @@ A setup is *safe* if it keeps the rules on the shelf, painful setups and hurt jo
 **A tab keeps its sitter, and the setup that it showed them.**
 
 - A new tab's sitter is the one last opened. Recovering from a crash never takes a tab from a sitter who was chosen there, and never follows a hall that's dated after the tab opened. That it does recover, and that Back and a reload keep the sitter, is only tested.
-- A setup that a tab has noted as shown keeps its props and heights, whatever happens to the hall. Once it's no longer suggested at those heights, it's put in question just when the shelf has changed other than by the sitter's own edit. After that, no change to their fitting or the shelf ends the question but a report on that setup at those heights.
+- A setup that a tab has noted as shown never takes on other props or heights. If it's unanswered, and no longer suggested at those heights, it's put in question just when the shelf has changed other than by the sitter's own edit. After that, no change to their fitting or the shelf ends the question but a report on that setup at those heights.
 - Noting or dropping one sitter's setup leaves the others' alone, and forgetting drops just those of sitters who have gone.
 - It's only tested that the page notes each setup that it shows, tells a sitter's own edits from others', asks the question, and sends the answer about that setup.
 

@@ -7,12 +7,14 @@ import ./lengths { centimeters, inches }
 const tap_wobble = 6.0
 const least_drag = 16.0
 
-// `across` and `upright` are the furthest that the finger has been from where it landed.
+// `across` and `upright` are the furthest that the finger has been from where it landed. `wanted`
+// is where the browser has put the knob, and `was` is the value from before a drag first changed
+// it.
 type Touch {
   landing: PointerEvent,
-  was: Int,
-  wanted: Int,
   is_aimed: Bool,
+  wanted: Int? = none,
+  was: Int? = none,
   across: F64 = 0.0,
   upright: F64 = 0.0,
   is_canceled: Bool = false,
@@ -52,7 +54,7 @@ pub view Slider(amount: Int, on.slide: Int, ...input) {
 
   fn land(event: PointerEvent) {
     @touch = if event.touch or event.pen {
-      Touch { landing: event, was: amount, wanted: amount, is_aimed: @is_page_still }
+      Touch { landing: event, is_aimed: @is_page_still }
     } else {
       none
     }
@@ -69,13 +71,14 @@ pub view Slider(amount: Int, on.slide: Int, ...input) {
     if edit @touch is some(touch) {
       touch.wanted = to
       if not touch.is_drag() { return }
+      if touch.was is none { touch.was = amount }
     }
 
     on.slide(to)
   }
 
-  fn settle(at: Int) {
-    if at != amount { on.slide(at) }
+  fn settle(at: Int?) {
+    if at is some(to) and to != amount { on.slide(to) }
   }
 
   fn lift() {

@@ -1,6 +1,6 @@
 // Fingers and the mouse on the sliders, in Chromium.
 import random
-import test_tabs { BrowserTab, css, wait }
+import test_tabs { BrowserTab, css, open_tab, wait }
 import ./helpers { go_to, open_phone, set_long_legs }
 import ./steps
 
@@ -87,6 +87,15 @@ test "a swipe that sets off sideways, and then turns up the screen, leaves the s
   tab.finger_move("Shin", 124.0, -100.0)
   tab.finger_up()
   expect tab.value("Shin") == "490"
+}
+
+test "a swipe doesn't undo what another tab enters while the finger is down" {
+  (tab, other) = (open_phone(390, 844, "/"), open_tab("/"))
+  tab.finger_down("Shin", 100.0, 10.0)
+  other.type("Shin", "600")
+  tab.finger_move("Shin", 100.0, -40.0)
+  tab.finger_up()
+  expect tab.value("Shin") == "600" and other.value("Shin") == "600"
 }
 
 type Way = finger | tap | mouse | keys
