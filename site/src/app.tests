@@ -1,9 +1,7 @@
 import test_tabs { BrowserTab, css, open_tab, role }
-import ./helpers { answer, forget, go_to, rename, take_props }
+import ./helpers { answer, forget, go_to, rename, take_props, tries, try_it }
 
 with test_tabs
-
-fn seat_height(tab: BrowserTab) -> List<Text> { tab.texts(css(".dimension")) }
 
 test "forgetting the only sitter starts afresh with the same shelf, but only after a question" {
   tab = open_tab("/")
@@ -24,7 +22,7 @@ test "forgetting the only sitter starts afresh with the same shelf, but only aft
   tab.click("Next: the shelf")
   expect tab.texts(css(".is-gone h2")) == ["High bench"]
   tab.click("Next: try a seat")
-  expect tab.count(css(".entry")) == 0 and seat_height(tab) == ["13.5 cm"]
+  expect tab.count(css(".entry")) == 0 and try_it(tab, [:height]) == ["13.5 cm"]
 }
 
 test "injuries and reports of pain outlast every other control on the page" {
@@ -49,8 +47,8 @@ test "injuries and reports of pain outlast every other control on the page" {
   tab.reload()
   (hip, ankle) = ("Ruled out by your hip injury", "Ruled out by sharp ankle pain")
   expect tab.texts(css(".standing")) == [hip, hip, ankle, ankle, "Shown above"]
-  expect tab.texts(css(".felt")) == ["Back slumped", "Sharp pain in the ankle"]
-  expect tab.texts(css(".fate")) == ["Your seat", "Won’t be offered again"]
+  expect tries(tab, [:verdict]) == ["Back slumped", "Sharp pain in the ankle"]
+  expect tries(tab, [:fate]) == ["Your seat", "Won’t be offered again"]
 }
 
 test "pain still counts when the browser can't save it, and the sitter is told" {
@@ -75,9 +73,9 @@ test "two tabs that take turns lose none of each other's changes" {
   (legs, sitting) = (open_tab("/"), open_tab("/?step=sit"))
   answer(sitting, ["An ache"])
   legs.type("Knee injury", "Hurts past a right angle")
-  expect seat_height(sitting) == ["45 cm"]
+  expect try_it(sitting, [:height]) == ["45 cm"]
   legs.type("Knee injury", "No injury")
-  expect seat_height(sitting) == ["16.3 cm"]
+  expect try_it(sitting, [:height]) == ["16.3 cm"]
 }
 
 test "what other tabs say while one is asking about the shelf outlasts the reset" {
@@ -86,9 +84,9 @@ test "what other tabs say while one is asking about the shelf outlasts the reset
   shelf.click("Back to the usual shelf")
   answer(sitting, ["Sharp pain", "Knee"])
   legs.type("Hip injury", "Hurts bent or turned far")
-  expect seat_height(sitting) == []
+  expect try_it(sitting, [:height]) == []
   shelf.click("Reset the shelf")
-  expect seat_height(sitting) == ["45 cm"] and sitting.count(css(".too-far")) == 6
+  expect try_it(sitting, [:height]) == ["45 cm"] and sitting.count(css(".too-far")) == 6
 }
 
 // This tab has reported sharp knee pain while storage was full, and now there's room again.

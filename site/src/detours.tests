@@ -1,7 +1,7 @@
 // Ticks a pain, and then wanders about the page without sending it.
 import random
 import test_tabs { BrowserTab, css, open_tab }
-import ./helpers { answer, go_to, open_sitter, resize }
+import ./helpers { answer, go_to, open_sitter, resize, tries, try_it }
 
 with test_tabs
 
@@ -87,12 +87,12 @@ test "whatever is done after pain is ticked, that answer is all that there is to
     expect tab.count(css(".recipe")) == 0
     go_to(tab, "Try it")
     expect choices.all(choice => tab.is_checked(choice) == ticks.has(choice))
-    expect tab.texts(css(".recipe li")) == ["Firm round cushion 15 cm, sinks to 13.5 cm"]
-    expect tab.texts(css(".dimension")) == ["13.5 cm"]
+    expect try_it(tab, [:layers]) == ["Firm round cushion 15 cm, sinks to 13.5 cm"]
+    expect try_it(tab, [:height]) == ["13.5 cm"]
     expect tab.texts(css("main button, main a")) == ["That’s how it felt", "Start again"]
   }
 
   tab.click("That’s how it felt")
-  expect tab.texts(css(".entry h3")) == ["2. Burmese, 13.5 cm", "1. Kneeling on a bench, 16 cm"]
-  expect tab.texts(css(".felt")) == [verdict, "Comfortable"]
+  expect tries(tab) == ["2. Burmese, 13.5 cm", "1. Kneeling on a bench, 16 cm"]
+  expect tries(tab, [:verdict]) == [verdict, "Comfortable"]
 }

@@ -1,5 +1,5 @@
 import test_tabs { css, open_tab }
-import ./helpers { answer }
+import ./helpers { answer, tries }
 
 with test_tabs
 
@@ -9,11 +9,10 @@ test "each try is listed, newest first, and only a painless one can be kept" {
   answer(tab, ["It slumps"])
   answer(tab, ["An ache", "Hip"])
   expect tab.is_visible("What you’ve tried")
-  expect tab.texts(css(".entry h3")) == ["2. Burmese, 16.3 cm", "1. Burmese, 13.5 cm"]
-  expect tab.texts(css(".entry .muted"))
-    == ["Folded blanket + firm round cushion", "Firm round cushion"]
-  expect tab.texts(css(".felt")) == ["An ache in the hip", "Back slumped"]
-  expect tab.texts(css(".fate")) == ["Won’t be offered again"] and not tab.is_visible("Keep try 2")
+  expect tries(tab) == ["2. Burmese, 16.3 cm", "1. Burmese, 13.5 cm"]
+  expect tries(tab, [:props]) == ["Folded blanket + firm round cushion", "Firm round cushion"]
+  expect tries(tab, [:verdict]) == ["An ache in the hip", "Back slumped"]
+  expect tries(tab, [:fate]) == ["Won’t be offered again"] and not tab.is_visible("Keep try 2")
   tab.click("Keep try 1")
   expect tab.texts(css(".verdict"))[0] == "When you tried it: back slumped."
 }
@@ -24,7 +23,7 @@ test "an earlier try can be repeated, and once it hurts it's closed" {
   tab.click("Repeat try 1")
   expect tab.texts(css(".total")) == ["Seat height 13.5 cm 5.3 in"]
   answer(tab, ["An ache"])
-  expect tab.texts(css(".fate")) == ["Won’t be offered again", "Not open to you now"]
+  expect tries(tab, [:fate]) == ["Won’t be offered again", "Not open to you now"]
   expect tab.count(css(".entry button")) == 0
 }
 
@@ -41,7 +40,7 @@ test "a painless try is closed once its cushion has gone, or an injury rules it 
   }
 
   tab.visit("/?step=sit")
-  expect tab.texts(css(".fate")) == ["Not open to you now"] and tab.count(css(".entry button")) == 0
+  expect tries(tab, [:fate]) == ["Not open to you now"] and tab.count(css(".entry button")) == 0
 }
 
 test "when no change is left, the closest try can be kept" {

@@ -1,6 +1,7 @@
 import test_tabs { BrowserTab, css, open_tab, role }
 import ./helpers {
-  answer, forget, go_to, holdings, name_shown, open_hall, open_sitter, rename, unheard,
+  answer, forget, go_to, holdings, name_shown, open_hall, open_sitter, rename, tries, try_it,
+  unheard,
 }
 import ./steps
 
@@ -11,9 +12,7 @@ fn names(tab: BrowserTab) -> List<Text> {
   tab.texts(css(".sitters .name"))
 }
 
-fn advice(tab: BrowserTab) -> List<Text> { tab.texts(css(".sitting :is(h2, .dimension)")) }
-
-const first_try: List<Text> = ["Sit Burmese style", "13.5 cm"]
+const first_try: List<Text> = ["Sit Burmese style", "13.5 cm", "Firm round cushion"]
 
 // The page saved this before it had a hall.
 const earlier_fitting = `{"body":{"thigh":430,"shin":490,"knee_lift":140},"injuries":[],`
@@ -32,12 +31,12 @@ test "a fitting from before there were halls is Sitter 1, and a new sitter erase
   expect name_shown(tab) == "Sitter 1" and tab.value("Count of Flat cushion") == "3"
   tab.click("New sitter")
   go_to(tab, "Try it")
-  expect name_shown(tab) == "Sitter 2" and advice(tab) == first_try and tab.is_checked("No pain")
+  expect name_shown(tab) == "Sitter 2" and try_it(tab) == first_try and tab.is_checked("No pain")
   tab.reload()
   open_sitter(tab, "Sitter 1", "Try it")
-  expect advice(tab) == ["Finish your answer first", "16.3 cm"]
+  expect try_it(tab, [:heading, :height]) == ["Finish your answer first", "16.3 cm"]
   expect tab.is_checked("Sharp pain") and tab.is_checked("Hip")
-  expect tab.texts(css(".felt")) == ["An ache in the knee"]
+  expect tries(tab, [:verdict]) == ["An ache in the knee"]
   expect holdings(tab) == ["Nothing", "Nothing"]
 }
 
@@ -47,17 +46,17 @@ test "an ache and an injury stay with their own sitters, and off the list" {
   tab.click("New sitter")
   rename(tab, "Ben")
   go_to(tab, "Try it")
-  expect advice(tab) == first_try
+  expect try_it(tab) == first_try
   go_to(tab, "Your legs")
   tab.type("Knee injury", "Hurts fully folded")
   go_to(tab, "Try it")
-  expect advice(tab) == ["Sit on a chair", "45 cm"]
+  expect try_it(tab) == ["Sit on a chair", "45 cm", "Chair"]
   tab.reload()
   open_sitter(tab, "Ann", "Your legs")
   expect tab.value("Knee injury") == ""
   go_to(tab, "Try it")
-  expect tab.texts(css(".fate")) == ["Won’t be offered again"]
-  expect advice(tab) == ["Add a folded blanket to the seat", "16.3 cm"]
+  expect tries(tab, [:fate]) == ["Won’t be offered again"]
+  expect try_it(tab, [:heading, :height]) == ["Add a folded blanket to the seat", "16.3 cm"]
   expect names(tab) == ["Ann", "Ben"]
   listed = tab.texts(css("main"))[0].lower_ascii()
   expect not ["ache", "knee", "hurt", "pain", "cm"].any(word => listed.contains(word))

@@ -92,6 +92,40 @@ pub fn holdings(tab: BrowserTab) -> List<Text> {
   tab.texts(css(".sitters .props"))
 }
 
+// The parts of the setup on "Try it". `layers` has each prop with its sizes.
+pub table SetupPart | selector: Str {
+  title             | ".eyebrow"
+  heading           | ".advice h2"
+  why               | ".why"
+  height            | ".dimension"
+  props             | ".recipe .name"
+  layers            | ".recipe li"
+  mat               | ".recipe .mat"
+}
+
+// Reads these parts of "Try it", in the page's order. The tab has to be on that step already.
+pub fn try_it(tab: BrowserTab, parts: [SetupPart] = [:heading, :height, :props]) -> List<Text> {
+  expect_on_try_it(tab)
+  tab.texts(css(parts.map(part => part.selector).join(", ")))
+}
+
+// The parts of a try under "What you’ve tried".
+pub table TryPart | selector: Str {
+  title           | ".entry h3"
+  props           | ".entry .muted"
+  verdict         | ".felt"
+  fate            | ".fate"
+}
+
+// Reads these parts of each try, in the page's order, which has the newest first.
+pub fn tries(tab: BrowserTab, parts: [TryPart] = [:title]) -> List<Text> {
+  expect_on_try_it(tab)
+  tab.texts(css(parts.map(part => part.selector).join(", ")))
+}
+
+// On any other step, a test would find nothing and might take that for the answer.
+fn expect_on_try_it(tab: BrowserTab) { expect tab.address().ends_with("?step=sit") }
+
 pub fn name_shown(tab: BrowserTab) -> Text { tab.texts(css(".sitter")).join(", ") }
 
 pub fn count(tab: BrowserTab, prop: Str, typed: Str) {

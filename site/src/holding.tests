@@ -1,17 +1,13 @@
 import test_tabs { BrowserTab, css, open_tab }
 import ./helpers {
-  answer, count, forget, go_to, holdings, name_shown, open_hall, open_sitter, take_props, unheard,
+  SetupPart, answer, count, forget, go_to, holdings, name_shown, open_hall, open_sitter, take_props,
+  tries, try_it, unheard,
 }
 
 with test_tabs
 
 const cushion_and_mat = "The firm round cushion and the floor mat"
-
-fn recipe(tab: BrowserTab) -> List<Text> { tab.texts(css(".recipe :is(.name, .mat)")) }
-
-fn tried(tab: BrowserTab) -> List<Text> {
-  tab.texts(css(".sitting :is(h2, .dimension)")) + recipe(tab)
-}
+const with_the_mat: List<SetupPart> = [:heading, :height, :props, :mat]
 
 // A tab for Ann and one for Ben, who have both found the first try comfortable.
 fn both_at_ease() -> (BrowserTab, BrowserTab) {
@@ -36,15 +32,17 @@ test "props that are taken are the holder's alone, until they're exchanged" {
   expect tab.texts(css(".held p")) == ["You have the firm round cushion and the floor mat."]
   expect tab.is_disabled("Take these props for every day")
   go_to(tab, "Try it")
-  expect tried(tab) == ["This one fits", "13.5 cm", "Firm round cushion", "All on the floor mat"]
+  expect try_it(tab, with_the_mat)
+    == ["This one fits", "13.5 cm", "Firm round cushion", "All on the floor mat"]
   open_sitter(tab, "Ben", "Try it")
-  expect tried(tab) == ["Sit Burmese style", "13.9 cm", "Folded blanket", "Soft round cushion"]
+  expect try_it(tab, with_the_mat)
+    == ["Sit Burmese style", "13.9 cm", "Folded blanket", "Soft round cushion"]
   open_sitter(tab, "Ann", "Your seat")
   take_props(tab, seat: "for long days")
   expect holdings(tab) == ["The low bench and the floor mat", "Nothing"]
   open_sitter(tab, "Ben", "Try it")
   tab.click("No, I didn’t")
-  expect tried(tab) == ["Sit Burmese style", "13.5 cm", "Firm round cushion"]
+  expect try_it(tab, with_the_mat) == ["Sit Burmese style", "13.5 cm", "Firm round cushion"]
 }
 
 test "the printed card has the sitter's name, and no buttons" {
@@ -68,21 +66,22 @@ test "props stay held once their seat has ached, until their holder is forgotten
   take_props(tab)
   open_sitter(tab, "Ben", "Try it")
   tab.click("No, I didn’t")
-  expect not recipe(tab).is_empty() and not recipe(tab).any(line => line.contains("blanket"))
+  props = try_it(tab, [:props])
+  expect not props.is_empty() and not props.any(line => line.contains("blanket"))
   open_sitter(tab, "Ann", "Try it")
   tab.click("It feels different now")
   answer(tab, ["An ache", "Knee"])
-  expect tab.texts(css(".fate"))[0] == "Won’t be offered again"
+  expect tries(tab, [:fate])[0] == "Won’t be offered again"
   go_to(tab, "Your seat")
   expect tab.is_visible("No seat yet") and tab.is_visible("Put them back")
   expect holdings(tab) == ["The firm round cushion, 2 folded blankets and the floor mat", "Nothing"]
   forget(tab, "Ann")
   go_to(tab, "Try it")
-  expect tab.texts(css(".felt")) == [] and name_shown(tab) == ""
+  expect tries(tab, [:verdict]) == [] and name_shown(tab) == ""
   open_sitter(tab, "Ben", "Try it")
   tab.click("No, I didn’t")
-  expect tab.texts(css(".felt")) == ["Knees hovered"]
-  expect recipe(tab)
+  expect tries(tab, [:verdict]) == ["Knees hovered"]
+  expect try_it(tab, [:props, :mat])
     == ["Firm round cushion", "Folded blanket under each knee", "All on the floor mat"]
 }
 
@@ -195,12 +194,12 @@ test "someone who needs the only chair is told who has it, and gets one once the
   tab.type("Knee injury", "Hurts fully folded")
   for step in ["Try it", "Your seat"] {
     go_to(tab, step)
-    expect recipe(tab) == []
+    expect tab.count(css(".recipe")) == 0
       and shortage(tab)
         == ["Every setup that would suit you needs props that are in use. Ann has the chair."]
   }
 
   count(tab, "Chair", "12")
   go_to(tab, "Try it")
-  expect tried(tab) == ["Sit on a chair", "45 cm", "Chair"] and shortage(tab) == []
+  expect try_it(tab, with_the_mat) == ["Sit on a chair", "45 cm", "Chair"] and shortage(tab) == []
 }

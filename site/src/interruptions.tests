@@ -2,7 +2,9 @@
 // her nothing, says what the suggestion is.
 import random
 import test_tabs { BrowserTab, css, open_tab }
-import ./helpers { answer, count, go_to, open_hall, open_sitter, resize, take_props }
+import ./helpers {
+  SetupPart, answer, count, go_to, open_hall, open_sitter, resize, take_props, tries, try_it,
+}
 import ./props { Prop }
 
 with test_tabs
@@ -17,17 +19,14 @@ type Interruption =
   | deny
   | reply
 
-// The posture, and each prop at its height.
-fn setup_shown(tab: BrowserTab) -> List<Text> {
-  go_to(tab, "Try it")
-  tab.texts(css(".eyebrow")).map(it => it.cut_text(" · ").1 else "") + tab.texts(css(".recipe li"))
-}
+// The try's number and posture, and each prop at its height.
+const parts: List<SetupPart> = [:title, :layers]
 
 fn suggestion() -> List<Text> {
   tab = open_tab("/?step=sit")
-  shown = setup_shown(tab)
+  suggested = try_it(tab, parts)
   tab.close()
-  shown
+  suggested
 }
 
 const likely: List<Prop> = [:firm_cushion, :soft_cushion, :blanket, :low_bench]
@@ -57,7 +56,7 @@ test "an answer goes to the setup that was seen, until the sitter disowns or rep
   answer(bens, [])
   anns = open_tab("/")
   open_sitter(anns, "Ann", "Try it")
-  var seen = setup_shown(anns), is_owed_a_question = false
+  var seen = try_it(anns, parts), is_owed_a_question = false
   for _ in 0..12 {
     interruption = Interruption.all[rng.below(Interruption.all.size)]
     match interruption {
@@ -80,10 +79,11 @@ test "an answer goes to the setup that was seen, until the sitter disowns or rep
       :deny => if is_owed_a_question { anns.click("No, I didn’t") }
       :reply => if not seen.is_empty() {
         if is_owed_a_question { anns.click("Yes, I sat on it") }
-        expect setup_shown(anns) == seen
-        height = anns.texts(css(".dimension"))[0]
+        expect try_it(anns, parts) == seen
+        height = try_it(anns, [:height])[0]
         answer(anns, ["An ache"])
-        expect anns.texts(css(".entry h3"))[0].ends_with(". {seen[0]}, {height}")
+        (number, posture) = seen[0].replace("Try ", "").cut_text(" · ")
+        expect tries(anns)[0] == "{number}. {posture else ""}, {height}"
       }
     }
 
@@ -98,7 +98,8 @@ test "an answer goes to the setup that was seen, until the sitter disowns or rep
     }
 
     if not is_owed_a_question { seen = suggested }
-    expect setup_shown(anns) == seen
+    go_to(anns, "Try it")
+    expect try_it(anns, parts) == seen
     expect anns.is_visible("Did you sit on this one?") == is_owed_a_question
   }
 }

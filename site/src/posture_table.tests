@@ -1,5 +1,5 @@
 import test_tabs { BrowserTab, css, open_tab }
-import ./helpers { answer, go_to }
+import ./helpers { answer, go_to, try_it }
 
 with test_tabs
 
@@ -19,11 +19,11 @@ test "another posture can be asked for" {
   tab = open_tab("/?step=sit")
   tab.click("It slumps")
   tab.click("Try Kneeling on a bench")
-  expect tab.texts(css(".recipe li")) == ["Low bench 16 cm"]
+  expect try_it(tab, [:layers]) == ["Low bench 16 cm"]
   expect tab.is_visible("Do your ankles reach the floor?") and not tab.is_checked("It slumps")
   expect standings(tab) == ["Try this", "Try this", "Try this", "Shown above", "Try this"]
   answer(tab, ["They hover"])
-  expect tab.texts(css(".advice h2")) == ["Put a rolled towel under your ankles"]
+  expect try_it(tab, [:heading]) == ["Put a rolled towel under your ankles"]
   expect tab.is_visible("Do your ankles reach their support?")
 }
 
@@ -42,7 +42,7 @@ test "with every posture ruled out, nothing is drawn and the sitter is sent for 
   tab = open_tab("/?step=sit")
   tab.click("Try On a chair")
   answer(tab, ["Sharp pain", "Knee"])
-  expect tab.texts(css(".advice h2")) == ["No seat here is safe to suggest"]
+  expect try_it(tab, [:heading]) == ["No seat here is safe to suggest"]
   expect tab.count(css(".recipe")) == 0 and tab.count(css(".standing button")) == 0
 }
 
@@ -52,7 +52,7 @@ test "a shelf with nothing safe on it says so" {
   tab.click("Next: the shelf")
   tab.click("One fewer Chair")
   tab.click("Next: try a seat")
-  expect tab.texts(css(".advice h2")) == ["Nothing on the shelf will do"]
+  expect try_it(tab, [:heading]) == ["Nothing on the shelf will do"]
   expect standings(tab).last() == "Nothing suitable on the shelf"
 }
 

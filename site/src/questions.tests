@@ -1,17 +1,15 @@
 import test_tabs { BrowserTab, css, open_tab }
-import ./helpers { answer }
+import ./helpers { answer, tries, try_it }
 
 with test_tabs
 
 const send = "That’s how it felt"
 
-fn advice(tab: BrowserTab) -> List<Text> { tab.texts(css(".advice > *")) }
-
 test "a slump gets one change, with the new height, and the questions start afresh" {
   tab = open_tab("/?step=sit")
   answer(tab, ["It slumps"])
-  expect advice(tab)[1] == "Add a folded blanket to the seat"
-  expect advice(tab)[2].starts_with("You’ll sit 2.8 cm higher. With the hips further above")
+  expect try_it(tab, [:heading]) == ["Add a folded blanket to the seat"]
+  expect try_it(tab, [:why])[0].starts_with("You’ll sit 2.8 cm higher. With the hips further above")
   expect tab.texts(css(".total")) == ["Seat height 16.3 cm 6.4 in"]
   expect not tab.is_checked("It slumps")
     and tab.is_disabled(send)
@@ -41,7 +39,7 @@ test "half an answer can't be sent, unless something hurts" {
   expect tab.is_disabled(send) and tab.is_visible("Answer the first three to go on.")
   tab.click("An ache")
   tab.click(send)
-  expect advice(tab)[1] == "Add a folded blanket to the seat"
+  expect try_it(tab, [:heading]) == ["Add a folded blanket to the seat"]
 }
 
 test "sharp pain has to be placed, and says first what it will rule out" {
@@ -53,7 +51,7 @@ test "sharp pain has to be placed, and says first what it will rule out" {
     .ends_with(": Burmese, Cross-legged, Kneeling on cushions, Kneeling on a bench.")
   tab.click(send)
   tab.reload()
-  expect advice(tab) == [
+  expect try_it(tab, [:title, :heading, :why]) == [
     "Try 2 · On a chair",
     "Sit on a chair",
     "Your last posture is ruled out now, so here is one that isn’t.",
@@ -71,7 +69,7 @@ test "sharp pain in two joints protects both, whichever was ticked last" {
 test "unticking one place, or calling an ache sharp, keeps the other places" {
   tab = open_tab("/?step=sit")
   answer(tab, ["An ache", "Ankle", "Knee", "Lower back", "Knee", "Elsewhere", "Sharp pain"])
-  expect tab.texts(css(".felt")) == ["Sharp pain in the ankle and lower back"]
+  expect tries(tab, [:verdict]) == ["Sharp pain in the ankle and lower back"]
 }
 
 test "sharp pain has to be placed afresh once it's been taken back, or sent" {
@@ -89,7 +87,7 @@ test "sharp pain elsewhere rules out just that posture" {
   tab.click("Elsewhere")
   expect tab.texts(css(".consequence"))[0].ends_with(": Burmese.")
   tab.click(send)
-  expect advice(tab)[1] == "Kneel on a bench"
+  expect try_it(tab, [:heading]) == ["Kneel on a bench"]
 }
 
 test "pain that's taken back before sending leaves no trace" {
@@ -97,7 +95,7 @@ test "pain that's taken back before sending leaves no trace" {
   for choice in ["Sharp pain", "Knee", "No pain"] { tab.click(choice) }
   expect tab.count(css(".sore")) == 0
   answer(tab, [])
-  expect advice(tab)[1] == "This one fits"
+  expect try_it(tab, [:heading]) == ["This one fits"]
 }
 
 test "a double click reports once" {

@@ -1,7 +1,7 @@
 // What the page says once a prop that's been sat on is given another size.
 import test_tabs { BrowserTab, css, open_tab }
 import ./fitting { Fitting }
-import ./helpers { all_well, answer, go_to, open_with, resize, setup, sit }
+import ./helpers { all_well, answer, go_to, open_with, resize, setup, sit, try_it }
 import ./props { Prop, Stock }
 
 with test_tabs
@@ -9,11 +9,6 @@ with test_tabs
 const cushion = "Firm round cushion"
 const sit_again = "Sit on this one again"
 const has_changed = "Its height has changed since you tried it"
-
-fn advice(tab: BrowserTab) -> List<Text> {
-  go_to(tab, "Try it")
-  tab.texts(css(".advice h2, .why, .dimension"))
-}
 
 // The everyday seat's height, and what's said of it.
 fn card(tab: BrowserTab) -> List<Text> {
@@ -25,14 +20,16 @@ test "a comfortable cushion that's resized by a centimeter or more has to be sat
   tab = open_tab("/?step=sit")
   answer(tab, [])
   resize(tab, cushion, "160")
-  expect advice(tab)[0] == "This one fits"
+  go_to(tab, "Try it")
+  expect try_it(tab, [:heading]) == ["This one fits"]
   expect card(tab) == ["14.4 cm", "When you tried it: comfortable."]
   resize(tab, cushion, "250")
   expect card(tab) == ["22.5 cm", "{has_changed}."]
-  expect advice(tab)
+  go_to(tab, "Try it")
+  expect try_it(tab, [:heading, :why, :height])
     == [sit_again, "{has_changed}. The seat was 13.5 cm, and is now 22.5 cm.", "22.5 cm"]
   answer(tab, [])
-  expect advice(tab)[0] == "This one fits"
+  expect try_it(tab, [:heading]) == ["This one fits"]
   expect card(tab) == ["22.5 cm", "When you tried it: comfortable."]
 }
 
@@ -40,16 +37,18 @@ test "a slump on a cushion that's since been resized asks for another sitting, a
   tab = open_tab("/?step=sit")
   answer(tab, ["It slumps"])
   resize(tab, cushion, "250")
-  expect advice(tab)
+  go_to(tab, "Try it")
+  expect try_it(tab, [:heading, :why, :height])
     == [sit_again, "{has_changed}. The seat was 13.5 cm, and is now 22.5 cm.", "22.5 cm"]
-  expect tab.texts(css(".recipe .name")) == [cushion]
+  expect try_it(tab, [:props]) == [cushion]
 }
 
 test "knee cushions aren't said to raise a seat that ached and has been resized" {
   tab = open_tab("/?step=sit")
   answer(tab, ["An ache", "Knee"])
   resize(tab, cushion, "180")
-  expect advice(tab) == [
+  go_to(tab, "Try it")
+  expect try_it(tab, [:heading, :why, :height]) == [
     "Put a knee cushion under each knee",
     "This shifts the load from where it ached.",
     "16.2 cm",
@@ -76,10 +75,11 @@ test "a resized seat that's asked for says what has changed, and another posture
   resize(tab, "Knee cushion", "100")
   go_to(tab, "Your seat")
   tab.click("Try the seat for every day")
-  expect advice(tab)
+  expect try_it(tab, [:heading, :why, :height])
     == [sit_again, "{has_changed}. The support was 4.9 cm, and is now 7 cm.", "13.5 cm"]
   tab.click("Try On a chair")
-  expect advice(tab) == ["Sit on a chair", "You asked to try this.", "45 cm"]
+  expect try_it(tab, [:heading, :why, :height])
+    == ["Sit on a chair", "You asked to try this.", "45 cm"]
 }
 
 test "a report that's waiting to be saved keeps its height when another tab resizes the cushion" {
@@ -88,5 +88,5 @@ test "a report that's waiting to be saved keeps its height when another tab resi
   answer(tab, [])
   tab.set_storage_full(false)
   resize(other, cushion, "250")
-  expect advice(tab)[0] == sit_again and card(tab) == ["22.5 cm", "{has_changed}."]
+  expect try_it(tab, [:heading]) == [sit_again] and card(tab) == ["22.5 cm", "{has_changed}."]
 }

@@ -1,6 +1,6 @@
 import test_tabs { BrowserTab, css, open_tab }
 import ./figure
-import ./helpers { all_well, answer, go_to, open_with, setup, shelf_of, sit }
+import ./helpers { all_well, answer, go_to, open_with, setup, shelf_of, sit, tries, try_it }
 import ./props { Prop, Stock }
 import ./trials { Answers }
 
@@ -114,7 +114,7 @@ test "a seat that stops feeling right can be answered for again" {
   answer(tab, [])
   tab.click("It feels different now")
   answer(tab, ["One is numb"])
-  expect tab.texts(css(".advice h2")) == ["Add a folded blanket to the seat"]
+  expect try_it(tab, [:heading]) == ["Add a folded blanket to the seat"]
 }
 
 test "the card names a hurt joint, and says when there's no second seat" {
@@ -251,7 +251,7 @@ test "another comfortable setup stands in for a seat that aches, while it's on t
 test "the next comfortable try replaces a stand-in, unless the stand-in has been kept" {
   is_kept = each(false, true)
   tab = standing_in()
-  expect tab.texts(css(".fate"))[1] == "Your seat, for now"
+  expect tries(tab, [:fate])[1] == "Your seat, for now"
   if is_kept { tab.click("Keep try 2") }
   go_to(tab, "Try it")
   tab.click("Try On a chair")

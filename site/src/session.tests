@@ -2,7 +2,9 @@ import json
 import random
 import test_tabs { BrowserTab, TabStorageArea, css, open_tab, role }
 import ./hall { first_id }
-import ./helpers { answer, forget, go_to, open_sitter, setup, sharp_in, shelf_of, sit }
+import ./helpers {
+  answer, forget, go_to, open_sitter, setup, sharp_in, shelf_of, sit, tries, try_it,
+}
 
 with test_tabs
 
@@ -41,8 +43,6 @@ test "one measurement doesn't undo another that was given in another tab" {
   expect tab.texts(css(".dimension")) == ["50 cm", "56 cm", "14 cm"]
 }
 
-fn tries(tab: BrowserTab) -> List<Text> { tab.texts(css(".felt")).reversed() }
-
 // The first tab's slump couldn't be saved. Then there was room for the second tab's sharp pain.
 fn tabs_that_parted() -> (BrowserTab, BrowserTab) {
   (first, second) = (open_tab("/?step=sit"), open_tab("/?step=sit"))
@@ -56,15 +56,15 @@ fn tabs_that_parted() -> (BrowserTab, BrowserTab) {
 test "a tab that failed to save still hears of pain from another" {
   (first, _) = tabs_that_parted()
   expect first.texts(css(".too-far")) == ["150°", "150°", "150°", "150°"]
-  expect first.texts(css(".sitting .advice h2")) == ["Sit on a chair"]
+  expect try_it(first, [:heading]) == ["Sit on a chair"]
 }
 
 test "a tab that failed to save keeps both tabs' reports with its next answer" {
   (first, second) = tabs_that_parted()
   answer(first, ["An ache"])
   first.reload()
-  expect tries(first) == ["Sharp pain in the knee", "Back slumped", "An ache"]
-  expect tries(second) == tries(first)
+  expect tries(first, [:verdict]) == ["An ache", "Back slumped", "Sharp pain in the knee"]
+  expect tries(second, [:verdict]) == tries(first, [:verdict])
 }
 
 fn start_afresh(tab: BrowserTab) {
@@ -76,7 +76,7 @@ test "a tab that failed to save can still forget the last sitter for good" {
   (first, _) = tabs_that_parted()
   start_afresh(first)
   first.reload()
-  expect tries(first) == []
+  expect tries(first, [:verdict]) == []
 }
 
 type Which = first | second
@@ -130,7 +130,7 @@ test "each tab has all that's saved and all that it was told, and warns just if 
     }
 
     for at, tab in tabs {
-      expect tries(tab) == saved + unsaved[at]
+      expect tries(tab, [:verdict]) == (saved + unsaved[at]).reversed()
       expect tab.count(role(:alert), showing: "couldn’t save") == Int(not unsaved[at].is_empty())
     }
   }
@@ -141,11 +141,11 @@ test "the only sitter can be forgotten even while nothing can be saved" {
   answer(tab, ["Sharp pain", "Knee"])
   tab.set_storage_full(true)
   start_afresh(tab)
-  expect tries(tab) == [] and tab.has_text(role(:alert), "couldn’t save")
+  expect tries(tab, [:verdict]) == [] and tab.has_text(role(:alert), "couldn’t save")
   tab.set_storage_full(false)
   answer(tab, ["An ache"])
   tab.reload()
-  expect tries(tab) == ["An ache"]
+  expect tries(tab, [:verdict]) == ["An ache"]
 }
 
 test "a change that leaves the fitting as it was still saves what was waiting" {
@@ -202,13 +202,13 @@ test "each step has a warning for each thing that's wrong with storage, and no o
 
 test "a tab that's returned to withdraws a setup that hurt while it was away" {
   tab = open_tab("/?step=sit")
-  expect tab.texts(css(".sitting .advice h2")) == ["Sit Burmese style"]
+  expect try_it(tab, [:heading]) == ["Sit Burmese style"]
   tab.hide()
   var hurt = Fitting()
   sit(edit hurt, setup(:burmese, [:firm_cushion]), sharp_in(:knee))
   save_unheard(tab, hurt)
   tab.show()
-  expect tab.texts(css(".sitting .advice h2")) == ["Sit on a chair"]
+  expect try_it(tab, [:heading]) == ["Sit on a chair"]
 }
 
 test "forgetting keeps no copy of a fitting that couldn't be read" {
@@ -252,12 +252,12 @@ test "a fitting that an earlier version saved is carried on, until its sitter is
   tab.reload()
   answer(tab, ["It slumps"])
   tab.reload()
-  expect tries(tab) == ["Sharp pain in the knee", "Back slumped"]
+  expect tries(tab, [:verdict]) == ["Back slumped", "Sharp pain in the knee"]
   start_afresh(tab)
   tab.visit("/?step=shelf")
   expect tab.count(css(".shelved:not(.is-gone)")) == 2
   tab.click("Next: try a seat")
-  expect tries(tab) == [] and tab.browser_messages().is_empty()
+  expect tries(tab, [:verdict]) == [] and tab.browser_messages().is_empty()
 }
 
 test "forgetting erases ticked pain, in every tab, whether or not it had been saved" {
@@ -293,8 +293,8 @@ test "pain that's ticked in two tabs while one can't save is sent for both setup
   first.set_storage_full(false)
   for choice in ["Try On a chair", "An ache"] { second.click(choice) }
   for _ in 0..2 { first.click("That’s how it felt") }
-  expect second.texts(css(".entry h3")) == ["2. On a chair, 45 cm", "1. Burmese, 13.5 cm"]
-  expect tries(second) == ["Sharp pain in the ankle", "An ache"]
+  expect tries(second) == ["2. On a chair, 45 cm", "1. Burmese, 13.5 cm"]
+  expect tries(second, [:verdict]) == ["An ache", "Sharp pain in the ankle"]
 }
 
 test "a fitting that was saved without drafts still opens" {
@@ -302,5 +302,6 @@ test "a fitting that was saved without drafts still opens" {
   sat = `"setup":{"posture":"burmese","seat":["firm_cushion"]},"heights":{"seat":135,"support":0}`
   tab.store(:unsent, "fitting", `{"trials":[{` + sat + `,"answers":{"pain":"sharp","places":[]}}]}`)
   tab.reload()
-  expect tries(tab) == ["Sharp pain"] and tab.texts(css(".advice h2")) == ["Kneel on a bench"]
+  expect tries(tab, [:verdict]) == ["Sharp pain"]
+    and try_it(tab, [:heading]) == ["Kneel on a bench"]
 }

@@ -3,6 +3,7 @@ import json
 import test_tabs { BrowserTab, css, open_tab }
 import ./helpers {
   answer, count, forget, go_to, holdings, open_hall, open_sitter, resize, start_again, take_props,
+  tries, try_it,
 }
 
 with test_tabs
@@ -11,17 +12,10 @@ const yes = "Yes, I sat on it"
 const no = "No, I didn’t"
 const question = "Did you sit on this one?"
 
-fn on_screen(tab: BrowserTab) -> List<Text> {
-  go_to(tab, "Try it")
-  tab.texts(css(".sitting :is(h2, .dimension, .recipe .name)"))
-}
-
-fn tries(tab: BrowserTab) -> List<Text> { tab.texts(css(".entry :is(h3, .felt, .fate)")) }
-
 fn ann_on_the_low_bench() -> BrowserTab {
   tab = open_hall(["Ben", "Ann"], "/?step=sit")
   tab.click("Try Kneeling on a bench")
-  expect on_screen(tab) == ["Kneel on a bench", "16 cm", "Low bench"]
+  expect try_it(tab) == ["Kneel on a bench", "16 cm", "Low bench"]
   tab
 }
 
@@ -36,32 +30,32 @@ test "an ache goes to the bench that was sat on, though someone has taken it sin
   (anns, bens) = (ann_on_the_low_bench(), open_tab("/"))
   ben_takes(bens, "Kneeling on a bench")
   for _ in 0..2 {
-    expect on_screen(anns) == [question, "16 cm", "Low bench"]
+    expect try_it(anns) == [question, "16 cm", "Low bench"]
     anns.reload()
   }
 
   anns.click(yes)
   answer(anns, ["An ache", "Knee"])
-  expect tries(anns)
+  expect tries(anns, [:title, :verdict, :fate])
     == ["1. Kneeling on a bench, 16 cm", "An ache in the knee", "Won’t be offered again"]
   expect holdings(bens) == ["Nothing", "The low bench and the floor mat"]
   if anns.is_visible("Try Kneeling on a bench") { anns.click("Try Kneeling on a bench") }
-  expect on_screen(anns)[1..] == ["20 cm", "High bench"]
+  expect try_it(anns, [:height, :props]) == ["20 cm", "High bench"]
   bens.click("Put them back for Ben")
   if anns.is_visible(no) { anns.click(no) }
-  expect on_screen(anns)[1..] != ["16 cm", "Low bench"]
+  expect try_it(anns, [:height, :props]) != ["16 cm", "Low bench"]
 }
 
 test "the question waits while another sitter uses the tab, and a no records nothing" {
   tab = ann_on_the_low_bench()
   ben_takes(tab, "Kneeling on a bench")
   open_sitter(tab, "Ann", "Try it")
-  expect on_screen(tab) == [question, "16 cm", "Low bench"]
+  expect try_it(tab) == [question, "16 cm", "Low bench"]
   saved = tab.stored(:unsent, "hall")
   tab.click(no)
   for _ in 0..2 {
-    expect on_screen(tab) == ["Kneel on a bench", "20 cm", "High bench"] and tries(tab) == []
-    expect tab.texts(css(".eyebrow")) == ["Try 1 · Kneeling on a bench"]
+    expect try_it(tab) == ["Kneel on a bench", "20 cm", "High bench"] and tries(tab) == []
+    expect try_it(tab, [:title]) == ["Try 1 · Kneeling on a bench"]
     tab.reload()
   }
 
@@ -72,7 +66,7 @@ test "nothing is asked when it's other props that are taken" {
   tab = ann_on_the_low_bench()
   ben_takes(tab, "On a chair")
   open_sitter(tab, "Ann", "Try it")
-  expect on_screen(tab) == ["Kneel on a bench", "16 cm", "Low bench"]
+  expect try_it(tab) == ["Kneel on a bench", "16 cm", "Low bench"]
 }
 
 test "props that are put back bring the question, and the sitter's own count doesn't" {
@@ -80,24 +74,29 @@ test "props that are put back bring the question, and the sitter's own count doe
   tab = open_hall(["Ann", "Ben"], "/")
   ben_takes(tab, "Burmese")
   open_sitter(tab, "Ann", "Try it")
-  expect on_screen(tab)[1..] == stand_in
+  expect try_it(tab, [:height, :props]) == stand_in
   for control in ["The hall", "Put them back for Ben"] { tab.click(control) }
-  expect on_screen(tab)[0] == question and on_screen(tab)[1..] == stand_in
+  go_to(tab, "Try it")
+  expect try_it(tab, [:heading]) == [question] and try_it(tab, [:height, :props]) == stand_in
   tab.click(no)
-  expect on_screen(tab) == ["Sit Burmese style", "13.5 cm", "Firm round cushion"]
+  expect try_it(tab) == ["Sit Burmese style", "13.5 cm", "Firm round cushion"]
   count(tab, "Firm round cushion", "0")
-  expect on_screen(tab)[0] == "Sit Burmese style" and on_screen(tab)[1..] == stand_in
+  go_to(tab, "Try it")
+  expect try_it(tab, [:heading]) == ["Sit Burmese style"]
+    and try_it(tab, [:height, :props]) == stand_in
 }
 
 test "it's asked even if nothing is left to suggest, and the answer takes no props" {
   (anns, bens) = (open_hall(["Ben", "Ann"], "/"), open_tab("/"))
   anns.type("Knee injury", "Hurts fully folded")
-  expect on_screen(anns) == ["Sit on a chair", "45 cm", "Chair"]
+  go_to(anns, "Try it")
+  expect try_it(anns) == ["Sit on a chair", "45 cm", "Chair"]
   ben_takes(bens, "On a chair")
-  expect on_screen(anns) == [question, "45 cm", "Chair"]
+  expect try_it(anns) == [question, "45 cm", "Chair"]
   anns.click(yes)
   answer(anns, [])
-  expect tries(anns) == ["1. On a chair, 45 cm", "Comfortable", "Not open to you now"]
+  expect tries(anns, [:title, :verdict, :fate])
+    == ["1. On a chair, 45 cm", "Comfortable", "Not open to you now"]
   go_to(anns, "Your seat")
   expect anns.count(css(".arrangement")) == 0 and holdings(bens) == ["Nothing", "The chair"]
   bens.click("Put them back for Ben")
@@ -116,30 +115,31 @@ const cushion: List<Text> = [question, "13.5 cm", "Firm round cushion"]
 
 test "the question names the setup without offering it, and a yes keeps its heights and answers" {
   (tab, _) = asked_about_the_cushion()
-  expect on_screen(tab) == cushion
-    and tab.texts(css(".why b")) == ["Firm round cushion, at 13.5 cm."]
+  expect try_it(tab) == cushion and tab.texts(css(".why b")) == ["Firm round cushion, at 13.5 cm."]
   expect tab.count(css(".caption")) == 0 and not tab.is_visible("Shown above")
   tab.click(yes)
   expect tab.is_focused(css("#advice")) and tab.count(css(".caption")) == 0
   expect tab.is_checked("It slumps")
   tab.reload()
   answer(tab, [])
-  expect tries(tab)[..2] == ["1. Burmese, 13.5 cm", "Comfortable"]
-  expect on_screen(tab) == ["Sit on this one again", "22.5 cm", "Firm round cushion"]
+  expect tries(tab, [:title, :verdict]) == ["1. Burmese, 13.5 cm", "Comfortable"]
+  expect try_it(tab) == ["Sit on this one again", "22.5 cm", "Firm round cushion"]
 }
 
 test "the same props at another height count as another setup" {
   (tab, other) = (open_tab("/?step=sit"), open_tab("/"))
   resize(other, "Firm round cushion", "155")
-  expect on_screen(tab) == cushion
+  expect try_it(tab) == cushion
   tab.click(no)
-  expect on_screen(tab) == ["Sit Burmese style", "14 cm", "Firm round cushion"]
+  expect try_it(tab) == ["Sit Burmese style", "14 cm", "Firm round cushion"]
 }
 
 test "a yes can be taken back" {
   (tab, _) = asked_about_the_cushion()
   for control in [yes, "I didn’t sit on it after all"] { tab.click(control) }
-  expect on_screen(tab)[1] == "13.9 cm" and tries(tab) == [] and not tab.is_checked("It slumps")
+  expect try_it(tab, [:height]) == ["13.9 cm"]
+    and tries(tab) == []
+    and not tab.is_checked("It slumps")
 }
 
 test "the question outlasts the shelf's return, and whatever the sitter enters meanwhile" {
@@ -150,9 +150,10 @@ test "the question outlasts the shelf's return, and whatever the sitter enters m
   count(tab, "Cork block", "0")
   go_to(tab, "Your legs")
   tab.type("Knee injury", "Hurts fully folded")
-  expect on_screen(tab) == cushion
+  go_to(tab, "Try it")
+  expect try_it(tab) == cushion
   tab.click(no)
-  expect on_screen(tab) == ["Sit on a chair", "45 cm", "Chair"]
+  expect try_it(tab) == ["Sit on a chair", "45 cm", "Chair"]
 }
 
 test "the question outlasts starting again, since the setup may have hurt" {
@@ -160,7 +161,7 @@ test "the question outlasts starting again, since the setup may have hurt" {
   answer(tab, ["It slumps"])
   count(open_tab("/"), "Folded blanket", "0")
   start_again(tab)
-  expect on_screen(tab) == [question, "16.3 cm", "Folded blanket", "Firm round cushion"]
+  expect try_it(tab) == [question, "16.3 cm", "Folded blanket", "Firm round cushion"]
 }
 
 test "a change that the tab hadn't heard of doesn't pass for the sitter's own" {
@@ -170,7 +171,8 @@ test "a change that the tab hadn't heard of doesn't pass for the sitter's own" {
   hall.set_count(:firm_cushion, 0)
   tab.store(:unsent, "hall", json.encode(hall), is_heard: false)
   tab.click("One more Cork block")
-  expect on_screen(tab) == cushion
+  go_to(tab, "Try it")
+  expect try_it(tab) == cushion
 }
 
 test "an answer in one of the sitter's tabs ends the question in the other, and a no doesn't" {
@@ -179,7 +181,7 @@ test "an answer in one of the sitter's tabs ends the question in the other, and 
   has_sat = each(true, false)
   first.click(if has_sat { yes } else { no })
   answer(first, ["An ache"])
-  expect on_screen(second) == if has_sat { on_screen(first) } else { cushion }
+  expect try_it(second) == if has_sat { try_it(first) } else { cushion }
 }
 
 test "ticked pain is sent with no question, which only comes if the pain is taken back" {
@@ -187,11 +189,11 @@ test "ticked pain is sent with no question, which only comes if the pain is take
   tab.click("An ache")
   if each(false, true) { tab = open_tab("/?step=sit") }
   count(open_tab("/"), "Firm round cushion", "0")
-  expect on_screen(tab) == ["Finish your answer first", "13.5 cm", "Firm round cushion"]
+  expect try_it(tab) == ["Finish your answer first", "13.5 cm", "Firm round cushion"]
   is_sent = each(true, false)
   tab.click(if is_sent { "That’s how it felt" } else { "No pain" })
   expect tries(tab).first() == if is_sent { "1. Burmese, 13.5 cm" } else { none }
-  expect (on_screen(tab) == cushion) == not is_sent
+  expect (try_it(tab) == cushion) == not is_sent
 }
 
 test "nobody is asked about a setup that they weren't shown, or had found comfortable" {
@@ -199,9 +201,10 @@ test "nobody is asked about a setup that they weren't shown, or had found comfor
   answer(tab, [])
   tab.click("New sitter")
   count(open_tab("/"), "Firm round cushion", "0")
-  expect on_screen(tab)[..2] == ["Sit Burmese style", "13.9 cm"]
+  go_to(tab, "Try it")
+  expect try_it(tab, [:heading, :height]) == ["Sit Burmese style", "13.9 cm"]
   open_sitter(tab, "Sitter 1", "Try it")
-  expect on_screen(tab) == ["Kneel on a bench", "16 cm", "Low bench"]
+  expect try_it(tab) == ["Kneel on a bench", "16 cm", "Low bench"]
 }
 
 test "forgetting a sitter erases what any tab had shown them" {
@@ -226,5 +229,5 @@ test "a tab that can't save still asks, and a reload keeps its sitter" {
   }
 
   count(bens, "Firm round cushion", "0")
-  expect on_screen(anns) == cushion
+  expect try_it(anns) == cushion
 }

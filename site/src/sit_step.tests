@@ -1,5 +1,5 @@
 import test_tabs { BrowserTab, css, open_tab }
-import ./helpers { answer, go_to, resize }
+import ./helpers { answer, go_to, resize, tries, try_it }
 
 with test_tabs
 
@@ -17,12 +17,12 @@ fn drawn_seat(tab: BrowserTab) -> List<Text> {
 
 test "the first suggestion is named, listed and drawn at its compressed height" {
   tab = open_tab("/?step=sit")
-  expect tab.texts(css(".advice h2")) == ["Sit Burmese style"]
-  expect tab.texts(css(".recipe li")) == ["Firm round cushion 15 cm, sinks to 13.5 cm"]
+  expect try_it(tab, [:heading]) == ["Sit Burmese style"]
+  expect try_it(tab, [:layers]) == ["Firm round cushion 15 cm, sinks to 13.5 cm"]
   expect tab.texts(css(".total")) == ["Seat height 13.5 cm 5.3 in"]
   expect drawn_seat(tab) == ["firm_cushion"]
   expect tab.attribute(css("[data-side=side] [data-prop=firm_cushion] rect"), "height") == "135"
-  expect tab.texts(css(".dimension")) == ["13.5 cm"]
+  expect try_it(tab, [:height]) == ["13.5 cm"]
   expect (tab.attribute(css(".dimension path"), "d") else "").contains(" L -290.0 -135.0 ")
   expect tab.is_visible("All on the floor mat")
 }
@@ -34,7 +34,7 @@ test "what isn't on the shelf isn't suggested" {
   }
 
   tab.click("Next: try a seat")
-  expect tab.texts(css(".recipe li"))
+  expect try_it(tab, [:layers])
     == ["Folded blanket 4 cm, sinks to 2.8 cm", "Soft round cushion 17 cm, sinks to 11.1 cm"]
   expect tab.texts(css(".total")) == ["Seat height 13.9 cm 5.5 in"]
   expect drawn_seat(tab) == ["blanket", "soft_cushion"]
@@ -47,7 +47,7 @@ test "a short sitter with a hurt knee gets a chair and a footrest" {
   tab.type("Shin", "400")
   tab.type("Knee injury", "Hurts past a right angle")
   tab.visit("/?step=sit")
-  expect tab.texts(css(".recipe li")) == ["Chair 45 cm", "Cork block under each foot 7.5 cm"]
+  expect try_it(tab, [:layers]) == ["Chair 45 cm", "Cork block under each foot 7.5 cm"]
   expect tab.texts(css(".total")) == ["Seat height 45 cm 17.7 in"]
   expect tab.count(css("[data-side=front] .support [data-prop=block]")) == 2
 }
@@ -63,12 +63,12 @@ test "ticked pain outlasts its cushion and a reload, and is sent about the setup
   tab.reload()
   go_to(tab, "Try it")
   expect tab.is_checked("Sharp pain") and tab.is_checked("Knee")
-  expect tab.texts(css(".advice .eyebrow")) == ["Try 1 · Burmese"]
-  expect tab.texts(css(".recipe li")) == ["Firm round cushion 15 cm, sinks to 13.5 cm"]
+  expect try_it(tab, [:title]) == ["Try 1 · Burmese"]
+  expect try_it(tab, [:layers]) == ["Firm round cushion 15 cm, sinks to 13.5 cm"]
   tab.click(send)
-  expect tab.texts(css(".entry h3")) == ["1. Burmese, 13.5 cm"]
+  expect tries(tab) == ["1. Burmese, 13.5 cm"]
   expect tab.texts(css(".standing"))[..4] == List<Text>.filled(4, "Ruled out by sharp knee pain")
-  expect tab.texts(css(".advice h2")) == ["Sit on a chair"]
+  expect try_it(tab, [:heading]) == ["Sit on a chair"]
 }
 
 test "there's no card while pain is ticked, and taking it back leaves no report" {
@@ -118,12 +118,12 @@ test "a knee that hurts past a right angle gets a low chair only once it's built
   // The bare chair bends the knee by over 101 degrees, and one cushion leaves over 96.
   for _ in 0..2 {
     go_to(tab, "Try it")
-    expect tab.texts(css(".advice h2")) == ["Nothing on the shelf will do"]
+    expect try_it(tab, [:heading]) == ["Nothing on the shelf will do"]
     go_to(tab, "The shelf")
     tab.click("One more Flat cushion")
   }
 
   go_to(tab, "Try it")
   expect drawn_seat(tab) == ["chair", "flat_cushion", "flat_cushion"]
-  expect tab.texts(css(".dimension")) == ["49 cm"]
+  expect try_it(tab, [:height]) == ["49 cm"]
 }

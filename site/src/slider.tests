@@ -1,7 +1,7 @@
 // Fingers and the mouse on the sliders, in Chromium.
 import random
 import test_tabs { BrowserTab, css, open_tab, wait }
-import ./helpers { go_to, open_phone, set_long_legs }
+import ./helpers { go_to, open_phone, set_long_legs, try_it }
 import ./steps
 
 with test_tabs
@@ -25,8 +25,8 @@ test "a swipe that starts on a slider only scrolls" {
   expect tab.bounding_box(css("h1")).y < top
   expect tab.value("Shin") == "600"
   go_to(tab, "Try it")
-  expect tab.texts(css(".recipe .name")) == ["Chair", "Folded blanket", "Flat cushion"]
-  expect tab.texts(css(".dimension")) == ["52.3 cm"]
+  expect try_it(tab, [:props]) == ["Chair", "Folded blanket", "Flat cushion"]
+  expect try_it(tab, [:height]) == ["52.3 cm"]
 }
 
 test "a swipe over a prop's sliders leaves its size alone" {

@@ -1,9 +1,12 @@
 import test_tabs { BrowserTab, css, open_tab, role }
 import ./helpers {
-  answer, go_to, holdings, name_shown, open_hall, open_sitter, start_again, take_props,
+  SetupPart, answer, go_to, holdings, name_shown, open_hall, open_sitter, start_again, take_props,
+  tries, try_it,
 }
 
 with test_tabs
+
+const with_the_title: List<SetupPart> = [:title, :heading, :height, :props]
 
 const first_try: List<Text> = [
   "Try 1 · Burmese", "Sit Burmese style", "13.5 cm", "Firm round cushion",
@@ -11,19 +14,13 @@ const first_try: List<Text> = [
 
 fn open_ann() -> BrowserTab { open_hall(["Ben", "Ann"], "/?step=sit") }
 
-fn offered(tab: BrowserTab) -> List<Text> {
-  tab.texts(css(".sitting :is(.eyebrow, h2, .dimension, .recipe .name)"))
-}
-
-fn tries(tab: BrowserTab) -> List<Text> { tab.texts(css(".entry h3")) }
-
 fn after_three_tries() -> BrowserTab {
   tab = open_ann()
   answer(tab, ["They hover", "It slumps"])
   answer(tab, ["They hover"])
   answer(tab, [])
   expect tries(tab)[0] == "3. Burmese, 18 cm"
-  expect tab.texts(css(".entry .muted"))[0].ends_with("with a folded blanket under each knee")
+  expect tries(tab, [:props])[0].ends_with("with a folded blanket under each knee")
   tab
 }
 
@@ -39,7 +36,9 @@ test "a sitter whose hips have loosened starts again from their measurements" {
   expect tab.is_focused(css("#advice"))
   for _ in 0..2 {
     go_to(tab, "Try it")
-    expect tries(tab) == [] and offered(tab) == first_try and not tab.is_visible("Start again")
+    expect tries(tab) == []
+      and try_it(tab, with_the_title) == first_try
+      and not tab.is_visible("Start again")
     go_to(tab, "Your seat")
     expect tab.is_visible("No seat yet")
     go_to(tab, "Your legs")
@@ -66,7 +65,7 @@ test "an old comfortable try neither stands in on the card nor is quoted there" 
   answer(tab, [])
   tab.click("Try Kneeling on a bench")
   answer(tab, [])
-  expect tab.texts(css(".entry .muted")) == ["Low bench", "Firm round cushion"]
+  expect tries(tab, [:props]) == ["Low bench", "Firm round cushion"]
   start_again(tab)
   go_to(tab, "Your seat")
   expect tab.count(css(".arrangement")) == 0
@@ -85,11 +84,12 @@ test "what was asked for is cleared, and a sitter can start again twice" {
   answer(tab, ["They hover"])
   tab.click("Try On a chair")
   start_again(tab)
-  expect offered(tab) == first_try
+  expect try_it(tab, with_the_title) == first_try
   answer(tab, ["They hover"])
-  expect offered(tab)[..2] == ["Try 2 · Burmese", "Put a folded blanket under each knee"]
+  expect try_it(tab, [:title, :heading])
+    == ["Try 2 · Burmese", "Put a folded blanket under each knee"]
   start_again(tab)
-  expect offered(tab) == first_try
+  expect try_it(tab, with_the_title) == first_try
 }
 
 test "held props stay held, and another sitter's fitting is left alone" {
@@ -97,15 +97,15 @@ test "held props stay held, and another sitter's fitting is left alone" {
   answer(tab, [])
   take_props(tab)
   open_sitter(tab, "Ben", "Try it")
-  expect offered(tab)[2..] == ["13.9 cm", "Folded blanket", "Soft round cushion"]
+  expect try_it(tab, [:height, :props]) == ["13.9 cm", "Folded blanket", "Soft round cushion"]
   answer(tab, ["They hover"])
   open_sitter(tab, "Ann", "Try it")
   start_again(tab)
-  expect offered(tab) == first_try
+  expect try_it(tab, with_the_title) == first_try
   expect holdings(tab) == ["The firm round cushion and the floor mat", "Nothing"]
   open_sitter(tab, "Ben", "Try it")
   expect tries(tab) == ["1. Burmese, 13.9 cm"]
-  expect offered(tab)[1..3] == ["Swap the folded blanket for a cork block", "18.6 cm"]
+  expect try_it(tab, [:heading, :height]) == ["Swap the folded blanket for a cork block", "18.6 cm"]
 }
 
 test "an injury is still stated after starting again" {
@@ -114,9 +114,9 @@ test "an injury is still stated after starting again" {
   tab.type("Knee injury", "Hurts fully folded")
   go_to(tab, "Try it")
   answer(tab, ["It slumps"])
-  expect offered(tab)[1..3] == ["Add a folded blanket to the seat", "47.8 cm"]
+  expect try_it(tab, [:heading, :height]) == ["Add a folded blanket to the seat", "47.8 cm"]
   start_again(tab)
-  expect offered(tab) == ["Try 1 · On a chair", "Sit on a chair", "45 cm", "Chair"]
+  expect try_it(tab, with_the_title) == ["Try 1 · On a chair", "Sit on a chair", "45 cm", "Chair"]
   go_to(tab, "Your legs")
   expect tab.value("Knee injury") == "deep"
 }
@@ -138,7 +138,8 @@ test "a setup that ached leaves the list, and still isn't offered" {
   tab.click("Clear and start again")
   tab.reload()
   expect tries(tab) == [] and not tab.is_visible("Start again")
-  expect offered(tab)[..3] == ["Try 1 · Burmese", "Sit Burmese style", "15.6 cm"]
+  expect try_it(tab, [:title, :heading, :height])
+    == ["Try 1 · Burmese", "Sit Burmese style", "15.6 cm"]
 }
 
 test "the figure unlearns hovering knees, even if they came with an ache" {
@@ -151,7 +152,7 @@ test "the figure unlearns hovering knees, even if they came with an ache" {
   tab.click("Repeat try 1")
   expect tab.attribute(knee, "cy") != measured
   start_again(tab)
-  expect offered(tab) == first_try and tab.attribute(knee, "cy") == measured
+  expect try_it(tab, with_the_title) == first_try and tab.attribute(knee, "cy") == measured
 }
 
 test "sharp pain still rules out its postures after starting again" {
@@ -160,10 +161,10 @@ test "sharp pain still rules out its postures after starting again" {
   for _ in 0..2 {
     start_again(tab)
     tab.reload()
-    expect offered(tab) == ["Try 1 · On a chair", "Sit on a chair", "45 cm", "Chair"]
+    expect try_it(tab, with_the_title) == ["Try 1 · On a chair", "Sit on a chair", "45 cm", "Chair"]
     expect tab.count(css(".standing"), showing: "Ruled out by sharp knee pain") == 4
     answer(tab, [])
-    expect tries(tab) == ["1. On a chair, 45 cm"] and tab.texts(css(".felt")) == ["Comfortable"]
+    expect tries(tab) == ["1. On a chair, 45 cm"] and tries(tab, [:verdict]) == ["Comfortable"]
   }
 
   go_to(tab, "Your seat")
@@ -176,9 +177,10 @@ test "ticked pain outlasts starting again, and is sent as the first try" {
   for choice in ["Sharp pain", "Knee"] { tab.click(choice) }
   start_again(tab)
   expect tries(tab) == [] and tab.is_checked("Sharp pain") and tab.is_checked("Knee")
-  expect offered(tab)[..3] == ["Try 1 · Burmese", "Finish your answer first", "16.3 cm"]
+  expect try_it(tab, [:title, :heading, :height])
+    == ["Try 1 · Burmese", "Finish your answer first", "16.3 cm"]
   tab.click("That’s how it felt")
-  expect tries(tab) == ["1. Burmese, 16.3 cm"] and offered(tab)[0] == "Try 2 · On a chair"
+  expect tries(tab) == ["1. Burmese, 16.3 cm"] and try_it(tab, [:title]) == ["Try 2 · On a chair"]
 }
 
 test "painless answers that weren't sent are cleared, even if the setup stays the same" {
@@ -188,7 +190,7 @@ test "painless answers that weren't sent are cleared, even if the setup stays th
     tab.click(control)
   }
 
-  expect offered(tab) == first_try and not tab.is_checked("They hover")
+  expect try_it(tab, with_the_title) == first_try and not tab.is_checked("They hover")
 }
 
 test "starting again that couldn't be saved is saved later, unless another tab adds a try" {
@@ -200,7 +202,7 @@ test "starting again that couldn't be saved is saved later, unless another tab a
   tab.set_storage_full(false)
   if each(true, false) {
     answer(tab, [])
-    expect tries(other) == ["1. Burmese, 13.5 cm"] and other.texts(css(".felt")) == ["Comfortable"]
+    expect tries(other) == ["1. Burmese, 13.5 cm"] and tries(other, [:verdict]) == ["Comfortable"]
   } else {
     answer(other, [])
     expect tab.is_visible("Ann didn’t start again, since their fitting has changed in another tab.")
@@ -217,6 +219,6 @@ test "pain that another tab reports while the question is open still counts" {
   answer(other, ["Sharp pain", "Knee"])
   tab.click("Clear and start again")
   for either in [tab, other] {
-    expect tries(either) == [] and offered(either)[0] == "Try 1 · On a chair"
+    expect tries(either) == [] and try_it(either, [:title]) == ["Try 1 · On a chair"]
   }
 }
