@@ -1,9 +1,10 @@
 import ./figure { Body }
-import ./helpers { ache_in, all_well, setup, sharp_in, shelf_of, sit }
+import ./helpers {
+  ache_in, all_well, on_bench, on_chair, on_cushion, setup, sharp_in, shelf_of, sit,
+}
 import ./props { Shelf, Stock }
 import ./trials { Answers }
 
-const on_cushion = Setup { posture: :burmese, seat: [:firm_cushion] }
 const slumping = Answers { ..all_well, slumps: true }
 
 // The fitting of a sitter who gives these answers to the suggestions as they come.
@@ -52,7 +53,7 @@ test "a cushion that has left the shelf is replaced" {
 test "a request is granted only if it's safe" {
   var fitting = after([ache_in(:hip)])
   fitting.request = :posture(:bench)
-  expect suggest(fitting) == Suggestion { setup: setup(:bench, [:low_bench]), reason: :requested }
+  expect suggest(fitting) == Suggestion { setup: on_bench, reason: :requested }
   fitting.set_injury(:knee, :moderate)
   expect suggest(fitting)?.setup.posture == :chair
   fitting.set_injury(:knee, none)
@@ -68,9 +69,8 @@ test "when no change is left, the closest painless setup is still there" {
 }
 
 test "a long day gets another family of postures, or else whatever difference is left" {
-  expect for_long_days(Fitting(), on_cushion) == setup(:bench, [:low_bench])
+  expect for_long_days(Fitting(), on_cushion) == on_bench
 
-  on_chair = setup(:chair, [:chair])
   var injured = Fitting()
   injured.set_injury(:knee, :moderate)
   expect for_long_days(injured, on_chair) == setup(:chair, [:chair], support: :blanket)
@@ -79,7 +79,7 @@ test "a long day gets another family of postures, or else whatever difference is
 
 test "with one family left, a long day gets its other posture before another height" {
   var fitting = Fitting(shelf: shelf_of([:firm_cushion, :blanket, :low_bench]))
-  sit(edit fitting, setup(:bench, [:low_bench]), sharp_in(:ankle))
+  sit(edit fitting, on_bench, sharp_in(:ankle))
   expect for_long_days(fitting, on_cushion)?.posture == :cross_legged
   sit(edit fitting, setup(:cross_legged, [:firm_cushion]), Answers { pain: :sharp })
   expect for_long_days(fitting, on_cushion) == setup(:burmese, [:blanket, :firm_cushion])
@@ -132,8 +132,8 @@ test "a try is judged by the latest report on it, when looking for the closest" 
   var fitting = Fitting()
   sit(edit fitting, on_cushion, all_well)
   sit(edit fitting, on_cushion, Answers { has_gap: true, slumps: true, is_numb: true })
-  sit(edit fitting, setup(:bench, [:low_bench]), slumping)
-  expect closest_so_far(fitting) == setup(:bench, [:low_bench])
+  sit(edit fitting, on_bench, slumping)
+  expect closest_so_far(fitting) == on_bench
 }
 
 test "a comfortable cushion that has gone is swapped for another as high, if there is one" {

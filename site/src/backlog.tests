@@ -1,9 +1,7 @@
 import ./fitting { Fitting }
 import ./hall { first_id }
 import ./changes { Change }
-import ./helpers { ache_in, all_well, setup, sharp_in, sit }
-
-const on_cushion = setup(:burmese, [:firm_cushion])
+import ./helpers { ache_in, all_well, on_bench, on_cushion, sharp_in, sit }
 
 fn after_an_ache() -> Hall {
   var fitting = Fitting()
@@ -53,8 +51,6 @@ test "forgetting that couldn't be saved doesn't erase what's been said in anothe
   expect backlog.drop_refused(saved) == [:has_said_more("Sitter 1")]
   expect backlog.applied_to(saved) == now and backlog.drop_refused(saved) == []
 }
-
-const on_bench = setup(:bench, [:low_bench])
 
 test "starting again that couldn't be saved clears nothing that's been said in another tab since" {
   var saved = after_an_ache(), backlog = Backlog()

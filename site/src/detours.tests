@@ -1,7 +1,7 @@
 // Ticks a pain, and then wanders about the page without sending it.
 import random
 import test_tabs { BrowserTab, css, open_tab }
-import ./helpers { answer, go_to, open_sitter, resize, tries, try_it }
+import ./helpers { answer, go_to, open_sitter, resize, send, tries, try_it }
 
 with test_tabs
 
@@ -89,10 +89,10 @@ test "whatever is done after pain is ticked, that answer is all that there is to
     expect choices.all(choice => tab.is_checked(choice) == ticks.has(choice))
     expect try_it(tab, [:layers]) == ["Firm round cushion 15 cm, sinks to 13.5 cm"]
     expect try_it(tab, [:height]) == ["13.5 cm"]
-    expect tab.texts(css("main button, main a")) == ["That’s how it felt", "Start again"]
+    expect tab.texts(css("main button, main a")) == [send, "Start again"]
   }
 
-  tab.click("That’s how it felt")
+  tab.click(send)
   expect tries(tab) == ["2. Burmese, 13.5 cm", "1. Kneeling on a bench, 16 cm"]
   expect tries(tab, [:verdict]) == [verdict, "Comfortable"]
 }

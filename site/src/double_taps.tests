@@ -1,24 +1,20 @@
 // Presses twice at one spot on the screen, whatever has come to be there, in Chromium.
-import json
 import random
 import test_tabs { BrowserTab, css, wait }
-import ./helpers { hall_of, name_shown, open_phone }
+import ./hall { Hall }
+import ./helpers { hall_of, name_shown, open_hall }
 
 with test_tabs
 
 const names: List<Text> = ["Ann", "Ben", "Cara", "Dev", "Eli"]
 
 // Eli has long legs and a hurt knee.
-fn open_hall_of_five(width: Int, height: Int) -> BrowserTab {
+fn hall_of_five() -> Hall {
   var hall = hall_of(names.map(it => it[..]))
   hall.fit("Eli", :set_thigh(520))
   hall.fit("Eli", :set_shin(600))
   hall.fit("Eli", :set_injury(:knee, :moderate))
-  tab = open_phone(width, height, "/")
-  tab.store(:unsent, "hall", json.encode(hall))
-  tab.store(:tab, "sitter", none)
-  tab.visit("/?step=hall")
-  tab
+  hall
 }
 
 fn middle_of(tab: BrowserTab, target: Str) -> (F64, F64) {
@@ -40,7 +36,7 @@ fn legs(tab: BrowserTab) -> List<Text> {
 test "a double tap on a name opens that sitter unchanged" {
   set_time_limit(120s)
   (width, height) = each((390, 844), (360, 740), (768, 1024))
-  tab = open_hall_of_five(width, height)
+  tab = open_hall(hall_of_five(), "/?step=hall", phone: (width, height))
   for name in names {
     for gap in [100ms, 200ms, 300ms] {
       spot = middle_of(tab, "Open {name}")
@@ -81,7 +77,7 @@ test "the second half of a double tap or click does nothing to what the first ha
   (width, height, is_finger) =
     each((390, 844, true), (360, 740, true), (768, 1024, true), (390, 844, false))
   var rng = random.new(u64(width))
-  tab = open_hall_of_five(width, height)
+  tab = open_hall(hall_of_five(), "/?step=hall", phone: (width, height))
   for route in routes {
     for control in route[..route.size - 1] {
       tab.click(control)
@@ -103,7 +99,7 @@ test "the second half of a double tap or click does nothing to what the first ha
 }
 
 test "a slider that a tap has uncovered can be dragged at once, and tapped a moment later" {
-  tab = open_hall_of_five(390, 844)
+  tab = open_hall(hall_of_five(), "/?step=hall", phone: (390, 844))
   spot = middle_of(tab, "Open Dev")
   tap_at(tab, spot)
   tab.finger_down("Shin", 166.0, 10.0)

@@ -1,7 +1,6 @@
-import ./helpers { ache_in, all_well, setup, sharp_in, shelf_of, sit, trial }
-
-const on_cushion = Setup { posture: :burmese, seat: [:firm_cushion] }
-const on_bench = Setup { posture: :bench, seat: [:low_bench] }
+import ./helpers {
+  ache_in, all_well, on_bench, on_chair, on_cushion, setup, sharp_in, shelf_of, sit, trial,
+}
 
 fn settled() -> Fitting {
   var fitting = Fitting()
@@ -44,7 +43,6 @@ test "a fitting reads back as it was saved" {
 }
 
 test "the latest comfortable setup stands in only while the kept seat is withheld" {
-  on_chair = setup(:chair, [:chair])
   var fitting = settled()
   for other in [on_chair, on_bench] { sit(edit fitting, other, all_well) }
   fitting.shelf = shelf_of([:chair, :low_bench])
@@ -67,7 +65,6 @@ test "starting again leaves what a new sitter with the same legs and injuries ha
 }
 
 test "what hurt leaves the list and stays ruled out, however often the sitter starts again" {
-  on_chair = setup(:chair, [:chair])
   var fitting = Fitting()
   for (sat_on, answers) in [(on_cushion, ache_in(:hip)), (on_bench, sharp_in(:ankle))] {
     sit(edit fitting, on_chair, all_well)

@@ -1,7 +1,5 @@
-import ./helpers { ache_in, hall_of, setup, shelf_of, sit }
+import ./helpers { ache_in, hall_of, on_bench, on_chair, on_cushion, setup, shelf_of, sit }
 import ./trials { Draft }
-
-const on_cushion = setup(:burmese, [:firm_cushion])
 
 fn names(hall: Hall) -> List<Text> { hall.sitters.values().map(it => it.name).sorted() }
 
@@ -67,9 +65,6 @@ test "the last opened is of those who are left" {
   hall.forget("Ann", Fitting(), "fresh")
   expect hall.last_opened() == "Ben"
 }
-
-const on_bench = setup(:bench, [:low_bench])
-const on_chair = setup(:chair, [:chair])
 
 test "taking a seat takes its supports, and a mat if it's on the floor and one is free" {
   var hall = hall_of(["Ann", "Ben", "Cy"])

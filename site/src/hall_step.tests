@@ -1,7 +1,8 @@
+import json
 import test_tabs { BrowserTab, css, open_tab, role }
 import ./helpers {
-  answer, forget, go_to, holdings, name_shown, open_hall, open_sitter, rename, tries, try_it,
-  unheard,
+  answer, forget, go_to, hall_of, holdings, name_shown, open_hall, open_sitter, rename, save_hall,
+  saved_hall, send, tries, try_it,
 }
 import ./steps
 
@@ -41,7 +42,7 @@ test "a fitting from before there were halls is Sitter 1, and a new sitter erase
 }
 
 test "an ache and an injury stay with their own sitters, and off the list" {
-  tab = open_hall(["Ann"], "/?step=sit")
+  tab = open_hall(hall_of(["Ann"]), "/?step=sit")
   answer(tab, ["An ache", "Knee"])
   tab.click("New sitter")
   rename(tab, "Ben")
@@ -63,19 +64,19 @@ test "an ache and an injury stay with their own sitters, and off the list" {
 }
 
 test "the list is in alphabetical order, whatever the case or accents" {
-  tab = open_hall(["Zoe", "Sitter 10", "ben", "Émile", "Sitter 2", "Ann"], "/")
+  tab = open_hall(hall_of(["Zoe", "Sitter 10", "ben", "Émile", "Sitter 2", "Ann"]), "/")
   expect names(tab) == ["Ann", "ben", "Émile", "Sitter 2", "Sitter 10", "Zoe"]
 }
 
 test "a new sitter takes the lowest free number" {
-  tab = open_hall(["Sitter 1", "Sitter 3"], "/?step=hall")
+  tab = open_hall(hall_of(["Sitter 1", "Sitter 3"]), "/?step=hall")
   tab.click("New sitter")
   expect name_shown(tab) == "Sitter 2" and tab.is_visible("Thigh")
 }
 
 test "with 50 sitters, a new one is refused, and all 50 are listed" {
   everyone = List.filled_by(50, at => "Sitter {at + 1}")
-  tab = open_hall(everyone.map(it => it[..]), "/")
+  tab = open_hall(hall_of(everyone.map(it => it[..])), "/")
   tab.click("New sitter")
   expect tab.has_text(css(".toast"), "The hall already has 50 sitters.")
   tab.reload()
@@ -83,12 +84,12 @@ test "with 50 sitters, a new one is refused, and all 50 are listed" {
 }
 
 test "every step shows the sitter's name" {
-  tab = open_hall(["Ann"], "/?step={each(steps.Step.all).name}")
+  tab = open_hall(hall_of(["Ann"]), "/?step={each(steps.Step.all).name}")
   expect name_shown(tab) == "Ann"
 }
 
 test "each tab stays with its sitter, and a new tab shows the one last opened who is left" {
-  first = open_hall(["Ann", "Ben", "Cy"], "/")
+  first = open_hall(hall_of(["Ann", "Ben", "Cy"]), "/")
   second = open_tab("/")
   open_sitter(second, "Ben", "Your legs")
   open_sitter(second, "Ann", "Your legs")
@@ -107,24 +108,26 @@ test "answers that weren't sent don't pass to the next sitter" {
 }
 
 test "ticked pain holds up its own sitter alone, and isn't sent once they've been forgotten" {
-  bens = open_hall(["Ann", "Ben"], "/?step=sit")
+  bens = open_hall(hall_of(["Ann", "Ben"]), "/?step=sit")
   anns = open_tab("/")
   open_sitter(anns, "Ann", "Try it")
   for choice in ["Sharp pain", "Knee"] { anns.click(choice) }
   answer(bens, ["It slumps"])
-  before = anns.stored(:unsent, "hall")
+  before = saved_hall(anns)
   forget(bens, "Ann")
   bens.click("New sitter")
   rename(bens, "Ann")
-  after = bens.stored(:unsent, "hall")
+  after = saved_hall(bens)
   if each(false, true) {
-    unheard(anns, before, after)
-    anns.click("That’s how it felt")
+    save_hall(anns, before)
+    save_hall(anns, after, is_heard: false)
+    anns.click(send)
   } else {
     anns.reload()
   }
 
-  expect anns.is_visible("This sitter has been forgotten") and bens.stored(:unsent, "hall") == after
+  expect anns.is_visible("This sitter has been forgotten")
+    and bens.stored(:unsent, "hall") == json.encode(after)
   anns.click("Go to the hall")
   expect anns.texts(css(".sitters .name")) == ["Ann", "Ben"]
 }
@@ -143,7 +146,7 @@ test "sitters who are added in two tabs while one can't save keep their own answ
 }
 
 test "answers that couldn't be saved don't bring back a sitter who has been forgotten since" {
-  anns = open_hall(["Ben", "Ann"], "/")
+  anns = open_hall(hall_of(["Ben", "Ann"]), "/")
   other = open_tab("/")
   anns.set_storage_full(true)
   for shin in ["500", "505", "510"] { anns.type("Shin", shin) }

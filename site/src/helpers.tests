@@ -16,6 +16,10 @@ pub fn setup(posture: Posture, seat: List<Prop>, support: Prop? = none) -> Setup
   Setup { posture, seat, support }
 }
 
+pub const on_cushion = setup(:burmese, [:firm_cushion])
+pub const on_bench = setup(:bench, [:low_bench])
+pub const on_chair = setup(:chair, [:chair])
+
 // A sitting on props from the usual shelf.
 pub fn trial(sat_on: Setup, answers: Answers) -> Trial {
   Trial { setup: sat_on, heights: heights(sat_on, Shelf()), answers }
@@ -48,11 +52,13 @@ pub fn hall_of(names: [Str]) -> Hall {
   hall
 }
 
+pub const send = "That’s how it felt"
+
 // Answers the questions on the page: all is well, apart from the choices that are named.
 pub fn answer(tab: BrowserTab, choices: [Str]) {
   for choice in ["They rest", "Upright", "Both awake"] { tab.click(choice) }
   for choice in choices { tab.click(choice) }
-  tab.click("That’s how it felt")
+  tab.click(send)
 }
 
 pub fn go_to(tab: BrowserTab, step: Str) { tab.click(css("nav a", showing: step)) }
@@ -155,25 +161,25 @@ pub fn open_phone(width: Int, height: Int, address: Str) -> BrowserTab {
   tab
 }
 
-// Opens the page with this fitting already saved.
-pub fn open_with(fitting: Fitting, address: Str) -> BrowserTab {
-  tab = open_tab(address)
-  tab.store(:unsent, "hall", json.encode(Hall(fitting)))
+pub fn saved_hall(tab: BrowserTab) -> Hall {
+  json.decode<Hall>(tab.stored(:unsent, "hall") else "")
+}
+
+// Saves a hall, as another tab would. A tab that's frozen, or that Back returns to, doesn't hear.
+pub fn save_hall(tab: BrowserTab, hall: Hall, is_heard: Bool = true) {
+  tab.store(:unsent, "hall", json.encode(hall), is_heard: is_heard)
+}
+
+// Opens the page with this hall already saved, on a phone if the size of its screen is given.
+pub fn open_hall(hall: Hall, address: Str, phone: (Int, Int)? = none) -> BrowserTab {
+  tab = if phone is some((width, height)) {
+    open_phone(width, height, address)
+  } else {
+    open_tab(address)
+  }
+
+  save_hall(tab, hall)
   tab.store(:tab, "sitter", none)
   tab.reload()
   tab
-}
-
-pub fn open_hall(names: [Str], address: Str) -> BrowserTab {
-  tab = open_tab(address)
-  tab.store(:unsent, "hall", json.encode(hall_of(names)))
-  tab.store(:tab, "sitter", none)
-  tab.reload()
-  tab
-}
-
-// Leaves a tab showing what was saved before, as if it had missed the news of what's saved now.
-pub fn unheard(tab: BrowserTab, before: Text?, now: Text?) {
-  tab.store(:unsent, "hall", before)
-  tab.store(:unsent, "hall", now, is_heard: false)
 }

@@ -1,7 +1,7 @@
 import test_tabs { BrowserTab, css, open_tab }
 import ./helpers {
-  SetupPart, answer, count, forget, go_to, holdings, name_shown, open_hall, open_sitter, take_props,
-  tries, try_it, unheard,
+  SetupPart, answer, count, forget, go_to, hall_of, holdings, name_shown, open_hall, open_sitter,
+  save_hall, saved_hall, take_props, tries, try_it,
 }
 
 with test_tabs
@@ -11,7 +11,7 @@ const with_the_mat: List<SetupPart> = [:heading, :height, :props, :mat]
 
 // A tab for Ann and one for Ben, who have both found the first try comfortable.
 fn both_at_ease() -> (BrowserTab, BrowserTab) {
-  anns = open_hall(["Ben", "Ann"], "/?step=sit")
+  anns = open_hall(hall_of(["Ben", "Ann"]), "/?step=sit")
   bens = open_tab("/")
   open_sitter(bens, "Ben", "Try it")
   for tab in [anns, bens] {
@@ -25,7 +25,7 @@ fn both_at_ease() -> (BrowserTab, BrowserTab) {
 }
 
 test "props that are taken are the holder's alone, until they're exchanged" {
-  tab = open_hall(["Ben", "Ann"], "/?step=sit")
+  tab = open_hall(hall_of(["Ben", "Ann"]), "/?step=sit")
   answer(tab, [])
   expect holdings(tab) == ["Nothing", "Nothing"]
   take_props(tab)
@@ -46,7 +46,7 @@ test "props that are taken are the holder's alone, until they're exchanged" {
 }
 
 test "the printed card has the sitter's name, and no buttons" {
-  tab = open_hall(["Ann"], "/?step=sit")
+  tab = open_hall(hall_of(["Ann"]), "/?step=sit")
   answer(tab, [])
   take_props(tab)
   buttons = ["Put them back", "Take these props for long days", "Rename this sitter", "New sitter"]
@@ -57,7 +57,7 @@ test "the printed card has the sitter's name, and no buttons" {
 }
 
 test "props stay held once their seat has ached, until their holder is forgotten" {
-  tab = open_hall(["Ann", "Ben"], "/?step=sit")
+  tab = open_hall(hall_of(["Ann", "Ben"]), "/?step=sit")
   answer(tab, ["They hover"])
   open_sitter(tab, "Ann", "Try it")
   answer(tab, ["They hover"])
@@ -89,9 +89,11 @@ test "the later of two tabs that go for the last of a prop is refused, and keeps
   (anns, bens) = both_at_ease()
   has_bench = each(false, true)
   if has_bench { take_props(bens, seat: "for long days") }
-  before = bens.stored(:unsent, "hall")
+  before = saved_hall(bens)
   take_props(anns)
-  unheard(bens, before, anns.stored(:unsent, "hall"))
+  after = saved_hall(anns)
+  save_hall(bens, before)
+  save_hall(bens, after, is_heard: false)
   take_props(bens)
   expect bens.has_text(
     css(".toast"),
@@ -184,7 +186,7 @@ test "nobody is blamed for a seat that an injury rules out too" {
 }
 
 test "someone who needs the only chair is told who has it, and gets one once there are more" {
-  tab = open_hall(["Ben", "Ann"], "/")
+  tab = open_hall(hall_of(["Ben", "Ann"]), "/")
   tab.type("Knee injury", "Hurts fully folded")
   go_to(tab, "Try it")
   answer(tab, [])

@@ -3,7 +3,8 @@
 import random
 import test_tabs { BrowserTab, css, open_tab }
 import ./helpers {
-  SetupPart, answer, count, go_to, open_hall, open_sitter, resize, take_props, tries, try_it,
+  SetupPart, answer, count, go_to, hall_of, open_hall, open_sitter, resize, take_props, tries,
+  try_it,
 }
 import ./props { Prop }
 
@@ -52,7 +53,7 @@ fn change_as_ben(tab: BrowserTab, edit rng: random.Rng) {
 test "an answer goes to the setup that was seen, until the sitter disowns or replaces it" {
   set_time_limit(120s)
   var rng = random.new(u64(each(0..8)))
-  bens = open_hall(["Ann", "Ben"], "/?step=sit")
+  bens = open_hall(hall_of(["Ann", "Ben"]), "/?step=sit")
   answer(bens, [])
   anns = open_tab("/")
   open_sitter(anns, "Ann", "Try it")

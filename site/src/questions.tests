@@ -1,9 +1,7 @@
 import test_tabs { BrowserTab, css, open_tab }
-import ./helpers { answer, tries, try_it }
+import ./helpers { answer, send, tries, try_it }
 
 with test_tabs
-
-const send = "That’s how it felt"
 
 test "a slump gets one change, with the new height, and the questions start afresh" {
   tab = open_tab("/?step=sit")

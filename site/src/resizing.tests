@@ -1,7 +1,8 @@
 // What the page says once a prop that's been sat on is given another size.
 import test_tabs { BrowserTab, css, open_tab }
 import ./fitting { Fitting }
-import ./helpers { all_well, answer, go_to, open_with, resize, setup, sit, try_it }
+import ./hall { Hall }
+import ./helpers { all_well, answer, go_to, open_hall, resize, setup, sit, try_it }
 import ./props { Prop, Stock }
 
 with test_tabs
@@ -11,7 +12,7 @@ const sit_again = "Sit on this one again"
 const has_changed = "Its height has changed since you tried it"
 
 // The everyday seat's height, and what's said of it.
-fn card(tab: BrowserTab) -> List<Text> {
+fn everyday_seat(tab: BrowserTab) -> List<Text> {
   go_to(tab, "Your seat")
   tab.texts(css(".arrangement:first-child :is(.dimension, .verdict)"))
 }
@@ -22,15 +23,15 @@ test "a comfortable cushion that's resized by a centimeter or more has to be sat
   resize(tab, cushion, "160")
   go_to(tab, "Try it")
   expect try_it(tab, [:heading]) == ["This one fits"]
-  expect card(tab) == ["14.4 cm", "When you tried it: comfortable."]
+  expect everyday_seat(tab) == ["14.4 cm", "When you tried it: comfortable."]
   resize(tab, cushion, "250")
-  expect card(tab) == ["22.5 cm", "{has_changed}."]
+  expect everyday_seat(tab) == ["22.5 cm", "{has_changed}."]
   go_to(tab, "Try it")
   expect try_it(tab, [:heading, :why, :height])
     == [sit_again, "{has_changed}. The seat was 13.5 cm, and is now 22.5 cm.", "22.5 cm"]
   answer(tab, [])
   expect try_it(tab, [:heading]) == ["This one fits"]
-  expect card(tab) == ["22.5 cm", "When you tried it: comfortable."]
+  expect everyday_seat(tab) == ["22.5 cm", "When you tried it: comfortable."]
 }
 
 test "a slump on a cushion that's since been resized asks for another sitting, and no change" {
@@ -65,13 +66,13 @@ test "each seat on the card has its verdict just while it's within 1 cm of what 
   fitting.shelf.set(prop, Stock { ..stock, thickness: stock.settled() + offset, sink: 0 })
   var expected = List<Text>.filled(2, "When you tried it: comfortable.")
   if not is_current { expected[seat] = "{has_changed}." }
-  expect open_with(fitting, "/?step=seat").texts(css(".verdict")) == expected
+  expect open_hall(Hall(fitting), "/?step=seat").texts(css(".verdict")) == expected
 }
 
 test "a resized seat that's asked for says what has changed, and another posture can be had" {
   var fitting = Fitting()
   sit(edit fitting, setup(:burmese, [:firm_cushion], support: :knee_cushion), all_well)
-  tab = open_with(fitting, "/")
+  tab = open_hall(Hall(fitting), "/")
   resize(tab, "Knee cushion", "100")
   go_to(tab, "Your seat")
   tab.click("Try the seat for every day")
@@ -88,5 +89,6 @@ test "a report that's waiting to be saved keeps its height when another tab resi
   answer(tab, [])
   tab.set_storage_full(false)
   resize(other, cushion, "250")
-  expect try_it(tab, [:heading]) == [sit_again] and card(tab) == ["22.5 cm", "{has_changed}."]
+  expect try_it(tab, [:heading]) == [sit_again]
+    and everyday_seat(tab) == ["22.5 cm", "{has_changed}."]
 }

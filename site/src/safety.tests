@@ -1,8 +1,6 @@
-import ./helpers { ache_in, all_well, setup, sharp_in, shelf_of, trial }
+import ./helpers { ache_in, all_well, on_cushion, setup, sharp_in, shelf_of, trial }
 import ./props { Stock }
 import ./trials { Answers }
-
-const on_cushion = Setup { posture: :burmese, seat: [:firm_cushion] }
 
 fn open_postures(injuries: [Injury], trials: [Trial]) -> List<Posture> {
   Posture.all.filter(posture => objection(posture, injuries, trials) is none)

@@ -1,5 +1,5 @@
 import ./figure { Body, fit }
-import ./helpers { setup, shelf_of }
+import ./helpers { on_chair, on_cushion, setup, shelf_of }
 
 fn scene_of(shown: Setup, shelf: Shelf = Shelf()) -> Scene { scene(shown, shelf, fit(Body {}, [])) }
 
@@ -16,8 +16,7 @@ test "a support is drawn under each knee" {
 }
 
 test "a mat is drawn only under a floor posture, and only if the shelf has one" {
-  on_cushion = setup(:burmese, [:firm_cushion])
   expect scene_of(on_cushion).mat()?.height == 36.0
   expect scene_of(on_cushion, shelf: shelf_of([:firm_cushion])).mat() is none
-  expect scene_of(setup(:chair, [:chair])).mat() is none
+  expect scene_of(on_chair).mat() is none
 }

@@ -1,6 +1,9 @@
 import test_tabs { BrowserTab, css, open_tab }
 import ./figure
-import ./helpers { all_well, answer, go_to, open_with, setup, shelf_of, sit, tries, try_it }
+import ./hall { Hall }
+import ./helpers {
+  all_well, answer, go_to, on_chair, on_cushion, open_hall, setup, shelf_of, sit, tries, try_it,
+}
 import ./props { Prop, Stock }
 import ./trials { Answers }
 
@@ -47,7 +50,7 @@ test "a try and the card both list and draw the hall's own sizes" {
   fitting.shelf.set(:firm_cushion, Stock { count: 1, thickness: 180, sink: 20 })
   fitting.shelf.set(:knee_cushion, Stock { count: 2, thickness: 100, sink: 40 })
   sit(edit fitting, setup(:burmese, [:blanket, :firm_cushion], support: :knee_cushion), all_well)
-  tab = open_with(fitting, each("/?step=sit", "/?step=seat"))
+  tab = open_hall(Hall(fitting), each("/?step=sit", "/?step=seat"))
   expect tab.texts(css(".recipe li"))[..3] == [
     "Folded blanket 5 cm, sinks to 2.5 cm",
     "Firm round cushion 18 cm, sinks to 14.4 cm",
@@ -151,7 +154,7 @@ test "what's under the knees counts as shared, unless the shelf has enough for b
     Fitting(shelf: shelf_of([Prop.firm_cushion, :chair] + List.filled(blankets, Prop.blanket)))
   sit(edit fitting, setup(:burmese, [:firm_cushion], support: :blanket), all_well)
   sit(edit fitting, setup(:chair, [:chair], support: :blanket), all_well)
-  tab = open_with(fitting, "/?step=seat")
+  tab = open_hall(Hall(fitting), "/?step=seat")
   expect tab.texts(css(".recipe .name")) == [
     "Firm round cushion",
     "Folded blanket under each knee",
@@ -186,42 +189,45 @@ test "a hurt knee isn't sent home with a footrest that folds it past its limit" 
   var fitting = Fitting(shelf: shelf_of([:chair, :firm_cushion]))
   fitting.body = figure.Body { thigh: 500, shin: 580 }
   fitting.set_injury(:knee, :moderate)
-  sit(edit fitting, setup(:chair, [:chair]), all_well)
-  tab = open_with(fitting, "/?step=seat")
+  sit(edit fitting, on_chair, all_well)
+  tab = open_hall(Hall(fitting), "/?step=seat")
   expect tab.texts(css(".recipe .name")) == ["Chair"]
   expect tab.is_visible("Stand and walk between sittings")
 }
 
 test "the card quotes what was said of its own seat, and not of other props as high" {
   var fitting = Fitting()
-  sit(edit fitting, setup(:burmese, [:firm_cushion]), all_well)
+  sit(edit fitting, on_cushion, all_well)
   sit(edit fitting, setup(:burmese, [:blanket, :soft_cushion]), Answers {
     ..all_well,
     is_numb: true,
   })
 
-  tab = open_with(fitting, "/?step=seat")
+  tab = open_hall(Hall(fitting), "/?step=seat")
   expect tab.texts(css(".recipe .name"))[0] == "Firm round cushion"
   expect tab.texts(css(".verdict"))[0] == "When you tried it: comfortable."
   expect tab.count(css(".tingle")) == 0
 }
 
 test "whatever was tried since, the card's verdict is the latest on the props that it lists" {
-  own = setup(:burmese, [:firm_cushion])
-  others = [own, setup(:burmese, [:blanket, :soft_cushion]), setup(:cross_legged, [:firm_cushion])]
+  others = [
+    on_cushion,
+    setup(:burmese, [:blanket, :soft_cushion]),
+    setup(:cross_legged, [:firm_cushion]),
+  ]
   var fitting = Fitting(), expected = "comfortable"
-  sit(edit fitting, own, all_well)
+  sit(edit fitting, on_cushion, all_well)
   for (answers, verdict) in [
     (Answers { ..all_well, slumps: true }, "back slumped"),
     (Answers { ..all_well, is_numb: true }, "a foot went numb"),
   ] {
     sat_on = others[each(0..3)]
     sit(edit fitting, sat_on, answers)
-    if sat_on == own { expected = verdict }
+    if sat_on == on_cushion { expected = verdict }
   }
 
-  fitting.kept = own
-  tab = open_with(fitting, "/?step=seat")
+  fitting.kept = on_cushion
+  tab = open_hall(Hall(fitting), "/?step=seat")
   expect tab.texts(css(".verdict"))[0] == "When you tried it: {expected}."
 }
 

@@ -3,7 +3,8 @@ import random
 import test_tabs { BrowserTab, TabStorageArea, css, open_tab, role }
 import ./hall { first_id }
 import ./helpers {
-  answer, forget, go_to, open_sitter, setup, sharp_in, shelf_of, sit, tries, try_it,
+  answer, forget, go_to, on_cushion, open_sitter, save_hall, saved_hall, send, sharp_in, shelf_of,
+  sit, tries, try_it,
 }
 
 with test_tabs
@@ -13,23 +14,16 @@ const places: List<(TabStorageArea, Text)> = [
   (:unsent, "hall"), (:unsent, "fitting"), (:local, "fitting"),
 ]
 
-fn saved_hall(tab: BrowserTab) -> Hall { json.decode<Hall>(tab.stored(:unsent, "hall") else "") }
-
 fn has_one_fresh_sitter(hall: Hall) -> Bool {
   hall.sitters.keys().map(id => (hall.sitters[id].name, hall.fitting_of(id)))
     == [("Sitter 1", Fitting())]
-}
-
-// A tab that's frozen, or that Back returns to, doesn't hear what other tabs saved meanwhile.
-fn save_unheard(tab: BrowserTab, fitting: Fitting) {
-  tab.store(:unsent, "hall", json.encode(Hall(fitting)), is_heard: false)
 }
 
 test "resizing a prop doesn't bring back one that another tab took off the shelf" {
   (slider, size) = each(("Height of Flat cushion", "80"), ("Sink of Flat cushion", "40"))
   tab = open_tab("/?step=shelf")
   tab.click("Size of Flat cushion")
-  save_unheard(tab, Fitting(shelf: shelf_of([:chair])))
+  save_hall(tab, Hall(Fitting(shelf: shelf_of([:chair]))), is_heard: false)
   tab.type(slider, size)
   expect tab.value("Count of Flat cushion") == "0" and tab.value(slider) == size
 }
@@ -38,7 +32,7 @@ test "one measurement doesn't undo another that was given in another tab" {
   tab = open_tab("/")
   var measured = Fitting()
   measured.body.shin = 560
-  save_unheard(tab, measured)
+  save_hall(tab, Hall(measured), is_heard: false)
   tab.type("Thigh", "500")
   expect tab.texts(css(".dimension")) == ["50 cm", "56 cm", "14 cm"]
 }
@@ -67,14 +61,14 @@ test "a tab that failed to save keeps both tabs' reports with its next answer" {
   expect tries(second, [:verdict]) == tries(first, [:verdict])
 }
 
-fn start_afresh(tab: BrowserTab) {
+fn forget_the_only_sitter(tab: BrowserTab) {
   forget(tab, "Sitter 1")
   go_to(tab, "Try it")
 }
 
 test "a tab that failed to save can still forget the last sitter for good" {
   (first, _) = tabs_that_parted()
-  start_afresh(first)
+  forget_the_only_sitter(first)
   first.reload()
   expect tries(first, [:verdict]) == []
 }
@@ -140,7 +134,7 @@ test "the only sitter can be forgotten even while nothing can be saved" {
   tab = open_tab("/?step=sit")
   answer(tab, ["Sharp pain", "Knee"])
   tab.set_storage_full(true)
-  start_afresh(tab)
+  forget_the_only_sitter(tab)
   expect tries(tab, [:verdict]) == [] and tab.has_text(role(:alert), "couldn’t save")
   tab.set_storage_full(false)
   answer(tab, ["An ache"])
@@ -163,9 +157,9 @@ test "a change that leaves the fitting as it was still saves what was waiting" {
 test "a change is saved even if it brings the fitting back to what this tab last saved" {
   tab = open_tab("/")
   tab.type("Knee injury", "Hurts fully folded")
-  save_unheard(tab, Fitting())
+  save_hall(tab, Hall(Fitting()), is_heard: false)
   tab.type("Knee injury", "Hurts past a right angle")
-  save_unheard(tab, Fitting())
+  save_hall(tab, Hall(Fitting()), is_heard: false)
   tab.fire_event("Knee injury", "change")
   tab.reload()
   expect tab.value("Knee injury") == "moderate"
@@ -205,8 +199,8 @@ test "a tab that's returned to withdraws a setup that hurt while it was away" {
   expect try_it(tab, [:heading]) == ["Sit Burmese style"]
   tab.hide()
   var hurt = Fitting()
-  sit(edit hurt, setup(:burmese, [:firm_cushion]), sharp_in(:knee))
-  save_unheard(tab, hurt)
+  sit(edit hurt, on_cushion, sharp_in(:knee))
+  save_hall(tab, Hall(hurt), is_heard: false)
   tab.show()
   expect try_it(tab, [:heading]) == ["Sit on a chair"]
 }
@@ -216,7 +210,7 @@ test "forgetting keeps no copy of a fitting that couldn't be read" {
   tab.store(:unsent, "hall", `{"body":{"thigh":-1},"injuries":[{"joint":"hip","onset":"deep"}]}`)
   tab.type("Shin", "500")
   expect tab.stored(:unsent, "hall.unread") is not none
-  start_afresh(tab)
+  forget_the_only_sitter(tab)
   expect tab.stored(:unsent, "hall.unread") is none
 }
 
@@ -227,7 +221,7 @@ test "whatever was saved before, forgetting the only sitter leaves a fresh one a
   (place, saved_as) = places[each(0..places.size)]
   tab.store(place, saved_as, text)
   if each(false, true) { tab.type("Shin", "500") }
-  start_afresh(tab)
+  forget_the_only_sitter(tab)
   for area in TabStorageArea.all {
     expect tab.stored_keys(area).filter(key => key != "sitter" or area == :local or area == :unsent)
       == if area == :unsent { ["hall"] } else { [] }
@@ -246,14 +240,14 @@ test "a report of pain is saved where it outlasts a crash" {
 
 test "a fitting that an earlier version saved is carried on, until its sitter is forgotten" {
   var hurt = Fitting(shelf: shelf_of([:firm_cushion, :chair]))
-  sit(edit hurt, setup(:burmese, [:firm_cushion]), sharp_in(:knee))
+  sit(edit hurt, on_cushion, sharp_in(:knee))
   tab = open_tab("/?step=sit")
   tab.store(each(TabStorageArea.unsent, :local), "fitting", json.encode(hurt))
   tab.reload()
   answer(tab, ["It slumps"])
   tab.reload()
   expect tries(tab, [:verdict]) == ["Back slumped", "Sharp pain in the knee"]
-  start_afresh(tab)
+  forget_the_only_sitter(tab)
   tab.visit("/?step=shelf")
   expect tab.count(css(".shelved:not(.is-gone)")) == 2
   tab.click("Next: try a seat")
@@ -265,7 +259,7 @@ test "forgetting erases ticked pain, in every tab, whether or not it had been sa
   tab.set_storage_full(each(false, true))
   for choice in ["Sharp pain", "Knee"] { tab.click(choice) }
   tab.set_storage_full(false)
-  start_afresh(tab)
+  forget_the_only_sitter(tab)
   expect other.is_visible("This sitter has been forgotten")
   open_sitter(other, "Sitter 1", "Try it")
   expect tab.is_checked("No pain") and other.is_checked("No pain")
@@ -276,12 +270,9 @@ test "a tab that's behind can't send or take back pain that it hasn't shown" {
   tab = open_tab("/?step=sit")
   tab.click("An ache")
   var elsewhere = Fitting()
-  elsewhere.revise(
-    Draft { setup: setup(:burmese, [:firm_cushion]), shelf: elsewhere.shelf },
-    sharp_in(:knee),
-  )
-  save_unheard(tab, elsewhere)
-  tab.click(each("No pain", "That’s how it felt"))
+  elsewhere.revise(Draft { setup: on_cushion, shelf: elsewhere.shelf }, sharp_in(:knee))
+  save_hall(tab, Hall(elsewhere), is_heard: false)
+  tab.click(each("No pain", send))
   expect tab.is_checked("Sharp pain") and tab.is_checked("Knee")
 }
 
@@ -292,7 +283,7 @@ test "pain that's ticked in two tabs while one can't save is sent for both setup
   expect first.has_text(role(:alert), "couldn’t save")
   first.set_storage_full(false)
   for choice in ["Try On a chair", "An ache"] { second.click(choice) }
-  for _ in 0..2 { first.click("That’s how it felt") }
+  for _ in 0..2 { first.click(send) }
   expect tries(second) == ["2. On a chair, 45 cm", "1. Burmese, 13.5 cm"]
   expect tries(second, [:verdict]) == ["An ache", "Sharp pain in the ankle"]
 }

@@ -1,5 +1,5 @@
 import test_tabs { BrowserTab, css, open_tab }
-import ./helpers { answer, count, go_to, holdings, open_hall, open_sitter, take_props }
+import ./helpers { answer, count, go_to, hall_of, holdings, open_hall, open_sitter, take_props }
 
 with test_tabs
 
@@ -79,7 +79,7 @@ fn tallies(tab: BrowserTab) -> List<Text> {
 }
 
 test "everyone sees how many are owned, in use and free" {
-  tab = open_hall(["Ben", "Ann"], "/?step=sit")
+  tab = open_hall(hall_of(["Ben", "Ann"]), "/?step=sit")
   answer(tab, [])
   take_props(tab)
   open_sitter(tab, each("Ann", "Ben"), "The shelf")
@@ -88,7 +88,7 @@ test "everyone sees how many are owned, in use and free" {
 }
 
 test "a count can't go below the number in use, and a reset stops there" {
-  tab = open_hall(["Ann", "Ben"], "/?step=shelf")
+  tab = open_hall(hall_of(["Ann", "Ben"]), "/?step=shelf")
   count(tab, "Chair", "12")
   for name in ["Ben", "Ann"] {
     open_sitter(tab, name, "Your legs")

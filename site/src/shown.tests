@@ -1,9 +1,8 @@
 // A setup that's on screen, and gives way to another before it's been answered for.
-import json
 import test_tabs { BrowserTab, css, open_tab }
 import ./helpers {
-  answer, count, forget, go_to, holdings, open_hall, open_sitter, resize, start_again, take_props,
-  tries, try_it,
+  answer, count, forget, go_to, hall_of, holdings, name_shown, open_hall, open_sitter, resize,
+  save_hall, send, start_again, take_props, tries, try_it,
 }
 
 with test_tabs
@@ -13,7 +12,7 @@ const no = "No, I didn’t"
 const question = "Did you sit on this one?"
 
 fn ann_on_the_low_bench() -> BrowserTab {
-  tab = open_hall(["Ben", "Ann"], "/?step=sit")
+  tab = open_hall(hall_of(["Ben", "Ann"]), "/?step=sit")
   tab.click("Try Kneeling on a bench")
   expect try_it(tab) == ["Kneel on a bench", "16 cm", "Low bench"]
   tab
@@ -71,7 +70,7 @@ test "nothing is asked when it's other props that are taken" {
 
 test "props that are put back bring the question, and the sitter's own count doesn't" {
   stand_in: List<Text> = ["13.9 cm", "Folded blanket", "Soft round cushion"]
-  tab = open_hall(["Ann", "Ben"], "/")
+  tab = open_hall(hall_of(["Ann", "Ben"]), "/")
   ben_takes(tab, "Burmese")
   open_sitter(tab, "Ann", "Try it")
   expect try_it(tab, [:height, :props]) == stand_in
@@ -87,7 +86,7 @@ test "props that are put back bring the question, and the sitter's own count doe
 }
 
 test "it's asked even if nothing is left to suggest, and the answer takes no props" {
-  (anns, bens) = (open_hall(["Ben", "Ann"], "/"), open_tab("/"))
+  (anns, bens) = (open_hall(hall_of(["Ben", "Ann"]), "/"), open_tab("/"))
   anns.type("Knee injury", "Hurts fully folded")
   go_to(anns, "Try it")
   expect try_it(anns) == ["Sit on a chair", "45 cm", "Chair"]
@@ -105,7 +104,7 @@ test "it's asked even if nothing is left to suggest, and the answer takes no pro
 
 // Another tab has made the cushion that Ann was shown 25 cm high.
 fn asked_about_the_cushion() -> (BrowserTab, BrowserTab) {
-  (tab, other) = (open_hall(["Ben", "Ann"], "/?step=sit"), open_tab("/"))
+  (tab, other) = (open_hall(hall_of(["Ben", "Ann"]), "/?step=sit"), open_tab("/"))
   tab.click("It slumps")
   resize(other, "Firm round cushion", "250")
   (tab, other)
@@ -165,11 +164,11 @@ test "the question outlasts starting again, since the setup may have hurt" {
 }
 
 test "a change that the tab hadn't heard of doesn't pass for the sitter's own" {
-  tab = open_hall(["Ann"], "/?step=sit")
+  tab = open_hall(hall_of(["Ann"]), "/?step=sit")
   go_to(tab, "The shelf")
-  var hall = helpers.hall_of(["Ann"])
+  var hall = hall_of(["Ann"])
   hall.set_count(:firm_cushion, 0)
-  tab.store(:unsent, "hall", json.encode(hall), is_heard: false)
+  save_hall(tab, hall, is_heard: false)
   tab.click("One more Cork block")
   go_to(tab, "Try it")
   expect try_it(tab) == cushion
@@ -191,7 +190,7 @@ test "ticked pain is sent with no question, which only comes if the pain is take
   count(open_tab("/"), "Firm round cushion", "0")
   expect try_it(tab) == ["Finish your answer first", "13.5 cm", "Firm round cushion"]
   is_sent = each(true, false)
-  tab.click(if is_sent { "That’s how it felt" } else { "No pain" })
+  tab.click(if is_sent { send } else { "No pain" })
   expect tries(tab).first() == if is_sent { "1. Burmese, 13.5 cm" } else { none }
   expect (try_it(tab) == cushion) == not is_sent
 }
@@ -216,7 +215,7 @@ test "forgetting a sitter erases what any tab had shown them" {
 }
 
 test "a tab that can't save still asks, and a reload keeps its sitter" {
-  (anns, bens) = (open_hall(["Ben", "Ann"], "/"), open_tab("/"))
+  (anns, bens) = (open_hall(hall_of(["Ben", "Ann"]), "/"), open_tab("/"))
   open_sitter(bens, "Ben", "Your legs")
   anns.set_storage_full(true)
   go_to(anns, "Try it")
@@ -225,7 +224,7 @@ test "a tab that can't save still asks, and a reload keeps its sitter" {
   anns.show()
   if each(false, true) {
     anns.reload()
-    expect helpers.name_shown(anns) == "Ann"
+    expect name_shown(anns) == "Ann"
   }
 
   count(bens, "Firm round cushion", "0")

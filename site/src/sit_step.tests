@@ -1,9 +1,7 @@
 import test_tabs { BrowserTab, css, open_tab }
-import ./helpers { answer, go_to, resize, tries, try_it }
+import ./helpers { answer, go_to, resize, send, tries, try_it }
 
 with test_tabs
-
-const send = "That’s how it felt"
 
 fn drawn_seat(tab: BrowserTab) -> List<Text> {
   var props = List<Text>()

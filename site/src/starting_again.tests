@@ -1,7 +1,7 @@
 import test_tabs { BrowserTab, css, open_tab, role }
 import ./helpers {
-  SetupPart, answer, go_to, holdings, name_shown, open_hall, open_sitter, start_again, take_props,
-  tries, try_it,
+  SetupPart, answer, go_to, hall_of, holdings, name_shown, open_hall, open_sitter, send,
+  start_again, take_props, tries, try_it,
 }
 
 with test_tabs
@@ -12,7 +12,7 @@ const first_try: List<Text> = [
   "Try 1 · Burmese", "Sit Burmese style", "13.5 cm", "Firm round cushion",
 ]
 
-fn open_ann() -> BrowserTab { open_hall(["Ben", "Ann"], "/?step=sit") }
+fn open_ann() -> BrowserTab { open_hall(hall_of(["Ben", "Ann"]), "/?step=sit") }
 
 fn after_three_tries() -> BrowserTab {
   tab = open_ann()
@@ -179,7 +179,7 @@ test "ticked pain outlasts starting again, and is sent as the first try" {
   expect tries(tab) == [] and tab.is_checked("Sharp pain") and tab.is_checked("Knee")
   expect try_it(tab, [:title, :heading, :height])
     == ["Try 1 · Burmese", "Finish your answer first", "16.3 cm"]
-  tab.click("That’s how it felt")
+  tab.click(send)
   expect tries(tab) == ["1. Burmese, 16.3 cm"] and try_it(tab, [:title]) == ["Try 2 · On a chair"]
 }
 

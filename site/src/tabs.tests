@@ -1,7 +1,7 @@
 // Which sitter a tab shows, through a sleep in the back/forward cache or a crash.
 import random
 import test_tabs { BrowserTab, open_tab, wait }
-import ./helpers { count, answer, forget, go_to, hall_of, name_shown, open_hall, open_sitter }
+import ./helpers { answer, count, forget, go_to, hall_of, name_shown, open_hall, open_sitter }
 
 with test_tabs
 
@@ -42,7 +42,7 @@ fn wake(earlier: BrowserTab, later: BrowserTab) {
 test "a page that Back wakes has the tab's latest sitter, and is just as a reload would leave it" {
   set_time_limit(120s)
   var rng = random.new(u64(each(0..8)))
-  earlier = open_hall(names.map(it => it[..]), "/?step=sit")
+  earlier = open_hall(hall_of(names.map(it => it[..])), "/?step=sit")
   earlier.hide()
   later = open_tab("/")
   name = use_at_random(later, edit rng)
@@ -58,7 +58,7 @@ test "a tab that opens before a crash's losses are put back ends up like one tha
   set_time_limit(120s)
   seed = each(0..8)
   var rng = random.new(u64(seed)), saves: List<Text?> = [none]
-  crashed = open_hall(names.map(it => it[..]), "/")
+  crashed = open_hall(hall_of(names.map(it => it[..])), "/")
   var name = ""
   for _ in 0..2 {
     saves.push(crashed.stored(:unsent, "hall"))
@@ -88,7 +88,7 @@ test "a tab that opens before a crash's losses are put back ends up like one tha
 }
 
 test "a tab that nobody has touched doesn't follow another's choice, however soon that comes" {
-  chooser = open_hall(["Ann", "Ben"], "/")
+  chooser = open_hall(hall_of(["Ann", "Ben"]), "/")
   open_sitter(chooser, "Ben", "Your legs")
   wait(1s)
   idle = open_tab("/")
@@ -120,7 +120,7 @@ test "a tab that the browser restores after a crash doesn't go back to an older 
 }
 
 test "a tab that an earlier version left keeps its sitter" {
-  tab = open_hall(["Ann", "Ben"], "/")
+  tab = open_hall(hall_of(["Ann", "Ben"]), "/")
   tab.store(:tab, "sitter", "Ann")
   tab.reload()
   expect name_shown(tab) == "Ann"
