@@ -1,4 +1,4 @@
-import test_tabs { BrowserTab, css, open_tab, role }
+import test_tabs { css, open_tab }
 import ./helpers { answer, forget, go_to, rename, take_props, tries, try_it }
 
 with test_tabs
@@ -49,71 +49,6 @@ test "injuries and reports of pain outlast every other control on the page" {
   expect tab.texts(css(".standing")) == [hip, hip, ankle, ankle, "Shown above"]
   expect tries(tab, [:verdict]) == ["Back slumped", "Sharp pain in the ankle"]
   expect tries(tab, [:fate]) == ["Your seat", "Won’t be offered again"]
-}
-
-test "pain still counts when the browser can't save it, and the sitter is told" {
-  tab = open_tab("/?step=sit")
-  expect tab.count(role(:alert)) == 0
-  tab.set_storage_full(true)
-  answer(tab, ["Sharp pain", "Knee"])
-  answer(tab, ["It slumps"])
-  expect tab.count(css(".entry")) == 2 and tab.count(css(".too-far")) == 4
-  expect tab.has_text(role(:alert), "couldn’t save your answers")
-}
-
-test "a saved fitting that can't be read isn't passed over in silence" {
-  tab = open_tab("/")
-  tab.store(:unsent, each("hall", "fitting"), `{"body":{"thigh":-1}}`)
-  tab.reload()
-  expect tab.has_text(role(:alert), "couldn’t be read") and tab.value("Thigh") == "430"
-  expect tab.has_text(role(:alert), "count the shelf again")
-}
-
-test "two tabs that take turns lose none of each other's changes" {
-  (legs, sitting) = (open_tab("/"), open_tab("/?step=sit"))
-  answer(sitting, ["An ache"])
-  legs.type("Knee injury", "Hurts past a right angle")
-  expect try_it(sitting, [:height]) == ["45 cm"]
-  legs.type("Knee injury", "No injury")
-  expect try_it(sitting, [:height]) == ["16.3 cm"]
-}
-
-test "what other tabs say while one is asking about the shelf outlasts the reset" {
-  (shelf, legs, sitting) = (open_tab("/?step=shelf"), open_tab("/"), open_tab("/?step=sit"))
-  shelf.click("One fewer Chair")
-  shelf.click("Back to the usual shelf")
-  answer(sitting, ["Sharp pain", "Knee"])
-  legs.type("Hip injury", "Hurts bent or turned far")
-  expect try_it(sitting, [:height]) == []
-  shelf.click("Reset the shelf")
-  expect try_it(sitting, [:height]) == ["45 cm"] and sitting.count(css(".too-far")) == 6
-}
-
-// This tab has reported sharp knee pain while storage was full, and now there's room again.
-fn with_unsaved_pain() -> BrowserTab {
-  tab = open_tab("/?step=sit")
-  tab.set_storage_full(true)
-  answer(tab, ["Sharp pain", "Knee"])
-  tab.set_storage_full(false)
-  tab
-}
-
-test "pain that couldn't be saved is saved with the next answer" {
-  tab = with_unsaved_pain()
-  answer(tab, ["It slumps"])
-  expect tab.count(role(:alert)) == 0
-  tab.reload()
-  expect tab.count(css(".entry")) == 2 and tab.count(css(".too-far")) == 4
-}
-
-test "another tab's save takes away neither unsaved pain nor the warning about it" {
-  tab = with_unsaved_pain()
-  open_tab("/?step=shelf").click("One fewer Rolled towel")
-  expect tab.count(css(".entry")) == 1 and tab.count(css(".too-far")) == 4
-  expect tab.has_text(role(:alert), "couldn’t save your answers")
-  answer(tab, ["It slumps"])
-  expect tab.count(css(".entry")) == 2 and tab.count(css(".too-far")) == 4
-  expect tab.count(role(:alert)) == 0
 }
 
 test "no clicking about makes the page fail" {

@@ -1,9 +1,6 @@
 import json
 import test_tabs { BrowserTab, css, open_tab, role }
-import ./helpers {
-  answer, forget, go_to, hall_of, holdings, name_shown, open_hall, open_sitter, rename, save_hall,
-  saved_hall, send, tries, try_it,
-}
+import ./helpers { answer, forget, go_to, hall_of, holdings, name_shown, open_hall, open_sitter, rename, save_hall, saved_hall, send, tries, try_it }
 import ./steps
 
 with test_tabs

@@ -75,6 +75,11 @@ pub fn forget(tab: BrowserTab, name: Str) {
   tab.click("Forget them")
 }
 
+pub fn forget_the_only_sitter(tab: BrowserTab) {
+  forget(tab, "Sitter 1")
+  go_to(tab, "Try it")
+}
+
 pub fn start_again(tab: BrowserTab) {
   go_to(tab, "Try it")
   tab.click("Start again")

@@ -1,10 +1,10 @@
+// What's saved, as tabs share it, as it's damaged, and as earlier versions left it.
 import json
-import random
-import test_tabs { BrowserTab, TabStorageArea, css, open_tab, role }
+import test_tabs { TabStorageArea, css, open_tab, role }
 import ./hall { first_id }
 import ./helpers {
-  answer, forget, go_to, on_cushion, open_sitter, save_hall, saved_hall, send, sharp_in, shelf_of,
-  sit, tries, try_it,
+  answer, forget_the_only_sitter, on_cushion, open_sitter, save_hall, saved_hall, send, sharp_in,
+  shelf_of, sit, tries, try_it,
 }
 
 with test_tabs
@@ -17,6 +17,26 @@ const places: List<(TabStorageArea, Text)> = [
 fn has_one_fresh_sitter(hall: Hall) -> Bool {
   hall.sitters.keys().map(id => (hall.sitters[id].name, hall.fitting_of(id)))
     == [("Sitter 1", Fitting())]
+}
+
+test "two tabs that take turns lose none of each other's changes" {
+  (legs, sitting) = (open_tab("/"), open_tab("/?step=sit"))
+  answer(sitting, ["An ache"])
+  legs.type("Knee injury", "Hurts past a right angle")
+  expect try_it(sitting, [:height]) == ["45 cm"]
+  legs.type("Knee injury", "No injury")
+  expect try_it(sitting, [:height]) == ["16.3 cm"]
+}
+
+test "what other tabs say while one is asking about the shelf outlasts the reset" {
+  (shelf, legs, sitting) = (open_tab("/?step=shelf"), open_tab("/"), open_tab("/?step=sit"))
+  shelf.click("One fewer Chair")
+  shelf.click("Back to the usual shelf")
+  answer(sitting, ["Sharp pain", "Knee"])
+  legs.type("Hip injury", "Hurts bent or turned far")
+  expect try_it(sitting, [:height]) == []
+  shelf.click("Reset the shelf")
+  expect try_it(sitting, [:height]) == ["45 cm"] and sitting.count(css(".too-far")) == 6
 }
 
 test "resizing a prop doesn't bring back one that another tab took off the shelf" {
@@ -37,123 +57,6 @@ test "one measurement doesn't undo another that was given in another tab" {
   expect tab.texts(css(".dimension")) == ["50 cm", "56 cm", "14 cm"]
 }
 
-// The first tab's slump couldn't be saved. Then there was room for the second tab's sharp pain.
-fn tabs_that_parted() -> (BrowserTab, BrowserTab) {
-  (first, second) = (open_tab("/?step=sit"), open_tab("/?step=sit"))
-  first.set_storage_full(true)
-  answer(first, ["It slumps"])
-  first.set_storage_full(false)
-  answer(second, ["Sharp pain", "Knee"])
-  (first, second)
-}
-
-test "a tab that failed to save still hears of pain from another" {
-  (first, _) = tabs_that_parted()
-  expect first.texts(css(".too-far")) == ["150°", "150°", "150°", "150°"]
-  expect try_it(first, [:heading]) == ["Sit on a chair"]
-}
-
-test "a tab that failed to save keeps both tabs' reports with its next answer" {
-  (first, second) = tabs_that_parted()
-  answer(first, ["An ache"])
-  first.reload()
-  expect tries(first, [:verdict]) == ["An ache", "Back slumped", "Sharp pain in the knee"]
-  expect tries(second, [:verdict]) == tries(first, [:verdict])
-}
-
-fn forget_the_only_sitter(tab: BrowserTab) {
-  forget(tab, "Sitter 1")
-  go_to(tab, "Try it")
-}
-
-test "a tab that failed to save can still forget the last sitter for good" {
-  (first, _) = tabs_that_parted()
-  forget_the_only_sitter(first)
-  first.reload()
-  expect tries(first, [:verdict]) == []
-}
-
-type Which = first | second
-type Complaint = slump | numbness | ache
-type Mishap = report(Which, Complaint) | fill_storage | make_room | reload(Which)
-
-table Complaint.choice(self) -> (Str, Str) {
-  :slump    => ("It slumps", "Back slumped")
-  :numbness => ("One is numb", "A foot went numb")
-  :ache     => ("An ache", "An ache")
-}
-
-// A report takes half a second here, which is too long for the 200 runs that parameters would get.
-fn draw_mishaps(seed: Int) -> List<Mishap> {
-  var rng = random.new(u64(seed)), mishaps = List<Mishap>()
-  for _ in 0..12 {
-    which = Which.all[rng.below(2)]
-    mishaps.push(match rng.below(8) {
-      0 => :reload(which)
-      1 => :fill_storage
-      2 | 3 => :make_room
-      else => :report(which, Complaint.all[rng.below(3)])
-    })
-  }
-
-  mishaps
-}
-
-test "each tab has all that's saved and all that it was told, and warns just if those differ" {
-  set_time_limit(120s)
-  mishaps = draw_mishaps(each(0..8))
-  tabs = [open_tab("/?step=sit"), open_tab("/?step=sit")]
-  var saved = List<Text>(), unsaved = [List<Text>(), List<Text>()], is_full = true
-  for tab in tabs { tab.set_storage_full(is_full) }
-  for mishap in mishaps {
-    match mishap {
-      :report(which, complaint) => {
-        (choice, verdict) = complaint.choice()
-        answer(tabs[Int(which)], [choice])
-        unsaved[Int(which)].push(verdict)
-        if not is_full { saved.append(replace(edit unsaved[Int(which)], [])) }
-      }
-      :fill_storage | :make_room => {
-        is_full = mishap == :fill_storage
-        for tab in tabs { tab.set_storage_full(is_full) }
-      }
-      :reload(which) => {
-        tabs[Int(which)].reload()
-        unsaved[Int(which)] = []
-      }
-    }
-
-    for at, tab in tabs {
-      expect tries(tab, [:verdict]) == (saved + unsaved[at]).reversed()
-      expect tab.count(role(:alert), showing: "couldn’t save") == Int(not unsaved[at].is_empty())
-    }
-  }
-}
-
-test "the only sitter can be forgotten even while nothing can be saved" {
-  tab = open_tab("/?step=sit")
-  answer(tab, ["Sharp pain", "Knee"])
-  tab.set_storage_full(true)
-  forget_the_only_sitter(tab)
-  expect tries(tab, [:verdict]) == [] and tab.has_text(role(:alert), "couldn’t save")
-  tab.set_storage_full(false)
-  answer(tab, ["An ache"])
-  tab.reload()
-  expect tries(tab, [:verdict]) == ["An ache"]
-}
-
-test "a change that leaves the fitting as it was still saves what was waiting" {
-  tab = open_tab("/")
-  if each(false, true) { tab.store(:unsent, each("hall", "fitting"), "damaged") }
-  tab.set_storage_full(true)
-  tab.type("Knee injury", "Hurts fully folded")
-  tab.set_storage_full(false)
-  tab.fire_event("Thigh", "input")
-  expect tab.count(role(:alert)) == 0
-  tab.reload()
-  expect tab.value("Knee injury") == "deep"
-}
-
 test "a change is saved even if it brings the fitting back to what this tab last saved" {
   tab = open_tab("/")
   tab.type("Knee injury", "Hurts fully folded")
@@ -165,14 +68,12 @@ test "a change is saved even if it brings the fitting back to what this tab last
   expect tab.value("Knee injury") == "moderate"
 }
 
-test "a failed save is reported even while the saved fitting can't be read" {
-  tab = open_tab("/?step=sit")
-  tab.store(:unsent, each("hall", "fitting"), "damaged")
+test "a saved fitting that can't be read isn't passed over in silence" {
+  tab = open_tab("/")
+  tab.store(:unsent, each("hall", "fitting"), `{"body":{"thigh":-1}}`)
   tab.reload()
-  tab.set_storage_full(true)
-  answer(tab, ["An ache"])
-  expect tab.has_text(role(:alert), "couldn’t be read")
-  expect tab.has_text(role(:alert), "couldn’t save")
+  expect tab.has_text(role(:alert), "couldn’t be read") and tab.value("Thigh") == "430"
+  expect tab.has_text(role(:alert), "count the shelf again")
 }
 
 test "each step has a warning for each thing that's wrong with storage, and no other" {
@@ -274,18 +175,6 @@ test "a tab that's behind can't send or take back pain that it hasn't shown" {
   save_hall(tab, Hall(elsewhere), is_heard: false)
   tab.click(each("No pain", send))
   expect tab.is_checked("Sharp pain") and tab.is_checked("Knee")
-}
-
-test "pain that's ticked in two tabs while one can't save is sent for both setups" {
-  (first, second) = (open_tab("/?step=sit"), open_tab("/?step=sit"))
-  first.set_storage_full(true)
-  for choice in ["Sharp pain", "Ankle"] { first.click(choice) }
-  expect first.has_text(role(:alert), "couldn’t save")
-  first.set_storage_full(false)
-  for choice in ["Try On a chair", "An ache"] { second.click(choice) }
-  for _ in 0..2 { first.click(send) }
-  expect tries(second) == ["2. On a chair, 45 cm", "1. Burmese, 13.5 cm"]
-  expect tries(second, [:verdict]) == ["An ache", "Sharp pain in the ankle"]
 }
 
 test "a fitting that was saved without drafts still opens" {

@@ -1,9 +1,6 @@
 // A setup that's on screen, and gives way to another before it's been answered for.
 import test_tabs { BrowserTab, css, open_tab }
-import ./helpers {
-  answer, count, forget, go_to, hall_of, holdings, name_shown, open_hall, open_sitter, resize,
-  save_hall, send, start_again, take_props, tries, try_it,
-}
+import ./helpers { answer, count, forget, go_to, hall_of, holdings, name_shown, open_hall, open_sitter, resize, save_hall, send, start_again, take_props, tries, try_it }
 
 with test_tabs
 

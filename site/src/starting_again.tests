@@ -1,8 +1,5 @@
 import test_tabs { BrowserTab, css, open_tab, role }
-import ./helpers {
-  SetupPart, answer, go_to, hall_of, holdings, name_shown, open_hall, open_sitter, send,
-  start_again, take_props, tries, try_it,
-}
+import ./helpers { SetupPart, answer, go_to, hall_of, holdings, name_shown, open_hall, open_sitter, send, start_again, take_props, tries, try_it }
 
 with test_tabs
 
