@@ -1,7 +1,24 @@
 import test_tabs { css, open_tab }
-import ./helpers { answer, forget, go_to, rename, take_props, tries, try_it }
+import ./helpers { answer, forget, go_to, rename, send, take_props, tries, try_it }
 
 with test_tabs
+
+test "the example in README.md runs as it's shown" {
+  tab = open_tab("/")
+  rename(tab, "Ann")
+  for link in ["Next: the shelf", "Next: try a seat"] { tab.click(link) }
+  expect try_it(tab, [:title, :height, :props])
+    == ["Try 1 · Burmese", "13.5 cm", "Firm round cushion"]
+  for choice in ["They rest", "It slumps", "Both awake", send] { tab.click(choice) }
+  expect try_it(tab, [:heading, :height]) == ["Add a folded blanket to the seat", "16.3 cm"]
+  for choice in ["They rest", "Upright", "Both awake", send] { tab.click(choice) }
+  expect try_it(tab, [:heading]) == ["This one fits"]
+  tab.click("See your seat")
+  expect tab.texts(css(".arrangement :is(.eyebrow, .dimension, .name)")) == [
+    "For every day", "16.3 cm", "Folded blanket", "Firm round cushion",
+    "For long days", "16 cm", "Low bench",
+  ]
+}
 
 test "forgetting the only sitter starts afresh with the same shelf, but only after a question" {
   tab = open_tab("/")

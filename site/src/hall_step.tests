@@ -1,6 +1,9 @@
 import json
 import test_tabs { BrowserTab, css, open_tab, role }
-import ./helpers { answer, forget, go_to, hall_of, holdings, name_shown, open_hall, open_sitter, rename, save_hall, saved_hall, send, tries, try_it }
+import ./helpers {
+  add_sitter, answer, forget, go_to, hall_of, holdings, name_shown, open_hall, open_sitter, rename,
+  save_hall, saved_hall, send, tries, try_it,
+}
 import ./steps
 
 with test_tabs
@@ -152,4 +155,21 @@ test "answers that couldn't be saved don't bring back a sitter who has been forg
   expect anns.count(css(".toast"), showing: "That sitter has been forgotten") == 1
   open_sitter(anns, "Ben", "Your legs")
   expect anns.value("Shin") == "490" and names(other) == ["Ben"]
+}
+
+test "a yes about a sitter who has just been forgotten says so, unless it was to forget them" {
+  anns = open_tab("/?step=sit")
+  rename(anns, "Ann")
+  answer(anns, ["It slumps"])
+  other = open_tab("/")
+  add_sitter(other, "Ben")
+  is_forgetting = each(false, true)
+  if is_forgetting { anns.click("The hall") }
+  anns.click(if is_forgetting { "Forget Ann" } else { "Start again" })
+  forget(other, "Ann")
+  anns.click(if is_forgetting { "Forget them" } else { "Clear and start again" })
+  refusal = "That sitter has been forgotten, so nothing was saved for them."
+  expect anns.count(css(".toast")) == Int(not is_forgetting)
+  expect anns.is_visible(refusal) == not is_forgetting
+  expect names(anns) == ["Ben"] and names(other) == ["Ben"]
 }

@@ -92,6 +92,13 @@ pub fn rename(tab: BrowserTab, name: Str) {
   tab.click("Save the name")
 }
 
+// Adds a sitter, and goes to their first try.
+pub fn add_sitter(tab: BrowserTab, name: Str) {
+  tab.click("New sitter")
+  rename(tab, name)
+  go_to(tab, "Try it")
+}
+
 pub fn take_props(tab: BrowserTab, seat: Str = "for every day") {
   go_to(tab, "Your seat")
   tab.click("Take these props {seat}")

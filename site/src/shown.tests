@@ -1,6 +1,9 @@
 // A setup that's on screen, and gives way to another before it's been answered for.
 import test_tabs { BrowserTab, css, open_tab }
-import ./helpers { answer, count, forget, go_to, hall_of, holdings, name_shown, open_hall, open_sitter, resize, save_hall, send, start_again, take_props, tries, try_it }
+import ./helpers {
+  add_sitter, answer, count, forget, go_to, hall_of, holdings, name_shown, open_hall, open_sitter,
+  rename, resize, save_hall, send, start_again, take_props, tries, try_it,
+}
 
 with test_tabs
 
@@ -226,4 +229,53 @@ test "a tab that can't save still asks, and a reload keeps its sitter" {
 
   count(bens, "Firm round cushion", "0")
   expect try_it(anns) == cushion
+}
+
+test "putting everything back asks each sitter who was shown a setup here that it displaces" {
+  tab = open_tab("/?step=sit")
+  rename(tab, "Ann")
+  answer(tab, [])
+  take_props(tab)
+  add_sitter(tab, "Ben")
+  expect try_it(tab, [:title, :height]) == ["Try 1 · Burmese", "13.9 cm"]
+  add_sitter(tab, "Cy")
+  tab.click("Try Cross-legged")
+  cys = try_it(tab, [:height, :props])
+  expect cys == ["15.6 cm", "Flat cushion", "Soft round cushion", "Knee cushion under each knee"]
+  for control in ["The hall", "Put everything back", "Put it all back"] { tab.click(control) }
+  open_sitter(tab, "Ben", "Try it")
+  expect try_it(tab, [:heading, :height]) == [question, "13.9 cm"]
+  tab.click(no)
+  expect try_it(tab) == ["Sit Burmese style", "13.5 cm", "Firm round cushion"]
+  tab.reload()
+  open_sitter(tab, "Cy", "Try it")
+  expect try_it(tab, [:heading]) == [question] and try_it(tab, [:height, :props]) == cys
+  open_sitter(tab, "Ann", "Try it")
+  expect try_it(tab) == ["This one fits", "13.5 cm", "Firm round cushion"]
+}
+
+test "resetting the shelf replaces a setup at once in that tab, and brings the question in another" {
+  first = open_tab("/")
+  rename(first, "Ann")
+  count(first, "Firm round cushion", "0")
+  go_to(first, "Try it")
+  second = open_tab("/?step=sit")
+  for tab in [first, second] { expect try_it(tab, [:height]) == ["13.9 cm"] }
+  go_to(second, "The shelf")
+  for control in ["Back to the usual shelf", "Reset the shelf"] { second.click(control) }
+  go_to(second, "Try it")
+  expect try_it(second) == ["Sit Burmese style", "13.5 cm", "Firm round cushion"]
+  expect try_it(first, [:heading, :height]) == [question, "13.9 cm"]
+}
+
+test "pain that's ticked after a yes outlasts the tab that asked" {
+  asker = open_tab("/?step=sit")
+  rename(asker, "Ann")
+  count(open_tab("/"), "Firm round cushion", "0")
+  for control in [yes, "Sharp pain", "Knee"] { asker.click(control) }
+  asker.close()
+  tab = open_tab("/?step=sit")
+  expect try_it(tab, [:heading, :height]) == ["Finish your answer first", "13.5 cm"]
+  tab.click(send)
+  expect tries(tab) == ["1. Burmese, 13.5 cm"] and try_it(tab, [:title]) == ["Try 2 · On a chair"]
 }

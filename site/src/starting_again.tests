@@ -1,5 +1,8 @@
 import test_tabs { BrowserTab, css, open_tab, role }
-import ./helpers { SetupPart, answer, go_to, hall_of, holdings, name_shown, open_hall, open_sitter, send, start_again, take_props, tries, try_it }
+import ./helpers {
+  SetupPart, answer, go_to, hall_of, holdings, name_shown, open_hall, open_sitter, rename, send,
+  start_again, take_props, tries, try_it,
+}
 
 with test_tabs
 
@@ -218,4 +221,27 @@ test "pain that another tab reports while the question is open still counts" {
   for either in [tab, other] {
     expect tries(either) == [] and try_it(either, [:title]) == ["Try 1 · On a chair"]
   }
+}
+
+test "the table still marks the bends that sharp pain ruled out before starting again" {
+  tab = open_tab("/?step=sit")
+  rename(tab, "Ann")
+  answer(tab, ["Sharp pain", "Knee"])
+  start_again(tab)
+  expect tab.texts(css(".too-far")) == ["150°", "150°", "150°", "150°"]
+}
+
+test "an untried seat on the card isn't drawn with a trouble from before starting again" {
+  tab = open_tab("/?step=sit")
+  rename(tab, "Ann")
+  for choice in ["Try Kneeling on cushions", "They hover", "An ache"] { tab.click(choice) }
+  expect tab.count(css(".hollow")) == 2
+  tab.click(send)
+  start_again(tab)
+  expect try_it(tab, with_the_title) == first_try
+  answer(tab, [])
+  go_to(tab, "Your seat")
+  expect tab.texts(css(".arrangement:last-child :is(.eyebrow, .name, .verdict)"))
+    == ["For long days", "Low bench", "You haven’t tried this one yet."]
+  expect tab.count(css(".hollow")) == 0
 }
