@@ -62,18 +62,19 @@ view Standing(posture: Posture) {
     Window.focus("advice")
   }
 
-  live shown = session.unfinished?.setup else session.suggestion?.setup
+  live is_above = session.prompt?.draft.setup.posture == posture
+  live is_displaced = session.prompt?.is_displaced() == true
 
   <span class="standing">
     if session.current.objection(posture) is some(objection) {
       <span class="status danger">"Ruled out by {cause(objection)}"</span>
-    } else if @shown?.posture == posture {
+    } else if @is_above and not @is_displaced {
       <span class="status primary">"Shown above"</span>
-    } else if session.unfinished is not none {
+    } else if session.prompt?.kind == :ticked_pain {
       <span class="status">"Finish your answer first"</span>
     } else if not session.options.any(option => option.setup.posture == posture) {
       <span class="status">"Nothing suitable on the shelf"</span>
-    } else if session.displaced is not none and session.current.request == :posture(posture) {
+    } else if @is_displaced and session.current.request == :posture(posture) {
       <span class="status">"Answer above first"</span>
     } else {
       <button class="small" aria-label="Try {posture.label}" on.click={ask()}>"Try this"</button>

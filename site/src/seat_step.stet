@@ -17,7 +17,7 @@ import ./wording
 pub view SeatStep() {
   <ShortageNote/>
   <HeldProps/>
-  if session.unfinished is some(draft) {
+  if session.current.unfinished() is some(draft) {
     <section class="plate advice impasse">
       <h2>"Finish your answer first"</h2>
       <p>"You ticked pain for “{draft.setup.posture.label}”, and haven’t sent that answer."</p>

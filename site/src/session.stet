@@ -13,6 +13,7 @@ import ./hall { Hall, Refusal, SitterId }
 import ./hall_changes { HallChange }
 import ./hall_wording
 import ./postures { Joint, Onset }
+import ./prompts
 import ./props { Prop, Sink, Thickness }
 import ./ranking
 import ./setups { Setup }
@@ -53,30 +54,22 @@ pub live held = @room.held_by(@sitter_id)
 // No step is drawn once the sitter has been forgotten, so the blank fitting is never shown.
 pub live current = @room.fitting_of(@sitter_id) else Fitting()
 pub live fitted = fit(@current.body, @current.listed())
-pub live unfinished = @current.unfinished()
 
 live advised = advice.suggest(@current)
 live offered = if @advised?.reason == :comfortable { none } else { @advised?.setup }
 
-// A setup that was shown here, and has given way before it was answered for. Ticked pain comes
-// before that, and both before any suggestion.
-pub live displaced: Shown? = if @unfinished is none
-    and @this_tab.shown()?.updated(@current, @offered) is some(shown)
-    and shown.stage != :on_offer {
-  shown
+// The setup that this tab has shown the sitter and has had no answer for, as things now stand.
+live shown = @this_tab.shown()?.updated(@current, @offered)
+
+pub live prompt = prompts.prompt(@current, @shown, @advised)
+
+pub live options = ranking.ranked(@current)
+
+pub live shortage = if @current.unfinished() is none {
+  shortages.shortage(@room, @sitter_id)
 } else {
   none
 }
-
-pub live suggestion = if @unfinished is none and @displaced is none { @advised } else { none }
-
-// What "Try it" shows, and takes an answer about.
-pub live asked = @unfinished
-  else @displaced.map(it => Draft { setup: it.setup, shelf: it.shelf })
-  else @suggestion.map(next => Draft { setup: next.setup, shelf: @current.shelf })
-
-pub live options = ranking.ranked(@current)
-pub live shortage = if @unfinished is none { shortages.shortage(@room, @sitter_id) } else { none }
 
 pub live is_unreadable = @reader.is_unreadable
   or (@reader.found is none
@@ -125,15 +118,14 @@ fn update_shown(is_own_edit: Bool = false) {
 }
 
 fn note_what_is_shown() {
-  shown = Shown(@asked else return, @current)
-  if @this_tab.shown() is none and shown.is_offered(@current, @offered) {
-    @this_tab.set_shown(shown)
-  }
+  noted = Shown(@prompt?.draft else return, @current)
+  if @shown is none and noted.is_offered(@current, @offered) { @this_tab.set_shown(noted) }
 }
 
 pub fn say_whether_sat(has_sat: Bool) {
-  shown = @displaced else return
-  @this_tab.set_shown(if has_sat { Shown { ..shown, stage: :sat_on } } else { none })
+  if @prompt?.is_displaced() == true and @shown is some(shown) {
+    @this_tab.set_shown(if has_sat { Shown { ..shown, stage: :sat_on } } else { none })
+  }
 }
 
 fn read_tab_again() {

@@ -1,25 +1,24 @@
 // The third step shows one setup at a time, and asks how it felt.
-import ./advice { Suggestion }
 import ./diary { Diary }
 import ./drawing { Drawing }
 import ./holding { ShortageNote }
 import ./impasse { Impasse }
 import ./lengths { centimeters }
 import ./posture_table { PostureTable }
+import ./prompts { Prompt }
 import ./questions { Questions }
 import ./recipe { Recipe }
 import ./scene { scene }
 import ./session
 import ./setups { Setup }
-import ./shown { Stage }
 import ./steps { Onward }
 import ./trials { Answers, Draft, heights }
 import ./wording
 
 pub view SitStep() {
   <ShortageNote/>
-  if session.asked is some(draft) {
-    <Sitting asked={draft} next={session.suggestion} stage={session.displaced?.stage}/>
+  if session.prompt is some(prompt) {
+    <Sitting prompt={prompt}/>
   } else {
     <Impasse/>
   }
@@ -27,26 +26,26 @@ pub view SitStep() {
   <PostureTable/>
 }
 
-// Nothing is suggested while pain is ticked, and `asked` is then the draft that has it. Nor is
-// anything while `asked` is a displaced setup, which has a `stage`.
-view Sitting(asked: Draft, next: Suggestion?, stage: Stage?) {
+// One view draws every kind of prompt, so that the answers and the focus stay as the kind changes.
+view Sitting(prompt: Prompt) {
   // Answers are only saved once they say that something hurts.
   var unsaved = Answers {}
 
   live fitting = session.current
-  live draft = if asked.answers.pain != :painless {
-    asked
+  live setup = prompt.draft.setup
+  live draft = if prompt.kind == :ticked_pain {
+    prompt.draft
   } else {
-    Draft { ..asked, answers: @unsaved }
+    Draft { ..prompt.draft, answers: @unsaved }
   }
 
-  live is_settled = next?.reason == :comfortable
+  live is_settled = prompt.kind is :suggestion(next) and next.reason == :comfortable
   live try_number = @fitting.listed().size + Int(not @is_settled)
-  live built = heights(asked.setup, asked.shelf)
-  live occasion = (asked.setup, @built, @fitting.listed().size)
+  live built = heights(@setup, prompt.draft.shelf)
+  live occasion = (@setup, @built, @fitting.listed().size)
 
   // The figure takes on each answer as soon as it's given.
-  live shown = scene(asked.setup, asked.shelf, @fitting.figure_after(@draft))
+  live drawn = scene(@setup, prompt.draft.shelf, @fitting.figure_after(@draft))
 
   // Answers about one setup must never be sent about the next.
   task clear_draft {
@@ -75,48 +74,53 @@ view Sitting(asked: Draft, next: Suggestion?, stage: Stage?) {
 
   <div class="spread sitting">
     <div class="advice" id="advice" tabindex="-1">
-      <p class="eyebrow">"Try {@try_number} · {asked.setup.posture.label}"</p>
-      if next is some(suggestion) {
-        <h2>{wording.headline(suggestion, @fitting)}</h2>
-        <p class="why">{wording.explanation(suggestion, @fitting)}</p>
-      } else if stage == :in_question {
-        <h2>"Did you sit on this one?"</h2>
-        <p class="why" role="status">
-          <b>"{wording.summary(asked.setup)}, at {centimeters(@built.seat)}. "</b>
-          "The props on the shelf have changed since you were shown it."
-        </p>
-      } else if stage == :sat_on {
-        <h2>"Say how it felt"</h2>
-        <p class="why">
-          "This is the setup as you were shown it. There’s no need to sit on it again."
-        </p>
-        <p>
-          <button class="link" on.click={say_whether_sat(false)}>
-            "I didn’t sit on it after all"
-          </button>
-        </p>
-      } else {
-        <h2>"Finish your answer first"</h2>
-        <p class="why">"Send it, or set it back to “No pain”."</p>
+      <p class="eyebrow">"Try {@try_number} · {@setup.posture.label}"</p>
+      match prompt.kind {
+        :ticked_pain => {
+          <h2>"Finish your answer first"</h2>
+          <p class="why">"Send it, or set it back to “No pain”."</p>
+        }
+        :question => {
+          <h2>"Did you sit on this one?"</h2>
+          <p class="why" role="status">
+            <b>"{wording.summary(@setup)}, at {centimeters(@built.seat)}. "</b>
+            "The props on the shelf have changed since you were shown it."
+          </p>
+        }
+        :sat_on => {
+          <h2>"Say how it felt"</h2>
+          <p class="why">
+            "This is the setup as you were shown it. There’s no need to sit on it again."
+          </p>
+          <p>
+            <button class="link" on.click={say_whether_sat(false)}>
+              "I didn’t sit on it after all"
+            </button>
+          </p>
+        }
+        :suggestion(next) => {
+          <h2>{wording.headline(next, @fitting)}</h2>
+          <p class="why">{wording.explanation(next, @fitting)}</p>
+        }
       }
     </div>
     <section class="plate">
-      <Drawing scene={@shown} sore={@draft.answers.places}/>
-      if stage is none and @fitting.may_offer(asked.setup) {
-        <p class="caption">{wording.directions(asked.setup.posture)}</p>
+      <Drawing scene={@drawn} sore={@draft.answers.places}/>
+      if not prompt.is_displaced() and @fitting.may_offer(@setup) {
+        <p class="caption">{wording.directions(@setup.posture)}</p>
       }
-      <Recipe setup={asked.setup} shelf={asked.shelf}/>
+      <Recipe setup={@setup} shelf={prompt.draft.shelf}/>
     </section>
     if @is_settled {
-      <Settled setup={asked.setup}/>
-    } else if stage == :in_question {
+      <Settled setup={@setup}/>
+    } else if prompt.kind == :question {
       <div class="row">
         <button class="primary" on.click={say_whether_sat(true)}>"Yes, I sat on it"</button>
         <button on.click={say_whether_sat(false)}>"No, I didn’t"</button>
       </div>
     } else {
       <Questions
-        setup={asked.setup}
+        setup={@setup}
         fitting={@fitting}
         draft={@draft.answers}
         on.revise={revise(value)}
