@@ -3,6 +3,7 @@ import widgets/dialog
 import widgets/toasts
 import ./backlog { Backlog }
 import ./hall_step { HallStep }
+import ./hall_store
 import ./legs_step { LegsStep }
 import ./renaming { RenameDialog }
 import ./seat_step { SeatStep }
@@ -68,13 +69,13 @@ view Forgotten() {
 
 // Losing a fitting matters more than losing most settings, since it holds the reports of pain.
 view StorageWarning() {
-  if session.is_unreadable {
+  if hall_store.is_unreadable {
     <p class="alert warning" role="alert">
       "The saved sitters couldn’t be read, so the hall starts afresh. Please state any injuries again, "
       "count the shelf again, and skip any setup that hurt before."
     </p>
   }
-  if session.has_save_failed {
+  if hall_store.has_save_failed {
     <p class="alert warning" role="alert">
       "This browser couldn’t save your answers. They’ll be forgotten when the page is closed or reloaded."
     </p>

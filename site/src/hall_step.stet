@@ -3,6 +3,7 @@ import fields
 import extra/data_table { Query }
 import extra/text_order
 import ./hall { Hall, SitterId, most_sitters }
+import ./hall_store
 import ./hall_wording { props_listed }
 import ./renaming
 import ./session
@@ -11,11 +12,11 @@ import ./wording
 data Row { id: SitterId, name: Text, props: Text }
 Row is fields.Fields
 
-fn rows_of(room: Hall) -> List<Row> {
-  var rows = room.sitters.map((id, sitter) => Row {
+fn rows_of(hall: Hall) -> List<Row> {
+  var rows = hall.sitters.map((id, sitter) => Row {
     id,
     name: sitter.name,
-    props: wording.capitalized(props_listed(room.held_by(id), room.shelf)),
+    props: wording.capitalized(props_listed(hall.held_by(id), hall.shelf)),
   })
 
   text_order.sort_by(edit rows, row => row.name)
@@ -31,7 +32,7 @@ fn columns() -> List<data_table.Column> {
 }
 
 pub view HallStep() {
-  live rows = rows_of(session.room)
+  live rows = rows_of(hall_store.hall)
   live table = data_table.table(@rows, row => row.id, columns(), Query { page_size: most_sitters })
 
   <section class="stack sitters" tabindex="-1">
@@ -50,7 +51,7 @@ pub view HallStep() {
       <span class="muted">"{@rows.size} of {most_sitters} sitters"</span>
       <button
         class="end"
-        disabled={session.room.held.is_empty()}
+        disabled={hall_store.hall.held.is_empty()}
         on.click={session.put_everything_back()}
       >
         "Put everything back"

@@ -1,8 +1,8 @@
 import json
 import test_tabs { BrowserTab, css, open_tab, role }
 import ./helpers {
-  add_sitter, answer, forget, go_to, hall_of, holdings, name_shown, open_hall, open_sitter, rename,
-  save_hall, saved_hall, send, tries, try_it,
+  add_sitter, answer, forget, go_to, hall_of, name_shown, open_hall, open_sitter, rename, save_hall,
+  saved_hall, send, tries, try_it,
 }
 import ./steps
 
@@ -14,32 +14,6 @@ fn names(tab: BrowserTab) -> List<Text> {
 }
 
 const first_try: List<Text> = ["Sit Burmese style", "13.5 cm", "Firm round cushion"]
-
-// The page saved this before it had a hall.
-const earlier_fitting = `{"body":{"thigh":430,"shin":490,"knee_lift":140},"injuries":[],`
-  + `"shelf":{"changed":[["flat_cushion",{"count":3,"thickness":60,"sink":25}]]},`
-  + `"trials":[{"setup":{"posture":"burmese","seat":["firm_cushion"]},`
-  + `"heights":{"seat":135,"support":0},"answers":{"has_gap":false,"slumps":false,`
-  + `"is_numb":false,"pain":"ache","places":["knee"],"hurts_elsewhere":false}}],`
-  + `"drafts":[{"setup":{"posture":"burmese","seat":["blanket","firm_cushion"]},`
-  + `"shelf":{"changed":[["flat_cushion",{"count":3,"thickness":60,"sink":25}]]},`
-  + `"answers":{"pain":"sharp","places":["hip"],"hurts_elsewhere":false}}]}`
-
-test "a fitting from before there were halls is Sitter 1, and a new sitter erases none of it" {
-  tab = open_tab("/")
-  tab.store(:unsent, "fitting", earlier_fitting)
-  tab.visit("/?step=shelf")
-  expect name_shown(tab) == "Sitter 1" and tab.value("Count of Flat cushion") == "3"
-  tab.click("New sitter")
-  go_to(tab, "Try it")
-  expect name_shown(tab) == "Sitter 2" and try_it(tab) == first_try and tab.is_checked("No pain")
-  tab.reload()
-  open_sitter(tab, "Sitter 1", "Try it")
-  expect try_it(tab, [:heading, :height]) == ["Finish your answer first", "16.3 cm"]
-  expect tab.is_checked("Sharp pain") and tab.is_checked("Hip")
-  expect tries(tab, [:verdict]) == ["An ache in the knee"]
-  expect holdings(tab) == ["Nothing", "Nothing"]
-}
 
 test "an ache and an injury stay with their own sitters, and off the list" {
   tab = open_hall(hall_of(["Ann"]), "/?step=sit")

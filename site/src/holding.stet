@@ -1,6 +1,7 @@
 // Taking a seat's props, what this sitter holds, and what they're waiting for from others.
 import icons { Icon }
 import ./hall { props_to_take }
+import ./hall_store
 import ./hall_wording { props_listed, who_has_what }
 import ./session
 import ./setups { Setup }
@@ -22,7 +23,7 @@ pub view TakeProps(setup: Setup, title: Str) {
 pub view HeldProps() {
   if not session.held.is_empty() {
     <div class="alert success row held screen-only" id="held" tabindex="-1">
-      <p>"You have {props_listed(session.held, session.room.shelf)}."</p>
+      <p>"You have {props_listed(session.held, hall_store.hall.shelf)}."</p>
       <button class="small end" on.click={session.put_back(session.sitter_id)}>
         "Put them back"
       </button>
@@ -38,7 +39,7 @@ pub view ShortageNote() {
         if shortage.of_every_setup {
           "Every setup that would suit you needs props that are in use. "
         }
-        <b>{who_has_what(shortage.holders, session.room.shelf)}</b>
+        <b>{who_has_what(shortage.holders, hall_store.hall.shelf)}</b>
       </span>
     </p>
   }

@@ -1,6 +1,7 @@
 // Asks for a sitter's new name.
 import widgets/dialog
 import ./hall { Refusal, SitterId }
+import ./hall_store
 import ./hall_wording
 import ./session
 
@@ -34,7 +35,7 @@ view NameForm(id: SitterId, name: Text) {
         />
       </label>
       if @refusal is some(reason) {
-        <p class="danger" role="alert">{hall_wording.why_refused(reason, session.room.shelf)}</p>
+        <p class="danger" role="alert">{hall_wording.why_refused(reason, hall_store.hall.shelf)}</p>
       }
       <footer>
         <button type="button" on.click={@asked = none}>"Cancel"</button>

@@ -1,17 +1,14 @@
-// The hall, which is saved in the browser and shared by its tabs, and what this tab remembers.
+// What this tab remembers, and the commands that change the hall.
 import json
 import page
-import storage
 import widgets/dialog
-import widgets/toasts
 import ./advice
-import ./backlog { Backlog }
 import ./changes { Change }
 import ./figure { KneeLift, Shin, Thigh, fit }
 import ./fitting { Fitting, Request }
-import ./hall { Hall, Refusal, SitterId }
+import ./hall { Refusal, SitterId }
 import ./hall_changes { HallChange }
-import ./hall_wording
+import ./hall_store
 import ./postures { Joint, Onset }
 import ./prompts
 import ./props { Prop, Sink, Thickness }
@@ -23,36 +20,18 @@ import ./steps
 import ./tabs { Tab }
 import ./trials { Answers, Draft }
 
-const storage_key = "hall"
-
-// The area `:unsent` outlasts a crash. A slot that has failed to save stops hearing other tabs, so
-// the one that's read never saves.
-live reader = storage.slot(storage_key, Hall(), area: :unsent, on.outside_change: drop_refused())
-live writer = storage.slot(storage_key, Hall(), area: :unsent, shows_notice: false)
-
-// Earlier versions of the page saved one fitting. The hall has its own key, so that a tab that's
-// still running one of them can't write over it.
-const earlier_key = "fitting"
-live earlier = storage.slot(earlier_key, Fitting(), area: :unsent)
-live earliest = storage.slot(earlier_key, Fitting(), area: :local)
-
-live newest = @reader.found else Hall(@earlier.found else @earliest.value)
-var pending = Backlog()
-
-pub live room = @pending.applied_to(@newest)
-
 const tab_key = "sitter"
 
 // What was under that key when this page last looked.
 var tab_text = Storage.get(:tab, tab_key)
-var this_tab = stored_tab() else Tab(@room, Clock.now())
+var this_tab = stored_tab() else Tab(hall_store.hall, Clock.now())
 
 pub live sitter_id = @this_tab.sitter
-pub live sitter = @room.sitters.get(@sitter_id)
-pub live held = @room.held_by(@sitter_id)
+pub live sitter = hall_store.hall.sitters.get(@sitter_id)
+pub live held = hall_store.hall.held_by(@sitter_id)
 
 // No step is drawn once the sitter has been forgotten, so the blank fitting is never shown.
-pub live current = @room.fitting_of(@sitter_id) else Fitting()
+pub live current = hall_store.hall.fitting_of(@sitter_id) else Fitting()
 pub live fitted = fit(@current.body, @current.listed())
 
 live advised = advice.suggest(@current)
@@ -66,16 +45,10 @@ pub live prompt = prompts.prompt(@current, @shown, @advised)
 pub live options = ranking.ranked(@current)
 
 pub live shortage = if @current.unfinished() is none {
-  shortages.shortage(@room, @sitter_id)
+  shortages.shortage(hall_store.hall, @sitter_id)
 } else {
   none
 }
-
-pub live is_unreadable = @reader.is_unreadable
-  or (@reader.found is none
-    and (@earlier.is_unreadable or (@earlier.found is none and @earliest.is_unreadable)))
-
-pub live has_save_failed = not @pending.is_empty()
 
 fn stored_tab() -> Tab? { tabs.read(try Storage.get(:tab, tab_key)) }
 
@@ -96,17 +69,17 @@ task catch_up {
   loop {
     await Window.wait_for(["visibilitychange", "pageshow"])
     read_tab_again()
-    read_again()
+    hall_store.read_again()
   }
 }
 
 // Keeps what the tab remembers in step with the hall, and with what's on screen.
 task follow_hall {
-  restart on @room, @this_tab, steps.current
+  restart on hall_store.hall, @this_tab, steps.current
 
   read_tab_again()
-  @this_tab.recover(@newest, Clock.now())
-  @this_tab.drop_forgotten(@room)
+  @this_tab.recover(hall_store.last_saved, Clock.now())
+  @this_tab.drop_forgotten(hall_store.hall)
   update_shown()
   if steps.current == :sit and @sitter is not none { note_what_is_shown() }
 }
@@ -132,54 +105,21 @@ fn read_tab_again() {
   if Storage.get(:tab, tab_key) != @tab_text and stored_tab() is some(later) { @this_tab = later }
 }
 
-fn read_again() {
-  @reader.read_again()
-  if @reader.found is none { @earlier.read_again() }
-  drop_refused()
-}
-
-fn drop_refused() {
-  if @pending.is_empty() { return }
-  for refusal in @pending.drop_refused(@newest) { tell(refusal) }
-}
-
-fn tell(refusal: Refusal) {
-  toasts.show(hall_wording.why_refused(refusal, @room.shelf), kind: :error, duration: 15s)
-}
-
 // This is the only way to write to the hall, as app.stet claims. It fails if the change is refused.
 fn try_to_save(change: HallChange) {
-  read_again()
+  hall_store.read_again()
 
   // What others have done is taken in first, so that it can't pass for this sitter's own edit.
   update_shown()
-  var changed = copy @room
-  hall_changes.apply(change, edit changed)
-  @pending.add(change)
+  hall_store.save(change)
   update_shown(is_own_edit: change.edits_shelf())
-  changed.stamp(Clock.now())
-  @writer.set(changed)
-  if @writer.has_failed { return }
-  if @pending.changes.any(it => it is :forget(_, _, _)) { erase_copies() }
-  @pending = Backlog()
-  @reader.read_again()
 }
 
 fn save(change: HallChange) {
-  try_to_save(change) catch refusal { tell(refusal) }
+  try_to_save(change) catch refusal { hall_store.tell(refusal) }
 }
 
 fn save_answer(change: Change) { save(:fit(@sitter_id, change)) }
-
-// Besides an earlier version's fitting, there may be text that a slot couldn't read and set aside.
-fn erase_copies() {
-  for area in [page.StorageArea.local, :unsent] {
-    _ = Storage.set(area, earlier_key, none)
-    for key in [storage_key, earlier_key] {
-      for suffix in ["unread", "replaced"] { _ = Storage.set(area, "{key}.{suffix}", none) }
-    }
-  }
-}
 
 pub fn set_thigh(thigh: Thigh) { save_answer(:set_thigh(thigh)) }
 
@@ -219,8 +159,8 @@ pub action start_again() {
     accept: "Clear and start again",
     is_destructive: true,
   ) {
-    read_again()
-    seen = @room.fitting_of(id) else return tell(:no_such_sitter)
+    hall_store.read_again()
+    seen = hall_store.hall.fitting_of(id) else return hall_store.tell(:no_such_sitter)
     save(:start_again(id, seen))
 
     // The button that had the focus has gone with the list.
@@ -252,7 +192,7 @@ pub fn set_sink(prop: Prop, sink: Sink) { save(:set_sink(prop, sink)) }
 pub fn recount(prop: Prop, by: Int) { save(:recount(prop, by)) }
 
 pub fn set_count(prop: Prop, typed: Str) {
-  count = typed.trim().to_int() else return tell(:not_a_count)
+  count = typed.trim().to_int() else return hall_store.tell(:not_a_count)
   save(:set_count(prop, count))
 }
 
@@ -270,7 +210,7 @@ pub action reset_shelf() {
 }
 
 fn switch_to(id: SitterId, change: HallChange) {
-  try_to_save(change) catch refusal { return tell(refusal) }
+  try_to_save(change) catch refusal { return hall_store.tell(refusal) }
   @this_tab.choose(id)
   steps.go_to(:legs)
 }
@@ -297,13 +237,13 @@ pub action forget(id: SitterId, name: Text) {
     accept: "Forget them",
     is_destructive: true,
   ) {
-    read_again()
-    seen = @room.fitting_of(id) else return
+    hall_store.read_again()
+    seen = hall_store.hall.fitting_of(id) else return
     successor = page.uuid()
     save(:forget(id, seen, successor))
 
     // Admitting them keeps the fresh sitter even if the forgetting has to wait, and is then
     // refused.
-    if @room.sitters.has(successor) { switch_to(successor, :admit(successor)) }
+    if hall_store.hall.sitters.has(successor) { switch_to(successor, :admit(successor)) }
   }
 }

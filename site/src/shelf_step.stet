@@ -1,6 +1,7 @@
 // The second step says how many of each prop the hall owns, how many are free, and how thick and
 // soft they are.
 import icons { Icon }
+import ./hall_store
 import ./lengths { centimeters }
 import ./prop_shape { PropShape }
 import ./props { Prop, Stock, most_of_one_prop, most_sink }
@@ -15,13 +16,17 @@ pub view ShelfStep() {
     for prop in Prop.all {
       <Shelved
         prop={prop}
-        stock={session.room.shelf.stock(prop)}
-        in_use={session.room.in_use(prop)}
+        stock={hall_store.hall.shelf.stock(prop)}
+        in_use={hall_store.hall.in_use(prop)}
       />
     }
   </ul>
   <div class="row">
-    <button class="ghost" disabled={session.room.shelf.is_usual()} on.click={session.reset_shelf()}>
+    <button
+      class="ghost"
+      disabled={hall_store.hall.shelf.is_usual()}
+      on.click={session.reset_shelf()}
+    >
       "Back to the usual shelf"
     </button>
     <span class="end"><Onward to={:sit}>"Next: try a seat"</Onward></span>

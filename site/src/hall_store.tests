@@ -1,11 +1,13 @@
-// What's saved, as tabs share it, as it's damaged, and as earlier versions left it.
-import json
+// What's saved, as tabs share it and as it's damaged. failed_saves.tests has storage that's full.
 import test_tabs { TabStorageArea, css, open_tab, role }
+import ./fitting { Fitting }
 import ./hall { first_id }
 import ./helpers {
   answer, forget_the_only_sitter, on_cushion, open_sitter, save_hall, saved_hall, send, sharp_in,
-  shelf_of, sit, tries, try_it,
+  shelf_of, sit, try_it,
 }
+import ./steps
+import ./trials { Draft }
 
 with test_tabs
 
@@ -139,22 +141,6 @@ test "a report of pain is saved where it outlasts a crash" {
   expect saved?.objection(:burmese) == :sharp_pain(:knee)
 }
 
-test "a fitting that an earlier version saved is carried on, until its sitter is forgotten" {
-  var hurt = Fitting(shelf: shelf_of([:firm_cushion, :chair]))
-  sit(edit hurt, on_cushion, sharp_in(:knee))
-  tab = open_tab("/?step=sit")
-  tab.store(each(TabStorageArea.unsent, :local), "fitting", json.encode(hurt))
-  tab.reload()
-  answer(tab, ["It slumps"])
-  tab.reload()
-  expect tries(tab, [:verdict]) == ["Back slumped", "Sharp pain in the knee"]
-  forget_the_only_sitter(tab)
-  tab.visit("/?step=shelf")
-  expect tab.count(css(".shelved:not(.is-gone)")) == 2
-  tab.click("Next: try a seat")
-  expect tries(tab, [:verdict]) == [] and tab.browser_messages().is_empty()
-}
-
 test "forgetting erases ticked pain, in every tab, whether or not it had been saved" {
   (tab, other) = (open_tab("/?step=sit"), open_tab("/?step=sit"))
   tab.set_storage_full(each(false, true))
@@ -175,13 +161,4 @@ test "a tab that's behind can't send or take back pain that it hasn't shown" {
   save_hall(tab, Hall(elsewhere), is_heard: false)
   tab.click(each("No pain", send))
   expect tab.is_checked("Sharp pain") and tab.is_checked("Knee")
-}
-
-test "a fitting that was saved without drafts still opens" {
-  tab = open_tab("/?step=sit")
-  sat = `"setup":{"posture":"burmese","seat":["firm_cushion"]},"heights":{"seat":135,"support":0}`
-  tab.store(:unsent, "fitting", `{"trials":[{` + sat + `,"answers":{"pain":"sharp","places":[]}}]}`)
-  tab.reload()
-  expect tries(tab, [:verdict]) == ["Sharp pain"]
-    and try_it(tab, [:heading]) == ["Kneel on a bench"]
 }
