@@ -12,12 +12,13 @@ import ./shelf_step { ShelfStep }
 import ./sit_step { SitStep }
 import ./sitter_bar { SitterBar }
 import ./steps { Onward, StepList }
+import ./tab_store
 
 const config = site.Config { base: "./" }
 
 // Whatever any handler saves goes through `hall_changes.apply`, but for the time of the save and
 // what a tab remembers for itself.
-claim never uses Storage.set except [session.try_to_save, session.remember_tab]
+claim never uses Storage.set except [session.try_to_save, tab_store.remember_tab]
 
 // Forgetting, starting again and putting everything back only happen once they've been confirmed.
 claim never uses Backlog.add except [session.try_to_save]

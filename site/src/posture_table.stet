@@ -5,6 +5,7 @@ import ./fitting { Fitting }
 import ./postures { Joint, Posture, bend }
 import ./safety { Objection }
 import ./session
+import ./trying
 
 data Row { posture: Posture, ankle: Int, knee: Int, hip: Int, back: Int }
 Row is fields.Fields
@@ -62,15 +63,15 @@ view Standing(posture: Posture) {
     Window.focus("advice")
   }
 
-  live is_above = session.prompt?.draft.setup.posture == posture
-  live is_displaced = session.prompt?.is_displaced() == true
+  live is_above = trying.prompt?.draft.setup.posture == posture
+  live is_displaced = trying.prompt?.is_displaced() == true
 
   <span class="standing">
     if session.current.objection(posture) is some(objection) {
       <span class="status danger">"Ruled out by {cause(objection)}"</span>
     } else if @is_above and not @is_displaced {
       <span class="status primary">"Shown above"</span>
-    } else if session.prompt?.kind == :ticked_pain {
+    } else if trying.prompt?.kind == :ticked_pain {
       <span class="status">"Finish your answer first"</span>
     } else if not session.options.any(option => option.setup.posture == posture) {
       <span class="status">"Nothing suitable on the shelf"</span>

@@ -1,8 +1,6 @@
-// What this tab remembers, and the commands that change the hall.
-import json
+// This tab's sitter, and the commands that change the hall.
 import page
 import widgets/dialog
-import ./advice
 import ./changes { Change }
 import ./figure { KneeLift, Shin, Thigh, fit }
 import ./fitting { Fitting, Request }
@@ -10,37 +8,22 @@ import ./hall { Refusal, SitterId }
 import ./hall_changes { HallChange }
 import ./hall_store
 import ./postures { Joint, Onset }
-import ./prompts
 import ./props { Prop, Sink, Thickness }
 import ./ranking
 import ./setups { Setup }
 import ./shortages
-import ./shown { Shown }
 import ./steps
-import ./tabs { Tab }
+import ./tab_store
 import ./trials { Answers, Draft }
+import ./trying
 
-const tab_key = "sitter"
-
-// What was under that key when this page last looked.
-var tab_text = Storage.get(:tab, tab_key)
-var this_tab = stored_tab() else Tab(hall_store.hall, Clock.now())
-
-pub live sitter_id = @this_tab.sitter
+pub live sitter_id = tab_store.tab.sitter
 pub live sitter = hall_store.hall.sitters.get(@sitter_id)
 pub live held = hall_store.hall.held_by(@sitter_id)
 
 // No step is drawn once the sitter has been forgotten, so the blank fitting is never shown.
 pub live current = hall_store.hall.fitting_of(@sitter_id) else Fitting()
 pub live fitted = fit(@current.body, @current.listed())
-
-live advised = advice.suggest(@current)
-live offered = if @advised?.reason == :comfortable { none } else { @advised?.setup }
-
-// The setup that this tab has shown the sitter and has had no answer for, as things now stand.
-live shown = @this_tab.shown()?.updated(@current, @offered)
-
-pub live prompt = prompts.prompt(@current, @shown, @advised)
 
 pub live options = ranking.ranked(@current)
 
@@ -50,69 +33,12 @@ pub live shortage = if @current.unfinished() is none {
   none
 }
 
-fn stored_tab() -> Tab? { tabs.read(try Storage.get(:tab, tab_key)) }
-
-// If the browser refuses a new sitter here, a reload shows the one who was last opened.
-task remember_tab {
-  restart on @this_tab
-
-  if not Storage.set(:tab, tab_key, json.encode(@this_tab)) and stored_tab()?.sitter != @sitter_id {
-    _ = Storage.set(:tab, tab_key, none)
-  }
-
-  @tab_text = Storage.get(:tab, tab_key)
-}
-
-// A tab misses what's saved while it's frozen, or in the back/forward cache. That includes what a
-// later load of this very tab has remembered.
-task catch_up {
-  loop {
-    await Window.wait_for(["visibilitychange", "pageshow"])
-    read_tab_again()
-    hall_store.read_again()
-  }
-}
-
-// Keeps what the tab remembers in step with the hall, and with what's on screen.
-task follow_hall {
-  restart on hall_store.hall, @this_tab, steps.current
-
-  read_tab_again()
-  @this_tab.recover(hall_store.last_saved, Clock.now())
-  @this_tab.drop_forgotten(hall_store.hall)
-  update_shown()
-  if steps.current == :sit and @sitter is not none { note_what_is_shown() }
-}
-
-fn update_shown(is_own_edit: Bool = false) {
-  if @this_tab.shown() is some(shown) {
-    @this_tab.set_shown(shown.updated(@current, @offered, is_own_edit))
-  }
-}
-
-fn note_what_is_shown() {
-  noted = Shown(@prompt?.draft else return, @current)
-  if @shown is none and noted.is_offered(@current, @offered) { @this_tab.set_shown(noted) }
-}
-
-pub fn say_whether_sat(has_sat: Bool) {
-  if @prompt?.is_displaced() == true and @shown is some(shown) {
-    @this_tab.set_shown(if has_sat { Shown { ..shown, stage: :sat_on } } else { none })
-  }
-}
-
-fn read_tab_again() {
-  if Storage.get(:tab, tab_key) != @tab_text and stored_tab() is some(later) { @this_tab = later }
-}
-
 // This is the only way to write to the hall, as app.stet claims. It fails if the change is refused.
 fn try_to_save(change: HallChange) {
   hall_store.read_again()
-
-  // What others have done is taken in first, so that it can't pass for this sitter's own edit.
-  update_shown()
+  before = copy trying.shown
   hall_store.save(change)
-  update_shown(is_own_edit: change.edits_shelf())
+  trying.follow_own_change(change, before)
 }
 
 fn save(change: HallChange) {
@@ -211,7 +137,7 @@ pub action reset_shelf() {
 
 fn switch_to(id: SitterId, change: HallChange) {
   try_to_save(change) catch refusal { return hall_store.tell(refusal) }
-  @this_tab.choose(id)
+  tab_store.choose(id)
   steps.go_to(:legs)
 }
 

@@ -13,11 +13,12 @@ import ./session
 import ./setups { Setup }
 import ./steps { Onward }
 import ./trials { Answers, Draft, heights }
+import ./trying
 import ./wording
 
 pub view SitStep() {
   <ShortageNote/>
-  if session.prompt is some(prompt) {
+  if trying.prompt is some(prompt) {
     <Sitting prompt={prompt}/>
   } else {
     <Impasse/>
@@ -67,7 +68,7 @@ view Sitting(prompt: Prompt) {
   }
 
   fn say_whether_sat(has_sat: Bool) {
-    session.say_whether_sat(has_sat)
+    trying.say_whether_sat(has_sat)
     if not has_sat { @unsaved = Answers {} }
     Window.focus("advice")
   }
