@@ -2,6 +2,7 @@ import site
 import widgets/dialog
 import widgets/toasts
 import ./backlog { Backlog }
+import ./commands
 import ./hall_step { HallStep }
 import ./hall_store
 import ./legs_step { LegsStep }
@@ -18,12 +19,12 @@ const config = site.Config { base: "./" }
 
 // Whatever any handler saves goes through `hall_changes.apply`, but for the time of the save and
 // what a tab remembers for itself.
-claim never uses Storage.set except [session.try_to_save, tab_store.remember_tab]
+claim never uses Storage.set except [commands.try_to_save, tab_store.remember_tab]
 
 // Forgetting, starting again and putting everything back only happen once they've been confirmed.
-claim never uses Backlog.add except [session.try_to_save]
+claim never uses Backlog.add except [commands.try_to_save]
 
-claim before session.try_to_save(change) {
+claim before commands.try_to_save(change) {
   change is not :forget(_, _, _) | :start_again(_, _) | :put_everything_back
     or dialog.confirm returned true
 }

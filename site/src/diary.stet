@@ -1,7 +1,10 @@
 // The sittings so far, newest first. One that didn't hurt can be tried again, or kept as it is.
+import widgets/dialog
+import ./commands
 import ./drawing { Elevation }
 import ./figure { fit }
 import ./fitting { Fitting }
+import ./hall_store
 import ./lengths { centimeters }
 import ./scene { scene }
 import ./session
@@ -15,7 +18,7 @@ pub view Diary(fitting: Fitting) {
     <section class="stack diary">
       <div class="row">
         <h2>"What you’ve tried"</h2>
-        <button class="small" on.click={session.start_again()}>"Start again"</button>
+        <button class="small" on.click={ask_to_start_again()}>"Start again"</button>
       </div>
       <ol reversed>
         for index in reverse 0..fitting.listed().size {
@@ -54,14 +57,18 @@ view Entry(fitting: Fitting, index: Int, seat: Setup?) {
       } else if fitting.unfinished() is none {
         if seat == trial.setup { <small class="fate">"Your seat, for now"</small> }
         <div class="row">
-          <button class="small" aria-label="Keep try {number}" on.click={session.keep(trial.setup)}>
+          <button
+            class="small"
+            aria-label="Keep try {number}"
+            on.click={commands.keep(trial.setup)}
+          >
             "Keep it"
           </button>
           <button
             class="small ghost"
             aria-label="Repeat try {number}"
             on.click={
-              session.sit_on(trial.setup)
+              commands.sit_on(trial.setup)
               Window.focus("advice")
             }
           >
@@ -71,4 +78,27 @@ view Entry(fitting: Fitting, index: Int, seat: Setup?) {
       }
     </div>
   </li>
+}
+
+action ask_to_start_again() {
+  skip if running
+
+  id = copy session.sitter_id
+  name = copy (session.sitter?.name else return)
+  detail =
+    "This clears their list of tries, their kept seat and anything that they’d asked to try next."
+      + " They keep their measurements, injuries and props, and whatever hurt stays ruled out."
+  if await dialog.confirm(
+    "Start {name}’s fitting again?",
+    detail: detail,
+    accept: "Clear and start again",
+    is_destructive: true,
+  ) {
+    hall_store.read_again()
+    seen = hall_store.hall.fitting_of(id) else return hall_store.show_refusal(:no_such_sitter)
+    commands.save(:start_again(id, seen))
+
+    // The button that had the focus has gone with the list.
+    Window.focus("advice")
+  }
 }

@@ -1,7 +1,10 @@
 // The list of sitters. Anyone in the room may see it, so its rows have nothing from a fitting.
 import fields
+import page
 import extra/data_table { Query }
 import extra/text_order
+import widgets/dialog
+import ./commands
 import ./hall { Hall, SitterId, most_sitters }
 import ./hall_store
 import ./hall_wording { props_listed }
@@ -52,7 +55,7 @@ pub view HallStep() {
       <button
         class="end"
         disabled={hall_store.hall.held.is_empty()}
-        on.click={session.put_everything_back()}
+        on.click={ask_to_put_everything_back()}
       >
         "Put everything back"
       </button>
@@ -65,7 +68,7 @@ view Name(row: Row) {
     class="link name"
     aria-label="Open {row.name}"
     aria-current={if row.id == session.sitter_id { "true" }}
-    on.click={session.open(row.id)}
+    on.click={commands.open(row.id)}
   >
     {row.name}
   </button>
@@ -77,7 +80,7 @@ view Actions(row: Row) {
       <button
         class="small"
         aria-label="Put them back for {row.name}"
-        on.click={session.put_back(row.id)}
+        on.click={commands.save(:put_back(row.id))}
       >
         "Put them back"
       </button>
@@ -92,9 +95,43 @@ view Actions(row: Row) {
     <button
       class="small ghost"
       aria-label="Forget {row.name}"
-      on.click={session.forget(row.id, row.name)}
+      on.click={ask_to_forget(row.id, row.name)}
     >
       "Forget"
     </button>
   </span>
+}
+
+action ask_to_put_everything_back() {
+  skip if running
+
+  detail = "Nobody will hold any props. Everyone keeps their answers and their card."
+  if await dialog.confirm(
+    "Put everything back on the shelf?",
+    detail: detail,
+    accept: "Put it all back",
+  ) {
+    commands.save(:put_everything_back)
+  }
+}
+
+action ask_to_forget(id: SitterId, name: Text) {
+  skip if running
+
+  detail = "This erases their measurements, their injuries and every report of pain, and frees their props."
+  if await dialog.confirm(
+    "Forget {name}?",
+    detail: detail,
+    accept: "Forget them",
+    is_destructive: true,
+  ) {
+    hall_store.read_again()
+    seen = hall_store.hall.fitting_of(id) else return
+    successor = page.uuid()
+    commands.save(:forget(id, seen, successor))
+
+    // Admitting them keeps the fresh sitter even if the forgetting has to wait, and is then
+    // refused.
+    if hall_store.hall.sitters.has(successor) { commands.admit(successor) }
+  }
 }

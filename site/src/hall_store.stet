@@ -35,10 +35,10 @@ pub fn read_again() {
 
 fn drop_refused() {
   if @pending.is_empty() { return }
-  for refusal in @pending.drop_refused(@last_saved) { tell(refusal) }
+  for refusal in @pending.drop_refused(@last_saved) { show_refusal(refusal) }
 }
 
-pub fn tell(refusal: Refusal) {
+pub fn show_refusal(refusal: Refusal) {
   toasts.show(hall_wording.why_refused(refusal, @hall.shelf), kind: :error, duration: 15s)
 }
 

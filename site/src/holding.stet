@@ -1,5 +1,6 @@
 // Taking a seat's props, what this sitter holds, and what they're waiting for from others.
 import icons { Icon }
+import ./commands
 import ./hall { props_to_take }
 import ./hall_store
 import ./hall_wording { props_listed, who_has_what }
@@ -12,7 +13,7 @@ pub view TakeProps(setup: Setup, title: Str) {
     aria-label="Take these props {title.lower_ascii()}"
     disabled={session.held == props_to_take(setup, session.current.shelf)}
     on.click={
-      session.take_props(setup)
+      commands.save(:take_props(session.sitter_id, setup))
       if not session.held.is_empty() { Window.focus("held") }
     }
   >
@@ -24,7 +25,7 @@ pub view HeldProps() {
   if not session.held.is_empty() {
     <div class="alert success row held screen-only" id="held" tabindex="-1">
       <p>"You have {props_listed(session.held, hall_store.hall.shelf)}."</p>
-      <button class="small end" on.click={session.put_back(session.sitter_id)}>
+      <button class="small end" on.click={commands.save(:put_back(session.sitter_id))}>
         "Put them back"
       </button>
     </div>

@@ -1,5 +1,6 @@
 // What the sitter is told when there's nothing to suggest.
 import ./advice
+import ./commands
 import ./postures { Posture }
 import ./session
 
@@ -23,7 +24,7 @@ pub view Impasse() {
       <h2>"No single change is left to try"</h2>
       <p>"You can still start afresh, by choosing a posture from the table below."</p>
       if advice.closest_so_far(@fitting) is some(setup) {
-        <button class="primary" on.click={session.keep(setup)}>"Keep the closest so far"</button>
+        <button class="primary" on.click={commands.keep(setup)}>"Keep the closest so far"</button>
       }
     }
   </section>

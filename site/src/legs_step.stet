@@ -1,4 +1,5 @@
 // The first step asks for three measurements, and for any injuries.
+import ./commands
 import ./measuring { MeasuringGuide }
 import ./postures { Joint, Onset, Posture }
 import ./safety
@@ -23,7 +24,7 @@ pub view LegsStep() {
         millimeters={@body.thigh}
         low={300}
         high={580}
-        on.slide={session.set_thigh(value)}
+        on.slide={commands.save_for_sitter(:set_thigh(value))}
       />
       <LengthSlider
         label="Shin"
@@ -31,7 +32,7 @@ pub view LegsStep() {
         millimeters={@body.shin}
         low={360}
         high={640}
-        on.slide={session.set_shin(value)}
+        on.slide={commands.save_for_sitter(:set_shin(value))}
       />
       <LengthSlider
         label="Knee lift"
@@ -39,7 +40,7 @@ pub view LegsStep() {
         millimeters={@body.knee_lift}
         low={0}
         high={340}
-        on.slide={session.set_knee_lift(value)}
+        on.slide={commands.save_for_sitter(:set_knee_lift(value))}
       />
       <fieldset class="injuries">
         <legend>"Any injuries? Say when you feel them."</legend>
@@ -68,7 +69,7 @@ view InjuryField(joint: Joint) {
       aria-label="{joint.label} injury"
       class.is-stated={session.current.onset(joint) is not none}
       value={session.current.onset(joint)}
-      on.change={session.set_injury(joint, value)}
+      on.change={commands.save_for_sitter(:set_injury(joint, value))}
     >
       <option value="">"No injury"</option>
       for onset in Onset.all.reversed() {

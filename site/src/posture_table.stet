@@ -1,6 +1,7 @@
 // Every posture, how far it bends each joint, and why any is ruled out.
 import fields
 import extra/data_table
+import ./commands
 import ./fitting { Fitting }
 import ./postures { Joint, Posture, bend }
 import ./safety { Objection }
@@ -59,7 +60,7 @@ view Bend(posture: Posture, joint: Joint, fitting: Fitting) {
 
 view Standing(posture: Posture) {
   fn ask() {
-    session.request(:posture(posture))
+    commands.save_for_sitter(:request(:posture(posture)))
     Window.focus("advice")
   }
 

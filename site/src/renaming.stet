@@ -1,9 +1,9 @@
 // Asks for a sitter's new name.
 import widgets/dialog
+import ./commands
 import ./hall { Refusal, SitterId }
 import ./hall_store
 import ./hall_wording
-import ./session
 
 var asked: (SitterId, Text)? = none
 
@@ -18,8 +18,12 @@ view NameForm(id: SitterId, name: Text) {
   var refusal: Refusal? = none
 
   fn send() {
-    @refusal = session.rename(id, @typed)
-    if @refusal is none { @asked = none }
+    commands.try_to_save(:rename(id, @typed)) catch reason {
+      @refusal = reason
+      return
+    }
+
+    @asked = none
   }
 
   <dialog.Dialog aria-label="Rename {name}" on.close={@asked = none}>

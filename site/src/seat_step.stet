@@ -1,6 +1,7 @@
 // The last step is a card to take away, with the sitter's seat and another for long days.
 import icons { Icon }
 import ./advice
+import ./commands
 import ./drawing { Drawing }
 import ./fitting { Fitting }
 import ./holding { HeldProps, ShortageNote, TakeProps }
@@ -105,7 +106,7 @@ view Arrangement(title: Str, setup: Setup, fitting: Fitting) {
         <button
           class="small"
           aria-label="Try the seat {title.lower_ascii()}"
-          on.click={session.sit_on(setup)}
+          on.click={commands.sit_on(setup)}
         >
           if @is_untried { "Try it" } else { "Try it again" }
         </button>

@@ -1,12 +1,13 @@
 // The second step says how many of each prop the hall owns, how many are free, and how thick and
 // soft they are.
 import icons { Icon }
+import widgets/dialog
+import ./commands
 import ./hall_store
 import ./lengths { centimeters }
 import ./prop_shape { PropShape }
 import ./props { Prop, Stock, most_of_one_prop, most_sink }
 import ./scene { Piece, span }
-import ./session
 import ./slider { LengthSlider, Slider }
 import ./steps { Onward }
 import ./outlines
@@ -22,11 +23,7 @@ pub view ShelfStep() {
     }
   </ul>
   <div class="row">
-    <button
-      class="ghost"
-      disabled={hall_store.hall.shelf.is_usual()}
-      on.click={session.reset_shelf()}
-    >
+    <button class="ghost" disabled={hall_store.hall.shelf.is_usual()} on.click={ask_to_reset()}>
       "Back to the usual shelf"
     </button>
     <span class="end"><Onward to={:sit}>"Next: try a seat"</Onward></span>
@@ -51,7 +48,7 @@ view Shelved(prop: Prop, stock: Stock, in_use: Int) {
         millimeters={stock.thickness}
         low={prop.thinnest}
         high={prop.thickest}
-        on.slide={session.set_thickness(prop, value)}
+        on.slide={commands.save(:set_thickness(prop, value))}
       />
       if prop.is_soft() { <SinkSlider prop={prop} stock={stock}/> }
     </details>
@@ -64,12 +61,17 @@ fn size_of(stock: Stock) -> Text {
 }
 
 view Counter(prop: Prop, count: Int) {
+  fn set_count(typed: Str) {
+    wanted = typed.trim().to_int() else return hall_store.show_refusal(:not_a_count)
+    commands.save(:set_count(prop, wanted))
+  }
+
   <div class="counter">
     <button
       class="icon small ghost"
       aria-label="One fewer {prop.label}"
       disabled={count == 0}
-      on.click={session.recount(prop, -1)}
+      on.click={commands.save(:recount(prop, -1))}
     >
       <Icon name={icons.minus}/>
     </button>
@@ -78,13 +80,13 @@ view Counter(prop: Prop, count: Int) {
       inputmode="numeric"
       autocomplete="off"
       value="{count}"
-      on.change={session.set_count(prop, value)}
+      on.change={set_count(value)}
     />
     <button
       class="icon small ghost"
       aria-label="One more {prop.label}"
       disabled={count == most_of_one_prop}
-      on.click={session.recount(prop, 1)}
+      on.click={commands.save(:recount(prop, 1))}
     >
       <Icon name={icons.plus}/>
     </button>
@@ -99,7 +101,7 @@ view SinkSlider(prop: Prop, stock: Stock) {
       min="0"
       max={most_sink}
       amount={stock.sink}
-      on.slide={session.set_sink(prop, value)}
+      on.slide={commands.save(:set_sink(prop, value))}
     />
   </label>
 }
@@ -123,4 +125,17 @@ view Portrait(prop: Prop, stock: Stock) {
       />
     }
   </svg>
+}
+
+action ask_to_reset() {
+  skip if running
+
+  detail = "The counts and sizes that were entered here will be lost. No count goes below the number in use."
+  if await dialog.confirm(
+    "Go back to the usual shelf?",
+    detail: detail,
+    accept: "Reset the shelf",
+  ) {
+    commands.save(:reset_shelf)
+  }
 }

@@ -1,4 +1,5 @@
 // The third step shows one setup at a time, and asks how it felt.
+import ./commands
 import ./diary { Diary }
 import ./drawing { Drawing }
 import ./holding { ShortageNote }
@@ -57,12 +58,15 @@ view Sitting(prompt: Prompt) {
 
   fn revise(answers: Answers) {
     hurts = answers.pain != :painless
-    if hurts or @draft.answers.pain != :painless { session.revise(@draft, answers) }
+    if hurts or @draft.answers.pain != :painless {
+      commands.save_for_sitter(:revise(@draft, answers))
+    }
+
     @unsaved = if hurts { Answers {} } else { answers }
   }
 
   fn send() {
-    session.report(@draft)
+    commands.save_for_sitter(:report(@draft))
     @unsaved = Answers {}
     Window.focus("advice")
   }
@@ -135,8 +139,8 @@ view Settled(setup: Setup) {
   <div class="row">
     if session.current.seat() is not none { <Onward to={:seat}>"See your seat"</Onward> }
     if session.current.kept_seat() != setup {
-      <button on.click={session.keep(setup)}>"Make this my everyday seat"</button>
+      <button on.click={commands.keep(setup)}>"Make this my everyday seat"</button>
     }
-    <button on.click={session.sit_on(setup)}>"It feels different now"</button>
+    <button on.click={commands.sit_on(setup)}>"It feels different now"</button>
   </div>
 }

@@ -1,5 +1,7 @@
 // Says whose fitting this is, on every step and on paper, and leads to the other sitters.
 import icons { Icon }
+import page
+import ./commands
 import ./renaming
 import ./session
 import ./steps
@@ -22,7 +24,7 @@ pub view SitterBar() {
       <a class="button small" href="?step=hall" aria-current={if steps.current == :hall { "page" }}>
         <Icon name={icons.users}/>{steps.Step.hall.label}
       </a>
-      <button class="small" on.click={session.add_sitter()}>
+      <button class="small" on.click={commands.admit(page.uuid())}>
         <Icon name={icons.user_plus}/>"New sitter"
       </button>
     </span>

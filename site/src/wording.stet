@@ -1,5 +1,5 @@
 // Puts setups and suggestions into words.
-import ./advice { Reason, Suggestion }
+import ./advice { Suggestion }
 import ./fitting { Fitting }
 import ./lengths { centimeters }
 import ./postures { Family, Posture }
