@@ -1,6 +1,7 @@
 // Chooses what to try next, and what to alternate with on a long day.
-import ./figure { Figure, fit }
-import ./fitting { Fitting, Request }
+import ./figure { Figure }
+import ./fitting { Fitting }
+import ./profile { Request }
 import ./ranking { Option, is_gentler, is_open, ranked }
 import ./safety
 import ./setups { Setup, catalog, is_one_change }
@@ -29,7 +30,7 @@ pub fn suggest(fitting: Fitting) -> Suggestion? {
   // Unless the sitter asks for something else, they stay where they are or change one thing.
   claim if result is some(next)
       and next.reason != :requested
-      and fitting.listed().last() is some(last) {
+      and fitting.tries().last() is some(last) {
     if next.reason == :comfortable {
       next.setup == last.setup and last.answers.is_comfortable()
     } else if next.reason == :resized {
@@ -40,21 +41,22 @@ pub fn suggest(fitting: Fitting) -> Suggestion? {
   }
 
   claim if result is some(next) and next.reason == :requested {
-    fitting.request == :setup(next.setup) or fitting.request == :posture(next.setup.posture)
+    fitting.profile.request == :setup(next.setup)
+      or fitting.profile.request == :posture(next.setup.posture)
   }
 
   // With no tries listed and nothing asked for, it's a first try, whatever came before.
-  claim if result is some(next) and fitting.listed().is_empty() and fitting.request is none {
+  claim if result is some(next) and fitting.tries().is_empty() and fitting.profile.request is none {
     next.reason == :first_try
   }
 
   // Nothing is called comfortable at a height that the sitter hasn't sat on.
   claim if result is some(next) and next.reason == :comfortable {
-    fitting.listed().last() is some(last) and feels_like(next.setup, last, fitting.shelf)
+    fitting.tries().last() is some(last) and feels_like(next.setup, last, fitting.shelf)
   }
 
   // If the latest try is out of date and safe, it's sat on again, unless they want another setup.
-  claim if fitting.listed().last() is some(last)
+  claim if fitting.tries().last() is some(last)
       and fitting.is_safe(last.setup)
       and not feels_like(last.setup, last, fitting.shelf) {
     result is some(next)
@@ -64,25 +66,25 @@ pub fn suggest(fitting: Fitting) -> Suggestion? {
   // The guide never gives up while a posture that's open has yet to be tried.
   claim every setup in catalog {
     if is_open(setup, fitting)
-        and fitting.listed().all(trial => trial.setup.posture != setup.posture) {
+        and fitting.tries().all(trial => trial.setup.posture != setup.posture) {
       result is not none
     }
   }
 
   // The sitter gets any open posture that they ask for, and any safe setup.
   claim every setup in catalog {
-    if is_open(setup, fitting) and fitting.request == :posture(setup.posture) {
+    if is_open(setup, fitting) and fitting.profile.request == :posture(setup.posture) {
       result is some(next) and next.setup.posture == setup.posture
     }
   }
 
-  claim if fitting.request is some(:setup(wanted)) and fitting.is_safe(wanted) {
+  claim if fitting.profile.request is some(:setup(wanted)) and fitting.is_safe(wanted) {
     result is some(next) and next.setup == wanted and next.reason is :requested | :resized
   }
 
   // Someone who is comfortable isn't moved.
-  claim if fitting.request is none
-      and fitting.listed().last() is some(last)
+  claim if fitting.profile.request is none
+      and fitting.tries().last() is some(last)
       and last.answers.is_comfortable()
       and fitting.is_safe(last.setup) {
     reason = if feels_like(last.setup, last, fitting.shelf) { Reason.comfortable } else { :resized }
@@ -91,8 +93,8 @@ pub fn suggest(fitting: Fitting) -> Suggestion? {
 
   // If their seat has been taken, and one change would rebuild it, that's what they get.
   claim every setup in catalog {
-    if fitting.request is none
-        and fitting.listed().last() is some(last)
+    if fitting.profile.request is none
+        and fitting.tries().last() is some(last)
         and last.answers.is_comfortable()
         and is_open(setup, fitting)
         and is_one_change(last.setup, setup)
@@ -104,7 +106,7 @@ pub fn suggest(fitting: Fitting) -> Suggestion? {
 
   options = ranked(fitting)
   resized = resized_setup(fitting)
-  if fitting.request is some(request)
+  if fitting.profile.request is some(request)
       and grant(request, options, fitting) is some(setup)
       and setup != resized {
     return Suggestion { setup, reason: :requested }
@@ -112,7 +114,7 @@ pub fn suggest(fitting: Fitting) -> Suggestion? {
 
   if resized is some(setup) { return Suggestion { setup, reason: :resized } }
 
-  last = fitting.listed().last()
+  last = fitting.tries().last()
     else return Suggestion { setup: (try options.first()).setup, reason: :first_try }
 
   if last.answers.is_comfortable() and fitting.may_offer(last.setup) {
@@ -136,7 +138,7 @@ spec fn feels_like(setup: Setup, trial: Trial, shelf: Shelf) -> Bool {
 
 // The latest try's setup, if it's still safe and has changed height since.
 fn resized_setup(fitting: Fitting) -> Setup? {
-  last = try fitting.listed().last()
+  last = try fitting.tries().last()
   if fitting.is_out_of_date(last) and fitting.may_offer(last.setup) { last.setup } else { none }
 }
 
@@ -157,15 +159,15 @@ fn choose_step(steps: [Option], last: Trial, fitting: Fitting) -> Suggestion? {
   claim every step in steps {
     posture = step.setup.posture
     if posture != last.setup.posture
-        and fitting.listed().all(trial => trial.setup.posture != posture) {
+        and fitting.tries().all(trial => trial.setup.posture != posture) {
       result is not none
     }
   }
 
-  figure = fit(fitting.body, fitting.listed())
+  figure = fitting.profile.figure()
   untried = steps.filter(step => fitting.trial_like(step.setup) is none)
   move: read Option? =
-    untried.first_where(step => is_worth_moving_to(step, last, figure, fitting.listed()))
+    untried.first_where(step => is_worth_moving_to(step, last, figure, fitting.tries()))
   for step in untried {
     if move is some(other) and step.strain > other.strain + cost_of_moving { break }
     if benefit(step, last, figure, fitting.shelf) is some(reason) {
@@ -251,26 +253,26 @@ pub fn closest_so_far(fitting: Fitting) -> Setup? {
 
   // It's one that they've tried, and there is one as long as any of their tries is still safe.
   claim if result is some(setup) {
-    any trial in fitting.listed() { trial.setup == setup }
+    any trial in fitting.tries() { trial.setup == setup }
   }
 
-  claim every trial in fitting.listed() {
+  claim every trial in fitting.tries() {
     if fitting.is_safe(trial.setup) { result is not none }
   }
 
   // No safe try had fewer complaints, the last time that each was sat on.
-  claim every trial in fitting.listed() {
+  claim every trial in fitting.tries() {
     if result is some(setup) and fitting.is_safe(trial.setup) {
-      latest_complaints(setup, fitting.listed()) <= latest_complaints(trial.setup, fitting.listed())
+      latest_complaints(setup, fitting.tries()) <= latest_complaints(trial.setup, fitting.tries())
     }
   }
 
-  open = fitting.listed().reversed().filter(trial => fitting.may_offer(trial.setup))
+  open = fitting.tries().reversed().filter(trial => fitting.may_offer(trial.setup))
   open.min_by(trial => complaints_about(trial.setup, fitting))?.setup
 }
 
 fn complaints_about(tried: Setup, fitting: Fitting) -> Int {
-  claim result == latest_complaints(tried, fitting.listed())
+  claim result == latest_complaints(tried, fitting.tries())
 
   (fitting.trial_of(tried) else panic("the setup has been tried")).answers.symptoms().size
 }

@@ -1,4 +1,4 @@
-import ./figure { Body }
+import ./figure { Body, fit }
 import ./helpers {
   ache_in, all_well, on_bench, on_chair, on_cushion, setup, sharp_in, shelf_of, sit,
 }
@@ -52,12 +52,12 @@ test "a cushion that has left the shelf is replaced" {
 
 test "a request is granted only if it's safe" {
   var fitting = after([ache_in(:hip)])
-  fitting.request = :posture(:bench)
+  fitting.profile.request = :posture(:bench)
   expect suggest(fitting) == Suggestion { setup: on_bench, reason: :requested }
-  fitting.set_injury(:knee, :moderate)
+  fitting.profile.set_injury(:knee, :moderate)
   expect suggest(fitting)?.setup.posture == :chair
-  fitting.set_injury(:knee, none)
-  fitting.request = :setup(on_cushion)
+  fitting.profile.set_injury(:knee, none)
+  fitting.profile.request = :setup(on_cushion)
   expect suggest(fitting)?.reason == :eases_ache
 }
 
@@ -72,7 +72,7 @@ test "a long day gets another family of postures, or else whatever difference is
   expect for_long_days(Fitting(), on_cushion) == on_bench
 
   var injured = Fitting()
-  injured.set_injury(:knee, :moderate)
+  injured.profile.set_injury(:knee, :moderate)
   expect for_long_days(injured, on_chair) == setup(:chair, [:chair], support: :blanket)
   expect for_long_days(Fitting(shelf: shelf_of([:chair])), on_chair) is none
 }
@@ -101,9 +101,9 @@ test "sitters of all sizes, who are stiffer than they measure, are comfortable w
   hidden = each(0, 20, 40)
   real = fit(Body { thigh, shin, knee_lift: knee_lift + hidden }, [])
   var fitting = Fitting()
-  fitting.body = Body { thigh, shin, knee_lift }
+  fitting.profile.body = Body { thigh, shin, knee_lift }
   while fitting.seat() is none {
-    expect fitting.trials.size < 6
+    expect fitting.tries().size < 6
     next = suggest(fitting) else panic("the guide gave up")
     sit(edit fitting, next.setup, answer_as(real, next.setup, fitting.shelf, hidden))
   }
@@ -113,11 +113,11 @@ test "a sitter who is never satisfied isn't led round in circles" {
   answers = each(slumping, ache_in(:hip), Answers { has_gap: true, slumps: true, is_numb: true })
   var fitting = Fitting(shelf: shelf_of([:firm_cushion, :blanket, :low_bench, :chair]))
   while suggest(fitting) is some(next) {
-    expect not fitting.trials.any(trial => trial.setup == next.setup)
+    expect not fitting.tries().any(trial => trial.setup == next.setup)
     sit(edit fitting, next.setup, answers)
   }
 
-  expect 5 <= fitting.trials.size <= 15
+  expect 5 <= fitting.tries().size <= 15
 }
 
 test "the closest try is the one with the fewest complaints, and not the latest" {
@@ -150,8 +150,8 @@ test "a cushion that's been raised doesn't make knee cushions the cure for a slu
   fitting.shelf.set(:firm_cushion, Stock { count: 1, thickness: 250, sink: 10 })
   propped = Setup { ..on_cushion, support: :knee_cushion }
   step = Option { setup: propped, heights: heights(propped, fitting.shelf), strain: 0 }
-  figure = fit(fitting.body, fitting.trials)
-  expect benefit(step, fitting.trials[0], figure, fitting.shelf) == :eases_ache
+  figure = fitting.profile.figure()
+  expect benefit(step, fitting.tries()[0], figure, fitting.shelf) == :eases_ache
 }
 
 test "after starting again, old answers count for nothing but the pain in them" (
@@ -163,7 +163,7 @@ test "after starting again, old answers count for nothing but the pain in them" 
     sit(edit fitting, sat_on, answers)
   }
 
-  fitting.start_again()
+  fitting.profile.start_again()
 
   // They're offered the first of a new sitter's choices that hasn't been ruled out.
   open = ranked(Fitting()).filter(option => fitting.may_offer(option.setup))

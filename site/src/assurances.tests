@@ -17,14 +17,14 @@ fn degrees_between(a: Point, b: Point) -> F64 {
 
 // The angle is measured on the drawing, which shares no arithmetic on angles with the rule.
 fn drawn_bend(joint: Joint, shown: Setup, fitting: Fitting) -> F64 {
-  leg = pose(fit(fitting.body, []), shown.posture, heights(shown, fitting.shelf)).near_leg
+  leg = pose(fit(fitting.profile.body, []), shown.posture, heights(shown, fitting.shelf)).near_leg
   below = if joint == :knee { leg.ankle - leg.knee } else { Point { y: -1.0 } }
   degrees_between(leg.knee - leg.hip, below)
 }
 
 fn sitter_with(body: Body, chair: ChairHeight, cushion: CushionHeight) -> Fitting {
   var fitting = Fitting()
-  fitting.body = body
+  fitting.profile.body = body
   fitting.shelf.set(:chair, Stock { count: 1, thickness: chair, sink: 0 })
   fitting.shelf.set(:firm_cushion, Stock { count: 1, thickness: cushion, sink: 0 })
   fitting
@@ -41,7 +41,7 @@ test "a chair is refused if it bends a hurt knee or hip to its limit, and not we
   var fitting = sitter_with(body, chair, cushion)
   limit = match hurt {
     :injury(onset) => {
-      fitting.set_injury(joint, onset)
+      fitting.profile.set_injury(joint, onset)
       Injury { joint, onset }.limit()
     }
     :sharp_pain(posture) => {
@@ -63,7 +63,7 @@ test "whatever a knee that hurts past a right angle is offered, it's drawn bent 
   cushion: CushionHeight,
 ) {
   var fitting = sitter_with(body, chair, cushion)
-  fitting.set_injury(:knee, :moderate)
+  fitting.profile.set_injury(:knee, :moderate)
   for shown in catalog.filter(it => fitting.may_offer(it)) {
     expect drawn_bend(:knee, shown, fitting) < 95.0
   }

@@ -46,18 +46,18 @@ pub fn Backlog.applied_to(self, saved: Hall) -> Hall {
   // Nothing that another tab has saved is lost, unless it was there when "Forget" was confirmed, or
   // was painless and there when "Start again" was.
   claim every id, was in saved.sitters {
-    every trial in was.fitting.trials {
-      (result.sitters.get(id) is some(now) and now.fitting.trials.has(trial))
+    every trial in was.profile.all_reports() {
+      (result.sitters.get(id) is some(now) and now.profile.all_reports().has(trial))
         or any change in @changes {
-          (change.forgets(id) is some(seen) and seen.trials.has(trial))
+          (change.forgets(id) is some(seen) and seen.all_reports().has(trial))
             or change.clears(id, trial.setup, trial.answers)
         }
     }
   }
 
   claim every id, was in saved.sitters {
-    every injury in was.fitting.injuries {
-      (result.sitters.get(id) is some(now) and now.fitting.injuries.has(injury))
+    every injury in was.profile.injuries {
+      (result.sitters.get(id) is some(now) and now.profile.injuries.has(injury))
         or any change in @changes {
           (change.forgets(id) is some(seen) and seen.injuries.has(injury))
             or (change.answer_from(id) is some(:set_injury(joint, _)) and joint == injury.joint)
@@ -66,7 +66,7 @@ pub fn Backlog.applied_to(self, saved: Hall) -> Hall {
   }
 
   claim every id, was in saved.sitters {
-    every draft in was.fitting.drafts {
+    every draft in was.profile.drafts {
       has_draft(result, id, draft) or any change in @changes { change.lets_go_of(id, draft) }
     }
   }

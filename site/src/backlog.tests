@@ -11,7 +11,7 @@ fn after_an_ache() -> Hall {
 
 // As the page does, this opens the fresh sitter who is left.
 fn forget_first(edit backlog: Backlog, saved: Hall) {
-  backlog.add(:forget(first_id, backlog.applied_to(saved).sitters[first_id].fitting, "fresh"))
+  backlog.add(:forget(first_id, backlog.applied_to(saved).sitters[first_id].profile, "fresh"))
   backlog.add(:admit("fresh"))
 }
 
@@ -47,14 +47,14 @@ test "forgetting that couldn't be saved doesn't erase what's been said in anothe
   apply(:fit(first_id, said), edit saved)
   now = backlog.applied_to(saved)
   expect now.fitting_of(first_id) == saved.fitting_of(first_id)
-  expect now.fitting_of("fresh")?.onset(:ankle) == :deep
+  expect now.fitting_of("fresh")?.profile.onset(:ankle) == :deep
   expect backlog.drop_refused(saved) == [:has_said_more("Sitter 1")]
   expect backlog.applied_to(saved) == now and backlog.drop_refused(saved) == []
 }
 
 test "starting again that couldn't be saved clears nothing that's been said in another tab since" {
   var saved = after_an_ache(), backlog = Backlog()
-  backlog.add(:start_again(first_id, saved.sitters[first_id].fitting))
+  backlog.add(:start_again(first_id, saved.sitters[first_id].profile))
   said = each(
     Change.report(Draft { setup: on_bench, shelf: saved.shelf, answers: all_well }),
     :report(Draft { setup: on_bench, shelf: saved.shelf, answers: sharp_in(:knee) }),
@@ -68,7 +68,7 @@ test "starting again that couldn't be saved clears nothing that's been said in a
 
 test "starting again that couldn't be saved goes ahead beside changes that it doesn't clear" {
   var saved = after_an_ache(), backlog = Backlog()
-  backlog.add(:start_again(first_id, saved.sitters[first_id].fitting))
+  backlog.add(:start_again(first_id, saved.sitters[first_id].profile))
   change = each(
     HallChange.fit(first_id, :set_injury(:hip, :deep)),
     :fit(first_id, :set_knee_lift(60)),
@@ -77,9 +77,9 @@ test "starting again that couldn't be saved goes ahead beside changes that it do
     :recount(:towel, -1),
   )
   apply(change, edit saved)
-  (was, now) = (saved.sitters[first_id].fitting, backlog.applied_to(saved))
-  own = now.sitters[first_id].fitting
-  expect backlog.drop_refused(saved) == [] and own.listed().is_empty()
+  (was, now) = (saved.sitters[first_id].profile, backlog.applied_to(saved))
+  own = now.sitters[first_id].profile
+  expect backlog.drop_refused(saved) == [] and own.tries().is_empty()
   expect (own.body, own.injuries, own.drafts) == (was.body, was.injuries, was.drafts)
   expect now.held == saved.held and now.shelf == saved.shelf
 }

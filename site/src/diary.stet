@@ -2,7 +2,6 @@
 import widgets/dialog
 import ./commands
 import ./drawing { Elevation }
-import ./figure { fit }
 import ./fitting { Fitting }
 import ./hall_store
 import ./lengths { centimeters }
@@ -14,14 +13,14 @@ import ./wording
 pub view Diary(fitting: Fitting) {
   live seat = fitting.seat()
 
-  if not fitting.listed().is_empty() {
+  if not fitting.tries().is_empty() {
     <section class="stack diary">
       <div class="row">
         <h2>"What you’ve tried"</h2>
         <button class="small" on.click={ask_to_start_again()}>"Start again"</button>
       </div>
       <ol reversed>
-        for index in reverse 0..fitting.listed().size {
+        for index in reverse 0..fitting.tries().size {
           <Entry fitting={fitting} index={index} seat={@seat}/>
         }
       </ol>
@@ -30,13 +29,13 @@ pub view Diary(fitting: Fitting) {
 }
 
 view Entry(fitting: Fitting, index: Int, seat: Setup?) {
-  trial = fitting.listed().get(index) else return
+  trial = fitting.tries().get(index) else return
   number = index + 1
 
   <li class="plate entry" class.hurt={trial.answers.pain != :painless}>
     <div class="sketch">
       <Elevation
-        scene={scene(trial.setup, fitting.shelf, fit(fitting.body, fitting.listed()[..number]))}
+        scene={scene(trial.setup, fitting.shelf, fitting.profile.figure_at(number))}
         side={:side}
       />
     </div>
@@ -54,7 +53,7 @@ view Entry(fitting: Fitting, index: Int, seat: Setup?) {
         </small>
       } else if fitting.kept_seat() == trial.setup {
         <small class="fate">"Your seat"</small>
-      } else if fitting.unfinished() is none {
+      } else if fitting.profile.unfinished() is none {
         if seat == trial.setup { <small class="fate">"Your seat, for now"</small> }
         <div class="row">
           <button
@@ -94,8 +93,7 @@ action ask_to_start_again() {
     accept: "Clear and start again",
     is_destructive: true,
   ) {
-    hall_store.read_again()
-    seen = hall_store.hall.fitting_of(id) else return hall_store.show_refusal(:no_such_sitter)
+    seen = hall_store.latest_profile(id) else return hall_store.show_refusal(:no_such_sitter)
     commands.save(:start_again(id, seen))
 
     // The button that had the focus has gone with the list.

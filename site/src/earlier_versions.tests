@@ -2,16 +2,17 @@ import json
 import test_tabs { TabStorageArea, css, open_tab }
 import ./helpers {
   answer, forget_the_only_sitter, go_to, holdings, name_shown, on_cushion, open_sitter, sharp_in,
-  shelf_of, sit, tries, try_it,
+  shelf_of, trial, tries, try_it,
 }
 
 with test_tabs
 
 test "a fitting that an earlier version saved is carried on, until its sitter is forgotten" {
-  var hurt = Fitting(shelf: shelf_of([:firm_cushion, :chair]))
-  sit(edit hurt, on_cushion, sharp_in(:knee))
+  hurt = json.fill(`{"shelf":?,"trials":?}`, shelf_of([:firm_cushion, :chair]), [
+    trial(on_cushion, sharp_in(:knee)),
+  ])
   tab = open_tab("/?step=sit")
-  tab.store(each(TabStorageArea.unsent, :local), "fitting", json.encode(hurt))
+  tab.store(each(TabStorageArea.unsent, :local), "fitting", hurt)
   tab.reload()
   answer(tab, ["It slumps"])
   tab.reload()

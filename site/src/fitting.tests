@@ -1,6 +1,4 @@
-import ./helpers {
-  ache_in, all_well, on_bench, on_chair, on_cushion, setup, sharp_in, shelf_of, sit, trial,
-}
+import ./helpers { ache_in, all_well, on_bench, on_chair, on_cushion, shelf_of, sit }
 
 fn settled() -> Fitting {
   var fitting = Fitting()
@@ -25,21 +23,12 @@ test "a kept seat goes when it hurts or numbs, but not when another setup does" 
 
 test "a kept seat is withheld while its cushion is gone or an injury forbids it" {
   var fitting = settled()
-  fitting.set_injury(:knee, :deep)
+  fitting.profile.set_injury(:knee, :deep)
   expect fitting.seat() is none
-  fitting.set_injury(:knee, none)
+  fitting.profile.set_injury(:knee, none)
   expect fitting.seat() == on_cushion
   fitting.shelf = shelf_of([:chair])
   expect fitting.seat() is none
-}
-
-test "a fitting reads back as it was saved" {
-  var fitting = settled()
-  fitting.set_injury(:hip, :moderate)
-  sit(edit fitting, setup(:chair, [:chair], support: :block), ache_in(:back))
-  fitting.request = :posture(:bench)
-  fitting.shelf = shelf_of([:chair, :towel])
-  expect json.try_decode<Fitting>(json.encode(fitting)) == fitting
 }
 
 test "the latest comfortable setup stands in only while the kept seat is withheld" {
@@ -56,27 +45,10 @@ test "the latest comfortable setup stands in only while the kept seat is withhel
 test "starting again leaves what a new sitter with the same legs and injuries has" {
   var fitting = settled(), fresh = Fitting()
   sit(edit fitting, on_bench, Answers { ..all_well, slumps: true })
-  fitting.request = :posture(:chair)
-  (fitting.body.knee_lift, fresh.body.knee_lift) = (60, 60)
-  fitting.set_injury(:hip, :deep)
-  fresh.set_injury(:hip, :deep)
-  fitting.start_again()
+  fitting.profile.request = :posture(:chair)
+  (fitting.profile.body.knee_lift, fresh.profile.body.knee_lift) = (60, 60)
+  fitting.profile.set_injury(:hip, :deep)
+  fresh.profile.set_injury(:hip, :deep)
+  fitting.profile.start_again()
   expect fitting == fresh
 }
-
-test "what hurt leaves the list and stays ruled out, however often the sitter starts again" {
-  var fitting = Fitting()
-  for (sat_on, answers) in [(on_cushion, ache_in(:hip)), (on_bench, sharp_in(:ankle))] {
-    sit(edit fitting, on_chair, all_well)
-    sit(edit fitting, sat_on, answers)
-    expect fitting.listed() == [trial(on_chair, all_well), trial(sat_on, answers)]
-    fitting.start_again()
-    expect fitting.listed().is_empty() and fitting.seat() is none
-    expect json.try_decode<Fitting>(json.encode(fitting)) == fitting
-  }
-
-  expect fitting.trials == [trial(on_cushion, ache_in(:hip)), trial(on_bench, sharp_in(:ankle))]
-  expect not fitting.may_offer(on_cushion) and fitting.objection(:astride) == :sharp_pain(:ankle)
-}
-
-expect json.try_decode<Fitting>(`{"unlisted":1}`) is none

@@ -3,6 +3,7 @@ import json { Json }
 import unicode
 import ./changes { Change }
 import ./fitting { Fitting }
+import ./profile { Profile }
 import ./props { Count, Prop, Shelf, Sink, Stock, Thickness }
 import ./setups { Setup }
 
@@ -16,9 +17,9 @@ pub type SitterId = Text
 // Tabs have to agree on the first sitter before anything has been saved.
 pub const first_id: SitterId = "first"
 
-// The shelf in `fitting` is never read, since `Hall.fitting_of` puts the real one in its place. The
-// sitter who was opened last has the highest `turn`.
-pub data Sitter is Json { name: Text, fitting: Fitting = Fitting(), turn: Int = 0 }
+// The sitter who was opened last has the highest `turn`.
+pub data Sitter { name: Text, profile: Profile = Profile(), turn: Int = 0 }
+pub Sitter is Json { profile as "fitting" }
 
 // Someone who holds props that are wanted, and which of those they hold.
 pub data Holder { name: Text, props: List<Prop> }
@@ -66,9 +67,9 @@ pub fn Hall.new(take fitting: Fitting = Fitting()) -> Hall {
   claim result.fitting_of(first_id) is some(carried) and identical(carried, old fitting)
   claim result.held.is_empty() and result.sitters.size == 1
 
-  shelf = replace(edit fitting.shelf, Shelf())
+  Fitting { profile, shelf } = take fitting
   var sitters = Map<SitterId, Sitter>()
-  sitters[first_id] = Sitter { name: "Sitter 1", fitting }
+  sitters[first_id] = Sitter { name: "Sitter 1", profile }
   Hall { shelf, sitters }
 }
 
@@ -128,12 +129,10 @@ pub fn Hall.shelf_for(self, id: SitterId) -> Shelf {
 pub fn Hall.fitting_of(self, id: SitterId) -> Fitting? {
   claim (result is none) == not @sitters.has(id)
   claim if result is some(own) {
-    identical(own.shelf, @shelf_for(id)) and own.is_the_same_but_for_the_shelf(@sitters[id].fitting)
+    identical(own.shelf, @shelf_for(id)) and identical(own.profile, @sitters[id].profile)
   }
 
-  var fitting = (try @sitters.get(id)).fitting
-  fitting.shelf = @shelf_for(id)
-  fitting
+  Fitting { profile: (try @sitters.get(id)).profile, shelf: @shelf_for(id) }
 }
 
 pub fn Hall.last_opened(self) -> SitterId {
@@ -150,7 +149,7 @@ pub fn Hall.open(edit self, id: SitterId) {
 pub fn Hall.admit(edit self, id: SitterId) {
   claim fails == (old @sitters.size == 50 and not (old @sitters).has(id))
   claim if succeeds and not (old @sitters).has(id) {
-    @sitters.get(id) is some(added) and identical(added.fitting, Fitting()) and not @held.has(id)
+    @sitters.get(id) is some(added) and identical(added.profile, Profile()) and not @held.has(id)
   }
 
   if not @sitters.has(id) {
@@ -200,16 +199,16 @@ pub fn Hall.rename(edit self, id: SitterId, typed: Str) {
   @sitters[id].name = name
 }
 
-// `seen` is their fitting as it was when this was confirmed, since nobody has agreed to erase what
+// `seen` is their profile as it was when this was confirmed, since nobody has agreed to erase what
 // they've said after that. If they're the last, `successor` is the fresh sitter who is left.
-pub fn Hall.forget(edit self, id: SitterId, seen: Fitting, successor: SitterId) {
+pub fn Hall.forget(edit self, id: SitterId, seen: Profile, successor: SitterId) {
   claim every other, was in old @sitters {
     other == id or (@sitters.get(other) is some(now) and identical(now, was))
   }
 
   sitter = @sitters.get(id) else return
-  now = sitter.fitting
-  is_all_seen = now.trials == seen.trials
+  now = sitter.profile
+  is_all_seen = now.has_same_reports(seen)
     and now.injuries == seen.injuries
     and now.drafts.all(draft => seen.drafts.has(draft))
   if not is_all_seen { fail Refusal.has_said_more(sitter.name) }
@@ -224,30 +223,27 @@ pub fn Hall.fit(edit self, id: SitterId, change: Change) {
     other == id or (@sitters.get(other) is some(now) and identical(now, was))
   }
 
-  var fitting = @fitting_of(id) else fail Refusal.no_such_sitter
-  changes.apply(change, edit fitting)
-  fitting.shelf = Shelf()
-  @sitters[id].fitting = fitting
+  if not @sitters.has(id) { fail Refusal.no_such_sitter }
+  left = @shelf_for(id)
+  changes.apply(change, edit @sitters[id].profile, left)
 }
 
-// `seen` is their fitting as it was when this was confirmed. Nobody has agreed to clear anything
+// `seen` is their profile as it was when this was confirmed. Nobody has agreed to clear anything
 // else, so this is refused if their tries, their kept seat or their request have changed since.
-pub fn Hall.start_again(edit self, id: SitterId, seen: Fitting) {
+pub fn Hall.start_again(edit self, id: SitterId, seen: Profile) {
   claim identical(@shelf, old @shelf) and identical(@held, old @held)
   claim every other, was in old @sitters {
     other == id or (@sitters.get(other) is some(now) and identical(now, was))
   }
 
-  claim if (old @sitters).get(id) is some(was) and seen.is_the_same_but_for_the_shelf(was.fitting) {
-    succeeds
-  }
+  claim if (old @sitters).get(id) is some(was) and identical(seen, was.profile) { succeeds }
 
   sitter = @sitters.get(id) else fail Refusal.no_such_sitter
-  now = sitter.fitting
-  is_all_seen = now.trials == seen.trials and now.kept == seen.kept and now.request == seen.request
+  now = sitter.profile
+  is_all_seen = now.has_same_reports(seen) and now.kept == seen.kept and now.request == seen.request
   if not is_all_seen { fail Refusal.fitting_has_changed(sitter.name) }
 
-  @sitters[id].fitting.start_again()
+  @sitters[id].profile.start_again()
 }
 
 // The seat, its supports, and a floor seat's mat if there's one for this sitter.

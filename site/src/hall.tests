@@ -44,8 +44,8 @@ test "an ache is the sitter's own, and goes with them" {
   ache = Change.report(Draft { setup: on_cushion, shelf: Shelf(), answers: ache_in(:knee) })
   hall.fit("Ann", ache)
   expect ["Ann", "Ben"].map(id => hall.fitting_of(id)?.may_offer(on_cushion)) == [false, true]
-  expect hall.forget("Ann", Fitting(), "fresh") fails Refusal.has_said_more("Ann")
-  hall.forget("Ann", copy hall.sitters["Ann"].fitting, "fresh")
+  expect hall.forget("Ann", Profile(), "fresh") fails Refusal.has_said_more("Ann")
+  hall.forget("Ann", copy hall.sitters["Ann"].profile, "fresh")
   expect hall.fit("Ann", ache) fails Refusal.no_such_sitter
   expect names(hall) == ["Ben"] and hall.fitting_of("Ben") == Fitting()
 }
@@ -53,7 +53,7 @@ test "an ache is the sitter's own, and goes with them" {
 test "forgetting the last sitter leaves a fresh one" {
   var hall = hall_of(["Ann"])
   hall.fit("Ann", :set_shin(600))
-  hall.forget("Ann", Fitting(), "fresh")
+  hall.forget("Ann", Profile(), "fresh")
   expect names(hall) == ["Sitter 1"] and hall.fitting_of("fresh") == Fitting()
 }
 
@@ -62,7 +62,7 @@ test "the last opened is of those who are left" {
   expect hall.last_opened() == "Cy"
   for id in ["Ben", "Ann"] { hall.open(id) }
   expect hall.last_opened() == "Ann"
-  hall.forget("Ann", Fitting(), "fresh")
+  hall.forget("Ann", Profile(), "fresh")
   expect hall.last_opened() == "Ben"
 }
 
@@ -110,7 +110,7 @@ test "a count stays at or above the number in use, even through a reset" {
   expect hall.set_count(:chair, 1) fails Refusal.count_is_below_use(_)
   hall.reset_shelf()
   expect hall.shelf.stock(:chair) == Stock { count: 2, thickness: 450, sink: 0 }
-  hall.forget("Ann", Fitting(), "fresh")
+  hall.forget("Ann", Profile(), "fresh")
   hall.reset_shelf()
   expect hall.shelf.is_usual() and hall.held_by("Ben") == [:chair]
 }

@@ -1,20 +1,20 @@
 // Everything that the page can do to the hall. The page saves through `apply` alone, so its claims
 // cover every handler, including one that's added later.
 import ./changes { Change }
-import ./fitting { Fitting }
 import ./hall { Hall, SitterId }
 import ./postures { Injury }
+import ./profile { Profile }
 import ./props { Prop, Sink, Thickness }
 import ./setups { Setup }
 import ./trials { Answers, Draft, Trial }
 
 pub type HallChange =
   | fit(SitterId, Change)
-  | start_again(SitterId, seen: Fitting)
+  | start_again(SitterId, seen: Profile)
   | admit(SitterId)
   | open(SitterId)
   | rename(SitterId, Text)
-  | forget(SitterId, seen: Fitting, successor: SitterId)
+  | forget(SitterId, seen: Profile, successor: SitterId)
   | take_props(SitterId, Setup)
   | put_back(SitterId)
   | put_everything_back
@@ -32,13 +32,13 @@ pub spec fn HallChange.answer_from(self, id: SitterId) -> Change? {
   if self is :fit(who, answer) and who == id { answer } else { none }
 }
 
-// The fitting that was there when it was confirmed that this sitter should be forgotten.
-pub spec fn HallChange.forgets(self, id: SitterId) -> Fitting? {
+// The profile that was there when it was confirmed that this sitter should be forgotten.
+pub spec fn HallChange.forgets(self, id: SitterId) -> Profile? {
   if self is :forget(who, seen, _) and who == id { seen } else { none }
 }
 
-// The fitting that was there when it was confirmed that this sitter should start again.
-pub spec fn HallChange.restarts(self, id: SitterId) -> Fitting? {
+// The profile that was there when it was confirmed that this sitter should start again.
+pub spec fn HallChange.restarts(self, id: SitterId) -> Profile? {
   if self is :start_again(who, seen) and who == id { seen } else { none }
 }
 
@@ -65,17 +65,17 @@ pub spec fn HallChange.lets_go_of(self, id: SitterId, draft: Draft) -> Bool {
 pub spec fn HallChange.clears(self, id: SitterId, setup: Setup, answers: Answers) -> Bool {
   answers.pain == :painless
     and @restarts(id) is some(seen)
-    and any trial in seen.trials { trial.setup == setup and trial.answers == answers }
+    and any trial in seen.all_reports() { trial.setup == setup and trial.answers == answers }
 }
 
 pub spec fn has_draft(hall: Hall, id: SitterId, draft: Draft) -> Bool {
   hall.sitters.get(id) is some(sitter)
-    and any own in sitter.fitting.drafts { identical(own, draft) }
+    and any own in sitter.profile.drafts { identical(own, draft) }
 }
 
 pub spec fn has_report_if_here(hall: Hall, id: SitterId, draft: Draft) -> Bool {
   if hall.sitters.get(id) is some(sitter) {
-    any trial in sitter.fitting.trials {
+    any trial in sitter.profile.all_reports() {
       trial.setup == draft.setup and trial.answers == draft.answers
     }
   } else {
@@ -96,30 +96,30 @@ pub fn apply(change: HallChange, edit hall: Hall) {
       or (change is :take_props(who, _) | :put_back(who) | :forget(who, _, _) and who == id)
   }
 
-  // A fitting only changes as its sitter answers or starts again, and only goes with the sitter.
+  // A profile only changes as its sitter answers or starts again, and only goes with the sitter.
   claim every id, was in old hall.sitters {
     if succeeds and change.forgets(id) is some(seen) {
-      seen.trials == was.fitting.trials and seen.injuries == was.fitting.injuries
+      seen.all_reports() == was.profile.all_reports() and seen.injuries == was.profile.injuries
     } else if succeeds and change.restarts(id) is some(seen) {
-      (seen.trials == was.fitting.trials
-          and seen.kept == was.fitting.kept
-          and seen.request == was.fitting.request)
+      (seen.all_reports() == was.profile.all_reports()
+          and seen.kept == was.profile.kept
+          and seen.request == was.profile.request)
         and hall.sitters.get(id) is some(now)
         and now.name == was.name
-        and now.fitting.is_a_new_start_from(was.fitting)
+        and now.profile.is_a_new_start_from(was.profile)
     } else if change.answer_from(id) is some(answer) {
       hall.sitters.get(id) is some(now)
-        and changes.forgets_nothing(was.fitting, now.fitting, answer)
+        and changes.forgets_nothing(was.profile, now.profile, answer)
     } else {
-      hall.sitters.get(id) is some(now) and identical(now.fitting, was.fitting)
+      hall.sitters.get(id) is some(now) and identical(now.profile, was.profile)
     }
   }
 
   // Whatever the change, nobody who is still here has lost a report of pain.
   claim every id, was in old hall.sitters {
     if hall.sitters.get(id) is some(now) and change.forgets(id) is none {
-      every trial in was.fitting.trials {
-        trial.answers.pain == :painless or now.fitting.trials.has(trial)
+      every trial in was.profile.all_reports() {
+        trial.answers.pain == :painless or now.profile.all_reports().has(trial)
       }
     }
   }
@@ -145,10 +145,10 @@ pub fn apply(change: HallChange, edit hall: Hall) {
   // A report, a tick of pain and an injury are taken down for their sitter, if they're still here.
   claim if change is :fit(id, answer) and (old hall.sitters).has(id) {
     hall.sitters.get(id) is some(now) and match answer {
-      :report(draft) => now.fitting.trials.last() == draft.trial()
-      :revise(draft, answers) if answers.pain != :painless => now.fitting.unfinished()
+      :report(draft) => now.profile.all_reports().last() == draft.trial()
+      :revise(draft, answers) if answers.pain != :painless => now.profile.unfinished()
         == Draft { ..draft, answers }
-      :set_injury(joint, some(onset)) => now.fitting.injuries.has(Injury { joint, onset })
+      :set_injury(joint, some(onset)) => now.profile.injuries.has(Injury { joint, onset })
       else => true
     }
   }
@@ -204,7 +204,7 @@ pub proof fn nobody_is_offered_what_others_hold(hall: Hall, id: SitterId, setup:
 
 // `apply` keeps a sitter's reports of pain until they're forgotten, and each keeps its setup out.
 pub proof fn what_hurt_stays_out(hall: Hall, id: SitterId, hurt: Trial) {
-  require hall.sitters.get(id) is some(sitter) and sitter.fitting.trials.has(hurt)
+  require hall.sitters.get(id) is some(sitter) and sitter.profile.all_reports().has(hurt)
   require hurt.answers.pain != :painless
   claim if hall.fitting_of(id) returns some(own) { not own.is_safe(hurt.setup) }
 }

@@ -1,4 +1,5 @@
 import ./figure { Body }
+import ./fitting { Fitting }
 import ./hall { Refusal, first_id }
 import ./helpers { shelf_of }
 import ./props { Stock }
@@ -16,10 +17,10 @@ test "a count stays between none and 99, however often it's changed" {
 
 test "resetting the shelf changes nothing else" {
   var usual = Fitting()
-  usual.body = Body { thigh: 500 }
-  usual.set_injury(:hip, :deep)
-  usual.kept = Setup { posture: :chair, seat: [:chair] }
-  usual.request = :posture(:bench)
+  usual.profile.body = Body { thigh: 500 }
+  usual.profile.set_injury(:hip, :deep)
+  usual.profile.kept = Setup { posture: :chair, seat: [:chair] }
+  usual.profile.request = :posture(:bench)
   var fitting = copy usual
   fitting.shelf = shelf_of([:towel])
   var hall = Hall(fitting)

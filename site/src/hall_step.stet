@@ -125,8 +125,7 @@ action ask_to_forget(id: SitterId, name: Text) {
     accept: "Forget them",
     is_destructive: true,
   ) {
-    hall_store.read_again()
-    seen = hall_store.hall.fitting_of(id) else return
+    seen = hall_store.latest_profile(id) else return
     successor = page.uuid()
     commands.save(:forget(id, seen, successor))
 

@@ -4,9 +4,10 @@ import storage
 import widgets/toasts
 import ./backlog { Backlog }
 import ./earlier_versions
-import ./hall { Hall, Refusal }
+import ./hall { Hall, Refusal, SitterId }
 import ./hall_changes { HallChange }
 import ./hall_wording
+import ./profile { Profile }
 
 const hall_key = "hall"
 
@@ -31,6 +32,12 @@ pub fn read_again() {
   @reader.read_again()
   if @reader.found is none { earlier_versions.read_again() }
   drop_refused()
+}
+
+// A sitter's profile at this instant, for a change that's to erase only what's been confirmed.
+pub fn latest_profile(id: SitterId) -> Profile? {
+  read_again()
+  @hall.sitters.get(id)?.profile
 }
 
 fn drop_refused() {

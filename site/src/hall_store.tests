@@ -53,7 +53,7 @@ test "resizing a prop doesn't bring back one that another tab took off the shelf
 test "one measurement doesn't undo another that was given in another tab" {
   tab = open_tab("/")
   var measured = Fitting()
-  measured.body.shin = 560
+  measured.profile.body.shin = 560
   save_hall(tab, Hall(measured), is_heard: false)
   tab.type("Thigh", "500")
   expect tab.texts(css(".dimension")) == ["50 cm", "56 cm", "14 cm"]
@@ -138,7 +138,7 @@ test "a report of pain is saved where it outlasts a crash" {
   tab = open_tab("/?step=sit")
   answer(tab, ["Sharp pain", "Knee"])
   saved = saved_hall(tab).fitting_of(first_id)
-  expect saved?.objection(:burmese) == :sharp_pain(:knee)
+  expect saved?.profile.objection(:burmese) == :sharp_pain(:knee)
 }
 
 test "forgetting erases ticked pain, in every tab, whether or not it had been saved" {
@@ -157,7 +157,7 @@ test "a tab that's behind can't send or take back pain that it hasn't shown" {
   tab = open_tab("/?step=sit")
   tab.click("An ache")
   var elsewhere = Fitting()
-  elsewhere.revise(Draft { setup: on_cushion, shelf: elsewhere.shelf }, sharp_in(:knee))
+  elsewhere.profile.revise(Draft { setup: on_cushion, shelf: elsewhere.shelf }, sharp_in(:knee))
   save_hall(tab, Hall(elsewhere), is_heard: false)
   tab.click(each("No pain", send))
   expect tab.is_checked("Sharp pain") and tab.is_checked("Knee")

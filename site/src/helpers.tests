@@ -3,6 +3,7 @@ import test_tabs { BrowserTab, css, open_blank_tab, open_tab, role }
 import ./fitting { Fitting }
 import ./hall { Hall, first_id }
 import ./postures { Joint, Posture }
+import ./profile { Profile }
 import ./props { Prop, Shelf, Stock }
 import ./setups { Setup }
 import ./trials { Answers, Draft, Trial, heights }
@@ -27,7 +28,7 @@ pub fn trial(sat_on: Setup, answers: Answers) -> Trial {
 
 // Reports on a setup at today's sizes.
 pub fn sit(edit fitting: Fitting, sat_on: Setup, answers: Answers) {
-  fitting.record(Draft { setup: sat_on, shelf: fitting.shelf, answers })
+  fitting.profile.record(Draft { setup: sat_on, shelf: fitting.shelf, answers }, fitting.shelf)
 }
 
 // A shelf with just these props on it, in their usual sizes.
@@ -43,7 +44,7 @@ pub fn shelf_of(held: [Prop]) -> Shelf {
 // Each sitter's id is their name, and the last is the one who is open.
 pub fn hall_of(names: [Str]) -> Hall {
   var hall = Hall()
-  hall.forget(first_id, Fitting(), names[0])
+  hall.forget(first_id, Profile(), names[0])
   for name in names {
     hall.admit(name)
     hall.rename(name, name)

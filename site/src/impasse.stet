@@ -8,7 +8,7 @@ pub view Impasse() {
   live fitting = session.current
 
   <section class="plate advice impasse" id="advice" tabindex="-1">
-    if Posture.all.all(posture => @fitting.objection(posture) is not none) {
+    if Posture.all.all(posture => @fitting.profile.objection(posture) is not none) {
       <h2>"No seat here is safe to suggest"</h2>
       <p>
         "Every posture bends a hurt joint too far. Please talk to the teacher, and to a doctor or "

@@ -8,7 +8,7 @@ import ./slider { LengthSlider }
 import ./steps { Onward }
 
 pub view LegsStep() {
-  live body = session.current.body
+  live body = session.current.profile.body
 
   <div class="spread">
     <section class="plate">
@@ -54,7 +54,7 @@ pub view LegsStep() {
 
 view InjuryNote() {
   live ruled_out = Posture.all
-    .filter(posture => safety.objection(posture, session.current.injuries, []) is not none)
+    .filter(posture => safety.objection(posture, session.current.profile.injuries, []) is not none)
     .map(posture => posture.label)
 
   if not @ruled_out.is_empty() {
@@ -67,8 +67,8 @@ view InjuryField(joint: Joint) {
     {joint.label}
     <select
       aria-label="{joint.label} injury"
-      class.is-stated={session.current.onset(joint) is not none}
-      value={session.current.onset(joint)}
+      class.is-stated={session.current.profile.onset(joint) is not none}
+      value={session.current.profile.onset(joint)}
       on.change={commands.save_for_sitter(:set_injury(joint, value))}
     >
       <option value="">"No injury"</option>

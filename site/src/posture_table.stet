@@ -2,8 +2,8 @@
 import fields
 import extra/data_table
 import ./commands
-import ./fitting { Fitting }
 import ./postures { Joint, Posture, bend }
+import ./profile { Profile }
 import ./safety { Objection }
 import ./session
 import ./trying
@@ -36,7 +36,7 @@ pub view PostureTable() {
     <data_table.Table table={@table} label="Postures">
       view cell(row, field) {
         if Joint.from_name(field) is some(joint) {
-          <Bend posture={row.posture} joint={joint} fitting={session.current}/>
+          <Bend posture={row.posture} joint={joint} profile={session.current.profile}/>
         } else if field == "posture" {
           <b>{row.posture.label}</b>
         } else {
@@ -47,12 +47,10 @@ pub view PostureTable() {
   </section>
 }
 
-view Bend(posture: Posture, joint: Joint, fitting: Fitting) {
+view Bend(posture: Posture, joint: Joint, profile: Profile) {
   live deepest = Posture.all.map(it => bend(it, joint)).max() else 1
-  live is_too_far =
-    safety.objection_at(joint, posture, fitting.injuries, fitting.trials) is not none
 
-  <span class="bend" class.too-far={@is_too_far}>
+  <span class="bend" class.too-far={profile.bends_too_far(joint, posture)}>
     <span class="degrees">"{bend(posture, joint)}°"</span>
     <span class="track"><span style.width="{bend(posture, joint) * 100 / @deepest}%"></span></span>
   </span>
@@ -68,7 +66,7 @@ view Standing(posture: Posture) {
   live is_displaced = trying.prompt?.is_displaced() == true
 
   <span class="standing">
-    if session.current.objection(posture) is some(objection) {
+    if session.current.profile.objection(posture) is some(objection) {
       <span class="status danger">"Ruled out by {cause(objection)}"</span>
     } else if @is_above and not @is_displaced {
       <span class="status primary">"Shown above"</span>
@@ -76,7 +74,7 @@ view Standing(posture: Posture) {
       <span class="status">"Finish your answer first"</span>
     } else if not session.options.any(option => option.setup.posture == posture) {
       <span class="status">"Nothing suitable on the shelf"</span>
-    } else if @is_displaced and session.current.request == :posture(posture) {
+    } else if @is_displaced and session.current.profile.request == :posture(posture) {
       <span class="status">"Answer above first"</span>
     } else {
       <button class="small" aria-label="Try {posture.label}" on.click={ask()}>"Try this"</button>

@@ -20,25 +20,26 @@ pub fn Prompt.is_displaced(self) -> Bool { @kind is :question | :sat_on }
 // `shown` is what this tab has shown the sitter and has had no answer for, and `next` is the
 // guide's suggestion. The result is none when there's nothing to show.
 pub fn prompt(fitting: Fitting, shown: Shown?, next: Suggestion?) -> Prompt? {
+  spec drafts = fitting.profile.drafts
   spec is_displaced = shown is some(earlier) and earlier.stage != :on_offer
-  claim (result is none) == (fitting.drafts.is_empty() and not is_displaced and next is none)
+  claim (result is none) == (drafts.is_empty() and not is_displaced and next is none)
 
   // Nothing is suggested while pain is ticked, or while an earlier setup awaits its answer.
   claim if result is some(prompted) {
     match prompted.kind {
-      :ticked_pain => fitting.drafts.last() == prompted.draft
-      :question | :sat_on => fitting.drafts.is_empty()
+      :ticked_pain => drafts.last() == prompted.draft
+      :question | :sat_on => drafts.is_empty()
         and shown is some(earlier)
         and earlier.stage == (if prompted.kind == :question { :in_question } else { :sat_on })
         and prompted.draft == Draft { setup: earlier.setup, shelf: earlier.shelf }
-      :suggestion(suggested) => fitting.drafts.is_empty()
+      :suggestion(suggested) => drafts.is_empty()
         and not is_displaced
         and next == suggested
         and prompted.draft == Draft { setup: suggested.setup, shelf: fitting.shelf }
     }
   }
 
-  if fitting.unfinished() is some(draft) { return Prompt { kind: :ticked_pain, draft } }
+  if fitting.profile.unfinished() is some(draft) { return Prompt { kind: :ticked_pain, draft } }
   if shown is some(earlier) and earlier.stage != :on_offer {
     return Prompt {
       kind: if earlier.stage == :in_question { :question } else { :sat_on },

@@ -15,7 +15,7 @@ pub spec fn is_open(setup: Setup, fitting: Fitting) -> Bool {
   catalog.has(setup)
     and fitting.is_safe(setup)
     and (suits_anyone(setup.posture, built)
-      or fit(fitting.body, fitting.listed()).can_take(setup.posture, built))
+      or fit(fitting.profile.body, fitting.tries()).can_take(setup.posture, built))
 }
 
 pub fn ranked(fitting: Fitting) -> List<Option> {
@@ -30,7 +30,7 @@ pub fn ranked(fitting: Fitting) -> List<Option> {
     }
   }
 
-  figure = fit(fitting.body, fitting.listed())
+  figure = fitting.profile.figure()
   var options = List<Option>()
   safe = offerable(catalog, fitting)
   for at, setup in safe {
@@ -61,7 +61,7 @@ fn offerable(candidates: [Setup], fitting: Fitting) -> List<Setup> {
 
 fn strain(setup: Setup, built: Heights, figure: Figure, fitting: Fitting) -> Int {
   fuss = 8 * setup.props().size
-  history = fitting.listed().sum(trial => doubt(trial, setup.posture, built))
+  history = fitting.tries().sum(trial => doubt(trial, setup.posture, built))
   proven = if fitting.trial_like(setup)?.answers.is_comfortable() == true { 100 } else { 0 }
   misfit(figure, setup.posture, built) + reluctance(setup.posture) + fuss + history - proven
 }

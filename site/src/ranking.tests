@@ -3,7 +3,7 @@ import ./helpers { setup, shelf_of }
 
 fn best_for(body: Body, posture: Posture? = none) -> Setup? {
   var fitting = Fitting()
-  fitting.body = body
+  fitting.profile.body = body
   ranked(fitting).first_where(option => posture is none or posture == option.setup.posture)?.setup
 }
 

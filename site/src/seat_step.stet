@@ -18,7 +18,7 @@ import ./wording
 pub view SeatStep() {
   <ShortageNote/>
   <HeldProps/>
-  if session.current.unfinished() is some(draft) {
+  if session.current.profile.unfinished() is some(draft) {
     <section class="plate advice impasse">
       <h2>"Finish your answer first"</h2>
       <p>"You ticked pain for “{draft.setup.posture.label}”, and haven’t sent that answer."</p>
@@ -28,7 +28,7 @@ pub view SeatStep() {
     <Card seat={seat} fitting={session.current}/>
   } else {
     <section class="plate advice impasse">
-      if session.current.kept is none {
+      if session.current.profile.kept is none {
         <h2>"No seat yet"</h2>
         <p>"Once a setup feels comfortable, it will be drawn here for you to take away."</p>
       } else if session.shortage?.of_kept_seat == true {
@@ -81,9 +81,9 @@ view Arrangement(title: Str, setup: Setup, fitting: Fitting) {
 
   // What the sitter said about this very setup outranks what the figure has learned since.
   live figure = if @tried is some(trial) {
-    fitting.figure_after(Draft { setup, shelf: fitting.shelf, answers: trial.answers })
+    fitting.profile.figure_after(Draft { setup, shelf: fitting.shelf, answers: trial.answers })
   } else {
-    session.fitted
+    fitting.profile.figure()
   }
 
   <section class="plate arrangement">
@@ -117,9 +117,9 @@ view Arrangement(title: Str, setup: Setup, fitting: Fitting) {
 }
 
 fn fitted_to(fitting: Fitting) -> Text {
-  body = fitting.body
+  body = fitting.profile.body
   sizes = "Fitted to a {centimeters(body.thigh)} thigh, a {centimeters(body.shin)} shin"
     + " and a knee lift of {centimeters(body.knee_lift)}."
-  spared = Joint.all.filter(joint => fitting.is_sparing(joint)).map(joint => joint.noun)
+  spared = Joint.all.filter(joint => fitting.profile.is_sparing(joint)).map(joint => joint.noun)
   if spared.is_empty() { sizes } else { "{sizes} Go gently with your {wording.listed(spared)}." }
 }

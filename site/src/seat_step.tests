@@ -187,8 +187,8 @@ test "a comfortable seat is drawn upright, even after a slump in a like posture"
 test "a hurt knee isn't sent home with a footrest that folds it past its limit" {
   // On the cushion, these knees would be 16.5 cm above the hips, and bent by 109 degrees.
   var fitting = Fitting(shelf: shelf_of([:chair, :firm_cushion]))
-  fitting.body = figure.Body { thigh: 500, shin: 580 }
-  fitting.set_injury(:knee, :moderate)
+  fitting.profile.body = figure.Body { thigh: 500, shin: 580 }
+  fitting.profile.set_injury(:knee, :moderate)
   sit(edit fitting, on_chair, all_well)
   tab = open_hall(Hall(fitting), "/?step=seat")
   expect tab.texts(css(".recipe .name")) == ["Chair"]
@@ -226,7 +226,7 @@ test "whatever was tried since, the card's verdict is the latest on the props th
     if sat_on == on_cushion { expected = verdict }
   }
 
-  fitting.kept = on_cushion
+  fitting.profile.kept = on_cushion
   tab = open_hall(Hall(fitting), "/?step=seat")
   expect tab.texts(css(".verdict"))[0] == "When you tried it: {expected}."
 }

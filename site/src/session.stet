@@ -1,5 +1,4 @@
 // The sitter who is open in this tab, as the views read them.
-import ./figure { fit }
 import ./fitting { Fitting }
 import ./hall_store
 import ./ranking
@@ -12,11 +11,9 @@ pub live held = hall_store.hall.held_by(@sitter_id)
 
 // No step is drawn once the sitter has been forgotten, so the blank fitting is never shown.
 pub live current = hall_store.hall.fitting_of(@sitter_id) else Fitting()
-pub live fitted = fit(@current.body, @current.listed())
-
 pub live options = ranking.ranked(@current)
 
-pub live shortage = if @current.unfinished() is none {
+pub live shortage = if @current.profile.unfinished() is none {
   shortages.shortage(hall_store.hall, @sitter_id)
 } else {
   none

@@ -1,8 +1,8 @@
 // Works out when a sitter goes without only because others hold the props.
+import ./fitting { Fitting }
 import ./hall { Hall, Holder, SitterId }
 import ./props { Prop }
 import ./ranking { ranked }
-import ./safety
 import ./setups { Setup }
 
 pub data Shortage { of_kept_seat: Bool, of_every_setup: Bool, holders: List<Holder> }
@@ -11,15 +11,14 @@ pub fn shortage(hall: Hall, id: SitterId) -> Shortage? {
   // The sitter is told just when their kept seat would be safe with the whole shelf, and isn't now.
   claim if hall.fitting_of(id) returns some(own) {
     (result?.of_kept_seat == true)
-      == (own.kept is some(kept)
+      == (own.profile.kept is some(kept)
         and not own.is_safe(kept)
-        and safety.is_safe(kept, own.body, hall.shelf, own.injuries, own.trials))
+        and own.profile.is_safe(kept, hall.shelf))
   }
 
   own = try hall.fitting_of(id)
   if own.shelf == hall.shelf { return none }
-  var alone = copy own
-  alone.shelf = hall.shelf
+  alone = Fitting { ..own, shelf: hall.shelf }
 
   kept = if own.kept_seat() is none { alone.kept_seat() } else { none }
   var missed: List<Setup> = if ranked(own).is_empty() {

@@ -2,6 +2,7 @@
 // sitter sat down, so it asks before an answer can go to any other.
 import json { Json }
 import ./fitting { Fitting }
+import ./profile { Profile }
 import ./props { Shelf }
 import ./setups { Setup }
 import ./trials { Draft, Heights, heights }
@@ -14,13 +15,9 @@ pub Stage is Json
 // made on it at these heights, so one more is its answer, from whichever tab.
 pub data Shown is Json { setup: Setup, shelf: Shelf, reports: Int, stage: Stage = :on_offer }
 
-pub fn Shown.new(draft: Draft, fitting: Fitting) -> Shown {
-  reports = reports_on(draft.setup, heights(draft.setup, draft.shelf), fitting)
+pub fn Shown.new(draft: Draft, profile: Profile) -> Shown {
+  reports = profile.count_reports(draft.setup, heights(draft.setup, draft.shelf))
   Shown { setup: draft.setup, shelf: draft.shelf, reports }
-}
-
-fn reports_on(setup: Setup, built: Heights, fitting: Fitting) -> Int {
-  fitting.trials.count(trial => trial.setup == setup and trial.heights == built)
 }
 
 pub fn Shown.heights(self) -> Heights { heights(@setup, @shelf) }
@@ -37,8 +34,9 @@ pub fn Shown.updated(self, fitting: Fitting, offered: Setup?, is_own_edit: Bool 
   claim if result is some(now) { now.setup == @setup and now.heights() == @heights() }
 
   // Nothing but an answer ends a question, and nothing but the sitter says yes to one.
+  spec said = fitting.profile.all_reports()
   spec is_answered =
-    fitting.trials.count(trial => trial.setup == @setup and trial.heights == @heights()) > @reports
+    said.count(trial => trial.setup == @setup and trial.heights == @heights()) > @reports
   claim if @stage != :on_offer {
     result?.stage == if is_answered { none } else { @stage }
   }
@@ -58,7 +56,7 @@ pub fn Shown.updated(self, fitting: Fitting, offered: Setup?, is_own_edit: Bool 
   }
 
   // Starting again can lower the count.
-  reports = reports_on(@setup, @heights(), fitting)
+  reports = fitting.profile.count_reports(@setup, @heights())
   if reports > @reports { return none }
   if @stage != :on_offer { return Shown { ..self, reports } }
   if @is_offered(fitting, offered) { return Shown { ..self, reports, shelf: fitting.shelf } }

@@ -42,12 +42,12 @@ view Sitting(prompt: Prompt) {
   }
 
   live is_settled = prompt.kind is :suggestion(next) and next.reason == :comfortable
-  live try_number = @fitting.listed().size + Int(not @is_settled)
+  live try_number = @fitting.tries().size + Int(not @is_settled)
   live built = heights(@setup, prompt.draft.shelf)
-  live occasion = (@setup, @built, @fitting.listed().size)
+  live occasion = (@setup, @built, @fitting.tries().size)
 
   // The figure takes on each answer as soon as it's given.
-  live drawn = scene(@setup, prompt.draft.shelf, @fitting.figure_after(@draft))
+  live drawn = scene(@setup, prompt.draft.shelf, @fitting.profile.figure_after(@draft))
 
   // Answers about one setup must never be sent about the next.
   task clear_draft {

@@ -29,7 +29,7 @@ task keep_up {
 }
 
 fn note_prompt() {
-  noted = Shown(@prompt?.draft else return, session.current)
+  noted = Shown(@prompt?.draft else return, session.current.profile)
   if noted.is_offered(session.current, @offered) { tab_store.set_shown(noted) }
 }
 

@@ -4,12 +4,13 @@
 import ./advice
 import ./changes { Change }
 import ./figure { Body, fit }
-import ./fitting { Fitting, Request }
+import ./fitting { Fitting }
 import ./hall { Hall, SitterId, first_id }
 import ./hall_changes { HallChange }
 import ./helpers { hall_of }
 import ./lengths { centimeters }
 import ./postures { Injury, Joint, Onset, Posture, bend }
+import ./profile { Request }
 import ./props { Count, Prop, Shelf, Sink, Stock, Thickness }
 import ./setups { Setup, catalog }
 import ./shortages
@@ -185,14 +186,14 @@ fn Visit.play(edit self, event: Event) {
       @answer(:set_shin(body.shin))
       @answer(:set_knee_lift(body.knee_lift))
       @memory.body = body
-      expect @fitting.body == body
+      expect @fitting.profile.body == body
     }
     :ask_for(posture) => @ask_for(:posture(posture))
     :repeat_try(number) => if @memory.earlier_try(number) is some(setup) { @ask_for(:setup(setup)) }
     :keep_try(number) => if @memory.earlier_try(number) is some(setup) { @keep(setup) }
     :keep_closest => if advice.closest_so_far(@fitting) is some(setup) { @keep(setup) }
     :start_again => {
-      @save(:start_again(@id, @fitting))
+      @save(:start_again(@id, @fitting.profile))
       @memory.before.append(replace(edit @memory.sittings, []))
       (@memory.kept, @memory.asked_for) = (none, none)
     }
@@ -233,8 +234,8 @@ fn Visit.check(self) {
   allowed = catalog.filter(setup => @memory.allows(setup))
   expect catalog.filter(setup => @fitting.may_offer(setup)) == allowed
 
-  expect @fitting.listed().map(it => it.answers) == @memory.sittings.map(it => it.answers)
-  fitted = fit(@fitting.body, @fitting.listed())
+  expect @fitting.tries().map(it => it.answers) == @memory.sittings.map(it => it.answers)
+  fitted = fit(@fitting.profile.body, @fitting.tries())
   open = allowed.filter(setup => fitted.can_take(setup.posture, @memory.heights(setup)))
   @check_suggestion(open)
   @check_closest()
@@ -384,7 +385,7 @@ test "a try that's been kept and asked for is withdrawn when a near twin aches" 
     :repeat_try(1),
   ])
   expect visit.memory.sittings.map(it => it.heights.seat) == [135, 139, 135]
-  expect visit.fitting.kept is not none and visit.fitting.seat() is none
+  expect visit.fitting.profile.kept is not none and visit.fitting.seat() is none
 }
 
 test "as sharp pain elsewhere closes one posture after another, the second seat gives way" {
@@ -493,7 +494,7 @@ fn Day.play(edit self, event: HallEvent) {
     }
     :is_forgotten(who) => {
       (id, next) = (copy @guests[Int(who)].id, "{@guests[Int(who)].id}'")
-      expect @is_accepted(:forget(id, @visit_of(who).fitting, "nobody"))
+      expect @is_accepted(:forget(id, @visit_of(who).fitting.profile, "nobody"))
       expect @is_accepted(:admit(next)) and @is_accepted(:rename(next, who.name))
       @guests[Int(who)] = Guest { id: next }
     }
@@ -510,7 +511,7 @@ fn Day.check(self) {
     (visit, guest) = (@visit_of(who), @guests[Int(who)])
     expect Prop.all.map(prop => @hall.held_by(guest.id).count(it => it == prop)) == guest.held
     expect Prop.all.map(prop => visit.fitting.shelf.stock(prop)) == visit.memory.shelf
-    expect visit.fitting.body == guest.memory.body
+    expect visit.fitting.profile.body == guest.memory.body
     visit.check()
     @check_shortage(who, visit)
   }
@@ -518,7 +519,7 @@ fn Day.check(self) {
 
 fn Day.check_shortage(self, who: Who, visit: Visit) {
   (memory, alone) = (visit.memory, Memory { ..visit.memory, shelf: @owned })
-  fitted = fit(memory.body, visit.fitting.listed())
+  fitted = fit(memory.body, visit.fitting.tries())
   open_alone = catalog.filter(
     setup => alone.allows(setup) and fitted.can_take(setup.posture, alone.heights(setup))
   )

@@ -67,7 +67,7 @@ pub fn headline(next: Suggestion, fitting: Fitting) -> Text {
     :comfortable => "This one fits"
     :resized => "Sit on this one again"
     :mends(_) | :eases_ache | :replaces => {
-      last = fitting.listed().last() else panic("a change has to follow a trial")
+      last = fitting.tries().last() else panic("a change has to follow a trial")
       change(last.setup, next.setup)
     }
   }
@@ -108,7 +108,7 @@ pub fn explanation(next: Suggestion, fitting: Fitting) -> Text {
 }
 
 fn resizing(fitting: Fitting) -> Text {
-  last = fitting.listed().last() else panic("only a try can be out of date")
+  last = fitting.tries().last() else panic("only a try can be out of date")
   (was, now) = (last.heights, heights(last.setup, fitting.shelf))
   var parts = List<Text>()
   for (part, from, to) in [("seat", was.seat, now.seat), ("support", was.support, now.support)] {
@@ -121,7 +121,7 @@ fn resizing(fitting: Fitting) -> Text {
 }
 
 fn rise(setup: Setup, fitting: Fitting) -> Text {
-  last = fitting.listed().last() else return ""
+  last = fitting.tries().last() else return ""
   difference = heights(setup, fitting.shelf).seat - heights(last.setup, fitting.shelf).seat
   if difference == 0 { return "" }
   "You’ll sit {centimeters(difference.abs())} {if difference > 0 { "higher" } else { "lower" }}. "
@@ -137,7 +137,8 @@ table remedy(symptom: Symptom, family: Family) -> Str {
 }
 
 fn why_move(fitting: Fitting) -> Text {
-  if fitting.listed().last() is some(last) and fitting.objection(last.setup.posture) is not none {
+  if fitting.tries().last() is some(last)
+      and fitting.profile.objection(last.setup.posture) is not none {
     "Your last posture is ruled out now, so here is one that isn’t."
   } else {
     "A different posture looks more promising than another change of props."
