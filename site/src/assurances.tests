@@ -16,8 +16,8 @@ fn degrees_between(a: Point, b: Point) -> F64 {
 }
 
 // The angle is measured on the drawing, which shares no arithmetic on angles with the rule.
-fn drawn_bend(joint: Joint, shown: Setup, fitting: Fitting) -> F64 {
-  leg = pose(fit(fitting.profile.body, []), shown.posture, heights(shown, fitting.shelf)).near_leg
+fn drawn_bend(joint: Joint, seat: Setup, fitting: Fitting) -> F64 {
+  leg = pose(fit(fitting.profile.body, []), seat.posture, heights(seat, fitting.shelf)).near_leg
   below = if joint == :knee { leg.ankle - leg.knee } else { Point { y: -1.0 } }
   degrees_between(leg.knee - leg.hip, below)
 }
@@ -50,9 +50,9 @@ test "a chair is refused if it bends a hurt knee or hip to its limit, and not we
     }
   }
 
-  for shown in catalog.filter(it => it.posture == :chair and fitting.shelf.can_supply(it.props())) {
-    angle = max(drawn_bend(joint, shown, fitting), 90.0)
-    if fitting.may_offer(shown) { expect angle < F64(limit) } else { expect angle > F64(limit - 6) }
+  for seat in catalog.filter(it => it.posture == :chair and fitting.shelf.can_supply(it.props())) {
+    angle = max(drawn_bend(joint, seat, fitting), 90.0)
+    if fitting.may_offer(seat) { expect angle < F64(limit) } else { expect angle > F64(limit - 6) }
   }
 }
 
@@ -64,7 +64,7 @@ test "whatever a knee that hurts past a right angle is offered, it's drawn bent 
 ) {
   var fitting = sitter_with(body, chair, cushion)
   fitting.profile.set_injury(:knee, :moderate)
-  for shown in catalog.filter(it => fitting.may_offer(it)) {
-    expect drawn_bend(:knee, shown, fitting) < 95.0
+  for seat in catalog.filter(it => fitting.may_offer(it)) {
+    expect drawn_bend(:knee, seat, fitting) < 95.0
   }
 }

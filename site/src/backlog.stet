@@ -60,7 +60,8 @@ pub fn Backlog.applied_to(self, saved: Hall) -> Hall {
       (result.sitters.get(id) is some(now) and now.profile.injuries.has(injury))
         or any change in @changes {
           (change.forgets(id) is some(seen) and seen.injuries.has(injury))
-            or (change.answer_from(id) is some(:set_injury(joint, _)) and joint == injury.joint)
+            or (change.profile_change_for(id) is some(:set_injury(joint, _))
+              and joint == injury.joint)
         }
     }
   }
@@ -74,7 +75,7 @@ pub fn Backlog.applied_to(self, saved: Hall) -> Hall {
   // Nor is a report that's waiting here, if its sitter is in the hall and came before it.
   claim every id: SitterId {
     every at in 0..@changes.size {
-      if @changes[at].answer_from(id) is some(:report(draft))
+      if @changes[at].profile_change_for(id) is some(:report(draft))
           and @is_the_same_sitter_after(at, id) {
         has_report_if_here(result, id, draft) or @clears_after(at, id, draft)
       }
@@ -85,7 +86,7 @@ pub fn Backlog.applied_to(self, saved: Hall) -> Hall {
   for done, change in @changes {
     invariant every id: SitterId {
       every at in 0..done {
-        if @changes[at].answer_from(id) is some(:report(draft))
+        if @changes[at].profile_change_for(id) is some(:report(draft))
             and @is_the_same_sitter_after(at, id) {
           has_report_if_here(hall, id, draft) or @clears_after(at, id, draft)
         }

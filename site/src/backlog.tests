@@ -1,7 +1,7 @@
 import ./fitting { Fitting }
 import ./hall { first_id }
-import ./changes { Change }
 import ./helpers { ache_in, all_well, on_bench, on_cushion, sharp_in, sit }
+import ./profile_changes { ProfileChange }
 
 fn after_an_ache() -> Hall {
   var fitting = Fitting()
@@ -26,8 +26,8 @@ test "a fresh sitter gets the shelf and none of the answers, whether or not they
     apply(change, edit expected)
   }
 
-  backlog.add(:fit(first_id, :set_injury(:knee, :deep)))
-  backlog.add(:fit(first_id, :set_shin(600)))
+  backlog.add(:change_profile(first_id, :set_injury(:knee, :deep)))
+  backlog.add(:change_profile(first_id, :set_shin(600)))
   forget_first(edit backlog, saved)
   now = backlog.applied_to(saved)
   expect now.sitters.keys() == ["fresh"]
@@ -37,14 +37,14 @@ test "a fresh sitter gets the shelf and none of the answers, whether or not they
 test "forgetting that couldn't be saved doesn't erase what's been said in another tab since" {
   var saved = after_an_ache(), backlog = Backlog()
   forget_first(edit backlog, saved)
-  backlog.add(:fit("fresh", :set_injury(:ankle, :deep)))
+  backlog.add(:change_profile("fresh", :set_injury(:ankle, :deep)))
   (blank, pain) = (Draft { setup: on_cushion, shelf: saved.shelf }, sharp_in(:knee))
   said = each(
-    Change.report(Draft { ..blank, answers: pain }),
+    ProfileChange.report(Draft { ..blank, answers: pain }),
     :revise(blank, pain),
     :set_injury(:hip, :deep),
   )
-  apply(:fit(first_id, said), edit saved)
+  apply(:change_profile(first_id, said), edit saved)
   now = backlog.applied_to(saved)
   expect now.fitting_of(first_id) == saved.fitting_of(first_id)
   expect now.fitting_of("fresh")?.profile.onset(:ankle) == :deep
@@ -56,12 +56,12 @@ test "starting again that couldn't be saved clears nothing that's been said in a
   var saved = after_an_ache(), backlog = Backlog()
   backlog.add(:start_again(first_id, saved.sitters[first_id].profile))
   said = each(
-    Change.report(Draft { setup: on_bench, shelf: saved.shelf, answers: all_well }),
+    ProfileChange.report(Draft { setup: on_bench, shelf: saved.shelf, answers: all_well }),
     :report(Draft { setup: on_bench, shelf: saved.shelf, answers: sharp_in(:knee) }),
     :keep(on_bench),
     :request(:posture(:chair)),
   )
-  apply(:fit(first_id, said), edit saved)
+  apply(:change_profile(first_id, said), edit saved)
   expect backlog.applied_to(saved) == saved
   expect backlog.drop_refused(saved) == [:fitting_has_changed("Sitter 1")] and backlog.is_empty()
 }
@@ -70,9 +70,12 @@ test "starting again that couldn't be saved goes ahead beside changes that it do
   var saved = after_an_ache(), backlog = Backlog()
   backlog.add(:start_again(first_id, saved.sitters[first_id].profile))
   change = each(
-    HallChange.fit(first_id, :set_injury(:hip, :deep)),
-    :fit(first_id, :set_knee_lift(60)),
-    :fit(first_id, :revise(Draft { setup: on_bench, shelf: saved.shelf }, sharp_in(:knee))),
+    HallChange.change_profile(first_id, :set_injury(:hip, :deep)),
+    :change_profile(first_id, :set_knee_lift(60)),
+    :change_profile(
+      first_id,
+      :revise(Draft { setup: on_bench, shelf: saved.shelf }, sharp_in(:knee)),
+    ),
     :take_props(first_id, on_bench),
     :recount(:towel, -1),
   )

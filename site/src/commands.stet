@@ -1,8 +1,8 @@
 // How a control changes the hall. One that has to ask first keeps its question beside its view.
-import ./changes { Change }
 import ./hall { SitterId }
 import ./hall_changes { HallChange }
 import ./hall_store
+import ./profile_changes { ProfileChange }
 import ./session
 import ./setups { Setup }
 import ./steps
@@ -21,15 +21,15 @@ pub fn save(change: HallChange) {
   try_to_save(change) catch refusal { hall_store.show_refusal(refusal) }
 }
 
-pub fn save_for_sitter(change: Change) { save(:fit(session.sitter_id, change)) }
+pub fn change_profile(change: ProfileChange) { save(:change_profile(session.sitter_id, change)) }
 
 pub fn sit_on(setup: Setup) {
-  save_for_sitter(:request(:setup(setup)))
+  change_profile(:request(:setup(setup)))
   steps.go_to(:sit)
 }
 
 pub fn keep(setup: Setup) {
-  save_for_sitter(:keep(setup))
+  change_profile(:keep(setup))
   steps.go_to(:seat)
 }
 

@@ -11,9 +11,9 @@ const names: List<Text> = ["Ann", "Ben", "Cara", "Dev", "Eli"]
 // Eli has long legs and a hurt knee.
 fn hall_of_five() -> Hall {
   var hall = hall_of(names.map(it => it[..]))
-  hall.fit("Eli", :set_thigh(520))
-  hall.fit("Eli", :set_shin(600))
-  hall.fit("Eli", :set_injury(:knee, :moderate))
+  hall.change_profile("Eli", :set_thigh(520))
+  hall.change_profile("Eli", :set_shin(600))
+  hall.change_profile("Eli", :set_injury(:knee, :moderate))
   hall
 }
 

@@ -1,9 +1,9 @@
 // Everyone who has been fitted, the shelf that they share, and who holds what from it.
 import json { Json }
 import unicode
-import ./changes { Change }
 import ./fitting { Fitting }
 import ./profile { Profile }
+import ./profile_changes { ProfileChange }
 import ./props { Count, Prop, Shelf, Sink, Stock, Thickness }
 import ./setups { Setup }
 
@@ -218,14 +218,14 @@ pub fn Hall.forget(edit self, id: SitterId, seen: Profile, successor: SitterId) 
   if @sitters.is_empty() { @sitters[successor] = Sitter { name: "Sitter 1" } }
 }
 
-pub fn Hall.fit(edit self, id: SitterId, change: Change) {
+pub fn Hall.change_profile(edit self, id: SitterId, change: ProfileChange) {
   claim every other, was in old @sitters {
     other == id or (@sitters.get(other) is some(now) and identical(now, was))
   }
 
   if not @sitters.has(id) { fail Refusal.no_such_sitter }
   left = @shelf_for(id)
-  changes.apply(change, edit @sitters[id].profile, left)
+  profile_changes.apply(change, edit @sitters[id].profile, left)
 }
 
 // `seen` is their profile as it was when this was confirmed. Nobody has agreed to clear anything

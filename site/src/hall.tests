@@ -41,18 +41,18 @@ test "a name has 1 to 30 characters once trimmed, and is unique whatever its cas
 
 test "an ache is the sitter's own, and goes with them" {
   var hall = hall_of(["Ann", "Ben"])
-  ache = Change.report(Draft { setup: on_cushion, shelf: Shelf(), answers: ache_in(:knee) })
-  hall.fit("Ann", ache)
+  ache = ProfileChange.report(Draft { setup: on_cushion, shelf: Shelf(), answers: ache_in(:knee) })
+  hall.change_profile("Ann", ache)
   expect ["Ann", "Ben"].map(id => hall.fitting_of(id)?.may_offer(on_cushion)) == [false, true]
   expect hall.forget("Ann", Profile(), "fresh") fails Refusal.has_said_more("Ann")
   hall.forget("Ann", copy hall.sitters["Ann"].profile, "fresh")
-  expect hall.fit("Ann", ache) fails Refusal.no_such_sitter
+  expect hall.change_profile("Ann", ache) fails Refusal.no_such_sitter
   expect names(hall) == ["Ben"] and hall.fitting_of("Ben") == Fitting()
 }
 
 test "forgetting the last sitter leaves a fresh one" {
   var hall = hall_of(["Ann"])
-  hall.fit("Ann", :set_shin(600))
+  hall.change_profile("Ann", :set_shin(600))
   hall.forget("Ann", Profile(), "fresh")
   expect names(hall) == ["Sitter 1"] and hall.fitting_of("fresh") == Fitting()
 }

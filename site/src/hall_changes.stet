@@ -1,15 +1,15 @@
 // Everything that the page can do to the hall. The page saves through `apply` alone, so its claims
 // cover every handler, including one that's added later.
-import ./changes { Change }
 import ./hall { Hall, SitterId }
 import ./postures { Injury }
 import ./profile { Profile }
+import ./profile_changes { ProfileChange }
 import ./props { Prop, Sink, Thickness }
 import ./setups { Setup }
 import ./trials { Answers, Draft, Trial }
 
 pub type HallChange =
-  | fit(SitterId, Change)
+  | change_profile(SitterId, ProfileChange)
   | start_again(SitterId, seen: Profile)
   | admit(SitterId)
   | open(SitterId)
@@ -28,8 +28,8 @@ pub fn HallChange.edits_shelf(self) -> Bool {
   self is :set_thickness(_, _) | :set_sink(_, _) | :recount(_, _) | :set_count(_, _) | :reset_shelf
 }
 
-pub spec fn HallChange.answer_from(self, id: SitterId) -> Change? {
-  if self is :fit(who, answer) and who == id { answer } else { none }
+pub spec fn HallChange.profile_change_for(self, id: SitterId) -> ProfileChange? {
+  if self is :change_profile(who, inner) and who == id { inner } else { none }
 }
 
 // The profile that was there when it was confirmed that this sitter should be forgotten.
@@ -48,7 +48,8 @@ pub spec fn HallChange.may_add(self, id: SitterId) -> Bool {
 
 pub spec fn HallChange.is_for(self, id: SitterId) -> Bool {
   match self {
-    :fit(who, _) | :admit(who) | :open(who) | :rename(who, _) | :forget(who, _, _) => who == id
+    :change_profile(who, _) | :admit(who) | :open(who) | :rename(who, _) | :forget(who, _, _) =>
+      who == id
     :start_again(who, _) | :take_props(who, _) | :put_back(who) => who == id
     else => false
   }
@@ -57,7 +58,7 @@ pub spec fn HallChange.is_for(self, id: SitterId) -> Bool {
 // Whether this sitter had this very draft in front of them, or it was there when they were
 // forgotten.
 pub spec fn HallChange.lets_go_of(self, id: SitterId, draft: Draft) -> Bool {
-  (@answer_from(id) is some(answer) and answer.acts_on(draft))
+  (@profile_change_for(id) is some(inner) and inner.acts_on(draft))
     or (@forgets(id) is some(seen) and seen.drafts.has(draft))
 }
 
@@ -107,9 +108,9 @@ pub fn apply(change: HallChange, edit hall: Hall) {
         and hall.sitters.get(id) is some(now)
         and now.name == was.name
         and now.profile.is_a_new_start_from(was.profile)
-    } else if change.answer_from(id) is some(answer) {
+    } else if change.profile_change_for(id) is some(inner) {
       hall.sitters.get(id) is some(now)
-        and changes.forgets_nothing(was.profile, now.profile, answer)
+        and profile_changes.forgets_nothing(was.profile, now.profile, inner)
     } else {
       hall.sitters.get(id) is some(now) and identical(now.profile, was.profile)
     }
@@ -143,8 +144,8 @@ pub fn apply(change: HallChange, edit hall: Hall) {
   }
 
   // A report, a tick of pain and an injury are taken down for their sitter, if they're still here.
-  claim if change is :fit(id, answer) and (old hall.sitters).has(id) {
-    hall.sitters.get(id) is some(now) and match answer {
+  claim if change is :change_profile(id, inner) and (old hall.sitters).has(id) {
+    hall.sitters.get(id) is some(now) and match inner {
       :report(draft) => now.profile.all_reports().last() == draft.trial()
       :revise(draft, answers) if answers.pain != :painless => now.profile.unfinished()
         == Draft { ..draft, answers }
@@ -176,7 +177,7 @@ pub fn apply(change: HallChange, edit hall: Hall) {
   }
 
   match change {
-    :fit(id, answer) => hall.fit(id, answer)
+    :change_profile(id, inner) => hall.change_profile(id, inner)
     :start_again(id, seen) => hall.start_again(id, seen)
     :admit(id) => hall.admit(id)
     :open(id) => hall.open(id)

@@ -7,7 +7,7 @@ import widgets/dialog
 import ./commands
 import ./hall { Hall, SitterId, most_sitters }
 import ./hall_store
-import ./hall_wording { props_listed }
+import ./hall_wording { props_in_words }
 import ./renaming
 import ./session
 import ./wording
@@ -19,7 +19,7 @@ fn rows_of(hall: Hall) -> List<Row> {
   var rows = hall.sitters.map((id, sitter) => Row {
     id,
     name: sitter.name,
-    props: wording.capitalized(props_listed(hall.held_by(id), hall.shelf)),
+    props: wording.capitalized(props_in_words(hall.held_by(id), hall.shelf)),
   })
 
   text_order.sort_by(edit rows, row => row.name)

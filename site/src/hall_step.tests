@@ -33,8 +33,8 @@ test "an ache and an injury stay with their own sitters, and off the list" {
   expect tries(tab, [:fate]) == ["Won’t be offered again"]
   expect try_it(tab, [:heading, :height]) == ["Add a folded blanket to the seat", "16.3 cm"]
   expect names(tab) == ["Ann", "Ben"]
-  listed = tab.texts(css("main"))[0].lower_ascii()
-  expect not ["ache", "knee", "hurt", "pain", "cm"].any(word => listed.contains(word))
+  screen = tab.texts(css("main"))[0].lower_ascii()
+  expect not ["ache", "knee", "hurt", "pain", "cm"].any(word => screen.contains(word))
 }
 
 test "the list is in alphabetical order, whatever the case or accents" {

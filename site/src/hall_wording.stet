@@ -2,11 +2,11 @@
 import extra/text_order
 import ./hall { Holder, Refusal, longest_name, most_sitters }
 import ./props { Prop, Shelf, most_of_one_prop }
-import ./wording { listed, noun }
+import ./wording { joined_with_and, noun }
 
 // As in "the firm round cushion, 2 folded blankets and a floor mat". It's "the" if the hall owns
 // just one.
-pub fn props_listed(props: [Prop], owned: Shelf) -> Text {
+pub fn props_in_words(props: [Prop], owned: Shelf) -> Text {
   var phrases = List<Text>()
   for prop in Set.of(props) {
     count = props.count(it => it == prop)
@@ -14,7 +14,7 @@ pub fn props_listed(props: [Prop], owned: Shelf) -> Text {
     phrases.push(if count == 1 { "{article} {noun(prop)}" } else { "{count} {noun(prop)}s" })
   }
 
-  listed(phrases.map(it => it[..]))
+  joined_with_and(phrases.map(it => it[..]))
 }
 
 // People who hold the same props share a sentence, since there may be 50 of them.
@@ -22,13 +22,13 @@ pub fn who_has_what(take holders: List<Holder>, owned: Shelf) -> Text {
   text_order.sort_by(edit holders, holder => holder.name)
   var names_by_props = Map<Text, List<Text>>()
   for holder in holders {
-    names_by_props.get_or_insert(props_listed(holder.props, owned), []).push(holder.name)
+    names_by_props.get_or_insert(props_in_words(holder.props, owned), []).push(holder.name)
   }
 
   names_by_props
     .map((props, names) => {
       verb = if names.size == 1 { "has" } else { "each have" }
-      "{listed(names.map(it => it[..]))} {verb} {props}."
+      "{joined_with_and(names.map(it => it[..]))} {verb} {props}."
     })
     .join(" ")
 }

@@ -3,7 +3,7 @@ import icons { Icon }
 import ./commands
 import ./hall { props_to_take }
 import ./hall_store
-import ./hall_wording { props_listed, who_has_what }
+import ./hall_wording { props_in_words, who_has_what }
 import ./session
 import ./setups { Setup }
 
@@ -11,7 +11,7 @@ pub view TakeProps(setup: Setup, title: Str) {
   <button
     class="small"
     aria-label="Take these props {title.lower_ascii()}"
-    disabled={session.held == props_to_take(setup, session.current.shelf)}
+    disabled={session.held == props_to_take(setup, session.fitting.shelf)}
     on.click={
       commands.save(:take_props(session.sitter_id, setup))
       if not session.held.is_empty() { Window.focus("held") }
@@ -24,7 +24,7 @@ pub view TakeProps(setup: Setup, title: Str) {
 pub view HeldProps() {
   if not session.held.is_empty() {
     <div class="alert success row held screen-only" id="held" tabindex="-1">
-      <p>"You have {props_listed(session.held, hall_store.hall.shelf)}."</p>
+      <p>"You have {props_in_words(session.held, hall_store.hall.shelf)}."</p>
       <button class="small end" on.click={commands.save(:put_back(session.sitter_id))}>
         "Put them back"
       </button>

@@ -5,7 +5,7 @@ import ./postures { Posture }
 import ./session
 
 pub view Impasse() {
-  live fitting = session.current
+  live fitting = session.fitting
 
   <section class="plate advice impasse" id="advice" tabindex="-1">
     if Posture.all.all(posture => @fitting.profile.objection(posture) is not none) {

@@ -8,7 +8,7 @@ import ./slider { LengthSlider }
 import ./steps { Onward }
 
 pub view LegsStep() {
-  live body = session.current.profile.body
+  live body = session.fitting.profile.body
 
   <div class="spread">
     <section class="plate">
@@ -24,7 +24,7 @@ pub view LegsStep() {
         millimeters={@body.thigh}
         low={300}
         high={580}
-        on.slide={commands.save_for_sitter(:set_thigh(value))}
+        on.slide={commands.change_profile(:set_thigh(value))}
       />
       <LengthSlider
         label="Shin"
@@ -32,7 +32,7 @@ pub view LegsStep() {
         millimeters={@body.shin}
         low={360}
         high={640}
-        on.slide={commands.save_for_sitter(:set_shin(value))}
+        on.slide={commands.change_profile(:set_shin(value))}
       />
       <LengthSlider
         label="Knee lift"
@@ -40,7 +40,7 @@ pub view LegsStep() {
         millimeters={@body.knee_lift}
         low={0}
         high={340}
-        on.slide={commands.save_for_sitter(:set_knee_lift(value))}
+        on.slide={commands.change_profile(:set_knee_lift(value))}
       />
       <fieldset class="injuries">
         <legend>"Any injuries? Say when you feel them."</legend>
@@ -54,7 +54,7 @@ pub view LegsStep() {
 
 view InjuryNote() {
   live ruled_out = Posture.all
-    .filter(posture => safety.objection(posture, session.current.profile.injuries, []) is not none)
+    .filter(posture => safety.objection(posture, session.fitting.profile.injuries, []) is not none)
     .map(posture => posture.label)
 
   if not @ruled_out.is_empty() {
@@ -67,9 +67,9 @@ view InjuryField(joint: Joint) {
     {joint.label}
     <select
       aria-label="{joint.label} injury"
-      class.is-stated={session.current.profile.onset(joint) is not none}
-      value={session.current.profile.onset(joint)}
-      on.change={commands.save_for_sitter(:set_injury(joint, value))}
+      class.is-stated={session.fitting.profile.onset(joint) is not none}
+      value={session.fitting.profile.onset(joint)}
+      on.change={commands.change_profile(:set_injury(joint, value))}
     >
       <option value="">"No injury"</option>
       for onset in Onset.all.reversed() {

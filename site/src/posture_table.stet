@@ -36,7 +36,7 @@ pub view PostureTable() {
     <data_table.Table table={@table} label="Postures">
       view cell(row, field) {
         if Joint.from_name(field) is some(joint) {
-          <Bend posture={row.posture} joint={joint} profile={session.current.profile}/>
+          <Bend posture={row.posture} joint={joint} profile={session.fitting.profile}/>
         } else if field == "posture" {
           <b>{row.posture.label}</b>
         } else {
@@ -58,7 +58,7 @@ view Bend(posture: Posture, joint: Joint, profile: Profile) {
 
 view Standing(posture: Posture) {
   fn ask() {
-    commands.save_for_sitter(:request(:posture(posture)))
+    commands.change_profile(:request(:posture(posture)))
     Window.focus("advice")
   }
 
@@ -66,7 +66,7 @@ view Standing(posture: Posture) {
   live is_displaced = trying.prompt?.is_displaced() == true
 
   <span class="standing">
-    if session.current.profile.objection(posture) is some(objection) {
+    if session.fitting.profile.objection(posture) is some(objection) {
       <span class="status danger">"Ruled out by {cause(objection)}"</span>
     } else if @is_above and not @is_displaced {
       <span class="status primary">"Shown above"</span>
@@ -74,7 +74,7 @@ view Standing(posture: Posture) {
       <span class="status">"Finish your answer first"</span>
     } else if not session.options.any(option => option.setup.posture == posture) {
       <span class="status">"Nothing suitable on the shelf"</span>
-    } else if @is_displaced and session.current.profile.request == :posture(posture) {
+    } else if @is_displaced and session.fitting.profile.request == :posture(posture) {
       <span class="status">"Answer above first"</span>
     } else {
       <button class="small" aria-label="Try {posture.label}" on.click={ask()}>"Try this"</button>

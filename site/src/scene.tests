@@ -1,7 +1,9 @@
 import ./figure { Body, fit }
 import ./helpers { on_chair, on_cushion, setup, shelf_of }
 
-fn scene_of(shown: Setup, shelf: Shelf = Shelf()) -> Scene { scene(shown, shelf, fit(Body {}, [])) }
+fn scene_of(sat_on: Setup, shelf: Shelf = Shelf()) -> Scene {
+  scene(sat_on, shelf, fit(Body {}, []))
+}
 
 test "each layer is drawn on the compressed top of the one below" {
   pieces = scene_of(setup(:burmese, [:block, :blanket, :soft_cushion])).seat_pieces(:side)

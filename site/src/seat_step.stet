@@ -18,17 +18,17 @@ import ./wording
 pub view SeatStep() {
   <ShortageNote/>
   <HeldProps/>
-  if session.current.profile.unfinished() is some(draft) {
+  if session.fitting.profile.unfinished() is some(draft) {
     <section class="plate advice impasse">
       <h2>"Finish your answer first"</h2>
       <p>"You ticked pain for “{draft.setup.posture.label}”, and haven’t sent that answer."</p>
       <Onward to={:sit}>"Back to your answer"</Onward>
     </section>
-  } else if session.current.seat() is some(seat) {
-    <Card seat={seat} fitting={session.current}/>
+  } else if session.fitting.seat() is some(seat) {
+    <Card seat={seat} fitting={session.fitting}/>
   } else {
     <section class="plate advice impasse">
-      if session.current.profile.kept is none {
+      if session.fitting.profile.kept is none {
         <h2>"No seat yet"</h2>
         <p>"Once a setup feels comfortable, it will be drawn here for you to take away."</p>
       } else if session.shortage?.of_kept_seat == true {
@@ -121,5 +121,9 @@ fn fitted_to(fitting: Fitting) -> Text {
   sizes = "Fitted to a {centimeters(body.thigh)} thigh, a {centimeters(body.shin)} shin"
     + " and a knee lift of {centimeters(body.knee_lift)}."
   spared = Joint.all.filter(joint => fitting.profile.is_sparing(joint)).map(joint => joint.noun)
-  if spared.is_empty() { sizes } else { "{sizes} Go gently with your {wording.listed(spared)}." }
+  if spared.is_empty() {
+    sizes
+  } else {
+    "{sizes} Go gently with your {wording.joined_with_and(spared)}."
+  }
 }

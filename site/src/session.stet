@@ -10,10 +10,10 @@ pub live sitter = hall_store.hall.sitters.get(@sitter_id)
 pub live held = hall_store.hall.held_by(@sitter_id)
 
 // No step is drawn once the sitter has been forgotten, so the blank fitting is never shown.
-pub live current = hall_store.hall.fitting_of(@sitter_id) else Fitting()
-pub live options = ranking.ranked(@current)
+pub live fitting = hall_store.hall.fitting_of(@sitter_id) else Fitting()
+pub live options = ranking.ranked(@fitting)
 
-pub live shortage = if @current.profile.unfinished() is none {
+pub live shortage = if @fitting.profile.unfinished() is none {
   shortages.shortage(hall_store.hall, @sitter_id)
 } else {
   none

@@ -24,7 +24,7 @@ pub view SitStep() {
   } else {
     <Impasse/>
   }
-  <Diary fitting={session.current}/>
+  <Diary fitting={session.fitting}/>
   <PostureTable/>
 }
 
@@ -33,7 +33,7 @@ view Sitting(prompt: Prompt) {
   // Answers are only saved once they say that something hurts.
   var unsaved = Answers {}
 
-  live fitting = session.current
+  live fitting = session.fitting
   live setup = prompt.draft.setup
   live draft = if prompt.kind == :ticked_pain {
     prompt.draft
@@ -59,14 +59,14 @@ view Sitting(prompt: Prompt) {
   fn revise(answers: Answers) {
     hurts = answers.pain != :painless
     if hurts or @draft.answers.pain != :painless {
-      commands.save_for_sitter(:revise(@draft, answers))
+      commands.change_profile(:revise(@draft, answers))
     }
 
     @unsaved = if hurts { Answers {} } else { answers }
   }
 
   fn send() {
-    commands.save_for_sitter(:report(@draft))
+    commands.change_profile(:report(@draft))
     @unsaved = Answers {}
     Window.focus("advice")
   }
@@ -137,8 +137,8 @@ view Sitting(prompt: Prompt) {
 
 view Settled(setup: Setup) {
   <div class="row">
-    if session.current.seat() is not none { <Onward to={:seat}>"See your seat"</Onward> }
-    if session.current.kept_seat() != setup {
+    if session.fitting.seat() is not none { <Onward to={:seat}>"See your seat"</Onward> }
+    if session.fitting.kept_seat() != setup {
       <button on.click={commands.keep(setup)}>"Make this my everyday seat"</button>
     }
     <button on.click={commands.sit_on(setup)}>"It feels different now"</button>

@@ -9,15 +9,15 @@ import ./shown { Shown }
 import ./steps
 import ./tab_store
 
-live suggestion = advice.suggest(session.current)
+live suggestion = advice.suggest(session.fitting)
 
 // A setup that's been found comfortable awaits no answer.
 live offered = if @suggestion?.reason == :comfortable { none } else { @suggestion?.setup }
 
 // The setup that this tab has shown the sitter and has had no answer for, as things now stand.
-pub live shown = tab_store.tab.shown()?.updated(session.current, @offered)
+pub live shown = tab_store.tab.shown()?.updated(session.fitting, @offered)
 
-pub live prompt = prompts.prompt(session.current, @shown, @suggestion)
+pub live prompt = prompts.prompt(session.fitting, @shown, @suggestion)
 
 task keep_up {
   restart on hall_store.hall, tab_store.tab, steps.current
@@ -29,14 +29,14 @@ task keep_up {
 }
 
 fn note_prompt() {
-  noted = Shown(@prompt?.draft else return, session.current.profile)
-  if noted.is_offered(session.current, @offered) { tab_store.set_shown(noted) }
+  noted = Shown(@prompt?.draft else return, session.fitting.profile)
+  if noted.is_offered(session.fitting, @offered) { tab_store.set_shown(noted) }
 }
 
 // `before` is what `shown` was just before this tab made the change. It has taken in what others
 // had done by then, so none of that can pass for the sitter's own edit.
 pub fn follow_own_change(change: HallChange, before: Shown?) {
-  tab_store.set_shown(before?.updated(session.current, @offered, is_own_edit: change.edits_shelf()))
+  tab_store.set_shown(before?.updated(session.fitting, @offered, is_own_edit: change.edits_shelf()))
 }
 
 pub fn say_whether_sat(has_sat: Bool) {

@@ -2,7 +2,6 @@
 // offered against a plain account of the rules. That account keeps its own record of the visit. It
 // shares only the catalog, the usual sizes, the tables of angles and the figure's range of heights.
 import ./advice
-import ./changes { Change }
 import ./figure { Body, fit }
 import ./fitting { Fitting }
 import ./hall { Hall, SitterId, first_id }
@@ -11,6 +10,7 @@ import ./helpers { hall_of }
 import ./lengths { centimeters }
 import ./postures { Injury, Joint, Onset, Posture, bend }
 import ./profile { Request }
+import ./profile_changes { ProfileChange }
 import ./props { Count, Prop, Shelf, Sink, Stock, Thickness }
 import ./setups { Setup, catalog }
 import ./shortages
@@ -155,7 +155,7 @@ fn Visit.save(edit self, change: HallChange) {
   @fitting = @hall.fitting_of(@id) else panic("the sitter is in the hall")
 }
 
-fn Visit.answer(edit self, change: Change) { @save(:fit(@id, change)) }
+fn Visit.change_profile(edit self, change: ProfileChange) { @save(:change_profile(@id, change)) }
 
 fn Visit.play(edit self, event: Event) {
   match event {
@@ -178,13 +178,13 @@ fn Visit.play(edit self, event: Event) {
       @memory.shelf = usual_shelf()
     }
     :injure(joint, onset) => {
-      @answer(:set_injury(joint, onset))
+      @change_profile(:set_injury(joint, onset))
       @memory.injuries[joint] = onset
     }
     :remeasure(body) => {
-      @answer(:set_thigh(body.thigh))
-      @answer(:set_shin(body.shin))
-      @answer(:set_knee_lift(body.knee_lift))
+      @change_profile(:set_thigh(body.thigh))
+      @change_profile(:set_shin(body.shin))
+      @change_profile(:set_knee_lift(body.knee_lift))
       @memory.body = body
       expect @fitting.profile.body == body
     }
@@ -201,18 +201,18 @@ fn Visit.play(edit self, event: Event) {
 }
 
 fn Visit.ask_for(edit self, wanted: Request) {
-  @answer(:request(wanted))
+  @change_profile(:request(wanted))
   @memory.asked_for = wanted
 }
 
 fn Visit.keep(edit self, setup: Setup) {
-  @answer(:keep(setup))
+  @change_profile(:keep(setup))
   @memory.kept = setup
 }
 
 fn Visit.report(edit self, answers: Answers) {
   setup = advice.suggest(@fitting)?.setup else return
-  @answer(:report(Draft { setup, shelf: @fitting.shelf, answers }))
+  @change_profile(:report(Draft { setup, shelf: @fitting.shelf, answers }))
   @memory.sittings.push(Sitting { setup, heights: @memory.heights(setup), answers })
   @memory.asked_for = none
   if is_at_ease(answers) and @memory.kept_seat() is none { @memory.kept = setup }

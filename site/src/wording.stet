@@ -152,10 +152,12 @@ pub fn verdict(trial: Trial) -> Text {
   if answers.pain != :painless {
     pain = if answers.pain == :sharp { "sharp pain" } else { "an ache" }
     places = answers.places.map(joint => joint.noun)
-    complaints.push(if places.is_empty() { pain } else { "{pain} in the {listed(places)}" })
+    complaints.push(
+      if places.is_empty() { pain } else { "{pain} in the {joined_with_and(places)}" }
+    )
   }
 
-  if complaints.is_empty() { "comfortable" } else { listed(complaints.map(it => it[..])) }
+  if complaints.is_empty() { "comfortable" } else { joined_with_and(complaints.map(it => it[..])) }
 }
 
 fn complaint(symptom: Symptom, family: Family) -> Text {
@@ -166,7 +168,7 @@ fn complaint(symptom: Symptom, family: Family) -> Text {
   }
 }
 
-pub fn listed(items: [Str]) -> Text {
+pub fn joined_with_and(items: [Str]) -> Text {
   match items {
     [] => ""
     [only] => only

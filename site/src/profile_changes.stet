@@ -6,7 +6,7 @@ import ./props { Shelf }
 import ./setups { Setup }
 import ./trials { Answers, Draft, Trial, heights }
 
-pub type Change =
+pub type ProfileChange =
   | set_thigh(Thigh)
   | set_shin(Shin)
   | set_knee_lift(KneeLift)
@@ -17,15 +17,15 @@ pub type Change =
   | keep(Setup)
 
 // Whether the sitter had this very draft in front of them, and sent it or changed its answers.
-pub spec fn Change.acts_on(self, draft: Draft) -> Bool {
+pub spec fn ProfileChange.acts_on(self, draft: Draft) -> Bool {
   match self {
-    :revise(shown, _) | :report(shown) => shown == draft
+    :revise(seen, _) | :report(seen) => seen == draft
     else => false
   }
 }
 
 // No report is lost or leaves the list, and an injury only goes when that joint is answered again.
-pub spec fn forgets_nothing(was: Profile, now: Profile, change: Change) -> Bool {
+pub spec fn forgets_nothing(was: Profile, now: Profile, change: ProfileChange) -> Bool {
   now.all_reports().size >= was.all_reports().size
     and now.all_reports()[..was.all_reports().size] == was.all_reports()
     and now.unlisted == was.unlisted
@@ -35,7 +35,7 @@ pub spec fn forgets_nothing(was: Profile, now: Profile, change: Change) -> Bool 
 }
 
 // `shelf` is what's left for this sitter.
-pub fn apply(change: Change, edit profile: Profile, shelf: Shelf) {
+pub fn apply(change: ProfileChange, edit profile: Profile, shelf: Shelf) {
   claim forgets_nothing(old profile, profile, change)
 
   // What the sitter says is taken down as they said it, and nothing else counts as a report.
