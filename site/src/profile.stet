@@ -62,7 +62,7 @@ pub fn Profile.count_reports(self, setup: Setup, built: Heights) -> Int {
 }
 
 // The figure as it's fitted to the measurements and the tries. Old pain doesn't shape it.
-pub fn Profile.figure(self) -> Figure { @figure_at(@tries().size) }
+pub fn Profile.figure(self) -> Figure { fit(@body, @tries()) }
 
 // The figure as it was once the try with this number had been answered for.
 pub fn Profile.figure_at(self, number: Int) -> Figure { fit(@body, @tries()[..number]) }
